@@ -1,0 +1,30 @@
+// The stored data, and the rules that every change to it has to follow.
+import server/saved_state { Tx }
+import server/store
+import ./garage { Garage }
+
+// The role of the manager's account. A resident's is 0.
+pub const manager_role = 1
+
+// The server looks after one building, so its map is a table with one row, under this key.
+const garage_key = "garage"
+
+pub type State { garages: store.Table<Text, Garage> = store.Table() }
+pub State is store.Tables
+
+pub const database = saved_state.Database<State>.new()
+
+pub fn State.garage(self) -> Garage { @garages.get(garage_key) else Garage { spaces: [] } }
+pub fn State.set_garage(edit self, take garage: Garage) { @garages.put(garage_key, garage) }
+
+pub State is saved_state.Stored {
+  keeps_members = true
+
+  fn rules(before: State, after: State, edit tx: Tx) {
+    State { garages } = after
+    is_manager = tx.role >= manager_role
+
+    garage_is_same = garages.all_changes(before.garages, (_, _, _) => false)
+    tx.guard_rule("only the manager maps the garage", is_manager or garage_is_same)
+  }
+}
