@@ -107,7 +107,8 @@ fn Row.reduce(edit self) {
 // looking for the cheapest keeps the method from going around in circles.
 pub type Tableau { pub readonly rows: List<Row> = [], cost: Row, variable_count: Int }
 
-// Starts with a variable for each cost, all at 0. No cost may be negative.
+// Starts with a variable for each cost, all at 0. A variable whose cost is negative has to be
+// given a row by `pivot` before the tableau is settled.
 pub fn Tableau.new(costs: [Int]) -> Tableau {
   terms = List.filled_by(costs.size, variable => Term { variable, coefficient: costs[variable] })
   Tableau { cost: Row { variable: -1, constant: 0, terms }, variable_count: costs.size }
@@ -159,7 +160,7 @@ fn Tableau.cheapest_to_raise(self, row: Row) -> Int? {
 }
 
 // Makes row `at` define `entering`, so that the variable which it defined goes to 0.
-fn Tableau.pivot(edit self, at: Int, entering: Int, edit budget: Budget) {
+pub fn Tableau.pivot(edit self, at: Int, entering: Int, edit budget: Budget) {
   budget.spend(@rows.size)
   definition = @rows[at].solved_for(entering)
   for index, edit row in @rows {
