@@ -1,0 +1,237 @@
+// Answers the question that the draw keeps asking: is there still room for these cars?
+//
+// Sizes alone would make this a matter of counting, and trust alone a matching. Together they are
+// neither, since who shares with whom decides which sizes of pair are needed. So it's posed as an
+// integer program, with a variable for each way that two cars could share, and a count for each way
+// of putting one shape of load in one shape of berth.
+import ./parking { Kind, Lot, Plan }
+import ./tableau { Budget, Term }
+import ./whole_numbers { Constraint, Hint, Problem }
+
+// A *berth* is an empty single spot or an empty pair, and a *load* is one car or two that share.
+// Those of the same shape are interchangeable.
+data Shape { first: Kind, second: Kind? = none }
+
+fn Shape.of_two(a: Kind, b: Kind) -> Shape {
+  is_in_order = (Int(a.size), a.accessible) >= (Int(b.size), b.accessible)
+  if is_in_order { Shape { first: a, second: b } } else { Shape { first: b, second: a } }
+}
+
+fn Shape.fits(self, berth: Shape) -> Bool {
+  match (@second, berth.second) {
+    (none, none) => @first.can_use(berth.first)
+    (none, some(other)) => @first.can_use(berth.first) or @first.can_use(other)
+    (some(_), none) => false
+    (some(mate), some(other)) => (@first.can_use(berth.first) and mate.can_use(other))
+      or (@first.can_use(other) and mate.can_use(berth.first))
+  }
+}
+
+// What a variable stands for.
+type Move =
+  // How many loads of the first shape go in berths of the second.
+  | fill(Shape, Shape)
+  // Whether these two waiting cars form a load.
+  | share(Int, Int)
+  // Whether this car takes this spot, beside a car that's settled.
+  | join(Int, Int)
+
+// What a constraint is about.
+type Subject = car(Int) | spot(Int) | berths(Shape) | loads(Shape)
+
+// Returns `settled` with all the `waiting` cars added, or none if that can't be done. Fails with
+// GaveUp if the budget runs out first. The search starts from `earlier`, so it's quickest when only
+// a little of that plan has to change.
+pub fn find(lot: Lot, settled: Plan, waiting: [Int], earlier: Plan, edit budget: Budget) -> Plan? {
+  budget.spend(lot.spots.size + waiting.size)
+  berths = empty_berths(lot, settled)
+  moves = possible_moves(lot, settled, waiting, berths)
+  problem = pose(lot, waiting, berths, moves, earlier)
+  amounts = try whole_numbers.solve(problem, edit budget)
+  carry_out(lot, settled, waiting, berths, moves, amounts)
+}
+
+// The spots of each berth, by its shape.
+fn empty_berths(lot: Lot, settled: Plan) -> Map<Shape, List<List<Int>>> {
+  var berths = Map<Shape, List<List<Int>>>()
+  for at, spot in lot.spots {
+    if settled.car_in(at) is not none or settled.car_beside(lot, at) is not none { continue }
+    match spot.partner {
+      none => berths.get_or_insert(Shape { first: spot.kind }, []).push([at])
+      some(other) => if at < other {
+        berths.get_or_insert(Shape.of_two(spot.kind, lot.spots[other].kind), []).push([at, other])
+      }
+    }
+  }
+
+  berths
+}
+
+// The counts come first, as a Problem asks.
+fn possible_moves(
+  lot: Lot,
+  settled: Plan,
+  waiting: [Int],
+  berths: Map<Shape, List<List<Int>>>,
+) -> List<Move> {
+  is_waiting = Set.of(waiting)
+  var loads = Set<Shape>(), links = List<Move>()
+  for car in waiting {
+    loads.add(shape_of(lot, car))
+    for mate in lot.cars[car].mates {
+      if settled.spot_of(mate) is some(taken) {
+        spot = lot.spots[taken].partner else continue
+        if settled.obstacle(lot, car, spot) is none { links.push(:join(car, spot)) }
+      } else if car < mate and is_waiting.has(mate) {
+        load = shared_shape(lot, car, mate)
+        if not berths.any((berth, _) => load.fits(berth)) { continue }
+        loads.add(load)
+        links.push(:share(car, mate))
+      }
+    }
+  }
+
+  var counts = List<Move>()
+  for load in loads {
+    for berth, _ in berths {
+      if load.fits(berth) { counts.push(:fill(load, berth)) }
+    }
+  }
+
+  counts + links
+}
+
+fn shape_of(lot: Lot, car: Int) -> Shape { Shape { first: lot.cars[car].kind } }
+
+fn shared_shape(lot: Lot, a: Int, b: Int) -> Shape {
+  Shape.of_two(lot.cars[a].kind, lot.cars[b].kind)
+}
+
+// No car or spot is used twice, no more berths are filled than there are, and every load has one.
+// Each waiting car starts as a load of its own, and stops being one if it shares or joins.
+fn pose(
+  lot: Lot,
+  waiting: [Int],
+  berths: Map<Shape, List<List<Int>>>,
+  moves: [Move],
+  earlier: Plan,
+) -> Problem {
+  var sheet = Sheet {}, hints = List<Hint>()
+  for shape, spots in berths { sheet.add_to_limit(:berths(shape), spots.size) }
+  for car in waiting { sheet.add_to_limit(:loads(shape_of(lot, car)), -1) }
+
+  for variable, move in moves {
+    match move {
+      :fill(load, berth) => {
+        sheet.add(:loads(load), variable, -1)
+        sheet.add(:berths(berth), variable, 1)
+      }
+      :share(car, mate) => {
+        for each_car in [car, mate] {
+          sheet.add(:car(each_car), variable, 1)
+          sheet.add(:loads(shape_of(lot, each_car)), variable, -1)
+        }
+
+        sheet.add(:loads(shared_shape(lot, car, mate)), variable, 1)
+        if earlier.spot_of(car) is some(spot) and earlier.car_beside(lot, spot) == mate {
+          hints.push(Hint { variable, constraint: sheet.position(:car(car)) })
+        }
+      }
+      :join(car, spot) => {
+        sheet.add(:car(car), variable, 1)
+        sheet.add(:spot(spot), variable, 1)
+        sheet.add(:loads(shape_of(lot, car)), variable, -1)
+        if earlier.spot_of(car) == spot {
+          hints.push(Hint { variable, constraint: sheet.position(:car(car)) })
+        }
+      }
+    }
+  }
+
+  Problem {
+    variables: moves.size,
+    count_variables: moves.count(move => move is :fill(_, _)),
+    constraints: take sheet.constraints,
+    hints,
+  }
+}
+
+// A problem's constraints, as they're being written.
+data Sheet { constraints: List<Constraint> = [], positions: Map<Subject, Int> = Map() }
+
+fn Sheet.position(edit self, subject: Subject) -> Int {
+  if @positions.get(subject) is some(at) { return at }
+
+  @positions[subject] = @constraints.size
+  @constraints.push(Constraint { limit: if subject is :car(_) | :spot(_) { 1 } else { 0 } })
+  @constraints.size - 1
+}
+
+fn Sheet.add_to_limit(edit self, subject: Subject, amount: Int) {
+  at = @position(subject)
+  @constraints[at].limit += amount
+}
+
+// Variables have to be added in order.
+fn Sheet.add(edit self, subject: Subject, variable: Int, coefficient: Int) {
+  at = @position(subject)
+  edit terms = @constraints[at].terms
+  if terms.last()?.variable == variable {
+    terms[terms.size - 1].coefficient += coefficient
+  } else {
+    terms.push(Term { variable, coefficient })
+  }
+}
+
+// Turns a solution's numbers back into cars in spots.
+fn carry_out(
+  lot: Lot,
+  settled: Plan,
+  waiting: [Int],
+  take berths: Map<Shape, List<List<Int>>>,
+  moves: [Move],
+  amounts: [Int],
+) -> Plan {
+  var plan = copy settled, loads = Map<Shape, List<List<Int>>>(), sharing = Set<Int>()
+  for variable, move in moves {
+    if amounts[variable] == 0 { continue }
+    match move {
+      :fill(_, _) => {}
+      :share(car, mate) => {
+        loads.get_or_insert(shared_shape(lot, car, mate), []).push([car, mate])
+        sharing.extend([car, mate])
+      }
+      :join(car, spot) => plan.park(lot, car, spot)
+    }
+  }
+
+  for car in waiting {
+    if plan.spot_of(car) is none and not sharing.has(car) {
+      loads.get_or_insert(shape_of(lot, car), []).push([car])
+    }
+  }
+
+  for variable, move in moves {
+    :fill(load, berth) = move else continue
+    for _ in 0..amounts[variable] {
+      // A solution may set aside more berths than there are loads.
+      cars = loads.get_or_insert(load, []).pop() else break
+      spots = berths.get_or_insert(berth, []).pop() else panic("a solution only fills what's there")
+      park_load(edit plan, lot, cars, spots)
+    }
+  }
+
+  if waiting.any(car => plan.spot_of(car) is none) { panic("a solution has a berth for each load") }
+  plan
+}
+
+fn park_load(edit plan: Plan, lot: Lot, cars: [Int], take spots: List<Int>) {
+  for at, car in cars {
+    if not lot.cars[car].kind.can_use(lot.spots[spots[at]].kind) {
+      spots.reverse()
+      break
+    }
+  }
+
+  for at, car in cars { plan.park(lot, car, spots[at]) }
+}
