@@ -18,9 +18,9 @@ pub data Problem {
   hints: List<Hint> = [],
 }
 
-// Cuts settle most fractions without a search, but a long run of them makes the numbers grow.
+// Cuts settle most halves without a search, but a long run of them makes the numbers grow. Other
+// fractions are quicker to branch on.
 const max_cuts_per_branch = 20
-const max_cut_scale = 16
 
 // Returns a value for each variable, or none if there is no solution. Fails with GaveUp if the
 // budget doesn't reach either answer.
@@ -81,8 +81,8 @@ fn settle_with_cuts(edit branch: Tableau, edit budget: Budget) -> Bool {
 fn best_row_to_cut(rows: [Row]) -> Int? {
   List
     .filled_by(rows.size, at => at)
-    .filter(at => is_fraction(rows[at]) and rows[at].scale <= max_cut_scale)
-    .min_by(at => (rows[at].scale, rows[at].terms.size))
+    .filter(at => is_fraction(rows[at]) and rows[at].scale == 2)
+    .min_by(at => rows[at].terms.size)
 }
 
 // Gomory's cut. The row's variable can only be whole if its terms make up the constant's remainder,
