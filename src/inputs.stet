@@ -1,0 +1,64 @@
+// All that a draw depends on. A record publishes this, so that anyone can run the draw again.
+import json { Json }
+import ./garage { CarSize, Garage, Name, invalid }
+
+pub const max_vehicles = 2_000
+pub const max_vehicles_per_apartment = 6
+pub const max_choices = 100
+pub const max_trusted = 10
+
+pub type Choices = List<Name> where it.size <= max_choices, "can have at most 100 spaces"
+pub type Trusted = List<Name> where it.size <= max_trusted, "can have at most 10 apartments"
+
+pub type Vehicles = List<Vehicle>
+  where 1 <= it.size <= max_vehicles_per_apartment, "must have 1 to 6 vehicles"
+
+// `choices` are spaces, with the best first.
+pub data Vehicle is Json { size: CarSize, choices: Choices = [] }
+
+// How an apartment did in a draw, from best to worst.
+pub type Standing = first_choice | top_five | lower_choice | leftover | vehicle_left_out | no_space
+
+// An apartment that takes part. An approved need is for its first vehicle.
+pub data Entry is Json {
+  apartment: Name,
+  last_year: Standing = :first_choice,
+  approved_need: Bool = false,
+  vehicles: Vehicles,
+  trusts: Trusted = [],
+}
+
+pub type Seed = Text where it.size <= 64
+
+pub data Inputs is Json { seed: Seed, garage: Garage, entries: List<Entry> }
+
+// Fails with a 400 that names the field at fault, unless a draw can be run on these.
+pub fn Inputs.check(self) {
+  @garage.check()
+  if @entries.sum(entry => entry.vehicles.size) > max_vehicles {
+    fail invalid("entries", "a draw has at most {max_vehicles} vehicles")
+  }
+
+  sizes = @garage.sizes()
+  var apartments = Set<Text>()
+  for at, entry in @entries {
+    if apartments.has(entry.apartment) {
+      fail invalid("entries[{at}].apartment", "this apartment is entered twice")
+    }
+
+    apartments.add(entry.apartment)
+    check_choices(entry.vehicles, sizes, path: "entries[{at}].")
+  }
+}
+
+// `sizes` has the size of each space, and `path` is what comes before "vehicles" in a field's name.
+pub fn check_choices(vehicles: [Vehicle], sizes: Map<Text, CarSize>, path: Str = "") {
+  for number, vehicle in vehicles {
+    for rank, choice in vehicle.choices {
+      field = "{path}vehicles[{number}].choices[{rank}]"
+      size = sizes.get(choice) else fail invalid(field, "there is no such space")
+      if not vehicle.size.fits_in(size) { fail invalid(field, "the vehicle doesn't fit this space") }
+      if vehicle.choices[..rank].has(choice) { fail invalid(field, "this space is ranked twice") }
+    }
+  }
+}
