@@ -12,8 +12,9 @@ pub type Refusal = too_small | not_accessible | taken | no_trust | no_room | und
 pub data Effort { per_question: Int = 200_000_000, in_all: Int = 10_000_000_000 }
 
 // `settled` has the cars that have chosen. `plan` has those in the same spots, and every other
-// promised car somewhere, so it shows that the promises can be kept.
-pub type Allocation { lot: Lot, settled: Plan, plan: Plan, effort: Effort }
+// promised car somewhere, so it shows that the promises can be kept. `is_exact` says that no
+// search has been undecided.
+pub type Allocation { lot: Lot, settled: Plan, plan: Plan, effort: Effort, pub readonly is_exact: Bool = true }
 
 pub fn Allocation.new(take lot: Lot, effort: Effort) -> Allocation {
   empty = Plan(lot)
@@ -99,6 +100,7 @@ fn Allocation.replan(edit self, settled: Plan, waiting: [Int]) -> Refusal? {
   var budget = Budget { work_left: allowed }
   found = room.find(@lot, settled, waiting, @plan, edit budget) catch GaveUp(_) {
     @effort.in_all -= allowed - max(budget.work_left, 0)
+    @is_exact = false
     return :undecided
   }
 

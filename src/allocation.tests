@@ -51,7 +51,7 @@ test "a promise is refused if it would break an earlier one" {
 test "with no effort to spend, a hard choice is undecided, and the promises are still kept" {
   effort = each(Effort { per_question: 0 }, Effort { in_all: 0 })
   var allocation = all_promised(tight_lot(), effort)
-  expect allocation.choose(0, [2, 1, 0]) == [:undecided]
+  expect allocation.choose(0, [2, 1, 0]) == [:undecided] and not allocation.is_exact
   for car in [2, 1] { _ = allocation.choose(car, [0, 1, 2]) }
   expect [0, 1, 2].map(car => allocation.spot_of(car)) == [1, 0, 2]
 }

@@ -1,0 +1,129 @@
+import ./garage { CarSize, Pair, Space }
+
+fn space(name: Name, size: CarSize = :medium) -> Space { Space { name, size } }
+fn bay(name: Name) -> Space { Space { name, size: :medium, accessible: true } }
+fn car(choices: List<Name>, size: CarSize = :medium) -> Vehicle { Vehicle { size, choices } }
+
+// Runs a draw in which the apartments go in the order given. Each space whose name ends in "f" is
+// in front of the one that ends in "b".
+fn drawn(spaces: List<Space>, take entries: List<Entry>) -> Outcome {
+  for at, edit entry in entries { entry.last_year = inputs.Standing.all[5 - at] }
+  pairs = spaces.filter_map(it => Pair { front: it.name, back: "{try it.name.strip_suffix("f")}b" })
+  run(Inputs { seed: "seed", garage: Garage { spaces, pairs }, entries })
+}
+
+fn Outcome.summary(self) -> Text {
+  @placements.map(it => "{it.apartment}={it.space else "none"}").join(" ")
+}
+
+test "the earlier apartment gets a space that two want, and the record says so" {
+  result = drawn(
+    [space("A"), space("B"), space("C")],
+    [
+      Entry { apartment: "11", vehicles: [car(["B", "A"])] },
+      Entry { apartment: "12", vehicles: [car(["B", "C"])] },
+    ],
+  )
+
+  expect result.summary() == "11=B 12=C" and result.spare_spaces == ["A"] and result.exact
+  expect result.placements[1].missed == [Miss { space: "B", reason: :taken }]
+  expect result.placements[1].choice == 2
+}
+
+test "a first choice is passed over if it would leave a later vehicle out" {
+  result = drawn(
+    [space("L", :large), space("M")],
+    [
+      Entry { apartment: "11", vehicles: [car(["L", "M"])] },
+      Entry { apartment: "12", vehicles: [car([], :large)] },
+    ],
+  )
+
+  expect result.summary() == "11=M 12=L"
+  expect result.placements[0].missed == [Miss { space: "L", reason: :no_room }]
+}
+
+test "a pair is shared only by two who named each other" {
+  is_mutual = each(true, false)
+  result = drawn(
+    [space("1f"), space("1b")],
+    [
+      Entry { apartment: "11", vehicles: [car(["1f"])], trusts: ["12"] },
+      Entry {
+        apartment: "12",
+        vehicles: [car(["1b"])],
+        trusts: if is_mutual { ["11"] } else { [] },
+      },
+    ],
+  )
+
+  expect result.summary() == if is_mutual { "11=1f 12=1b" } else { "11=1f 12=none" }
+  expect result.placements[1].left_out == if is_mutual { none } else { :no_room }
+}
+
+test "one apartment takes a whole pair, so that its neighbor has the single" {
+  result = drawn(
+    [space("S"), space("1f"), space("1b")],
+    [
+      Entry { apartment: "11", vehicles: [car(["S", "1b"]), car(["S", "1f"])] },
+      Entry { apartment: "12", vehicles: [car(["1f"])] },
+    ],
+  )
+
+  expect result.summary() == "11=1b 11=1f 12=S"
+}
+
+test "an approved need has the bay, even from last in the order" {
+  result = drawn(
+    [bay("A"), space("B")],
+    [
+      Entry { apartment: "11", vehicles: [car(["A"])] },
+      Entry { apartment: "12", vehicles: [car(["B"])], approved_need: true },
+    ],
+  )
+
+  expect result.summary() == "12=A 11=B"
+  expect result.placements[0].missed == [Miss { space: "B", reason: :not_accessible }]
+}
+
+test "an approved need that no bay is left for still comes before the others" {
+  result = drawn(
+    [bay("A"), space("B")],
+    [
+      Entry { apartment: "11", vehicles: [car(["B"])] },
+      Entry { apartment: "12", vehicles: [car([])], approved_need: true },
+      Entry { apartment: "13", vehicles: [car([])], approved_need: true },
+    ],
+  )
+
+  expect result.summary() == "12=A 13=B 11=none" and result.placements[1].no_bay == :no_room
+}
+
+test "nobody's second vehicle costs a neighbor their first" {
+  result = drawn(
+    [space("A"), space("B")],
+    [
+      Entry { apartment: "11", vehicles: [car(["A"]), car(["B"])] },
+      Entry { apartment: "12", vehicles: [car([])] },
+    ],
+  )
+
+  expect result.summary() == "11=A 11=none 12=B"
+}
+
+test "a leftover is never a space that someone later asked for" {
+  result = drawn(
+    [space("A"), space("B")],
+    [
+      Entry { apartment: "11", vehicles: [car([])] },
+      Entry { apartment: "12", vehicles: [car(["A"])] },
+    ],
+  )
+
+  expect result.summary() == "11=B 12=A" and result.placements[0].choice is none
+}
+
+test "a draw may have no entries, or no spaces" {
+  expect drawn([space("A")], []).spare_spaces == ["A"]
+  expect drawn([], [Entry { apartment: "11", vehicles: [car([])] }]).summary() == "11=none"
+}
