@@ -1,4 +1,5 @@
 import ./garage { CarSize, Pair, Space }
+import ./model
 
 fn space(name: Name, size: CarSize = :medium) -> Space { Space { name, size } }
 fn bay(name: Name) -> Space { Space { name, size: :medium, accessible: true } }
@@ -126,4 +127,29 @@ test "a leftover is never a space that someone later asked for" {
 test "a draw may have no entries, or no spaces" {
   expect drawn([space("A")], []).spare_spaces == ["A"]
   expect drawn([], [Entry { apartment: "11", vehicles: [car([])] }]).summary() == "11=none"
+}
+
+test "gives the same spaces as a draw that tries every arrangement" {
+  set_time_limit(120s)
+  var reasons = Set<allocation.Refusal>()
+  for seed in 0..1_500 {
+    building = model.random_building(seed, 2 + seed % 7, bay_chance: 0.2)
+    building.check()
+    result = run(building)
+    placed = result.placements.filter_map(it => ((it.apartment, it.vehicle), try it.space))
+    expect result.exact and Map.of_pairs(placed) == model.spaces_drawn(building, result.order)
+    for placement in result.placements { reasons.extend(placement.missed.map(it => it.reason)) }
+  }
+
+  expect reasons == Set.of([:not_accessible, :taken, :no_trust, :no_room])
+}
+
+test "no search is undecided in a crowded garage of 150 spaces" {
+  set_time_limit(120s)
+  expect run(model.random_building(each(0..5), 150, bay_chance: 0.03)).exact
+}
+
+test "the order in which ballots arrive makes no difference" {
+  building = model.random_building(each(0..5), 30, bay_chance: 0.1)
+  expect run(Inputs { ..building, entries: building.entries.reversed() }) == run(building)
 }
