@@ -14,7 +14,13 @@ pub data Effort { per_question: Int = 200_000_000, in_all: Int = 10_000_000_000 
 // `settled` has the cars that have chosen. `plan` has those in the same spots, and every other
 // promised car somewhere, so it shows that the promises can be kept. `is_exact` says that no
 // search has been undecided.
-pub type Allocation { lot: Lot, settled: Plan, plan: Plan, effort: Effort, pub readonly is_exact: Bool = true }
+pub type Allocation {
+  lot: Lot,
+  settled: Plan,
+  plan: Plan,
+  effort: Effort,
+  pub readonly is_exact: Bool = true,
+}
 
 pub fn Allocation.new(take lot: Lot, effort: Effort) -> Allocation {
   empty = Plan(lot)

@@ -1,4 +1,4 @@
-// The routes by which the manager describes the building.
+// The routes for the map of the garage.
 import server/http { Request, Response, SignedIn, Staff }
 import server/verbs { Verbs }
 import ./garage { Garage }

@@ -28,7 +28,9 @@ pub data Pair is Json { front: Name, back: Name }
 pub data Garage is Json { spaces: List<Space>, pairs: List<Pair> = [] }
 
 // The size of each space, by its name.
-pub fn Garage.sizes(self) -> Map<Text, CarSize> { Map.of(@spaces, space => (space.name, space.size)) }
+pub fn Garage.sizes(self) -> Map<Text, CarSize> {
+  Map.of(@spaces, space => (space.name, space.size))
+}
 
 // Fails with a 400 that names the field at fault, unless the map makes sense.
 pub fn Garage.check(self) {

@@ -57,7 +57,10 @@ pub fn check_choices(vehicles: [Vehicle], sizes: Map<Text, CarSize>, path: Str =
     for rank, choice in vehicle.choices {
       field = "{path}vehicles[{number}].choices[{rank}]"
       size = sizes.get(choice) else fail invalid(field, "there is no such space")
-      if not vehicle.size.fits_in(size) { fail invalid(field, "the vehicle doesn't fit this space") }
+      if not vehicle.size.fits_in(size) {
+        fail invalid(field, "the vehicle doesn't fit this space")
+      }
+
       if vehicle.choices[..rank].has(choice) { fail invalid(field, "this space is ranked twice") }
     }
   }

@@ -9,11 +9,13 @@ import server/http
 import server/members
 import server/saved_state
 import ./accounts
+import ./apartments
 import ./building
 import ./state { database, manager_role }
 
 fn add_routes(edit router: http.Router<Text>) {
   accounts.add_routes(edit router)
+  apartments.add_routes(edit router)
   building.add_routes(edit router)
   router.health("/healthz", () => true)
 }

@@ -9,7 +9,11 @@ data Wanted { entry: Entry, number: Size, needs_bay: Bool = false, space: Space?
 fn Wanted.has_need(self) -> Bool { @entry.approved_need and @number == 0 }
 
 fn length(size: CarSize) -> Int {
-  match size { :small => 420; :medium => 470; :large => 550 }
+  match size {
+    :small => 420
+    :medium => 470
+    :large => 550
+  }
 }
 
 fn may_have(garage: Garage, all: [Wanted], who: Wanted, space: Space) -> Bool {
@@ -20,7 +24,8 @@ fn may_have(garage: Garage, all: [Wanted], who: Wanted, space: Space) -> Bool {
     blocks = garage.pairs.has(Pair { front: held, back: space.name })
       or garage.pairs.has(Pair { front: space.name, back: held })
     (a, b) = (who.entry, other.entry)
-    may_share = a.apartment == b.apartment or (a.trusts.has(b.apartment) and b.trusts.has(a.apartment))
+    may_share =
+      a.apartment == b.apartment or (a.trusts.has(b.apartment) and b.trusts.has(a.apartment))
     held != space.name and (may_share or not blocks)
   })
 }

@@ -82,9 +82,9 @@ spec fn has_bay(garage: Garage, placements: [Placement], apartment: Name) -> Boo
 
 spec fn serves_need(inputs: Inputs, placements: [Placement], space: Name) -> Bool {
   any placed in placements {
-    placed.space == space
-      and placed.vehicle == 0
-      and any entry in inputs.entries { entry.approved_need and entry.apartment == placed.apartment }
+    placed.space == space and placed.vehicle == 0 and any entry in inputs.entries {
+      entry.approved_need and entry.apartment == placed.apartment
+    }
   }
 }
 
@@ -100,10 +100,12 @@ fn check_needs(inputs: Inputs, placements: [Placement]) -> Bool {
 }
 
 fn is_open_bay(inputs: Inputs, placements: [Placement], bay: Space) -> Bool {
-  bay.accessible and not is_used_for_need(inputs, placements, bay.name) and not inputs.garage.pairs.any(pair => {
-    (pair.front == bay.name and is_used_for_need(inputs, placements, pair.back))
-      or (pair.back == bay.name and is_used_for_need(inputs, placements, pair.front))
-  })
+  bay.accessible
+    and not is_used_for_need(inputs, placements, bay.name)
+    and not inputs.garage.pairs.any(pair => {
+      (pair.front == bay.name and is_used_for_need(inputs, placements, pair.back))
+        or (pair.back == bay.name and is_used_for_need(inputs, placements, pair.front))
+    })
 }
 
 fn is_in_bay(garage: Garage, placements: [Placement], apartment: Name) -> Bool {

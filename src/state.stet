@@ -2,6 +2,7 @@
 import server/saved_state { Tx }
 import server/store
 import ./garage { Garage }
+import ./inputs { Standing, max_vehicles_per_apartment }
 
 // The role of the manager's account. A resident's is 0.
 pub const manager_role = 1
@@ -9,7 +10,20 @@ pub const manager_role = 1
 // The server looks after one building, so its map is a table with one row, under this key.
 const garage_key = "garage"
 
-pub type State { garages: store.Table<Text, Garage> = store.Table() }
+// How many spaces an apartment has a right to.
+pub type Allowance = Int where 1 <= it <= max_vehicles_per_apartment
+
+pub data Apartment {
+  allowance: Allowance,
+  first_standing: Standing = :first_choice,  // How it did before this server's first draw.
+  approved_need: Bool = false,
+}
+
+pub type State {
+  garages: store.Table<Text, Garage> = store.Table(),
+  pub apartments: store.Table<Text, Apartment> = store.Table(),
+}
+
 pub State is store.Tables
 
 pub const database = saved_state.Database<State>.new()
@@ -21,10 +35,13 @@ pub State is saved_state.Stored {
   keeps_members = true
 
   fn rules(before: State, after: State, edit tx: Tx) {
-    State { garages } = after
+    State { garages, apartments } = after
     is_manager = tx.role >= manager_role
 
     garage_is_same = garages.all_changes(before.garages, (_, _, _) => false)
     tx.guard_rule("only the manager maps the garage", is_manager or garage_is_same)
+
+    rights_are_same = apartments.all_changes(before.apartments, (_, _, _) => false)
+    tx.guard_rule("only the manager says what an apartment is owed", is_manager or rights_are_same)
   }
 }

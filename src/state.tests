@@ -18,3 +18,12 @@ test "only the manager maps the garage" {
   expect is_allowed(State {}, "manager", map_garage)
   expect not is_allowed(State {}, "ann", map_garage)
 }
+
+test "only the manager says what an apartment is owed" {
+  var before = State {}
+  before.apartments.put("11", Apartment { allowance: 1 })
+  changed = each(Apartment { allowance: 2 }, Apartment { allowance: 1, approved_need: true })
+  expect is_allowed(before, "manager", state => state.apartments.put("11", changed))
+  expect not is_allowed(before, "ann", state => state.apartments.put("11", changed))
+  expect not is_allowed(before, "ann", state => state.apartments.remove("11"))
+}

@@ -1,0 +1,66 @@
+// The routes for the list of apartments, and what each is owed.
+import error
+import json { Json }
+import server/http { Request, Response, Staff }
+import server/verbs { Verbs }
+import ./garage { Name }
+import ./inputs { Standing, max_vehicles }
+import ./state { Allowance, Apartment, State, database }
+
+pub fn add_routes(edit router: http.Router<Text>) {
+  router.read("GET /apartments", list)
+  router.write("PUT /apartments/:name", save)
+  router.write("DELETE /apartments/:name", remove)
+  router.write("PUT /apartments/:name/accessibility", decide_need)
+}
+
+data ApartmentView is Json { name: Text, allowance: Int, last_year: Standing, approved_need: Bool }
+data ApartmentList is Json { apartments: List<ApartmentView> }
+
+fn list(_: Staff<Text>, request: Request) -> ApartmentList {
+  database.read(request, state => {
+    apartments = state.apartments.all().to_list().map(((name, apartment)) => ApartmentView {
+      name,
+      allowance: apartment.allowance,
+      last_year: apartment.first_standing,
+      approved_need: apartment.approved_need,
+    })
+
+    ApartmentList { apartments }
+  })
+}
+
+data Rights is Json { allowance: Allowance = 1, last_year: Standing? = none }
+
+fn save(manager: Staff<Text>, request: Request, name: Name, rights: Rights) -> Response {
+  database.write(request, manager, (state, _) => {
+    var apartment = state.apartments.get(name) else Apartment { allowance: 1 }
+    apartment.allowance = rights.allowance
+    if rights.last_year is some(standing) { apartment.first_standing = standing }
+    state.apartments.put(name, apartment)
+
+    if state.apartments.all().values().sum(it => Int(it.allowance)) > max_vehicles {
+      fail error.conflict("The allowances can add up to {max_vehicles} at most.", code: "too_many")
+    }
+
+    http.empty(204)
+  })
+}
+
+fn remove(manager: Staff<Text>, request: Request, name: Name) -> Response {
+  database.write(request, manager, (state, _) => {
+    _ = error.found(state.apartments.get(name))
+    state.apartments.remove(name)
+    http.empty(204)
+  })
+}
+
+data Decision is Json { approved: Bool }
+
+fn decide_need(manager: Staff<Text>, request: Request, name: Name, decision: Decision) -> Response {
+  database.write(request, manager, (state, _) => {
+    apartment = error.found(state.apartments.get(name))
+    state.apartments.put(name, Apartment { ..apartment, approved_need: decision.approved })
+    http.empty(204)
+  })
+}
