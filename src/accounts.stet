@@ -1,21 +1,98 @@
-// Logging in and out.
-import server/http { Anyone, NoLimit, Request, Response, SignedIn }
+// Inviting residents, logging in, and moving out.
+import codec
+import error
+import json { Json }
+import sha256
+import server/account { Password }
+import server/http { Anyone, NoLimit, Request, Response, SignedIn, Staff }
 import server/members
+import server/saved_state { Draft, Tx }
 import server/verbs { Verbs }
-import ./state { database }
+import ./garage { Name }
+import ./state { State, database }
 
 pub fn add_routes(edit router: http.Router<Text>) {
+  router.write("POST /apartments/:name/invitation", invite)
+  router.write("DELETE /apartments/:name/resident", move_out)
   router.write("POST /logout", log_out)
 
-  // This hashes a password, so it gets a longer time limit.
-  router.with(members.slow, group => group.write("POST /login", log_in))
+  // These hash a password, so they get a longer time limit.
+  router.with(members.slow, group => {
+    group.write("POST /join", join)
+    group.write("POST /login", log_in)
+    group.write("PUT /password", change_password)
+  })
 }
 
-// server/members limits the rate of these itself.
+fn hash(code: Str) -> Text { codec.hex(sha256.sha256(code)) }
+
+data Invitation is Json { code: Text }
+
+fn invite(manager: Staff<Text>, request: Request, name: Name) -> Response {
+  database.write(request, manager, (state, tx) => {
+    _ = error.found(state.apartments.get(name))
+    if state.resident_of(name) is not none {
+      fail error.conflict("This apartment already has a resident.", code: "has_resident")
+    }
+
+    code = codec.hex(Random.bytes(16))
+    state.residences.put(name, :invited(hash(code)))
+    tx.mark_response_secret()
+    http.json_of(201, Invitation { code })
+  })
+}
+
+fn invited_apartment(state: State, code: Str) -> Text {
+  (apartment, _) = state.residences.find(it => it.code_hash, hash(code))
+    else fail error.forbidden("This code is wrong, or has been used or replaced.", code: "bad_code")
+
+  apartment
+}
+
+data Joining is Json { name: Text, password: Password, code: Text }
+data Joined is Json { apartment: Text }
+
+// server/members limits the rate of sign-ups and logins itself.
+fn join(_: Anyone<NoLimit>, request: Request, form: Joining) -> Response {
+  // Checking this first too keeps a stranger from learning which names are taken.
+  _ = invited_apartment(database.state(), form.code)
+  login = members.Login(form.name, form.password)
+  members.sign_up_and_log_in(request, login, database, (Draft { state, tx }, _) => {
+    apartment = invited_apartment(state, form.code)
+    state.residences.put(apartment, :joined(tx.user_id))
+    http.json_of(201, Joined { apartment })
+  })
+}
+
 fn log_in(_: Anyone<NoLimit>, request: Request) -> Response {
   members.log_in_by_name(request, database)
 }
 
 fn log_out(caller: SignedIn<Text>, request: Request) -> Response {
   members.log_out(request, caller, database)
+}
+
+data Passwords is Json { old_password: Password, new_password: Password }
+
+fn change_password(caller: SignedIn<Text>, request: Request, form: Passwords) -> Response {
+  members.new_password(request, caller, form.old_password, form.new_password, database, (_, _) => {
+    http.json(200, `{}`)
+  })
+}
+
+fn move_out(manager: Staff<Text>, request: Request, name: Name) -> Response {
+  database.write(request, manager, (state, tx) => {
+    _ = error.found(state.apartments.get(name))
+    vacate(edit state, edit tx, manager, name)
+    http.empty(204)
+  })
+}
+
+// Removes the apartment's account, or withdraws its invitation.
+pub fn vacate(edit state: State, edit tx: Tx, manager: Staff<Text>, apartment: Str) {
+  if state.resident_of(apartment) is some(account) {
+    members.remove_account(edit tx, account, members.as_staff(manager), database)
+  }
+
+  state.residences.remove(apartment)
 }

@@ -1,8 +1,10 @@
 // The routes for the list of apartments, and what each is owed.
 import error
 import json { Json }
-import server/http { Request, Response, Staff }
+import server/http { MaybeStaff, Request, Response, Staff }
 import server/verbs { Verbs }
+import ./access
+import ./accounts
 import ./garage { Name }
 import ./inputs { Standing, max_vehicles }
 import ./state { Allowance, Apartment, State, database }
@@ -14,19 +16,31 @@ pub fn add_routes(edit router: http.Router<Text>) {
   router.write("PUT /apartments/:name/accessibility", decide_need)
 }
 
-data ApartmentView is Json { name: Text, allowance: Int, last_year: Standing, approved_need: Bool }
-data ApartmentList is Json { apartments: List<ApartmentView> }
+// `approved_need` is left out for a resident's neighbors.
+data ApartmentView is Json {
+  name: Text,
+  allowance: Int,
+  last_year: Standing,
+  has_resident: Bool,
+  approved_need: Bool?,
+}
 
-fn list(_: Staff<Text>, request: Request) -> ApartmentList {
+data ApartmentList is Json { yours: Text?, apartments: List<ApartmentView> }
+
+fn list(viewer: MaybeStaff<Text>, request: Request) -> ApartmentList {
   database.read(request, state => {
-    apartments = state.apartments.all().to_list().map(((name, apartment)) => ApartmentView {
-      name,
-      allowance: apartment.allowance,
-      last_year: apartment.first_standing,
-      approved_need: apartment.approved_need,
+    apartments = state.apartments.all().to_list().map(((name, apartment)) => {
+      sees_details = access.sees_details(state, viewer, name)
+      ApartmentView {
+        name,
+        allowance: apartment.allowance,
+        last_year: apartment.first_standing,
+        has_resident: state.resident_of(name) is not none,
+        approved_need: if sees_details { apartment.approved_need } else { none },
+      }
     })
 
-    ApartmentList { apartments }
+    ApartmentList { yours: access.apartment_of(state, viewer.caller.id), apartments }
   })
 }
 
@@ -48,8 +62,9 @@ fn save(manager: Staff<Text>, request: Request, name: Name, rights: Rights) -> R
 }
 
 fn remove(manager: Staff<Text>, request: Request, name: Name) -> Response {
-  database.write(request, manager, (state, _) => {
+  database.write(request, manager, (state, tx) => {
     _ = error.found(state.apartments.get(name))
+    accounts.vacate(edit state, edit tx, manager, name)
     state.apartments.remove(name)
     http.empty(204)
   })

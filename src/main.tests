@@ -1,5 +1,7 @@
 // These tests run the real server on a simulated network, disk and clock.
-import server/scenarios { TestClient, anonymous, as_user, kill, start }
+import json
+import tasks
+import server/scenarios { Reply, TestClient, anonymous, as_user, kill, start }
 
 fn with_server(scene: fn()) {
   scenarios.run(
@@ -12,6 +14,21 @@ fn with_server(scene: fn()) {
 fn log_in(name: Str) -> TestClient {
   as_user(name)
     .with_login(anonymous().post("/login", "name={name}&password={name}+password", :form))
+}
+
+fn invite(manager: TestClient, apartment: Str) -> Text {
+  manager.post("/apartments/{apartment}/invitation", "").text_at("code")
+}
+
+fn join(name: Str, code: Str) -> Reply {
+  body = json.object().put("name", name).put("password", "{name} password").put("code", code)
+  anonymous().post("/join", body.finish())
+}
+
+// Adds an apartment, and returns its resident.
+fn move_in(manager: TestClient, name: Str, apartment: Str) -> TestClient {
+  expect manager.put("/apartments/{apartment}", `{}`).status() == 204
+  as_user(name).with_login(join(name, invite(manager, apartment)))
 }
 
 const garage_map = `
@@ -70,5 +87,56 @@ test "the allowances add up to no more vehicles than a draw takes" with scenario
 
     expect manager.put("/apartments/last", `{"allowance":3}`).text_at("error") == "too_many"
     expect manager.put("/apartments/last", `{"allowance":2}`).status() == 204
+  })
+}
+
+test "only the latest invitation works, and only once" with scenarios {
+  with_server(() => {
+    manager = log_in("manager")
+    expect manager.put("/apartments/11", `{}`).status() == 204
+    (first, second) = (invite(manager, "11"), invite(manager, "11"))
+    expect join("ann", first).status() == 403 and join("manager", "guess").status() == 403
+
+    replies = simulate(only: [], () => tasks.map_index(2, at => join(["ann", "bob"][at], second)))
+    expect replies.map(reply => reply.status()).sorted() == [201, 403]
+    expect manager.post("/apartments/11/invitation", "").text_at("error") == "has_resident"
+  })
+}
+
+test "a resident sees the building, but can't manage it or see a neighbor's need" with scenarios {
+  with_server(() => {
+    manager = log_in("manager")
+    (ann, _) = (move_in(manager, "ann", "11"), move_in(manager, "bob", "12"))
+    listed = ann.get("/apartments")
+    expect listed.text_at("yours") == "11"
+    expect listed.json_at("apartments.0").contains("approved_need")
+    expect not listed.json_at("apartments.1").contains("approved_need")
+
+    expect ann.put("/garage", garage_map).status() == 403
+    expect ann.put("/apartments/11", `{"allowance":2}`).status() == 403
+    expect ann.put("/apartments/11/accessibility", `{"approved":true}`).status() == 403
+    expect ann.post("/apartments/12/invitation", "").status() == 403
+    expect ann.delete("/apartments/12/resident").status() == 403
+    expect ann.delete("/apartments/12").status() == 403
+  })
+}
+
+test "someone who has moved out can't get back in" with scenarios {
+  with_server(() => {
+    manager = log_in("manager")
+    ann = move_in(manager, "ann", "11")
+    expect manager.delete(each("/apartments/11/resident", "/apartments/11")).status() == 204
+    expect ann.get("/garage").status() == 401
+    expect anonymous().post("/login", "name=ann&password=ann+password", :form).status() == 401
+    expect move_in(manager, "bob", "11").get("/apartments").text_at("yours") == "11"
+  })
+}
+
+test "a new password ends the old sessions" with scenarios {
+  with_server(() => {
+    manager = log_in("manager")
+    body = `{"old_password":"manager password","new_password":"a better password"}`
+    renewed = manager.with_login(manager.put("/password", body))
+    expect manager.get("/garage").status() == 401 and renewed.get("/garage").status() == 200
   })
 }

@@ -27,3 +27,13 @@ test "only the manager says what an apartment is owed" {
   expect not is_allowed(before, "ann", state => state.apartments.put("11", changed))
   expect not is_allowed(before, "ann", state => state.apartments.remove("11"))
 }
+
+test "a resident joins by the manager's invitation" {
+  var before = State {}
+  before.residences.put("11", :invited("hash"))
+  expect is_allowed(before, "ann", state => state.residences.put("11", :joined("ann")))
+  expect not is_allowed(before, "ann", state => state.residences.put("12", :joined("ann")))
+  expect not is_allowed(before, "manager", state => state.residences.put("11", :joined("ann")))
+  expect not is_allowed(before, "ann", state => state.residences.put("12", :invited("other")))
+  expect not is_allowed(before, "ann", state => state.residences.remove("11"))
+}

@@ -1,0 +1,13 @@
+// Who may see and do what, beyond the routes that are only for the manager.
+import server/http { MaybeStaff }
+import ./state { State }
+
+// The manager's account has no apartment. A manager who lives here has a second account.
+pub fn apartment_of(state: State, account: Str) -> Text? {
+  (apartment, _) = try state.residences.find(it => it.account, account)
+  apartment
+}
+
+pub fn sees_details(state: State, viewer: MaybeStaff<Text>, apartment: Str) -> Bool {
+  viewer.staff is not none or state.resident_of(apartment) == viewer.caller.id
+}
