@@ -48,6 +48,7 @@ data Rights is Json { allowance: Allowance = 1, last_year: Standing? = none }
 
 fn save(manager: Staff<Text>, request: Request, name: Name, rights: Rights) -> Response {
   database.write(request, manager, (state, _) => {
+    state.check_building_may_change()
     var apartment = state.apartments.get(name) else Apartment { allowance: 1 }
     apartment.allowance = rights.allowance
     if rights.last_year is some(standing) { apartment.first_standing = standing }
@@ -64,6 +65,7 @@ fn save(manager: Staff<Text>, request: Request, name: Name, rights: Rights) -> R
 fn remove(manager: Staff<Text>, request: Request, name: Name) -> Response {
   database.write(request, manager, (state, tx) => {
     _ = error.found(state.apartments.get(name))
+    state.check_building_may_change()
     accounts.vacate(edit state, edit tx, manager, name)
     state.apartments.remove(name)
     http.empty(204)
@@ -73,8 +75,9 @@ fn remove(manager: Staff<Text>, request: Request, name: Name) -> Response {
 data Decision is Json { approved: Bool }
 
 fn decide_need(manager: Staff<Text>, request: Request, name: Name, decision: Decision) -> Response {
-  database.write(request, manager, (state, _) => {
+  database.write(request, manager, (state, tx) => {
     apartment = error.found(state.apartments.get(name))
+    if not state.takes_ballots(tx.now) { state.check_building_may_change() }
     state.apartments.put(name, Apartment { ..apartment, approved_need: decision.approved })
     http.empty(204)
   })

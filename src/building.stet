@@ -18,6 +18,7 @@ fn show_garage(_: SignedIn<Text>, request: Request) -> Garage {
 fn map_garage(manager: Staff<Text>, request: Request, garage: Garage) -> Response {
   garage.check()
   database.write(request, manager, (state, _) => {
+    state.check_building_may_change()
     state.set_garage(garage)
     http.json_of(200, garage)
   })

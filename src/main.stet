@@ -11,12 +11,14 @@ import server/saved_state
 import ./accounts
 import ./apartments
 import ./building
+import ./draws
 import ./state { database, manager_role }
 
 fn add_routes(edit router: http.Router<Text>) {
   accounts.add_routes(edit router)
   apartments.add_routes(edit router)
   building.add_routes(edit router)
+  draws.add_routes(edit router)
   router.health("/healthz", () => true)
 }
 

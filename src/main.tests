@@ -1,7 +1,7 @@
 // These tests run the real server on a simulated network, disk and clock.
 import json
 import tasks
-import server/scenarios { Reply, TestClient, anonymous, as_user, kill, start }
+import server/scenarios { Reply, TestClient, anonymous, as_user, day, kill, start, wait }
 
 fn with_server(scene: fn()) {
   scenarios.run(
@@ -138,5 +138,58 @@ test "a new password ends the old sessions" with scenarios {
     body = `{"old_password":"manager password","new_password":"a better password"}`
     renewed = manager.with_login(manager.put("/password", body))
     expect manager.get("/garage").status() == 401 and renewed.get("/garage").status() == 200
+  })
+}
+
+// A scene begins on 1 March 2027, so this is about a week away.
+const deadline = `{"closes_at":"2027-03-08T09:00:00Z"}`
+
+data Building { manager: TestClient, ann: TestClient, bob: TestClient, cal: TestClient }
+
+// Maps the garage, moves three residents into 11, 12 and 13, and opens draw 1.
+fn open_building() -> Building {
+  manager = log_in("manager")
+  expect manager.put("/garage", garage_map).status() == 200
+  building = Building {
+    manager,
+    ann: move_in(manager, "ann", "11"),
+    bob: move_in(manager, "bob", "12"),
+    cal: move_in(manager, "cal", "13"),
+  }
+
+  expect manager.post("/draws", deadline).int_at("number") == 1
+  building
+}
+
+test "a draw needs a building and a deadline, and only one runs at a time" with scenarios {
+  with_server(() => {
+    expect log_in("manager").post("/draws", deadline).text_at("error") == "empty_building"
+    Building { manager, ann, .. } = open_building()
+    expect manager.post("/draws", deadline).text_at("error") == "draw_under_way"
+    expect ann.post("/draws/1/cancel", "").status() == 403
+    expect manager.post("/draws/1/cancel", "").text_at("status") == "canceled"
+    expect manager.post("/draws/1/cancel", "").status() == 409
+
+    expect manager.post("/draws", deadline.replace("2027", "2026")).text_at("field") == "closes_at"
+    expect ann.post("/draws", deadline).status() == 403
+    expect manager.post("/draws", deadline).int_at("number") == 2
+
+    listed = ann.get("/draws")
+    expect listed.text_at("draws.0.commitment") != listed.text_at("draws.1.commitment")
+    expect ann.get("/draws/2").text_at("status") == "open" and ann.get("/draws/3").status() == 404
+  })
+}
+
+test "the building is fixed during a draw, but needs are approved until closing" with scenarios {
+  with_server(() => {
+    manager = open_building().manager
+    expect manager.put("/garage", garage_map).status() == 409
+    expect manager.put("/apartments/11", `{"allowance":2}`).status() == 409
+    expect manager.delete("/apartments/11").status() == 409
+    expect manager.put("/apartments/11/accessibility", `{"approved":true}`).status() == 204
+
+    wait(7 * day)
+    expect manager.get("/draws/1").text_at("status") == "closed"
+    expect manager.put("/apartments/11/accessibility", `{"approved":false}`).status() == 409
   })
 }

@@ -1,4 +1,6 @@
 // The stored data, and the rules that every change to it has to follow.
+import error
+import server/private_rows { Private }
 import server/saved_state { Tx }
 import server/store
 import ./garage { Garage }
@@ -33,11 +35,25 @@ pub ResidenceIndexes is store.Indexes<Text, Residence> {
   }
 }
 
-// `apartments` and `residences` are by the apartment's name.
+// A draw is sealed before its outcome is worked out, so that nothing can change meanwhile.
+pub type Status = open | sealed | drawn | canceled
+
+pub data Draw { closes_at: Moment, commitment: Text, status: Status = :open }
+
+pub fn Draw.is_under_way(self) -> Bool { @status is :open | :sealed }
+pub fn Draw.takes_ballots(self, now: Moment) -> Bool { @status is :open and now < @closes_at }
+
+// No account has this id, so no caller's Reader opens a seed.
+pub const seed_owner = "the draw"
+
+// `apartments` and `residences` are by the apartment's name. `draws` and `seeds` are by the draw's
+// number, from 1, and only the last draw can be under way.
 pub type State {
   garages: store.Table<Text, Garage> = store.Table(),
   pub apartments: store.Table<Text, Apartment> = store.Table(),
   pub residences: store.Table<Text, Residence, store.InMemory, ResidenceIndexes> = store.Table(),
+  pub draws: store.Table<Int, Draw> = store.Table(),
+  pub seeds: store.Table<Int, Private<Text>> = store.Table(),
 }
 
 pub State is store.Tables
@@ -52,11 +68,25 @@ pub fn State.resident_of(self, apartment: Str) -> Text? {
   if @residences.get(apartment) is some(:joined(account)) { account } else { none }
 }
 
+pub fn State.last_draw(self) -> Draw? { @draws.get(@draws.size()) }
+pub fn State.has_draw_under_way(self) -> Bool { @last_draw() is some(draw) and draw.is_under_way() }
+
+pub fn State.takes_ballots(self, now: Moment) -> Bool {
+  @last_draw() is some(draw) and draw.takes_ballots(now)
+}
+
+// Residents rank spaces and name neighbors from the building as it was when the draw opened.
+pub fn State.check_building_may_change(self) {
+  if @has_draw_under_way() {
+    fail error.conflict("The building can't change during a draw.", code: "draw_under_way")
+  }
+}
+
 pub State is saved_state.Stored {
   keeps_members = true
 
   fn rules(before: State, after: State, edit tx: Tx) {
-    State { garages, apartments, residences } = after
+    State { garages, apartments, residences, draws, seeds } = after
     is_manager = tx.role >= manager_role
 
     garage_is_same = garages.all_changes(before.garages, (_, _, _) => false)
@@ -71,5 +101,33 @@ pub State is saved_state.Stored {
     })
 
     tx.guard_rule("a resident joins by the manager's invitation", by_invitation)
+
+    only_needs_change = before.takes_ballots(tx.now)
+      and apartments.all_changes(before.apartments, (_, earlier, later) => {
+        earlier?.allowance == later?.allowance and earlier?.first_standing == later?.first_standing
+      })
+
+    building_is_fixed =
+      not before.has_draw_under_way() or (garage_is_same and (rights_are_same or only_needs_change))
+    tx.guard_rule("during a draw only approvals change, and only until closing", building_is_fixed)
+
+    in_order = draws.all_changes(
+      before.draws,
+      (_, earlier, later) => match (earlier?.status, later?.status) {
+        (none, some(:open)) => is_manager and not before.has_draw_under_way()
+        (some(:open) | some(:sealed), some(:canceled)) => is_manager
+        _ => false
+      },
+    )
+
+    tx.guard_rule("a draw goes through its steps in order", in_order)
+
+    terms_are_fixed = seeds.all_old_rows(before.seeds, _ => false)
+      and draws.all_changes(before.draws, (_, earlier, later) => {
+        earlier is none
+          or (earlier?.closes_at == later?.closes_at and earlier?.commitment == later?.commitment)
+      })
+
+    tx.guard_rule("a draw's seed and deadline never change", terms_are_fixed)
   }
 }

@@ -1,6 +1,7 @@
 // These tests break each rule in `State.rules` on purpose. The routes never do, so nothing else
 // would notice if a rule were weakened or removed.
 import ./garage { Space }
+import ./order
 
 fn is_allowed(before: State, user_id: Str, make_edit: fn(edit State)) -> Bool {
   role = if user_id == "manager" { manager_role } else { 0 }
@@ -36,4 +37,53 @@ test "a resident joins by the manager's invitation" {
   expect not is_allowed(before, "manager", state => state.residences.put("11", :joined("ann")))
   expect not is_allowed(before, "ann", state => state.residences.put("12", :invited("other")))
   expect not is_allowed(before, "ann", state => state.residences.remove("11"))
+}
+
+// Changes happen at the epoch, so this draw closes `time_left` after them.
+fn draw(status: Status, time_left: Duration = 1h) -> Draw {
+  Draw { closes_at: Moment.epoch() + time_left, commitment: order.commitment("seed"), status }
+}
+
+// Ann lives in 11 and Bob in 12.
+fn with_draw(status: Status, time_left: Duration = 1h) -> State {
+  var state = State {}
+  for (name, account) in [("11", "ann"), ("12", "bob")] {
+    state.apartments.put(name, Apartment { allowance: 1 })
+    state.residences.put(name, :joined(account))
+  }
+
+  state.draws.put(1, draw(status, time_left))
+  state.seeds.put(1, Private(seed_owner, "seed"))
+  state
+}
+
+fn approve(edit state: State) {
+  state.apartments.put("11", Apartment { allowance: 1, approved_need: true })
+}
+
+test "during a draw only approvals change, and only until closing" {
+  expect is_allowed(with_draw(:drawn), "manager", map_garage)
+  expect not is_allowed(with_draw(:open), "manager", map_garage)
+  expect not is_allowed(with_draw(:open), "manager", state => state.apartments.remove("11"))
+  expect is_allowed(with_draw(:open), "manager", approve)
+  expect not is_allowed(with_draw(:open, 0s), "manager", approve)
+  expect not is_allowed(with_draw(:sealed), "manager", approve)
+}
+
+test "a draw goes through its steps in order" {
+  expect is_allowed(with_draw(:drawn), "manager", state => state.draws.put(2, draw(:open)))
+  expect not is_allowed(with_draw(:drawn), "ann", state => state.draws.put(2, draw(:open)))
+  expect not is_allowed(with_draw(:open), "manager", state => state.draws.put(2, draw(:open)))
+  expect is_allowed(with_draw(:open), "manager", state => state.draws.put(1, draw(:canceled)))
+  expect not is_allowed(with_draw(:open), "ann", state => state.draws.put(1, draw(:canceled)))
+  expect not is_allowed(with_draw(:drawn), "manager", state => state.draws.put(1, draw(:canceled)))
+  expect not is_allowed(with_draw(:sealed), "manager", state => state.draws.put(1, draw(:open)))
+  expect not is_allowed(with_draw(:drawn), "manager", state => state.draws.remove(1))
+}
+
+test "a draw's seed and deadline never change" {
+  changed = each(draw(:canceled, 2h), Draw { ..draw(:canceled), commitment: "other" })
+  expect not is_allowed(with_draw(:open), "manager", state => state.draws.put(1, changed))
+  other_seed = Private<Text>(seed_owner, "other")
+  expect not is_allowed(with_draw(:open), "manager", state => state.seeds.put(1, other_seed))
 }
