@@ -83,6 +83,10 @@ fn change_password(caller: SignedIn<Text>, request: Request, form: Passwords) ->
 fn move_out(manager: Staff<Text>, request: Request, name: Name) -> Response {
   database.write(request, manager, (state, tx) => {
     _ = error.found(state.apartments.get(name))
+    if state.ballots.has(name) {
+      fail error.conflict("Its ballot is in, so wait until the draw is over.", code: "has_ballot")
+    }
+
     vacate(edit state, edit tx, manager, name)
     http.empty(204)
   })

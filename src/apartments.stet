@@ -16,13 +16,14 @@ pub fn add_routes(edit router: http.Router<Text>) {
   router.write("PUT /apartments/:name/accessibility", decide_need)
 }
 
-// `approved_need` is left out for a resident's neighbors.
+// The last two are left out for a resident's neighbors.
 data ApartmentView is Json {
   name: Text,
   allowance: Int,
   last_year: Standing,
   has_resident: Bool,
   approved_need: Bool?,
+  has_ballot: Bool?,
 }
 
 data ApartmentList is Json { yours: Text?, apartments: List<ApartmentView> }
@@ -37,6 +38,7 @@ fn list(viewer: MaybeStaff<Text>, request: Request) -> ApartmentList {
         last_year: apartment.first_standing,
         has_resident: state.resident_of(name) is not none,
         approved_need: if sees_details { apartment.approved_need } else { none },
+        has_ballot: if sees_details { state.ballots.has(name) } else { none },
       }
     })
 

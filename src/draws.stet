@@ -74,6 +74,7 @@ fn cancel(manager: Staff<Text>, request: Request, number: Int) -> Response {
 
     draw.status = :canceled
     state.draws.put(number, draw)
+    state.discard_ballots()
     http.json_of(200, view(number, draw, tx.now))
   })
 }

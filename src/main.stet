@@ -7,16 +7,24 @@ import server/auth
 import server/config
 import server/http
 import server/members
+import server/private_rows
 import server/saved_state
+import ./access
 import ./accounts
 import ./apartments
+import ./ballots
 import ./building
 import ./draws
 import ./state { database, manager_role }
 
+// These are the only ways to look inside a ballot or a seed, and each has a claim about when it
+// may.
+claim never uses private_rows.read_as except [access.own_ballot]
+
 fn add_routes(edit router: http.Router<Text>) {
   accounts.add_routes(edit router)
   apartments.add_routes(edit router)
+  ballots.add_routes(edit router)
   building.add_routes(edit router)
   draws.add_routes(edit router)
   router.health("/healthz", () => true)

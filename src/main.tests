@@ -193,3 +193,60 @@ test "the building is fixed during a draw, but needs are approved until closing"
     expect manager.put("/apartments/11/accessibility", `{"approved":false}`).status() == 409
   })
 }
+
+fn ballot(size: Str, choices: List<Text>, trusts: List<Text> = []) -> Text {
+  vehicle = json.object().put("size", size).put("choices", choices).finish()
+  "\{\"vehicles\":[{vehicle}],\"trusts\":{json.encode(trusts)}}"
+}
+
+fn vote(resident: TestClient, body: Str, draw: Int = 1) -> Reply {
+  resident.put("/draws/{draw}/ballot", body)
+}
+
+test "a resident can revise or withdraw a ballot until the deadline" with scenarios {
+  with_server(() => {
+    Building { manager, ann, bob, .. } = open_building()
+    expect vote(ann, ballot("small", ["C1"])).status() == 204
+    expect vote(ann, ballot("small", ["B1"], ["12"])).status() == 204
+    expect vote(bob, ballot("small", [])).status() == 204
+    expect bob.delete("/draws/1/ballot").status() == 204
+    expect bob.get("/draws/1/ballot").status() == 404
+    expect vote(manager, ballot("small", [])).status() == 403
+    expect manager.get("/apartments").json_at("apartments.0.has_ballot") == "true"
+    expect manager.delete("/apartments/11/resident").text_at("error") == "has_ballot"
+
+    wait(7 * day)
+    expect vote(ann, ballot("small", ["C2"])).text_at("error") == "closed"
+    expect ann.delete("/draws/1/ballot").text_at("error") == "closed"
+    expect ann.get("/draws/1/ballot").body == ballot("small", ["B1"], ["12"])
+  })
+}
+
+test "a ballot that makes no sense is refused, with the field at fault" with scenarios {
+  with_server(() => {
+    ann = open_building().ann
+    for (body, field) in [
+      (ballot("huge", []), "vehicles[0].size"),
+      (ballot("large", ["B1", "C1"]), "vehicles[0].choices[1]"),
+      (ballot("small", [], ["11"]), "trusts[0]"),
+      (ballot("small", [], ["99"]), "trusts[0]"),
+      (ballot("small", [], ["12", "12"]), "trusts[1]"),
+      (`{"vehicles":[]}`, "vehicles"),
+      (`{"vehicles":[{"size":"small"},{"size":"small"}]}`, "vehicles"),
+    ] {
+      refused = vote(ann, body)
+      expect refused.status() == 400 and refused.text_at("field") == field
+    }
+  })
+}
+
+test "a canceled draw's ballots don't carry over" with scenarios {
+  with_server(() => {
+    Building { manager, ann, .. } = open_building()
+    expect vote(ann, ballot("small", ["C1"])).status() == 204
+    expect manager.post("/draws/1/cancel", "").status() == 200
+    expect manager.post("/draws", deadline).status() == 201
+    expect ann.get("/draws/2/ballot").status() == 404
+    expect vote(ann, ballot("small", []), draw: 1).text_at("error") == "closed"
+  })
+}

@@ -4,7 +4,7 @@ import server/private_rows { Private }
 import server/saved_state { Tx }
 import server/store
 import ./garage { Garage }
-import ./inputs { Standing, max_vehicles_per_apartment }
+import ./inputs { Standing, Trusted, Vehicles, max_vehicles_per_apartment }
 
 // The role of the manager's account. A resident's is 0.
 pub const manager_role = 1
@@ -46,14 +46,17 @@ pub fn Draw.takes_ballots(self, now: Moment) -> Bool { @status is :open and now 
 // No account has this id, so no caller's Reader opens a seed.
 pub const seed_owner = "the draw"
 
-// `apartments` and `residences` are by the apartment's name. `draws` and `seeds` are by the draw's
-// number, from 1, and only the last draw can be under way.
+pub data Ballot { vehicles: Vehicles, trusts: Trusted }
+
+// `apartments`, `residences` and `ballots` are by the apartment's name. `draws` and `seeds` are by
+// the draw's number, from 1. Only the last draw can be under way, and the ballots are for that one.
 pub type State {
   garages: store.Table<Text, Garage> = store.Table(),
   pub apartments: store.Table<Text, Apartment> = store.Table(),
   pub residences: store.Table<Text, Residence, store.InMemory, ResidenceIndexes> = store.Table(),
   pub draws: store.Table<Int, Draw> = store.Table(),
   pub seeds: store.Table<Int, Private<Text>> = store.Table(),
+  pub ballots: store.Table<Text, Private<Ballot>> = store.Table(),
 }
 
 pub State is store.Tables
@@ -82,11 +85,15 @@ pub fn State.check_building_may_change(self) {
   }
 }
 
+pub fn State.discard_ballots(edit self) {
+  for apartment in @ballots.all().keys() { @ballots.remove(apartment) }
+}
+
 pub State is saved_state.Stored {
   keeps_members = true
 
   fn rules(before: State, after: State, edit tx: Tx) {
-    State { garages, apartments, residences, draws, seeds } = after
+    State { garages, apartments, residences, draws, seeds, ballots } = after
     is_manager = tx.role >= manager_role
 
     garage_is_same = garages.all_changes(before.garages, (_, _, _) => false)
@@ -129,5 +136,21 @@ pub State is saved_state.Stored {
       })
 
     tx.guard_rule("a draw's seed and deadline never change", terms_are_fixed)
+
+    own_and_in_time = ballots.all_changes(before.ballots, (apartment, _, later) => {
+      is_discarded = later is none and not after.has_draw_under_way()
+      is_own = before.resident_of(apartment) == tx.user_id
+        and (later is none or later?.owner == tx.user_id)
+      is_discarded or (is_own and before.takes_ballots(tx.now))
+    })
+
+    tx.guard_rule("only its resident changes a ballot, and only until closing", own_and_in_time)
+
+    // Otherwise the manager could take over an apartment's account, and replace its ballot.
+    voters_stay = residences.all_changes(
+      before.residences,
+      (apartment, _, _) => not before.ballots.has(apartment),
+    )
+    tx.guard_rule("an apartment keeps its resident while its ballot is in", voters_stay)
   }
 }

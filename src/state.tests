@@ -87,3 +87,27 @@ test "a draw's seed and deadline never change" {
   other_seed = Private<Text>(seed_owner, "other")
   expect not is_allowed(with_draw(:open), "manager", state => state.seeds.put(1, other_seed))
 }
+
+fn vote(edit state: State, apartment: Str, owner: Str) {
+  ballot = Ballot { vehicles: [inputs.Vehicle { size: :small }], trusts: [] }
+  state.ballots.put(apartment, Private(owner, ballot))
+}
+
+test "only its resident changes a ballot, and only until closing" {
+  expect is_allowed(with_draw(:open), "ann", state => vote(edit state, "11", "ann"))
+  expect not is_allowed(with_draw(:open), "bob", state => vote(edit state, "11", "bob"))
+  expect not is_allowed(with_draw(:open), "ann", state => vote(edit state, "11", "bob"))
+  expect not is_allowed(with_draw(:open, 0s), "ann", state => vote(edit state, "11", "ann"))
+  expect not is_allowed(with_draw(:sealed), "ann", state => vote(edit state, "11", "ann"))
+
+  var voted = with_draw(:open)
+  vote(edit voted, "11", "ann")
+  expect not is_allowed(voted, "manager", state => state.discard_ballots())
+}
+
+test "an apartment keeps its resident while its ballot is in" {
+  var voted = with_draw(:open)
+  vote(edit voted, "11", "ann")
+  expect is_allowed(voted, "manager", state => state.residences.remove("12"))
+  expect not is_allowed(voted, "manager", state => state.residences.remove("11"))
+}
