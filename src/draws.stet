@@ -7,11 +7,13 @@ import server/private_rows { Private }
 import server/verbs { Verbs }
 import ./garage { invalid }
 import ./order
+import ./record { Record }
 import ./state { Draw, database, seed_owner }
 
 pub fn add_routes(edit router: http.Router<Text>) {
   router.read("GET /draws", list)
   router.read("GET /draws/:number", show)
+  router.read("GET /draws/:number/record", show_record)
   router.write("POST /draws", open)
   router.write("POST /draws/:number/cancel", cancel)
 }
@@ -41,6 +43,10 @@ fn list(_: SignedIn<Text>, request: Request) -> DrawList {
 
 fn show(_: SignedIn<Text>, number: Int) -> DrawView {
   view(number, error.found(database.state().draws.get(number)), Clock.now())
+}
+
+fn show_record(_: SignedIn<Text>, request: Request, number: Int) -> Record {
+  database.read(request, state => error.found(state.records.get(number)))
 }
 
 data Opening is Json { closes_at: Moment }

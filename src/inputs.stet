@@ -65,3 +65,25 @@ pub fn check_choices(vehicles: [Vehicle], sizes: Map<Text, CarSize>, path: Str =
     }
   }
 }
+
+// Drops each name that wasn't returned. It makes no difference to a draw, and it's nobody's
+// business.
+pub fn with_mutual_trust_only(entries: [Entry]) -> List<Entry> {
+  claim result.size == entries.size
+  claim every at, entry in entries {
+    result[at] == Entry { ..entry, trusts: result[at].trusts } and every neighbor: Name {
+      result[at].trusts.has(neighbor)
+        == (entry.trusts.has(neighbor) and any other in entries {
+          other.apartment == neighbor and other.trusts.has(entry.apartment)
+        })
+    }
+  }
+
+  entries.map(entry => {
+    trusts = entry.trusts.filter(neighbor => {
+      entries.any(other => other.apartment == neighbor and other.trusts.has(entry.apartment))
+    })
+
+    Entry { ..entry, trusts }
+  })
+}

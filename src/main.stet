@@ -14,18 +14,20 @@ import ./accounts
 import ./apartments
 import ./ballots
 import ./building
+import ./closing
 import ./draws
 import ./state { database, manager_role }
 
 // These are the only ways to look inside a ballot or a seed, and each has a claim about when it
 // may.
-claim never uses private_rows.read_as except [access.own_ballot]
+claim never uses private_rows.read_as except [access.own_ballot, access.unseal]
 
 fn add_routes(edit router: http.Router<Text>) {
   accounts.add_routes(edit router)
   apartments.add_routes(edit router)
   ballots.add_routes(edit router)
   building.add_routes(edit router)
+  closing.add_routes(edit router)
   draws.add_routes(edit router)
   router.health("/healthz", () => true)
 }

@@ -1,7 +1,11 @@
 // These tests run the real server on a simulated network, disk and clock.
 import json
 import tasks
-import server/scenarios { Reply, TestClient, anonymous, as_user, day, kill, start, wait }
+import server/scenarios {
+  Reply, TestClient, anonymous, as_user, becomes_true, day, kill, power_loss, start, wait,
+}
+import ./record
+import ./order
 
 fn with_server(scene: fn()) {
   scenarios.run(
@@ -189,8 +193,8 @@ test "the building is fixed during a draw, but needs are approved until closing"
     expect manager.put("/apartments/11/accessibility", `{"approved":true}`).status() == 204
 
     wait(7 * day)
-    expect manager.get("/draws/1").text_at("status") == "closed"
-    expect manager.put("/apartments/11/accessibility", `{"approved":false}`).status() == 409
+    expect manager.get("/draws/1").text_at("status") == "drawn"
+    expect manager.put("/garage", garage_map).status() == 200
   })
 }
 
@@ -215,10 +219,11 @@ test "a resident can revise or withdraw a ballot until the deadline" with scenar
     expect manager.get("/apartments").json_at("apartments.0.has_ballot") == "true"
     expect manager.delete("/apartments/11/resident").text_at("error") == "has_ballot"
 
+    expect ann.get("/draws/1/ballot").body == ballot("small", ["B1"], ["12"])
+
     wait(7 * day)
     expect vote(ann, ballot("small", ["C2"])).text_at("error") == "closed"
     expect ann.delete("/draws/1/ballot").text_at("error") == "closed"
-    expect ann.get("/draws/1/ballot").body == ballot("small", ["B1"], ["12"])
   })
 }
 
@@ -248,5 +253,57 @@ test "a canceled draw's ballots don't carry over" with scenarios {
     expect manager.post("/draws", deadline).status() == 201
     expect ann.get("/draws/2/ballot").status() == 404
     expect vote(ann, ballot("small", []), draw: 1).text_at("error") == "closed"
+  })
+}
+
+fn record_of(reader: TestClient, draw: Int = 1) -> record.Record {
+  expect becomes_true(10m, () => reader.get("/draws/{draw}").text_at("status") == "drawn")
+  json.decode<record.Record>(reader.get("/draws/{draw}/record").body)
+}
+
+fn spaces_given(published: record.Record) -> Text {
+  given = published.outcome.placements.map(it => "{it.apartment}={it.space else "none"}")
+  given.sorted().join(" ")
+}
+
+// 11 and 12 name each other and want the pair. 13 names 11 in vain.
+fn vote_all(building: Building) {
+  expect vote(building.ann, ballot("medium", ["C1"], ["12"])).status() == 204
+  expect vote(building.bob, ballot("small", ["C2"], ["11"])).status() == 204
+  expect vote(building.cal, ballot("large", ["B1"], ["11"])).status() == 204
+}
+
+test "the draw runs by itself at the deadline, from the seed that was promised" with scenarios {
+  with_server(() => {
+    building = open_building()
+    Building { manager, cal, .. } = building
+    commitment = cal.get("/draws/1").text_at("commitment")
+    vote_all(building)
+    expect manager.put("/apartments/13/accessibility", `{"approved":true}`).status() == 204
+    expect manager.get("/draws/1/record").status() == 404
+
+    wait(7 * day)
+    published = record_of(cal)
+    expect spaces_given(published) == "11=C1 12=C2 13=A1"
+    expect order.commitment(published.inputs.seed) == commitment
+    expect published.inputs.entries.map(entry => entry.trusts.join(",")) == ["12", "11", ""]
+    expect anonymous().get("/draws/1/record").status() == 401
+    expect manager.post("/draws/1/cancel", "").text_at("error") == "draw_over"
+
+    power_loss()
+    start([])
+    expect record_of(manager) == published
+  })
+}
+
+test "a server that was down at the deadline draws when it's back" with scenarios {
+  with_server(() => {
+    ann = open_building().ann
+    expect vote(ann, ballot("small", ["B1"])).status() == 204
+    kill()
+    wait(8 * day)
+    start([])
+    published = record_of(ann)
+    expect spaces_given(published) == "11=B1" and published.outcome.spare_spaces.size == 3
   })
 }

@@ -1,5 +1,6 @@
 // What a draw publishes.
 import json { Json }
+import server/store
 import ./draw
 import ./inputs { Inputs }
 import ./order
@@ -21,6 +22,7 @@ pub type Record {
   claim safety.is_safe(@inputs, @outcome.placements)
 
 pub Record is Json
+pub Record is store.Row
 
 // Runs the draw. Fails with a 400 if the inputs make no sense.
 pub fn Record.of(take inputs: Inputs) -> Record {

@@ -5,6 +5,7 @@ import server/saved_state { Tx }
 import server/store
 import ./garage { Garage }
 import ./inputs { Standing, Trusted, Vehicles, max_vehicles_per_apartment }
+import ./record { Record }
 
 // The role of the manager's account. A resident's is 0.
 pub const manager_role = 1
@@ -43,20 +44,30 @@ pub data Draw { closes_at: Moment, commitment: Text, status: Status = :open }
 pub fn Draw.is_under_way(self) -> Bool { @status is :open | :sealed }
 pub fn Draw.takes_ballots(self, now: Moment) -> Bool { @status is :open and now < @closes_at }
 
+pub data DrawIndexes { closes: store.Due }
+
+pub DrawIndexes is store.Indexes<Int, Draw> {
+  fn add_keys(edit self, _number: Int, draw: Draw) {
+    if draw.status is :open { @closes.add(draw.closes_at) }
+  }
+}
+
 // No account has this id, so no caller's Reader opens a seed.
 pub const seed_owner = "the draw"
 
 pub data Ballot { vehicles: Vehicles, trusts: Trusted }
 
-// `apartments`, `residences` and `ballots` are by the apartment's name. `draws` and `seeds` are by
-// the draw's number, from 1. Only the last draw can be under way, and the ballots are for that one.
+// `apartments`, `residences` and `ballots` are by the apartment's name. `draws`, `seeds` and
+// `records` are by the draw's number, from 1. Only the last draw can be under way, and the ballots
+// are for that one.
 pub type State {
   garages: store.Table<Text, Garage> = store.Table(),
   pub apartments: store.Table<Text, Apartment> = store.Table(),
   pub residences: store.Table<Text, Residence, store.InMemory, ResidenceIndexes> = store.Table(),
-  pub draws: store.Table<Int, Draw> = store.Table(),
+  pub draws: store.Table<Int, Draw, store.InMemory, DrawIndexes> = store.Table(),
   pub seeds: store.Table<Int, Private<Text>> = store.Table(),
   pub ballots: store.Table<Text, Private<Ballot>> = store.Table(),
+  pub records: store.Table<Int, Record> = store.Table(),
 }
 
 pub State is store.Tables
@@ -91,9 +102,10 @@ pub fn State.discard_ballots(edit self) {
 
 pub State is saved_state.Stored {
   keeps_members = true
+  keeps_jobs = true
 
   fn rules(before: State, after: State, edit tx: Tx) {
-    State { garages, apartments, residences, draws, seeds, ballots } = after
+    State { garages, apartments, residences, draws, seeds, ballots, records } = after
     is_manager = tx.role >= manager_role
 
     garage_is_same = garages.all_changes(before.garages, (_, _, _) => false)
@@ -120,9 +132,11 @@ pub State is saved_state.Stored {
 
     in_order = draws.all_changes(
       before.draws,
-      (_, earlier, later) => match (earlier?.status, later?.status) {
+      (number, earlier, later) => match (earlier?.status, later?.status) {
         (none, some(:open)) => is_manager and not before.has_draw_under_way()
         (some(:open) | some(:sealed), some(:canceled)) => is_manager
+        (some(:open), some(:sealed)) => not before.takes_ballots(tx.now)
+        (some(:sealed), some(:drawn)) => records.has(number)
         _ => false
       },
     )
@@ -152,5 +166,12 @@ pub State is saved_state.Stored {
       (apartment, _, _) => not before.ballots.has(apartment),
     )
     tx.guard_rule("an apartment keeps its resident while its ballot is in", voters_stay)
+
+    written_once = records.all_changes(before.records, (number, earlier, later) => {
+      draw = before.draws.get(number) else return false
+      earlier is none and draw.status is :sealed and later?.commitment == draw.commitment
+    })
+
+    tx.guard_rule("a record is written once, from its sealed draw's seed", written_once)
   }
 }

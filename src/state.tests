@@ -111,3 +111,22 @@ test "an apartment keeps its resident while its ballot is in" {
   expect is_allowed(voted, "manager", state => state.residences.remove("12"))
   expect not is_allowed(voted, "manager", state => state.residences.remove("11"))
 }
+
+test "a draw is sealed only at its deadline, and is drawn only with a record" {
+  expect is_allowed(with_draw(:open, 0s), "", state => state.draws.put(1, draw(:sealed, 0s)))
+  expect not is_allowed(with_draw(:open), "", state => state.draws.put(1, draw(:sealed)))
+  expect not is_allowed(with_draw(:sealed), "", state => state.draws.put(1, draw(:drawn)))
+}
+
+test "a record is written once, from its sealed draw's seed" {
+  empty = inputs.Inputs { seed: "seed", garage: Garage { spaces: [] }, entries: [] }
+  (right, wrong) = (Record.of(empty), Record.of(inputs.Inputs { ..empty, seed: "other" }))
+  expect is_allowed(with_draw(:sealed), "", state => state.records.put(1, right))
+  expect not is_allowed(with_draw(:sealed), "", state => state.records.put(1, wrong))
+  expect not is_allowed(with_draw(:open), "", state => state.records.put(1, right))
+
+  var published = with_draw(:sealed)
+  published.records.put(1, wrong)
+  expect not is_allowed(published, "", state => state.records.put(1, right))
+  expect not is_allowed(published, "manager", state => state.records.remove(1))
+}

@@ -1,0 +1,68 @@
+// Closing a draw. One change seals it and adds a job, the job works out the record while the server
+// goes on answering, and a second change publishes that. A crash in between only repeats the job.
+import cores
+import error
+import tasks
+import server/http
+import server/jobs
+import server/saved_state { Tx }
+import ./access
+import ./garage { Name }
+import ./inputs { Entry, Inputs, with_mutual_trust_only }
+import ./record { Record }
+import ./state { State, database }
+
+// Each job holds the number of a sealed draw.
+data Outcomes {}
+Outcomes is jobs.Queue { name = "outcomes" }
+
+// The draw limits its own work, to about a minute. These only have to be beyond that on any
+// machine.
+const job_options = jobs.Options { try_timeout: 30m, limits: tasks.Limits { cpu: :total(30m) } }
+
+pub fn add_routes(edit router: http.Router<Text>) {
+  router.background(
+    () => jobs.when_due(database, state => state.draws.times(it => it.closes), seal)
+  )
+  router.background(() => Outcomes {}.run(database, :one_peer, work_out, publish, job_options))
+}
+
+fn seal(edit state: State, edit tx: Tx, number: Int) {
+  _ = state.draws.update(number, draw => { draw.status = :sealed })
+  Outcomes {}.add(edit tx, "building", "{number}")
+}
+
+fn draw_number(job_value: Str) -> Int { job_value.to_int() else panic("`seal` saves a number") }
+
+// Returns none if the draw has been canceled.
+fn work_out(job: jobs.Job<Text>) -> Record? {
+  sent = try inputs_of(database.state(), draw_number(job.value))
+  cores.compute(() => Record.of(Inputs { ..sent, entries: with_mutual_trust_only(sent.entries) }))
+    else fail error.unavailable("the draw was interrupted")
+}
+
+fn inputs_of(state: State, number: Int) -> Inputs? {
+  unsealed = try access.unseal(state, number)
+  entries = unsealed.ballots.map(((name, ballot)) => {
+    apartment = state.apartments.get(name) else panic("no apartment is removed during a draw")
+    Entry {
+      apartment: Name.of(name) else panic("an apartment is saved under a Name"),
+      last_year: apartment.first_standing,
+      approved_need: apartment.approved_need,
+      vehicles: ballot.vehicles,
+      trusts: ballot.trusts,
+    }
+  })
+
+  Inputs { seed: unsealed.seed, garage: state.garage(), entries }
+}
+
+fn publish(edit state: State, edit _tx: Tx, job_value: Text, worked_out: Record?) {
+  number = draw_number(job_value)
+  record = worked_out else return
+  if state.draws.get(number)?.status != :sealed { return }  // It was canceled meanwhile.
+
+  state.records.insert(number, record)
+  _ = state.draws.update(number, draw => { draw.status = :drawn })
+  state.discard_ballots()
+}
