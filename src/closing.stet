@@ -27,7 +27,7 @@ pub fn add_routes(edit router: http.Router<Text>) {
   router.background(() => Outcomes {}.run(database, :one_peer, work_out, publish, job_options))
 }
 
-fn seal(edit state: State, edit tx: Tx, number: Int) {
+pub fn seal(edit state: State, edit tx: Tx, number: Int) {
   _ = state.draws.update(number, draw => { draw.status = :sealed })
   Outcomes {}.add(edit tx, "building", "{number}")
 }

@@ -1,10 +1,11 @@
-// The routes that open, show and cancel draws.
+// The routes that open, show, close and cancel draws.
 import codec
 import error
 import json { Json }
 import server/http { Request, Response, SignedIn, Staff }
 import server/private_rows { Private }
 import server/verbs { Verbs }
+import ./closing
 import ./garage { invalid }
 import ./order
 import ./record { Record }
@@ -15,6 +16,7 @@ pub fn add_routes(edit router: http.Router<Text>) {
   router.read("GET /draws/:number", show)
   router.read("GET /draws/:number/record", show_record)
   router.write("POST /draws", open)
+  router.write("POST /draws/:number/close", close_early)
   router.write("POST /draws/:number/cancel", cancel)
 }
 
@@ -69,6 +71,22 @@ fn open(manager: Staff<Text>, request: Request, opening: Opening) -> Response {
     state.draws.insert(number, draw)
     state.seeds.insert(number, Private(seed_owner, seed))
     http.json_of(201, view(number, draw, tx.now))
+  })
+}
+
+fn close_early(manager: Staff<Text>, request: Request, number: Int) -> Response {
+  database.write(request, manager, (state, tx) => {
+    draw = error.found(state.draws.get(number))
+    if not draw.takes_ballots(tx.now) {
+      fail error.conflict("This draw isn't open.", code: "closed")
+    }
+
+    if not state.has_every_ballot() {
+      fail error.conflict("Some apartments haven't sent a ballot.", code: "ballots_missing")
+    }
+
+    closing.seal(edit state, edit tx, number)
+    http.json_of(202, view(number, Draw { ..draw, status: :sealed }, tx.now))
   })
 }
 

@@ -307,3 +307,67 @@ test "a server that was down at the deadline draws when it's back" with scenario
     expect spaces_given(published) == "11=B1" and published.outcome.spare_spaces.size == 3
   })
 }
+
+test "the manager can close early once every ballot is in" with scenarios {
+  with_server(() => {
+    building = open_building()
+    Building { manager, ann, .. } = building
+    expect manager.post("/draws/1/close", "").text_at("error") == "ballots_missing"
+    vote_all(building)
+    expect ann.post("/draws/1/close", "").status() == 403
+    expect manager.post("/draws/1/close", "").text_at("status") == "closed"
+    expect manager.post("/draws/1/close", "").status() == 409
+    expect spaces_given(record_of(ann)) == "11=C1 12=C2 13=B1"
+  })
+}
+
+test "a ballot or an approval that races with closing counts if, and only if, it's accepted"
+    with scenarios {
+  with_server(() => {
+    building = open_building()
+    Building { manager, ann, cal, .. } = building
+    vote_all(building)
+    statuses = simulate(only: [], () => tasks.map_index(3, at => match at {
+      0 => manager.post("/draws/1/close", "").status()
+      1 => vote(ann, ballot("small", ["A1"])).status()
+      else => manager.put("/apartments/13/accessibility", `{"approved":true}`).status()
+    }))
+
+    entries = record_of(cal).inputs.entries
+    expect statuses[0] == 202
+    expect statuses[1] == if entries[0].vehicles[0].choices == ["A1"] { 204 } else { 409 }
+    expect statuses[2] == if entries[2].approved_need { 204 } else { 409 }
+  })
+}
+
+test "a draw that's canceled as it closes is either published or canceled, never both"
+    with scenarios {
+  with_server(() => {
+    building = open_building()
+    manager = building.manager
+    vote_all(building)
+    steps = ["close", "cancel"]
+    statuses = simulate(only: [], () => {
+      tasks.map_index(2, at => manager.post("/draws/1/{steps[at]}", "").status())
+    })
+
+    wait(8 * day)
+    seen = (manager.get("/draws/1").text_at("status"), manager.get("/draws/1/record").status())
+    expect seen == if statuses[1] == 200 { ("canceled", 404) } else { ("drawn", 200) }
+  })
+}
+
+test "whatever fails while a draw closes, it's drawn from every ballot" with scenarios {
+  set_time_limit(5m)
+  with_server(() => {
+    building = open_building()
+    vote_all(building)
+    simulate(() => {
+      _ = building.manager.post("/draws/1/close", "")
+      wait(5s)
+    })
+
+    wait(7 * day)
+    expect spaces_given(record_of(building.ann)) == "11=C1 12=C2 13=B1"
+  })
+}

@@ -89,6 +89,8 @@ pub fn State.takes_ballots(self, now: Moment) -> Bool {
   @last_draw() is some(draw) and draw.takes_ballots(now)
 }
 
+pub fn State.has_every_ballot(self) -> Bool { @ballots.size() == @apartments.size() }
+
 // Residents rank spaces and name neighbors from the building as it was when the draw opened.
 pub fn State.check_building_may_change(self) {
   if @has_draw_under_way() {
@@ -135,7 +137,8 @@ pub State is saved_state.Stored {
       (number, earlier, later) => match (earlier?.status, later?.status) {
         (none, some(:open)) => is_manager and not before.has_draw_under_way()
         (some(:open) | some(:sealed), some(:canceled)) => is_manager
-        (some(:open), some(:sealed)) => not before.takes_ballots(tx.now)
+        (some(:open), some(:sealed)) =>
+          not before.takes_ballots(tx.now) or (is_manager and before.has_every_ballot())
         (some(:sealed), some(:drawn)) => records.has(number)
         _ => false
       },

@@ -130,3 +130,12 @@ test "a record is written once, from its sealed draw's seed" {
   expect not is_allowed(published, "", state => state.records.put(1, right))
   expect not is_allowed(published, "manager", state => state.records.remove(1))
 }
+
+test "only the manager closes a draw early, and only with every ballot in" {
+  var before = with_draw(:open)
+  vote(edit before, "11", "ann")
+  expect not is_allowed(before, "manager", state => state.draws.put(1, draw(:sealed)))
+  vote(edit before, "12", "bob")
+  expect is_allowed(before, "manager", state => state.draws.put(1, draw(:sealed)))
+  expect not is_allowed(before, "ann", state => state.draws.put(1, draw(:sealed)))
+}
