@@ -30,12 +30,13 @@ data ApartmentList is Json { yours: Text?, apartments: List<ApartmentView> }
 
 fn list(viewer: MaybeStaff<Text>, request: Request) -> ApartmentList {
   database.read(request, state => {
+    standings = state.standings()
     apartments = state.apartments.all().to_list().map(((name, apartment)) => {
       sees_details = access.sees_details(state, viewer, name)
       ApartmentView {
         name,
         allowance: apartment.allowance,
-        last_year: apartment.first_standing,
+        last_year: standings.get(name) else panic("every apartment has a standing"),
         has_resident: state.resident_of(name) is not none,
         approved_need: if sees_details { apartment.approved_need } else { none },
         has_ballot: if sees_details { state.ballots.has(name) } else { none },
@@ -53,7 +54,14 @@ fn save(manager: Staff<Text>, request: Request, name: Name, rights: Rights) -> R
     state.check_building_may_change()
     var apartment = state.apartments.get(name) else Apartment { allowance: 1 }
     apartment.allowance = rights.allowance
-    if rights.last_year is some(standing) { apartment.first_standing = standing }
+    if rights.last_year is some(standing) {
+      if state.records.size() > 0 {
+        fail error.conflict("last_year now comes from the last record.", code: "already_drawn")
+      }
+
+      apartment.first_standing = standing
+    }
+
     state.apartments.put(name, apartment)
 
     if state.apartments.all().values().sum(it => Int(it.allowance)) > max_vehicles {

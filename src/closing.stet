@@ -43,11 +43,12 @@ fn work_out(job: jobs.Job<Text>) -> Record? {
 
 fn inputs_of(state: State, number: Int) -> Inputs? {
   unsealed = try access.unseal(state, number)
+  standings = state.standings()
   entries = unsealed.ballots.map(((name, ballot)) => {
     apartment = state.apartments.get(name) else panic("no apartment is removed during a draw")
     Entry {
       apartment: Name.of(name) else panic("an apartment is saved under a Name"),
-      last_year: apartment.first_standing,
+      last_year: standings.get(name) else panic("every apartment has a standing"),
       approved_need: apartment.approved_need,
       vehicles: ballot.vehicles,
       trusts: ballot.trusts,

@@ -371,3 +371,30 @@ test "whatever fails while a draw closes, it's drawn from every ballot" with sce
     expect spaces_given(record_of(building.ann)) == "11=C1 12=C2 13=B1"
   })
 }
+
+// Everyone wants B1 and then A1, so the last to choose gets a leftover, and is first the next year.
+test "last year's worst placed go first" with scenarios {
+  with_server(() => {
+    Building { manager, ann, bob, cal } = open_building()
+    expect manager.post("/draws/1/cancel", "").status() == 200
+    expect manager.put("/apartments/12", `{"last_year":"no_space"}`).status() == 204
+    expect manager.put("/apartments/13", `{"last_year":"leftover"}`).status() == 204
+
+    for (draw, expected) in [
+      (2, "11=C1 12=B1 13=A1"),
+      (3, "11=B1 12=C1 13=A1"),
+      (4, "11=C1 12=B1 13=A1"),
+    ] {
+      expect manager.post("/draws", deadline).int_at("number") == draw
+      for resident in [ann, bob, cal] {
+        expect vote(resident, ballot("medium", ["B1", "A1"]), draw).status() == 204
+      }
+
+      expect manager.post("/draws/{draw}/close", "").status() == 202
+      expect spaces_given(record_of(ann, draw)) == expected
+    }
+
+    expect manager.put("/apartments/12", `{"last_year":"no_space"}`).status() == 409
+    expect ann.get("/apartments").text_at("apartments.0.last_year") == "leftover"
+  })
+}

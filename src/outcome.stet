@@ -2,6 +2,7 @@
 import json { Json }
 import ./allocation { Refusal }
 import ./garage { Name }
+import ./inputs { Standing }
 
 pub data Miss is Json { space: Name, reason: Refusal }
 
@@ -24,4 +25,28 @@ pub data Outcome is Json {
   placements: List<Placement>,
   spare_spaces: List<Name>,
   exact: Bool,
+}
+
+// How each apartment that took part did, which is how its worst placed vehicle did.
+pub fn Outcome.standings(self) -> Map<Text, Standing> {
+  parked = Set.of(@placements.filter(it => it.space is not none).map(it => it.apartment))
+  var standings = Map<Text, Standing>()
+  for placement in @placements {
+    standing = if parked.has(placement.apartment) { placement.standing() } else { :no_space }
+    edit worst = standings.get_or_insert(placement.apartment, standing)
+    if Int(standing) > Int(worst) { worst = standing }
+  }
+
+  standings
+}
+
+fn Placement.standing(self) -> Standing {
+  if @space is none { return :vehicle_left_out }
+
+  // A vehicle that was promised a bay could never have had an ordinary space, so ranking some
+  // earns it nothing.
+  misses = @missed.count(miss => miss.reason != :not_accessible)
+  if misses == 0 { return :first_choice }
+  if @choice is none { return :leftover }
+  if misses < 5 { :top_five } else { :lower_choice }
 }

@@ -98,6 +98,15 @@ pub fn State.check_building_may_change(self) {
   }
 }
 
+// How each apartment did last year. One that wasn't in the last record has nothing to make up for.
+pub fn State.standings(self) -> Map<Text, Standing> {
+  drawn = @records.all().reversed().limit(1).values().first()?.outcome.standings()
+  Map.of(@apartments.all().to_list(), ((name, apartment)) => match drawn {
+    some(standings) => (name, standings.get(name) else :first_choice)
+    none => (name, apartment.first_standing)
+  })
+}
+
 pub fn State.discard_ballots(edit self) {
   for apartment in @ballots.all().keys() { @ballots.remove(apartment) }
 }
