@@ -16,6 +16,7 @@ import ./ballots
 import ./building
 import ./closing
 import ./draws
+import ./replay
 import ./state { database, manager_role }
 
 // These are the only ways to look inside a ballot or a seed, and each has a claim about when it
@@ -29,6 +30,7 @@ fn add_routes(edit router: http.Router<Text>) {
   building.add_routes(edit router)
   closing.add_routes(edit router)
   draws.add_routes(edit router)
+  replay.add_routes(edit router)
   router.health("/healthz", () => true)
 }
 

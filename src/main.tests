@@ -398,3 +398,23 @@ test "last year's worst placed go first" with scenarios {
     expect ann.get("/apartments").text_at("apartments.0.last_year") == "leftover"
   })
 }
+
+test "replaying a record's inputs gives the record, byte for byte" with scenarios {
+  with_server(() => {
+    building = open_building()
+    cal = building.cal
+    vote_all(building)
+    wait(7 * day)
+    _ = record_of(cal)
+
+    published = cal.get("/draws/1/record")
+    sent = published.json_at("inputs")
+    expect cal.post("/replay", sent).body == published.body
+    expect anonymous().post("/replay", sent).status() == 401
+    expect cal.post("/replay", sent.replace(`["C2"]`, `["Z9"]`)).status() == 400
+
+    for _ in 2..20 { expect cal.post("/replay", sent).status() == 200 }
+    expect cal.post("/replay", sent).status() == 429
+    expect building.ann.post("/replay", sent).status() == 200
+  })
+}

@@ -1,12 +1,21 @@
 #!/usr/bin/env python3
-"""Runs the built server, for what a simulation can't show: real sockets, files and speed."""
+"""Runs the built server, for what a simulation can't show: real sockets, files and speed.
+
+It also audits each record as a resident could, with none of the server's code.
+"""
+import hashlib
 import json
 import os
+import random
 import subprocess
+import sys
+import time
 import urllib.error
 import urllib.request
 
 MANAGER = {"name": "manager", "password": "a long password"}
+SIZES = ["small", "medium", "large"]
+WORST_FIRST = ["no_space", "vehicle_left_out", "leftover", "lower_choice", "top_five", "first_choice"]
 
 
 def start():
@@ -25,33 +34,127 @@ def call(token, method, path, body=None):
     data = None if body is None else json.dumps(body).encode()
     request = urllib.request.Request(os.environ["URL"] + path, data, headers, method=method)
     try:
-        with urllib.request.urlopen(request, timeout=300) as response:
+        with urllib.request.urlopen(request, timeout=600) as response:
             return json.loads(response.read() or "null")
     except urllib.error.HTTPError as refusal:
         raise AssertionError(f"{method} {path}: {refusal.code} {refusal.read()}") from None
 
 
-def largest_garage():
-    sizes = ["small", "medium", "large"]
+def sha256(text):
+    return hashlib.sha256(text.encode()).hexdigest()
+
+
+def largest_garage(pair_count):
+    rng = random.Random(1)
     spaces = [
-        {"name": f"space-{n:018}", "size": sizes[n % 3], "accessible": n >= 980}
+        {"name": f"space-{n:018}", "size": rng.choice(SIZES), "accessible": n >= 980}
         for n in range(1000)
     ]
-    pairs = [{"front": spaces[n]["name"], "back": spaces[n + 1]["name"]} for n in range(0, 500, 2)]
+    pairs = [
+        {"front": spaces[2 * n]["name"], "back": spaces[2 * n + 1]["name"]}
+        for n in range(pair_count)
+    ]
     return {"spaces": spaces, "pairs": pairs}
 
 
+def entries(garage, count, vehicles_each, trusted_each):
+    """Each vehicle ranks as many spaces as it may, and each apartment trusts those next to it."""
+    rng = random.Random(2)
+    fitting = {
+        size: [space["name"] for space in garage["spaces"] if space["size"] in SIZES[at:]]
+        for at, size in enumerate(SIZES)
+    }
+    names = [f"apartment-{n:014}" for n in range(count)]
+    steps = [step * sign for step in range(1, trusted_each // 2 + 1) for sign in (1, -1)]
+    return [
+        {
+            "apartment": name,
+            "last_year": rng.choice(WORST_FIRST),
+            "approved_need": n % 100 == 0,
+            "vehicles": [
+                {"size": size, "choices": rng.sample(fitting[size], 100)}
+                for size in rng.choices(SIZES, k=vehicles_each)
+            ],
+            "trusts": [names[(n + step) % count] for step in steps],
+        }
+        for n, name in enumerate(names)
+    ]
+
+
+def audit(record):
+    inputs, outcome = record["inputs"], record["outcome"]
+    entered = {entry["apartment"]: entry for entry in inputs["entries"]}
+    sizes = {space["name"]: space["size"] for space in inputs["garage"]["spaces"]}
+
+    def turn(name):
+        return WORST_FIRST.index(entered[name]["last_year"]), sha256(f"{inputs['seed']}:{name}")
+
+    assert record["commitment"] == sha256(inputs["seed"])
+    assert outcome["order"] == sorted(entered, key=turn)
+
+    holders = {}
+    for placed in outcome["placements"]:
+        if "space" in placed:
+            size = entered[placed["apartment"]]["vehicles"][placed["vehicle"]]["size"]
+            assert SIZES.index(size) <= SIZES.index(sizes[placed["space"]])
+            assert placed["space"] not in holders
+            holders[placed["space"]] = placed["apartment"]
+
+    for pair in inputs["garage"]["pairs"]:
+        a, b = holders.get(pair["front"]), holders.get(pair["back"])
+        if a and b and a != b:
+            assert b in entered[a]["trusts"] and a in entered[b]["trusts"]
+    return len(holders)
+
+
+def close_a_draw(manager, garage, residents):
+    call(manager, "PUT", "/garage", garage)
+    ballots = []
+    for entry in residents:
+        name = entry["apartment"]
+        rights = {"allowance": len(entry["vehicles"]), "last_year": entry["last_year"]}
+        call(manager, "PUT", f"/apartments/{name}", rights)
+        code = call(manager, "POST", f"/apartments/{name}/invitation")["code"]
+        joining = {"name": name, "password": "a long password", "code": code}
+        token = call(None, "POST", "/join", joining)["token"]
+        ballots.append((token, {"vehicles": entry["vehicles"], "trusts": entry["trusts"]}))
+
+    call(manager, "POST", "/draws", {"closes_at": "2999-01-01T00:00:00Z"})
+    for token, ballot in ballots:
+        call(token, "PUT", "/draws/1/ballot", ballot)
+    call(manager, "POST", "/draws/1/close")
+
+
+def wait_for_record(manager):
+    for _ in range(3000):
+        if call(manager, "GET", "/draws/1")["status"] == "drawn":
+            return call(manager, "GET", "/draws/1/record")
+        time.sleep(0.2)
+    raise AssertionError("the draw never finished")
+
+
 def main():
+    # The slow run has every space in a pair, and as many vehicles and as much trust as are allowed.
+    is_slow = sys.argv[1:] == ["--slow"]
+    garage = largest_garage(500 if is_slow else 100)
+    residents = entries(garage, 333 if is_slow else 12, vehicles_each=6, trusted_each=10)
+
     server = start()
     try:
         manager = call(None, "POST", "/login", MANAGER)["token"]
-        garage = largest_garage()
-        call(manager, "PUT", "/garage", garage)
-
+        close_a_draw(manager, garage, residents)
         server.kill()
         server.wait()
         server = start()
-        assert call(manager, "GET", "/garage") == garage, "the map is lost"
+
+        record = wait_for_record(manager)
+        assert audit(record) == (1000 if is_slow else 72)
+        assert call(manager, "POST", "/replay", record["inputs"]) == record
+
+        crowd = entries(garage, 2000, vehicles_each=1, trusted_each=10 if is_slow else 2)
+        record = call(manager, "POST", "/replay", {"seed": "1", "garage": garage, "entries": crowd})
+        parked = audit(record)
+        assert is_slow or (parked == 1000 and record["outcome"]["exact"]), parked
 
         server.terminate()
         assert server.wait(10) == 0, "the server didn't stop cleanly"
