@@ -9,7 +9,7 @@ import server/saved_state { Tx }
 import ./access
 import ./garage { Name }
 import ./inputs { Entry, Inputs, with_mutual_trust_only }
-import ./record { Record }
+import ./record { Published, Record }
 import ./state { State, database }
 
 // Each job holds the number of a sealed draw.
@@ -35,10 +35,13 @@ pub fn seal(edit state: State, edit tx: Tx, number: Int) {
 fn draw_number(job_value: Str) -> Int { job_value.to_int() else panic("`seal` saves a number") }
 
 // Returns none if the draw has been canceled.
-fn work_out(job: jobs.Job<Text>) -> Record? {
+fn work_out(job: jobs.Job<Text>) -> Published? {
   sent = try inputs_of(database.state(), draw_number(job.value))
-  cores.compute(() => Record.of(Inputs { ..sent, entries: with_mutual_trust_only(sent.entries) }))
-    else fail error.unavailable("the draw was interrupted")
+  published = cores.compute(() => {
+    Record.of(Inputs { ..sent, entries: with_mutual_trust_only(sent.entries) }).published()
+  })
+
+  published else fail error.unavailable("the draw was interrupted")
 }
 
 fn inputs_of(state: State, number: Int) -> Inputs? {
@@ -58,7 +61,7 @@ fn inputs_of(state: State, number: Int) -> Inputs? {
   Inputs { seed: unsealed.seed, garage: state.garage(), entries }
 }
 
-fn publish(edit state: State, edit _tx: Tx, job_value: Text, worked_out: Record?) {
+fn publish(edit state: State, edit _tx: Tx, job_value: Text, worked_out: Published?) {
   number = draw_number(job_value)
   record = worked_out else return
   if state.draws.get(number)?.status != :sealed { return }  // It was canceled meanwhile.

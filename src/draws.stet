@@ -8,7 +8,6 @@ import server/verbs { Verbs }
 import ./closing
 import ./garage { invalid }
 import ./order
-import ./record { Record }
 import ./state { Draw, database, seed_owner }
 
 pub fn add_routes(edit router: http.Router<Text>) {
@@ -47,8 +46,8 @@ fn show(_: SignedIn<Text>, number: Int) -> DrawView {
   view(number, error.found(database.state().draws.get(number)), Clock.now())
 }
 
-fn show_record(_: SignedIn<Text>, request: Request, number: Int) -> Record {
-  database.read(request, state => error.found(state.records.get(number)))
+fn show_record(_: SignedIn<Text>, request: Request, number: Int) -> Response {
+  http.json(200, database.read(request, state => error.found(state.records.get(number)).body))
 }
 
 data Opening is Json { closes_at: Moment }

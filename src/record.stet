@@ -2,7 +2,7 @@
 import json { Json }
 import server/store
 import ./draw
-import ./inputs { Inputs }
+import ./inputs { Inputs, Standing }
 import ./order
 import ./outcome { Outcome }
 import ./safety
@@ -18,11 +18,10 @@ pub type Record {
   pub readonly inputs: Inputs,
   pub readonly outcome: Outcome,
 }
-  // allow(slow-guard): a Record is only ever read from the store, and Inputs.check limits its size.
+  // allow(slow-guard): the server only writes Records, and it's the tests that read them.
   claim safety.is_safe(@inputs, @outcome.placements)
 
 pub Record is Json
-pub Record is store.Row
 
 // Runs the draw. Fails with a 400 if the inputs make no sense.
 pub fn Record.of(take inputs: Inputs) -> Record {
@@ -32,4 +31,19 @@ pub fn Record.of(take inputs: Inputs) -> Record {
   outcome = draw.run(inputs)
   if not safety.passes(inputs, outcome.placements) { panic("the draw broke one of its rules") }
   Record { version: draw_version, commitment: order.commitment(inputs.seed), inputs, outcome }
+}
+
+// A record as it's saved. Keeping its JSON means that residents are sent the same bytes for good,
+// whatever later releases do to the types. `standings` is all that the next draw needs from it.
+pub type Published {
+  pub readonly commitment: Text,
+  pub readonly standings: Map<Text, Standing>,
+  pub readonly body: Text,
+}
+
+pub Published is store.Row
+pub Published is Equal
+
+pub fn Record.published(self) -> Published {
+  Published { commitment: @commitment, standings: @outcome.standings(), body: json.encode(self) }
 }

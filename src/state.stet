@@ -5,7 +5,7 @@ import server/saved_state { Tx }
 import server/store
 import ./garage { Garage }
 import ./inputs { Standing, Trusted, Vehicles, max_vehicles_per_apartment }
-import ./record { Record }
+import ./record { Published }
 
 // The role of the manager's account. A resident's is 0.
 pub const manager_role = 1
@@ -67,7 +67,7 @@ pub type State {
   pub draws: store.Table<Int, Draw, store.InMemory, DrawIndexes> = store.Table(),
   pub seeds: store.Table<Int, Private<Text>> = store.Table(),
   pub ballots: store.Table<Text, Private<Ballot>> = store.Table(),
-  pub records: store.Table<Int, Record> = store.Table(),
+  pub records: store.Table<Int, Published> = store.Table(),
 }
 
 pub State is store.Tables
@@ -100,7 +100,13 @@ pub fn State.check_building_may_change(self) {
 
 // How each apartment did last year. One that wasn't in the last record has nothing to make up for.
 pub fn State.standings(self) -> Map<Text, Standing> {
-  drawn = @records.all().reversed().limit(1).values().first()?.outcome.standings()
+  last = @records.all().reversed().limit(1).keys().first()
+  drawn = if last is some(number) {
+    @records.read(number, record => copy record.standings)
+  } else {
+    none
+  }
+
   Map.of(@apartments.all().to_list(), ((name, apartment)) => match drawn {
     some(standings) => (name, standings.get(name) else :first_choice)
     none => (name, apartment.first_standing)

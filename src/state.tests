@@ -120,7 +120,8 @@ test "a draw is sealed only at its deadline, and is drawn only with a record" {
 
 test "a record is written once, from its sealed draw's seed" {
   empty = inputs.Inputs { seed: "seed", garage: Garage { spaces: [] }, entries: [] }
-  (right, wrong) = (Record.of(empty), Record.of(inputs.Inputs { ..empty, seed: "other" }))
+  right = record.Record.of(empty).published()
+  wrong = record.Record.of(inputs.Inputs { ..empty, seed: "other" }).published()
   expect is_allowed(with_draw(:sealed), "", state => state.records.put(1, right))
   expect not is_allowed(with_draw(:sealed), "", state => state.records.put(1, wrong))
   expect not is_allowed(with_draw(:open), "", state => state.records.put(1, right))
