@@ -1,6 +1,9 @@
 // These tests run the real server on a simulated network, disk and clock.
 import json
 import tasks
+import server/access_test { Customer }
+import server/request_search
+import server/two_worlds
 import server/scenarios {
   Reply, TestClient, anonymous, as_user, becomes_true, day, kill, power_loss, start, wait,
 }
@@ -151,7 +154,7 @@ const deadline = `{"closes_at":"2027-03-08T09:00:00Z"}`
 data Building { manager: TestClient, ann: TestClient, bob: TestClient, cal: TestClient }
 
 // Maps the garage, moves three residents into 11, 12 and 13, and opens draw 1.
-fn open_building() -> Building {
+fn open_building(opening: Str = deadline) -> Building {
   manager = log_in("manager")
   expect manager.put("/garage", garage_map).status() == 200
   building = Building {
@@ -161,7 +164,7 @@ fn open_building() -> Building {
     cal: move_in(manager, "cal", "13"),
   }
 
-  expect manager.post("/draws", deadline).int_at("number") == 1
+  expect manager.post("/draws", opening).int_at("number") == 1
   building
 }
 
@@ -417,4 +420,48 @@ test "replaying a record's inputs gives the record, byte for byte" with scenario
     expect cal.post("/replay", sent).status() == 429
     expect building.ann.post("/replay", sent).status() == 200
   })
+}
+
+test "nobody else can tell what's on a ballot, not even a neighbor whom it names" with scenarios {
+  set_time_limit(5m)
+  two_worlds.run(with_server, worlds => {
+    // The probing takes weeks of simulated time, and closing is meant to reveal the ballots.
+    Building { manager, ann, bob, cal } = open_building(deadline.replace("2027", "2099"))
+    expect vote(bob, ballot("small", ["C2"], ["11"])).status() == 204
+    _ = worlds.secretly_either(
+      owner: ann,
+      outsiders: [manager, bob, cal, anonymous()],
+      () => vote(ann, ballot("medium", ["C1"], ["12"])),
+      () => vote(ann, ballot("large", ["B1"], ["13"])),
+    )
+
+    expect vote(bob, ballot("small", ["C1"], ["11"])).status() == 204
+    expect manager.post("/draws/1/close", "").text_at("error") == "ballots_missing"
+    worlds.also_get(["/draws/1/ballot", "/draws/1/record"])
+  })
+}
+
+// The search replays parts of this as other people, in other orders and with other values.
+fn set_up_draws(name: Str) -> Customer {
+  manager = log_in("manager")
+  _ = manager.put("/garage", garage_map)
+  resident = move_in(manager, name, name)
+  _ = manager.put("/apartments/{name}/accessibility", `{"approved":true}`)
+  draw = manager.post("/draws", deadline).int_at("number")
+  expect vote(resident, ballot("medium", ["C1", "A1"]), draw).status() == 204
+  if manager.post("/draws/{draw}/close", "").status() == 202 {
+    wait(5s)
+    _ = resident.post("/replay", resident.get("/draws/{draw}/record").json_at("inputs"))
+  } else {
+    _ = manager.post("/draws/{draw}/cancel", "")
+  }
+
+  _ = manager.put("/apartments/{name}-2", `{}`)
+  _ = invite(manager, "{name}-2")
+  Customer { people: [resident], staff: [manager] }
+}
+
+test "no sequence of requests breaks a rule or causes a panic" (seed: request_search.Seed)
+    with scenarios {
+  request_search.run(with_server, seed, set_up_draws)
 }
