@@ -121,22 +121,31 @@ pub State is saved_state.Stored {
   keeps_members = true
   keeps_jobs = true
 
+  // Every rule is checked at every change. Those with `keeps_rule` are proved too. The others hang
+  // on facts about rows that a change doesn't read, such as that only the last draw is under way.
   fn rules(before: State, after: State, edit tx: Tx) {
     State { garages, apartments, residences, draws, seeds, ballots, records } = after
     is_manager = tx.role >= manager_role
 
     garage_is_same = garages.all_changes(before.garages, (_, _, _) => false)
-    tx.guard_rule("only the manager maps the garage", is_manager or garage_is_same)
+    kept_garage = tx.keeps_rule("only the manager maps the garage", is_manager or garage_is_same)
+    proved require kept_garage
 
     rights_are_same = apartments.all_changes(before.apartments, (_, _, _) => false)
-    tx.guard_rule("only the manager says what an apartment is owed", is_manager or rights_are_same)
+    kept_rights = tx.keeps_rule(
+      "only the manager says what an apartment is owed",
+      is_manager or rights_are_same,
+    )
+    proved require kept_rights
 
     by_invitation = residences.all_changes(before.residences, (_, earlier, later) => match later {
       some(:joined(account)) => earlier is some(:invited(_)) and account == tx.user_id
       some(:invited(_)) | none => is_manager
     })
 
-    tx.guard_rule("a resident joins by the manager's invitation", by_invitation)
+    kept_by_invitation =
+      tx.keeps_rule("a resident joins by the manager's invitation", by_invitation)
+    proved require kept_by_invitation
 
     only_needs_change = before.takes_ballots(tx.now)
       and apartments.all_changes(before.apartments, (_, earlier, later) => {
@@ -145,7 +154,11 @@ pub State is saved_state.Stored {
 
     building_is_fixed =
       not before.has_draw_under_way() or (garage_is_same and (rights_are_same or only_needs_change))
-    tx.guard_rule("during a draw only approvals change, and only until closing", building_is_fixed)
+    kept_building_is_fixed = tx.keeps_rule(
+      "during a draw only approvals change, and only until closing",
+      building_is_fixed,
+    )
+    proved require kept_building_is_fixed
 
     in_order = draws.all_changes(
       before.draws,
@@ -167,7 +180,8 @@ pub State is saved_state.Stored {
           or (earlier?.closes_at == later?.closes_at and earlier?.commitment == later?.commitment)
       })
 
-    tx.guard_rule("a draw's seed and deadline never change", terms_are_fixed)
+    kept_terms_are_fixed = tx.keeps_rule("a draw's seed and deadline never change", terms_are_fixed)
+    proved require kept_terms_are_fixed
 
     own_and_in_time = ballots.all_changes(before.ballots, (apartment, _, later) => {
       is_discarded = later is none and not after.has_draw_under_way()
@@ -185,11 +199,15 @@ pub State is saved_state.Stored {
     )
     tx.guard_rule("an apartment keeps its resident while its ballot is in", voters_stay)
 
-    written_once = records.all_changes(before.records, (number, earlier, later) => {
+    records_are_fixed = records.all_old_rows(before.records, _ => false)
+    kept_records_are_fixed = tx.keeps_rule("a published record never changes", records_are_fixed)
+    proved require kept_records_are_fixed
+
+    from_own_seed = records.all_changes(before.records, (number, _, later) => {
       draw = before.draws.get(number) else return false
-      earlier is none and draw.status is :sealed and later?.commitment == draw.commitment
+      draw.status is :sealed and later?.commitment == draw.commitment
     })
 
-    tx.guard_rule("a record is written once, from its sealed draw's seed", written_once)
+    tx.guard_rule("a record comes from its sealed draw's seed", from_own_seed)
   }
 }
