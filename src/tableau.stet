@@ -5,11 +5,12 @@
 // Keeps `a * b + c * d` inside an Int, for any numbers in a row.
 const max_magnitude = 1 << 30
 
-// The work ran out, or the numbers grew too large, before the question was settled.
+// The work or the memory ran out, or the numbers grew too large, before the question was settled.
 pub data GaveUp {}
 
 // Work is counted in terms visited, and not in time, so that a replay stops at the same point.
-pub data Budget { work_left: Int }
+// Memory is counted in terms too, which take 16 to 32 bytes each.
+pub data Budget { work_left: Int, max_terms: Int = 2_000_000 }
 
 pub fn Budget.spend(edit self, work: Int) {
   @work_left -= work
@@ -114,6 +115,8 @@ pub fn Tableau.new(costs: [Int]) -> Tableau {
   Tableau { cost: Row { variable: -1, constant: 0, terms }, variable_count: costs.size }
 }
 
+pub fn Tableau.term_count(self) -> Int { @cost.terms.size + @rows.sum(row => row.terms.size) }
+
 // Demands that `(constant + terms) / scale` isn't negative, by giving that value a variable of its
 // own. The terms have to be in order, and of variables that have no row.
 pub fn Tableau.demand(edit self, constant: Int, take terms: List<Term>, scale: Int = 1) {
@@ -163,8 +166,11 @@ fn Tableau.cheapest_to_raise(self, row: Row) -> Int? {
 pub fn Tableau.pivot(edit self, at: Int, entering: Int, edit budget: Budget) {
   budget.spend(@rows.size)
   definition = @rows[at].solved_for(entering)
+  var terms = 0
   for index, edit row in @rows {
     if index != at { row.substitute(definition, edit budget) }
+    terms += row.terms.size
+    if terms > budget.max_terms { fail GaveUp {} }
   }
 
   @cost.substitute(definition, edit budget)

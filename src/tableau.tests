@@ -28,7 +28,8 @@ test "finds that there is no solution" {
 }
 
 test "gives up when the budget runs out" {
-  var tableau = two_demands(), budget = Budget { work_left: 3 }
+  var tableau = two_demands()
+  var budget = each(Budget { work_left: 3 }, Budget { work_left: 1_000, max_terms: 3 })
   expect tableau.settle(edit budget) fails GaveUp {}
 }
 

@@ -33,8 +33,10 @@ pub fn solve(problem: Problem, edit budget: Budget) -> List<Int>? {
     row = branch.rows.filter(is_fraction).min_by(it => it.variable)
       else return values(branch, problem.variables)
 
+    budget.spend(branch.term_count() + branches.sum(it => it.rows.size))
+    if branches.sum(it => it.term_count()) > budget.max_terms { fail GaveUp {} }
+
     // The row's variable is either at most `floor` or at least `floor + 1`.
-    budget.spend(branch.rows.sum(it => it.terms.size))
     floor = row.constant / row.scale
     var lower = copy branch
     lower.demand(floor * row.scale - row.constant, negated(row.terms), row.scale)
