@@ -1,6 +1,8 @@
 // What a draw publishes.
+import error
 import json { Json }
 import server/store
+import ./allocation { Effort }
 import ./draw
 import ./inputs { Inputs, Standing }
 import ./order
@@ -23,12 +25,17 @@ pub type Record {
 
 pub Record is Json
 
-// Runs the draw. Fails with a 400 if the inputs make no sense.
-pub fn Record.of(take inputs: Inputs) -> Record {
+// Runs the draw. Fails with a 400 if the inputs make no sense, or with a 422 in the unlikely case
+// that the search gave up on a need, and so may have given its bay to someone else.
+pub fn Record.of(take inputs: Inputs, effort: Effort = Effort {}) -> Record {
   claim if succeeds { result.inputs == old inputs }
 
   inputs.check()
-  outcome = draw.run(inputs)
+  outcome = draw.run(inputs, effort)
+  if outcome.placements.any(placement => placement.no_bay == :undecided) {
+    fail error.new(422, "The search couldn't settle the accessibility needs.", code: "undecided")
+  }
+
   if not safety.passes(inputs, outcome.placements) { panic("the draw broke one of its rules") }
   Record { version: draw_version, commitment: order.commitment(inputs.seed), inputs, outcome }
 }
