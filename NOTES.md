@@ -26,3 +26,21 @@
 6. Until closing, nobody else can read or change my ballot, not even the manager, and nobody can
    learn the seed.
 7. A published record never changes, and replaying it gives the same result.
+
+## Other rules
+- An approved need is for the first vehicle on the apartment's ballot, and stays approved from year
+  to year. That vehicle gets a bay if it can, even if it ranked an ordinary space higher.
+- An apartment's vehicles choose in the order of its ballot, and its worst placed one sets its
+  standing. Ordinary spaces that were missed because a bay was promised don't count against that.
+- An apartment that ranked nothing, or wasn't in the last draw, counts as having had its first
+  choice. A canceled draw doesn't count as the last draw.
+- A ballot is refused if it ranks a space that the vehicle doesn't fit, or names a space or a
+  neighbor that doesn't exist or is named twice.
+- Ballots are deleted once their draw is drawn or canceled, so each draw needs new ones.
+- Until a record is out, only the manager and the apartment itself see its approval, and whether it
+  has sent a ballot.
+- An apartment has one account. A manager who lives in the building joins with a second one.
+- An invitation doesn't expire, but works once, and a newer one replaces it. A resident who forgets
+  their password is removed and invited again, which has to wait if their ballot is in.
+- Names of spaces and apartments are 1 to 24 ASCII letters, digits or hyphens, and case matters.
+- Each account may replay 20 times an hour.

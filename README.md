@@ -1,3 +1,137 @@
 # Condominium Parking Draw
 
-An HTTP service that redraws a building's parking spaces from sealed preferences.
+An HTTP service that redraws one building's parking spaces from sealed preferences. It allows for
+car sizes, accessible bays, and pairs of spaces where one car parks behind another, and it publishes
+a record that any resident can replay.
+
+## Running it
+
+    stet build
+    MANAGER_NAME=manager MANAGER_PASSWORD='a long password' tmp/main
+
+It listens on `HOST` and `PORT` (127.0.0.1 and 8080), and keeps its data in the folder `DATA`
+(data/). The manager's account is made at the first start. Here is a whole draw, in another shell:
+
+```sh
+api() { curl -sS -X "$2" "127.0.0.1:8080$3" -H 'Content-Type: application/json' \
+  ${1:+-H "Authorization: Bearer $1"} ${4:+-d "$4"}; }
+field() { python3 -c "import json, sys; print(json.dumps(json.load(sys.stdin)['$1']).strip('\"'))"; }
+move_in() {
+  api "$manager" PUT "/apartments/$1" '{"allowance": 1}'
+  code=$(api "$manager" POST "/apartments/$1/invitation" | field code)
+  api '' POST /join "{\"name\": \"$2\", \"password\": \"my own password\", \"code\": \"$code\"}" | field token
+}
+
+manager=$(api '' POST /login '{"name": "manager", "password": "a long password"}' | field token)
+api "$manager" PUT /garage '{
+  "spaces": [{"name": "A1", "size": "large", "accessible": true},
+             {"name": "B1", "size": "medium"}, {"name": "B2", "size": "small"}],
+  "pairs": [{"front": "B1", "back": "B2"}]}'
+ana=$(move_in 11 ana); bia=$(move_in 12 bia); caio=$(move_in 21 caio)
+api "$manager" PUT /apartments/21/accessibility '{"approved": true}'
+api "$manager" POST /draws '{"closes_at": "2099-03-01T20:00:00-03:00"}'
+
+api "$ana" PUT /draws/1/ballot '{"vehicles": [{"size": "small", "choices": ["B1", "B2"]}], "trusts": ["12"]}'
+api "$bia" PUT /draws/1/ballot '{"vehicles": [{"size": "medium", "choices": ["A1", "B1"]}], "trusts": ["11"]}'
+api "$caio" PUT /draws/1/ballot '{"vehicles": [{"size": "small", "choices": ["A1"]}]}'
+
+api "$manager" POST /draws/1/close; sleep 1
+record=$(api "$ana" GET /draws/1/record)
+echo "$record" | field outcome
+[ "$(api "$ana" POST /replay "$(echo "$record" | field inputs)")" = "$record" ] && echo 'It replays.'
+```
+
+21 gets A1, 12 gets B1, and 11 gets B2, whoever goes first, since 12's car doesn't fit B2.
+
+## Routes
+
+Send the token from `/login` or `/join` as a bearer token. A refusal has an `error` code and a
+`message`, and a `field` if one is at fault.
+
+| Route | Who | What it does |
+|-|-|-|
+| `POST /join` | invited | Makes an apartment's account, from `name`, `password` and `code` |
+| `POST /login`, `POST /logout` | all | Begins a session from `name` and `password`, or ends it |
+| `PUT /password` | all | Takes `old_password` and `new_password`, and returns a new token |
+| `GET /garage`, `GET /apartments` | all | Shows the building |
+| `PUT /garage` | manager | Maps the `spaces` (`small`, `medium` or `large`) and blocking `pairs` |
+| `PUT`, `DELETE /apartments/:name` | manager | Sets its `allowance` of spaces and, before the first draw, its `last_year`, or removes it |
+| `PUT /apartments/:name/accessibility` | manager | Sets whether its need is `approved` |
+| `POST /apartments/:name/invitation` | manager | Returns a `code` to hand to its resident |
+| `DELETE /apartments/:name/resident` | manager | Removes its account or its invitation |
+| `POST /draws` | manager | Opens a draw, which runs by itself at `closes_at` |
+| `POST /draws/:number/close` | manager | Closes it early, if every apartment has sent a ballot |
+| `POST /draws/:number/cancel` | manager | Cancels one that isn't drawn yet |
+| `GET /draws`, `GET /draws/:number` | all | Shows the `status`: `open`, `closed`, `drawn` or `canceled` |
+| `PUT`, `GET`, `DELETE /draws/:number/ballot` | resident | Their own `vehicles`, each with a `size` and ranked `choices`, and the apartments it `trusts` |
+| `GET /draws/:number/record` | all | The `inputs`, with the seed, and the `outcome` |
+| `POST /replay` | all | Returns the record for the `inputs` that are sent, and saves nothing |
+| `GET /healthz` | public | Says that the server is up |
+
+"All" means the manager and the residents. There may be 1,000 spaces and 2,000 vehicles, with 6
+vehicles to an apartment, 100 choices to a vehicle and 10 trusted neighbors to a ballot.
+
+## How the draw works
+
+1. **Seed.** The server picks a secret seed when the draw opens, and shows its SHA-256 as the
+   `commitment`. The record reveals it.
+2. **Order.** Apartments go by `last_year`, worst first: `no_space`, `vehicle_left_out`, `leftover`
+   (none of its choices), `lower_choice`, `top_five`, `first_choice`. Among equals, the lowest
+   SHA-256 of `SEED:APARTMENT` goes first.
+3. **Room.** In that order, each approved need is promised an accessible bay, if it can have one
+   along with those promised already. Ordinary room is then promised in the same way: to needs that
+   no bay was left for, to first vehicles, to second vehicles, and so on. A vehicle with no promise
+   is left out.
+4. **Choices.** Approved needs choose first, and then each apartment in order. A vehicle gets the
+   best of its choices that still lets every promise be kept.
+5. **Leftovers.** Each vehicle that got none of its choices then takes the first space on the map
+   that lets every promise be kept.
+
+The outcome says why each better choice was missed: `taken`, `not_accessible`, `no_trust` (its pair
+went to someone you may not share with), `no_room` (a promise would have been broken) or
+`undecided`.
+
+Telling whether there's room takes a search, which is limited to about a minute's work for the whole
+draw. A search that reaches its limit counts as a refusal, and the record then says `undecided` and
+`"exact": false`. The four safety rules below still hold, but someone may have missed a choice, or a
+space, that they could have had. That takes a large garage that's nearly all pairs, with trust
+running all through the building. A full garage of 1,000 spaces, half of them in pairs, was drawn
+exactly in 10 seconds. If an accessibility need is undecided, no record is published, and the draw
+stays `closed` until the manager cancels it.
+
+## What's proved, and what's tested
+
+**Checked on every draw.** No record can be made without passing a check of these four rules, and
+the check is proved to test exactly them (src/safety.stet). That the draw's answer passes is tested.
+- Nobody is given a space that their vehicle doesn't fit.
+- An approved need has an accessible bay, unless every one that it fits is held by another approved
+  need, or is paired with a space that is.
+- A blocking pair goes only to one apartment, or to two that named each other.
+- No space is assigned twice.
+
+**Proved:**
+- The order has every entered apartment once, and nobody goes ahead of one that did worse last year.
+- Trimming the ballots' trust for the record keeps exactly the names that were returned.
+- A saved ballot is opened only for the account that it's saved under, or when a closed draw is
+  worked out. A seed is opened only for the latter.
+- Only the manager changes the map or what an apartment is owed, and an account is attached only to
+  an apartment that the manager invited.
+- During a draw the map and the apartments are fixed, apart from approvals until closing.
+- A draw's seed and deadline never change, and nor does a published record.
+
+**Checked at every change to the data:** only its resident changes a ballot, and only until closing;
+an apartment keeps its resident while its ballot is in; a draw goes through its steps in order; and
+a record comes from the seed that was committed to.
+
+**Only tested:**
+- That the draw follows the order, that each vehicle gets its best choice that leaves room, and that
+  nobody is left out needlessly. 1,500 small garages are compared with a draw that tries every
+  arrangement.
+- That a record's inputs are the ballots that were sent, that names are unique, that last year's
+  standing is worked out rightly, and that a record replays.
+- That invitation codes are checked, that no reply gives away a sealed ballot, and that closing
+  survives races, crashes and a failing disk.
+- The largest sizes, by test/run.py and slow/crowded.sh, which also audit the records independently.
+
+**Taken on trust:** whoever can read the data folder can read the ballots and the seed. The manager
+hands out the invitations, and so could vote for an apartment whose resident hasn't.
