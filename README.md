@@ -56,7 +56,7 @@ Send the token from `/login` or `/join` as a bearer token. A refusal has an `err
 | `GET /garage`, `GET /apartments` | all | Shows the building |
 | `PUT /garage` | manager | Maps the `spaces` (`small`, `medium` or `large`) and blocking `pairs` |
 | `PUT`, `DELETE /apartments/:name` | manager | Sets its `allowance` of spaces and, before the first draw, its `last_year`, or removes it |
-| `PUT /apartments/:name/accessibility` | manager | Sets whether its need is `approved` |
+| `PUT /apartments/:name/accessibility` | manager | Sets whether its need is `approved`, and returns the first draw that this counts in |
 | `POST /apartments/:name/invitation` | manager | Returns a `code` to hand to its resident |
 | `DELETE /apartments/:name/resident` | manager | Removes its account or its invitation |
 | `POST /draws` | manager | Opens a draw, which runs by itself at `closes_at` |

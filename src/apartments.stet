@@ -84,11 +84,16 @@ fn remove(manager: Staff<Text>, request: Request, name: Name) -> Response {
 
 data Decision is Json { approved: Bool }
 
+// The first draw that a decision counts in. Without it, a manager who decided just after a draw had
+// finished would think that they were in time.
+data Decided is Json { from_draw: Int }
+
 fn decide_need(manager: Staff<Text>, request: Request, name: Name, decision: Decision) -> Response {
   database.write(request, manager, (state, tx) => {
     apartment = error.found(state.apartments.get(name))
     if not state.takes_ballots(tx.now) { state.check_building_may_change() }
     state.apartments.put(name, Apartment { ..apartment, approved_need: decision.approved })
-    http.empty(204)
+    from_draw = state.draws.size() + if state.has_draw_under_way() { 0 } else { 1 }
+    http.json_of(200, Decided { from_draw })
   })
 }

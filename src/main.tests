@@ -72,7 +72,7 @@ test "the manager lists apartments, and approves a need" with scenarios {
     manager = log_in("manager")
     expect manager.put("/apartments/11", `{"last_year":"no_space"}`).status() == 204
     expect manager.put("/apartments/12", `{}`).status() == 204
-    expect manager.put("/apartments/11/accessibility", `{"approved":true}`).status() == 204
+    expect manager.put("/apartments/11/accessibility", `{"approved":true}`).int_at("from_draw") == 1
     expect manager.put("/apartments/11", `{"allowance":2}`).status() == 204
     expect manager.put("/apartments/11", `{"allowance":0}`).status() == 400
     expect manager.put("/apartments/13/accessibility", `{"approved":true}`).status() == 404
@@ -193,11 +193,12 @@ test "the building is fixed during a draw, but needs are approved until closing"
     expect manager.put("/garage", garage_map).status() == 409
     expect manager.put("/apartments/11", `{"allowance":2}`).status() == 409
     expect manager.delete("/apartments/11").status() == 409
-    expect manager.put("/apartments/11/accessibility", `{"approved":true}`).status() == 204
+    expect manager.put("/apartments/11/accessibility", `{"approved":true}`).int_at("from_draw") == 1
 
     wait(7 * day)
     expect manager.get("/draws/1").text_at("status") == "drawn"
     expect manager.put("/garage", garage_map).status() == 200
+    expect manager.put("/apartments/12/accessibility", `{"approved":true}`).int_at("from_draw") == 2
   })
 }
 
@@ -282,7 +283,7 @@ test "the draw runs by itself at the deadline, from the seed that was promised" 
     Building { manager, cal, .. } = building
     commitment = cal.get("/draws/1").text_at("commitment")
     vote_all(building)
-    expect manager.put("/apartments/13/accessibility", `{"approved":true}`).status() == 204
+    expect manager.put("/apartments/13/accessibility", `{"approved":true}`).int_at("from_draw") == 1
     expect manager.get("/draws/1/record").status() == 404
 
     wait(7 * day)
@@ -330,16 +331,22 @@ test "a ballot or an approval that races with closing counts if, and only if, it
     building = open_building()
     Building { manager, ann, cal, .. } = building
     vote_all(building)
-    statuses = simulate(only: [], () => tasks.map_index(3, at => match at {
-      0 => manager.post("/draws/1/close", "").status()
-      1 => vote(ann, ballot("small", ["A1"])).status()
-      else => manager.put("/apartments/13/accessibility", `{"approved":true}`).status()
+    replies = simulate(only: [], () => tasks.map_index(3, at => match at {
+      0 => manager.post("/draws/1/close", "")
+      1 => vote(ann, ballot("small", ["A1"]))
+      else => manager.put("/apartments/13/accessibility", `{"approved":true}`)
     }))
 
     entries = record_of(cal).inputs.entries
-    expect statuses[0] == 202
-    expect statuses[1] == if entries[0].vehicles[0].choices == ["A1"] { 204 } else { 409 }
-    expect statuses[2] == if entries[2].approved_need { 204 } else { 409 }
+    expect replies[0].status() == 202
+    expect replies[1].status() == if entries[0].vehicles[0].choices == ["A1"] { 204 } else { 409 }
+
+    // An approval is refused while the draw is worked out, and after that it's for the next one.
+    if manager.get("/apartments").json_at("apartments.2.approved_need") == "true" {
+      expect replies[2].int_at("from_draw") == if entries[2].approved_need { 1 } else { 2 }
+    } else {
+      expect replies[2].status() == 409 and not entries[2].approved_need
+    }
   })
 }
 
@@ -463,5 +470,6 @@ fn set_up_draws(name: Str) -> Customer {
 
 test "no sequence of requests breaks a rule or causes a panic" (seed: request_search.Seed)
     with scenarios {
+  set_time_limit(5m)
   request_search.run(with_server, seed, set_up_draws)
 }
