@@ -1,11 +1,12 @@
-// The four things that a draw must never get wrong, and a check for each. They're stated on the
-// names that residents see, and share no code with the search that they judge.
+// The things that a draw must never get wrong, and a check for each. They're stated on the names
+// that residents see, and share no code with the search that they judge.
 import ./garage { CarSize, Garage, Name, Space }
 import ./inputs { Entry, Inputs }
 import ./outcome { Placement }
 
 pub spec fn is_safe(inputs: Inputs, placements: [Placement]) -> Bool {
-  every_vehicle_fits(inputs, placements)
+  every_vehicle_once(inputs, placements)
+    and every_vehicle_fits(inputs, placements)
     and needs_come_first(inputs, placements)
     and pairs_are_trusted(inputs, placements)
     and no_space_twice(placements)
@@ -14,10 +15,47 @@ pub spec fn is_safe(inputs: Inputs, placements: [Placement]) -> Bool {
 pub fn passes(inputs: Inputs, placements: [Placement]) -> Bool {
   claim result == is_safe(inputs, placements)
 
-  check_fit(inputs, placements)
+  check_once(inputs, placements)
+    and check_fit(inputs, placements)
     and check_needs(inputs, placements)
     and check_pairs(inputs, placements)
     and check_distinct(placements)
+}
+
+// ## The result has each entered vehicle exactly once, and no other
+
+spec fn every_vehicle_once(inputs: Inputs, placements: [Placement]) -> Bool {
+  every entry in inputs.entries { lists_once(placements, entry) } and every placed in placements {
+    any entry in inputs.entries {
+      entry.apartment == placed.apartment and placed.vehicle < entry.vehicles.size
+    }
+  }
+}
+
+spec fn lists_once(placements: [Placement], entry: Entry) -> Bool {
+  every number in 0..entry.vehicles.size {
+    placements.count(it => it.apartment == entry.apartment and it.vehicle == number) == 1
+  }
+}
+
+fn check_once(inputs: Inputs, placements: [Placement]) -> Bool {
+  claim result == every_vehicle_once(inputs, placements)
+
+  inputs.entries.all(entry => is_listed_once(placements, entry))
+    and placements.all(placed => inputs.entries.any(entry => {
+      entry.apartment == placed.apartment and placed.vehicle < entry.vehicles.size
+    }))
+}
+
+fn is_listed_once(placements: [Placement], entry: Entry) -> Bool {
+  claim result == lists_once(placements, entry)
+
+  for number in 0..entry.vehicles.size {
+    times = placements.count(it => it.apartment == entry.apartment and it.vehicle == number)
+    if times != 1 { return false }
+  }
+
+  true
 }
 
 // ## Nobody is given a space that their vehicle doesn't fit

@@ -1,10 +1,11 @@
 import ./garage { Pair }
 import ./inputs { Vehicle }
 
-// 11 and 12 named each other, 13 named 11 in vain, and 14 has an approved need.
+// 11 and 12 named each other, 13 named 11 in vain, and 14 has an approved need. Each vehicle also
+// has an ordinary space to fall back on, such as "11-0", so that a test can break just one rule.
 fn building() -> Inputs {
   small = Vehicle { size: :small }
-  spaces = [
+  var spaces: List<Space> = [
     Space { name: "bay", size: :medium, accessible: true },
     Space { name: "front", size: :large },
     Space { name: "back", size: :small },
@@ -18,6 +19,12 @@ fn building() -> Inputs {
     Entry { apartment: "14", vehicles: [small, small], approved_need: true },
   ]
 
+  for entry in entries {
+    for number in 0..entry.vehicles.size {
+      spaces.push(Space { name: "{entry.apartment}-{number}", size: :large })
+    }
+  }
+
   pairs = [Pair { front: "front", back: "back" }]
   Inputs { seed: "", garage: Garage { spaces, pairs }, entries }
 }
@@ -26,8 +33,34 @@ fn placed(given: [(Name, Size, Name)]) -> List<Placement> {
   given.map(((apartment, vehicle, space)) => Placement { apartment, vehicle, space })
 }
 
+// The given placements, and one for each of the building's other vehicles.
+fn with_the_rest(given: [(Name, Size, Name)]) -> List<Placement> {
+  var placements = placed(given)
+  for Entry { apartment, vehicles, .. } in building().entries {
+    for vehicle in 0..vehicles.size {
+      if given.any(it => it.0 == apartment and it.1 == vehicle) { continue }
+      placements.push(Placement { apartment, vehicle, space: "{apartment}-{vehicle}" })
+    }
+  }
+
+  placements
+}
+
 fn passes_with_need_met(given: [(Name, Size, Name)]) -> Bool {
-  passes(building(), placed(given) + placed([("14", 0, "bay")]))
+  passes(building(), with_the_rest(given + [("14", 0, "bay")]))
+}
+
+test "a vehicle that's missing, listed twice or never entered is caught" {
+  whole = with_the_rest([("14", 0, "bay")])
+  expect passes(building(), whole)
+  expect not passes(building(), whole.filter(it => it.apartment != "12"))
+  expect not passes(building(), whole + placed([("12", 0, "single")]))
+  for (apartment, vehicle) in [("12", 0), ("12", 1), ("99", 0)] {
+    expect not passes(building(), whole + [Placement { apartment, vehicle }])
+  }
+
+  no_needs = Inputs { ..building(), entries: building().entries.filter(it => not it.approved_need) }
+  expect not passes(no_needs, [])
 }
 
 test "a vehicle that doesn't fit is caught, as is one or a space that doesn't exist" {
@@ -39,8 +72,9 @@ test "a vehicle that doesn't fit is caught, as is one or a space that doesn't ex
 
 test "a need that's passed over is caught" {
   expect not passes(building(), [])
-  expect not passes(building(), placed([("14", 0, "single"), ("12", 0, "bay")]))
-  expect not passes(building(), placed([("14", 0, "single"), ("14", 1, "bay")]))
+  expect not passes(building(), with_the_rest([]))
+  expect not passes(building(), with_the_rest([("14", 0, "single"), ("12", 0, "bay")]))
+  expect not passes(building(), with_the_rest([("14", 0, "single"), ("14", 1, "bay")]))
 }
 
 test "a pair without trust both ways is caught" {
