@@ -18,6 +18,11 @@ pub data Placement {
 
 pub Placement is Json
 
+// The search gave up on a bay for an approved need, or on the ordinary room that it's owed instead.
+pub fn Placement.has_undecided_need(self) -> Bool {
+  @no_bay == :undecided or (@no_bay is not none and @left_out == :undecided)
+}
+
 // `order` lists the apartments, and `placements` the vehicles in the order that they chose. `exact`
 // is false if any search for room was undecided, so that a choice may have been refused needlessly.
 pub data Outcome is Json {

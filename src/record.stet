@@ -21,18 +21,18 @@ pub type Record {
   pub readonly outcome: Outcome,
 }
   // allow(slow-guard): the server only writes Records, and it's the tests that read them.
-  claim safety.is_safe(@inputs, @outcome.placements)
+  claim safety.passes(@inputs, @outcome.placements)
 
 pub Record is Json
 
 // Runs the draw. Fails with a 400 if the inputs make no sense, or with a 422 in the unlikely case
-// that the search gave up on a need, and so may have given its bay to someone else.
+// that the search gave up on a need, and so may have given its space to someone else.
 pub fn Record.of(take inputs: Inputs, effort: Effort = Effort {}) -> Record {
   claim if succeeds { result.inputs == old inputs }
 
   inputs.check()
   outcome = draw.run(inputs, effort)
-  if outcome.placements.any(placement => placement.no_bay == :undecided) {
+  if outcome.placements.any(placement => placement.has_undecided_need()) {
     fail error.new(422, "The search couldn't settle the accessibility needs.", code: "undecided")
   }
 

@@ -1,3 +1,5 @@
+import ./garage { CarSize, Garage, Space }
+import ./inputs { Entry, Vehicle }
 import ./model
 
 test "every draw passes the check, and its published inputs give the same record again" {
@@ -25,4 +27,28 @@ test "a draw whose searches give up is still safe, or is refused if a need was u
   }
 
   expect inexact > 100 and refused > 10
+}
+
+// There's no bay. 11 is first promised the large space, so finding room for 12 takes a search.
+test "wherever the search runs out, a need never loses its only space to an ordinary vehicle" {
+  (small, large) = (Vehicle { size: :small, choices: ["S"] }, Vehicle { size: :large })
+  spaces = [Space { name: "L", size: :large }, Space { name: "S", size: :small }]
+  entries = [
+    Entry { apartment: "11", last_year: :no_space, approved_need: true, vehicles: [small] },
+    Entry { apartment: "12", approved_need: true, vehicles: [large] },
+    Entry { apartment: "13", vehicles: [small] },
+  ]
+
+  var published = 0
+  for in_all in 0..200 {
+    building = Inputs { seed: "", garage: Garage { spaces }, entries }
+    record = Record.of(building, Effort { in_all }) catch error.Error { status: 422, .. } {
+      continue
+    }
+
+    expect record.outcome.placements.map(it => it.space else "none") == ["S", "L", "none"]
+    published += 1
+  }
+
+  expect 100 < published < 200
 }

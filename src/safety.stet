@@ -93,77 +93,135 @@ fn check_fit(inputs: Inputs, placements: [Placement]) -> Bool {
 
 // ## Approved accessibility needs are met first
 
-// An approved vehicle has an accessible bay, unless each one that it fits is held by another
-// approved vehicle, or is paired with a space that is.
+// An approved vehicle only misses a bay because of approved vehicles that are in bays, and only
+// goes without any space because of approved vehicles.
 spec fn needs_come_first(inputs: Inputs, placements: [Placement]) -> Bool {
-  every entry in inputs.entries {
-    if entry.approved_need and not has_bay(inputs.garage, placements, entry.apartment) {
-      every bay in inputs.garage.spaces {
-        if bay.accessible and fits(entry.vehicles[0].size, bay.size) {
-          serves_need(inputs, placements, bay.name) or any pair in inputs.garage.pairs {
-            (pair.front == bay.name and serves_need(inputs, placements, pair.back))
-              or (pair.back == bay.name and serves_need(inputs, placements, pair.front))
-          }
-        }
-      }
-    }
-  }
+  spaces = inputs.garage.spaces
+  needs = placements.filter(placed => is_need(inputs.entries, placed))
+  only_kept_out_by(
+    inputs,
+    rivals: needs.filter(placed => has_bay(spaces, placed)),
+    wanting: needs.filter(placed => not has_bay(spaces, placed)),
+    spaces: spaces.filter(space => space.accessible),
+  ) and only_kept_out_by(inputs, needs, needs.filter(placed => placed.space is none), spaces)
 }
 
-spec fn has_bay(garage: Garage, placements: [Placement], apartment: Name) -> Bool {
-  any placed in placements {
-    placed.apartment == apartment
-      and placed.vehicle == 0
-      and any space in garage.spaces { space.accessible and placed.space == space.name }
-  }
+spec fn is_need(entries: [Entry], placed: Placement) -> Bool {
+  placed.vehicle == 0
+    and any entry in entries { entry.approved_need and entry.apartment == placed.apartment }
 }
 
-spec fn serves_need(inputs: Inputs, placements: [Placement], space: Name) -> Bool {
-  any placed in placements {
-    placed.space == space and placed.vehicle == 0 and any entry in inputs.entries {
-      entry.approved_need and entry.apartment == placed.apartment
-    }
-  }
+spec fn has_bay(spaces: [Space], placed: Placement) -> Bool {
+  any space in spaces { space.accessible and placed.space == space.name }
 }
 
 fn check_needs(inputs: Inputs, placements: [Placement]) -> Bool {
   claim result == needs_come_first(inputs, placements)
 
-  open_bays = inputs.garage.spaces.filter(space => is_open_bay(inputs, placements, space))
-  inputs.entries.all(entry => {
-    not entry.approved_need
-      or is_in_bay(inputs.garage, placements, entry.apartment)
-      or not open_bays.any(bay => entry.vehicles[0].size.fits_in(bay.size))
+  spaces = inputs.garage.spaces
+  needs = placements.filter(placed => is_approved(inputs.entries, placed))
+  check_kept_out(
+    inputs,
+    rivals: needs.filter(placed => is_in_bay(spaces, placed)),
+    wanting: needs.filter(placed => not is_in_bay(spaces, placed)),
+    spaces: spaces.filter(space => space.accessible),
+  ) and check_kept_out(inputs, needs, needs.filter(placed => placed.space is none), spaces)
+}
+
+fn is_approved(entries: [Entry], placed: Placement) -> Bool {
+  claim result == is_need(entries, placed)
+
+  placed.vehicle == 0
+    and entries.any(entry => entry.approved_need and entry.apartment == placed.apartment)
+}
+
+fn is_in_bay(spaces: [Space], placed: Placement) -> Bool {
+  claim result == has_bay(spaces, placed)
+
+  spaces.any(space => space.accessible and placed.space == space.name)
+}
+
+// Each of `spaces` that a vehicle in `wanting` fits is held by one of `rivals`, or is paired with
+// the space of a rival that it may not share with.
+spec fn only_kept_out_by(
+  inputs: Inputs,
+  rivals: [Placement],
+  wanting: [Placement],
+  spaces: [Space],
+) -> Bool {
+  every space in spaces {
+    every entry in inputs.entries {
+      if wants(wanting, entry, space.size) { is_kept_out(inputs, rivals, entry, space.name) }
+    }
+  }
+}
+
+spec fn wants(wanting: [Placement], entry: Entry, size: CarSize) -> Bool {
+  any placed in wanting {
+    placed.apartment == entry.apartment
+      and placed.vehicle < entry.vehicles.size
+      and fits(entry.vehicles[placed.vehicle].size, size)
+  }
+}
+
+spec fn is_kept_out(inputs: Inputs, rivals: [Placement], entry: Entry, space: Name) -> Bool {
+  any rival in rivals {
+    is_trusted = rival.apartment == entry.apartment
+      or (entry.trusts.has(rival.apartment)
+        and named(inputs.entries, rival.apartment, entry.apartment))
+    rival.space == space or (is_beside(inputs.garage, rival, space) and not is_trusted)
+  }
+}
+
+spec fn is_beside(garage: Garage, placed: Placement, space: Name) -> Bool {
+  any pair in garage.pairs {
+    (pair.front == space and placed.space == pair.back)
+      or (pair.back == space and placed.space == pair.front)
+  }
+}
+
+fn check_kept_out(
+  inputs: Inputs,
+  rivals: [Placement],
+  wanting: [Placement],
+  spaces: [Space],
+) -> Bool {
+  claim result == only_kept_out_by(inputs, rivals, wanting, spaces)
+
+  // Going by size finds who fits just three times, and not once for each of a thousand spaces.
+  [CarSize.small, :medium, :large].all(size => {
+    fitting = inputs.entries.filter(entry => has_vehicle_for(wanting, entry, size))
+    spaces.all(space => space.size != size or is_closed_to(inputs, rivals, fitting, space.name))
   })
 }
 
-fn is_open_bay(inputs: Inputs, placements: [Placement], bay: Space) -> Bool {
-  bay.accessible
-    and not is_used_for_need(inputs, placements, bay.name)
-    and not inputs.garage.pairs.any(pair => {
-      (pair.front == bay.name and is_used_for_need(inputs, placements, pair.back))
-        or (pair.back == bay.name and is_used_for_need(inputs, placements, pair.front))
-    })
-}
+fn has_vehicle_for(wanting: [Placement], entry: Entry, size: CarSize) -> Bool {
+  claim result == wants(wanting, entry, size)
 
-fn is_in_bay(garage: Garage, placements: [Placement], apartment: Name) -> Bool {
-  claim result == has_bay(garage, placements, apartment)
-
-  placements.any(placed => {
-    placed.apartment == apartment
-      and placed.vehicle == 0
-      and garage.spaces.any(space => space.accessible and placed.space == space.name)
+  wanting.any(placed => {
+    placed.apartment == entry.apartment
+      and placed.vehicle < entry.vehicles.size
+      and entry.vehicles[placed.vehicle].size.fits_in(size)
   })
 }
 
-fn is_used_for_need(inputs: Inputs, placements: [Placement], space: Name) -> Bool {
-  claim result == serves_need(inputs, placements, space)
+fn is_closed_to(inputs: Inputs, rivals: [Placement], entries: [Entry], space: Name) -> Bool {
+  claim result == every entry in entries { is_kept_out(inputs, rivals, entry, space) }
 
-  placements.any(placed => {
-    placed.space == space
-      and placed.vehicle == 0
-      and inputs.entries.any(entry => entry.approved_need and entry.apartment == placed.apartment)
-  })
+  if entries.is_empty() or rivals.any(rival => rival.space == space) { return true }
+
+  pairs = inputs.garage.pairs.filter(pair => pair.front == space or pair.back == space)
+  neighbors =
+    rivals.filter(rival => pairs.any(pair => rival.space == pair.front or rival.space == pair.back))
+  entries.all(
+    entry => neighbors.any(rival => not would_share(inputs.entries, entry, rival.apartment))
+  )
+}
+
+fn would_share(entries: [Entry], entry: Entry, other: Name) -> Bool {
+  other == entry.apartment
+    or (entry.trusts.has(other)
+      and entries.any(it => it.apartment == other and it.trusts.has(entry.apartment)))
 }
 
 // ## A blocking pair goes only to one apartment, or to two that named each other

@@ -77,6 +77,55 @@ test "a need that's passed over is caught" {
   expect not passes(building(), with_the_rest([("14", 0, "single"), ("14", 1, "bay")]))
 }
 
+fn need(apartment: Name, trusts: List<Name> = []) -> Entry {
+  Entry { apartment, approved_need: true, vehicles: [Vehicle { size: :medium }], trusts }
+}
+
+fn ordinary(apartment: Name, trusts: List<Name> = []) -> Entry {
+  Entry { ..need(apartment, trusts), approved_need: false }
+}
+
+// Checks a result in a garage that's just one pair, where `bays` says which halves are accessible.
+fn passes_in_pair(bays: [Str], given: [(Entry, Name?)]) -> Bool {
+  spaces = ["front", "back"].map(name => Space { name, size: :medium, accessible: bays.has(name) })
+  garage = Garage { spaces, pairs: [Pair { front: "front", back: "back" }] }
+  passes(
+    Inputs { seed: "", garage, entries: given.map(it => it.0) },
+    given.map(((entry, space)) => Placement { apartment: entry.apartment, vehicle: 0, space }),
+  )
+}
+
+test "an empty bay beside another need is only excused if the two may not share" {
+  (held, bays) = (each("front", "back"), ["front", "back"])
+  expect not passes_in_pair(bays, [(need("11", ["12"]), held), (need("12", ["11"]), none)])
+  expect passes_in_pair(bays, [(need("11", ["12"]), held), (need("12"), none)])
+  expect passes_in_pair(bays, [(need("11"), held), (need("12", ["11"]), none)])
+}
+
+test "a need in an ordinary space is no excuse for an empty bay beside it" {
+  expect not passes_in_pair(["front"], [(need("11"), "back")])
+  expect passes_in_pair(["front"], [(need("11"), "front"), (need("12"), none)])
+}
+
+test "a need that has no space is caught, if only ordinary vehicles are in its way" {
+  expect not passes_in_pair([], [(need("11"), none), (ordinary("12"), "front")])
+  expect not passes_in_pair([], [(need("11"), none)])
+  expect passes_in_pair([], [(need("11"), "front"), (ordinary("12"), none)])
+  expect passes_in_pair([], [(need("11"), none), (need("12"), "front")])
+
+  full: List<(Entry, Name?)> = [
+    (need("12", ["11", "13"]), "front"),
+    (ordinary("13", ["12"]), "back"),
+  ]
+  expect not passes_in_pair(["front"], full + [(need("11", ["12"]), none)])
+  expect passes_in_pair(["front"], full + [(need("11"), none)])
+}
+
+test "a need is owed no space that it doesn't fit" {
+  van = Entry { ..need("11"), vehicles: [Vehicle { size: :large }] }
+  expect passes_in_pair(["front"], [(van, none), (ordinary("12"), "front")])
+}
+
 test "a pair without trust both ways is caught" {
   expect passes_with_need_met([("11", 0, "front"), ("11", 1, "back")])
   expect passes_with_need_met([("11", 0, "front"), ("12", 0, "back")])
