@@ -129,15 +129,21 @@ test "a draw may have no entries, or no spaces" {
   expect drawn([], [Entry { apartment: "11", vehicles: [car([])] }]).summary() == "11=none"
 }
 
-test "gives the same spaces as a draw that tries every arrangement" {
+// Runs a draw, and compares the whole outcome with the model's: the order, the spaces, the reason
+// for each miss, and the standings that follow.
+fn run_against_model(building: Inputs) -> Outcome {
+  building.check()
+  result = run(building)
+  expect result == model.outcome_of(building)
+  expect result.standings() == model.standings(building, result.placements)
+  result
+}
+
+test "gives the same outcome as a draw that tries every arrangement" {
   set_time_limit(120s)
   var reasons = Set<allocation.Refusal>()
   for seed in 0..1_500 {
-    building = model.random_building(seed, 2 + seed % 7, bay_chance: 0.2)
-    building.check()
-    result = run(building)
-    placed = result.placements.filter_map(it => ((it.apartment, it.vehicle), try it.space))
-    expect result.exact and Map.of_pairs(placed) == model.spaces_drawn(building, result.order)
+    result = run_against_model(model.random_building(seed, 2 + seed % 7, bay_chance: 0.2))
     for placement in result.placements { reasons.extend(placement.missed.map(it => it.reason)) }
   }
 

@@ -1,12 +1,22 @@
 // A slow, plain draw to compare the real one with. It's written from README.md's rules, tries every
 // arrangement, and calls none of the real code.
+import codec
 import random
+import sha256
+import ./allocation { Refusal }
 import ./garage { CarSize, Garage, Name, Pair, Space }
 import ./inputs { Entry, Inputs, Standing, Vehicle }
+import ./outcome { Miss, Outcome, Placement }
 
-data Wanted { entry: Entry, number: Size, needs_bay: Bool = false, space: Space? = none }
+const worst_first: List<Standing> =
+  [:no_space, :vehicle_left_out, :leftover, :lower_choice, :top_five, :first_choice]
 
-fn Wanted.has_need(self) -> Bool { @entry.approved_need and @number == 0 }
+// A vehicle. `entry` is its apartment's position in the inputs.
+data Wanted { entry: Int, number: Size, length: Int, has_need: Bool, needs_bay: Bool = false }
+
+// The garage partway through a draw. For each space, `partners` has the other half of its pair, and
+// `holders` the entry that has taken it.
+data Floor { inputs: Inputs, partners: List<Int?>, holders: List<Int?> }
 
 fn length(size: CarSize) -> Int {
   match size {
@@ -16,69 +26,145 @@ fn length(size: CarSize) -> Int {
   }
 }
 
-fn may_have(garage: Garage, all: [Wanted], who: Wanted, space: Space) -> Bool {
-  if length(who.entry.vehicles[who.number].size) > length(space.size) { return false }
-  if who.needs_bay and not space.accessible { return false }
-  all.all(other => {
-    held = other.space?.name else return true
-    blocks = garage.pairs.has(Pair { front: held, back: space.name })
-      or garage.pairs.has(Pair { front: space.name, back: held })
-    (a, b) = (who.entry, other.entry)
-    may_share =
-      a.apartment == b.apartment or (a.trusts.has(b.apartment) and b.trusts.has(a.apartment))
-    held != space.name and (may_share or not blocks)
+fn Floor.new(inputs: Inputs) -> Floor {
+  Garage { spaces, pairs } = inputs.garage
+  partners = spaces.map(a => spaces.find_where(b => {
+    pairs.has(Pair { front: a.name, back: b.name }) or pairs.has(Pair { front: b.name, back: a.name })
+  }).map(at => Int(at)))
+
+  Floor { inputs, partners, holders: List.filled(spaces.size, none) }
+}
+
+fn Floor.obstacle(self, who: Wanted, at: Int) -> Refusal? {
+  space = @inputs.garage.spaces[at]
+  if who.length > length(space.size) { return :too_small }
+  if who.needs_bay and not space.accessible { return :not_accessible }
+  if @holders[at] is not none { return :taken }
+
+  a = @inputs.entries[who.entry]
+  b = @inputs.entries[try @holders[try @partners[at]]]
+  if a.apartment == b.apartment or (a.trusts.has(b.apartment) and b.trusts.has(a.apartment)) {
+    return none
+  }
+
+  :no_trust
+}
+
+fn Floor.has_room(edit self, waiting: [Wanted]) -> Bool {
+  who = waiting.first() else return true
+  for at in 0..@holders.size {
+    if @refusal(who, at, waiting[1..]) is none { return true }
+  }
+
+  false
+}
+
+// Why a vehicle can't have this space, given that `others` have yet to park.
+fn Floor.refusal(edit self, who: Wanted, at: Int, others: [Wanted]) -> Refusal? {
+  if @obstacle(who, at) is some(reason) { return reason }
+
+  @holders[at] = who.entry
+  leaves_room = @has_room(others)
+  @holders[at] = none
+  if leaves_room { none } else { :no_room }
+}
+
+// The entries' positions, in the order of their turns.
+fn turn_order(inputs: Inputs) -> List<Int> {
+  by_ticket = List.filled_by(inputs.entries.size, at => Int(at)).sorted_by(at => {
+    codec.hex(sha256.sha256("{inputs.seed}:{inputs.entries[at].apartment}"))
   })
+
+  worst_first.flat_map(standing => by_ticket.filter(at => inputs.entries[at].last_year == standing))
 }
 
-fn has_room(garage: Garage, all: [Wanted]) -> Bool {
-  next = all.find_where(it => it.space is none) else return true
-  garage.spaces.any(space => can_take(garage, all, next, space))
-}
-
-fn can_take(garage: Garage, all: [Wanted], at: Int, space: Space) -> Bool {
-  if not may_have(garage, all, all[at], space) { return false }
-  var after = copy all
-  after[at].space = space
-  has_room(garage, after)
-}
-
-// The space of each vehicle that gets one, given the apartments' order.
-pub fn spaces_drawn(inputs: Inputs, order: [Text]) -> Map<(Name, Size), Name> {
-  garage = inputs.garage
+pub fn outcome_of(inputs: Inputs) -> Outcome {
+  (order, spaces) = (turn_order(inputs), inputs.garage.spaces)
   var vehicles = List<Wanted>()
-  for name in order {
-    entry = inputs.entries.first_where(it => it.apartment == name) else panic("it wasn't entered")
-    for number in 0..entry.vehicles.size { vehicles.push(Wanted { entry, number }) }
-  }
-
-  needs = vehicles.filter(it => it.has_need())
-  others = vehicles.filter(it => not it.has_need())
-  var asking = needs.map(it => Wanted { ..it, needs_bay: true }) + needs
-  for number in 0..6 { asking += others.filter(it => it.number == number) }
-
-  var promised = List<Wanted>()
-  for who in asking {
-    if position(promised, who) is none and has_room(garage, promised + [who]) { promised.push(who) }
-  }
-
-  for is_leftover in [false, true] {
-    for who in needs + others {
-      at = position(promised, who) else continue
-      if promised[at].space is not none { continue }
-
-      choices = who.entry.vehicles[who.number].choices
-      ranked = choices.flat_map(name => garage.spaces.filter(it => it.name == name))
-      options = if is_leftover { copy garage.spaces } else { ranked }
-      best = options.find_where(space => can_take(garage, promised, at, space)) else continue
-      promised[at].space = options[best]
+  for entry in order {
+    for number, vehicle in inputs.entries[entry].vehicles {
+      has_need = inputs.entries[entry].approved_need and number == 0
+      vehicles.push(Wanted { entry, number, length: length(vehicle.size), has_need })
     }
   }
 
-  Map.of(promised, it => ((it.entry.apartment, it.number), it.space?.name else panic("no space")))
+  needs = vehicles.filter(it => it.has_need)
+  others = vehicles.filter(it => not it.has_need)
+  var asking = needs.map(it => Wanted { ..it, needs_bay: true }) + needs
+  for number in 0..6 { asking += others.filter(it => it.number == number) }
+
+  var floor = Floor(inputs), waiting = List<Wanted>()
+  for who in asking {
+    if position(waiting, who) is none and floor.has_room(waiting + [who]) { waiting.push(who) }
+  }
+
+  var placements = (needs + others).map(who => Placement {
+    apartment: inputs.entries[who.entry].apartment,
+    vehicle: who.number,
+    no_bay: if who.has_need and not waiting.has(Wanted { ..who, needs_bay: true }) { :no_room } else { none },
+    left_out: if position(waiting, who) is none { :no_room } else { none },
+  })
+
+  for is_leftover in [false, true] {
+    for turn, who in needs + others {
+      ranked = inputs.entries[who.entry].vehicles[who.number].choices
+      options = if is_leftover { spaces.map(it => it.name) } else { copy ranked }
+      promised = waiting[position(waiting, who) else continue]
+      rest = waiting.filter(it => it != promised)
+      for rank, name in options {
+        at = spaces.find_where(it => it.name == name) else panic("there is no such space")
+        if floor.refusal(promised, at, rest) is some(reason) {
+          if not is_leftover { placements[turn].missed.push(Miss { space: name, reason }) }
+          continue
+        }
+
+        floor.holders[at] = who.entry
+        waiting = rest
+        placements[turn].space = name
+        if not is_leftover { placements[turn].choice = rank + 1 }
+        break
+      }
+    }
+  }
+
+  Outcome {
+    order: order.map(at => inputs.entries[at].apartment),
+    spare_spaces: spaces.map(it => it.name).filter(name => placements.all(it => it.space != name)),
+    placements,
+    exact: true,
+  }
 }
 
 fn position(all: [Wanted], who: Wanted) -> Int? {
-  all.find_where(it => it.entry.apartment == who.entry.apartment and it.number == who.number)
+  all.find_where(it => it.entry == who.entry and it.number == who.number)
+}
+
+// Next year's standings. They come from the ballots and the spaces alone, where the real ones come
+// from the reasons in the record.
+pub fn standings(inputs: Inputs, placements: [Placement]) -> Map<Text, Standing> {
+  var found = Map<Text, Standing>()
+  for entry in inputs.entries {
+    own = placements.filter(it => it.apartment == entry.apartment)
+    each_did = own.map(it => standing(inputs.garage, entry, it.vehicle, it.space))
+    worst = worst_first.first_where(it => each_did.has(it)) else panic("it has no vehicle")
+    found[entry.apartment] = if own.all(it => it.space is none) { :no_space } else { worst }
+  }
+
+  found
+}
+
+fn standing(garage: Garage, entry: Entry, number: Size, space: Name?) -> Standing {
+  given = space else return :vehicle_left_out
+  bays = garage.spaces.filter(it => it.accessible).map(it => it.name)
+  was_owed_bay = entry.approved_need and number == 0 and bays.has(given)
+  ranking = entry.vehicles[number].choices.filter(name => bays.has(name) or not was_owed_bay)
+  if ranking.is_empty() { return :first_choice }
+
+  match ranking.find(given) else return :leftover {
+    0 => :first_choice
+    1..=4 => :top_five
+    else => :lower_choice
+  }
 }
 
 // A building with about as many vehicles as spaces. Each apartment names some of the six whose
