@@ -150,6 +150,24 @@ test "gives the same outcome as a draw that tries every arrangement" {
   expect reasons == Set.of([:not_accessible, :taken, :no_trust, :no_room])
 }
 
+test "gives the model's outcome in garages of 9 to 24 spaces" {
+  set_time_limit(5m)
+  for seed in 0..160 {
+    _ = run_against_model(model.random_building(seed, 9 + seed % 16, bay_chance: 0.1))
+  }
+}
+
+test "gives the model's outcome in towers of 2 to 5 floors" {
+  set_time_limit(5m)
+  var standings = Set<inputs.Standing>()
+  for seed in 0..60 {
+    tower = model.random_tower(seed, apartments: 8 + seed % 4 * 4, percent_paired: 80)
+    standings.extend(run_against_model(tower).standings().values())
+  }
+
+  expect standings == Set.of(inputs.Standing.all)
+}
+
 test "no search is undecided in a crowded garage of 150 spaces" {
   set_time_limit(120s)
   expect run(model.random_building(each(0..5), 150, bay_chance: 0.03)).exact

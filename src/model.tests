@@ -15,8 +15,17 @@ const worst_first: List<Standing> =
 data Wanted { entry: Int, number: Size, length: Int, has_need: Bool, needs_bay: Bool = false }
 
 // The garage partway through a draw. For each space, `partners` has the other half of its pair, and
-// `holders` the entry that has taken it.
-data Floor { inputs: Inputs, partners: List<Int?>, holders: List<Int?> }
+// `holders` the entry that has taken it. `dead_ends` has the vehicles that were found not to fit in
+// some empty spaces.
+data Floor {
+  inputs: Inputs,
+  partners: List<Int?>,
+  holders: List<Int?>,
+  dead_ends: Set<(List<Wanted>, List<Traits>)> = Set(),
+}
+
+// All that the rules can tell about an empty space: its kind, its partner's, and who holds that.
+type Traits = (Int, Int, Int)
 
 fn length(size: CarSize) -> Int {
   match size {
@@ -50,12 +59,34 @@ fn Floor.obstacle(self, who: Wanted, at: Int) -> Refusal? {
   :no_trust
 }
 
+fn Floor.traits(self, at: Int) -> Traits {
+  spaces = @inputs.garage.spaces
+  other = @partners[at] else return (kind(spaces[at]), 0, -1)
+  (kind(spaces[at]), kind(spaces[other]), @holders[other] else -1)
+}
+
+fn kind(space: Space) -> Int { length(space.size) + if space.accessible { 1 } else { 0 } }
+
+// Two shortcuts let this reach a few dozen spaces. It stops where there are plainly too few, and it
+// doesn't go down a dead end twice.
 fn Floor.has_room(edit self, waiting: [Wanted]) -> Bool {
   who = waiting.first() else return true
-  for at in 0..@holders.size {
+  usable = List.filled_by(@holders.size, at => Int(at)).filter(at => {
+    @holders[at] is none and waiting.any(it => @obstacle(it, at) is none)
+  })
+
+  for least in CarSize.all.map(length) {
+    long_enough = usable.count(at => length(@inputs.garage.spaces[at].size) >= least)
+    if long_enough < waiting.count(it => it.length >= least) { return false }
+  }
+
+  situation = (copy waiting, usable.map(at => @traits(at)).sorted())
+  if @dead_ends.has(situation) { return false }
+  for at in usable {
     if @refusal(who, at, waiting[1..]) is none { return true }
   }
 
+  @dead_ends.add(situation)
   false
 }
 
@@ -95,7 +126,9 @@ pub fn outcome_of(inputs: Inputs) -> Outcome {
 
   var floor = Floor(inputs), waiting = List<Wanted>()
   for who in asking {
-    if position(waiting, who) is none and floor.has_room(waiting + [who]) { waiting.push(who) }
+    // Any order gives the same answers, but they come sooner with neighbors together.
+    promised = (waiting + [who]).sorted_by(it => (not it.needs_bay, it.entry))
+    if position(waiting, who) is none and floor.has_room(promised) { waiting = promised }
   }
 
   var placements = (needs + others).map(who => Placement {
@@ -195,6 +228,48 @@ pub fn random_building(seed: Int, space_count: Int, bay_chance: F64) -> Inputs {
       apartment: "{at}",
       last_year: Standing.all[rng.below(3)],
       approved_need: rng.chance(bay_chance),
+      vehicles,
+      trusts,
+    })
+  }
+
+  Inputs { seed: "{seed}", garage: Garage { spaces, pairs }, entries }
+}
+
+// A tower with four apartments to a floor, who only name each other. Half have two vehicles, there
+// are as many spaces as vehicles, and everyone ranks much the same single spaces first.
+pub fn random_tower(seed: Int, apartments: Int, percent_paired: Int) -> Inputs {
+  var rng = random.new(seed)
+  sizes = List.filled_by(apartments, _ => {
+    List.filled_by(1 + rng.below(2), _ => CarSize.all[rng.below(5) / 2])
+  })
+
+  spaces = List.filled_by(sizes.sum(it => it.size), at => {
+    Space { name: "S{at}", size: CarSize.all[rng.below(3)], accessible: rng.chance(0.03) }
+  })
+
+  pair_count = spaces.size * percent_paired / 200
+  pairs = List.filled_by(pair_count, at => Pair { front: "S{2 * at}", back: "S{2 * at + 1}" })
+
+  trust_chance = [0.6, 0.8, 1.0][rng.below(3)]
+  var entries = List<Entry>()
+  for at, own in sizes {
+    vehicles = own.map(size => {
+      appeal = List.filled_by(spaces.size, space => (space + rng.below(10), space))
+      ranked = appeal.sorted().reversed().map(it => spaces[it.1])
+      fitting = ranked.filter(it => length(it.size) >= length(size)).map(it => it.name)
+      Vehicle { size, choices: fitting.first_items(20) }
+    })
+
+    var trusts = List<Name>()
+    for other in at / 4 * 4..at / 4 * 4 + 4 {
+      if other != at and rng.chance(trust_chance) { trusts.push("{other}") }
+    }
+
+    entries.push(Entry {
+      apartment: "{at}",
+      last_year: Standing.all[rng.below(6)],
+      approved_need: rng.chance(0.04),
       vehicles,
       trusts,
     })
