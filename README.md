@@ -65,7 +65,7 @@ Send the token from `/login` or `/join` as a bearer token. A refusal has an `err
 | `GET /draws`, `GET /draws/:number` | all | Shows the `status`: `open`, `closed`, `drawn` or `canceled` |
 | `PUT`, `GET`, `DELETE /draws/:number/ballot` | resident | Their own `vehicles`, each with a `size` and ranked `choices`, and the apartments it `trusts` |
 | `GET /draws/:number/record` | all | The `inputs`, with the seed, and the `outcome` |
-| `POST /replay` | all | Returns the record for the `inputs` that are sent, and saves nothing |
+| `POST /replay?version=N` | all | Returns the record for the `inputs` that are sent, and saves nothing. N is the record's `version`, or the latest if it's left out |
 | `GET /healthz` | public | Says that the server is up |
 
 "All" means the manager and the residents. There may be 1,000 spaces and 2,000 vehicles, with 6

@@ -1,5 +1,6 @@
 // Hands out a lot's spots. Cars are first promised room, one at a time, and then choose, one at a
 // time. No promise or choice is accepted if it would break an earlier one.
+import ./method { Method, Version }
 import ./parking { Kind, Lot, Plan }
 import ./room
 import ./tableau { Budget, GaveUp }
@@ -19,12 +20,17 @@ pub type Allocation {
   settled: Plan,
   plan: Plan,
   effort: Effort,
+  method: Method,
   pub readonly is_exact: Bool = true,
 }
 
-pub fn Allocation.new(take lot: Lot, effort: Effort) -> Allocation {
+pub fn Allocation.new(
+  take lot: Lot,
+  effort: Effort,
+  version: Version = method.latest,
+) -> Allocation {
   empty = Plan(lot)
-  Allocation { lot, settled: empty, plan: empty, effort }
+  Allocation { lot, settled: empty, plan: empty, effort, method: method.of(version) }
 }
 
 pub fn Allocation.is_promised(self, car: Int) -> Bool { @plan.spot_of(car) is not none }
@@ -100,17 +106,22 @@ fn Allocation.waiting_with(self, settled: Plan) -> List<Int> {
     .filter(car => @is_promised(car) and settled.spot_of(car) is none)
 }
 
-// Replaces the plan with one that extends `settled` to all of `waiting`, or says why not.
+// Replaces the plan with one that extends `settled` to all of `waiting`, or says why not. A search
+// that has lost its way seldom recovers, so several short ones do better than one long one.
 fn Allocation.replan(edit self, settled: Plan, waiting: [Int]) -> Refusal? {
-  allowed = min(@effort.per_question, @effort.in_all)
-  var budget = Budget { work_left: allowed }
-  found = room.find(@lot, settled, waiting, @plan, edit budget) catch GaveUp(_) {
-    @effort.in_all -= allowed - max(budget.work_left, 0)
-    @is_exact = false
-    return :undecided
+  for attempt in 0..@method.attempts {
+    allowed = min(@effort.per_question / @method.attempts, @effort.in_all)
+    var budget = Budget { work_left: allowed }
+    found = room.find(@lot, settled, waiting, @plan, edit budget, attempt) catch GaveUp(_) {
+      @effort.in_all -= allowed - max(budget.work_left, 0)
+      continue
+    }
+
+    @effort.in_all -= allowed - budget.work_left
+    @plan = found else return :no_room
+    return none
   }
 
-  @effort.in_all -= allowed - budget.work_left
-  @plan = found else return :no_room
-  none
+  @is_exact = false
+  :undecided
 }

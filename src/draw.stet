@@ -2,6 +2,7 @@
 import ./allocation { Allocation, Effort }
 import ./garage { Garage, Name }
 import ./inputs { Entry, Inputs, Vehicle }
+import ./method { Version }
 import ./order
 import ./outcome { Miss, Outcome, Placement }
 import ./parking { Car, Kind, Lot, Spot }
@@ -10,13 +11,17 @@ import ./parking { Car, Kind, Lot, Spot }
 data Turn { vehicle: Vehicle, has_need: Bool, placement: Placement }
 
 // The inputs have to have passed `Inputs.check`.
-pub fn run(inputs: Inputs, effort: Effort = Effort {}) -> Outcome {
+pub fn run(
+  inputs: Inputs,
+  effort: Effort = Effort {},
+  version: Version = method.latest,
+) -> Outcome {
   Garage { spaces, .. } = inputs.garage
   positions = Map.of_pairs(List.filled_by(spaces.size, at => (copy spaces[at].name, at)))
   entries = order.of(inputs.seed, inputs.entries)
   var turns = turns_of(entries)
   lot = Lot { spots: spots_of(inputs.garage, positions), cars: cars_of(turns, entries) }
-  var allocation = Allocation(lot, effort)
+  var allocation = Allocation(lot, effort, version)
 
   promise_room(edit allocation, edit turns)
   take_choices(edit allocation, edit turns, positions)

@@ -7,6 +7,7 @@ import server/two_worlds
 import server/scenarios {
   Reply, TestClient, anonymous, as_user, becomes_true, day, kill, power_loss, start, wait,
 }
+import ./model
 import ./record
 import ./order
 
@@ -426,6 +427,19 @@ test "replaying a record's inputs gives the record, byte for byte" with scenario
     for _ in 2..20 { expect cal.post("/replay", sent).status() == 200 }
     expect cal.post("/replay", sent).status() == 429
     expect building.ann.post("/replay", sent).status() == 200
+  })
+}
+
+test "a record replays under the version that made it" with scenarios {
+  with_server(() => {
+    manager = log_in("manager")
+    earlier = record.Record.of(model.random_tower(1, apartments: 8, percent_paired: 80), version: 1)
+    sent = json.encode(earlier.inputs)
+    expect manager.post("/replay?version=1", sent).body == earlier.published().body
+    expect manager.post("/replay", sent).int_at("version") == 2
+    for unknown in [0, 3] {
+      expect manager.post("/replay?version={unknown}", sent).status() == 400
+    }
   })
 }
 

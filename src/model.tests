@@ -8,8 +8,14 @@ import ./garage { CarSize, Garage, Name, Pair, Space }
 import ./inputs { Entry, Inputs, Standing, Vehicle }
 import ./outcome { Miss, Outcome, Placement }
 
-const worst_first: List<Standing> =
-  [:no_space, :vehicle_left_out, :leftover, :lower_choice, :top_five, :first_choice]
+const worst_first: List<Standing> = [
+  :no_space,
+  :vehicle_left_out,
+  :leftover,
+  :lower_choice,
+  :top_five,
+  :first_choice,
+]
 
 // A vehicle. `entry` is its apartment's position in the inputs.
 data Wanted { entry: Int, number: Size, length: Int, has_need: Bool, needs_bay: Bool = false }
@@ -37,9 +43,14 @@ fn length(size: CarSize) -> Int {
 
 fn Floor.new(inputs: Inputs) -> Floor {
   Garage { spaces, pairs } = inputs.garage
-  partners = spaces.map(a => spaces.find_where(b => {
-    pairs.has(Pair { front: a.name, back: b.name }) or pairs.has(Pair { front: b.name, back: a.name })
-  }).map(at => Int(at)))
+  partners = spaces.map(
+    a => spaces
+      .find_where(b => {
+        pairs.has(Pair { front: a.name, back: b.name })
+          or pairs.has(Pair { front: b.name, back: a.name })
+      })
+      .map(at => Int(at))
+  )
 
   Floor { inputs, partners, holders: List.filled(spaces.size, none) }
 }
@@ -65,7 +76,9 @@ fn Floor.traits(self, at: Int) -> Traits {
   (kind(spaces[at]), kind(spaces[other]), @holders[other] else -1)
 }
 
-fn kind(space: Space) -> Int { length(space.size) + if space.accessible { 1 } else { 0 } }
+fn kind(space: Space) -> Int {
+  length(space.size) + if space.accessible { 1 } else { 0 }
+}
 
 // Two shortcuts let this reach a few dozen spaces. It stops where there are plainly too few, and it
 // doesn't go down a dead end twice.
@@ -134,7 +147,11 @@ pub fn outcome_of(inputs: Inputs) -> Outcome {
   var placements = (needs + others).map(who => Placement {
     apartment: inputs.entries[who.entry].apartment,
     vehicle: who.number,
-    no_bay: if who.has_need and not waiting.has(Wanted { ..who, needs_bay: true }) { :no_room } else { none },
+    no_bay: if who.has_need and not waiting.has(Wanted { ..who, needs_bay: true }) {
+      :no_room
+    } else {
+      none
+    },
     left_out: if position(waiting, who) is none { :no_room } else { none },
   })
 

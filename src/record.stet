@@ -5,13 +5,10 @@ import server/store
 import ./allocation { Effort }
 import ./draw
 import ./inputs { Inputs, Standing }
+import ./method { Version }
 import ./order
 import ./outcome { Outcome }
 import ./safety
-
-// Raise this with any change that could give the same inputs another outcome, even a change to how
-// much the search may try. A record only replays under the version that made it.
-const draw_version = 1
 
 // Only this module can make a Record, so none that's saved or sent breaks a rule in safety.stet.
 pub type Record {
@@ -27,17 +24,21 @@ pub Record is Json
 
 // Runs the draw. Fails with a 400 if the inputs make no sense, or with a 422 in the unlikely case
 // that the search gave up on a need, and so may have given its space to someone else.
-pub fn Record.of(take inputs: Inputs, effort: Effort = Effort {}) -> Record {
+pub fn Record.of(
+  take inputs: Inputs,
+  effort: Effort = Effort {},
+  version: Version = method.latest,
+) -> Record {
   claim if succeeds { result.inputs == old inputs }
 
   inputs.check()
-  outcome = draw.run(inputs, effort)
+  outcome = draw.run(inputs, effort, version)
   if outcome.placements.any(placement => placement.has_undecided_need()) {
     fail error.new(422, "The search couldn't settle the accessibility needs.", code: "undecided")
   }
 
   if not safety.passes(inputs, outcome.placements) { panic("the draw broke one of its rules") }
-  Record { version: draw_version, commitment: order.commitment(inputs.seed), inputs, outcome }
+  Record { version, commitment: order.commitment(inputs.seed), inputs, outcome }
 }
 
 // A record as it's saved. Keeping its JSON means that residents are sent the same bytes for good,

@@ -54,7 +54,7 @@ test "wherever the search runs out, a need never loses its only space to an ordi
 }
 
 // A hash of many records, about half of them from searches that ran out.
-fn fingerprint() -> Text {
+fn fingerprint(version: Version) -> Text {
   var records = ""
   for seed in 0..120 {
     building = if seed % 2 == 0 {
@@ -63,13 +63,8 @@ fn fingerprint() -> Text {
       model.random_tower(seed, apartments: 24, percent_paired: 80)
     }
 
-    record = Record.of(building, Effort {
-      per_question: 1_000 * seed,
-      in_all: 12_000 * seed,
-    }) catch error.Error { status: 422, .. } {
-      continue
-    }
-
+    effort = Effort { per_question: 1_000 * seed, in_all: 12_000 * seed }
+    record = Record.of(building, effort, version) catch error.Error { status: 422, .. } { continue }
     records.add(record.published().body)
   }
 
@@ -79,5 +74,5 @@ fn fingerprint() -> Text {
 // If this fails, records that are already published no longer replay. Don't change the hash.
 test "the same inputs give the same record as they did in earlier releases" {
   set_time_limit(120s)
-  expect fingerprint() == "a0a71d1c45af381573b0e0358ada2d16eb500b032bb357c38d37824eaa52182f"
+  expect fingerprint(1) == "a0a71d1c45af381573b0e0358ada2d16eb500b032bb357c38d37824eaa52182f"
 }

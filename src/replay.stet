@@ -4,6 +4,7 @@ import server/http { Request, SignedIn }
 import server/rate
 import server/verbs { Verbs }
 import ./inputs { Inputs }
+import ./method { Version }
 import ./record { Record }
 
 // The largest draw's inputs take about 6 MB, or twice that if they're indented.
@@ -17,7 +18,9 @@ pub fn add_routes(edit router: http.Router<Text>) {
   router.with(options, group => group.read("POST /replay", replay))
 }
 
-fn replay(caller: SignedIn<Text>, request: Request, inputs: Inputs) -> Record {
+data Asked is http.Query { version: Version = method.latest }
+
+fn replay(caller: SignedIn<Text>, request: Request, asked: Asked, inputs: Inputs) -> Record {
   rate.enforce(replays, caller.id)
-  request.compute(() => Record.of(inputs))
+  request.compute(() => Record.of(inputs, version: asked.version))
 }

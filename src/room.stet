@@ -41,13 +41,20 @@ type Subject = car(Int) | spot(Int) | berths(Shape) | loads(Shape)
 
 // Returns `settled` with all the `waiting` cars added, or none if that can't be done. Fails with
 // GaveUp if the budget runs out first. The search starts from `earlier`, so it's quickest when only
-// a little of that plan has to change.
-pub fn find(lot: Lot, settled: Plan, waiting: [Int], earlier: Plan, edit budget: Budget) -> Plan? {
+// a little of that plan has to change. Each `attempt` searches along a different path.
+pub fn find(
+  lot: Lot,
+  settled: Plan,
+  waiting: [Int],
+  earlier: Plan,
+  edit budget: Budget,
+  attempt: Int = 0,
+) -> Plan? {
   budget.spend(lot.spots.size + waiting.size)
   berths = empty_berths(lot, settled)
   moves = possible_moves(lot, settled, waiting, berths)
   problem = pose(lot, waiting, berths, moves, earlier)
-  amounts = try whole_numbers.solve(problem, edit budget)
+  amounts = try whole_numbers.solve(problem, edit budget, attempt)
   carry_out(lot, settled, waiting, berths, moves, amounts)
 }
 

@@ -23,9 +23,9 @@ pub data Problem {
 const max_cuts_per_branch = 20
 
 // Returns a value for each variable, or none if there is no solution. Fails with GaveUp if the
-// budget doesn't reach either answer.
-pub fn solve(problem: Problem, edit budget: Budget) -> List<Int>? {
-  var branches: List<Tableau> = [first_tableau(problem, edit budget)]
+// budget doesn't reach either answer. Each `attempt` searches along a different path.
+pub fn solve(problem: Problem, edit budget: Budget, attempt: Int = 0) -> List<Int>? {
+  var branches: List<Tableau> = [first_tableau(problem, attempt, edit budget)]
   while branches.pop() is some(popped) {
     var branch = popped
     if not settle_with_cuts(edit branch, edit budget) { continue }
@@ -48,12 +48,12 @@ pub fn solve(problem: Problem, edit budget: Budget) -> List<Int>? {
   none
 }
 
-fn first_tableau(problem: Problem, edit budget: Budget) -> Tableau {
+fn first_tableau(problem: Problem, attempt: Int, edit budget: Budget) -> Tableau {
   budget.spend(problem.variables + problem.constraints.sum(it => it.terms.size))
 
   // The costs are uneven because ties between them stall the simplex method.
   var costs = List.filled_by(problem.variables, variable => {
-    spread = variable * 7_919
+    spread = variable * (7_919 + attempt * variable) + attempt
     if variable < problem.count_variables { 1 + spread % 13 } else { 256 + spread % 251 }
   })
 

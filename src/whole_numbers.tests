@@ -34,12 +34,13 @@ fn random_problem(seed: Int) -> Problem {
   Problem { variables: 4, count_variables: rng.below(3), constraints, hints }
 }
 
-test "agrees with trying every combination" {
+test "agrees with trying every combination, on any attempt" {
+  attempt = each(0, 1, 7)
   var solved = 0
   for seed in 0..3_000 {
     problem = random_problem(seed)
     var budget = Budget { work_left: 10_000_000 }
-    if solve(problem, edit budget) is some(numbers) {
+    if solve(problem, edit budget, attempt) is some(numbers) {
       expect problem.accepts(numbers)
       solved += 1
     } else {

@@ -1,0 +1,16 @@
+// The versions of the draw. A record only replays under the version that made it, so each is kept.
+// They differ only in what happens when a search is hard, and exact outcomes are the same in all.
+
+// Add a version with any change that could give the same inputs another outcome, even a change to
+// how much the search may try.
+pub const latest = 2
+
+pub type Version = Int where 1 <= it <= latest
+
+pub data Method {
+  attempts: Int,  // How many fresh starts share the work that's allowed for one question.
+}
+
+pub fn of(version: Version) -> Method {
+  if version == 1 { Method { attempts: 1 } } else { Method { attempts: 8 } }
+}
