@@ -112,7 +112,15 @@ fn Allocation.replan(edit self, settled: Plan, waiting: [Int]) -> Refusal? {
   for attempt in 0..@method.attempts {
     allowed = min(@effort.per_question / @method.attempts, @effort.in_all)
     var budget = Budget { work_left: allowed }
-    found = room.find(@lot, settled, waiting, @plan, edit budget, attempt) catch GaveUp(_) {
+    found = room.find(
+      @lot,
+      settled,
+      waiting,
+      @plan,
+      edit budget,
+      @method.max_circle,
+      attempt,
+    ) catch GaveUp(_) {
       @effort.in_all -= allowed - max(budget.work_left, 0)
       continue
     }

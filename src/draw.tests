@@ -173,6 +173,29 @@ test "no search is undecided in a crowded garage of 150 spaces" {
   expect run(model.random_building(each(0..5), 150, bay_chance: 0.03)).exact
 }
 
+test "no search is undecided in an ordinary tower" {
+  set_time_limit(5m)
+  (apartments, percent_paired) = each((80, 80), (120, 70))
+  expect run(model.random_tower(each(0..20), apartments, percent_paired)).exact
+}
+
+// The versions pose the question of room differently, so each checks the other at sizes that the
+// model can't reach.
+test "both versions give the same outcome in a tower, if the first can finish" {
+  set_time_limit(5m)
+  var compared = 0
+  for seed in 0..20 {
+    tower = model.random_tower(seed, apartments: 60, percent_paired: 70)
+    first = run(tower, Effort { per_question: 1_000_000 }, version: 1)
+    if not first.exact { continue }
+
+    expect run(tower) == first
+    compared += 1
+  }
+
+  expect compared >= 10
+}
+
 test "the order in which ballots arrive makes no difference" {
   building = model.random_building(each(0..5), 30, bay_chance: 0.1)
   expect run(Inputs { ..building, entries: building.entries.reversed() }) == run(building)

@@ -4,6 +4,11 @@
 // neither, since who shares with whom decides which sizes of pair are needed. So it's posed as an
 // integer program, with a variable for each way that two cars could share, and a count for each way
 // of putting one shape of load in one shape of berth.
+//
+// A *circle* is a group of cars that can only share among themselves, as on a floor of a tower. A
+// small one gets a variable for each of its few best arrangements instead. Otherwise the search
+// tries the same ones over and over, with different cars of the same sizes.
+import ./matchings { Edge }
 import ./parking { Kind, Lot, Plan }
 import ./tableau { Budget, Term }
 import ./whole_numbers { Constraint, Hint, Problem }
@@ -27,32 +32,71 @@ fn Shape.fits(self, berth: Shape) -> Bool {
   }
 }
 
-// What a variable stands for.
-type Move =
-  // How many loads of the first shape go in berths of the second.
-  | fill(Shape, Shape)
-  // Whether these two waiting cars form a load.
+// A way for a waiting car to share a pair.
+type Link =
+  // These two waiting cars form a load.
   | share(Int, Int)
-  // Whether this car takes this spot, beside a car that's settled.
+  // This car takes this spot, beside a car that's settled.
   | join(Int, Int)
 
+// The two things that a link uses up. Spots are numbered after the cars.
+fn Link.ends(self, lot: Lot) -> [Int; 2] {
+  match self {
+    :share(car, mate) => [car, mate]
+    :join(car, spot) => [car, lot.cars.size + spot]
+  }
+}
+
+// The shape of the link's waiting cars.
+fn Link.shape(self, lot: Lot) -> Shape {
+  match self {
+    :share(car, mate) => shared_shape(lot, car, mate)
+    :join(car, _) => shape_of(lot, car)
+  }
+}
+
+fn Link.is_in(self, lot: Lot, plan: Plan) -> Bool {
+  match self {
+    :share(car, mate) => plan.spot_of(car) is some(spot) and plan.car_beside(lot, spot) == mate
+    :join(car, spot) => plan.spot_of(car) == spot
+  }
+}
+
+// Links that a circle can have all at once. The search starts from the one that `is_hinted`.
+data Arrangement { circle: Int, links: List<Link>, is_hinted: Bool }
+
+// What a variable stands for.
+type Move =
+  // How many of the arranged links of this shape are used.
+  | use(Shape)
+  // How many loads of the first shape go in berths of the second.
+  | fill(Shape, Shape)
+  // Whether a small circle offers these links.
+  | arrange(Arrangement)
+  // Whether this link, in a large circle, is used.
+  | link(Link)
+
 // What a constraint is about.
-type Subject = car(Int) | spot(Int) | berths(Shape) | loads(Shape)
+type Subject = end(Int) | circle(Int) | arranged(Shape) | berths(Shape) | loads(Shape)
 
 // Returns `settled` with all the `waiting` cars added, or none if that can't be done. Fails with
 // GaveUp if the budget runs out first. The search starts from `earlier`, so it's quickest when only
-// a little of that plan has to change. Each `attempt` searches along a different path.
+// a little of that plan has to change. Each `attempt` searches along a different path, and a
+// circle is small if its links have at most `max_circle` different ends.
 pub fn find(
   lot: Lot,
   settled: Plan,
   waiting: [Int],
   earlier: Plan,
   edit budget: Budget,
+  max_circle: Int,
   attempt: Int = 0,
 ) -> Plan? {
   budget.spend(lot.spots.size + waiting.size)
   berths = empty_berths(lot, settled)
-  moves = possible_moves(lot, settled, waiting, berths)
+  (fills, links) = possible_moves(lot, settled, waiting, berths)
+  (uses, sharing) = by_circle(lot, links, earlier, max_circle, edit budget)
+  moves = uses + fills + sharing  // The counts come first, as a Problem asks.
   problem = pose(lot, waiting, berths, moves, earlier)
   amounts = try whole_numbers.solve(problem, edit budget, attempt)
   carry_out(lot, settled, waiting, berths, moves, amounts)
@@ -74,15 +118,15 @@ fn empty_berths(lot: Lot, settled: Plan) -> Map<Shape, List<List<Int>>> {
   berths
 }
 
-// The counts come first, as a Problem asks.
+// Every way to fill a berth, and every link.
 fn possible_moves(
   lot: Lot,
   settled: Plan,
   waiting: [Int],
   berths: Map<Shape, List<List<Int>>>,
-) -> List<Move> {
+) -> (List<Move>, List<Link>) {
   is_waiting = Set.of(waiting)
-  var loads = Set<Shape>(), links = List<Move>()
+  var loads = Set<Shape>(), links = List<Link>()
   for car in waiting {
     loads.add(shape_of(lot, car))
     for mate in lot.cars[car].mates {
@@ -98,15 +142,59 @@ fn possible_moves(
     }
   }
 
-  var counts = List<Move>()
+  var fills = List<Move>()
   for load in loads {
     for berth, _ in berths {
-      if load.fits(berth) { counts.push(:fill(load, berth)) }
+      if load.fits(berth) { fills.push(:fill(load, berth)) }
     }
   }
 
-  counts + links
+  (fills, links)
 }
+
+// Returns the `use` moves, and then the moves that stand for these links.
+fn by_circle(
+  lot: Lot,
+  links: [Link],
+  earlier: Plan,
+  max_circle: Int,
+  edit budget: Budget,
+) -> (List<Move>, List<Move>) {
+  var colors = Map<Shape, Int>(), graph = List<Edge>()
+  for link in links {
+    graph.push(Edge {
+      ends: link.ends(lot),
+      color: colors.get_or_insert(link.shape(lot), colors.size),
+    })
+  }
+
+  var shapes = Set<Shape>(), moves = List<Move>(), is_arranged = List.filled(links.size, false)
+  for circle, part in matchings.components(graph) {
+    if part.nodes.size > max_circle { continue }
+
+    var earlier_tally = List.filled(colors.size, 0)
+    for at in part.edges {
+      is_arranged[at] = true
+      shapes.add(links[at].shape(lot))
+      if links[at].is_in(lot, earlier) { earlier_tally[graph[at].color] += 1 }
+    }
+
+    best = matchings.best(graph, part, colors.size, edit budget)
+    nearest = best.find_max_by(matching => overlap(matching.tally, earlier_tally))
+    for at, matching in best {
+      chosen = matching.edges.map(edge => links[edge])
+      moves.push(:arrange(Arrangement { circle, links: chosen, is_hinted: nearest == at }))
+    }
+  }
+
+  for at, link in links {
+    if not is_arranged[at] { moves.push(:link(link)) }
+  }
+
+  (shapes.map(shape => Move.use(shape)), moves)
+}
+
+fn overlap(a: [Int], b: [Int]) -> Int { List.filled_by(a.size, at => min(a[at], b[at])).sum() }
 
 fn shape_of(lot: Lot, car: Int) -> Shape { Shape { first: lot.cars[car].kind } }
 
@@ -115,7 +203,8 @@ fn shared_shape(lot: Lot, a: Int, b: Int) -> Shape {
 }
 
 // No car or spot is used twice, no more berths are filled than there are, and every load has one.
-// Each waiting car starts as a load of its own, and stops being one if it shares or joins.
+// Each waiting car starts as a load of its own, and stops being one if it shares or joins. A small
+// circle has one arrangement at most, whose links needn't all be used.
 fn pose(
   lot: Lot,
   waiting: [Int],
@@ -133,23 +222,24 @@ fn pose(
         sheet.add(:loads(load), variable, -1)
         sheet.add(:berths(berth), variable, 1)
       }
-      :share(car, mate) => {
-        for each_car in [car, mate] {
-          sheet.add(:car(each_car), variable, 1)
-          sheet.add(:loads(shape_of(lot, each_car)), variable, -1)
-        }
-
-        sheet.add(:loads(shared_shape(lot, car, mate)), variable, 1)
-        if earlier.spot_of(car) is some(spot) and earlier.car_beside(lot, spot) == mate {
-          hints.push(Hint { variable, constraint: sheet.position(:car(car)) })
+      :use(shape) => {
+        sheet.add(:arranged(shape), variable, 1)
+        sheet.add_link(shape, variable)
+        hints.push(Hint { variable, constraint: sheet.position(:arranged(shape)) })
+      }
+      :arrange(Arrangement { circle, links, is_hinted }) => {
+        sheet.add(:circle(circle), variable, 1)
+        for link in links { sheet.add(:arranged(link.shape(lot)), variable, -1) }
+        if is_hinted {
+          hints.push(Hint { variable, constraint: sheet.position(:circle(circle)) })
         }
       }
-      :join(car, spot) => {
-        sheet.add(:car(car), variable, 1)
-        sheet.add(:spot(spot), variable, 1)
-        sheet.add(:loads(shape_of(lot, car)), variable, -1)
-        if earlier.spot_of(car) == spot {
-          hints.push(Hint { variable, constraint: sheet.position(:car(car)) })
+      :link(link) => {
+        ends = link.ends(lot)
+        for end in ends { sheet.add(:end(end), variable, 1) }
+        sheet.add_link(link.shape(lot), variable)
+        if link.is_in(lot, earlier) {
+          hints.push(Hint { variable, constraint: sheet.position(:end(ends[0])) })
         }
       }
     }
@@ -157,7 +247,7 @@ fn pose(
 
   Problem {
     variables: moves.size,
-    count_variables: moves.count(move => move is :fill(_, _)),
+    count_variables: moves.count(move => move is :use(_) | :fill(_, _)),
     constraints: take sheet.constraints,
     hints,
   }
@@ -170,7 +260,7 @@ fn Sheet.position(edit self, subject: Subject) -> Int {
   if @positions.get(subject) is some(at) { return at }
 
   @positions[subject] = @constraints.size
-  @constraints.push(Constraint { limit: if subject is :car(_) | :spot(_) { 1 } else { 0 } })
+  @constraints.push(Constraint { limit: if subject is :end(_) | :circle(_) { 1 } else { 0 } })
   @constraints.size - 1
 }
 
@@ -190,6 +280,35 @@ fn Sheet.add(edit self, subject: Subject, variable: Int, coefficient: Int) {
   }
 }
 
+// A link's cars stop being loads of their own, and two that share become one.
+fn Sheet.add_link(edit self, shape: Shape, variable: Int) {
+  @add(:loads(Shape { first: shape.first }), variable, -1)
+  if shape.second is some(mate) {
+    @add(:loads(Shape { first: mate }), variable, -1)
+    @add(:loads(shape), variable, 1)
+  }
+}
+
+fn links_used(lot: Lot, moves: [Move], amounts: [Int]) -> List<Link> {
+  var used = List<Link>(), wanted = Map<Shape, Int>()
+  for variable, move in moves {
+    if amounts[variable] == 0 { continue }
+    match move {
+      :use(shape) => wanted[shape] = amounts[variable]
+      :fill(_, _) => {}
+      :arrange(arrangement) => for link in arrangement.links {
+        edit left = wanted.get_or_insert(link.shape(lot), 0)
+        if left == 0 { continue }
+        left -= 1
+        used.push(link)
+      }
+      :link(link) => used.push(link)
+    }
+  }
+
+  used
+}
+
 // Turns a solution's numbers back into cars in spots.
 fn carry_out(
   lot: Lot,
@@ -200,10 +319,8 @@ fn carry_out(
   amounts: [Int],
 ) -> Plan {
   var plan = copy settled, loads = Map<Shape, List<List<Int>>>(), sharing = Set<Int>()
-  for variable, move in moves {
-    if amounts[variable] == 0 { continue }
-    match move {
-      :fill(_, _) => {}
+  for link in links_used(lot, moves, amounts) {
+    match link {
       :share(car, mate) => {
         loads.get_or_insert(shared_shape(lot, car, mate), []).push([car, mate])
         sharing.extend([car, mate])

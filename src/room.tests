@@ -58,6 +58,7 @@ fn random_plan(lot: Lot, share: F64, edit rng: random.Rng) -> Plan {
 }
 
 test "finds room exactly when there is some, whatever plan it starts from" {
+  max_circle = each(0, 3, 12)  // No circle is small, some are, or all are.
   var found = 0
   for seed in 0..5_000 {
     var rng = random.new(seed), budget = Budget { work_left: 10_000_000 }
@@ -66,7 +67,7 @@ test "finds room exactly when there is some, whatever plan it starts from" {
     cars = List.filled_by(lot.cars.size, car => car)
     waiting = cars.filter(car => settled.spot_of(car) is none)
 
-    answer = find(lot, settled, waiting, earlier, edit budget)
+    answer = find(lot, settled, waiting, earlier, edit budget, max_circle)
     expect (answer is not none) == fits_by_trying_everything(lot, settled, waiting)
     plan = answer else continue
     expect cars.all(car => waiting.has(car) or plan.spot_of(car) == settled.spot_of(car))
@@ -91,5 +92,6 @@ test "who trusts whom decides which sizes of pair are needed" {
   lot = Lot { spots, cars }
   var budget = Budget { work_left: 100_000 }
   large_cars_share = mates[0] == 1
-  expect (find(lot, Plan(lot), [0, 1, 2, 3], Plan(lot), edit budget) is none) == large_cars_share
+  found = find(lot, Plan(lot), [0, 1, 2, 3], Plan(lot), edit budget, max_circle: each(0, 12))
+  expect (found is none) == large_cars_share
 }
