@@ -1,6 +1,6 @@
 // The draw itself. It reads nothing but its inputs, so it can be replayed.
 import ./allocation { Allocation, Effort }
-import ./garage { Garage, Name }
+import ./garage { Garage, Name, Space }
 import ./inputs { Entry, Inputs, Vehicle }
 import ./method { Version }
 import ./order
@@ -24,24 +24,29 @@ pub fn run(
   var allocation = Allocation(lot, effort, version)
 
   promise_room(edit allocation, edit turns)
-  take_choices(edit allocation, edit turns, positions)
+  for car, edit turn in turns { take_choice(edit allocation, car, edit turn, positions) }
 
   // Leftovers come last, so that nobody is handed a space that they didn't ask for while someone
   // else still wants it.
-  every_spot = List.filled_by(spaces.size, at => at)
-  var taken = Set<Int>()
-  for car, edit turn in turns {
-    if not allocation.is_promised(car) { continue }
-    if allocation.spot_of(car) is none { _ = allocation.choose(car, every_spot) }
-    spot = allocation.spot_of(car) else panic("a promised car can have its spot in the plan")
-    turn.placement.space = spaces[spot].name
-    taken.add(spot)
+  for car, edit turn in turns { take_space(edit allocation, car, edit turn, spaces) }
+
+  // Where the search gave up on promising room, there may have been some after all. That's too
+  // late for an approved need, which stays undecided so that the draw is refused.
+  for car in promise_order(turns) {
+    edit turn = turns[car]
+    gets_offer = method.of(version).offers_spares and turn.placement.left_out == :undecided
+    if gets_offer and not turn.has_need and allocation.promise(car, needs_bay: false) is none {
+      turn.placement.left_out = none
+      take_choice(edit allocation, car, edit turn, positions)
+      take_space(edit allocation, car, edit turn, spaces)
+    }
   }
 
+  taken = Set.of(turns.filter_map(turn => turn.placement.space))
   Outcome {
     order: entries.map(entry => entry.apartment),
     placements: turns.map(turn => turn.placement),
-    spare_spaces: every_spot.filter(spot => not taken.has(spot)).map(spot => spaces[spot].name),
+    spare_spaces: spaces.map(space => space.name).filter(name => not taken.has(name)),
     exact: allocation.is_exact,
   }
 }
@@ -103,22 +108,36 @@ fn promise_room(edit allocation: Allocation, edit turns: [Turn]) {
     }
   }
 
-  for car in List.filled_by(turns.size, car => car).sorted_by(car => turns[car].placement.vehicle) {
+  for car in promise_order(turns) {
     if not allocation.is_promised(car) {
       turns[car].placement.left_out = allocation.promise(car, needs_bay: false)
     }
   }
 }
 
-fn take_choices(edit allocation: Allocation, edit turns: [Turn], positions: Map<Name, Int>) {
-  for car, edit turn in turns {
-    if not allocation.is_promised(car) { continue }
+fn promise_order(turns: [Turn]) -> List<Int> {
+  List.filled_by(turns.size, car => Int(car)).sorted_by(car => turns[car].placement.vehicle)
+}
 
-    refusals = allocation.choose(car, turn.vehicle.choices.map(name => position(positions, name)))
-    for rank, reason in refusals {
-      turn.placement.missed.push(Miss { space: turn.vehicle.choices[rank], reason })
-    }
+fn take_choice(edit allocation: Allocation, car: Int, edit turn: Turn, positions: Map<Name, Int>) {
+  if not allocation.is_promised(car) { return }
 
-    if allocation.spot_of(car) is not none { turn.placement.choice = refusals.size + 1 }
+  refusals = allocation.choose(car, turn.vehicle.choices.map(name => position(positions, name)))
+  for rank, reason in refusals {
+    turn.placement.missed.push(Miss { space: turn.vehicle.choices[rank], reason })
   }
+
+  if allocation.spot_of(car) is not none { turn.placement.choice = refusals.size + 1 }
+}
+
+// Records a promised car's space, which is a leftover if it got none of its choices.
+fn take_space(edit allocation: Allocation, car: Int, edit turn: Turn, spaces: [Space]) {
+  if not allocation.is_promised(car) { return }
+
+  if allocation.spot_of(car) is none {
+    _ = allocation.choose(car, List.filled_by(spaces.size, at => at))
+  }
+
+  spot = allocation.spot_of(car) else panic("a promised car can have its spot in the plan")
+  turn.placement.space = spaces[spot].name
 }

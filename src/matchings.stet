@@ -75,6 +75,8 @@ fn best_among(
   if known.get(nodes) is some(found) { return found }
 
   first = nodes & (-nodes)
+
+  // allow(may-not-terminate): each call has fewer nodes than its caller.
   var kept = best_among(nodes ^ first, steps, edit known, edit budget)
   for step in steps {
     if (step.ends & first) == 0 or (step.ends & nodes) != step.ends { continue }

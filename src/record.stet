@@ -18,7 +18,7 @@ pub type Record {
   pub readonly outcome: Outcome,
 }
   // allow(slow-guard): the server only writes Records, and it's the tests that read them.
-  claim safety.passes(@inputs, @outcome.placements)
+  claim safety.passes(@inputs, @outcome.placements, excuses_undecided: @version == 1)
 
 pub Record is Json
 
@@ -37,7 +37,10 @@ pub fn Record.of(
     fail error.new(422, "The search couldn't settle the accessibility needs.", code: "undecided")
   }
 
-  if not safety.passes(inputs, outcome.placements) { panic("the draw broke one of its rules") }
+  if not safety.passes(inputs, outcome.placements, excuses_undecided: version == 1) {
+    panic("the draw broke one of its rules")
+  }
+
   Record { version, commitment: order.commitment(inputs.seed), inputs, outcome }
 }
 

@@ -75,4 +75,5 @@ fn fingerprint(version: Version) -> Text {
 test "the same inputs give the same record as they did in earlier releases" {
   set_time_limit(120s)
   expect fingerprint(1) == "a0a71d1c45af381573b0e0358ada2d16eb500b032bb357c38d37824eaa52182f"
+  expect fingerprint(2) == "49a23f551a01c2996679342bfa2fca2d36458378296b7579348268bfff10c676"
 }

@@ -4,20 +4,24 @@ import ./garage { CarSize, Garage, Name, Space }
 import ./inputs { Entry, Inputs }
 import ./outcome { Placement }
 
-pub spec fn is_safe(inputs: Inputs, placements: [Placement]) -> Bool {
+// `excuses_undecided` lets a space stay empty if the search gave up on the vehicle that could use
+// it.
+pub spec fn is_safe(inputs: Inputs, placements: [Placement], excuses_undecided: Bool) -> Bool {
   every_vehicle_once(inputs, placements)
     and every_vehicle_fits(inputs, placements)
     and needs_come_first(inputs, placements)
+    and no_space_wasted(inputs, placements, excuses_undecided)
     and pairs_are_trusted(inputs, placements)
     and no_space_twice(placements)
 }
 
-pub fn passes(inputs: Inputs, placements: [Placement]) -> Bool {
-  claim result == is_safe(inputs, placements)
+pub fn passes(inputs: Inputs, placements: [Placement], excuses_undecided: Bool = false) -> Bool {
+  claim result == is_safe(inputs, placements, excuses_undecided)
 
   check_once(inputs, placements)
     and check_fit(inputs, placements)
     and check_needs(inputs, placements)
+    and check_waste(inputs, placements, excuses_undecided)
     and check_pairs(inputs, placements)
     and check_distinct(placements)
 }
@@ -140,6 +144,28 @@ fn is_in_bay(spaces: [Space], placed: Placement) -> Bool {
 
   spaces.any(space => space.accessible and placed.space == space.name)
 }
+
+// ## Nobody is left out while a space that they could use stays empty
+
+spec fn no_space_wasted(inputs: Inputs, placements: [Placement], excuses_undecided: Bool) -> Bool {
+  wanting = placements.filter(placed => {
+    placed.space is none and not (excuses_undecided and placed.left_out == :undecided)
+  })
+
+  only_kept_out_by(inputs, placements, wanting, inputs.garage.spaces)
+}
+
+fn check_waste(inputs: Inputs, placements: [Placement], excuses_undecided: Bool) -> Bool {
+  claim result == no_space_wasted(inputs, placements, excuses_undecided)
+
+  wanting = placements.filter(placed => {
+    placed.space is none and not (excuses_undecided and placed.left_out == :undecided)
+  })
+
+  check_kept_out(inputs, placements, wanting, inputs.garage.spaces)
+}
+
+// ## Who is in whose way, for the two rules above
 
 // Each of `spaces` that a vehicle in `wanting` fits is held by one of `rivals`, or is paired with
 // the space of a rival that it may not share with.

@@ -126,6 +126,26 @@ test "a need is owed no space that it doesn't fit" {
   expect passes_in_pair(["front"], [(van, none), (ordinary("12"), "front")])
 }
 
+test "a vehicle that's left out is caught, if it could use an empty space" {
+  expect not passes_in_pair([], [(ordinary("11"), none), (ordinary("12"), none)])
+  first = (ordinary("11", ["12"]), some(each("front", "back")))
+  expect not passes_in_pair([], [first, (ordinary("12", ["11"]), none)])
+  expect passes_in_pair([], [first, (ordinary("12"), none)])
+}
+
+test "an empty space is only excused on request, and only by an undecided search" {
+  (is_undecided, excuses_undecided) = (each(true, false), each(true, false))
+  left_out = Placement {
+    apartment: "12",
+    vehicle: 0,
+    left_out: if is_undecided { :undecided } else { :no_room },
+  }
+
+  others = with_the_rest([("14", 0, "bay")]).filter(it => it.apartment != "12")
+  expect passes(building(), others + [left_out], excuses_undecided)
+    == (is_undecided and excuses_undecided)
+}
+
 test "a pair without trust both ways is caught" {
   expect passes_with_need_met([("11", 0, "front"), ("11", 1, "back")])
   expect passes_with_need_met([("11", 0, "front"), ("12", 0, "back")])
