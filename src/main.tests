@@ -443,42 +443,97 @@ test "a record replays under the version that made it" with scenarios {
   })
 }
 
+// The probing takes weeks of simulated time, and a deadline would end the draw.
+const far_deadline = `{"closes_at":"2099-03-08T09:00:00Z"}`
+
+// Closes draw 1, which shows the probing how that's done, and opens draw 2.
+fn open_second_draw() -> Building {
+  building = open_building()
+  vote_all(building)
+  expect building.manager.post("/draws/1/close", "").status() == 202
+  _ = record_of(building.manager)
+  expect building.manager.post("/draws", far_deadline).int_at("number") == 2
+  building
+}
+
+// Cal doesn't vote, since closing is meant to reveal the ballots.
 test "nobody else can tell what's on a ballot, not even a neighbor whom it names" with scenarios {
   set_time_limit(5m)
   two_worlds.run(with_server, worlds => {
-    // The probing takes weeks of simulated time, and closing is meant to reveal the ballots.
-    Building { manager, ann, bob, cal } = open_building(deadline.replace("2027", "2099"))
-    expect vote(bob, ballot("small", ["C2"], ["11"])).status() == 204
+    Building { manager, ann, bob, cal } = open_second_draw()
+    expect vote(bob, ballot("small", ["C2"], ["11"]), draw: 2).status() == 204
     _ = worlds.secretly_either(
       owner: ann,
       outsiders: [manager, bob, cal, anonymous()],
-      () => vote(ann, ballot("medium", ["C1"], ["12"])),
-      () => vote(ann, ballot("large", ["B1"], ["13"])),
+      () => vote(ann, ballot("medium", ["C1"], ["12"]), draw: 2),
+      () => vote(ann, ballot("large", ["B1"], ["13"]), draw: 2),
     )
 
-    expect vote(bob, ballot("small", ["C1"], ["11"])).status() == 204
-    expect manager.post("/draws/1/close", "").text_at("error") == "ballots_missing"
-    worlds.also_get(["/draws/1/ballot", "/draws/1/record"])
+    expect bob.delete("/draws/2/ballot").status() == 204
+    expect vote(bob, ballot("small", ["C1"], ["11"]), draw: 2).status() == 204
+    expect manager.post("/draws/2/close", "").text_at("error") == "ballots_missing"
+    expect [bob, cal, anonymous()].map(it => it.post("/draws/2/close", "").status())
+      == [403, 403, 401]
+    worlds.also_get(["/draws/2/ballot", "/draws/2/record"])
   })
 }
 
-// The search replays parts of this as other people, in other orders and with other values.
-fn set_up_draws(name: Str) -> Customer {
-  manager = log_in("manager")
-  _ = manager.put("/garage", garage_map)
-  resident = move_in(manager, name, name)
-  _ = manager.put("/apartments/{name}/accessibility", `{"approved":true}`)
+// Every ballot is in, so here the draw is closed, and its record is compared too.
+test "not even closing shows which neighbor was named in vain" with scenarios {
+  set_time_limit(5m)
+  two_worlds.run(with_server, worlds => {
+    Building { manager, ann, bob, cal } = open_building(far_deadline)
+    expect vote(bob, ballot("small", ["C2"], ["13"])).status() == 204
+    expect vote(cal, ballot("small", ["C2"])).status() == 204
+    _ = worlds.secretly_either(
+      owner: ann,
+      outsiders: [manager, bob, cal],
+      () => vote(ann, ballot("medium", ["C1"], ["12"])),
+      () => vote(ann, ballot("medium", ["C1"], ["13"])),
+    )
+
+    expect ann.get("/draws/1/ballot").status() == 200
+    expect manager.post("/draws/1/close", "").status() == 202
+    expect record_of(bob).inputs.entries.size == 3
+  })
+}
+
+// Opens a draw, and has every resident vote in it. Each is named after their apartment.
+fn open_and_vote(manager: TestClient) -> Int {
   draw = manager.post("/draws", deadline).int_at("number")
-  expect vote(resident, ballot("medium", ["C1", "A1"]), draw).status() == 204
-  if manager.post("/draws/{draw}/close", "").status() == 202 {
-    wait(5s)
-    _ = resident.post("/replay", resident.get("/draws/{draw}/record").json_at("inputs"))
-  } else {
-    _ = manager.post("/draws/{draw}/cancel", "")
+  listed = manager.get("/apartments")
+  for at in 0..listed.int_at("apartments.size") {
+    resident = log_in(listed.text_at("apartments.{at}.name"))
+    expect vote(resident, ballot("medium", ["C1", "A1"]), draw).status() == 204
   }
 
-  _ = manager.put("/apartments/{name}-2", `{}`)
+  draw
+}
+
+// The search replays parts of this as other people, in other orders and with other values. It ends
+// with every ballot in, since the search would seldom get there by chance, and couldn't close a
+// draw.
+fn set_up_draws(name: Str) -> Customer {
+  manager = log_in("manager")
+  earlier = manager.get("/draws").int_at("draws.size")
+  if earlier > 0 {
+    expect manager.post("/draws/{earlier}/cancel", "").status() == 200
+  }
+
+  expect manager.put("/garage", garage_map).status() == 200
+  resident = move_in(manager, name, name)
+  expect manager.put("/apartments/{name}/accessibility", `{"approved":true}`).status() == 200
+  expect manager.put("/apartments/{name}-2", `{}`).status() == 204
   _ = invite(manager, "{name}-2")
+  expect manager.delete("/apartments/{name}-2").status() == 204
+
+  draw = open_and_vote(manager)
+  expect manager.post("/draws/{draw}/close", "").status() == 202
+  wait(5s)
+  sent = resident.get("/draws/{draw}/record").json_at("inputs")
+  expect resident.post("/replay", sent).status() == 200
+
+  _ = open_and_vote(manager)
   Customer { people: [resident], staff: [manager] }
 }
 
