@@ -35,7 +35,7 @@ pub fn seal(edit state: State, edit tx: Tx, number: Int) {
 fn draw_number(job_value: Str) -> Int { job_value.to_int() else panic("`seal` saves a number") }
 
 // Returns none if the draw has been canceled.
-fn work_out(job: jobs.Job<Text>) -> Published? {
+pub fn work_out(job: jobs.Job<Text>) -> Published? {
   sent = try inputs_of(database.state(), draw_number(job.value))
   published = cores.compute(() => {
     Record.of(Inputs { ..sent, entries: with_mutual_trust_only(sent.entries) }).published()

@@ -23,6 +23,10 @@ import ./state { database, manager_role }
 // may.
 claim never uses private_rows.read_as except [access.own_ballot, access.unseal]
 
+// No route may unseal, or it could show a closed draw's ballots in full, or show the manager an
+// outcome while there's still time to cancel it.
+claim never uses access.unseal except [closing.work_out]
+
 fn add_routes(edit router: http.Router<Text>) {
   accounts.add_routes(edit router)
   apartments.add_routes(edit router)

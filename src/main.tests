@@ -498,6 +498,46 @@ test "not even closing shows which neighbor was named in vain" with scenarios {
   })
 }
 
+test "a neighbor can't tell whether an apartment has voted, or has an approved need"
+    with scenarios {
+  set_time_limit(5m)
+  two_worlds.run(with_server, worlds => {
+    Building { manager, ann, bob, cal } = open_second_draw()
+    _ = worlds.secretly(owner: ann, outsiders: [bob, anonymous()], () => {
+      expect manager.put("/apartments/11/accessibility", `{"approved":true}`).status() == 200
+      vote(ann, ballot("medium", ["A1"], ["12"]), draw: 2)
+    })
+
+    expect bob.delete("/draws/2/ballot").status() == 204
+    for neighbor in [bob, cal] {
+      expect vote(neighbor, ballot("small", ["A1"], ["11"]), draw: 2).status() == 204
+    }
+  })
+}
+
+// The two worlds always have the same seed, so they wouldn't notice this one.
+test "no reply has the seed until the record is out" with scenarios {
+  with_server(() => {
+    Building { manager, ann, .. } = open_building()
+    expect manager.post("/draws/1/cancel", "").status() == 200
+    var replies: List<Reply> = [
+      manager.post("/draws", deadline),
+      vote(ann, ballot("small", ["C1"]), draw: 2),
+      manager.post("/draws/2/close", ""),
+    ]
+
+    for path in [
+      "/garage", "/apartments", "/draws", "/draws/2", "/draws/2/ballot", "/draws/2/record",
+    ] {
+      replies += [manager.get(path), ann.get(path)]
+    }
+
+    wait(7 * day)
+    seed = record_of(ann, draw: 2).inputs.seed
+    expect seed.size == 64 and not replies.any(reply => reply.contains(seed))
+  })
+}
+
 // Opens a draw, and has every resident vote in it. Each is named after their apartment.
 fn open_and_vote(manager: TestClient) -> Int {
   draw = manager.post("/draws", deadline).int_at("number")
