@@ -22,9 +22,20 @@ const job_options = jobs.Options { try_timeout: 30m, limits: tasks.Limits { cpu:
 
 pub fn add_routes(edit router: http.Router<Text>) {
   router.background(
-    () => jobs.when_due(database, state => state.draws.times(it => it.closes), seal)
+    () => jobs.when_due(database, state => state.draws.times(it => it.closes), seal_at_deadline)
   )
   router.background(() => Outcomes {}.run(database, :one_peer, work_out, publish, job_options))
+}
+
+fn seal_at_deadline(edit state: State, edit tx: Tx, number: Int) {
+  // A proof doesn't know which rows `when_due` picks.
+  is_due =
+    state.draws.get(number) is some(draw) and draw.status is :open and draw.closes_at <= tx.now
+  if not is_due {
+    panic("only an open draw falls due, and only at its deadline")
+  }
+
+  seal(edit state, edit tx, number)
 }
 
 pub fn seal(edit state: State, edit tx: Tx, number: Int) {

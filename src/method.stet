@@ -8,11 +8,15 @@ pub const latest = 2
 pub type Version = Int where 1 <= it <= latest
 
 pub data Method {
-  attempts: Int,  // How many fresh starts share the work that's allowed for one question.
-  max_circle: Int,  // The largest circle whose arrangements room.stet works out beforehand.
+  attempts: Int,        // How many fresh starts share the work that's allowed for one question.
+  max_circle: Int,      // The largest circle whose arrangements room.stet works out beforehand.
   offers_spares: Bool,  // Whether a vehicle that's left out as undecided may have a spare space.
 }
 
 pub fn of(version: Version) -> Method {
-  if version == 1 { Method { attempts: 1, max_circle: 0, offers_spares: false } } else { Method { attempts: 8, max_circle: 12, offers_spares: true } }
+  if version == 1 {
+    Method { attempts: 1, max_circle: 0, offers_spares: false }
+  } else {
+    Method { attempts: 8, max_circle: 12, offers_spares: true }
+  }
 }

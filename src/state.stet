@@ -117,12 +117,34 @@ pub fn State.discard_ballots(edit self) {
   for apartment in @ballots.all().keys() { @ballots.remove(apartment) }
 }
 
+// What the rules' proofs need to know about the rows that a change doesn't read.
+spec fn State.is_valid(self) -> Bool { @only_last_draw_runs() and @ballots_are_current() }
+
+spec fn State.only_last_draw_runs(self) -> Bool {
+  every number: Int {
+    if @draws.row(number) is some(draw) {
+      number == @draws.size() or (number < @draws.size() and not draw.is_under_way())
+    }
+  }
+}
+
+spec fn State.ballots_are_current(self) -> Bool {
+  every apartment: Text {
+    if @ballots.row(apartment) is not none {
+      @has_draw_under_way() and @residences.row(apartment) is some(:joined(_))
+    }
+  }
+}
+
+pub proof fn new_state_is_valid() { claim State {}.is_valid() }
+
 pub State is saved_state.Stored {
   keeps_members = true
   keeps_jobs = true
 
-  // Every rule is checked at every change. Those with `keeps_rule` are proved too. The others hang
-  // on facts about rows that a change doesn't read, such as that only the last draw is under way.
+  // Every rule is checked at every change. Those with `keeps_rule` are proved too, and so are those
+  // at the end, which need `is_valid`. A proof can't follow a record through its job, so the rule
+  // about its seed is only checked.
   fn rules(before: State, after: State, edit tx: Tx) {
     State { garages, apartments, residences, draws, seeds, ballots, records } = after
     is_manager = tx.role >= manager_role
@@ -209,5 +231,12 @@ pub State is saved_state.Stored {
     })
 
     tx.guard_rule("a record comes from its sealed draw's seed", from_own_seed)
+
+    if not tx.skips_proof {
+      proved require if before.is_valid() { after.is_valid() }
+      proved require if before.is_valid() { in_order }
+      proved require if before.is_valid() { own_and_in_time }
+      proved require if before.is_valid() { voters_stay }
+    }
   }
 }
