@@ -32,8 +32,16 @@ pub fn Garage.sizes(self) -> Map<Text, CarSize> {
   Map.of(@spaces, space => (space.name, space.size))
 }
 
+pub spec fn Garage.has_distinct_names(self) -> Bool {
+  every later in 0..@spaces.size {
+    every earlier in 0..later { @spaces[earlier].name != @spaces[later].name }
+  }
+}
+
 // Fails with a 400 that names the field at fault, unless the map makes sense.
 pub fn Garage.check(self) {
+  claim if succeeds { @has_distinct_names() }
+
   if @spaces.size > max_spaces {
     fail invalid("spaces", "a garage has at most {max_spaces} spaces")
   }

@@ -32,8 +32,17 @@ pub type Seed = Text where it.size <= 64
 
 pub data Inputs is Json { seed: Seed, garage: Garage, entries: List<Entry> }
 
+// The rules in safety.stet find spaces and apartments by name, so they'd mean little without this.
+pub spec fn Inputs.has_distinct_names(self) -> Bool {
+  @garage.has_distinct_names() and every later in 0..@entries.size {
+    every earlier in 0..later { @entries[earlier].apartment != @entries[later].apartment }
+  }
+}
+
 // Fails with a 400 that names the field at fault, unless a draw can be run on these.
 pub fn Inputs.check(self) {
+  claim if succeeds { @has_distinct_names() }
+
   @garage.check()
   if @entries.sum(entry => entry.vehicles.size) > max_vehicles {
     fail invalid("entries", "a draw has at most {max_vehicles} vehicles")

@@ -29,7 +29,9 @@ pub fn Record.of(
   effort: Effort = Effort {},
   version: Version = method.latest,
 ) -> Record {
-  claim if succeeds { result.inputs == old inputs }
+  claim if succeeds {
+    result.inputs == old inputs and result.inputs.has_distinct_names()
+  }
 
   inputs.check()
   outcome = draw.run(inputs, effort, version)
