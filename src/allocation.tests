@@ -38,6 +38,22 @@ test "the single is kept for the car that can't share" {
   expect allocation.choose(1, [0]).is_empty()
 }
 
+// Car 4 may only share with car 0. Moving in beside it takes a search, since two others must move.
+test "being refused an empty pair says nothing about a like one that has a neighbor in it" {
+  spots = List.filled_by(4, at => Spot { kind: large, partner: at ^ 1 }) + [Spot { kind: small }]
+  cars = [
+    Car { kind: large, mates: [1, 4] },
+    Car { kind: large, mates: [0, 2] },
+    Car { kind: large, mates: [1, 3] },
+    Car { kind: small, mates: [2] },
+    Car { kind: small, mates: [0] },
+  ]
+
+  var allocation = all_promised(Lot { spots, cars })
+  expect allocation.choose(0, [0]).is_empty()
+  expect allocation.choose(4, [2, 1]) == [:no_room] and allocation.spot_of(4) == 1
+}
+
 test "a promise is refused if it would break an earlier one" {
   spots = [Spot { kind: large }, Spot { kind: Kind { ..small, accessible: true } }]
   cars = [Car { kind: large }, Car { kind: small }, Car { kind: small }]

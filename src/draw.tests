@@ -152,7 +152,7 @@ test "gives the same outcome as a draw that tries every arrangement" {
 
 test "gives the model's outcome in garages of 9 to 24 spaces" {
   set_time_limit(5m)
-  for seed in 0..160 {
+  for seed in 0..240 {
     _ = run_against_model(model.random_building(seed, 9 + seed % 16, bay_chance: 0.1))
   }
 }

@@ -1,6 +1,7 @@
 import ./garage { CarSize, Garage, Space }
 import ./inputs { Entry, Vehicle }
 import ./model
+import ./tableau
 
 test "every draw passes the check, and its published inputs give the same record again" {
   set_time_limit(120s)
@@ -74,6 +75,11 @@ fn fingerprint(version: Version) -> Text {
 // If this fails, records that are already published no longer replay. Don't change the hash.
 test "the same inputs give the same record as they did in earlier releases" {
   set_time_limit(120s)
+
+  // These small draws reach none of the real limits, though a large one may.
+  expect Effort {} == Effort { per_question: 200_000_000, in_all: 10_000_000_000 }
+  expect tableau.Budget { work_left: 0 }.max_terms == 2_000_000
+
   expect fingerprint(1) == "a0a71d1c45af381573b0e0358ada2d16eb500b032bb357c38d37824eaa52182f"
   expect fingerprint(2) == "49a23f551a01c2996679342bfa2fca2d36458378296b7579348268bfff10c676"
 }
