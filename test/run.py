@@ -81,10 +81,39 @@ def entries(garage, count, vehicles_each, trusted_each):
     ]
 
 
+def tower(garage):
+    """As many vehicles as spaces. They all want the single ones, and trust only their own floor."""
+    rng = random.Random(3)
+    spaces = garage["spaces"]
+
+    def vehicle():
+        size = rng.choices(SIZES, [2, 2, 1])[0]
+        fitting = [n for n, space in enumerate(spaces) if fits(size, space)]
+        fitting.sort(key=lambda n: rng.randrange(10) - n)
+        return {"size": size, "choices": [spaces[n]["name"] for n in fitting[:100]]}
+
+    return [
+        {
+            "apartment": str(n),
+            "approved_need": n % 25 == 0,
+            "vehicles": [vehicle() for _ in range(1 + n % 2)],
+            "trusts": [str(n ^ step) for step in (1, 2, 3) if rng.random() < 0.8],
+        }
+        for n in range(len(spaces) * 2 // 3 + 1)
+    ]
+
+
+def fits(size, space):
+    return SIZES.index(size) <= SIZES.index(space["size"])
+
+
 def audit(record):
     inputs, outcome = record["inputs"], record["outcome"]
     entered = {entry["apartment"]: entry for entry in inputs["entries"]}
-    sizes = {space["name"]: space["size"] for space in inputs["garage"]["spaces"]}
+    spaces = {space["name"]: space for space in inputs["garage"]["spaces"]}
+    partners = {}
+    for pair in inputs["garage"]["pairs"]:
+        partners.update({pair["front"]: pair["back"], pair["back"]: pair["front"]})
 
     def turn(name):
         return WORST_FIRST.index(entered[name]["last_year"]), sha256(f"{inputs['seed']}:{name}")
@@ -92,18 +121,52 @@ def audit(record):
     assert record["commitment"] == sha256(inputs["seed"])
     assert outcome["order"] == sorted(entered, key=turn)
 
-    holders = {}
-    for placed in outcome["placements"]:
-        if "space" in placed:
-            size = entered[placed["apartment"]]["vehicles"][placed["vehicle"]]["size"]
-            assert SIZES.index(size) <= SIZES.index(sizes[placed["space"]])
-            assert placed["space"] not in holders
-            holders[placed["space"]] = placed["apartment"]
+    placements = outcome["placements"]
+    assert sorted((placed["apartment"], placed["vehicle"]) for placed in placements) == sorted(
+        (name, number) for name in entered for number in range(len(entered[name]["vehicles"]))
+    )
 
-    for pair in inputs["garage"]["pairs"]:
-        a, b = holders.get(pair["front"]), holders.get(pair["back"])
-        if a and b and a != b:
-            assert b in entered[a]["trusts"] and a in entered[b]["trusts"]
+    holders = {}
+
+    def vehicle(placed):
+        return entered[placed["apartment"]]["vehicles"][placed["vehicle"]]
+
+    def obstacle(placed, name):
+        own, other = placed["apartment"], holders.get(partners.get(name))
+        has_need = entered[own]["approved_need"] and placed["vehicle"] == 0
+        if not fits(vehicle(placed)["size"], spaces[name]):
+            return "too_small"
+        if has_need and "no_bay" not in placed and not spaces[name]["accessible"]:
+            return "not_accessible"
+        if name in holders:
+            return "taken"
+        if other not in (None, own):
+            if other not in entered[own]["trusts"] or own not in entered[other]["trusts"]:
+                return "no_trust"
+
+    def park(placed):
+        assert obstacle(placed, placed["space"]) is None
+        holders[placed["space"]] = placed["apartment"]
+
+    for placed in placements:
+        choices, missed = vehicle(placed)["choices"], placed["missed"]
+        if "space" in placed:
+            ranked = [miss["space"] for miss in missed] + [placed["space"]]
+            assert ranked[: len(choices)] == choices[: len(ranked)]
+
+        # In an inexact draw, a vehicle that's offered a spare space chooses out of turn.
+        for miss in missed if outcome["exact"] else []:
+            assert miss["reason"] == (obstacle(placed, miss["space"]) or "no_room")
+        if "choice" in placed:
+            park(placed)
+
+    for placed in placements:
+        if "space" in placed and "choice" not in placed:
+            park(placed)
+
+    assert outcome["spare_spaces"] == [name for name in spaces if name not in holders]
+    for placed in placements:
+        assert "space" in placed or all(obstacle(placed, name) for name in outcome["spare_spaces"])
     return len(holders)
 
 
@@ -155,6 +218,12 @@ def main():
         record = call(manager, "POST", "/replay", {"seed": "1", "garage": garage, "entries": crowd})
         parked = audit(record)
         assert is_slow or (parked == 1000 and record["outcome"]["exact"]), parked
+
+        garage = largest_garage(400)
+        inputs = {"seed": "1", "garage": garage, "entries": tower(garage)}
+        record = call(manager, "POST", "/replay", inputs)
+        audit(record)
+        assert record["outcome"]["exact"], "a search gave up in the largest tower"
 
         server.terminate()
         assert server.wait(10) == 0, "the server didn't stop cleanly"
