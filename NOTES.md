@@ -14,22 +14,27 @@
   neighbor who didn't name you back is never shown.
 - **May an accessible bay go to someone with no approved need?** Yes, once the needs are met.
 - **Can a space block two others?** The spec speaks only of pairs, so such a map is refused.
+- **Should a draw be published if a search for room gave up?** It is, marked `"exact": false`,
+  although rule 5 may then be broken. It's only refused if the search was for an approved need's bay
+  or room. README.md says which buildings this happens to.
 
 ## Rules that must always hold
 1. I'm never given a space that my vehicle doesn't fit.
 2. My approved need for an accessible bay is met before anyone without one is served.
 3. I only share a blocking pair with my own apartment, or with a neighbor whom I named and who
    named me.
-4. Nobody else is given my space.
+4. Nobody else is given my space, and each of my vehicles is in the result exactly once.
 5. I get my best choice that still leaves room for the rest, and I go ahead of those who did better
    than I did last year.
 6. Until closing, nobody else can read or change my ballot, not even the manager, and nobody can
    learn the seed.
-7. A published record never changes, and replaying it gives the same result.
+7. A published record never changes, and replaying it under its version gives the same result.
+8. I'm never left out while a space that I could use stays empty.
 
 ## Other rules
 - An approved need is for the first vehicle on the apartment's ballot, and stays approved from year
-  to year. That vehicle gets a bay if it can, even if it ranked an ordinary space higher.
+  to year. That vehicle gets a bay if it can, even if it ranked an ordinary space higher. If it can't,
+  it's still promised room before any vehicle without a need.
 - An apartment's vehicles choose in the order of its ballot, and its worst placed one sets its
   standing. Ordinary spaces that were missed because a bay was promised don't count against that.
 - An apartment that ranked nothing, or wasn't in the last draw, counts as having had its first

@@ -38,7 +38,8 @@ api "$caio" PUT /draws/1/ballot '{"vehicles": [{"size": "small", "choices": ["A1
 api "$manager" POST /draws/1/close; sleep 1
 record=$(api "$ana" GET /draws/1/record)
 echo "$record" | field outcome
-[ "$(api "$ana" POST /replay "$(echo "$record" | field inputs)")" = "$record" ] && echo 'It replays.'
+replay="/replay?version=$(echo "$record" | field version)"
+[ "$(api "$ana" POST "$replay" "$(echo "$record" | field inputs)")" = "$record" ] && echo 'It replays.'
 ```
 
 21 gets A1, 12 gets B1, and 11 gets B2, whoever goes first, since 12's car doesn't fit B2.
@@ -91,46 +92,83 @@ The outcome says why each better choice was missed: `taken`, `not_accessible`, `
 went to someone you may not share with), `no_room` (a promise would have been broken) or
 `undecided`.
 
+### When the search gives up
+
 Telling whether there's room takes a search, which is limited to about a minute's work for the whole
 draw. A search that reaches its limit counts as a refusal, and the record then says `undecided` and
-`"exact": false`. The four safety rules below still hold, but someone may have missed a choice, or a
-space, that they could have had. That takes a large garage that's nearly all pairs, with trust
-running all through the building. A full garage of 1,000 spaces, half of them in pairs, was drawn
-exactly in 10 seconds. If an accessibility need is undecided, no record is published, and the draw
-stays `closed` until the manager cancels it.
+`"exact": false`. The rules that are checked on every draw still hold, but someone may have missed a
+choice, or a space, that they could have had. A vehicle that was left out in this way is offered the
+spare spaces at the end. If an approved need's bay or room is undecided, no record is published, and
+the draw stays `closed` until the manager cancels it.
+
+It happens when a full garage is mostly pairs, and trust links many floors together. The garage
+needn't be large. These were measured on generated buildings with mixed sizes, as many spaces as
+vehicles, and everyone ranking much the same single spaces first. They aren't a guarantee.
+
+| Trust runs | Apartments | Spaces in pairs | Inexact draws | Slowest draw |
+|-|-|-|-|-|
+| Within floors of 4 | 80 or 120 | 70% to 90% | 0 of 600 | 0.3 s |
+| Within floors of 4 | 660 | 80% | 0 of 12 | 11 s |
+| Within floors of 8 or 11 | 120 | 80% or 90% | 0 of 140 | 2 s |
+| Within floors of 4, and 20 times between them | 80 | 80% | 0 of 60 | 2 s |
+| In a chain through the building | 80 | 80% | 1 of 60 | 2 s |
+| In a chain through the building | 200 | 95% | 17 of 38 | 15 s |
+
+With such a chain and 1,000 full spaces, expect an inexact draw once about 80% of them are in pairs.
+
+A record has the `version` of the draw that made it, and replays under that one. Version 1 gave up
+far more often, and didn't offer the spare spaces. An exact outcome is the same in both.
 
 ## What's proved, and what's tested
 
-**Checked on every draw.** No record can be made without passing a check of these four rules, and
-the check is proved to test exactly them (src/safety.stet). That the draw's answer passes is tested.
+**Checked on every draw.** No record can be made without passing a check of these rules, and the
+check is proved to test exactly them (src/safety.stet). That the draw's answer passes is only tested.
+- The result lists each entered vehicle exactly once, and no other.
 - Nobody is given a space that their vehicle doesn't fit.
-- An approved need has an accessible bay, unless every one that it fits is held by another approved
-  need, or is paired with a space that is.
+- An approved need has an accessible bay, unless it's kept out of each one that it fits by other
+  needs that are in bays. It has some space, unless it's kept out of each one by other needs.
+- Nobody is left out unless they're kept out of every space that they fit. Version 1 is excused
+  where its search was undecided.
 - A blocking pair goes only to one apartment, or to two that named each other.
 - No space is assigned twice.
 
+A vehicle keeps you out of a space if it holds that space, or holds the other half of its pair and
+may not share with you. So the check doesn't ask whether moving it elsewhere would have made room.
+
 **Proved:**
+- In a record's inputs, no two spaces have the same name, and nor do two apartments.
 - The order has every entered apartment once, and nobody goes ahead of one that did worse last year.
 - Trimming the ballots' trust for the record keeps exactly the names that were returned.
-- A saved ballot is opened only for the account that it's saved under, or when a closed draw is
-  worked out. A seed is opened only for the latter.
+- A saved ballot is opened only for the account that it's saved under, or by the job that works out
+  a closed draw. A seed is opened only by that job.
+
+**Proved of every route and job,** and checked at each change too. These proofs take the store's word
+for how its tables work.
 - Only the manager changes the map or what an apartment is owed, and an account is attached only to
   an apartment that the manager invited.
 - During a draw the map and the apartments are fixed, apart from approvals until closing.
+- Only its resident changes a ballot, and only until closing, though all are deleted when the draw
+  ends. An apartment keeps its resident while its ballot is in.
+- Only one draw is under way at a time, and it goes through its steps in order. Only the manager
+  closes it early, and only with as many ballots as apartments. That the timer picks a draw whose
+  deadline has come is checked each time, and not proved.
 - A draw's seed and deadline never change, and nor does a published record.
 
-**Checked at every change to the data:** only its resident changes a ballot, and only until closing;
-an apartment keeps its resident while its ballot is in; a draw goes through its steps in order; and
-a record comes from the seed that was committed to.
+**Checked at every change to the data:** a record comes from the seed that was committed to.
 
 **Only tested:**
 - That the draw follows the order, that each vehicle gets its best choice that leaves room, and that
-  nobody is left out needlessly. 1,500 small garages are compared with a draw that tries every
-  arrangement.
-- That a record's inputs are the ballots that were sent, that names are unique, that last year's
-  standing is worked out rightly, and that a record replays.
-- That invitation codes are checked, that no reply gives away a sealed ballot, and that closing
-  survives races, crashes and a failing disk.
+  nobody is left out, or left without a bay, whom moving others would have made room for. Whole
+  outcomes are compared with a draw that tries every arrangement, including the reason for each miss
+  and next year's standings. That's on 1,500 garages of up to 8 spaces, 240 of up to 24, and 60
+  towers of up to 20 apartments.
+- That towers of 80 and 120 apartments, and one with 1,000 spaces, are drawn exactly. Nothing
+  independent confirms a `no_room` at those sizes, but the two versions agree at 60 apartments.
+- That a record's inputs are the ballots that were sent, that a record replays, and that each version
+  goes on giving the same records.
+- That no reply gives away a sealed ballot, the seed, a neighbor's approval or whether they've voted,
+  and that closing doesn't show who was named in vain.
+- That invitation codes are checked, and that closing survives races, crashes and a failing disk.
 - The largest sizes, by test/run.py and slow/crowded.sh, which also audit the records independently.
 
 **Taken on trust:** whoever can read the data folder can read the ballots and the seed. The manager
