@@ -86,6 +86,15 @@ test "the manager lists apartments, and approves a need" with scenarios {
   })
 }
 
+test "entering last year's standing doesn't cost an apartment its second space" with scenarios {
+  with_server(() => {
+    manager = log_in("manager")
+    expect manager.put("/apartments/11", `{"allowance":2}`).status() == 204
+    expect manager.put("/apartments/11", `{"last_year":"leftover"}`).status() == 204
+    expect manager.get("/apartments").int_at("apartments.0.allowance") == 2
+  })
+}
+
 test "the allowances add up to no more vehicles than a draw takes" with scenarios {
   with_server(() => {
     manager = log_in("manager")
