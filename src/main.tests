@@ -7,9 +7,11 @@ import server/two_worlds
 import server/scenarios {
   Reply, TestClient, anonymous, as_user, becomes_true, day, kill, power_loss, start, wait,
 }
+import ./inputs { Standing }
 import ./model
 import ./record
 import ./order
+import ./state { Allowance }
 
 fn with_server(scene: fn()) {
   scenarios.run(
@@ -92,6 +94,40 @@ test "entering last year's standing doesn't cost an apartment its second space" 
     expect manager.put("/apartments/11", `{"allowance":2}`).status() == 204
     expect manager.put("/apartments/11", `{"last_year":"leftover"}`).status() == 204
     expect manager.get("/apartments").int_at("apartments.0.allowance") == 2
+  })
+}
+
+type Edit = rights(Allowance?, Standing?) | approve(Bool) | invite | move_out
+
+test "an apartment keeps whatever a request doesn't mention" (edits: List<Edit>) with scenarios {
+  with_server(() => {
+    manager = log_in("manager")
+    expect manager.put("/apartments/11", `{}`).status() == 204
+    var allowance = 1, last_year = Standing.first_choice, is_approved = false
+    for change in edits {
+      reply = match change {
+        :rights(new_allowance, new_standing) => {
+          allowance = new_allowance else allowance
+          last_year = new_standing else last_year
+          var body = json.object()
+          if new_allowance is not none { body = body.put("allowance", allowance) }
+          if new_standing is not none { body = body.put("last_year", last_year.name) }
+          manager.put("/apartments/11", body.finish())
+        }
+        :approve(approved) => {
+          is_approved = approved
+          manager.put("/apartments/11/accessibility", "\{\"approved\":{approved}}")
+        }
+        :invite => manager.post("/apartments/11/invitation", "")
+        :move_out => manager.delete("/apartments/11/resident")
+      }
+
+      expect reply.status() < 300
+      listed = manager.get("/apartments")
+      expect listed.int_at("apartments.0.allowance") == allowance
+      expect listed.text_at("apartments.0.last_year") == last_year.name
+      expect listed.json_at("apartments.0.approved_need") == "{is_approved}"
+    }
   })
 }
 
