@@ -44,6 +44,8 @@
 - Ballots are deleted once their draw is drawn or canceled, so each draw needs new ones.
 - Until a record is out, only the manager and the apartment itself see its approval, and whether it
   has sent a ballot.
+- A new apartment has an allowance of 1 unless another is sent. After that, an `allowance` or a
+  `last_year` that's left out, or is null, stays as it was.
 - An apartment has one account. A manager who lives in the building joins with a second one.
 - An invitation doesn't expire, but works once, and a newer one replaces it. A resident who forgets
   their password is removed and invited again, which has to wait if their ballot is in.

@@ -47,13 +47,14 @@ fn list(viewer: MaybeStaff<Text>, request: Request) -> ApartmentList {
   })
 }
 
-data Rights is Json { allowance: Allowance = 1, last_year: Standing? = none }
+// A field that's left out stays as it is.
+data Rights is Json { allowance: Allowance? = none, last_year: Standing? = none }
 
 fn save(manager: Staff<Text>, request: Request, name: Name, rights: Rights) -> Response {
   database.write(request, manager, (state, _) => {
     state.check_building_may_change()
     var apartment = state.apartments.get(name) else Apartment { allowance: 1 }
-    apartment.allowance = rights.allowance
+    apartment.allowance = rights.allowance else apartment.allowance
     if rights.last_year is some(standing) {
       if state.records.size() > 0 {
         fail error.conflict("last_year now comes from the last record.", code: "already_drawn")
