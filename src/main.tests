@@ -455,6 +455,21 @@ test "last year's worst placed go first" with scenarios {
   })
 }
 
+test "a draw that closes before anyone has voted doesn't cost the worst placed their turn"
+    with scenarios {
+  with_server(() => {
+    manager = log_in("manager")
+    expect manager.put("/garage", garage_map).status() == 200
+    expect manager.put("/apartments/11", `{"last_year":"no_space"}`).status() == 204
+    expect manager.post("/draws", deadline).status() == 201
+    wait(7 * day)
+    expect record_of(manager).inputs.entries.is_empty()
+
+    expect manager.get("/apartments").text_at("apartments.0.last_year") == "no_space"
+    expect manager.put("/apartments/11", `{"last_year":"leftover"}`).status() == 204
+  })
+}
+
 test "replaying a record's inputs gives the record, byte for byte" with scenarios {
   with_server(() => {
     building = open_building()
