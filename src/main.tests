@@ -470,6 +470,59 @@ test "a draw that closes before anyone has voted doesn't cost the worst placed t
   })
 }
 
+type Ending = canceled | nobody_votes | one_votes | all_vote
+
+// Everyone wants the same spaces, so a draw that they all vote in leaves them unequal.
+test "the standings always come from the last draw that anyone took part in" with scenarios {
+  set_time_limit(5m)
+  history = [each(Ending.all), each(Ending.all), each(Ending.all)]
+  with_server(() => {
+    Building { manager, ann, bob, cal } = open_building()
+    expect manager.post("/draws/1/cancel", "").status() == 200
+    expect manager.put("/apartments/12", `{"last_year":"no_space"}`).status() == 204
+    var expected = Map<Text, Standing>(), has_history = false
+    for name in ["11", "12", "13"] { expected[name] = :first_choice }
+    expected["12"] = :no_space
+
+    for day_number, ending in history {
+      closes_at = "2027-03-0{day_number + 2}T09:00:00Z"
+      draw =
+        manager.post("/draws", json.object().put("closes_at", closes_at).finish()).int_at("number")
+      voters = match ending {
+        :nobody_votes => 0
+        :one_votes => 1
+        :canceled | :all_vote => 3
+      }
+
+      for resident in [ann, bob, cal].first_items(voters) {
+        expect vote(resident, ballot("medium", ["B1", "A1"]), draw).status() == 204
+      }
+
+      if ending is :canceled {
+        expect manager.post("/draws/{draw}/cancel", "").status() == 200
+      }
+
+      wait(day)
+      if ending is :nobody_votes { _ = record_of(ann, draw) }
+      if ending is :one_votes | :all_vote {
+        published = record_of(ann, draw)
+        expect published.inputs.entries.all(it => expected.get(it.apartment) == it.last_year)
+        earned = model.standings(published.inputs, published.outcome.placements)
+        for name, edit standing in expected { standing = earned.get(name) else :first_choice }
+        has_history = true
+      }
+
+      listed = ann.get("/apartments")
+      for at, standing in expected.values() {
+        expect listed.text_at("apartments.{at}.last_year") == standing.name
+      }
+    }
+
+    entered = manager.put("/apartments/12", `{"last_year":"leftover"}`)
+    expect entered.status() == if has_history { 409 } else { 204 }
+  })
+}
+
 test "replaying a record's inputs gives the record, byte for byte" with scenarios {
   with_server(() => {
     building = open_building()
