@@ -38,7 +38,8 @@
 - An apartment's vehicles choose in the order of its ballot, and its worst placed one sets its
   standing. Ordinary spaces that were missed because a bay was promised don't count against that.
 - An apartment that ranked nothing, or wasn't in the last draw, counts as having had its first
-  choice. A canceled draw doesn't count as the last draw.
+  choice. A draw that was canceled, or had no ballots, doesn't count as the last draw or as the
+  first.
 - A ballot is refused if it ranks a space that the vehicle doesn't fit, or names a space or a
   neighbor that doesn't exist or is named twice.
 - Ballots are deleted once their draw is drawn or canceled, so each draw needs new ones.

@@ -56,7 +56,7 @@ fn save(manager: Staff<Text>, request: Request, name: Name, rights: Rights) -> R
     var apartment = state.apartments.get(name) else Apartment { allowance: 1 }
     apartment.allowance = rights.allowance else apartment.allowance
     if rights.last_year is some(standing) {
-      if state.records.size() > 0 {
+      if state.drawn_standings() is not none {
         fail error.conflict("last_year now comes from the last record.", code: "already_drawn")
       }
 

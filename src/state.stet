@@ -98,15 +98,20 @@ pub fn State.check_building_may_change(self) {
   }
 }
 
-// How each apartment did last year. One that wasn't in the last record has nothing to make up for.
-pub fn State.standings(self) -> Map<Text, Standing> {
-  last = @records.all().reversed().limit(1).keys().first()
-  drawn = if last is some(number) {
-    @records.read(number, record => copy record.standings)
-  } else {
-    none
+// The standings from the last draw that anyone took part in, or none if there hasn't been one.
+pub fn State.drawn_standings(self) -> Map<Text, Standing>? {
+  for number in @records.all().reversed().keys() {
+    standings = @records.read(number, record => copy record.standings)
+      else panic("a key that was just listed has a row")
+    if not standings.is_empty() { return standings }
   }
 
+  none
+}
+
+// How each apartment did last year. One that wasn't in that draw has nothing to make up for.
+pub fn State.standings(self) -> Map<Text, Standing> {
+  drawn = @drawn_standings()
   Map.of(@apartments.all().to_list(), ((name, apartment)) => match drawn {
     some(standings) => (name, standings.get(name) else :first_choice)
     none => (name, apartment.first_standing)
