@@ -196,6 +196,22 @@ test "both versions give the same outcome in a tower, if the first can finish" {
   expect compared >= 10
 }
 
+// The same building, in which every apartment has copied its first vehicle until it has `count`.
+fn with_vehicles_each(take building: Inputs, count: Int) -> Inputs {
+  for edit entry in building.entries {
+    entry.vehicles = List.filled_by(count, at => entry.vehicles.get(at) else entry.vehicles[0])
+  }
+
+  building
+}
+
+test "nobody loses a choice to the search for room in a garage that's already full" {
+  tower = with_vehicles_each(model.random_tower(1, apartments: 24, percent_paired: 80), 6)
+  result = run(tower, Effort { in_all: 1_000_000 })
+  expect result.spare_spaces.is_empty()
+  expect result.placements.count(it => it.missed.any(miss => miss.reason == :undecided)) == 0
+}
+
 test "the order in which ballots arrive makes no difference" {
   building = model.random_building(each(0..5), 30, bay_chance: 0.1)
   expect run(Inputs { ..building, entries: building.entries.reversed() }) == run(building)
