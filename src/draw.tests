@@ -212,6 +212,31 @@ test "nobody loses a choice to the search for room in a garage that's already fu
   expect result.placements.count(it => it.missed.any(miss => miss.reason == :undecided)) == 0
 }
 
+fn Outcome.parked(self) -> List<Placement> { @placements.filter(it => it.space is not none) }
+
+// Fourth and later vehicles are the last to be promised room, so they can't take anyone's space.
+test "however little effort there is, more vehicles for a full garage change nothing for the rest" {
+  set_time_limit(120s)
+  var compared = 0
+  for seed in 0..200 {
+    building = if seed % 2 == 0 {
+      model.random_building(seed, 10 + seed % 23, bay_chance: 0.1)
+    } else {
+      model.random_tower(seed, apartments: 8 + seed % 13, percent_paired: 80)
+    }
+
+    effort = Effort { in_all: 10_000 << (seed % 7) }
+    full = run(with_vehicles_each(building, 3), effort)
+    if not full.exact or not full.spare_spaces.is_empty() { continue }
+
+    crowded = run(with_vehicles_each(building, 6), effort)
+    expect crowded.exact and crowded.parked() == full.parked()
+    compared += 1
+  }
+
+  expect compared >= 50
+}
+
 test "the order in which ballots arrive makes no difference" {
   building = model.random_building(each(0..5), 30, bay_chance: 0.1)
   expect run(Inputs { ..building, entries: building.entries.reversed() }) == run(building)
