@@ -116,8 +116,9 @@ vehicles, and everyone ranking much the same single spaces first. They aren't a 
 
 With such a chain and 1,000 full spaces, expect an inexact draw once about 80% of them are in pairs.
 
-A record has the `version` of the draw that made it, and replays under that one. Version 1 gave up
-far more often, and didn't offer the spare spaces. An exact outcome is the same in both.
+A record has the `version` of the draw that made it, and replays under that one. The latest is 3.
+Version 2 gave up more often when there were far more vehicles than spaces. Version 1 gave up far more
+often still, and didn't offer the spare spaces. An exact outcome is the same in all three.
 
 ## What's proved, and what's tested
 
@@ -163,7 +164,7 @@ for how its tables work.
   and next year's standings. That's on 1,500 garages of up to 8 spaces, 240 of up to 24, and 60
   towers of up to 20 apartments.
 - That towers of 80 and 120 apartments, and one with 1,000 spaces, are drawn exactly. Nothing
-  independent confirms a `no_room` at those sizes, but the two versions agree at 60 apartments.
+  independent confirms a `no_room` at those sizes, but the versions agree at 60 apartments.
 - That a record's inputs are the ballots that were sent, that a record replays, and that each version
   goes on giving the same records.
 - That no reply gives away a sealed ballot, the seed, a neighbor's approval or whether they've voted,

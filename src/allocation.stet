@@ -1,5 +1,6 @@
 // Hands out a lot's spots. Cars are first promised room, one at a time, and then choose, one at a
 // time. No promise or choice is accepted if it would break an earlier one.
+import ./garage { CarSize }
 import ./method { Method, Version }
 import ./parking { Kind, Lot, Plan }
 import ./room
@@ -46,7 +47,20 @@ pub fn Allocation.promise(edit self, car: Int, needs_bay: Bool) -> Refusal? {
     }
   }
 
+  if @method.counts_first and @has_too_few_spots_for(car) { return :no_room }
+
   @replan(copy @settled, @waiting_with(@settled) + [car])
+}
+
+// Whether, with this car, more cars would need some size or larger than there are such spots. Once
+// a garage is full, that's so for every car that's left, and searching for each of them would use
+// up the effort that the choices need.
+fn Allocation.has_too_few_spots_for(self, car: Int) -> Bool {
+  cars = List.filled_by(@lot.cars.size, at => at).filter(at => at == car or @is_promised(at))
+  CarSize.all.any(size => {
+    cars.count(at => size.fits_in(@lot.cars[at].kind.size))
+      > @lot.spots.count(spot => size.fits_in(spot.kind.size))
+  })
 }
 
 // Settles a promised car in the first of `spots` that leaves room for the rest, if any does.

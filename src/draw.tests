@@ -179,9 +179,9 @@ test "no search is undecided in an ordinary tower" {
   expect run(model.random_tower(each(0..20), apartments, percent_paired)).exact
 }
 
-// The versions pose the question of room differently, so each checks the other at sizes that the
-// model can't reach.
-test "both versions give the same outcome in a tower, if the first can finish" {
+// Version 1 poses the question of room differently, so it checks the others at sizes that the model
+// can't reach.
+test "all versions give the same outcome in a tower, if the first can finish" {
   set_time_limit(5m)
   var compared = 0
   for seed in 0..20 {
@@ -189,7 +189,7 @@ test "both versions give the same outcome in a tower, if the first can finish" {
     first = run(tower, Effort { per_question: 1_000_000 }, version: 1)
     if not first.exact { continue }
 
-    expect run(tower) == first
+    expect run(tower, version: 2) == first and run(tower) == first
     compared += 1
   }
 

@@ -546,11 +546,12 @@ test "replaying a record's inputs gives the record, byte for byte" with scenario
 test "a record replays under the version that made it" with scenarios {
   with_server(() => {
     manager = log_in("manager")
-    earlier = record.Record.of(model.random_tower(1, apartments: 8, percent_paired: 80), version: 1)
+    tower = model.random_tower(1, apartments: 8, percent_paired: 80)
+    earlier = record.Record.of(tower, version: each(1, 2))
     sent = json.encode(earlier.inputs)
-    expect manager.post("/replay?version=1", sent).body == earlier.published().body
-    expect manager.post("/replay", sent).int_at("version") == 2
-    for unknown in [0, 3] {
+    expect manager.post("/replay?version={earlier.version}", sent).body == earlier.published().body
+    expect manager.post("/replay", sent).int_at("version") == 3
+    for unknown in [0, 4] {
       expect manager.post("/replay?version={unknown}", sent).status() == 400
     }
   })

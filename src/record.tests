@@ -82,4 +82,5 @@ test "the same inputs give the same record as they did in earlier releases" {
 
   expect fingerprint(1) == "a0a71d1c45af381573b0e0358ada2d16eb500b032bb357c38d37824eaa52182f"
   expect fingerprint(2) == "49a23f551a01c2996679342bfa2fca2d36458378296b7579348268bfff10c676"
+  expect fingerprint(3) == "25158cbe753cb20a3603180c1e52d4d8b4698e73511fed4760e0ab4006f4f82f"
 }
