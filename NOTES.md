@@ -9,6 +9,19 @@
   strictly: the seed only orders apartments that did equally badly.
 - **What does an apartment that sends no ballot get?** Nothing, since no space is known to fit its
   vehicle. The record lists the spaces that are left over.
+- **Should an apartment that misses a draw keep its standing?** It doesn't, and goes to the back for
+  the next one. So a deadline that passes with a single ballot in wipes out everyone else's standing,
+  and a draw that's held again starts from the first attempt's standings, not from last year's. The
+  alternatives are to carry a standing over, or to let the manager annul a published draw.
+- **May the manager replace a resident during a draw?** Yes, unless their ballot is in, since that's
+  the only cure for a forgotten password. But the manager can then join as that apartment, vote, use
+  the trust that neighbors put in it, and close early. The record doesn't show it. The alternatives
+  are to refuse the removal during a draw, or to rule out closing early after one.
+- **Does an approval belong to the apartment or to the resident?** To the apartment, so a new resident
+  sees it and has it until the manager withdraws it. Clearing it along with the account would also
+  clear it for someone who only forgot their password.
+- **How is a manager replaced?** By handing over the account and changing its password. Starting with
+  a new `MANAGER_NAME` adds a second manager, and nothing removes the first.
 - **How much of a private ballot may the record show?** A replay needs the vehicles, the rankings,
   the approvals and who named each other, so the building sees those after closing. Naming a
   neighbor who didn't name you back is never shown.
@@ -16,7 +29,11 @@
 - **Can a space block two others?** The spec speaks only of pairs, so such a map is refused.
 - **Should a draw be published if a search for room gave up?** It is, marked `"exact": false`,
   although rule 5 may then be broken. It's only refused if the search was for an approved need's bay
-  or room. README.md says which buildings this happens to.
+  or room. README.md says which buildings this happens to. A refused draw just stays `closed`, and
+  only the log says why. That has only been seen with 300 approved needs.
+- **Should a version 1 record replay if an approved need's room was undecided in it?** It gets a 422,
+  against rule 7, since such a record may break rule 2. The alternative is to excuse version 1 from
+  that part of the check. This too has only been seen with 300 approved needs.
 
 ## Rules that must always hold
 1. I'm never given a space that my vehicle doesn't fit.

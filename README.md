@@ -102,8 +102,9 @@ spare spaces at the end. If an approved need's bay or room is undecided, no reco
 the draw stays `closed` until the manager cancels it.
 
 It happens when a full garage is mostly pairs, and trust links many floors together. The garage
-needn't be large. These were measured on generated buildings with mixed sizes, as many spaces as
-vehicles, and everyone ranking much the same single spaces first. They aren't a guarantee.
+needn't be large. These were measured under version 2, on generated buildings with mixed sizes, as
+many spaces as vehicles, and everyone ranking much the same single spaces first. They aren't a
+guarantee.
 
 | Trust runs | Apartments | Spaces in pairs | Inexact draws | Slowest draw |
 |-|-|-|-|-|
@@ -118,7 +119,9 @@ With such a chain and 1,000 full spaces, expect an inexact draw once about 80% o
 
 A record has the `version` of the draw that made it, and replays under that one. The latest is 3.
 Version 2 gave up more often when there were far more vehicles than spaces. Version 1 gave up far more
-often still, and didn't offer the spare spaces. An exact outcome is the same in all three.
+often still, and didn't offer the spare spaces. An exact outcome is the same in all three. One kind
+of record doesn't replay, and gets a 422: a version 1 record in which an approved need's room was
+undecided.
 
 ## What's proved, and what's tested
 
@@ -135,10 +138,12 @@ check is proved to test exactly them (src/safety.stet). That the draw's answer p
 
 A vehicle keeps you out of a space if it holds that space, or holds the other half of its pair and
 may not share with you. So the check doesn't ask whether moving it elsewhere would have made room.
+Nor does it look at the record's order, its reasons for a miss, or its list of spare spaces.
 
 **Proved:**
 - In a record's inputs, no two spaces have the same name, and nor do two apartments.
-- The order has every entered apartment once, and nobody goes ahead of one that did worse last year.
+- The order has every entered apartment once, and nobody goes ahead of one with a worse `last_year`.
+  Finding each apartment's `last_year`, and ordering equals by the seed, are only tested.
 - Trimming the ballots' trust for the record keeps exactly the names that were returned.
 - A saved ballot is opened only for the account that it's saved under, or by the job that works out
   a closed draw. A seed is opened only by that job.
@@ -165,12 +170,16 @@ for how its tables work.
   towers of up to 20 apartments.
 - That towers of 80 and 120 apartments, and one with 1,000 spaces, are drawn exactly. Nothing
   independent confirms a `no_room` at those sizes, but the versions agree at 60 apartments.
+- That once a garage is full, more vehicles at the back of the line change nothing for the rest.
 - That a record's inputs are the ballots that were sent, that a record replays, and that each version
   goes on giving the same records.
+- That `last_year` comes from the last draw that anyone took part in, and that editing an apartment
+  keeps whatever the request leaves out.
 - That no reply gives away a sealed ballot, the seed, a neighbor's approval or whether they've voted,
   and that closing doesn't show who was named in vain.
 - That invitation codes are checked, and that closing survives races, crashes and a failing disk.
 - The largest sizes, by test/run.py and slow/crowded.sh, which also audit the records independently.
 
 **Taken on trust:** whoever can read the data folder can read the ballots and the seed. The manager
-hands out the invitations, and so could vote for an apartment whose resident hasn't.
+hands out the invitations and can remove an account, and so could vote for any apartment whose ballot
+isn't in, and then close the draw early.
