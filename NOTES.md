@@ -1,14 +1,6 @@
 # Notes
 
 ## Open questions about the spec
-- **Who is left out when not every vehicle can be placed?** Room is promised in turn: approved
-  needs, then every apartment's first vehicle, then every second one, and so on. So an earlier
-  apartment keeps its place even where leaving it out would let two later ones share a pair.
-- **What does "worst placed" mean, and how much is it favored?** Here it's how far an apartment fell
-  down its own ranking in the previous draw, with no space at all as the worst. It's favored
-  strictly: the seed only orders apartments that did equally badly.
-- **What does an apartment that sends no ballot get?** Nothing, since no space is known to fit its
-  vehicle. The record lists the spaces that are left over.
 - **Should an apartment that misses a draw keep its standing?** It doesn't, and goes to the back for
   the next one. So a deadline that passes with a single ballot in wipes out everyone else's standing,
   and a draw that's held again starts from the first attempt's standings, not from last year's. The
@@ -22,18 +14,6 @@
   clear it for someone who only forgot their password.
 - **How is a manager replaced?** By handing over the account and changing its password. Starting with
   a new `MANAGER_NAME` adds a second manager, and nothing removes the first.
-- **How much of a private ballot may the record show?** A replay needs the vehicles, the rankings,
-  the approvals and who named each other, so the building sees those after closing. Naming a
-  neighbor who didn't name you back is never shown.
-- **May an accessible bay go to someone with no approved need?** Yes, once the needs are met.
-- **Can a space block two others?** The spec speaks only of pairs, so such a map is refused.
-- **Should a draw be published if a search for room gave up?** It is, marked `"exact": false`,
-  although rule 5 may then be broken. It's only refused if the search was for an approved need's bay
-  or room. README.md says which buildings this happens to. A refused draw just stays `closed`, and
-  only the log says why. That has only been seen with 300 approved needs.
-- **Should a version 1 record replay if an approved need's room was undecided in it?** It gets a 422,
-  against rule 7, since such a record may break rule 2. The alternative is to excuse version 1 from
-  that part of the check. This too has only been seen with 300 approved needs.
 
 ## Rules that must always hold
 1. I'm never given a space that my vehicle doesn't fit.
@@ -42,13 +22,29 @@
    named me.
 4. Nobody else is given my space, and each of my vehicles is in the result exactly once.
 5. I get my best choice that still leaves room for the rest, and I go ahead of those who did better
-   than I did last year.
+   than I did last year. A draw that's marked inexact may have missed that choice.
 6. Until closing, nobody else can read or change my ballot, not even the manager, and nobody can
    learn the seed.
-7. A published record never changes, and replaying it under its version gives the same result.
+7. A published record never changes, and replaying it under its version gives the same result. The
+   exception is a version 1 record in which an approved need's room was undecided. That may break
+   rule 2, which outranks this one, so its replay gets a 422.
 8. I'm never left out while a space that I could use stays empty.
 
 ## Other rules
+- When not every vehicle can be placed, room is promised in turn: to approved needs, then to every
+  apartment's first vehicle, then to every second one, and so on. So an earlier apartment keeps its
+  place even where leaving it out would let two later ones share a pair.
+- "Worst placed" is how far an apartment fell down its own ranking, with no space at all as the
+  worst. It's favored strictly: the seed only orders apartments that did equally badly.
+- An apartment that sends no ballot gets no space. The record lists the spaces that are left over.
+- An accessible bay may go to someone with no approved need, once the needs are met.
+- A space is in one pair at most, and any other map is refused.
+- A published draw is never annulled.
+- A draw in which a search for room gave up is published, marked `"exact": false`. But if the search
+  was for an approved need's bay or room, the draw stays `closed` until the manager cancels it, and
+  only the log says why.
+- A record shows the building the vehicles, the rankings, the approvals and who named each other,
+  since a replay needs those. Naming a neighbor who didn't name you back is never shown.
 - An approved need is for the first vehicle on the apartment's ballot, and stays approved from year
   to year. That vehicle gets a bay if it can, even if it ranked an ordinary space higher. If it can't,
   it's still promised room before any vehicle without a need.
