@@ -428,6 +428,67 @@ test "whatever fails while a draw closes, it's drawn from every ballot" with sce
   })
 }
 
+// Maps only these spaces, which are all small, and returns the manager.
+fn map_small_garage(names: List<Text>, pairs: Str = "[]") -> TestClient {
+  manager = log_in("manager")
+  spaces = names.map(name => json.object().put("name", name).put("size", "small").finish())
+  expect manager.put("/garage", "\{\"spaces\":[{spaces.join(",")}],\"pairs\":{pairs}}").status()
+    == 200
+  manager
+}
+
+test "a resident who is replaced during a draw is shown, and it runs to its deadline"
+    with scenarios {
+  with_server(() => {
+    manager = map_small_garage(["B1", "B2"], pairs: `[{"front":"B1","back":"B2"}]`)
+    (ann, _) = (move_in(manager, "ann", "11"), move_in(manager, "bob", "12"))
+    opened = manager.post("/draws", deadline)
+    expect vote(ann, ballot("small", ["B1"], ["12"])).status() == 204
+    expect manager.delete("/apartments/12/resident").status() == 204
+    newcomer = as_user("cal").with_login(join("cal", invite(manager, "12")))
+    expect vote(newcomer, ballot("small", ["B2"], ["11"])).status() == 204
+
+    refused = manager.post("/draws/1/close", "")
+    expect refused.status() == 409 and refused.text_at("error") == "resident_replaced"
+    expect opened.json_at("replaced") == "[]"
+
+    power_loss()
+    start([])
+    expect ann.get("/draws/1").json_at("replaced") == `["12"]`
+    expect ann.get("/draws").json_at("draws.0.replaced") == `["12"]`
+
+    wait(7 * day)
+    expect spaces_given(record_of(ann)) == "11=B1 12=B2"
+    published = ann.get("/draws/1/record")
+    expect ann.post("/replay", published.json_at("inputs")).body == published.body
+    expect ann.get("/draws/1").json_at("replaced") == `["12"]`
+
+    expect manager.post("/draws", far_deadline).json_at("replaced") == "[]"
+    for resident in [ann, newcomer] {
+      expect vote(resident, ballot("small", []), draw: 2).status() == 204
+    }
+
+    closed = manager.post("/draws/2/close", "")
+    expect closed.status() == 202 and closed.json_at("replaced") == "[]"
+  })
+}
+
+test "withdrawing an unused invitation replaces nobody" with scenarios {
+  with_server(() => {
+    manager = map_small_garage(["B1", "B2"])
+    ann = move_in(manager, "ann", "11")
+    expect manager.put("/apartments/12", `{}`).status() == 204
+    _ = invite(manager, "12")
+    expect manager.post("/draws", deadline).status() == 201
+
+    expect manager.delete("/apartments/12/resident").status() == 204
+    bob = as_user("bob").with_login(join("bob", invite(manager, "12")))
+    for resident in [ann, bob] { expect vote(resident, ballot("small", [])).status() == 204 }
+    expect ann.get("/draws/1").json_at("replaced") == "[]"
+    expect manager.post("/draws/1/close", "").status() == 202
+  })
+}
+
 // Everyone wants B1 and then A1, so the last to choose gets a leftover, and is first the next year.
 test "last year's worst placed go first" with scenarios {
   with_server(() => {
