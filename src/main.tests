@@ -5,7 +5,8 @@ import server/access_test { Customer }
 import server/request_search
 import server/two_worlds
 import server/scenarios {
-  Reply, TestClient, anonymous, as_user, becomes_true, day, kill, power_loss, start, wait,
+  Reply, TestClient, anonymous, as_user, becomes_true, day, kill, move_clock, power_loss, start,
+  wait,
 }
 import ./inputs { Standing }
 import ./model
@@ -486,6 +487,113 @@ test "withdrawing an unused invitation replaces nobody" with scenarios {
     for resident in [ann, bob] { expect vote(resident, ballot("small", [])).status() == 204 }
     expect ann.get("/draws/1").json_at("replaced") == "[]"
     expect manager.post("/draws/1/close", "").status() == 202
+  })
+}
+
+// As numbers, or with case ignored, these would go in another order.
+const odd_names: List<Text> = ["9", "b", "10", "C"]
+
+type Stay = vacant | invited | joined | replaced_once | replaced_twice
+
+// The manager removes whoever is there in each apartment, in the order of `odd_names`.
+test "a draw lists just the accounts removed while it was open, in the building's order" (
+  stays: [Stay; 4],
+  has_every_ballot: Bool,
+  is_canceled: Bool,
+) with scenarios {
+  set_time_limit(5m)
+  with_server(() => {
+    manager = map_small_garage(["B1"])
+    var residents = Map<Text, TestClient>(), removed = Set<Text>()
+    for name in odd_names {
+      _ = move_in(manager, "first-{name}", name)
+      expect manager.delete("/apartments/{name}/resident").status() == 204
+    }
+
+    expect manager.post("/draws", deadline).json_at("replaced") == "[]"
+    for at, name in odd_names {
+      if stays[at] is :invited { _ = invite(manager, name) }
+      if stays[at] is :vacant | :invited {
+        expect manager.delete("/apartments/{name}/resident").status() == 204
+      }
+
+      removals = if stays[at] is :replaced_twice {
+        2
+      } else if stays[at] is :replaced_once {
+        1
+      } else {
+        0
+      }
+
+      for _ in 0..removals {
+        expect join("passing", invite(manager, name)).status() == 201
+        expect manager.delete("/apartments/{name}/resident").status() == 204
+        removed.add(name)
+        expect manager.get("/draws/1").int_at("replaced.size") == removed.size
+      }
+
+      residents[name] = as_user(name).with_login(join("last-{name}", invite(manager, name)))
+    }
+
+    for name in odd_names[if has_every_ballot { 0 } else { 1 }..] {
+      expect vote(residents[name], ballot("small", [])).status() == 204
+    }
+
+    listed = manager.get("/apartments")
+    in_order = List.filled_by(odd_names.size, at => listed.text_at("apartments.{at}.name"))
+    expected = json.encode(in_order.filter(name => removed.has(name)))
+
+    if is_canceled {
+      expect manager.post("/draws/1/cancel", "").json_at("replaced") == expected
+    } else {
+      closed = manager.post("/draws/1/close", "")
+      if not removed.is_empty() {
+        expect closed.text_at("error") == "resident_replaced"
+      } else {
+        expect closed.status() == if has_every_ballot { 202 } else { 409 }
+      }
+
+      move_clock(7 * day)
+      _ = record_of(manager)
+    }
+
+    // Nothing that happens to the building afterwards changes the list.
+    for name in odd_names[1..] { expect manager.delete("/apartments/{name}").status() == 204 }
+    expect residents["9"].get("/draws/1").json_at("replaced") == expected
+    expect residents["9"].get("/draws").json_at("draws.0.replaced") == expected
+  })
+}
+
+test "a removal after the deadline isn't listed, even before the timer has noticed" with scenarios {
+  with_server(() => {
+    Building { manager, ann, .. } = open_building()
+    move_clock(7 * day)
+    expect manager.delete("/apartments/12/resident").status() == 204
+    expect ann.get("/draws/1").text_at("status") == "closed"
+    expect ann.get("/draws/1").json_at("replaced") == "[]"
+  })
+}
+
+test "a removal that races with a ballot and closing either fails or keeps the draw open"
+    with scenarios {
+  with_server(() => {
+    building = open_building()
+    Building { manager, ann, bob, .. } = building
+    vote_all(building)
+    expect bob.delete("/draws/1/ballot").status() == 204
+    statuses = simulate(only: [], () => tasks.map_index(3, at => match at {
+      0 => manager.delete("/apartments/12/resident").status()
+      1 => vote(bob, ballot("small", [])).status()
+      else => manager.post("/draws/1/close", "").status()
+    }))
+
+    shown = ann.get("/draws/1")
+    if statuses[1] == 204 {
+      expect shown.json_at("replaced") == "[]"
+    } else {
+      expect statuses[0] == 204 and statuses[2] == 409
+      expect shown.json_at("replaced") == `["12"]` and shown.text_at("status") == "open"
+    }
   })
 }
 

@@ -39,7 +39,12 @@ pub ResidenceIndexes is store.Indexes<Text, Residence> {
 // A draw is sealed before its outcome is worked out, so that nothing can change meanwhile.
 pub type Status = open | sealed | drawn | canceled
 
-pub data Draw { closes_at: Moment, commitment: Text, status: Status = :open }
+pub data Draw {
+  closes_at: Moment,
+  commitment: Text,
+  status: Status = :open,
+  replaced: Set<Text> = Set(),  // The apartments whose account was removed while it was open.
+}
 
 pub fn Draw.is_under_way(self) -> Bool { @status is :open | :sealed }
 pub fn Draw.takes_ballots(self, now: Moment) -> Bool { @status is :open and now < @closes_at }
@@ -191,7 +196,7 @@ pub State is saved_state.Stored {
       before.draws,
       (number, earlier, later) => match (earlier?.status, later?.status) {
         (none, some(:open)) => is_manager and not before.has_draw_under_way()
-        (some(:open) | some(:sealed), some(:canceled)) => is_manager
+        (some(:open), some(:open)) | (some(:open) | some(:sealed), some(:canceled)) => is_manager
         (some(:open), some(:sealed)) =>
           not before.takes_ballots(tx.now) or (is_manager and before.has_every_ballot())
         (some(:sealed), some(:drawn)) => records.has(number)
@@ -225,6 +230,35 @@ pub State is saved_state.Stored {
       (apartment, _, _) => not before.ballots.has(apartment),
     )
     tx.guard_rule("an apartment keeps its resident while its ballot is in", voters_stay)
+
+    // Before its ballot is in, the manager can. These three let the neighbors see that in time.
+    removals_are_listed = residences.all_changes(before.residences, (apartment, earlier, _) => {
+      earlier is not some(:joined(_))
+        or not before.takes_ballots(tx.now)
+        or (after.last_draw() is some(draw) and draw.replaced.has(apartment))
+    })
+
+    kept_removals_are_listed =
+      tx.keeps_rule("an open draw lists each account that's removed", removals_are_listed)
+    proved require kept_removals_are_listed
+
+    lists_only_grow = draws.all_changes(before.draws, (_, earlier, later) => {
+      was = earlier else return true
+      later is some(draw) and draw.replaced.has_all(was.replaced)
+    })
+
+    kept_lists_only_grow = tx.keeps_rule("a replaced apartment stays listed", lists_only_grow)
+    proved require kept_lists_only_grow
+
+    runs_its_time = draws.all_changes(before.draws, (_, earlier, later) => {
+      draw = later else return true
+      is_closing = earlier?.status == :open and draw.status is :sealed
+      not is_closing or draw.replaced.is_empty() or draw.closes_at <= tx.now
+    })
+
+    kept_runs_its_time =
+      tx.keeps_rule("a draw with a replaced resident doesn't close early", runs_its_time)
+    proved require kept_runs_its_time
 
     records_are_fixed = records.all_old_rows(before.records, _ => false)
     kept_records_are_fixed = tx.keeps_rule("a published record never changes", records_are_fixed)

@@ -108,8 +108,56 @@ test "only its resident changes a ballot, and only until closing" {
 test "an apartment keeps its resident while its ballot is in" {
   var voted = with_draw(:open)
   vote(edit voted, "11", "ann")
-  expect is_allowed(voted, "manager", state => state.residences.remove("12"))
-  expect not is_allowed(voted, "manager", state => state.residences.remove("11"))
+  expect is_allowed(voted, "manager", state => remove_and_list(edit state, "12"))
+  expect not is_allowed(voted, "manager", state => remove_and_list(edit state, "11"))
+}
+
+fn list_as_replaced(edit state: State, apartment: Str) {
+  _ = state.draws.update(1, draw => { draw.replaced.add(apartment) })
+}
+
+fn remove_and_list(edit state: State, apartment: Str) {
+  state.residences.remove(apartment)
+  list_as_replaced(edit state, apartment)
+}
+
+test "an open draw lists each account that's removed" {
+  expect is_allowed(with_draw(:open), "manager", state => remove_and_list(edit state, "12"))
+  expect is_allowed(with_draw(:open, 0s), "manager", state => state.residences.remove("12"))
+  expect not is_allowed(with_draw(:open), "manager", state => state.residences.remove("12"))
+  expect not is_allowed(
+    with_draw(:open),
+    "manager",
+    state => state.residences.put("12", :invited("hash")),
+  )
+  expect not is_allowed(with_draw(:open), "manager", state => {
+    state.residences.remove("12")
+    list_as_replaced(edit state, "11")
+  })
+
+  expect not is_allowed(with_draw(:open), "ann", state => list_as_replaced(edit state, "12"))
+}
+
+fn set_status(edit state: State, status: Status) {
+  _ = state.draws.update(1, draw => { draw.status = status })
+}
+
+test "a replaced apartment stays listed" {
+  var before = with_draw(:open)
+  list_as_replaced(edit before, "12")
+  expect is_allowed(before, "manager", state => set_status(edit state, :canceled))
+  forgetful = draw(each(Status.open, Status.canceled))
+  expect not is_allowed(before, "manager", state => state.draws.put(1, forgetful))
+}
+
+test "a draw with a replaced resident doesn't close early" {
+  time_left = each(0s, 1ms)
+  var before = with_draw(:open, time_left)
+  vote(edit before, "11", "ann")
+  vote(edit before, "12", "bob")
+  list_as_replaced(edit before, "12")
+  expect is_allowed(before, "manager", state => set_status(edit state, :sealed))
+    == (time_left == 0s)
 }
 
 test "a draw is sealed only at its deadline, and is drawn only with a record" {
