@@ -5,10 +5,6 @@
   the next one. So a deadline that passes with a single ballot in wipes out everyone else's standing,
   and a draw that's held again starts from the first attempt's standings, not from last year's. The
   alternatives are to carry a standing over, or to let the manager annul a published draw.
-- **May the manager replace a resident during a draw?** Yes, unless their ballot is in, since that's
-  the only cure for a forgotten password. But the manager can then join as that apartment, vote, use
-  the trust that neighbors put in it, and close early. The record doesn't show it. The alternatives
-  are to refuse the removal during a draw, or to rule out closing early after one.
 - **Does an approval belong to the apartment or to the resident?** To the apartment, so a new resident
   sees it and has it until the manager withdraws it. Clearing it along with the account would also
   clear it for someone who only forgot their password.
@@ -29,6 +25,8 @@
    exception is a version 1 record in which an approved need's room was undecided. That may break
    rule 2, which outranks this one, so its replay gets a 422.
 8. I'm never left out while a space that I could use stays empty.
+9. If my neighbor's account is removed while a draw is open, I can see that, and the draw doesn't
+   close before its deadline.
 
 ## Other rules
 - When not every vehicle can be placed, room is promised in turn: to approved needs, then to every
@@ -57,7 +55,10 @@
   neighbor that doesn't exist or is named twice.
 - Ballots are deleted once their draw is drawn or canceled, so each draw needs new ones.
 - Until a record is out, only the manager and the apartment itself see its approval, and whether it
-  has sent a ballot.
+  has sent a ballot. But being listed in `replaced` shows that it had none in at that moment.
+- `replaced` has each apartment once, in the order of `GET /apartments`. Withdrawing an invitation
+  doesn't count, and nor does a removal once the draw is `closed`. Closing early gets
+  `resident_replaced` ahead of `ballots_missing`.
 - A new apartment has an allowance of 1 unless another is sent. After that, an `allowance` or a
   `last_year` that's left out, or is null, stays as it was.
 - An apartment has one account. A manager who lives in the building joins with a second one.

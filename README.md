@@ -61,9 +61,9 @@ Send the token from `/login` or `/join` as a bearer token. A refusal has an `err
 | `POST /apartments/:name/invitation` | manager | Returns a `code` to hand to its resident |
 | `DELETE /apartments/:name/resident` | manager | Removes its account or its invitation |
 | `POST /draws` | manager | Opens a draw, which runs by itself at `closes_at` |
-| `POST /draws/:number/close` | manager | Closes it early, if every apartment has sent a ballot |
+| `POST /draws/:number/close` | manager | Closes it early, if every apartment has sent a ballot and none is `replaced` |
 | `POST /draws/:number/cancel` | manager | Cancels one that isn't drawn yet |
-| `GET /draws`, `GET /draws/:number` | all | Shows the `status`: `open`, `closed`, `drawn` or `canceled` |
+| `GET /draws`, `GET /draws/:number` | all | Shows the `status`: `open`, `closed`, `drawn` or `canceled`, and the apartments whose resident was `replaced` |
 | `PUT`, `GET`, `DELETE /draws/:number/ballot` | resident | Their own `vehicles`, each with a `size` and ranked `choices`, and the apartments it `trusts` |
 | `GET /draws/:number/record` | all | The `inputs`, with the seed, and the `outcome` |
 | `POST /replay?version=N` | all | Returns the record for the `inputs` that are sent, and saves nothing. N is the record's `version`, or the latest if it's left out |
@@ -71,6 +71,24 @@ Send the token from `/login` or `/join` as a bearer token. A refusal has an `err
 
 "All" means the manager and the residents. There may be 1,000 spaces and 2,000 vehicles, with 6
 vehicles to an apartment, 100 choices to a vehicle and 10 trusted neighbors to a ballot.
+
+## When people come and go
+
+**A resident is removed during a draw.** The manager may do that unless their ballot is in, since it's
+the only cure for a forgotten password. But the manager could then join in their place. So if the draw
+is `open`, the apartment goes into its `replaced` list, which everyone sees at once and for good.
+Closing early then gets 409 `resident_replaced`, and the draw runs at its deadline. Trust counts as it
+was sent, so if a neighbor whom you named is listed, ask them, and change your ballot if need be.
+
+**What the manager can still do unseen.** The service can't tell who is behind an account, and the
+manager hands out the invitations. So without appearing in `replaced`, the manager can:
+- join and vote as an apartment that has no account yet, or as one that they made up
+- remove an account before a draw opens, and join in its place
+- cancel a draw, and open another with the new account already in. Only the canceled draw lists it.
+
+Such a draw can be closed early, and the manager's ballot gets the trust that was put in that apartment.
+A removed resident does find that their login has stopped working. Nobody is notified of `replaced`, and
+a removal may come just before the deadline.
 
 ## How the draw works
 
@@ -158,6 +176,8 @@ for how its tables work.
 - Only one draw is under way at a time, and it goes through its steps in order. Only the manager
   closes it early, and only with as many ballots as apartments. That the timer picks a draw whose
   deadline has come is checked each time, and not proved.
+- An account that's removed while a draw is open is saved in that draw's `replaced`, and stays there.
+  Such a draw isn't closed before its deadline, though it can be canceled.
 - A draw's seed and deadline never change, and nor does a published record.
 
 **Checked at every change to the data:** a record comes from the seed that was committed to.
@@ -175,11 +195,11 @@ for how its tables work.
   goes on giving the same records.
 - That `last_year` comes from the last draw that anyone took part in, and that editing an apartment
   keeps whatever the request leaves out.
+- That the replies show `replaced` in order, and that it has no other apartments.
 - That no reply gives away a sealed ballot, the seed, a neighbor's approval or whether they've voted,
   and that closing doesn't show who was named in vain.
 - That invitation codes are checked, and that closing survives races, crashes and a failing disk.
 - The largest sizes, by test/run.py and slow/crowded.sh, which also audit the records independently.
 
-**Taken on trust:** whoever can read the data folder can read the ballots and the seed. The manager
-hands out the invitations and can remove an account, and so could vote for any apartment whose ballot
-isn't in, and then close the draw early.
+**Taken on trust:** whoever can read the data folder can read the ballots and the seed. The manager is
+trusted to give each invitation to the right person, as "When people come and go" explains.

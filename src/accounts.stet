@@ -92,10 +92,13 @@ fn move_out(manager: Staff<Text>, request: Request, name: Name) -> Response {
   })
 }
 
-// Removes the apartment's account, or withdraws its invitation.
+// Removes the apartment's account, which an open draw then shows, or withdraws its invitation.
 pub fn vacate(edit state: State, edit tx: Tx, manager: Staff<Text>, apartment: Str) {
   if state.resident_of(apartment) is some(account) {
     members.remove_account(edit tx, account, members.as_staff(manager), database)
+    if state.takes_ballots(tx.now) {
+      _ = state.draws.update(state.draws.size(), draw => { draw.replaced.add(apartment) })
+    }
   }
 
   state.residences.remove(apartment)

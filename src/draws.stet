@@ -22,7 +22,14 @@ pub fn add_routes(edit router: http.Router<Text>) {
 // `closed` means that ballots are over, and the outcome isn't out yet.
 type Phase = open | closed | drawn | canceled
 
-data DrawView is Json { number: Int, status: Phase, closes_at: Moment, commitment: Text }
+data DrawView is Json {
+  number: Int,
+  status: Phase,
+  closes_at: Moment,
+  commitment: Text,
+  replaced: List<Text>,
+}
+
 data DrawList is Json { draws: List<DrawView> }
 
 fn view(number: Int, draw: Draw, now: Moment) -> DrawView {
@@ -32,7 +39,8 @@ fn view(number: Int, draw: Draw, now: Moment) -> DrawView {
     :canceled => :canceled
   }
 
-  DrawView { number, status, closes_at: draw.closes_at, commitment: draw.commitment }
+  replaced = draw.replaced.keys().sorted()
+  DrawView { number, status, closes_at: draw.closes_at, commitment: draw.commitment, replaced }
 }
 
 fn list(_: SignedIn<Text>, request: Request) -> DrawList {
@@ -78,6 +86,13 @@ fn close_early(manager: Staff<Text>, request: Request, number: Int) -> Response 
     draw = error.found(state.draws.get(number))
     if not draw.takes_ballots(tx.now) {
       fail error.conflict("This draw isn't open.", code: "closed")
+    }
+
+    if not draw.replaced.is_empty() {
+      fail error.conflict(
+        "A resident was replaced, so this draw runs at its deadline.",
+        code: "resident_replaced",
+      )
     }
 
     if not state.has_every_ballot() {
