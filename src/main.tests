@@ -5,8 +5,8 @@ import server/access_test { Customer }
 import server/request_search
 import server/two_worlds
 import server/scenarios {
-  Reply, TestClient, anonymous, as_user, becomes_true, day, kill, move_clock, power_loss, start,
-  wait,
+  Reply, TestClient, anonymous, as_user, becomes_true, checkpoint, day, kill, move_clock,
+  power_loss, start, wait,
 }
 import ./inputs { Standing }
 import ./model
@@ -636,6 +636,70 @@ test "a draw that closes before anyone has voted doesn't cost the worst placed t
 
     expect manager.get("/apartments").text_at("apartments.0.last_year") == "no_space"
     expect manager.put("/apartments/11", `{"last_year":"leftover"}`).status() == 204
+  })
+}
+
+// Opens a draw, has these residents rank B1, and lets its deadline pass.
+fn hold_draw(manager: TestClient, voters: List<TestClient>) -> record.Record {
+  closes_at = Moment.from_ms(checkpoint().at) + day
+  draw = manager.post("/draws", json.object().put("closes_at", closes_at).finish()).int_at("number")
+  for resident in voters {
+    expect vote(resident, ballot("small", ["B1"]), draw).status() == 204
+  }
+
+  move_clock(day)
+  record_of(manager, draw)
+}
+
+fn standings_shown(viewer: TestClient) -> Text {
+  listed = viewer.get("/apartments")
+  List
+    .filled_by(listed.int_at("apartments.size"), at => {
+      "{listed.text_at("apartments.{at}.name")}={listed.text_at("apartments.{at}.last_year")}"
+    })
+    .join(" ")
+}
+
+test "an apartment that misses the first draw keeps the standing that was entered" with scenarios {
+  with_server(() => {
+    manager = map_small_garage(["B1", "B2"])
+    (ann, bob) = (move_in(manager, "ann", "11"), move_in(manager, "bob", "12"))
+    expect manager.put("/apartments/11", `{"last_year":"no_space"}`).status() == 204
+    expect manager.put("/apartments/12", `{"last_year":"leftover"}`).status() == 204
+    expect spaces_given(hold_draw(manager, [bob])) == "12=B1"
+    expect standings_shown(ann) == "11=no_space 12=first_choice"
+
+    published = hold_draw(manager, [ann, bob])
+    expect published.outcome.order == ["11", "12"]
+    expect published.inputs.entries[0].last_year == :no_space
+  })
+}
+
+test "an apartment that misses two draws keeps the standing that it earned" with scenarios {
+  with_server(() => {
+    manager = map_small_garage(["B1"])
+    (ann, bob) = (move_in(manager, "ann", "11"), move_in(manager, "bob", "12"))
+    expect manager.put("/apartments/11", `{"last_year":"leftover"}`).status() == 204
+    expect spaces_given(hold_draw(manager, [ann, bob])) == "11=B1 12=none"
+    for _ in 0..2 {
+      expect spaces_given(hold_draw(manager, [ann])) == "11=B1"
+      expect standings_shown(bob) == "11=first_choice 12=no_space"
+    }
+
+    expect spaces_given(hold_draw(manager, [ann, bob])) == "11=none 12=B1"
+    expect standings_shown(bob) == "11=no_space 12=first_choice"
+  })
+}
+
+test "deleting an apartment and listing it again doesn't wipe out its standing" with scenarios {
+  with_server(() => {
+    manager = map_small_garage(["B1"])
+    bob = move_in(manager, "bob", "12")
+    expect manager.put("/apartments/11", `{"last_year":"no_space"}`).status() == 204
+    _ = hold_draw(manager, [bob])
+    expect manager.delete("/apartments/11").status() == 204
+    expect manager.put("/apartments/11", `{}`).status() == 204
+    expect standings_shown(bob) == "11=no_space 12=first_choice"
   })
 }
 
