@@ -706,7 +706,8 @@ test "deleting an apartment and listing it again doesn't wipe out its standing" 
 type Ending = canceled | nobody_votes | one_votes | all_vote
 
 // Everyone wants the same spaces, so a draw that they all vote in leaves them unequal.
-test "the standings always come from the last draw that anyone took part in" with scenarios {
+test "each standing always comes from the last draw that its apartment took part in"
+    with scenarios {
   set_time_limit(5m)
   history = [each(Ending.all), each(Ending.all), each(Ending.all)]
   with_server(() => {
@@ -741,7 +742,7 @@ test "the standings always come from the last draw that anyone took part in" wit
         published = record_of(ann, draw)
         expect published.inputs.entries.all(it => expected.get(it.apartment) == it.last_year)
         earned = model.standings(published.inputs, published.outcome.placements)
-        for name, edit standing in expected { standing = earned.get(name) else :first_choice }
+        for name, edit standing in expected { standing = earned.get(name) else standing }
         has_history = true
       }
 
@@ -753,6 +754,60 @@ test "the standings always come from the last draw that anyone took part in" wit
 
     entered = manager.put("/apartments/12", `{"last_year":"leftover"}`)
     expect entered.status() == if has_history { 409 } else { 204 }
+  })
+}
+
+type Door = Int where 0 <= it < 3
+type Event = draw([Bool; 3]) | enter(Door, Standing) | relist(Door) | new_resident(Door)
+type Events = List<Event> where it.size <= 8
+
+// There's one space, so all but one of a draw's voters get none.
+test "a standing changes only by its own draw, or by the manager before the first" (
+  first: [Standing; 3],
+  events: Events,
+) with scenarios {
+  set_time_limit(5m)
+  with_server(() => {
+    manager = map_small_garage(["B1"])
+    var residents = List.filled_by(3, door => move_in(manager, "at-{door}", "{door}"))
+    var expected = [Standing.first_choice; 3], has_history = false
+    for event in List.filled_by(3, door => Event.enter(door, first[door])) + events {
+      match event {
+        :draw(votes) => {
+          var voters = List<TestClient>()
+          for door, resident in residents {
+            if votes[door] { voters.push(resident) }
+          }
+
+          published = hold_draw(manager, voters)
+          for placement in published.outcome.placements {
+            door = placement.apartment.to_int() else panic("it's named after its door")
+            entry = published.inputs.entries.first_where(it => it.apartment == placement.apartment)
+            expect entry?.last_year == expected[door]
+            expected[door] = if placement.space is none { :no_space } else { :first_choice }
+            has_history = true
+          }
+        }
+        :enter(door, standing) => {
+          body = json.object().put("last_year", standing.name).finish()
+          expect manager.put("/apartments/{door}", body).status()
+            == if has_history { 409 } else { 204 }
+          if not has_history { expected[door] = standing }
+        }
+        :relist(door) => {
+          expect manager.delete("/apartments/{door}").status() == 204
+          residents[door] = move_in(manager, "at-{door}", "{door}")
+          if not has_history { expected[door] = :first_choice }
+        }
+        :new_resident(door) => {
+          expect manager.delete("/apartments/{door}/resident").status() == 204
+          residents[door] = move_in(manager, "at-{door}", "{door}")
+        }
+      }
+
+      expect standings_shown(manager)
+        == List.filled_by(3, at => "{at}={expected[at].name}").join(" ")
+    }
   })
 }
 

@@ -64,10 +64,12 @@ pub data Ballot { vehicles: Vehicles, trusts: Trusted }
 
 // `apartments`, `residences` and `ballots` are by the apartment's name. `draws`, `seeds` and
 // `records` are by the draw's number, from 1. Only the last draw can be under way, and the ballots
-// are for that one.
+// are for that one. `unlisted` has the `first_standing` of each apartment that was deleted once
+// that could no longer be entered, in case it's listed again.
 pub type State {
   garages: store.Table<Text, Garage> = store.Table(),
   pub apartments: store.Table<Text, Apartment> = store.Table(),
+  pub unlisted: store.Table<Text, Standing> = store.Table(),
   pub residences: store.Table<Text, Residence, store.InMemory, ResidenceIndexes> = store.Table(),
   pub draws: store.Table<Int, Draw, store.InMemory, DrawIndexes> = store.Table(),
   pub seeds: store.Table<Int, Private<Text>> = store.Table(),
@@ -101,6 +103,15 @@ pub fn State.check_building_may_change(self) {
   if @has_draw_under_way() {
     fail error.conflict("The building can't change during a draw.", code: "draw_under_way")
   }
+}
+
+// Whether anyone has taken part in a published draw. Until then, the manager enters the standings.
+pub fn State.has_history(self) -> Bool {
+  @records.all().keys().any(number => @records.read(number, it => it.standings.is_empty()) == false)
+}
+
+pub fn State.entered_standing(self, apartment: Str) -> Standing {
+  @apartments.get(apartment)?.first_standing else @unlisted.get(apartment) else :first_choice
 }
 
 // The standings from the last draw that anyone took part in, or none if there hasn't been one.
@@ -156,7 +167,7 @@ pub State is saved_state.Stored {
   // at the end, which need `is_valid`. A proof can't follow a record through its job, so the rule
   // about its seed is only checked.
   fn rules(before: State, after: State, edit tx: Tx) {
-    State { garages, apartments, residences, draws, seeds, ballots, records } = after
+    State { garages, apartments, unlisted, residences, draws, seeds, ballots, records } = after
     is_manager = tx.role >= manager_role
 
     garage_is_same = garages.all_changes(before.garages, (_, _, _) => false)
@@ -169,6 +180,18 @@ pub State is saved_state.Stored {
       is_manager or rights_are_same,
     )
     proved require kept_rights
+
+    entries_are_same = apartments.all_changes(before.apartments, (name, _, _) => {
+      after.entered_standing(name) == before.entered_standing(name)
+    }) and unlisted.all_changes(before.unlisted, (name, _, _) => {
+      after.entered_standing(name) == before.entered_standing(name)
+    })
+
+    kept_entries = tx.keeps_rule(
+      "only the manager enters a standing, and only before the first draw",
+      entries_are_same or (is_manager and not before.has_history()),
+    )
+    proved require kept_entries
 
     by_invitation = residences.all_changes(before.residences, (_, earlier, later) => match later {
       some(:joined(account)) => earlier is some(:invited(_)) and account == tx.user_id

@@ -29,6 +29,29 @@ test "only the manager says what an apartment is owed" {
   expect not is_allowed(before, "ann", state => state.apartments.remove("11"))
 }
 
+fn with_record(entries: List<inputs.Entry>) -> State {
+  var state = State {}
+  state.apartments.put("11", Apartment { allowance: 1, first_standing: :no_space })
+  sent = inputs.Inputs { seed: "seed", garage: Garage { spaces: [] }, entries }
+  state.records.put(1, record.Record.of(sent).published())
+  state
+}
+
+test "only the manager enters a standing, and only before the first draw" {
+  entry = inputs.Entry { apartment: "12", vehicles: [inputs.Vehicle { size: :small }] }
+  is_first = each(true, false)
+  before = with_record(if is_first { [] } else { [entry] })
+  reset = Apartment { allowance: 1 }
+  expect is_allowed(before, "manager", state => state.apartments.put("11", reset)) == is_first
+  expect is_allowed(before, "manager", state => state.apartments.remove("11")) == is_first
+  expect is_allowed(before, "manager", state => state.unlisted.put("13", :leftover)) == is_first
+  expect not is_allowed(before, "ann", state => state.unlisted.put("13", :leftover))
+  expect is_allowed(before, "manager", state => {
+    state.apartments.remove("11")
+    state.unlisted.put("11", :no_space)
+  })
+}
+
 test "a resident joins by the manager's invitation" {
   var before = State {}
   before.residences.put("11", :invited("hash"))
