@@ -1,10 +1,6 @@
 # Notes
 
 ## Open questions about the spec
-- **Should an apartment that misses a draw keep its standing?** It doesn't, and goes to the back for
-  the next one. So a deadline that passes with a single ballot in wipes out everyone else's standing,
-  and a draw that's held again starts from the first attempt's standings, not from last year's. The
-  alternatives are to carry a standing over, or to let the manager annul a published draw.
 - **Does an approval belong to the apartment or to the resident?** To the apartment, so a new resident
   sees it and has it until the manager withdraws it. Clearing it along with the account would also
   clear it for someone who only forgot their password.
@@ -27,6 +23,8 @@
 8. I'm never left out while a space that I could use stays empty.
 9. If my neighbor's account is removed while a draw is open, I can see that, and the draw doesn't
    close before its deadline.
+10. My standing changes only through a draw that I took part in, or the manager's entry before the
+    building's first draw.
 
 ## Other rules
 - When not every vehicle can be placed, room is promised in turn: to approved needs, then to every
@@ -48,9 +46,10 @@
   it's still promised room before any vehicle without a need.
 - An apartment's vehicles choose in the order of its ballot, and its worst placed one sets its
   standing. Ordinary spaces that were missed because a bay was promised don't count against that.
-- An apartment that ranked nothing, or wasn't in the last draw, counts as having had its first
-  choice. A draw that was canceled, or had no ballots, doesn't count as the last draw or as the
-  first.
+- An apartment that ranked nothing and got its spaces counts as having had its first choice. A draw
+  that was canceled, or had no ballots, doesn't count as the building's first.
+- A standing goes with the apartment's name. A new resident has it, and after the first draw so does
+  an apartment that's deleted and listed again.
 - A ballot is refused if it ranks a space that the vehicle doesn't fit, or names a space or a
   neighbor that doesn't exist or is named twice.
 - Ballots are deleted once their draw is drawn or canceled, so each draw needs new ones.

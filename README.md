@@ -96,7 +96,9 @@ a removal may come just before the deadline.
    `commitment`. The record reveals it.
 2. **Order.** Apartments go by `last_year`, worst first: `no_space`, `vehicle_left_out`, `leftover`
    (none of its choices), `lower_choice`, `top_five`, `first_choice`. Among equals, the lowest
-   SHA-256 of `SEED:APARTMENT` goes first.
+   SHA-256 of `SEED:APARTMENT` goes first. An apartment's `last_year` comes from the last published
+   draw that it took part in, however old. If there's none, it's what the manager entered, or else
+   `first_choice`.
 3. **Room.** In that order, each approved need is promised an accessible bay, if it can have one
    along with those promised already. Ordinary room is then promised in the same way: to needs that
    no bay was left for, to first vehicles, to second vehicles, and so on. A vehicle with no promise
@@ -170,6 +172,8 @@ Nor does it look at the record's order, its reasons for a miss, or its list of s
 for how its tables work.
 - Only the manager changes the map or what an apartment is owed, and an account is attached only to
   an apartment that the manager invited.
+- Once anyone has taken part in a published draw, no `last_year` that the manager entered changes,
+  even if its apartment is deleted.
 - During a draw the map and the apartments are fixed, apart from approvals until closing.
 - Only its resident changes a ballot, and only until closing, though all are deleted when the draw
   ends. An apartment keeps its resident while its ballot is in.
@@ -193,8 +197,8 @@ for how its tables work.
 - That once a garage is full, more vehicles at the back of the line change nothing for the rest.
 - That a record's inputs are the ballots that were sent, that a record replays, and that each version
   goes on giving the same records.
-- That `last_year` comes from the last draw that anyone took part in, and that editing an apartment
-  keeps whatever the request leaves out.
+- That `last_year` comes from the apartment's own last draw, and that editing an apartment keeps
+  whatever the request leaves out.
 - That the replies show `replaced` in order, and that it has no other apartments.
 - That no reply gives away a sealed ballot, the seed, a neighbor's approval or whether they've voted,
   and that closing doesn't show who was named in vain.

@@ -53,10 +53,11 @@ data Rights is Json { allowance: Allowance? = none, last_year: Standing? = none 
 fn save(manager: Staff<Text>, request: Request, name: Name, rights: Rights) -> Response {
   database.write(request, manager, (state, _) => {
     state.check_building_may_change()
-    var apartment = state.apartments.get(name) else Apartment { allowance: 1 }
+    var apartment = state.apartments.get(name)
+      else Apartment { allowance: 1, first_standing: state.entered_standing(name) }
     apartment.allowance = rights.allowance else apartment.allowance
     if rights.last_year is some(standing) {
-      if state.drawn_standings() is not none {
+      if state.has_history() {
         fail error.conflict("last_year now comes from the last record.", code: "already_drawn")
       }
 
@@ -64,6 +65,7 @@ fn save(manager: Staff<Text>, request: Request, name: Name, rights: Rights) -> R
     }
 
     state.apartments.put(name, apartment)
+    state.unlisted.remove(name)
 
     if state.apartments.all().values().sum(it => Int(it.allowance)) > max_vehicles {
       fail error.conflict("The allowances can add up to {max_vehicles} at most.", code: "too_many")
@@ -75,8 +77,9 @@ fn save(manager: Staff<Text>, request: Request, name: Name, rights: Rights) -> R
 
 fn remove(manager: Staff<Text>, request: Request, name: Name) -> Response {
   database.write(request, manager, (state, tx) => {
-    _ = error.found(state.apartments.get(name))
+    apartment = error.found(state.apartments.get(name))
     state.check_building_may_change()
+    if state.has_history() { state.unlisted.put(name, apartment.first_standing) }
     accounts.vacate(edit state, edit tx, manager, name)
     state.apartments.remove(name)
     http.empty(204)

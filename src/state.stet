@@ -114,24 +114,18 @@ pub fn State.entered_standing(self, apartment: Str) -> Standing {
   @apartments.get(apartment)?.first_standing else @unlisted.get(apartment) else :first_choice
 }
 
-// The standings from the last draw that anyone took part in, or none if there hasn't been one.
-pub fn State.drawn_standings(self) -> Map<Text, Standing>? {
+// How each apartment did in the last draw that it took part in, or else what the manager entered.
+pub fn State.standings(self) -> Map<Text, Standing> {
+  var standings = Map.of(@apartments.all().to_list(), ((name, it)) => (name, it.first_standing))
+  var not_found = standings.keys()
   for number in @records.all().reversed().keys() {
-    standings = @records.read(number, record => copy record.standings)
-      else panic("a key that was just listed has a row")
-    if not standings.is_empty() { return standings }
+    @records.read(number, record => not_found.retain(name => {
+      standings[name] = record.standings.get(name) else return true
+      false
+    })) else panic("a key that was just listed has a row")
   }
 
-  none
-}
-
-// How each apartment did last year. One that wasn't in that draw has nothing to make up for.
-pub fn State.standings(self) -> Map<Text, Standing> {
-  drawn = @drawn_standings()
-  Map.of(@apartments.all().to_list(), ((name, apartment)) => match drawn {
-    some(standings) => (name, standings.get(name) else :first_choice)
-    none => (name, apartment.first_standing)
-  })
+  standings
 }
 
 pub fn State.discard_ballots(edit self) {
@@ -159,6 +153,10 @@ spec fn State.ballots_are_current(self) -> Bool {
 
 pub proof fn new_state_is_valid() { claim State {}.is_valid() }
 
+fn same_entry(before: State, after: State, apartment: Str) -> Bool {
+  before.entered_standing(apartment) == after.entered_standing(apartment)
+}
+
 pub State is saved_state.Stored {
   keeps_members = true
   keeps_jobs = true
@@ -181,11 +179,9 @@ pub State is saved_state.Stored {
     )
     proved require kept_rights
 
-    entries_are_same = apartments.all_changes(before.apartments, (name, _, _) => {
-      after.entered_standing(name) == before.entered_standing(name)
-    }) and unlisted.all_changes(before.unlisted, (name, _, _) => {
-      after.entered_standing(name) == before.entered_standing(name)
-    })
+    entries_are_same =
+      apartments.all_changes(before.apartments, (name, _, _) => same_entry(before, after, name))
+        and unlisted.all_changes(before.unlisted, (name, _, _) => same_entry(before, after, name))
 
     kept_entries = tx.keeps_rule(
       "only the manager enters a standing, and only before the first draw",
