@@ -597,6 +597,48 @@ test "a removal that races with a ballot and closing either fails or keeps the d
   })
 }
 
+fn approve(manager: TestClient, apartment: Str) {
+  expect manager.put("/apartments/{apartment}/accessibility", `{"approved":true}`).status() == 200
+}
+
+// Whether the first apartment is shown as having an approved need.
+fn sees_approval(viewer: TestClient) -> Bool {
+  json.decode<Bool>(viewer.get("/apartments").json_at("apartments.0.approved_need"))
+}
+
+test "a newcomer doesn't inherit the last resident's approval" with scenarios {
+  with_server(() => {
+    manager = log_in("manager")
+    ann = move_in(manager, "ann", "21")
+    approve(manager, "21")
+    refused = manager.delete("/apartments/21/resident")
+    expect refused.status() == 409 and refused.text_at("error") == "has_approval"
+    expect manager.delete("/apartments/21/resident?approval=maybe").status() == 400
+    expect sees_approval(ann)
+
+    expect manager.delete("/apartments/21/resident?approval=withdraw").status() == 204
+    expect not sees_approval(move_in(manager, "bob", "21"))
+    expect manager.delete("/apartments/21/resident").status() == 204
+  })
+}
+
+test "a resident who forgot their password keeps their approval" with scenarios {
+  with_server(() => {
+    manager = map_small_garage(["B1"])
+    _ = move_in(manager, "ann", "21")
+    approve(manager, "21")
+    expect manager.delete("/apartments/21/resident?approval=keep").status() == 204
+    ann = move_in(manager, "ann", "21")
+    expect sees_approval(ann)
+
+    expect manager.post("/draws", deadline).status() == 201
+    expect vote(ann, ballot("small", ["B1"])).status() == 204
+    refused = manager.delete("/apartments/21/resident?approval=withdraw")
+    expect refused.status() == 409 and refused.text_at("error") == "has_ballot"
+    expect sees_approval(ann)
+  })
+}
+
 // Everyone wants B1 and then A1, so the last to choose gets a leftover, and is first the next year.
 test "last year's worst placed go first" with scenarios {
   with_server(() => {
