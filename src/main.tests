@@ -639,6 +639,72 @@ test "a resident who forgot their password keeps their approval" with scenarios 
   })
 }
 
+type Occupant = nobody | invitee | resident | voter
+type Stage = before_draw | open | closed | drawn
+type Told = nothing | keep | withdraw | nonsense
+
+table answer_to_removal(told: Told, occupant: Occupant, is_approved: Bool, stage: Stage) -> Str {
+  :nonsense | _                   | _    | _                => "400"
+  _         | :voter              | _    | :open or :closed => "has_ballot"
+  :nothing  | :resident or :voter | true | _                => "has_approval"
+  :withdraw | _                   | _    | :closed          => "draw_under_way"
+  _         | _                   | _    | _                => "204"
+}
+
+test "an approval outlasts an account only if the manager says so, and a refusal changes nothing"
+    with scenarios {
+  set_time_limit(5m)
+  (told, occupant, stage) = (each(Told.all), each(Occupant.all), each(Stage.all))
+  is_approved = each(false, true)
+  query = match told {
+    :nothing => ""
+    :keep | :withdraw => "?approval={told.name}"
+    :nonsense => "?approval=maybe"
+  }
+
+  with_server(() => {
+    manager = map_small_garage(["B1"])
+    expect manager.put("/apartments/21", `{}`).status() == 204
+    if is_approved { approve(manager, "21") }
+    code = if occupant is :nobody { "none" } else { invite(manager, "21") }
+    has_account = occupant is :resident | :voter
+    ann = if has_account { as_user("ann").with_login(join("ann", code)) } else { anonymous() }
+    if stage is not :before_draw {
+      expect manager.post("/draws", deadline).status() == 201
+      if occupant is :voter { expect vote(ann, ballot("small", ["B1"])).status() == 204 }
+    }
+
+    // The timer takes a moment to notice, and until then the draw is `closed`.
+    if stage is :closed | :drawn { move_clock(7 * day) }
+    if stage is :drawn { _ = record_of(manager) }
+
+    reply = manager.delete("/apartments/21/resident{query}")
+    answer = if reply.status() == 409 { reply.text_at("error") } else { "{reply.status()}" }
+    expect answer == answer_to_removal(told, occupant, is_approved, stage)
+
+    is_removed = reply.status() == 204
+    expect sees_approval(manager) == (is_approved and not (is_removed and told is :withdraw))
+    expect ann.get("/garage").status() == if has_account and not is_removed { 200 } else { 401 }
+    expect (join("bob", code).status() == 201) == (occupant is :invitee and not is_removed)
+    if stage is not :before_draw {
+      is_listed = is_removed and has_account and stage is :open
+      expect manager.get("/draws/1").json_at("replaced") == if is_listed { `["21"]` } else { "[]" }
+    }
+  })
+}
+
+test "only keep and withdraw say what becomes of an approval" with scenarios {
+  with_server(() => {
+    manager = log_in("manager")
+    ann = move_in(manager, "ann", "21")
+    for value in ["", "Keep", "null", "withdraw+", "keep&approval=withdraw"] {
+      expect manager.delete("/apartments/21/resident?approval={value}").status() == 400
+    }
+
+    expect ann.get("/garage").status() == 200
+  })
+}
+
 // Everyone wants B1 and then A1, so the last to choose gets a leftover, and is first the next year.
 test "last year's worst placed go first" with scenarios {
   with_server(() => {
