@@ -1,9 +1,6 @@
 # Notes
 
 ## Open questions about the spec
-- **Does an approval belong to the apartment or to the resident?** To the apartment, so a new resident
-  sees it and has it until the manager withdraws it. Clearing it along with the account would also
-  clear it for someone who only forgot their password.
 - **How is a manager replaced?** By handing over the account and changing its password. Starting with
   a new `MANAGER_NAME` adds a second manager, and nothing removes the first.
 
@@ -63,5 +60,8 @@
 - An apartment has one account. A manager who lives in the building joins with a second one.
 - An invitation doesn't expire, but works once, and a newer one replaces it. A resident who forgets
   their password is removed and invited again, which has to wait if their ballot is in.
+- A removal that's refused changes nothing, and `has_ballot` comes before `has_approval` and
+  `draw_under_way`. `approval=withdraw` also ends the approval of an apartment that has neither an
+  account nor an invitation. An empty or repeated `approval` gets a 400.
 - Names of spaces and apartments are 1 to 24 ASCII letters, digits or hyphens, and case matters.
 - Each account may replay 20 times an hour.

@@ -59,7 +59,7 @@ Send the token from `/login` or `/join` as a bearer token. A refusal has an `err
 | `PUT`, `DELETE /apartments/:name` | manager | Sets its `allowance` of spaces and, before the first draw, its `last_year`, or removes it |
 | `PUT /apartments/:name/accessibility` | manager | Sets whether its need is `approved`, and returns the first draw that this counts in |
 | `POST /apartments/:name/invitation` | manager | Returns a `code` to hand to its resident |
-| `DELETE /apartments/:name/resident` | manager | Removes its account or its invitation |
+| `DELETE /apartments/:name/resident` | manager | Removes its account or its invitation. Takes `?approval=keep` or `?approval=withdraw` |
 | `POST /draws` | manager | Opens a draw, which runs by itself at `closes_at` |
 | `POST /draws/:number/close` | manager | Closes it early, if every apartment has sent a ballot and none is `replaced` |
 | `POST /draws/:number/cancel` | manager | Cancels one that isn't drawn yet |
@@ -73,6 +73,11 @@ Send the token from `/login` or `/join` as a bearer token. A refusal has an `err
 vehicles to an apartment, 100 choices to a vehicle and 10 trusted neighbors to a ballot.
 
 ## When people come and go
+
+**A resident with an approved need is removed.** The service can't tell a move from a forgotten
+password, so the manager has to send `?approval=withdraw` or `?approval=keep`, or else gets 409
+`has_approval`. If there's no account or no approval it's optional, and leaving it out keeps any
+approval. While a draw is `closed`, `withdraw` gets 409 `draw_under_way`.
 
 **A resident is removed during a draw.** The manager may do that unless their ballot is in, since it's
 the only cure for a forgotten password. But the manager could then join in their place. So if the draw
@@ -199,6 +204,7 @@ for how its tables work.
   goes on giving the same records.
 - That `last_year` comes from the apartment's own last draw, and that editing an apartment keeps
   whatever the request leaves out.
+- That an approval outlasts its resident's account only if the manager says to keep it.
 - That the replies show `replaced` in order, and that it has no other apartments.
 - That no reply gives away a sealed ballot, the seed, a neighbor's approval or whether they've voted,
   and that closing doesn't show who was named in vain.

@@ -9,7 +9,7 @@ import server/members
 import server/saved_state { Draft, Tx }
 import server/verbs { Verbs }
 import ./garage { Name }
-import ./state { State, database }
+import ./state { Apartment, State, database }
 
 pub fn add_routes(edit router: http.Router<Text>) {
   router.write("POST /apartments/:name/invitation", invite)
@@ -80,11 +80,27 @@ fn change_password(caller: SignedIn<Text>, request: Request, form: Passwords) ->
   })
 }
 
-fn move_out(manager: Staff<Text>, request: Request, name: Name) -> Response {
+// A move looks just like a forgotten password, so the manager has to say whether an approval stays.
+type Approval = keep | withdraw
+data Leaving { approval: Approval? }
+Leaving is http.Query { null_is_none = false }
+
+fn move_out(manager: Staff<Text>, request: Request, name: Name, leaving: Leaving) -> Response {
   database.write(request, manager, (state, tx) => {
-    _ = error.found(state.apartments.get(name))
+    apartment = error.found(state.apartments.get(name))
     if state.ballots.has(name) {
       fail error.conflict("Its ballot is in, so wait until the draw is over.", code: "has_ballot")
+    }
+
+    if leaving.approval is none
+        and apartment.approved_need
+        and state.resident_of(name) is not none {
+      fail error.conflict("Send approval=keep or approval=withdraw.", code: "has_approval")
+    }
+
+    if leaving.approval == :withdraw {
+      state.check_approvals_may_change(tx.now)
+      state.apartments.put(name, Apartment { ..apartment, approved_need: false })
     }
 
     vacate(edit state, edit tx, manager, name)

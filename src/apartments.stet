@@ -95,7 +95,7 @@ data Decided is Json { from_draw: Int }
 fn decide_need(manager: Staff<Text>, request: Request, name: Name, decision: Decision) -> Response {
   database.write(request, manager, (state, tx) => {
     apartment = error.found(state.apartments.get(name))
-    if not state.takes_ballots(tx.now) { state.check_building_may_change() }
+    state.check_approvals_may_change(tx.now)
     state.apartments.put(name, Apartment { ..apartment, approved_need: decision.approved })
     from_draw = state.draws.size() + if state.has_draw_under_way() { 0 } else { 1 }
     http.json_of(200, Decided { from_draw })

@@ -105,6 +105,10 @@ pub fn State.check_building_may_change(self) {
   }
 }
 
+pub fn State.check_approvals_may_change(self, now: Moment) {
+  if not @takes_ballots(now) { @check_building_may_change() }
+}
+
 // Whether anyone has taken part in a published draw. Until then, the manager enters the standings.
 pub fn State.has_history(self) -> Bool {
   @records.all().keys().any(number => @records.read(number, it => it.standings.is_empty()) == false)
@@ -179,9 +183,10 @@ pub State is saved_state.Stored {
     )
     proved require kept_rights
 
-    entries_are_same =
-      apartments.all_changes(before.apartments, (name, _, _) => same_entry(before, after, name))
-        and unlisted.all_changes(before.unlisted, (name, _, _) => same_entry(before, after, name))
+    entries_are_same = apartments.all_changes(
+      before.apartments,
+      (name, _, _) => same_entry(before, after, name),
+    ) and unlisted.all_changes(before.unlisted, (name, _, _) => same_entry(before, after, name))
 
     kept_entries = tx.keeps_rule(
       "only the manager enters a standing, and only before the first draw",
