@@ -705,6 +705,36 @@ test "only keep and withdraw say what becomes of an approval" with scenarios {
   })
 }
 
+fn restart_with_manager(name: Str) {
+  kill()
+  start(["MANAGER_NAME={name}", "MANAGER_PASSWORD={name} password"])
+}
+
+fn login_status(name: Str) -> Int {
+  anonymous().post("/login", "name={name}&password={name}+password", :form).status()
+}
+
+test "a new manager's account ends the old one's" with scenarios {
+  with_server(() => {
+    Building { manager, ann, .. } = open_building()
+    expect vote(ann, ballot("small", ["B1"])).status() == 204
+
+    restart_with_manager("nova")
+    expect manager.get("/garage").status() == 401 and login_status("manager") == 401
+    expect ann.get("/draws/1/ballot").body == ballot("small", ["B1"])
+    nova = log_in("nova")
+    expect nova.post("/draws/1/cancel", "").status() == 200
+
+    for name in ["manager", "ann", ""] {
+      restart_with_manager(name)
+      expect manager.get("/garage").status() == 401 and login_status("manager") == 401
+      expect nova.put("/garage", garage_map).status() == 200
+      expect log_in("ann").put("/garage", garage_map).status() == 403
+      expect ann.get("/apartments").text_at("yours") == "11"
+    }
+  })
+}
+
 // Everyone wants B1 and then A1, so the last to choose gets a leftover, and is first the next year.
 test "last year's worst placed go first" with scenarios {
   with_server(() => {
