@@ -735,6 +735,85 @@ test "a new manager's account ends the old one's" with scenarios {
   })
 }
 
+fn can_manage(client: TestClient) -> Bool {
+  status = client.put("/garage", garage_map).status()
+  expect status is 200 | 401
+  status == 200
+}
+
+// The last three make no account: a resident's name, no name, and a password that's too short.
+type Start = manager | nova | third | ann | unnamed | weak
+
+test "after any three starts, only the newest manager has a login or a token" with scenarios {
+  set_time_limit(5m)
+  starts = [each(Start.all), each(Start.all), each(Start.all)]
+  with_server(() => {
+    var tokens: List<(Text, TestClient)> = [("manager", log_in("manager"))], newest = "manager"
+    ann = move_in(log_in("manager"), "ann", "11")
+    for next in starts {
+      if next is :weak {
+        kill()
+        start(["MANAGER_NAME=weak", "MANAGER_PASSWORD=short"])
+      } else {
+        restart_with_manager(if next is :unnamed { "" } else { next.name })
+      }
+
+      if next is :nova | :third and not tokens.any(it => it.0 == next.name) { newest = next.name }
+      tokens.push((newest, log_in(newest)))
+      for (name, token) in tokens {
+        expect can_manage(token) == (name == newest)
+        expect login_status(name) == if name == newest { 200 } else { 401 }
+      }
+
+      expect ann.get("/apartments").text_at("yours") == "11"
+      expect ann.put("/garage", garage_map).status() == 403
+    }
+  })
+}
+
+// Earlier releases added a manager and kept the others.
+fn add_two_managers() {
+  with saved_state.Store = database.open() {
+    members.add_admin_from_env("FIRST_NAME", "FIRST_PASSWORD", database, role: manager_role)
+    members.add_admin_from_env("SECOND_NAME", "SECOND_PASSWORD", database, role: manager_role)
+    database.close()
+  }
+}
+
+fn main_after_two_managers() -> u8 {
+  add_two_managers() catch _ { return 1 }
+  main()
+}
+
+test "a new manager ends every earlier one, and a start that makes none ends none" with scenarios {
+  settings = [
+    "FIRST_NAME=manager",
+    "FIRST_PASSWORD=manager password",
+    "SECOND_NAME=nova",
+    "SECOND_PASSWORD=nova password",
+    "MANAGER_NAME=nova",
+    "MANAGER_PASSWORD=nova password",
+  ]
+
+  scenarios.run(main_after_two_managers, settings: settings, () => {
+    earlier = [log_in("manager"), log_in("nova")]
+    expect earlier.all(can_manage)
+    restart_with_manager("third")
+    expect not earlier.any(can_manage) and can_manage(log_in("third"))
+    expect login_status("manager") == 401 and login_status("nova") == 401
+  })
+}
+
+test "whatever fails while a manager is replaced, there's exactly one" with scenarios {
+  set_time_limit(5m)
+  with_server(() => {
+    manager = log_in("manager")
+    simulate(() => restart_with_manager("nova"))
+    restart_with_manager("")
+    expect can_manage(manager) != (login_status("nova") == 200)
+  })
+}
+
 // Everyone wants B1 and then A1, so the last to choose gets a leftover, and is first the next year.
 test "last year's worst placed go first" with scenarios {
   with_server(() => {
