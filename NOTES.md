@@ -1,8 +1,10 @@
 # Notes
 
 ## Open questions about the spec
-- **How is a manager replaced?** By handing over the account and changing its password. Starting with
-  a new `MANAGER_NAME` adds a second manager, and nothing removes the first.
+- **Should a new manager's start also withdraw the unused invitations?** It doesn't, since it's meant to
+  end logins and tokens and leave residents alone, and one who holds a code could miss an open draw.
+  But a former manager who kept a code can join with it as that apartment's resident, which is a gap in
+  rule 11. README.md tells the new manager to invite those apartments again.
 
 ## Rules that must always hold
 1. I'm never given a space that my vehicle doesn't fit.
@@ -22,6 +24,7 @@
    close before its deadline.
 10. My standing changes only through a draw that I took part in, or the manager's entry before the
     building's first draw.
+11. Once a new manager is made, no former manager can do anything.
 
 ## Other rules
 - When not every vehicle can be placed, room is promised in turn: to approved needs, then to every
@@ -57,7 +60,8 @@
   `resident_replaced` ahead of `ballots_missing`.
 - A new apartment has an allowance of 1 unless another is sent. After that, an `allowance` or a
   `last_year` that's left out, or is null, stays as it was.
-- An apartment has one account. A manager who lives in the building joins with a second one.
+- An apartment has one account. A manager who lives in the building joins with a second one,
+  which stays when they're replaced as manager.
 - An invitation doesn't expire, but works once, and a newer one replaces it. A resident who forgets
   their password is removed and invited again, which has to wait if their ballot is in.
 - A removal that's refused changes nothing, and `has_ballot` comes before `has_approval` and

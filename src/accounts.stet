@@ -1,4 +1,4 @@
-// Inviting residents, logging in, and moving out.
+// Appointing the manager, inviting residents, logging in, and moving out.
 import codec
 import error
 import json { Json }
@@ -9,7 +9,7 @@ import server/members
 import server/saved_state { Draft, Tx }
 import server/verbs { Verbs }
 import ./garage { Name }
-import ./state { Apartment, State, database }
+import ./state { Apartment, State, database, manager_role }
 
 pub fn add_routes(edit router: http.Router<Text>) {
   router.write("POST /apartments/:name/invitation", invite)
@@ -22,6 +22,27 @@ pub fn add_routes(edit router: http.Router<Text>) {
     group.write("POST /login", log_in)
     group.write("PUT /password", change_password)
   })
+}
+
+// Makes the account that the settings name, if that name is new. The same change removes every
+// earlier manager, so no crash can leave two of them, or none.
+pub fn appoint_manager() {
+  members.add_admin_from_env_with(
+    "MANAGER_NAME",
+    "MANAGER_PASSWORD",
+    database,
+    role: manager_role,
+    (Draft { tx, .. }, manager) => remove_other_managers(edit tx, manager.id),
+  )
+}
+
+fn remove_other_managers(edit tx: Tx, manager_id: Str) {
+  for member in tx.members.list().items {
+    if member.role >= manager_role and member.id != manager_id {
+      // One manager doesn't outrank another, but whoever starts the server does.
+      members.remove_account(edit tx, member.id, members.allowed_by_app(), database)
+    }
+  }
 }
 
 fn hash(code: Str) -> Text { codec.hex(sha256.sha256(code)) }
