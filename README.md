@@ -74,11 +74,11 @@ vehicles to an apartment, 100 choices to a vehicle and 10 trusted neighbors to a
 
 ## When people come and go
 
-**To replace a manager,** stop the server, and start it with a `MANAGER_NAME` that no manager has ever
-had and no resident has now, and a `MANAGER_PASSWORD` for it. That makes the new account, and ends every
-earlier manager's login and tokens. Residents, ballots and draws are untouched. Then:
+**To replace a manager,** stop the server, and start it with a `MANAGER_NAME` that no account has ever
+had, and a `MANAGER_PASSWORD` for it. That makes the new account, and ends every earlier manager's login
+and tokens. Residents, ballots and draws are untouched. Then:
 - Log in as the new manager, to see that it worked. A start that makes no account changes nothing, and
-  the server still runs. That's so for a name that's missing, used or taken, and for a password that's
+  the server still runs. That's so for a name that's missing or used, and for a password that's
   refused. A manager who returns, or forgets their password, needs a new name too.
 - Invite again, or withdraw the invitation of, each apartment that has no resident. The codes that the
   former manager handed out still work, and they may have kept one.
