@@ -189,7 +189,7 @@ for how its tables work.
 - Only the manager changes the map or what an apartment is owed, and an account is attached only to
   an apartment that the manager invited.
 - Once anyone has taken part in a published draw, no `last_year` that the manager entered changes,
-  even if its apartment is deleted.
+  even if its apartment is deleted. Telling whether there has been such a draw is only tested.
 - During a draw the map and the apartments are fixed, apart from approvals until closing.
 - Only its resident changes a ballot, and only until closing, though all are deleted when the draw
   ends. An apartment keeps its resident while its ballot is in.
