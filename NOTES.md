@@ -39,7 +39,7 @@
 - A draw in which a search for room gave up is published, marked `"exact": false`. But if the search
   was for an approved need's bay or room, the draw stays `closed` until the manager cancels it, and
   only the log says why.
-- A record shows the building the vehicles, the rankings, the approvals and who named each other,
+- A record shows everyone the vehicles, the rankings, the approvals and who named each other,
   since a replay needs those. Naming a neighbor who didn't name you back is never shown.
 - An approved need is for the first vehicle on the apartment's ballot, and stays approved from year
   to year. That vehicle gets a bay if it can, even if it ranked an ordinary space higher. If it can't,
