@@ -1,16 +1,21 @@
 # Notes
 
 ## Open questions about the spec
-- **Should a new manager's start also withdraw the unused invitations?** It doesn't, since it's meant to
-  end logins and tokens and leave residents alone, and one who holds a code could miss an open draw.
-  But a former manager who kept a code can join with it as that apartment's resident, which is a gap in
-  rule 11. README.md tells the new manager to invite those apartments again.
+- **Is an apartment served while it has more vehicles than its allowance?** It isn't, even if it holds
+  no space, since a move that only parked one of them would get `over_allowance`. It's served once it
+  drops a vehicle, or the allowance is raised again.
+- **Should a new resident inherit the apartment's trust?** They do, and so does an apartment that's
+  deleted and listed again, since the record names apartments and not people. So a waiting vehicle can
+  be put in a pair with a neighbor who only named the resident before.
+- **May `bay_needed` give away an approval that no record shows yet?** It does, since current approvals
+  count. It names nobody, but that refusal, or who is served, can let a neighbor work out whose it is.
 
 ## Rules that must always hold
 1. I'm never given a space that my vehicle doesn't fit.
-2. My approved need for an accessible bay is met before anyone without one is served.
-3. I only share a blocking pair with my own apartment, or with a neighbor whom I named and who
-   named me.
+2. My approved need for an accessible bay is met before anyone without one is served. Between draws,
+   that means that nobody without one gains a bay that my vehicle fits, while it has none.
+3. I only share a blocking pair with my own apartment, with a neighbor whom I named and who named me,
+   or, between draws, with one who accepted that with me in a move.
 4. Nobody else is given my space, and each of my vehicles is in the result exactly once.
 5. I get my best choice that still leaves room for the rest, and I go ahead of those who did better
    than I did last year. A draw that's marked inexact may have missed that choice.
@@ -19,12 +24,18 @@
 7. A published record never changes, and replaying it under its version gives the same result. The
    exception is a version 1 record in which an approved need's room was undecided. That may break
    rule 2, which outranks this one, so its replay gets a 422.
-8. I'm never left out while a space that I could use stays empty.
+8. I'm never left out of a draw while a space that I could use stays empty, and afterwards I never
+   wait while a space that I could take stays spare.
 9. If my neighbor's account is removed while a draw is open, I can see that, and the draw doesn't
    close before its deadline.
 10. My standing changes only through a draw that I took part in, or the manager's entry before the
     building's first draw.
-11. Once a new manager is made, no former manager can do anything.
+11. Once a new manager is made, no former manager can do anything, even with an invitation that they
+    kept.
+12. Between draws, I lose a space only by a move that I accepted, or my apartment's deletion.
+13. A move happens whole or not at all, and never alters a record or a standing.
+
+Rules 1, 3 and 4 hold of the parking between draws, as well as of a draw's result.
 
 ## Other rules
 - When not every vehicle can be placed, room is promised in turn: to approved needs, then to every
@@ -53,8 +64,8 @@
 - A ballot is refused if it ranks a space that the vehicle doesn't fit, or names a space or a
   neighbor that doesn't exist or is named twice.
 - Ballots are deleted once their draw is drawn or canceled, so each draw needs new ones.
-- Until a record is out, only the manager and the apartment itself see its approval, and whether it
-  has sent a ballot. But being listed in `replaced` shows that it had none in at that moment.
+- Until a record is out, only the manager and the apartment itself are shown its approval, and whether
+  it has sent a ballot. But being listed in `replaced` shows that it had none in at that moment.
 - `replaced` has each apartment once, in the order of `GET /apartments`. Withdrawing an invitation
   doesn't count, and nor does a removal once the draw is `closed`. Closing early gets
   `resident_replaced` ahead of `ballots_missing`.
@@ -62,10 +73,20 @@
   `last_year` that's left out, or is null, stays as it was.
 - An apartment has one account. A manager who lives in the building joins with a second one,
   which stays when they're replaced as manager.
-- An invitation doesn't expire, but works once, and a newer one replaces it. A resident who forgets
-  their password is removed and invited again, which has to wait if their ballot is in.
+- An invitation works once, and lasts until a newer one replaces it or a new manager is made. A resident
+  who forgets their password is removed and invited again, which has to wait if their ballot is in.
 - A removal that's refused changes nothing, and `has_ballot` comes before `has_approval` and
   `draw_under_way`. `approval=withdraw` also ends the approval of an apartment that has neither an
   account nor an invitation. An empty or repeated `approval` gets a 400.
 - Names of spaces and apartments are 1 to 24 ASCII letters, digits or hyphens, and case matters.
 - Each account may replay 20 times an hour.
+- A proposal that can be read is refused in this order: 403 for the manager, `no_draw`, 403 if it leaves
+  out the proposer, 400, and then the other 409s. A seventh vehicle is `over_allowance`, and not a 400.
+- Sharing one pair gives two apartments no right to share another, or the same one again later.
+- An apartment gains a bay only if it didn't hold that bay just before, so it may put another of its
+  vehicles in one that it holds. An approved apartment with no vehicles has no need.
+- Reordering an apartment's vehicles changes them, so its pending moves lapse. They also lapse if it
+  gives up a space and is served the same one at once. Being listed unchanged in a done move lapses none.
+- A move's parties are apartments, so a new resident sees the moves of the one before.
+- Data from before parking was kept doesn't show that an apartment was deleted and listed again. Such an
+  apartment starts with the vehicles that the record gave it.
