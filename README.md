@@ -76,12 +76,11 @@ vehicles to an apartment, 100 choices to a vehicle and 10 trusted neighbors to a
 
 **To replace a manager,** stop the server, and start it with a `MANAGER_NAME` that no account has ever
 had, and a `MANAGER_PASSWORD` for it. That makes the new account, and ends every earlier manager's login
-and tokens. Residents, ballots and draws are untouched. Then:
+and tokens, and withdraws every unused invitation. Residents, ballots and draws are untouched. Then:
 - Log in as the new manager, to see that it worked. A start that makes no account changes nothing, and
   the server still runs. That's so for a name that's missing or used, and for a password that's
   refused. A manager who returns, or forgets their password, needs a new name too.
-- Invite again, or withdraw the invitation of, each apartment that has no resident. The codes that the
-  former manager handed out still work, and they may have kept one.
+- Invite again each apartment that has no resident, and soon if a draw is open.
 
 Data from an earlier release may have several managers. They all stay until a new one is made.
 
@@ -215,8 +214,8 @@ for how its tables work.
   goes on giving the same records.
 - That `last_year` comes from the apartment's own last draw, and that editing an apartment keeps
   whatever the request leaves out.
-- That a new manager's account ends every earlier one, even if the start crashes, and that any other
-  start changes nothing.
+- That a new manager's account ends every earlier one and every unused invitation, even if the start
+  crashes, and that any other start ends none.
 - That an approval outlasts its resident's account only if the manager says to keep it.
 - That the replies show `replaced` in order, and that it has no other apartments.
 - That no reply gives away a sealed ballot, the seed, a neighbor's approval or whether they've voted,

@@ -25,14 +25,18 @@ pub fn add_routes(edit router: http.Router<Text>) {
 }
 
 // Makes the account that the settings name, if that name is new. The same change removes every
-// earlier manager, so no crash can leave two of them, or none.
+// earlier manager and the invitations that they handed out, so no crash can leave two managers, or
+// none, or a former one with a code that works.
 pub fn appoint_manager() {
   members.add_admin_from_env_with(
     "MANAGER_NAME",
     "MANAGER_PASSWORD",
     database,
     role: manager_role,
-    (Draft { tx, .. }, manager) => remove_other_managers(edit tx, manager.id),
+    (Draft { state, tx }, manager) => {
+      remove_other_managers(edit tx, manager.id)
+      withdraw_invitations(edit state)
+    },
   )
 }
 
@@ -42,6 +46,12 @@ fn remove_other_managers(edit tx: Tx, manager_id: Str) {
       // One manager doesn't outrank another, but whoever starts the server does.
       members.remove_account(edit tx, member.id, members.allowed_by_app(), database)
     }
+  }
+}
+
+fn withdraw_invitations(edit state: State) {
+  for apartment in state.residences.all().keys() {
+    if state.residences.get(apartment) is some(:invited(_)) { state.residences.remove(apartment) }
   }
 }
 

@@ -735,6 +735,25 @@ test "a new manager's account ends the old one's" with scenarios {
   })
 }
 
+test "a new manager's start withdraws the unused invitations, and no other start does"
+    with scenarios {
+  with_server(() => {
+    manager = log_in("manager")
+    expect manager.put("/apartments/22", `{}`).status() == 204
+    first_code = invite(manager, "22")
+    restart_with_manager("manager")
+    ann = as_user("ann").with_login(join("ann", first_code))
+
+    expect manager.put("/apartments/23", `{}`).status() == 204
+    second_code = invite(manager, "23")
+    restart_with_manager("nova")
+    refused = join("bob", second_code)
+    expect refused.status() == 403 and refused.text_at("error") == "bad_code"
+    expect ann.get("/apartments").text_at("yours") == "22"
+    expect join("bob", invite(log_in("nova"), "23")).status() == 201
+  })
+}
+
 fn can_manage(client: TestClient) -> Bool {
   status = client.put("/garage", garage_map).status()
   expect status is 200 | 401
@@ -804,13 +823,17 @@ test "a new manager ends every earlier one, and a start that makes none ends non
   })
 }
 
-test "whatever fails while a manager is replaced, there's exactly one" with scenarios {
+test "whatever fails while a manager is replaced, there's exactly one, and only their codes work"
+    with scenarios {
   set_time_limit(5m)
   with_server(() => {
     manager = log_in("manager")
+    expect manager.put("/apartments/11", `{}`).status() == 204
+    code = invite(manager, "11")
     simulate(() => restart_with_manager("nova"))
     restart_with_manager("")
     expect can_manage(manager) != (login_status("nova") == 200)
+    expect join("ann", code).status() == if can_manage(manager) { 201 } else { 403 }
   })
 }
 
