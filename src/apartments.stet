@@ -81,6 +81,7 @@ fn remove(manager: Staff<Text>, request: Request, name: Name) -> Response {
     state.check_building_may_change()
     if state.has_history() { state.unlisted.put(name, apartment.first_standing) }
     accounts.vacate(edit state, edit tx, manager, name)
+    state.set_vehicles(name, [])
     state.apartments.remove(name)
     http.empty(204)
   })

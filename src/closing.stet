@@ -8,7 +8,9 @@ import server/jobs
 import server/saved_state { Tx }
 import ./access
 import ./garage { Name }
+import ./holdings
 import ./inputs { Entry, Inputs, with_mutual_trust_only }
+import ./occupancy { Start }
 import ./record { Published, Record }
 import ./state { State, database }
 
@@ -45,14 +47,19 @@ pub fn seal(edit state: State, edit tx: Tx, number: Int) {
 
 fn draw_number(job_value: Str) -> Int { job_value.to_int() else panic("`seal` saves a number") }
 
+// `start` is none if the draw had no ballots.
+pub data WorkedOut { record: Published, start: Start? }
+
 // Returns none if the draw has been canceled.
-pub fn work_out(job: jobs.Job<Text>) -> Published? {
-  sent = try inputs_of(database.state(), draw_number(job.value))
-  published = cores.compute(() => {
-    Record.of(Inputs { ..sent, entries: with_mutual_trust_only(sent.entries) }).published()
+pub fn work_out(job: jobs.Job<Text>) -> WorkedOut? {
+  number = draw_number(job.value)
+  sent = try inputs_of(database.state(), number)
+  worked_out = cores.compute(() => {
+    record = Record.of(Inputs { ..sent, entries: with_mutual_trust_only(sent.entries) }).published()
+    WorkedOut { start: Start.of(number, record.body), record }
   })
 
-  published else fail error.unavailable("the draw was interrupted")
+  worked_out else fail error.unavailable("the draw was interrupted")
 }
 
 fn inputs_of(state: State, number: Int) -> Inputs? {
@@ -72,12 +79,13 @@ fn inputs_of(state: State, number: Int) -> Inputs? {
   Inputs { seed: unsealed.seed, garage: state.garage(), entries }
 }
 
-fn publish(edit state: State, edit _tx: Tx, job_value: Text, worked_out: Published?) {
+fn publish(edit state: State, edit _tx: Tx, job_value: Text, worked_out: WorkedOut?) {
   number = draw_number(job_value)
-  record = worked_out else return
+  WorkedOut { record, start } = worked_out else return
   if state.draws.get(number)?.status != :sealed { return }  // It was canceled meanwhile.
 
   state.records.insert(number, record)
   _ = state.draws.update(number, draw => { draw.status = :drawn })
   state.discard_ballots()
+  if start is some(fresh) { holdings.start_afresh(edit state, fresh) }
 }

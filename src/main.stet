@@ -16,6 +16,7 @@ import ./ballots
 import ./building
 import ./closing
 import ./draws
+import ./holdings
 import ./replay
 import ./state { database, manager_role }
 
@@ -34,6 +35,7 @@ fn add_routes(edit router: http.Router<Text>) {
   building.add_routes(edit router)
   closing.add_routes(edit router)
   draws.add_routes(edit router)
+  holdings.add_routes(edit router)
   replay.add_routes(edit router)
   router.health("/healthz", () => true)
 }

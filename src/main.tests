@@ -10,6 +10,7 @@ import server/scenarios {
 }
 import ./inputs { Standing }
 import ./model
+import ./occupancy { Holding }
 import ./record
 import ./order
 import ./state { Allowance }
@@ -1223,4 +1224,114 @@ test "no sequence of requests breaks a rule or causes a panic" (seed: request_se
     with scenarios {
   set_time_limit(5m)
   request_search.run(with_server, seed, set_up_draws)
+}
+
+// ## Parking between draws
+
+const block_map = `
+  {
+    "spaces": [
+      {"name": "A1", "size": "large", "accessible": true},
+      {"name": "S1", "size": "large"},
+      {"name": "S2", "size": "small"},
+      {"name": "B1", "size": "medium"},
+      {"name": "B2", "size": "medium"}
+    ],
+    "pairs": [{"front": "B1", "back": "B2"}]
+  }
+  `
+
+// `residents` are by their apartment.
+data Block { manager: TestClient, residents: Map<Text, TestClient> }
+
+// Opens draw 1, in which the order is 11 to 16, and 21 doesn't vote. `has_trust` has 12 and 14 name
+// each other.
+fn open_block(has_trust: Bool = false) -> Block {
+  manager = log_in("manager")
+  expect manager.put("/garage", block_map).status() == 200
+  names: List<Text> = ["11", "12", "13", "14", "15", "16", "21"]
+  residents = Map.of(names, name => (name, move_in(manager, "at-{name}", name)))
+  approve(manager, "11")
+  for at, standing in ["no_space", "vehicle_left_out", "leftover", "lower_choice", "top_five"] {
+    body = json.object().put("last_year", standing).finish()
+    expect manager.put("/apartments/{names[at]}", body).status() == 204
+  }
+
+  expect manager.post("/draws", deadline).status() == 201
+  for at, body in [
+    ballot("small", ["A1"]),
+    ballot("large", ["S1"], if has_trust { ["14"] } else { [] }),
+    ballot("small", ["S2"]),
+    ballot("small", ["B1"], if has_trust { ["12"] } else { [] }),
+    ballot("small", []),
+    ballot("small", []),
+  ] {
+    expect vote(residents[names[at]], body).status() == 204
+  }
+
+  Block { manager, residents }
+}
+
+fn drawn_block(has_trust: Bool = false) -> Block {
+  block = open_block(has_trust)
+  move_clock(7 * day)
+  _ = record_of(block.manager)
+  block
+}
+
+// A vehicle is written as its space, or as "-" if it waits. The spare spaces come last.
+const as_drawn = "11=A1 12=S1 13=S2 14=B1 15=- 16=- | B2"
+
+fn parking_shown(viewer: TestClient) -> Text {
+  shown = viewer.get("/parking")
+  apartments = json.decode<List<Holding>>(shown.json_at("apartments")).map(holding => {
+    "{holding.apartment}={holding.vehicles.map(it => "{it.space else "-"}").join(",")}"
+  })
+
+  "{apartments.join(" ")} | {json.decode<List<Text>>(shown.json_at("spare_spaces")).join(" ")}"
+}
+
+fn conflict_of(reply: Reply) -> Text {
+  expect reply.status() == 409
+  reply.text_at("error")
+}
+
+test "parking starts afresh from each draw that had ballots, and keeps its map" with scenarios {
+  with_server(() => {
+    Block { manager, residents } = open_block()
+    expect conflict_of(manager.get("/parking")) == "no_draw"
+    move_clock(7 * day)
+    _ = record_of(manager)
+
+    first = residents["21"].get("/parking")
+    expect first.int_at("draw") == 1 and parking_shown(manager) == as_drawn
+    expect first.json_at("apartments.1")
+      == `{"apartment":"12","vehicles":[{"size":"large","space":"S1"}]}`
+    expect first.json_at("apartments.4") == `{"apartment":"15","vehicles":[{"size":"small"}]}`
+    expect anonymous().get("/parking").status() == 401
+
+    expect manager.put("/garage", block_map.replace(`{"name": "S2", "size": "small"},`, ""))
+        .status()
+      == 200
+    _ = hold_draw(manager, [])
+    power_loss()
+    start([])
+    expect manager.get("/parking").body == first.body
+
+    expect manager.post("/draws", deadline.replace("03-08", "03-10")).int_at("number") == 3
+    expect vote(residents["21"], ballot("small", ["S1"]), draw: 3).status() == 204
+    move_clock(day)
+    _ = record_of(manager, draw: 3)
+    expect manager.get("/parking").int_at("draw") == 3
+    expect parking_shown(manager) == "21=S1 | A1 B1 B2"
+  })
+}
+
+test "a deleted apartment loses its vehicles, and one that's listed again has none" with scenarios {
+  with_server(() => {
+    manager = drawn_block().manager
+    for name in ["15", "16", "13"] { expect manager.delete("/apartments/{name}").status() == 204 }
+    expect manager.put("/apartments/13", `{}`).status() == 204
+    expect parking_shown(manager) == "11=A1 12=S1 14=B1 | S2 B2"
+  })
 }

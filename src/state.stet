@@ -5,12 +5,14 @@ import server/saved_state { Tx }
 import server/store
 import ./garage { Garage }
 import ./inputs { Standing, Trusted, Vehicles, max_vehicles_per_apartment }
+import ./occupancy { Basis, Household, Occupancy, Parked }
 import ./record { Published }
 
 // The role of the manager's account. A resident's is 0.
 pub const manager_role = 1
 
-// The server looks after one building, so its map is a table with one row, under this key.
+// The server looks after one building, so its map is a table with one row, under this key. So is
+// the basis of its parking.
 const garage_key = "garage"
 
 // How many spaces an apartment has a right to.
@@ -62,10 +64,11 @@ pub const seed_owner = "the draw"
 
 pub data Ballot { vehicles: Vehicles, trusts: Trusted }
 
-// `apartments`, `residences` and `ballots` are by the apartment's name. `draws`, `seeds` and
-// `records` are by the draw's number, from 1. Only the last draw can be under way, and the ballots
-// are for that one. `unlisted` has the `first_standing` of each apartment that was deleted once
-// that could no longer be entered, in case it's listed again.
+// `apartments`, `residences`, `ballots` and `vehicles` are by the apartment's name. `draws`,
+// `seeds` and `records` are by the draw's number, from 1. Only the last draw can be under way, and
+// the ballots are for that one. `unlisted` has the `first_standing` of each apartment that was
+// deleted once that could no longer be entered, in case it's listed again. `vehicles` is who parks
+// where now, and has no row for an apartment with none.
 pub type State {
   garages: store.Table<Text, Garage> = store.Table(),
   pub apartments: store.Table<Text, Apartment> = store.Table(),
@@ -75,6 +78,8 @@ pub type State {
   pub seeds: store.Table<Int, Private<Text>> = store.Table(),
   pub ballots: store.Table<Text, Private<Ballot>> = store.Table(),
   pub records: store.Table<Int, Published> = store.Table(),
+  bases: store.Table<Text, Basis> = store.Table(),
+  pub vehicles: store.Table<Text, List<Parked>> = store.Table(),
 }
 
 pub State is store.Tables
@@ -136,6 +141,25 @@ pub fn State.discard_ballots(edit self) {
   for apartment in @ballots.all().keys() { @ballots.remove(apartment) }
 }
 
+pub fn State.set_basis(edit self, take basis: Basis) { @bases.put(garage_key, basis) }
+
+pub fn State.vehicles_of(self, apartment: Str) -> List<Parked> { @vehicles.get(apartment) else [] }
+
+pub fn State.set_vehicles(edit self, apartment: Str, take vehicles: List<Parked>) {
+  if vehicles.is_empty() { @vehicles.remove(apartment) } else { @vehicles.put(apartment, vehicles) }
+}
+
+pub fn State.occupancy(self) -> Occupancy {
+  basis = @bases.get(garage_key)
+    else fail error.conflict("No draw with ballots has been published.", code: "no_draw")
+
+  households = Map.of(@apartments.all().to_list(), ((name, _)) => {
+    (name, Household { vehicles: @vehicles_of(name) })
+  })
+
+  Occupancy { basis, households }
+}
+
 // What the rules' proofs need to know about the rows that a change doesn't read.
 spec fn State.is_valid(self) -> Bool { @only_last_draw_runs() and @ballots_are_current() }
 
@@ -169,7 +193,7 @@ pub State is saved_state.Stored {
   // at the end, which need `is_valid`. A proof can't follow a record through its job, so the rule
   // about its seed is only checked.
   fn rules(before: State, after: State, edit tx: Tx) {
-    State { garages, apartments, unlisted, residences, draws, seeds, ballots, records } = after
+    State { garages, apartments, unlisted, residences, draws, seeds, ballots, records, .. } = after
     is_manager = tx.role >= manager_role
 
     garage_is_same = garages.all_changes(before.garages, (_, _, _) => false)

@@ -1,0 +1,32 @@
+// The route that shows who parks where, and starting that afresh from a draw.
+import json { Json }
+import server/http { Request, SignedIn }
+import server/verbs { Verbs }
+import ./garage { Name }
+import ./occupancy { Holding, Start }
+import ./state { State, database }
+
+pub fn add_routes(edit router: http.Router<Text>) { router.read("GET /parking", show) }
+
+data ParkingView is Json { draw: Int, apartments: List<Holding>, spare_spaces: List<Name> }
+
+fn show(_: SignedIn<Text>, request: Request) -> ParkingView {
+  database.read(request, state => {
+    current = state.occupancy()
+    apartments = state.vehicles.all().to_list().map(((name, vehicles)) => {
+      Holding {
+        apartment: Name.of(name) else panic("an apartment is saved under a Name"),
+        vehicles,
+      }
+    })
+
+    spare_spaces = current.spare_spaces().map(space => space.name)
+    ParkingView { draw: current.basis.draw, apartments, spare_spaces }
+  })
+}
+
+pub fn start_afresh(edit state: State, start: Start) {
+  state.set_basis(start.basis)
+  for apartment in state.vehicles.all().keys() { state.vehicles.remove(apartment) }
+  for holding in start.holdings { state.set_vehicles(holding.apartment, holding.vehicles) }
+}
