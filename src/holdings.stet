@@ -1,6 +1,7 @@
 // The route that shows who parks where, and starting that afresh from a draw.
 import json { Json }
 import server/http { Request, SignedIn }
+import server/rules
 import server/verbs { Verbs }
 import ./garage { Name }
 import ./occupancy { Holding, Start }
@@ -28,5 +29,26 @@ fn show(_: SignedIn<Text>, request: Request) -> ParkingView {
 pub fn start_afresh(edit state: State, start: Start) {
   state.set_basis(start.basis)
   for apartment in state.vehicles.all().keys() { state.vehicles.remove(apartment) }
-  for holding in start.holdings { state.set_vehicles(holding.apartment, holding.vehicles) }
+  for holding in start.holdings {
+    // In an earlier release's data, an apartment may have been deleted since.
+    if state.apartments.has(holding.apartment) {
+      state.set_vehicles(holding.apartment, holding.vehicles)
+    }
+  }
+}
+
+// Earlier releases published records, and kept no parking.
+pub fn start_from_saved_records() {
+  start = missed_start(database.state()) else return
+  database.change(rules.no_caller(), (state, _) => start_afresh(edit state, start))
+}
+
+pub fn missed_start(state: State) -> Start? {
+  if state.has_parking() { return none }
+
+  for row in state.records.all().reversed() {
+    if Start.of(row.key(), row.value().body) is some(start) { return start }
+  }
+
+  none
 }

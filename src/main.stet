@@ -54,6 +54,7 @@ fn main() {
   http_config.validate(host)
   with saved_state.Store = database.open() {
     accounts.appoint_manager()
+    holdings.start_from_saved_records()
     cores.each(config.core_count(port), _ => {
       http.serve(
         host,

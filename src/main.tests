@@ -3,12 +3,14 @@ import json
 import tasks
 import server/access_test { Customer }
 import server/request_search
+import server/rules
 import server/two_worlds
 import server/scenarios {
   Reply, TestClient, anonymous, as_user, becomes_true, checkpoint, day, kill, move_clock,
   power_loss, start, wait,
 }
-import ./inputs { Standing }
+import ./garage { Name }
+import ./inputs { Entry, Inputs, Standing }
 import ./model
 import ./occupancy { Holding }
 import ./record
@@ -1333,5 +1335,51 @@ test "a deleted apartment loses its vehicles, and one that's listed again has no
     for name in ["15", "16", "13"] { expect manager.delete("/apartments/{name}").status() == 204 }
     expect manager.put("/apartments/13", `{}`).status() == 204
     expect parking_shown(manager) == "11=A1 12=S1 14=B1 | S2 B2"
+  })
+}
+
+// Closes draw 1 as earlier releases did, which kept no parking.
+fn publish_without_parking() {
+  with saved_state.Store = database.open() {
+    database.change(rules.no_caller(), (state, _) => {
+      _ = state.draws.update(1, draw => { draw.status = :sealed })
+    })
+
+    unsealed = access.unseal(database.state(), 1) else panic("draw 1 is sealed")
+    entries = unsealed.ballots.map(((name, sent)) => Entry {
+      apartment: Name.of(name) else panic("an apartment is saved under a Name"),
+      last_year: database.state().entered_standing(name),
+      approved_need: name == "11",
+      vehicles: sent.vehicles,
+    })
+
+    sent = Inputs { seed: unsealed.seed, garage: database.state().garage(), entries }
+    published = record.Record.of(sent).published()
+    database.change(rules.no_caller(), (state, _) => {
+      state.records.insert(1, published)
+      _ = state.draws.update(1, draw => { draw.status = :drawn })
+      state.discard_ballots()
+    })
+
+    database.close()
+  }
+}
+
+fn main_after_earlier_release() -> u8 {
+  if Env.get("EARLIER_RELEASE") == "yes" {
+    publish_without_parking() catch _ { return 1 }
+  }
+
+  main()
+}
+
+test "parking starts from a record that an earlier release published" with scenarios {
+  settings = ["MANAGER_NAME=manager", "MANAGER_PASSWORD=manager password"]
+  scenarios.run(main_after_earlier_release, settings: settings, () => {
+    manager = open_block().manager
+    kill()
+    wait(7 * day)
+    start(["EARLIER_RELEASE=yes"])
+    expect parking_shown(manager) == as_drawn
   })
 }

@@ -141,6 +141,7 @@ pub fn State.discard_ballots(edit self) {
   for apartment in @ballots.all().keys() { @ballots.remove(apartment) }
 }
 
+pub fn State.has_parking(self) -> Bool { @bases.has(garage_key) }
 pub fn State.set_basis(edit self, take basis: Basis) { @bases.put(garage_key, basis) }
 
 pub fn State.vehicles_of(self, apartment: Str) -> List<Parked> { @vehicles.get(apartment) else [] }

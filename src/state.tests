@@ -1,6 +1,7 @@
 // These tests break each rule in `State.rules` on purpose. The routes never do, so nothing else
 // would notice if a rule were weakened or removed.
-import ./garage { Space }
+import ./garage { Name, Space }
+import ./holdings
 import ./order
 
 fn is_allowed(before: State, user_id: Str, make_edit: fn(edit State)) -> Bool {
@@ -210,4 +211,42 @@ test "only the manager closes a draw early, and only with every ballot in" {
   vote(edit before, "12", "bob")
   expect is_allowed(before, "manager", state => state.draws.put(1, draw(:sealed)))
   expect not is_allowed(before, "ann", state => state.draws.put(1, draw(:sealed)))
+}
+
+// Each voter has a large car and then a small one, and ranks the spaces that are named after it.
+fn record_for(voters: List<Name>) -> Published {
+  var spaces = List<Space>(), entries = List<inputs.Entry>()
+  for apartment in voters {
+    (large, small): (Name, Name) = ("L{apartment}", "S{apartment}")
+    spaces += [Space { name: small, size: :small }, Space { name: large, size: :large }]
+    vehicles = [
+      inputs.Vehicle { size: :large, choices: [large] },
+      inputs.Vehicle { size: :small, choices: [small] },
+    ]
+    entries.push(inputs.Entry { apartment, vehicles })
+  }
+
+  record.Record.of(inputs.Inputs { seed: "seed", garage: Garage { spaces }, entries }).published()
+}
+
+test "saved data starts from its last record that had ballots, less the deleted apartments" {
+  var state = State {}
+  for name in ["11", "12"] { state.apartments.put(name, Apartment { allowance: 2 }) }
+  state.records.put(1, record_for([]))
+  expect holdings.missed_start(state) is none
+
+  state.records.put(2, record_for(["11"]))
+  state.records.put(10, record_for(["12", "13"]))
+  state.records.put(11, record_for([]))
+  holdings.start_afresh(
+    edit state,
+    holdings.missed_start(state) else panic("two draws had ballots"),
+  )
+
+  current = state.occupancy()
+  expect current.basis.draw == 10 and current.spare_spaces().map(it => it.name) == ["S13", "L13"]
+  expect state.vehicles.all().keys() == ["12"]
+  expect state.vehicles_of("12")
+    == [Parked { size: :large, space: "L12" }, Parked { size: :small, space: "S12" }]
+  expect holdings.missed_start(state) is none
 }
