@@ -14,12 +14,9 @@ data ParkingView is Json { draw: Int, apartments: List<Holding>, spare_spaces: L
 fn show(_: SignedIn<Text>, request: Request) -> ParkingView {
   database.read(request, state => {
     current = state.occupancy()
-    apartments = state.vehicles.all().to_list().map(((name, vehicles)) => {
-      Holding {
-        apartment: Name.of(name) else panic("an apartment is saved under a Name"),
-        vehicles,
-      }
-    })
+    apartments = current.households
+      .map((apartment, household) => Holding { apartment, vehicles: household.vehicles })
+      .filter(holding => not holding.vehicles.is_empty())
 
     spare_spaces = current.spare_spaces().map(space => space.name)
     ParkingView { draw: current.basis.draw, apartments, spare_spaces }

@@ -12,7 +12,14 @@ pub data Holding is Json { apartment: Name, vehicles: List<Parked> }
 
 // What parking keeps from the record that it started from. The manager's map may have changed
 // since. `trusts` has the neighbors whom each apartment named.
-pub data Basis { draw: Int, garage: Garage, order: List<Name>, trusts: Map<Text, Trusted> }
+pub data Basis { draw: Int, garage: Garage, order: List<Name>, trusts: Map<Name, Trusted> }
+
+// Those whom an apartment may share a pair with, and needn't ask: itself, and each neighbor whom it
+// named and who named it.
+pub fn Basis.mates_of(self, apartment: Name) -> List<Name> {
+  named = @trusts.get(apartment) else return [apartment]
+  named.filter(other => @trusts.get(other) is some(back) and back.has(apartment)) + [apartment]
+}
 
 // Parking as a draw left it.
 pub data Start { basis: Basis, holdings: List<Holding> }
@@ -39,18 +46,37 @@ pub fn Start.of(draw: Int, body: Str) -> Start? {
     Holding { apartment: entry.apartment, vehicles }
   })
 
-  trusts = Map.of(inputs.entries, entry => (Text(entry.apartment), entry.trusts))
+  trusts = Map.of(inputs.entries, entry => (entry.apartment, entry.trusts))
   Start { basis: Basis { draw, garage: inputs.garage, order: outcome.order, trusts }, holdings }
 }
 
-pub data Household { vehicles: List<Parked> }
+pub data Household {
+  allowance: Int,
+  approved_need: Bool,
+  has_resident: Bool,
+  vehicles: List<Parked>,
+}
+
+pub fn Household.is_over_allowance(self) -> Bool { @vehicles.size > @allowance }
+
+// Whether the vehicle at this position in its list has an approved need.
+pub fn Household.has_need(self, vehicle: Int) -> Bool { @approved_need and vehicle == 0 }
 
 // `households` has every apartment that's listed, in the order of their names.
-pub data Occupancy { basis: Basis, households: Map<Text, Household> }
+pub data Occupancy { basis: Basis, households: Map<Name, Household> }
+
+pub fn Occupancy.with_holdings(self, holdings: [Holding]) -> Occupancy {
+  var changed = copy self
+  for holding in holdings {
+    changed.households[holding.apartment].vehicles = holding.vehicles
+  }
+
+  changed
+}
 
 // The apartment that holds each space.
-pub fn Occupancy.holders(self) -> Map<Text, Text> {
-  var holders = Map<Text, Text>()
+pub fn Occupancy.holders(self) -> Map<Name, Name> {
+  var holders = Map<Name, Name>()
   for apartment, household in @households {
     for vehicle in household.vehicles {
       if vehicle.space is some(space) { holders[space] = apartment }
@@ -64,4 +90,18 @@ pub fn Occupancy.holders(self) -> Map<Text, Text> {
 pub fn Occupancy.spare_spaces(self) -> List<Space> {
   holders = @holders()
   @basis.garage.spaces.filter(space => not holders.has(space.name))
+}
+
+// Every bay, held or spare, that's large enough for an approved need which has no bay.
+pub fn Occupancy.needed_bays(self) -> Set<Name> {
+  bays = @basis.garage.spaces.filter(space => space.accessible)
+  bay_names = Set.of(bays.map(bay => bay.name))
+  unmet = @households.filter_map((_, household) => {
+    first = try household.vehicles.first()
+    has_bay = first.space is some(space) and bay_names.has(space)
+    if household.approved_need and not has_bay { first.size } else { none }
+  })
+
+  smallest = unmet.min_by(size => Int(size)) else return Set()
+  Set.of(bays.filter(bay => smallest.fits_in(bay.size)).map(bay => bay.name))
 }

@@ -3,7 +3,7 @@ import error
 import server/private_rows { Private }
 import server/saved_state { Tx }
 import server/store
-import ./garage { Garage }
+import ./garage { Garage, Name }
 import ./inputs { Standing, Trusted, Vehicles, max_vehicles_per_apartment }
 import ./occupancy { Basis, Household, Occupancy, Parked }
 import ./record { Published }
@@ -154,9 +154,15 @@ pub fn State.occupancy(self) -> Occupancy {
   basis = @bases.get(garage_key)
     else fail error.conflict("No draw with ballots has been published.", code: "no_draw")
 
-  households = Map.of(@apartments.all().to_list(), ((name, _)) => {
-    (name, Household { vehicles: @vehicles_of(name) })
-  })
+  var households = Map<Name, Household>()
+  for (name, apartment) in @apartments.all().to_list() {
+    households[Name.of(name) else panic("an apartment is saved under a Name")] = Household {
+      allowance: apartment.allowance,
+      approved_need: apartment.approved_need,
+      has_resident: @resident_of(name) is not none,
+      vehicles: @vehicles_of(name),
+    }
+  }
 
   Occupancy { basis, households }
 }

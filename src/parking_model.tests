@@ -1,0 +1,149 @@
+// Slow, plain parking to compare the real one with. It's written from the ticket's words, and calls
+// none of the real code.
+import random
+import ./garage { CarSize, Garage, Name, Space }
+import ./model
+import ./occupancy { Basis, Holding, Household, Occupancy, Parked }
+
+fn fits(vehicle: CarSize, space: Space) -> Bool {
+  vehicle == space.size or vehicle == :small or space.size == :large
+}
+
+fn space_named(world: Occupancy, name: Name?) -> Space? {
+  world.basis.garage.spaces.first_where(space => name == space.name)
+}
+
+fn holder_of(world: Occupancy, space: Name) -> Name? {
+  for apartment, household in world.households {
+    if household.vehicles.any(vehicle => vehicle.space == space) { return apartment }
+  }
+
+  none
+}
+
+fn named(world: Occupancy, apartment: Name, neighbor: Name) -> Bool {
+  world.basis.trusts.get(apartment) is some(names) and names.has(neighbor)
+}
+
+pub fn moved(world: Occupancy, parties: [Holding]) -> Occupancy {
+  var after = copy world
+  for party in parties { after.households[party.apartment].vehicles = party.vehicles }
+  after
+}
+
+fn is_malformed(world: Occupancy, parties: [Holding]) -> Bool {
+  names = parties.map(party => party.apartment)
+  parked = parties.flat_map(party => party.vehicles).filter(vehicle => vehicle.space is not none)
+  parties.size > 10
+    or names.any(name => not world.households.has(name) or names.count(it => it == name) > 1)
+    or parked.any(vehicle => {
+      space = space_named(world, vehicle.space) else return true
+      not fits(vehicle.size, space) or parked.count(it => it.space == vehicle.space) > 1
+    })
+}
+
+// The code of the move's refusal, or "ok".
+pub fn verdict(before: Occupancy, parties: [Holding], needs_account: Bool = true) -> Text {
+  if is_malformed(before, parties) { return "invalid" }
+
+  names = parties.map(party => party.apartment)
+  if needs_account and names.any(name => not before.households[name].has_resident) {
+    return "no_resident"
+  }
+
+  if parties.any(party => party.vehicles.size > before.households[party.apartment].allowance) {
+    return "over_allowance"
+  }
+
+  for space in parties.flat_map(party => party.vehicles).filter_map(vehicle => vehicle.space) {
+    if holder_of(before, space) is some(holder) and not names.has(holder) { return "taken" }
+  }
+
+  after = moved(before, parties)
+  for pair in before.basis.garage.pairs {
+    one = holder_of(after, pair.front) else continue
+    other = holder_of(after, pair.back) else continue
+    earlier = [pair.front, pair.back].filter_map(space => holder_of(before, space))
+    if one == other or (earlier.has(one) and earlier.has(other)) { continue }
+    if names.has(one) and names.has(other) { continue }
+    if not (named(before, one, other) and named(before, other, one)) { return "no_trust" }
+  }
+
+  for apartment, household in after.households {
+    for at, vehicle in household.vehicles {
+      space = space_named(after, vehicle.space) else continue
+      gains_bay = space.accessible and holder_of(before, space.name) != apartment
+      is_need = household.approved_need and at == 0
+      if gains_bay and not is_need and is_wanted(after, space) { return "bay_needed" }
+    }
+  }
+
+  "ok"
+}
+
+fn is_wanted(world: Occupancy, bay: Space) -> Bool {
+  world.households.any((_, household) => {
+    first = household.vehicles.first() else return false
+    has_bay = space_named(world, first.space)?.accessible == true
+    household.approved_need and fits(first.size, bay) and not has_bay
+  })
+}
+
+// A garage in any state, with many bays and pairs. Some apartments weren't in the draw, some of
+// those that were are gone, and some have too many vehicles.
+pub fn random_occupancy(edit rng: random.Rng) -> Occupancy {
+  drawn = model.random_building(rng.below(1_000_000), 4 + rng.below(12), bay_chance: 0.35)
+  var order = drawn.entries.map(entry => entry.apartment), spare = copy drawn.garage.spaces
+  rng.shuffle(edit order)
+  var households = Map<Name, Household>()
+  for apartment in (order + ["10a", "B", "a"]).sorted() {
+    if not households.is_empty() and rng.chance(0.1) { continue }
+
+    vehicles = List.filled_by(rng.below(4), _ => {
+      size = CarSize.all[rng.below(3)]
+      at = rng.below(2 * spare.size + 1)
+      is_parked = at < spare.size and fits(size, spare[at])
+      Parked { size, space: if is_parked { spare.remove(at).name } else { none } }
+    })
+
+    households[apartment] = Household {
+      allowance: max(1 + rng.below(3), 1 + rng.below(4)),
+      approved_need: rng.chance(0.25),
+      has_resident: rng.chance(0.95),
+      vehicles,
+    }
+  }
+
+  trusts = Map.of(drawn.entries, entry => (entry.apartment, entry.trusts))
+  Occupancy { basis: Basis { draw: 1, garage: drawn.garage, order, trusts }, households }
+}
+
+// The parties mostly name spaces that are spare or their own. The first is `proposer`.
+pub fn random_move(edit rng: random.Rng, world: Occupancy, proposer: Name) -> List<Holding> {
+  var names: List<Name> = [proposer]
+  for other in rng.sample(world.households.keys(), min(rng.below(5) / 2, world.households.size)) {
+    if other != proposer or rng.chance(0.1) { names.push(other) }
+  }
+
+  if rng.chance(0.01) { names.push("nobody") }
+  var offered = world.basis.garage.spaces.filter(space => {
+    holder = holder_of(world, space.name) else return true
+    names.has(holder) or rng.chance(0.1)
+  })
+
+  if rng.chance(0.02) {
+    offered += [Space { name: "nowhere", size: :large }] + offered
+  }
+
+  rng.shuffle(edit offered)
+  names.map(apartment => {
+    vehicles = List.filled_by([0, 1, 1, 1, 2, 2, 3][rng.below(7)], _ => {
+      space = if rng.chance(0.8) { offered.pop() } else { none }
+      size = CarSize.all[rng.below(3)]
+      shrinks = space is some(it) and not fits(size, it) and rng.chance(0.95)
+      Parked { size: if shrinks { :small } else { size }, space: space?.name }
+    })
+
+    Holding { apartment, vehicles }
+  })
+}

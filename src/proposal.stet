@@ -1,0 +1,94 @@
+// Whether a move may happen. Its parties are the apartments that it lists.
+import error
+import ./garage { Name, invalid }
+import ./occupancy { Holding, Occupancy }
+
+pub const max_parties = 10
+
+// Fails with a 400 that names the field at fault, or else with the first 409 that applies.
+pub fn check(before: Occupancy, parties: [Holding]) {
+  check_form(before, parties)
+  if parties.any(party => not before.households[party.apartment].has_resident) {
+    fail error.conflict("One of these apartments has no account.", code: "no_resident")
+  }
+
+  after = before.with_holdings(parties)
+  if parties.any(party => after.households[party.apartment].is_over_allowance()) {
+    fail error.conflict("That's more vehicles than the allowance.", code: "over_allowance")
+  }
+
+  holders = before.holders()
+  if takes_a_space(holders, parties) {
+    fail error.conflict("An apartment that isn't listed holds one of these spaces.", code: "taken")
+  }
+
+  if shares_without_trust(holders, after, parties) {
+    fail error.conflict("The neighbor in that pair has to be listed too.", code: "no_trust")
+  }
+
+  if takes_a_needed_bay(holders, after, parties) {
+    fail error.conflict("A vehicle with an approved need fits that bay.", code: "bay_needed")
+  }
+}
+
+fn check_form(before: Occupancy, parties: [Holding]) {
+  if parties.size > max_parties {
+    fail invalid("apartments", "a move has at most {max_parties} apartments")
+  }
+
+  sizes = before.basis.garage.sizes()
+  var named = Set<Text>()
+  for at, party in parties {
+    if not before.households.has(party.apartment) {
+      fail invalid("apartments[{at}].apartment", "there is no such apartment")
+    }
+
+    if is_party(parties[..at], party.apartment) {
+      fail invalid("apartments[{at}].apartment", "this apartment is listed twice")
+    }
+
+    for number, vehicle in party.vehicles {
+      space = vehicle.space else continue
+      field = "apartments[{at}].vehicles[{number}].space"
+      size = sizes.get(space) else fail invalid(field, "there is no such space")
+      if not vehicle.size.fits_in(size) {
+        fail invalid(field, "the vehicle doesn't fit this space")
+      }
+
+      if named.has(space) { fail invalid(field, "this space is named twice") }
+      named.add(space)
+    }
+  }
+}
+
+pub fn is_party(parties: [Holding], apartment: Str) -> Bool {
+  parties.any(party => party.apartment == apartment)
+}
+
+// Here and below, `holders` is who has each space just before the move.
+fn takes_a_space(holders: Map<Name, Name>, parties: [Holding]) -> Bool {
+  parties.any(party => party.vehicles.any(vehicle => {
+    space = vehicle.space else return false
+    holders.get(space) is some(holder) and not is_party(parties, holder)
+  }))
+}
+
+fn shares_without_trust(holders: Map<Name, Name>, after: Occupancy, parties: [Holding]) -> Bool {
+  new_holders = after.holders()
+  after.basis.garage.pairs.any(pair => {
+    front = new_holders.get(pair.front) else return false
+    back = new_holders.get(pair.back) else return false
+
+    // Two apartments can only trade places in a pair if both are parties.
+    is_as_it_was = holders.get(pair.front) == front and holders.get(pair.back) == back
+    are_parties = is_party(parties, front) and is_party(parties, back)
+    not (is_as_it_was or are_parties or after.basis.mates_of(front).has(back))
+  })
+}
+
+fn takes_a_needed_bay(holders: Map<Name, Name>, after: Occupancy, parties: [Holding]) -> Bool {
+  after.needed_bays().any(bay => parties.any(party => {
+    at = party.vehicles.find_where(vehicle => vehicle.space == bay) else return false
+    holders.get(bay) != party.apartment and not after.households[party.apartment].has_need(at)
+  }))
+}
