@@ -1,10 +1,11 @@
 // The route that shows who parks where, and starting that afresh from a draw.
+import error
 import json { Json }
 import server/http { Request, SignedIn }
 import server/rules
 import server/verbs { Verbs }
 import ./garage { Name }
-import ./occupancy { Holding, Start }
+import ./occupancy { Holding, Occupancy, Start }
 import ./state { State, database }
 
 pub fn add_routes(edit router: http.Router<Text>) { router.read("GET /parking", show) }
@@ -13,7 +14,7 @@ data ParkingView is Json { draw: Int, apartments: List<Holding>, spare_spaces: L
 
 fn show(_: SignedIn<Text>, request: Request) -> ParkingView {
   database.read(request, state => {
-    current = state.occupancy()
+    current = occupancy_of(state)
     apartments = current.households
       .map((apartment, household) => Holding { apartment, vehicles: household.vehicles })
       .filter(holding => not holding.vehicles.is_empty())
@@ -21,6 +22,11 @@ fn show(_: SignedIn<Text>, request: Request) -> ParkingView {
     spare_spaces = current.spare_spaces().map(space => space.name)
     ParkingView { draw: current.basis.draw, apartments, spare_spaces }
   })
+}
+
+pub fn occupancy_of(state: State) -> Occupancy {
+  state.occupancy()
+    else fail error.conflict("No draw with ballots has been published.", code: "no_draw")
 }
 
 pub fn start_afresh(edit state: State, start: Start) {

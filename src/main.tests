@@ -1338,6 +1338,36 @@ test "a deleted apartment loses its vehicles, and one that's listed again has no
   })
 }
 
+test "a space that's freed goes to the first who waits, with or without an account" with scenarios {
+  with_server(() => {
+    manager = drawn_block().manager
+    for name in ["13", "15"] {
+      expect manager.delete("/apartments/{name}/resident").status() == 204
+    }
+
+    expect parking_shown(manager) == as_drawn
+    expect manager.delete("/apartments/13").status() == 204
+    expect parking_shown(manager) == "11=A1 12=S1 14=B1 15=S2 16=- | B2"
+  })
+}
+
+test "a bay that's kept for a need is given out as soon as the approval ends" with scenarios {
+  with_server(() => {
+    manager = drawn_block().manager
+    approve(manager, "13")
+    expect manager.delete("/apartments/11").status() == 204
+    expect parking_shown(manager) == "12=S1 13=S2 14=B1 15=- 16=- | A1 B2"
+    ended = if each(true, false) {
+      manager.put("/apartments/13/accessibility", `{"approved":false}`)
+    } else {
+      manager.delete("/apartments/13/resident?approval=withdraw")
+    }
+
+    expect ended.status() < 300
+    expect parking_shown(manager) == "12=S1 13=S2 14=B1 15=A1 16=- | B2"
+  })
+}
+
 // Closes draw 1 as earlier releases did, which kept no parking.
 fn publish_without_parking() {
   with saved_state.Store = database.open() {

@@ -57,6 +57,7 @@ pub data Household {
   vehicles: List<Parked>,
 }
 
+pub fn Household.spaces_held(self) -> Int { @vehicles.count(it => it.space is not none) }
 pub fn Household.is_over_allowance(self) -> Bool { @vehicles.size > @allowance }
 
 // Whether the vehicle at this position in its list has an approved need.

@@ -89,6 +89,36 @@ fn is_wanted(world: Occupancy, bay: Space) -> Bool {
   })
 }
 
+// The garage once no waiting vehicle can be served.
+pub fn served(before: Occupancy) -> Occupancy {
+  var world = copy before
+  while next_served(world) is some(holding) { world = moved(world, [holding]) }
+  world
+}
+
+fn next_served(world: Occupancy) -> Holding? {
+  var line = List<(Bool, Int, Int, Name, Int)>()
+  for apartment, household in world.households {
+    held = household.vehicles.count(vehicle => vehicle.space is not none)
+    turn = world.basis.order.find(apartment) else world.basis.order.size
+    for at, vehicle in household.vehicles {
+      is_ordinary = not household.approved_need or at > 0
+      if vehicle.space is none { line.push((is_ordinary, held, turn, apartment, at)) }
+    }
+  }
+
+  spare = world.basis.garage.spaces.filter(space => holder_of(world, space.name) is none)
+  for (is_ordinary, _, _, apartment, at) in line.sorted() {
+    for space in spare.filter(it => it.accessible and not is_ordinary) + spare {
+      var holding = Holding { apartment, vehicles: world.households[apartment].vehicles }
+      holding.vehicles[at].space = space.name
+      if verdict(world, [holding], needs_account: false) == "ok" { return holding }
+    }
+  }
+
+  none
+}
+
 // A garage in any state, with many bays and pairs. Some apartments weren't in the draw, some of
 // those that were are gone, and some have too many vehicles.
 pub fn random_occupancy(edit rng: random.Rng) -> Occupancy {

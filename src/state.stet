@@ -7,6 +7,7 @@ import ./garage { Garage, Name }
 import ./inputs { Standing, Trusted, Vehicles, max_vehicles_per_apartment }
 import ./occupancy { Basis, Household, Occupancy, Parked }
 import ./record { Published }
+import ./waiting
 
 // The role of the manager's account. A resident's is 0.
 pub const manager_role = 1
@@ -150,10 +151,9 @@ pub fn State.set_vehicles(edit self, apartment: Str, take vehicles: List<Parked>
   if vehicles.is_empty() { @vehicles.remove(apartment) } else { @vehicles.put(apartment, vehicles) }
 }
 
-pub fn State.occupancy(self) -> Occupancy {
-  basis = @bases.get(garage_key)
-    else fail error.conflict("No draw with ballots has been published.", code: "no_draw")
-
+// Returns none until a draw that had ballots is published.
+pub fn State.occupancy(self) -> Occupancy? {
+  basis = try @bases.get(garage_key)
   var households = Map<Name, Household>()
   for (name, apartment) in @apartments.all().to_list() {
     households[Name.of(name) else panic("an apartment is saved under a Name")] = Household {
@@ -165,6 +165,26 @@ pub fn State.occupancy(self) -> Occupancy {
   }
 
   Occupancy { basis, households }
+}
+
+// Whether a change touched something that a waiting vehicle's chances depend on.
+fn may_end_a_wait(before: State, after: State) -> Bool {
+  is_same = after.bases.all_changes(before.bases, (_, _, _) => false)
+    and after.vehicles.all_changes(before.vehicles, (_, _, _) => false)
+    and after.apartments.all_changes(
+      before.apartments,
+      (name, _, _) => not after.vehicles.has(name),
+    )
+
+  not is_same
+}
+
+fn State.serve_waiting(edit self) {
+  for served in waiting.serve(@occupancy() else return) {
+    var vehicles = @vehicles_of(served.apartment)
+    vehicles[served.vehicle].space = served.space
+    @set_vehicles(served.apartment, vehicles)
+  }
 }
 
 // What the rules' proofs need to know about the rows that a change doesn't read.
@@ -195,6 +215,11 @@ fn same_entry(before: State, after: State, apartment: Str) -> Bool {
 pub State is saved_state.Stored {
   keeps_members = true
   keeps_jobs = true
+
+  // This is part of every change, so no route can forget it, and no crash can come in between.
+  fn add_to_change(before: State, edit after: State, edit _tx: Tx) {
+    if may_end_a_wait(before, after) { after.serve_waiting() }
+  }
 
   // Every rule is checked at every change. Those with `keeps_rule` are proved too, and so are those
   // at the end, which need `is_valid`. A proof can't follow a record through its job, so the rule

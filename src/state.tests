@@ -243,7 +243,7 @@ test "saved data starts from its last record that had ballots, less the deleted 
     holdings.missed_start(state) else panic("two draws had ballots"),
   )
 
-  current = state.occupancy()
+  current = holdings.occupancy_of(state)
   expect current.basis.draw == 10 and current.spare_spaces().map(it => it.name) == ["S13", "L13"]
   expect state.vehicles.all().keys() == ["12"]
   expect state.vehicles_of("12")
