@@ -1,7 +1,7 @@
 // Who may see and do what, beyond the routes that are only for the manager.
 import server/http { MaybeStaff, SignedIn }
 import server/private_rows
-import ./state { Ballot, State, seed_owner }
+import ./state { Ballot, Move, State, seed_owner }
 
 // The manager's account has no apartment. A manager who lives here has a second account.
 pub fn apartment_of(state: State, account: Str) -> Text? {
@@ -11,6 +11,10 @@ pub fn apartment_of(state: State, account: Str) -> Text? {
 
 pub fn sees_details(state: State, viewer: MaybeStaff<Text>, apartment: Str) -> Bool {
   viewer.staff is not none or state.resident_of(apartment) == viewer.caller.id
+}
+
+pub fn sees_move(state: State, viewer: MaybeStaff<Text>, move: Move) -> Bool {
+  move.progress is :done or move.parties.any(party => sees_details(state, viewer, party.apartment))
 }
 
 pub fn own_ballot(state: State, caller: SignedIn<Text>) -> Ballot? {

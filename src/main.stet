@@ -17,6 +17,7 @@ import ./building
 import ./closing
 import ./draws
 import ./holdings
+import ./moves
 import ./replay
 import ./state { database, manager_role }
 
@@ -36,6 +37,7 @@ fn add_routes(edit router: http.Router<Text>) {
   closing.add_routes(edit router)
   draws.add_routes(edit router)
   holdings.add_routes(edit router)
+  moves.add_routes(edit router)
   replay.add_routes(edit router)
   router.health("/healthz", () => true)
 }

@@ -9,10 +9,10 @@ import server/scenarios {
   Reply, TestClient, anonymous, as_user, becomes_true, checkpoint, day, kill, move_clock,
   power_loss, start, wait,
 }
-import ./garage { Name }
+import ./garage { CarSize, Name }
 import ./inputs { Entry, Inputs, Standing }
 import ./model
-import ./occupancy { Holding }
+import ./occupancy { Holding, Parked }
 import ./record
 import ./order
 import ./state { Allowance }
@@ -1143,13 +1143,16 @@ test "not even closing shows which neighbor was named in vain" with scenarios {
   })
 }
 
-test "a neighbor can't tell whether an apartment has voted, or has an approved need"
+// A move for a bay is meant to depend on the approvals.
+test "a neighbor can't tell whether an apartment has voted, or, but by a move, has an approved need"
     with scenarios {
   set_time_limit(5m)
-  two_worlds.run(with_server, worlds => {
+  is_approved = each(true, false)
+  meant_to_tell: List<Str> = if is_approved { ["POST /moves"] } else { [] }
+  two_worlds.run(with_server, except: meant_to_tell, worlds => {
     Building { manager, ann, bob, cal } = open_second_draw()
     _ = worlds.secretly(owner: ann, outsiders: [bob, anonymous()], () => {
-      expect manager.put("/apartments/11/accessibility", `{"approved":true}`).status() == 200
+      if is_approved { approve(manager, "11") }
       vote(ann, ballot("medium", ["A1"], ["12"]), draw: 2)
     })
 
@@ -1302,6 +1305,7 @@ test "parking starts afresh from each draw that had ballots, and keeps its map" 
   with_server(() => {
     Block { manager, residents } = open_block()
     expect conflict_of(manager.get("/parking")) == "no_draw"
+    expect conflict_of(propose(residents["13"], "13=S2")) == "no_draw"
     move_clock(7 * day)
     _ = record_of(manager)
 
@@ -1411,5 +1415,142 @@ test "parking starts from a record that an earlier release published" with scena
     wait(7 * day)
     start(["EARLIER_RELEASE=yes"])
     expect parking_shown(manager) == as_drawn
+  })
+}
+
+// Reads a move that's written like `as_drawn`. A car is small, unless it's written as "large:S1".
+fn holdings_of(move: Str) -> List<Holding> {
+  move.words().map(word => {
+    (apartment, listed) = word.cut('=')
+    vehicles = (listed else "").split(',').filter(it => not it.is_empty()).map(vehicle => {
+      (size, space) = if vehicle.cut(':') is (first, some(rest)) {
+        (first, rest)
+      } else {
+        ("small", vehicle)
+      }
+
+      Parked {
+        size: CarSize.from_name(size) else panic("a test names a size"),
+        space: if space == "-" { none } else { Name.of(space) },
+      }
+    })
+
+    Holding { apartment: Name.of(apartment) else panic("a test names an apartment"), vehicles }
+  })
+}
+
+fn send_move(resident: TestClient, parties: List<Holding>) -> Reply {
+  resident.post("/moves", json.object().put("apartments", parties).finish())
+}
+
+fn propose(resident: TestClient, move: Str) -> Reply { send_move(resident, holdings_of(move)) }
+
+// Returns the status of a move that isn't refused.
+fn proposed(resident: TestClient, move: Str) -> Text {
+  reply = propose(resident, move)
+  expect reply.status() == 201
+  reply.text_at("status")
+}
+
+fn moves_shown(viewer: TestClient) -> Text {
+  listed = viewer.get("/moves")
+  shown = List.filled_by(listed.int_at("moves.size"), at => {
+    "{listed.int_at("moves.{at}.number")}={listed.text_at("moves.{at}.status")}"
+  })
+
+  shown.join(" ")
+}
+
+test "a latecomer waits behind those who were in the draw" with scenarios {
+  with_server(() => {
+    Block { manager, residents } = drawn_block()
+    expect proposed(residents["21"], "21=-") == "done"
+    expect proposed(residents["13"], "13=") == "done"
+    expect manager.delete("/apartments/12/resident").status() == 204
+    expect parking_shown(manager) == "11=A1 12=S1 14=B1 15=S2 16=- 21=- | B2"
+    expect manager.delete("/apartments/12").status() == 204
+    expect parking_shown(manager) == "11=A1 14=B1 15=S2 16=S1 21=- | B2"
+  })
+}
+
+test "a bay is kept for an approved need that has none" with scenarios {
+  with_server(() => {
+    Block { manager, residents } = drawn_block()
+    expect conflict_of(propose(residents["11"], "11=S2 13=A1")) == "bay_needed"
+    approve(manager, "13")
+    expect proposed(residents["11"], "11=") == "done"
+    expect parking_shown(manager) == "12=S1 13=S2 14=B1 15=- 16=- | A1 B2"
+    expect proposed(residents["13"], "13=A1") == "done"
+    expect parking_shown(manager) == "12=S1 13=A1 14=B1 15=S2 16=- | B2"
+
+    approve(manager, "21")
+    expect proposed(residents["21"], "21=-") == "done"
+    expect proposed(residents["13"], "13=") == "done"
+    expect parking_shown(manager) == "12=S1 14=B1 15=S2 16=- 21=A1 | B2"
+  })
+}
+
+fn set_allowance(manager: TestClient, apartment: Str, allowance: Int) {
+  body = json.object().put("allowance", allowance).finish()
+  expect manager.put("/apartments/{apartment}", body).status() == 204
+}
+
+test "a second car may share with a neighbor who was named, and a third waits its turn"
+    with scenarios {
+  with_server(() => {
+    Block { manager, residents } = drawn_block(has_trust: true)
+    expect parking_shown(manager) == as_drawn
+    expect conflict_of(propose(residents["12"], "12=large:S1,-")) == "over_allowance"
+    set_allowance(manager, "12", 3)
+    expect proposed(residents["12"], "12=large:S1,-") == "done"
+    expect parking_shown(manager) == "11=A1 12=S1,B2 13=S2 14=B1 15=- 16=- | "
+    expect proposed(residents["12"], "12=large:S1,B2,-") == "done"
+    expect proposed(residents["13"], "13=") == "done"
+    expect parking_shown(manager) == "11=A1 12=S1,B2,- 14=B1 15=S2 16=- | "
+  })
+}
+
+test "an apartment over its allowance keeps its spaces, and gains none until that's raised"
+    with scenarios {
+  with_server(() => {
+    Block { manager, residents } = drawn_block()
+    set_allowance(manager, "12", 2)
+    expect proposed(residents["12"], "12=large:S1,large:-") == "done"
+    set_allowance(manager, "12", 1)
+    for name in ["15", "16", "11"] { expect proposed(residents[name], "{name}=") == "done" }
+    expect parking_shown(manager) == "12=S1,- 13=S2 14=B1 | A1 B2"
+    set_allowance(manager, "12", 2)
+    expect parking_shown(manager) == "12=S1,A1 13=S2 14=B1 | B2"
+  })
+}
+
+test "a proposal that's refused leaves no trace" with scenarios {
+  with_server(() => {
+    Block { manager, residents } = drawn_block()
+    expect propose(manager, "13=S2").status() == 403
+      and propose(anonymous(), "13=S2").status() == 401
+    for move in ["12=large:S1", "", "99=Z9"] {
+      expect propose(residents["13"], move).status() == 403
+    }
+
+    for (move, field) in [
+      ("13=S2 99=", "apartments[1].apartment"),
+      ("13=S2 13=", "apartments[1].apartment"),
+      ("13=Z9", "apartments[0].vehicles[0].space"),
+      ("13=medium:S2", "apartments[0].vehicles[0].space"),
+      ("13=S2 15=-,S2", "apartments[1].vehicles[1].space"),
+    ] {
+      refused = propose(residents["13"], move)
+      expect refused.status() == 400 and refused.text_at("field") == field
+    }
+
+    expect residents["13"].post("/moves", `{"apartments":[{"apartment":"13"}]}`).status() == 400
+    expect conflict_of(propose(residents["13"], "13=-,-,-,-,-,-,-")) == "over_allowance"
+    expect conflict_of(propose(residents["13"], "13=S1")) == "taken"
+    expect parking_shown(manager) == as_drawn and moves_shown(manager) == ""
+    expect propose(residents["14"], "14=S2 13=B1").body
+      == `{"number":1,"status":"pending","apartments":[`
+        + `{"apartment":"14","vehicles":[{"size":"small","space":"S2"}]},`
+        + `{"apartment":"13","vehicles":[{"size":"small","space":"B1"}]}],"accepted":["14"]}`
   })
 }

@@ -5,7 +5,7 @@ import server/saved_state { Tx }
 import server/store
 import ./garage { Garage, Name }
 import ./inputs { Standing, Trusted, Vehicles, max_vehicles_per_apartment }
-import ./occupancy { Basis, Household, Occupancy, Parked }
+import ./occupancy { Basis, Holding, Household, Occupancy, Parked }
 import ./record { Published }
 import ./waiting
 
@@ -65,11 +65,18 @@ pub const seed_owner = "the draw"
 
 pub data Ballot { vehicles: Vehicles, trusts: Trusted }
 
+pub type Progress = pending | done
+
+// `parties` is as the proposer sent it.
+pub data Move { parties: List<Holding>, accepted: List<Text>, progress: Progress = :pending }
+
+pub fn Move.is_agreed(self) -> Bool { @parties.all(party => @accepted.has(party.apartment)) }
+
 // `apartments`, `residences`, `ballots` and `vehicles` are by the apartment's name. `draws`,
 // `seeds` and `records` are by the draw's number, from 1. Only the last draw can be under way, and
 // the ballots are for that one. `unlisted` has the `first_standing` of each apartment that was
 // deleted once that could no longer be entered, in case it's listed again. `vehicles` is who parks
-// where now, and has no row for an apartment with none.
+// where now, and has no row for an apartment with none. `moves` is by number, from 1.
 pub type State {
   garages: store.Table<Text, Garage> = store.Table(),
   pub apartments: store.Table<Text, Apartment> = store.Table(),
@@ -81,6 +88,7 @@ pub type State {
   pub records: store.Table<Int, Published> = store.Table(),
   bases: store.Table<Text, Basis> = store.Table(),
   pub vehicles: store.Table<Text, List<Parked>> = store.Table(),
+  pub moves: store.Table<Int, Move> = store.Table(),
 }
 
 pub State is store.Tables

@@ -1,0 +1,72 @@
+// The routes by which residents change who parks where.
+import error
+import json { Json }
+import server/http { MaybeStaff, Request, Response, SignedIn }
+import server/verbs { Verbs }
+import ./access
+import ./holdings { occupancy_of }
+import ./occupancy { Holding }
+import ./proposal { is_party }
+import ./state { Move, Progress, State, database }
+
+pub fn add_routes(edit router: http.Router<Text>) {
+  router.read("GET /moves", list)
+
+  // allow(mass-assignment): the proposer is meant to set every field of a holding.
+  router.write("POST /moves", propose)
+}
+
+data MoveView is Json {
+  number: Int,
+  status: Progress,
+  apartments: List<Holding>,
+  accepted: List<Text>,
+}
+
+data MoveList is Json { moves: List<MoveView> }
+
+fn view(number: Int, move: Move) -> MoveView {
+  MoveView {
+    number,
+    status: move.progress,
+    apartments: move.parties,
+    accepted: move.accepted.sorted(),
+  }
+}
+
+fn list(viewer: MaybeStaff<Text>, request: Request) -> MoveList {
+  database.read(request, state => {
+    visible =
+      state.moves.all().to_list().filter(((_, move)) => access.sees_move(state, viewer, move))
+    MoveList { moves: visible.map(((number, move)) => view(number, move)) }
+  })
+}
+
+data Proposal is Json { apartments: List<Holding> }
+
+fn propose(caller: SignedIn<Text>, request: Request, form: Proposal) -> Response {
+  database.write(request, caller, (state, tx) => {
+    proposer = mover(state, tx.user_id)
+    current = occupancy_of(state)
+    if not is_party(form.apartments, proposer) {
+      fail error.forbidden("A move has to list your own apartment.", code: "not_a_party")
+    }
+
+    proposal.check(current, form.apartments)
+    number = state.moves.size() + 1
+    var move = Move { parties: form.apartments, accepted: [proposer] }
+    if move.is_agreed() { carry_out(edit state, edit move) }
+    state.moves.insert(number, move)
+    http.json_of(201, view(number, move))
+  })
+}
+
+fn mover(state: State, account: Str) -> Text {
+  access.apartment_of(state, account)
+    else fail error.forbidden("Only a resident takes part in a move.", code: "not_a_resident")
+}
+
+fn carry_out(edit state: State, edit move: Move) {
+  for party in move.parties { state.set_vehicles(party.apartment, party.vehicles) }
+  move.progress = :done
+}
