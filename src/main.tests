@@ -1554,3 +1554,88 @@ test "a proposal that's refused leaves no trace" with scenarios {
         + `{"apartment":"13","vehicles":[{"size":"small","space":"B1"}]}],"accepted":["14"]}`
   })
 }
+
+fn accept(resident: TestClient, move: Int) -> Reply { resident.post("/moves/{move}/accept", "") }
+fn decline(resident: TestClient, move: Int) -> Reply { resident.post("/moves/{move}/decline", "") }
+
+test "two neighbors share a pair once both have accepted that" with scenarios {
+  with_server(() => {
+    Block { manager, residents } = drawn_block()
+    expect conflict_of(propose(residents["16"], "16=B2")) == "no_trust"
+    first = propose(residents["16"], "16=B2 14=B1")
+    expect first.int_at("number") == 1 and first.json_at("accepted") == `["16"]`
+    expect propose(residents["15"], "15=B2 14=B1").int_at("number") == 2
+    expect moves_shown(residents["13"]) == "" and moves_shown(residents["15"]) == "2=pending"
+    expect moves_shown(manager) == "1=pending 2=pending"
+    expect accept(residents["13"], 1).status() == 404
+      and decline(residents["13"], 1).status() == 404
+
+    power_loss()
+    start([])
+    done = accept(residents["14"], 1)
+    expect done.status() == 200 and done.text_at("status") == "done"
+    expect done.json_at("accepted") == `["14","16"]`
+    expect parking_shown(manager) == "11=A1 12=S1 13=S2 14=B1 15=- 16=B2 | "
+    expect moves_shown(residents["13"]) == "1=done" and accept(residents["13"], 1).status() == 404
+    expect conflict_of(decline(residents["16"], 1)) == "move_over"
+
+    expect conflict_of(accept(residents["14"], 2)) == "taken"
+    expect moves_shown(residents["14"]) == "1=done 2=pending"
+    expect manager.get("/moves").json_at("moves.1.accepted") == `["15"]`
+    declined = decline(residents["14"], 2)
+    expect declined.status() == 200 and declined.text_at("status") == "declined"
+    expect conflict_of(accept(residents["14"], 2)) == "move_over"
+    expect proposed(residents["14"], "14=medium:B1") == "done"
+    expect moves_shown(residents["13"]) == "1=done 3=done"
+  })
+}
+
+test "three apartments trade places when the last accepts, and the record stays as it was"
+    with scenarios {
+  with_server(() => {
+    Block { manager, residents } = drawn_block()
+    (published, standings) = (manager.get("/draws/1/record").body, standings_shown(manager))
+    expect propose(residents["12"], "12=large:S2 13=B1 14=S1").status() == 400
+    expect proposed(residents["12"], "12=S2 13=B1 14=S1") == "pending"
+    for _ in 0..2 {
+      expect accept(residents["13"], 1).json_at("accepted") == `["12","13"]`
+      expect parking_shown(manager) == as_drawn
+    }
+
+    expect accept(residents["14"], 1).text_at("status") == "done"
+    expect parking_shown(manager) == "11=A1 12=S2 13=B1 14=S1 15=- 16=- | B2"
+    expect manager.get("/draws/1/record").body == published
+      and standings_shown(manager) == standings
+  })
+}
+
+test "when two moves race for one space, exactly one is done" with scenarios {
+  with_server(() => {
+    Block { manager, residents } = drawn_block()
+    rivals = ["15", "16"]
+    for name in rivals {
+      expect proposed(residents["14"], "14=B1 {name}=B2") == "pending"
+    }
+
+    replies =
+      simulate(only: [], () => tasks.map_index(2, at => accept(residents[rivals[at]], at + 1)))
+
+    winner = replies.find_where(reply => reply.status() == 200) else panic("one of them is first")
+    expect conflict_of(replies[1 - winner]) == "taken"
+    expect parking_shown(manager).ends_with(["15=B2 16=- | ", "15=- 16=B2 | "][winner])
+  })
+}
+
+test "whatever fails as a move is accepted, it happens whole, with its serving, or not at all"
+    with scenarios {
+  set_time_limit(5m)
+  with_server(() => {
+    Block { manager, residents } = drawn_block()
+    expect proposed(residents["13"], "13=B1 14=B2") == "pending"
+    reply = simulate(() => accept(residents["14"], 1))
+
+    seen = (moves_shown(manager), parking_shown(manager))
+    is_done = seen == ("1=done", "11=A1 12=S1 13=B1 14=B2 15=S2 16=- | ")
+    expect is_done or (seen == ("1=pending", as_drawn) and reply.end is not :status(200))
+  })
+}

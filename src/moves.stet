@@ -11,6 +11,8 @@ import ./state { Move, Progress, State, database }
 
 pub fn add_routes(edit router: http.Router<Text>) {
   router.read("GET /moves", list)
+  router.write("POST /moves/:number/accept", accept)
+  router.write("POST /moves/:number/decline", decline)
 
   // allow(mass-assignment): the proposer is meant to set every field of a holding.
   router.write("POST /moves", propose)
@@ -59,6 +61,39 @@ fn propose(caller: SignedIn<Text>, request: Request, form: Proposal) -> Response
     state.moves.insert(number, move)
     http.json_of(201, view(number, move))
   })
+}
+
+fn accept(caller: SignedIn<Text>, request: Request, number: Int) -> Response {
+  database.write(request, caller, (state, tx) => {
+    apartment = mover(state, tx.user_id)
+    var move = pending_move(state, number, apartment)
+    move.accepted.push_unique(apartment)
+    if move.is_agreed() {
+      proposal.check(occupancy_of(state), move.parties)
+      carry_out(edit state, edit move)
+    }
+
+    state.moves.put(number, move)
+    http.json_of(200, view(number, move))
+  })
+}
+
+fn decline(caller: SignedIn<Text>, request: Request, number: Int) -> Response {
+  database.write(request, caller, (state, tx) => {
+    var move = pending_move(state, number, mover(state, tx.user_id))
+    move.progress = :declined
+    state.moves.put(number, move)
+    http.json_of(200, view(number, move))
+  })
+}
+
+// Returns the move, if this apartment may answer it now.
+fn pending_move(state: State, number: Int, apartment: Str) -> Move {
+  move = error.found(state.moves.get(number))
+  if not is_party(move.parties, apartment) { fail error.not_found() }
+  if move.progress is not :pending { fail error.conflict("This move is over.", code: "move_over") }
+
+  move
 }
 
 fn mover(state: State, account: Str) -> Text {

@@ -65,7 +65,7 @@ pub const seed_owner = "the draw"
 
 pub data Ballot { vehicles: Vehicles, trusts: Trusted }
 
-pub type Progress = pending | done
+pub type Progress = pending | done | declined
 
 // `parties` is as the proposer sent it.
 pub data Move { parties: List<Holding>, accepted: List<Text>, progress: Progress = :pending }
