@@ -31,7 +31,11 @@ pub fn occupancy_of(state: State) -> Occupancy {
 
 pub fn start_afresh(edit state: State, start: Start) {
   state.set_basis(start.basis)
-  for apartment in state.vehicles.all().keys() { state.vehicles.remove(apartment) }
+  for apartment in state.apartments.all().keys() {
+    state.vehicles.remove(apartment)
+    state.lapse_moves_of(apartment)
+  }
+
   for holding in start.holdings {
     // In an earlier release's data, an apartment may have been deleted since.
     if state.apartments.has(holding.apartment) {

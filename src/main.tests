@@ -1325,11 +1325,12 @@ test "parking starts afresh from each draw that had ballots, and keeps its map" 
     expect manager.get("/parking").body == first.body
 
     expect manager.post("/draws", deadline.replace("03-08", "03-10")).int_at("number") == 3
+    expect proposed(residents["13"], "13=B1 14=S2") == "pending"
     expect vote(residents["21"], ballot("small", ["S1"]), draw: 3).status() == 204
     move_clock(day)
     _ = record_of(manager, draw: 3)
     expect manager.get("/parking").int_at("draw") == 3
-    expect parking_shown(manager) == "21=S1 | A1 B1 B2"
+    expect parking_shown(manager) == "21=S1 | A1 B1 B2" and moves_shown(manager) == "1=lapsed"
   })
 }
 
@@ -1637,5 +1638,55 @@ test "whatever fails as a move is accepted, it happens whole, with its serving, 
     seen = (moves_shown(manager), parking_shown(manager))
     is_done = seen == ("1=done", "11=A1 12=S1 13=B1 14=B2 15=S2 16=- | ")
     expect is_done or (seen == ("1=pending", as_drawn) and reply.end is not :status(200))
+  })
+}
+
+test "a move lapses when a party's account is removed, and a newcomer can't accept it"
+    with scenarios {
+  with_server(() => {
+    Block { manager, residents } = drawn_block()
+    expect proposed(residents["13"], "13=B1 14=S2") == "pending"
+    expect accept(manager, 1).status() == 403 and decline(manager, 1).status() == 403
+    expect manager.delete("/apartments/14/resident").status() == 204
+    expect moves_shown(residents["13"]) == "1=lapsed"
+    expect conflict_of(propose(residents["13"], "13=B1 14=S2")) == "no_resident"
+    expect conflict_of(propose(residents["13"], "13=S1")) == "taken"
+    expect propose(residents["13"], "12=large:S1").status() == 403
+
+    newcomer = move_in(manager, "newcomer", "14")
+    expect conflict_of(accept(newcomer, 1)) == "move_over"
+    expect conflict_of(decline(newcomer, 1)) == "move_over"
+    expect proposed(residents["13"], "13=B1 14=S2") == "pending"
+    expect accept(newcomer, 2).text_at("status") == "done"
+  })
+}
+
+test "a move lapses when a party is served or changes its car, and not when it stays put"
+    with scenarios {
+  with_server(() => {
+    Block { manager, residents } = drawn_block()
+    for name in ["15", "16"] {
+      expect proposed(residents[name], "{name}=B2 14=B1") == "pending"
+    }
+
+    expect proposed(residents["14"], "14=B1") == "done"
+    expect moves_shown(manager) == "1=pending 2=pending 3=done"
+    expect manager.delete("/apartments/13").status() == 204
+    expect moves_shown(manager) == "1=lapsed 2=pending 3=done"
+
+    // Changing back doesn't revive it.
+    for move in ["14=medium:B1", "14=B1"] { expect proposed(residents["14"], move) == "done" }
+    expect conflict_of(accept(residents["14"], 2)) == "move_over"
+  })
+}
+
+test "a draw lapses a move even if it leaves its parties as they were" with scenarios {
+  with_server(() => {
+    Block { manager, residents } = drawn_block()
+    expect proposed(residents["14"], "14=B1 21=B2") == "pending"
+    _ = hold_draw(manager, [])
+    expect moves_shown(manager) == "1=pending"
+    _ = hold_draw(manager, [residents["14"]])
+    expect moves_shown(manager) == "1=lapsed" and parking_shown(manager) == "14=B1 | A1 S1 S2 B2"
   })
 }

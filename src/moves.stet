@@ -7,7 +7,7 @@ import ./access
 import ./holdings { occupancy_of }
 import ./occupancy { Holding }
 import ./proposal { is_party }
-import ./state { Move, Progress, State, database }
+import ./state { Move, State, database }
 
 pub fn add_routes(edit router: http.Router<Text>) {
   router.read("GET /moves", list)
@@ -18,29 +18,32 @@ pub fn add_routes(edit router: http.Router<Text>) {
   router.write("POST /moves", propose)
 }
 
+type Phase = pending | done | declined | lapsed
+
 data MoveView is Json {
   number: Int,
-  status: Progress,
+  status: Phase,
   apartments: List<Holding>,
   accepted: List<Text>,
 }
 
 data MoveList is Json { moves: List<MoveView> }
 
-fn view(number: Int, move: Move) -> MoveView {
-  MoveView {
-    number,
-    status: move.progress,
-    apartments: move.parties,
-    accepted: move.accepted.sorted(),
+fn view(state: State, number: Int, move: Move) -> MoveView {
+  status: Phase = match move.progress {
+    :pending => if state.has_lapsed(number, move) { :lapsed } else { :pending }
+    :done => :done
+    :declined => :declined
   }
+
+  MoveView { number, status, apartments: move.parties, accepted: move.accepted.sorted() }
 }
 
 fn list(viewer: MaybeStaff<Text>, request: Request) -> MoveList {
   database.read(request, state => {
     visible =
       state.moves.all().to_list().filter(((_, move)) => access.sees_move(state, viewer, move))
-    MoveList { moves: visible.map(((number, move)) => view(number, move)) }
+    MoveList { moves: visible.map(((number, move)) => view(state, number, move)) }
   })
 }
 
@@ -59,7 +62,7 @@ fn propose(caller: SignedIn<Text>, request: Request, form: Proposal) -> Response
     var move = Move { parties: form.apartments, accepted: [proposer] }
     if move.is_agreed() { carry_out(edit state, edit move) }
     state.moves.insert(number, move)
-    http.json_of(201, view(number, move))
+    http.json_of(201, view(state, number, move))
   })
 }
 
@@ -74,7 +77,7 @@ fn accept(caller: SignedIn<Text>, request: Request, number: Int) -> Response {
     }
 
     state.moves.put(number, move)
-    http.json_of(200, view(number, move))
+    http.json_of(200, view(state, number, move))
   })
 }
 
@@ -83,7 +86,7 @@ fn decline(caller: SignedIn<Text>, request: Request, number: Int) -> Response {
     var move = pending_move(state, number, mover(state, tx.user_id))
     move.progress = :declined
     state.moves.put(number, move)
-    http.json_of(200, view(number, move))
+    http.json_of(200, view(state, number, move))
   })
 }
 
@@ -91,7 +94,9 @@ fn decline(caller: SignedIn<Text>, request: Request, number: Int) -> Response {
 fn pending_move(state: State, number: Int, apartment: Str) -> Move {
   move = error.found(state.moves.get(number))
   if not is_party(move.parties, apartment) { fail error.not_found() }
-  if move.progress is not :pending { fail error.conflict("This move is over.", code: "move_over") }
+  if move.progress is not :pending or state.has_lapsed(number, move) {
+    fail error.conflict("This move is over.", code: "move_over")
+  }
 
   move
 }

@@ -65,6 +65,7 @@ pub const seed_owner = "the draw"
 
 pub data Ballot { vehicles: Vehicles, trusts: Trusted }
 
+// A move that has lapsed is still saved as pending. See `State.has_lapsed`.
 pub type Progress = pending | done | declined
 
 // `parties` is as the proposer sent it.
@@ -89,6 +90,7 @@ pub type State {
   bases: store.Table<Text, Basis> = store.Table(),
   pub vehicles: store.Table<Text, List<Parked>> = store.Table(),
   pub moves: store.Table<Int, Move> = store.Table(),
+  lapsed_through: store.Table<Text, Int> = store.Table(),
 }
 
 pub State is store.Tables
@@ -156,7 +158,23 @@ pub fn State.set_basis(edit self, take basis: Basis) { @bases.put(garage_key, ba
 pub fn State.vehicles_of(self, apartment: Str) -> List<Parked> { @vehicles.get(apartment) else [] }
 
 pub fn State.set_vehicles(edit self, apartment: Str, take vehicles: List<Parked>) {
+  if vehicles == @vehicles_of(apartment) { return }
+
+  @lapse_moves_of(apartment)
   if vehicles.is_empty() { @vehicles.remove(apartment) } else { @vehicles.put(apartment, vehicles) }
+}
+
+// This saves one number, and edits no move. A neighbor can propose any number of them, and that
+// mustn't make it slow, or impossible, to publish a draw or to remove an account.
+pub fn State.lapse_moves_of(edit self, apartment: Str) {
+  @lapsed_through.put(apartment, @moves.size())
+}
+
+pub fn State.has_lapsed(self, number: Int, move: Move) -> Bool {
+  move.progress is :pending
+    and move.parties.any(
+      party => @lapsed_through.get(party.apartment) is some(last) and number <= last
+    )
 }
 
 // Returns none until a draw that had ballots is published.
