@@ -1,5 +1,6 @@
 // These tests run the real server on a simulated network, disk and clock.
 import json
+import random
 import tasks
 import server/access_test { Customer }
 import server/request_search
@@ -12,9 +13,10 @@ import server/scenarios {
 import ./garage { CarSize, Name }
 import ./inputs { Entry, Inputs, Standing }
 import ./model
-import ./occupancy { Holding, Parked }
+import ./occupancy { Basis, Holding, Household, Occupancy, Parked }
 import ./record
 import ./order
+import ./parking_model { Ledger }
 import ./state { Allowance }
 
 fn with_server(scene: fn()) {
@@ -1091,12 +1093,14 @@ test "a record replays under the version that made it" with scenarios {
 // The probing takes weeks of simulated time, and a deadline would end the draw.
 const far_deadline = `{"closes_at":"2099-03-08T09:00:00Z"}`
 
-// Closes draw 1, which shows the probing how that's done, and opens draw 2.
+// Closes draw 1 and begins a move, which shows the probing how those are done, and opens draw 2.
 fn open_second_draw() -> Building {
   building = open_building()
   vote_all(building)
   expect building.manager.post("/draws/1/close", "").status() == 202
   _ = record_of(building.manager)
+  expect proposed(building.bob, "11=medium:C1 12=B1 13=C2") == "pending"
+  expect accept(building.cal, 1).status() == 200
   expect building.manager.post("/draws", far_deadline).int_at("number") == 2
   building
 }
@@ -1140,6 +1144,7 @@ test "not even closing shows which neighbor was named in vain" with scenarios {
     expect ann.get("/draws/1/ballot").status() == 200
     expect manager.post("/draws/1/close", "").status() == 202
     expect record_of(bob).inputs.entries.size == 3
+    expect proposed(bob, "12= 13=") == "pending"
   })
 }
 
@@ -1213,7 +1218,9 @@ fn set_up_draws(name: Str) -> Customer {
   expect manager.put("/apartments/{name}/accessibility", `{"approved":true}`).status() == 200
   expect manager.put("/apartments/{name}-2", `{}`).status() == 204
   _ = invite(manager, "{name}-2")
+  expect manager.delete("/apartments/{name}-2/resident").status() == 204
   expect manager.delete("/apartments/{name}-2").status() == 204
+  neighbor = move_in(manager, "{name}-3", "{name}-3")
 
   draw = open_and_vote(manager)
   expect manager.post("/draws/{draw}/close", "").status() == 202
@@ -1221,8 +1228,20 @@ fn set_up_draws(name: Str) -> Customer {
   sent = resident.get("/draws/{draw}/record").json_at("inputs")
   expect resident.post("/replay", sent).status() == 200
 
+  listed = manager.get("/apartments")
+  for at in 0..listed.int_at("apartments.size") {
+    apartment = listed.text_at("apartments.{at}.name")
+    expect proposed(log_in(apartment), "{apartment}=") == "done"
+  }
+
+  expect proposed(resident, "{name}=-") == "done"
+  shared = "{name}=C1 {name}-3=C2"
+  expect decline(neighbor, propose(resident, shared).int_at("number")).status() == 200
+  expect accept(neighbor, propose(resident, shared).int_at("number")).text_at("status") == "done"
+  expect proposed(resident, "{name}=C2 {name}-3=C1") == "pending"
+
   _ = open_and_vote(manager)
-  Customer { people: [resident], staff: [manager] }
+  Customer { people: [resident, neighbor], staff: [manager] }
 }
 
 test "no sequence of requests breaks a rule or causes a panic" (seed: request_search.Seed)
@@ -1688,5 +1707,133 @@ test "a draw lapses a move even if it leaves its parties as they were" with scen
     expect moves_shown(manager) == "1=pending"
     _ = hold_draw(manager, [residents["14"]])
     expect moves_shown(manager) == "1=lapsed" and parking_shown(manager) == "14=B1 | A1 S1 S2 B2"
+  })
+}
+
+// What a record says, as the model keeps it.
+fn start_ledger(edit ledger: Ledger, draw: Int, published: record.Record) {
+  Inputs { garage, entries, .. } = published.inputs
+  trusts = Map.of(entries, entry => (entry.apartment, entry.trusts))
+  ledger.world.basis = Basis { draw, garage, order: published.outcome.order, trusts }
+  for apartment in ledger.world.households.keys() {
+    ledger.lapse(apartment)
+    ledger.world.households[apartment].vehicles = []
+  }
+
+  for placed in published.outcome.placements.sorted_by(it => it.vehicle) {
+    entry = entries.first_where(it => it.apartment == placed.apartment) else panic("it was entered")
+    parked = Parked { size: entry.vehicles[placed.vehicle].size, space: placed.space }
+    ledger.world.households[placed.apartment].vehicles.push(parked)
+  }
+}
+
+fn answer_in(reply: Reply) -> Text {
+  match reply.status() {
+    200 | 201 => reply.text_at("status")
+    400 | 409 => reply.text_at("error")
+    else => "{reply.status()}"
+  }
+}
+
+// Takes one step at random, in the server and in the model. Returns the answer to a move, or "".
+fn take_step(edit rng: random.Rng, edit block: Block, edit ledger: Ledger) -> Text {
+  manager = copy block.manager
+  names = ledger.world.households.keys()
+  name = names[rng.below(names.size)]
+  if not ledger.world.households[name].has_resident {
+    if rng.chance(0.5) { return "" }
+    block.residents[name] = move_in(manager, "at-{name}", name)
+    ledger.world.households[name].has_resident = true
+  }
+
+  match rng.below(40) {
+    0..=15 => {
+      parties = parking_model.random_move(edit rng, ledger.world, name)
+      answer = answer_in(send_move(block.residents[name], parties))
+      expect answer == ledger.propose(name, parties)
+      return answer
+    }
+    16..=29 => {
+      asked = ledger.deals.find_last_where(it => it.involves(name) and not it.accepted.has(name))
+      number = 1 + (asked else rng.below(ledger.deals.size + 1))
+      accepts = rng.chance(0.9)
+      resident = block.residents[name]
+      answer = answer_in(if accepts { accept(resident, number) } else { decline(resident, number) })
+      expect answer == ledger.answer(name, number, accepts)
+      return answer
+    }
+    30..=33 => {
+      ledger.world.households[name].allowance = 1 + rng.below(3)
+      set_allowance(manager, name, ledger.world.households[name].allowance)
+    }
+    34..=36 => {
+      approved = rng.chance(0.4)
+      body = json.object().put("approved", approved).finish()
+      expect manager.put("/apartments/{name}/accessibility", body).status() == 200
+      ledger.world.households[name].approved_need = approved
+    }
+    37 => {
+      expect manager.delete("/apartments/{name}/resident?approval=keep").status() == 204
+      ledger.world.households[name].has_resident = false
+      ledger.lapse(name)
+    }
+    38 => {
+      expect manager.delete("/apartments/{name}").status() == 204
+      expect manager.put("/apartments/{name}", `{}`).status() == 204
+      ledger.world.households[name] = newly_listed
+      ledger.lapse(name)
+    }
+    else => {
+      voters = names.filter(it => ledger.world.households[it].has_resident and rng.chance(0.5))
+      published = hold_draw(manager, voters.map(it => block.residents[it]))
+      draw = manager.get("/draws").int_at("draws.size")
+      if not voters.is_empty() { start_ledger(edit ledger, draw, published) }
+    }
+  }
+
+  ""
+}
+
+const newly_listed = Household {
+  allowance: 1,
+  approved_need: false,
+  has_resident: false,
+  vehicles: [],
+}
+
+test "whatever residents and the manager do, parking and the moves agree with the model"
+    with scenarios {
+  set_time_limit(5m)
+  seed = each(0..12)
+  with_server(() => {
+    var rng = random.new(seed), block = drawn_block(has_trust: true), answers = Set<Text>()
+    var households = Map<Name, Household>()
+    for name in block.residents.keys() {
+      households[Name.of(name) else panic("it was listed")] = Household {
+        ..newly_listed,
+        has_resident: true,
+        approved_need: name == "11",
+      }
+    }
+
+    no_basis = Basis { draw: 0, garage: garage.Garage { spaces: [] }, order: [], trusts: Map() }
+    var ledger = Ledger { world: Occupancy { basis: no_basis, households } }
+    start_ledger(edit ledger, 1, record_of(block.manager))
+    for _ in 0..300 {
+      answers.add(take_step(edit rng, edit block, edit ledger))
+      ledger.serve()
+
+      shown = block.manager.get("/parking")
+      expected = ledger.world.households
+        .map((apartment, household) => Holding { apartment, vehicles: household.vehicles })
+        .filter(holding => not holding.vehicles.is_empty())
+      expect json.decode<List<Holding>>(shown.json_at("apartments")) == expected
+      expect shown.int_at("draw") == ledger.world.basis.draw
+
+      statuses = List.filled_by(ledger.deals.size, at => "{at + 1}={ledger.deals[at].status}")
+      expect moves_shown(block.manager) == statuses.join(" ")
+    }
+
+    expect ["done", "pending", "move_over", "over_allowance"].all(answer => answers.has(answer))
   })
 }

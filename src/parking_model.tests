@@ -119,6 +119,61 @@ fn next_served(world: Occupancy) -> Holding? {
   none
 }
 
+pub data Deal { parties: List<Holding>, accepted: Set<Name>, status: Text = "pending" }
+
+pub fn Deal.involves(self, apartment: Name) -> Bool {
+  @parties.any(it => it.apartment == apartment)
+}
+
+// The garage, and every move so far.
+pub data Ledger { world: Occupancy, deals: List<Deal> = [] }
+
+pub fn Ledger.lapse(edit self, apartment: Name) {
+  for edit deal in @deals {
+    if deal.status == "pending" and deal.involves(apartment) { deal.status = "lapsed" }
+  }
+}
+
+fn Ledger.become(edit self, take after: Occupancy) {
+  for apartment, household in after.households {
+    if household.vehicles != @world.households[apartment].vehicles { @lapse(apartment) }
+  }
+
+  @world = after
+}
+
+pub fn Ledger.serve(edit self) { @become(served(@world)) }
+
+// This and `answer` return the move's status, or else the refusal's code, or 403 or 404.
+pub fn Ledger.propose(edit self, proposer: Name, parties: List<Holding>) -> Text {
+  deal = Deal { parties, accepted: Set() }
+  if not deal.involves(proposer) { return "403" }
+
+  code = verdict(@world, parties)
+  if code != "ok" { return code }
+
+  @deals.push(deal)
+  @answer(proposer, @deals.size, accepts: true)
+}
+
+pub fn Ledger.answer(edit self, apartment: Name, number: Int, accepts: Bool) -> Text {
+  var deal = @deals.get(number - 1) else return "404"
+  if not deal.involves(apartment) { return "404" }
+  if deal.status != "pending" { return "move_over" }
+
+  if accepts { deal.accepted.add(apartment) } else { deal.status = "declined" }
+  if deal.accepted.size == deal.parties.size {
+    code = verdict(@world, deal.parties)
+    if code != "ok" { return code }
+
+    @become(moved(@world, deal.parties))
+    deal.status = "done"
+  }
+
+  @deals[number - 1] = deal
+  deal.status
+}
+
 // A garage in any state, with many bays and pairs. Some apartments weren't in the draw, some of
 // those that were are gone, and some have too many vehicles.
 pub fn random_occupancy(edit rng: random.Rng) -> Occupancy {
