@@ -6,6 +6,7 @@ import server/store
 import ./garage { Garage, Name }
 import ./inputs { Standing, Trusted, Vehicles, max_vehicles_per_apartment }
 import ./occupancy { Basis, Holding, Household, Occupancy, Parked }
+import ./parking_rules
 import ./record { Published }
 import ./waiting
 
@@ -153,6 +154,7 @@ pub fn State.discard_ballots(edit self) {
 }
 
 pub fn State.has_parking(self) -> Bool { @bases.has(garage_key) }
+pub fn State.basis(self) -> Basis? { @bases.get(garage_key) }
 pub fn State.set_basis(edit self, take basis: Basis) { @bases.put(garage_key, basis) }
 
 pub fn State.vehicles_of(self, apartment: Str) -> List<Parked> { @vehicles.get(apartment) else [] }
@@ -179,7 +181,7 @@ pub fn State.has_lapsed(self, number: Int, move: Move) -> Bool {
 
 // Returns none until a draw that had ballots is published.
 pub fn State.occupancy(self) -> Occupancy? {
-  basis = try @bases.get(garage_key)
+  basis = try @basis()
   var households = Map<Name, Household>()
   for (name, apartment) in @apartments.all().to_list() {
     households[Name.of(name) else panic("an apartment is saved under a Name")] = Household {
@@ -376,6 +378,37 @@ pub State is saved_state.Stored {
     })
 
     tx.guard_rule("a record comes from its sealed draw's seed", from_own_seed)
+
+    // Parking starts afresh when a record is published, or from a saved one if it never has.
+    basis_is_same = after.bases.all_changes(before.bases, (_, _, _) => false)
+    may_start =
+      not before.has_parking() or not records.all_changes(before.records, (_, _, _) => false)
+    tx.guard_rule("parking starts afresh only from a draw", basis_is_same or may_start)
+    tx.guard_rule(
+      "between draws, a space is lost only by an accepted move or with its apartment",
+      not basis_is_same or parking_rules.nobody_is_moved_unasked(before, after),
+    )
+    tx.guard_rule(
+      "a move is done whole, once every party has accepted",
+      parking_rules.moves_happen_whole(before, after),
+    )
+    tx.guard_rule(
+      "a move keeps its terms, and only changes while it's pending",
+      parking_rules.only_pending_moves_change(before, after),
+    )
+    tx.guard_rule(
+      "only its resident accepts for an apartment",
+      parking_rules.acceptances_are_own(before, after, tx.user_id),
+    )
+
+    if not (basis_is_same and after.vehicles.all_changes(before.vehicles, (_, _, _) => false)) {
+      tx.guard_rule("no space is held twice", parking_rules.no_space_twice(after))
+      tx.guard_rule("every vehicle fits its space", parking_rules.every_vehicle_fits(after))
+      tx.guard_rule(
+        "a pair is shared only by agreement",
+        parking_rules.pairs_are_agreed(before, after, is_afresh: not basis_is_same),
+      )
+    }
 
     if not tx.skips_proof {
       proved require if before.is_valid() { after.is_valid() }

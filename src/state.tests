@@ -1,6 +1,6 @@
 // These tests break each rule in `State.rules` on purpose. The routes never do, so nothing else
 // would notice if a rule were weakened or removed.
-import ./garage { Name, Space }
+import ./garage { CarSize, Pair, Space }
 import ./holdings
 import ./order
 
@@ -249,4 +249,118 @@ test "saved data starts from its last record that had ballots, less the deleted 
   expect state.vehicles_of("12")
     == [Parked { size: :large, space: "L12" }, Parked { size: :small, space: "S12" }]
   expect holdings.missed_start(state) is none
+}
+
+fn car(space: Name?, size: CarSize = :small) -> List<Parked> { [Parked { size, space }] }
+
+// Ann's car is in S and Bob's in B1, which is paired with B2. Only Ann named the other.
+fn with_parking() -> State {
+  var state = with_draw(:drawn)
+  names: List<Name> = ["S", "B1", "B2"]
+  garage = Garage {
+    spaces: names.map(name => Space { name, size: :medium }),
+    pairs: [Pair { front: "B1", back: "B2" }],
+  }
+
+  var basis = Basis { draw: 1, garage, order: ["11", "12"], trusts: Map() }
+  basis.trusts["11"] = ["12"]
+  state.set_basis(basis)
+  state.set_vehicles("11", car("S"))
+  state.set_vehicles("12", car("B1"))
+  state
+}
+
+// Saves move 1 as done, and gives each of its parties what it says.
+fn complete(edit state: State, parties: List<Holding>, accepted: List<Text>) {
+  state.moves.put(1, Move { parties, accepted, progress: :done })
+  for party in parties { state.set_vehicles(party.apartment, party.vehicles) }
+}
+
+fn ann_may_move(before: State, vehicles: List<Parked>) -> Bool {
+  is_allowed(
+    before,
+    "ann",
+    state => complete(edit state, [Holding { apartment: "11", vehicles }], ["11"]),
+  )
+}
+
+test "parking never has a bad fit, a space held twice, or a pair that wasn't agreed" {
+  expect ann_may_move(with_parking(), car("S", :medium))
+  for vehicles in [car("S", :large), car("Z9"), car("B1"), car("S") + car("S"), car("B2")] {
+    expect not ann_may_move(with_parking(), vehicles)
+  }
+
+  var trusting = with_parking(), basis = trusting.basis() else panic("it has one")
+  basis.trusts["12"] = ["11"]
+  trusting.set_basis(basis)
+  expect ann_may_move(trusting, car("B2"))
+}
+
+test "between draws, a space is lost only by an accepted move or with its apartment" {
+  // A car that waited and fitted would be served B1 again, as part of the same change.
+  for vehicles in [[], car(none, :large), car("B2"), car("B1", :medium)] {
+    expect not is_allowed(with_parking(), "manager", state => state.set_vehicles("12", vehicles))
+  }
+
+  expect not is_allowed(with_parking(), "ann", state => {
+    state.set_vehicles("12", [])
+    complete(edit state, [Holding { apartment: "11", vehicles: car("B1") }], ["11"])
+  })
+
+  expect is_allowed(with_parking(), "manager", state => {
+    state.set_vehicles("12", [])
+    state.apartments.remove("12")
+  })
+}
+
+const sharing: List<Holding> = [
+  Holding { apartment: "11", vehicles: car("B2") },
+  Holding { apartment: "12", vehicles: car("B1") },
+]
+
+// Ann has proposed to park behind Bob.
+fn with_proposal(progress: Progress = :pending) -> State {
+  var state = with_parking()
+  state.moves.put(1, Move { parties: sharing, accepted: ["11"], progress })
+  state
+}
+
+fn agree(edit state: State) { complete(edit state, sharing, ["11", "12"]) }
+
+test "a move is done whole, once each party's own resident has accepted" {
+  expect is_allowed(with_proposal(), "bob", agree)
+  expect not is_allowed(with_proposal(), each("ann", "manager", ""), agree)
+  expect not is_allowed(with_proposal(), "bob", state => {
+    agree(edit state)
+    state.set_vehicles("11", car("S"))
+  })
+
+  unasked = [Holding { apartment: "11", vehicles: [] }, sharing[1]]
+  expect not is_allowed(with_parking(), "ann", state => complete(edit state, unasked, ["11"]))
+}
+
+test "a move keeps its terms, and only changes while it's pending" {
+  var lapsed = with_proposal()
+  lapsed.lapse_moves_of("11")
+  expect not is_allowed(lapsed, "bob", agree)
+    and not is_allowed(with_proposal(:declined), "bob", agree)
+  expect not is_allowed(with_proposal(), "bob", state => state.moves.remove(1))
+  other_terms = [Holding { apartment: "11", vehicles: [] }, sharing[1]]
+  expect not is_allowed(with_proposal(), "bob", state => complete(edit state, other_terms, [
+    "11", "12",
+  ]))
+}
+
+test "parking starts afresh only from a draw, which ends what was accepted before" {
+  var before = with_parking(), basis = before.basis() else panic("it has one")
+  basis.draw = 2
+  expect not is_allowed(before, "manager", state => state.set_basis(basis))
+
+  before.draws.put(2, draw(:sealed))
+  is_shared = each(false, true)
+  if is_shared { agree(edit before) }
+  expect is_shared != is_allowed(before, "", state => {
+    state.records.put(2, record_for([]))
+    state.set_basis(basis)
+  })
 }

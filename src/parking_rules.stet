@@ -1,0 +1,97 @@
+// What a change may do to the parking, for `State.rules`. These share no code with the moves and
+// the serving that they judge.
+import ./garage { Name }
+import ./occupancy { Basis, Parked }
+import ./state { Move, State }
+
+// The same vehicles in the same spaces, though some that waited may have one now.
+fn is_only_served(earlier: [Parked], later: [Parked]) -> Bool {
+  earlier.size == later.size and every at in 0..earlier.size {
+    earlier[at].size == later[at].size
+      and (earlier[at].space is none or earlier[at].space == later[at].space)
+  }
+}
+
+// Whether this change completes a move that both apartments accepted. They may be the same one.
+fn completes_move(before: State, after: State, one: Str, other: Str) -> Bool {
+  not after.moves.all_changes(before.moves, (_, _, later) => {
+    move = later else return true
+    not (move.progress is :done and move.accepted.has(one) and move.accepted.has(other))
+  })
+}
+
+pub fn nobody_is_moved_unasked(before: State, after: State) -> Bool {
+  after.vehicles.all_changes(before.vehicles, (apartment, earlier, later) => {
+    is_only_served(earlier else [], later else [])
+      or not after.apartments.has(apartment)
+      or completes_move(before, after, apartment, apartment)
+  })
+}
+
+pub fn moves_happen_whole(before: State, after: State) -> Bool {
+  after.moves.all_changes(before.moves, (_, _, later) => {
+    move = later else return true
+    move.progress is not :done or move.parties.all(party => {
+      move.accepted.has(party.apartment)
+        and is_only_served(party.vehicles, after.vehicles_of(party.apartment))
+    })
+  })
+}
+
+pub fn only_pending_moves_change(before: State, after: State) -> Bool {
+  after.moves.all_changes(before.moves, (number, earlier, later) => {
+    was = earlier else return true
+    was.progress is :pending
+      and not before.has_lapsed(number, was)
+      and later?.parties == was.parties
+  })
+}
+
+pub fn acceptances_are_own(before: State, after: State, account: Str) -> Bool {
+  after.moves.all_changes(before.moves, (_, earlier, later) => {
+    move = later else return true
+    move.accepted.all(apartment => {
+      (earlier is some(was) and was.accepted.has(apartment))
+        or before.resident_of(apartment) == account
+    })
+  })
+}
+
+// Each space that's held, and by whom.
+fn held_spaces(state: State) -> List<(Name, Text)> {
+  state.vehicles.all().to_list().flat_map(((apartment, vehicles)) => {
+    vehicles.filter_map(vehicle => (try vehicle.space, apartment))
+  })
+}
+
+pub fn no_space_twice(state: State) -> Bool {
+  held = held_spaces(state)
+  Map.of_pairs(held).size == held.size
+}
+
+pub fn every_vehicle_fits(state: State) -> Bool {
+  sizes = (state.basis() else return state.vehicles.size() == 0).garage.sizes()
+  state.vehicles.all().values().all(vehicles => vehicles.all(vehicle => {
+    space = vehicle.space else return true
+    sizes.get(space) is some(size) and vehicle.size.fits_in(size)
+  }))
+}
+
+// Two apartments in a pair named each other, or accepted it in this change, or else were there
+// before it. What was accepted before a draw doesn't count after it.
+pub fn pairs_are_agreed(before: State, after: State, is_afresh: Bool) -> Bool {
+  basis = after.basis() else return true
+  (earlier, later) = (Map.of_pairs(held_spaces(before)), Map.of_pairs(held_spaces(after)))
+  basis.garage.pairs.all(pair => {
+    front = later.get(pair.front) else return true
+    back = later.get(pair.back) else return true
+    front == back
+      or (named(basis, front, back) and named(basis, back, front))
+      or (not is_afresh and earlier.get(pair.front) == front and earlier.get(pair.back) == back)
+      or completes_move(before, after, front, back)
+  })
+}
+
+fn named(basis: Basis, apartment: Str, neighbor: Str) -> Bool {
+  basis.trusts.get(apartment) is some(names) and names.any(name => name == neighbor)
+}
