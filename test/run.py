@@ -186,6 +186,7 @@ def close_a_draw(manager, garage, residents):
     for token, ballot in ballots:
         call(token, "PUT", "/draws/1/ballot", ballot)
     call(manager, "POST", "/draws/1/close")
+    return [token for token, _ in ballots]
 
 
 def wait_for_record(manager):
@@ -194,6 +195,35 @@ def wait_for_record(manager):
             return call(manager, "GET", "/draws/1/record")
         time.sleep(0.2)
     raise AssertionError("the draw never finished")
+
+
+def audit_parking(manager, record):
+    """Parking starts as the record says."""
+    given = {(it["apartment"], it["vehicle"]): it.get("space") for it in record["outcome"]["placements"]}
+    parking = call(manager, "GET", "/parking")
+    assert parking["spare_spaces"] == record["outcome"]["spare_spaces"]
+    assert given == {
+        (holding["apartment"], number): vehicle.get("space")
+        for holding in parking["apartments"]
+        for number, vehicle in enumerate(holding["vehicles"])
+    }
+
+
+def make_largest_move(manager, tokens):
+    """Ten apartments give up their spaces, for six small cars each, and then all who can are served."""
+    before = call(manager, "GET", "/parking")["apartments"]
+    parties = [{**holding, "vehicles": [{"size": "small"}] * 6} for holding in before[:10]]
+    move = call(tokens[0], "POST", "/moves", {"apartments": parties})
+    for token in tokens[1:10]:
+        assert call(manager, "GET", "/parking")["apartments"] == before
+        move = call(token, "POST", f"/moves/{move['number']}/accept")
+    assert move["status"] == "done" and call(manager, "GET", "/moves") == {"moves": [move]}
+
+    after = call(manager, "GET", "/parking")
+    for earlier, later in zip(before[10:], after["apartments"][10:], strict=True):
+        for was, now in zip(earlier["vehicles"], later["vehicles"], strict=True):
+            assert "space" not in was or was == now
+    return sum("space" in it for holding in after["apartments"][:10] for it in holding["vehicles"])
 
 
 def main():
@@ -205,7 +235,7 @@ def main():
     server = start()
     try:
         manager = call(None, "POST", "/login", MANAGER)["token"]
-        close_a_draw(manager, garage, residents)
+        tokens = close_a_draw(manager, garage, residents)
         server.kill()
         server.wait()
         server = start()
@@ -213,6 +243,10 @@ def main():
         record = wait_for_record(manager)
         assert audit(record) == (1000 if is_slow else 72)
         assert call(manager, "POST", "/replay", record["inputs"]) == record
+
+        audit_parking(manager, record)
+        served = make_largest_move(manager, tokens)
+        assert served > 0 if is_slow else served == 60, served
 
         crowd = entries(garage, 2000, vehicles_each=1, trusted_each=10 if is_slow else 2)
         record = call(manager, "POST", "/replay", {"seed": "1", "garage": garage, "entries": crowd})
