@@ -30,6 +30,8 @@ pub fn occupancy_of(state: State) -> Occupancy {
 }
 
 pub fn start_afresh(edit state: State, start: Start) {
+  require state.basis()?.draw != start.basis.draw
+
   state.set_basis(start.basis)
   for apartment in state.apartments.all().keys() {
     state.vehicles.remove(apartment)
@@ -47,7 +49,13 @@ pub fn start_afresh(edit state: State, start: Start) {
 // Earlier releases published records, and kept no parking.
 pub fn start_from_saved_records() {
   start = missed_start(database.state()) else return
-  database.change(rules.no_caller(), (state, _) => start_afresh(edit state, start))
+  database.change(rules.no_caller(), (state, _) => {
+    if state.has_parking() {
+      panic("nothing else changes the data until the server is up")
+    }
+
+    start_afresh(edit state, start)
+  })
 }
 
 pub fn missed_start(state: State) -> Start? {

@@ -60,7 +60,11 @@ fn propose(caller: SignedIn<Text>, request: Request, form: Proposal) -> Response
     proposal.check(current, form.apartments)
     number = state.moves.size() + 1
     var move = Move { parties: form.apartments, accepted: [proposer] }
-    if move.is_agreed() { carry_out(edit state, edit move) }
+    if move.is_agreed() {
+      carry_out(edit state, move.parties)
+      move.progress = :done
+    }
+
     state.moves.insert(number, move)
     http.json_of(201, view(state, number, move))
   })
@@ -73,7 +77,8 @@ fn accept(caller: SignedIn<Text>, request: Request, number: Int) -> Response {
     move.accepted.push_unique(apartment)
     if move.is_agreed() {
       proposal.check(occupancy_of(state), move.parties)
-      carry_out(edit state, edit move)
+      carry_out(edit state, move.parties)
+      move.progress = :done
     }
 
     state.moves.put(number, move)
@@ -106,7 +111,19 @@ fn mover(state: State, account: Str) -> Text {
     else fail error.forbidden("Only a resident takes part in a move.", code: "not_a_resident")
 }
 
-fn carry_out(edit state: State, edit move: Move) {
-  for party in move.parties { state.set_vehicles(party.apartment, party.vehicles) }
-  move.progress = :done
+fn carry_out(edit state: State, parties: [Holding]) {
+  proved require proposal.are_distinct(parties)
+  claim every party in parties { state.vehicles_of(party.apartment) == party.vehicles }
+  claim every other: Text {
+    is_party(parties, other) or state.vehicles.row(other) == (old state).vehicles.row(other)
+  }
+
+  for at, party in parties {
+    invariant every done in parties[..at] { state.vehicles_of(done.apartment) == done.vehicles }
+    invariant every other: Text {
+      is_party(parties, other) or state.vehicles.row(other) == (old state).vehicles.row(other)
+    }
+
+    state.set_vehicles(party.apartment, party.vehicles)
+  }
 }

@@ -5,7 +5,7 @@ import ./occupancy { Basis, Parked }
 import ./state { Move, State }
 
 // The same vehicles in the same spaces, though some that waited may have one now.
-fn is_only_served(earlier: [Parked], later: [Parked]) -> Bool {
+pub fn is_only_served(earlier: [Parked], later: [Parked]) -> Bool {
   earlier.size == later.size and every at in 0..earlier.size {
     earlier[at].size == later[at].size
       and (earlier[at].space is none or earlier[at].space == later[at].space)

@@ -5,8 +5,16 @@ import ./occupancy { Holding, Occupancy }
 
 pub const max_parties = 10
 
+pub spec fn are_distinct(parties: [Holding]) -> Bool {
+  every later in 0..parties.size {
+    every earlier in 0..later { parties[earlier].apartment != parties[later].apartment }
+  }
+}
+
 // Fails with a 400 that names the field at fault, or else with the first 409 that applies.
 pub fn check(before: Occupancy, parties: [Holding]) {
+  claim if succeeds { are_distinct(parties) }
+
   check_form(before, parties)
   if parties.any(party => not before.households[party.apartment].has_resident) {
     fail error.conflict("One of these apartments has no account.", code: "no_resident")
@@ -32,6 +40,8 @@ pub fn check(before: Occupancy, parties: [Holding]) {
 }
 
 fn check_form(before: Occupancy, parties: [Holding]) {
+  claim if succeeds { are_distinct(parties) }
+
   if parties.size > max_parties {
     fail invalid("apartments", "a move has at most {max_parties} apartments")
   }

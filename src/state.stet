@@ -208,9 +208,20 @@ fn may_end_a_wait(before: State, after: State) -> Bool {
 }
 
 fn State.serve_waiting(edit self) {
+  claim every apartment: Text {
+    parking_rules.is_only_served((old self).vehicles_of(apartment), @vehicles_of(apartment))
+  }
+
   for served in waiting.serve(@occupancy() else return) {
+    invariant every apartment: Text {
+      parking_rules.is_only_served((old self).vehicles_of(apartment), @vehicles_of(apartment))
+    }
+
     var vehicles = @vehicles_of(served.apartment)
-    vehicles[served.vehicle].space = served.space
+    edit vehicle = vehicles[served.vehicle]
+    if vehicle.space is not none { panic("only a vehicle that waits is served") }
+
+    vehicle.space = served.space
     @set_vehicles(served.apartment, vehicles)
   }
 }
@@ -383,23 +394,32 @@ pub State is saved_state.Stored {
     basis_is_same = after.bases.all_changes(before.bases, (_, _, _) => false)
     may_start =
       not before.has_parking() or not records.all_changes(before.records, (_, _, _) => false)
-    tx.guard_rule("parking starts afresh only from a draw", basis_is_same or may_start)
-    tx.guard_rule(
+    kept_start = tx.keeps_rule("parking starts afresh only from a draw", basis_is_same or may_start)
+    proved require kept_start
+
+    kept_spaces = tx.keeps_rule(
       "between draws, a space is lost only by an accepted move or with its apartment",
       not basis_is_same or parking_rules.nobody_is_moved_unasked(before, after),
     )
-    tx.guard_rule(
+    proved require kept_spaces
+
+    kept_whole = tx.keeps_rule(
       "a move is done whole, once every party has accepted",
       parking_rules.moves_happen_whole(before, after),
     )
-    tx.guard_rule(
+    proved require kept_whole
+
+    kept_terms = tx.keeps_rule(
       "a move keeps its terms, and only changes while it's pending",
       parking_rules.only_pending_moves_change(before, after),
     )
-    tx.guard_rule(
+    proved require kept_terms
+
+    kept_acceptances = tx.keeps_rule(
       "only its resident accepts for an apartment",
       parking_rules.acceptances_are_own(before, after, tx.user_id),
     )
+    proved require kept_acceptances
 
     if not (basis_is_same and after.vehicles.all_changes(before.vehicles, (_, _, _) => false)) {
       tx.guard_rule("no space is held twice", parking_rules.no_space_twice(after))
