@@ -118,12 +118,5 @@ fn carry_out(edit state: State, parties: [Holding]) {
     is_party(parties, other) or state.vehicles.row(other) == (old state).vehicles.row(other)
   }
 
-  for at, party in parties {
-    invariant every done in parties[..at] { state.vehicles_of(done.apartment) == done.vehicles }
-    invariant every other: Text {
-      is_party(parties, other) or state.vehicles.row(other) == (old state).vehicles.row(other)
-    }
-
-    state.set_vehicles(party.apartment, party.vehicles)
-  }
+  for party in parties { state.set_vehicles(party.apartment, party.vehicles) }
 }
