@@ -41,9 +41,13 @@ fn view(state: State, number: Int, move: Move) -> MoveView {
 
 fn list(viewer: MaybeStaff<Text>, request: Request) -> MoveList {
   database.read(request, state => {
-    visible =
-      state.moves.all().to_list().filter(((_, move)) => access.sees_move(state, viewer, move))
-    MoveList { moves: visible.map(((number, move)) => view(state, number, move)) }
+    var moves = List<MoveView>()
+    for row in state.moves.all() {
+      move = row.value()
+      if access.sees_move(state, viewer, move) { moves.push(view(state, row.key(), move)) }
+    }
+
+    MoveList { moves }
   })
 }
 
