@@ -2,7 +2,7 @@
 
 An HTTP service that redraws one building's parking spaces from sealed preferences. It allows for
 car sizes, accessible bays, and pairs of spaces where one car parks behind another, and it publishes
-a record that any resident can replay.
+a record that any resident can replay. Between draws it keeps track of who parks where.
 
 ## Running it
 
@@ -67,10 +67,54 @@ Send the token from `/login` or `/join` as a bearer token. A refusal has an `err
 | `PUT`, `GET`, `DELETE /draws/:number/ballot` | resident | Their own `vehicles`, each with a `size` and ranked `choices`, and the apartments it `trusts` |
 | `GET /draws/:number/record` | all | The `inputs`, with the seed, and the `outcome` |
 | `POST /replay?version=N` | all | Returns the record for the `inputs` that are sent, and saves nothing. N is the record's `version`, or the latest if it's left out |
+| `GET /parking` | all | Who parks where now: the `draw` that it started from, the `apartments` and the `spare_spaces` |
+| `POST /moves` | resident | Proposes new `vehicles` for some `apartments`, including their own |
+| `POST /moves/:number/accept`, `/decline` | party | Answers a `pending` move |
+| `GET /moves` | all | The moves that are `done`, and your own that are `pending`, `declined` or `lapsed`. The manager sees all |
 | `GET /healthz` | public | Says that the server is up |
 
 "All" means the manager and the residents. There may be 1,000 spaces and 2,000 vehicles, with 6
-vehicles to an apartment, 100 choices to a vehicle and 10 trusted neighbors to a ballot.
+vehicles to an apartment, 100 choices to a vehicle and 10 trusted neighbors to a ballot. A move may
+have 10 parties.
+
+## Between draws
+
+Parking starts afresh from each published draw that had ballots, and keeps that record's map. Until
+there's one, `GET /parking` and `POST /moves` get 409 `no_draw`. Data from an earlier release starts
+from its last such record, less the apartments that have been deleted. After the draw above:
+
+```sh
+api "$ana" POST /moves '{"apartments": [
+  {"apartment": "11", "vehicles": [{"size": "small", "space": "B1"}]},
+  {"apartment": "12", "vehicles": [{"size": "small", "space": "B2"}]}]}'
+api "$bia" POST /moves/1/accept
+api "$caio" GET /parking
+```
+
+**A move** lists its parties, and replaces each one's whole list of vehicles. A vehicle with no `space`
+waits for one. The move is `done` once every party has accepted, so at once if there's only one. A bad
+fit, an unknown or repeated apartment or space, or too many parties gets a 400. Then the first of these
+gets a 409, both when it's proposed and at the last acceptance, where a refusal leaves it `pending`:
+
+| Code | As the move would leave the garage |
+|-|-|
+| `no_resident` | A party has no account |
+| `over_allowance` | A party has more vehicles than its allowance |
+| `taken` | An apartment that isn't a party holds a space that's named |
+| `no_trust` | Two apartments newly share a pair, and they're neither both parties nor named each other in the record |
+| `bay_needed` | An apartment gains a bay for a vehicle with no approved need, while an approved need that fits it has no bay |
+
+Current approvals count, each for its apartment's first vehicle. A pending move is `lapsed` once a
+party's vehicles or spaces change, a party's account is removed, or parking starts afresh. Answering one
+that isn't pending gets 409 `move_over`. Anyone but a party gets 404, and the manager gets 403. Moves
+work during a draw too, and don't count toward a standing.
+
+**Waiting vehicles are served** after every change, one at a time. Approved needs go first, then
+apartments that now hold fewer spaces, then the record's order, then others by name, and then each
+apartment's own list. A vehicle takes the first spare space on the map that its apartment could get by
+a move alone, even with no account. An approved need takes a bay if it can.
+
+Deleting an apartment drops its vehicles. Removing its resident or lowering its allowance doesn't.
 
 ## When people come and go
 
@@ -103,7 +147,8 @@ manager hands out the invitations. So without appearing in `replaced`, the manag
 
 Such a draw can be closed early, and the manager's ballot gets the trust that was put in that apartment.
 A removed resident does find that their login has stopped working. Nobody is notified of `replaced`, and
-a removal may come just before the deadline.
+a removal may come just before the deadline. In the same way, a manager who joins in a resident's place
+can give up that apartment's spaces by a move, though everyone then sees the move.
 
 ## How the draw works
 
@@ -198,8 +243,17 @@ for how its tables work.
 - An account that's removed while a draw is open is saved in that draw's `replaced`, and stays there.
   Such a draw isn't closed before its deadline, though it can be canceled.
 - A draw's seed and deadline never change, and nor does a published record.
+- Between draws, an apartment keeps its vehicles and their spaces, unless it's deleted or a move that
+  it accepted is done. Once there's parking, it only starts afresh as a record is published.
+- A move is done only when every party has accepted, and then each has all that the move lists for it.
+  Only an apartment's own account accepts for it.
+- A move's terms never change, and nothing changes one that's done, declined or lapsed. When a move
+  lapses is only tested.
 
-**Checked at every change to the data:** a record comes from the seed that was committed to.
+**Checked at every change to the data,** and not proved:
+- A record comes from the seed that was committed to.
+- In the parking, every vehicle fits its space, and no space is held twice.
+- Two apartments only come to share a pair if they named each other, or by a move that both accepted.
 
 **Only tested:**
 - That the draw follows the order, that each vehicle gets its best choice that leaves room, and that
@@ -217,10 +271,16 @@ for how its tables work.
 - That a new manager's account ends every earlier one and every unused invitation, even if the start
   crashes, and that any other start ends none.
 - That an approval outlasts its resident's account only if the manager says to keep it.
+- That parking starts as the record says, also from saved data, which refusal a move gets, who sees
+  it, and that nobody waits while a space that they could take stays spare. Refusals and the order of
+  serving are compared with a plain model on thousands of small garages, and so is the whole server,
+  lapses included, on 12 runs of 300 steps.
 - That the replies show `replaced` in order, and that it has no other apartments.
-- That no reply gives away a sealed ballot, the seed, a neighbor's approval or whether they've voted,
-  and that closing doesn't show who was named in vain.
-- That invitation codes are checked, and that closing survives races, crashes and a failing disk.
+- That no reply gives away a sealed ballot, the seed or whether a neighbor has voted, and that closing
+  doesn't show who was named in vain. Nor does one show a neighbor's approval, but it can be worked
+  out from how moves are answered and who is served.
+- That invitation codes are checked, and that closing and accepting a move survive races, crashes and a
+  failing disk.
 - The largest sizes, by test/run.py and slow/crowded.sh, which also audit the records independently.
 
 **Taken on trust:** whoever can read the data folder can read the ballots and the seed. The manager is
