@@ -1,14 +1,11 @@
 # Notes
 
 ## Open questions about the spec
-- **Is an apartment served while it has more vehicles than its allowance?** It isn't, even if it holds
-  no space, since a move that only parked one of them would get `over_allowance`. It's served once it
-  drops a vehicle, or the allowance is raised again.
-- **Should a new resident inherit the apartment's trust?** They do, and so does an apartment that's
-  deleted and listed again, since the record names apartments and not people. So a waiting vehicle can
-  be put in a pair with a neighbor who only named the resident before.
-- **May `bay_needed` give away an approval that no record shows yet?** It does, since current approvals
-  count. It names nobody, but that refusal, or who is served, can let a neighbor work out whose it is.
+- **May setting an allowance take a space away?** It doesn't. The ticket that has it drop vehicles from
+  the end of the list doesn't name rule 12, so where one of those holds a space, the rule wins. That
+  vehicle stays, and the last one that waits goes in its place, though never the first on the list,
+  which an approved need is for. The reply is still 204. So an apartment may stay over its allowance
+  until its own move or the next draw, but only while it holds at least that many spaces.
 
 ## Rules that must always hold
 1. I'm never given a space that my vehicle doesn't fit.
@@ -34,6 +31,8 @@
     kept.
 12. Between draws, I lose a space only by a move that I accepted, or my apartment's deletion.
 13. A move happens whole or not at all, and never alters a record or a standing.
+14. While my vehicles are within my allowance, the manager's setting it drops none of them.
+15. Setting my neighbor's allowance never drops a vehicle of mine.
 
 Rules 1, 3 and 4 hold of the parking between draws, as well as of a draw's result.
 
@@ -71,6 +70,11 @@ Rules 1, 3 and 4 hold of the parking between draws, as well as of a draw's resul
   `resident_replaced` ahead of `ballots_missing`.
 - A new apartment has an allowance of 1 unless another is sent. After that, an `allowance` or a
   `last_year` that's left out, or is null, stays as it was.
+- Sending an `allowance`, even the same one, drops the apartment's extra vehicles from the end of its
+  list, as far as rule 12 lets it. That lapses its pending moves, if any vehicle is dropped, and isn't a
+  move. One that's left out or null drops nothing, and nor does a start. Raising it brings nothing back.
+- An apartment isn't served while it has more vehicles than its allowance, since a move that only parked
+  one of them would get `over_allowance`. In older data, it may hold no space at all.
 - An apartment has one account. A manager who lives in the building joins with a second one,
   which stays when they're replaced as manager.
 - An invitation works once, and lasts until a newer one replaces it or a new manager is made. A resident
@@ -82,6 +86,8 @@ Rules 1, 3 and 4 hold of the parking between draws, as well as of a draw's resul
 - Each account may replay 20 times an hour.
 - A proposal that can be read is refused in this order: 403 for the manager, `no_draw`, 403 if it leaves
   out the proposer, 400, and then the other 409s. A seventh vehicle is `over_allowance`, and not a 400.
+- A new resident inherits the apartment's trust, and so does an apartment that's deleted and listed again.
+- `bay_needed`, or who is served, may give away an approval that no record shows yet.
 - Sharing one pair gives two apartments no right to share another, or the same one again later.
 - An apartment gains a bay only if it didn't hold that bay just before, so it may put another of its
   vehicles in one that it holds. An approved apartment with no vehicles has no need.
