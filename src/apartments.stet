@@ -7,6 +7,7 @@ import ./access
 import ./accounts
 import ./garage { Name }
 import ./inputs { Standing, max_vehicles }
+import ./occupancy { cut_to_allowance }
 import ./state { Allowance, Apartment, State, database }
 
 pub fn add_routes(edit router: http.Router<Text>) {
@@ -66,6 +67,9 @@ fn save(manager: Staff<Text>, request: Request, name: Name, rights: Rights) -> R
 
     state.apartments.put(name, apartment)
     state.unlisted.remove(name)
+    if rights.allowance is some(allowance) {
+      state.set_vehicles(name, cut_to_allowance(state.vehicles_of(name), allowance))
+    }
 
     if state.apartments.all().values().sum(it => Int(it.allowance)) > max_vehicles {
       fail error.conflict("The allowances can add up to {max_vehicles} at most.", code: "too_many")

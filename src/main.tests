@@ -1535,12 +1535,12 @@ test "an apartment over its allowance keeps its spaces, and gains none until tha
   with_server(() => {
     Block { manager, residents } = drawn_block()
     set_allowance(manager, "12", 2)
-    expect proposed(residents["12"], "12=large:S1,large:-") == "done"
+    expect proposed(residents["12"], "12=large:-,large:S1") == "done"
     set_allowance(manager, "12", 1)
     for name in ["15", "16", "11"] { expect proposed(residents[name], "{name}=") == "done" }
-    expect parking_shown(manager) == "12=S1,- 13=S2 14=B1 | A1 B2"
+    expect parking_shown(manager) == "12=-,S1 13=S2 14=B1 | A1 B2"
     set_allowance(manager, "12", 2)
-    expect parking_shown(manager) == "12=S1,A1 13=S2 14=B1 | B2"
+    expect parking_shown(manager) == "12=A1,S1 13=S2 14=B1 | B2"
   })
 }
 
@@ -1763,8 +1763,9 @@ fn take_step(edit rng: random.Rng, edit block: Block, edit ledger: Ledger) -> Te
       return answer
     }
     30..=33 => {
-      ledger.world.households[name].allowance = 1 + rng.below(3)
-      set_allowance(manager, name, ledger.world.households[name].allowance)
+      allowance = 1 + rng.below(3)
+      set_allowance(manager, name, allowance)
+      ledger.set_allowance(name, allowance)
     }
     34..=36 => {
       approved = rng.chance(0.4)
@@ -1835,5 +1836,98 @@ test "whatever residents and the manager do, parking and the moves agree with th
     }
 
     expect ["done", "pending", "move_over", "over_allowance"].all(answer => answers.has(answer))
+  })
+}
+
+// ## Setting an allowance
+
+fn vehicles_shown(viewer: TestClient, apartment: Str) -> List<Parked> {
+  shown = json.decode<List<Holding>>(viewer.get("/parking").json_at("apartments"))
+  shown.first_where(holding => holding.apartment == apartment)?.vehicles else []
+}
+
+// Reads one apartment's vehicles, written as in a move.
+fn cars(listed: Str) -> List<Parked> { holdings_of("any={listed}")[0].vehicles }
+
+test "a lowered allowance drops the last car, and the apartment keeps its place in line"
+    with scenarios {
+  with_server(() => {
+    Block { manager, residents } = drawn_block()
+    set_allowance(manager, "15", 2)
+    expect proposed(residents["15"], "15=-,medium:-") == "done"
+    set_allowance(manager, "15", 1)
+    expect vehicles_shown(manager, "15") == cars("-")
+    expect proposed(residents["13"], "13=") == "done"
+    expect parking_shown(manager) == "11=A1 12=S1 14=B1 15=S2 16=- | B2"
+  })
+}
+
+test "a dropped car stays dropped, and the move that added it stays as it was sent" with scenarios {
+  with_server(() => {
+    Block { manager, residents } = drawn_block()
+    set_allowance(manager, "12", 3)
+    move = propose(residents["12"], "12=large:S1,medium:-,-")
+    expect move.text_at("status") == "done" and move.int_at("apartments.0.vehicles.size") == 3
+    set_allowance(manager, "12", 2)
+    expect vehicles_shown(manager, "12") == cars("large:S1,medium:-")
+
+    power_loss()
+    start([])
+    expect vehicles_shown(manager, "12") == cars("large:S1,medium:-")
+    set_allowance(manager, "12", 3)
+    expect vehicles_shown(manager, "12") == cars("large:S1,medium:-")
+    expect manager.get("/moves").json_at("moves") == "[{move.body}]"
+  })
+}
+
+test "an allowance lapses the apartment's own moves, and only if it drops a car" with scenarios {
+  with_server(() => {
+    Block { manager, residents } = drawn_block()
+    set_allowance(manager, "12", 3)
+    expect proposed(residents["12"], "12=large:S1,-") == "done"
+    expect proposed(residents["13"], "13=B1 14=S2") == "pending"
+    expect proposed(residents["12"], "12=large:S1,B2 14=B1") == "pending"
+    set_allowance(manager, "12", 2)
+    expect moves_shown(manager) == "1=done 2=pending 3=pending"
+    set_allowance(manager, "12", 1)
+    expect vehicles_shown(manager, "12") == cars("large:S1")
+    expect moves_shown(manager) == "1=done 2=pending 3=lapsed"
+  })
+}
+
+test "an allowance that's refused drops nothing" with scenarios {
+  with_server(() => {
+    Block { manager, residents } = drawn_block()
+    set_allowance(manager, "15", 2)
+    expect proposed(residents["15"], "15=-,-") == "done"
+    expect residents["15"].put("/apartments/15", `{"allowance":1}`).status() == 403
+    expect manager.put("/apartments/15", `{"allowance":0}`).status() == 400
+    expect conflict_of(manager.put("/apartments/15", `{"allowance":1,"last_year":"leftover"}`))
+      == "already_drawn"
+    expect manager.post("/draws", far_deadline).int_at("number") == 2
+    expect conflict_of(manager.put("/apartments/15", `{"allowance":1}`)) == "draw_under_way"
+    expect vehicles_shown(manager, "15") == cars("-,-")
+
+    expect manager.post("/draws/2/cancel", "").status() == 200
+    set_allowance(manager, "15", 1)
+    expect parking_shown(manager) == as_drawn
+  })
+}
+
+test "a lowered allowance takes no space away, and drops a car that waits in its place"
+    with scenarios {
+  with_server(() => {
+    Block { manager, residents } = drawn_block(has_trust: true)
+    set_allowance(manager, "12", 4)
+    expect proposed(residents["12"], "12=large:S1,medium:-,large:-,B2") == "done"
+    set_allowance(manager, "12", 3)
+    expect vehicles_shown(manager, "12") == cars("large:S1,medium:-,B2")
+    set_allowance(manager, "12", 1)
+    expect parking_shown(manager) == "11=A1 12=S1,B2 13=S2 14=B1 15=- 16=- | "
+
+    expect proposed(residents["12"], "12=large:S1 14=B2") == "pending"
+    set_allowance(manager, "12", 1)
+    expect vehicles_shown(manager, "12") == cars("large:S1,B2")
+    expect accept(residents["14"], 2).text_at("status") == "done"
   })
 }

@@ -7,6 +7,18 @@ import ./outcome { Outcome }
 // A vehicle with no space is waiting for one.
 pub data Parked is Json { size: CarSize, space: Name? = none }
 
+// Drops vehicles from the end of the list, until it's within the allowance. It passes over one that
+// holds a space, since the manager may not take that away, and the first, which an approved need
+// would be for.
+pub fn cut_to_allowance(vehicles: [Parked], allowance: Int) -> List<Parked> {
+  var kept = copy vehicles
+  for at in reverse 1..vehicles.size {
+    if kept.size > allowance and kept[at].space is none { _ = kept.remove(at) }
+  }
+
+  kept
+}
+
 // All of an apartment's vehicles. An approved need is for the first.
 pub data Holding is Json { apartment: Name, vehicles: List<Parked> }
 

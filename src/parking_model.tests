@@ -144,6 +144,19 @@ fn Ledger.become(edit self, take after: Occupancy) {
 
 pub fn Ledger.serve(edit self) { @become(served(@world)) }
 
+// NOTES.md says which vehicles go, when one at the end holds a space.
+pub fn Ledger.set_allowance(edit self, apartment: Name, allowance: Int) {
+  @world.households[apartment].allowance = allowance
+  var vehicles = @world.households[apartment].vehicles
+  while vehicles.size > allowance {
+    last_waiting = vehicles.find_last_where(vehicle => vehicle.space is none) else break
+    if last_waiting == 0 { break }
+    _ = vehicles.remove(last_waiting)
+  }
+
+  @become(moved(@world, [Holding { apartment, vehicles }]))
+}
+
 // This and `answer` return the move's status, or else the refusal's code, or 403 or 404.
 pub fn Ledger.propose(edit self, proposer: Name, parties: List<Holding>) -> Text {
   deal = Deal { parties, accepted: Set() }

@@ -20,10 +20,17 @@ fn completes_move(before: State, after: State, one: Str, other: Str) -> Bool {
   })
 }
 
-pub fn nobody_is_moved_unasked(before: State, after: State) -> Bool {
+// Fewer vehicles, but no fewer than the allowance, and each one that held a space is still in it.
+fn only_extras_are_dropped(earlier: [Parked], later: [Parked], allowance: Int) -> Bool {
+  allowance <= later.size < earlier.size
+    and earlier.all(vehicle => vehicle.space is none or later.has(vehicle))
+}
+
+pub fn nobody_is_moved_unasked(before: State, after: State, is_manager: Bool) -> Bool {
   after.vehicles.all_changes(before.vehicles, (apartment, earlier, later) => {
+    allowance = after.apartments.get(apartment)?.allowance else return true  // It was deleted.
     is_only_served(earlier else [], later else [])
-      or not after.apartments.has(apartment)
+      or (is_manager and only_extras_are_dropped(earlier else [], later else [], allowance))
       or completes_move(before, after, apartment, apartment)
   })
 }

@@ -398,8 +398,8 @@ pub State is saved_state.Stored {
     proved require kept_start
 
     kept_spaces = tx.keeps_rule(
-      "between draws, a space is lost only by an accepted move or with its apartment",
-      not basis_is_same or parking_rules.nobody_is_moved_unasked(before, after),
+      "a space, or a vehicle within the allowance, is lost only by an accepted move or a deletion",
+      not basis_is_same or parking_rules.nobody_is_moved_unasked(before, after, is_manager),
     )
     proved require kept_spaces
 

@@ -313,6 +313,18 @@ test "between draws, a space is lost only by an accepted move or with its apartm
   })
 }
 
+test "only the manager drops a vehicle, and only one that waits and is over the allowance" {
+  (parked, waits) = (car("B1"), car(none, :large))
+  var before = with_parking()
+  before.apartments.put("12", Apartment { allowance: 2 })
+  before.set_vehicles("12", waits + parked + waits)
+  expect is_allowed(before, "manager", state => state.set_vehicles("12", waits + parked))
+  expect not is_allowed(before, "ann", state => state.set_vehicles("12", waits + parked))
+  for vehicles in [parked, waits + waits, waits + car("B2"), waits + car("B1", :medium)] {
+    expect not is_allowed(before, "manager", state => state.set_vehicles("12", vehicles))
+  }
+}
+
 const sharing: List<Holding> = [
   Holding { apartment: "11", vehicles: car("B2") },
   Holding { apartment: "12", vehicles: car("B1") },
