@@ -6,12 +6,13 @@ import server/access_test { Customer }
 import server/request_search
 import server/rules
 import server/two_worlds
+import server/verbs { Verbs }
 import server/scenarios {
   Reply, TestClient, anonymous, as_user, becomes_true, checkpoint, day, kill, move_clock,
   power_loss, start, wait,
 }
 import ./garage { CarSize, Name }
-import ./inputs { Entry, Inputs, Standing }
+import ./inputs { Entry, Inputs, Standing, Vehicle }
 import ./model
 import ./occupancy { Basis, Holding, Household, Occupancy, Parked }
 import ./record
@@ -1270,12 +1271,13 @@ data Block { manager: TestClient, residents: Map<Text, TestClient> }
 
 // Opens draw 1, in which the order is 11 to 16, and 21 doesn't vote. `has_trust` has 12 and 14 name
 // each other.
-fn open_block(has_trust: Bool = false) -> Block {
+fn open_block(has_trust: Bool = false, cars_at_15: Int = 1) -> Block {
   manager = log_in("manager")
   expect manager.put("/garage", block_map).status() == 200
   names: List<Text> = ["11", "12", "13", "14", "15", "16", "21"]
   residents = Map.of(names, name => (name, move_in(manager, "at-{name}", name)))
   approve(manager, "11")
+  set_allowance(manager, "15", cars_at_15)
   for at, standing in ["no_space", "vehicle_left_out", "leftover", "lower_choice", "top_five"] {
     body = json.object().put("last_year", standing).finish()
     expect manager.put("/apartments/{names[at]}", body).status() == 204
@@ -1287,7 +1289,7 @@ fn open_block(has_trust: Bool = false) -> Block {
     ballot("large", ["S1"], if has_trust { ["14"] } else { [] }),
     ballot("small", ["S2"]),
     ballot("small", ["B1"], if has_trust { ["12"] } else { [] }),
-    ballot("small", []),
+    json.object().put("vehicles", List.filled(cars_at_15, Vehicle { size: :small })).finish(),
     ballot("small", []),
   ] {
     expect vote(residents[names[at]], body).status() == 204
@@ -1929,5 +1931,131 @@ test "a lowered allowance takes no space away, and drops a car that waits in its
     set_allowance(manager, "12", 1)
     expect vehicles_shown(manager, "12") == cars("large:S1,B2")
     expect accept(residents["14"], 2).text_at("status") == "done"
+  })
+}
+
+test "an apartment with no account loses its extra car, and its record and standing stay"
+    with scenarios {
+  with_server(() => {
+    manager = open_block(cars_at_15: 2).manager
+    move_clock(7 * day)
+    expect spaces_given(record_of(manager)).contains("15=none 15=none")
+    (published, standings) = (manager.get("/draws/1/record"), standings_shown(manager))
+    expect manager.delete("/apartments/15/resident").status() == 204
+    expect vehicles_shown(manager, "15") == cars("-,-")
+
+    set_allowance(manager, "15", 1)
+    expect parking_shown(manager) == as_drawn and moves_shown(manager) == ""
+    expect manager.get("/draws/1/record").body == published.body
+    expect manager.post("/replay", published.json_at("inputs")).body == published.body
+    expect standings_shown(manager) == standings and standings.contains("15=no_space")
+  })
+}
+
+// Lowers an allowance to 1 as earlier releases did, which dropped nothing.
+fn lower_without_dropping(
+  manager: http.Staff<Text>,
+  request: http.Request,
+  name: Name,
+) -> http.Response {
+  database.write(request, manager, (state, _) => {
+    _ = state.apartments.update(name, apartment => { apartment.allowance = 1 })
+    http.empty(204)
+  })
+}
+
+fn serve_earlier_allowances() {
+  with saved_state.Store = database.open() {
+    http.serve(
+      "127.0.0.1",
+      8090,
+      http.Config { staff_role: manager_role },
+      sign_in,
+      http.coded_errors,
+      router => router.write("PUT /apartments/:name", lower_without_dropping),
+      store: database.upkeep(),
+    )
+  }
+}
+
+fn main_or_earlier_allowances() -> u8 {
+  if Env.get("EARLIER_RELEASE") != "yes" { return main() }
+  serve_earlier_allowances() catch _ { return 1 }
+  0
+}
+
+// Runs a scene on data in which these apartments have two waiting cars and an allowance of 1, and
+// nobody else waits.
+fn with_extra_cars(names: List<Text>, scene: fn(TestClient)) {
+  settings = ["MANAGER_NAME=manager", "MANAGER_PASSWORD=manager password"]
+  scenarios.run(main_or_earlier_allowances, settings: settings, () => {
+    Block { manager, residents } = drawn_block()
+    expect proposed(residents["16"], "16=") == "done"
+    for name in names {
+      set_allowance(manager, name, 2)
+      expect proposed(residents[name], "{name}=-,-") == "done"
+    }
+
+    kill()
+    start(["EARLIER_RELEASE=yes"])
+    for name in names { set_allowance(manager, name, 1) }
+    kill()
+    start(["EARLIER_RELEASE=no"])
+    expect proposed(residents["13"], "13=") == "done"
+    scene(manager)
+  })
+}
+
+const left_out_of_line = "11=A1 12=S1 14=B1 15=-,- | S2 B2"
+const put_right = "11=A1 12=S1 14=B1 15=S2 | B2"
+
+test "sending the same allowance puts older data right, and nothing else does" with scenarios {
+  with_extra_cars(["15"], manager => {
+    kill()
+    start([])
+    expect parking_shown(manager) == left_out_of_line
+    for body in [`{}`, `{"allowance":null}`] {
+      expect manager.put("/apartments/15", body).status() == 204
+      expect parking_shown(manager) == left_out_of_line
+    }
+
+    set_allowance(manager, "15", 1)
+    expect parking_shown(manager) == put_right
+  })
+}
+
+test "a neighbor's allowance drops no car, even of an apartment that's over its own"
+    with scenarios {
+  with_extra_cars(["15", "16"], manager => {
+    set_allowance(manager, "16", 1)
+    expect parking_shown(manager) == "11=A1 12=S1 14=B1 15=-,- 16=S2 | B2"
+  })
+}
+
+test "whatever fails as an allowance is set, the car is dropped and the rest served, or neither"
+    with scenarios {
+  set_time_limit(5m)
+  with_extra_cars(["15"], manager => {
+    reply = simulate(() => manager.put("/apartments/15", `{"allowance":1}`))
+    seen = parking_shown(manager)
+    expect seen == put_right or (seen == left_out_of_line and reply.end is not :status(204))
+  })
+}
+
+test "a move that races with a lowered allowance keeps its space, or else has lapsed"
+    with scenarios {
+  with_server(() => {
+    Block { manager, residents } = drawn_block()
+    set_allowance(manager, "12", 2)
+    expect proposed(residents["12"], "12=large:S1,-") == "done"
+    expect proposed(residents["12"], "12=large:S1,B2 14=B1") == "pending"
+    replies = simulate(only: [], () => tasks.map_index(2, at => match at {
+      0 => manager.put("/apartments/12", `{"allowance":1}`)
+      else => accept(residents["14"], 2)
+    }))
+
+    expect replies[0].status() == 204
+    seen = (answer_in(replies[1]), vehicles_shown(manager, "12"))
+    expect seen == ("done", cars("large:S1,B2")) or seen == ("move_over", cars("large:S1"))
   })
 }
