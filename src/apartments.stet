@@ -53,30 +53,37 @@ data Rights is Json { allowance: Allowance? = none, last_year: Standing? = none 
 
 fn save(manager: Staff<Text>, request: Request, name: Name, rights: Rights) -> Response {
   database.write(request, manager, (state, _) => {
-    state.check_building_may_change()
-    var apartment = state.apartments.get(name)
-      else Apartment { allowance: 1, first_standing: state.entered_standing(name) }
-    apartment.allowance = rights.allowance else apartment.allowance
-    if rights.last_year is some(standing) {
-      if state.has_history() {
-        fail error.conflict("last_year now comes from the last record.", code: "already_drawn")
-      }
-
-      apartment.first_standing = standing
-    }
-
-    state.apartments.put(name, apartment)
-    state.unlisted.remove(name)
-    if rights.allowance is some(allowance) {
-      state.set_vehicles(name, cut_to_allowance(state.vehicles_of(name), allowance))
-    }
-
-    if state.apartments.all().values().sum(it => Int(it.allowance)) > max_vehicles {
-      fail error.conflict("The allowances can add up to {max_vehicles} at most.", code: "too_many")
-    }
-
+    set_rights(edit state, name, rights)
     http.empty(204)
   })
+}
+
+fn set_rights(edit state: State, name: Name, rights: Rights) {
+  claim every neighbor: Text {
+    neighbor == name or state.vehicles.row(neighbor) == (old state).vehicles.row(neighbor)
+  }
+
+  state.check_building_may_change()
+  var apartment = state.apartments.get(name)
+    else Apartment { allowance: 1, first_standing: state.entered_standing(name) }
+  apartment.allowance = rights.allowance else apartment.allowance
+  if rights.last_year is some(standing) {
+    if state.has_history() {
+      fail error.conflict("last_year now comes from the last record.", code: "already_drawn")
+    }
+
+    apartment.first_standing = standing
+  }
+
+  state.apartments.put(name, apartment)
+  state.unlisted.remove(name)
+  if rights.allowance is some(allowance) {
+    state.set_vehicles(name, cut_to_allowance(state.vehicles_of(name), allowance))
+  }
+
+  if state.apartments.all().values().sum(it => Int(it.allowance)) > max_vehicles {
+    fail error.conflict("The allowances can add up to {max_vehicles} at most.", code: "too_many")
+  }
 }
 
 fn remove(manager: Staff<Text>, request: Request, name: Name) -> Response {

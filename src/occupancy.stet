@@ -11,6 +11,14 @@ pub data Parked is Json { size: CarSize, space: Name? = none }
 // holds a space, since the manager may not take that away, and the first, which an approved need
 // would be for.
 pub fn cut_to_allowance(vehicles: [Parked], allowance: Int) -> List<Parked> {
+  require allowance >= 1
+  claim result == vehicles or allowance <= result.size < vehicles.size
+  claim every vehicle in vehicles { vehicle.space is none or result.has(vehicle) }
+  claim result.size <= allowance or every at in 1..result.size { result[at].space is not none }
+  claim if vehicles.size > allowance and vehicles[allowance..].all(it => it.space is none) {
+    result == vehicles[..allowance]
+  }
+
   var kept = copy vehicles
   for at in reverse 1..vehicles.size {
     if kept.size > allowance and kept[at].space is none { _ = kept.remove(at) }
