@@ -226,6 +226,17 @@ def make_largest_move(manager, tokens):
     return sum("space" in it for holding in after["apartments"][:10] for it in holding["vehicles"])
 
 
+def lower_every_allowance(manager):
+    """Each apartment keeps its spaces, and only a first vehicle still waits."""
+    before = call(manager, "GET", "/parking")["apartments"]
+    for holding in before:
+        call(manager, "PUT", f"/apartments/{holding['apartment']}", {"allowance": 1})
+
+    for earlier, later in zip(before, call(manager, "GET", "/parking")["apartments"], strict=True):
+        first, *others = earlier["vehicles"]
+        assert later["vehicles"] == [first] + [it for it in others if "space" in it]
+
+
 def main():
     # The slow run has every space in a pair, and as many vehicles and as much trust as are allowed.
     is_slow = sys.argv[1:] == ["--slow"]
@@ -247,6 +258,7 @@ def main():
         audit_parking(manager, record)
         served = make_largest_move(manager, tokens)
         assert served > 0 if is_slow else served == 60, served
+        lower_every_allowance(manager)
 
         crowd = entries(garage, 2000, vehicles_each=1, trusted_each=10 if is_slow else 2)
         record = call(manager, "POST", "/replay", {"seed": "1", "garage": garage, "entries": crowd})
