@@ -114,7 +114,16 @@ apartments that now hold fewer spaces, then the record's order, then others by n
 apartment's own list. A vehicle takes the first spare space on the map that its apartment could get by
 a move alone, even with no account. An approved need takes a bay if it can.
 
-Deleting an apartment drops its vehicles. Removing its resident or lowering its allowance doesn't.
+**Sending an `allowance`** cuts that apartment's vehicles down to that many, from the end of its list,
+even if the allowance is the same as before. If any is dropped, its pending moves lapse. Raising the
+allowance again brings nothing back.
+
+That never takes a space away. A vehicle that holds one is passed over, and the last one that waits is
+dropped instead, unless it's the first on the list. So an apartment that holds as many spaces as its
+allowance, or more, may stay over it until its own move or the next draw. The reply is still 204, so look
+at `GET /parking`. An apartment isn't served while it's over its allowance.
+
+Deleting an apartment drops its vehicles. Removing its resident doesn't.
 
 ## When people come and go
 
@@ -227,6 +236,10 @@ Nor does it look at the record's order, its reasons for a miss, or its list of s
 - Trimming the ballots' trust for the record keeps exactly the names that were returned.
 - A saved ballot is opened only for the account that it's saved under, or by the job that works out
   a closed draw. A seed is opened only by that job.
+- Cutting a list to an allowance leaves just its first that many vehicles, if the rest all wait. If the
+  list is still too long afterwards, each vehicle after the first holds a space. That sending an
+  `allowance` makes this cut, and which vehicles go when one at the end holds a space, are only tested.
+- Setting an apartment's allowance drops no other apartment's vehicle.
 
 **Proved of every route and job,** and checked at each change too. These proofs take the store's word
 for how its tables work.
@@ -244,7 +257,9 @@ for how its tables work.
   Such a draw isn't closed before its deadline, though it can be canceled.
 - A draw's seed and deadline never change, and nor does a published record.
 - Between draws, an apartment keeps its vehicles and their spaces, unless it's deleted or a move that
-  it accepted is done. Once there's parking, it only starts afresh as a record is published.
+  it accepted is done. The exception is an apartment with more vehicles than its allowance. The manager
+  may leave it with fewer, but no fewer than the allowance, and each one that held a space keeps it.
+- Once there's parking, it only starts afresh as a record is published.
 - A move is done only when every party has accepted, and then each has all that the move lists for it.
   Only an apartment's own account accepts for it.
 - A move's terms never change, and nothing changes one that's done, declined or lapsed. When a move
@@ -279,8 +294,8 @@ for how its tables work.
 - That no reply gives away a sealed ballot, the seed or whether a neighbor has voted, and that closing
   doesn't show who was named in vain. Nor does one show a neighbor's approval, but it can be worked
   out from how moves are answered and who is served.
-- That invitation codes are checked, and that closing and accepting a move survive races, crashes and a
-  failing disk.
+- That invitation codes are checked, and that closing, accepting a move and setting an allowance survive
+  races, crashes and a failing disk.
 - The largest sizes, by test/run.py and slow/crowded.sh, which also audit the records independently.
 
 **Taken on trust:** whoever can read the data folder can read the ballots and the seed. The manager is
