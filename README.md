@@ -231,22 +231,25 @@ Nor does it look at the record's order, its reasons for a miss, or its list of s
 
 **Proved:**
 - In a record's inputs, no two spaces have the same name, and nor do two apartments.
-- The order has every entered apartment once, and nobody goes ahead of one with a worse `last_year`.
-  Finding each apartment's `last_year`, and ordering equals by the seed, are only tested.
-- Trimming the ballots' trust for the record keeps exactly the names that were returned.
+- Sorting the apartments for a draw lists each once, with the worst `last_year` first. Finding each
+  `last_year`, ordering equals by the seed, and that the draw then uses this order are only tested.
+- Trimming trust for the record keeps a neighbor whom you named if, and only if, they named you too.
+  That every published record is trimmed is only tested.
 - A saved ballot is opened only for the account that it's saved under, or by the job that works out
   a closed draw. A seed is opened only by that job.
-- Cutting a list to an allowance leaves just its first that many vehicles, if the rest all wait. If the
-  list is still too long afterwards, each vehicle after the first holds a space. That sending an
-  `allowance` makes this cut, and which vehicles go when one at the end holds a space, are only tested.
+- Cutting your vehicles to an allowance of N leaves just the first N, if the rest are all waiting. If
+  more than N are left, each one after the first holds a space. That sending an `allowance` makes this
+  cut, and which vehicles go when one at the end holds a space, are only tested.
 - Setting an apartment's allowance drops no other apartment's vehicle.
 
-**Proved of every route and job,** and checked at each change too. These proofs take the store's word
-for how its tables work.
+**Proved of every route and job,** and checked at each change too. These proofs are about what's
+saved, and take the store's word for how its tables work. It's only tested that a route saves what you
+sent, such as your ballot or your answer to a move, and that the server tells rightly whether a draw
+is still open.
 - Only the manager changes the map or what an apartment is owed, and an account is attached only to
   an apartment that the manager invited.
-- Once anyone has taken part in a published draw, no `last_year` that the manager entered changes,
-  even if its apartment is deleted. Telling whether there has been such a draw is only tested.
+- Once anyone has taken part in a published draw, the manager can't change a `last_year` that they
+  entered, even by deleting its apartment. Telling whether there was such a draw is only tested.
 - During a draw the map and the apartments are fixed, apart from approvals until closing.
 - Only its resident changes a ballot, and only until closing, though all are deleted when the draw
   ends. An apartment keeps its resident while its ballot is in.
@@ -256,14 +259,16 @@ for how its tables work.
 - An account that's removed while a draw is open is saved in that draw's `replaced`, and stays there.
   Such a draw isn't closed before its deadline, though it can be canceled.
 - A draw's seed and deadline never change, and nor does a published record.
-- Between draws, an apartment keeps its vehicles and their spaces, unless it's deleted or a move that
-  it accepted is done. The exception is an apartment with more vehicles than its allowance. The manager
-  may leave it with fewer, but no fewer than the allowance, and each one that held a space keeps it.
-- Once there's parking, it only starts afresh as a record is published.
+- Between draws, you lose a space only by a move that you accepted, or your apartment's deletion.
+- Between draws, a waiting vehicle is dropped only in those two ways, or by the manager if you have
+  more vehicles than your allowance, even one that they've just lowered. You're then left with at
+  least as many as it allows.
+- Once there's parking, it starts afresh only when a record is published. That a draw with no ballots
+  leaves it alone is only tested.
 - A move is done only when every party has accepted, and then each has all that the move lists for it.
   Only an apartment's own account accepts for it.
-- A move's terms never change, and nothing changes one that's done, declined or lapsed. When a move
-  lapses is only tested.
+- A move's terms never change, and one that's done or declined stays so. Nobody can answer a move
+  while it's lapsed, but that it lapses when it should, and stays lapsed, is only tested.
 
 **Checked at every change to the data,** and not proved:
 - A record comes from the seed that was committed to.
@@ -286,14 +291,15 @@ for how its tables work.
 - That a new manager's account ends every earlier one and every unused invitation, even if the start
   crashes, and that any other start ends none.
 - That an approval outlasts its resident's account only if the manager says to keep it.
-- That parking starts as the record says, also from saved data, which refusal a move gets, who sees
-  it, and that nobody waits while a space that they could take stays spare. Refusals and the order of
-  serving are compared with a plain model on thousands of small garages, and so is the whole server,
-  lapses included, on 12 runs of 300 steps.
+- That parking starts as the record says, also from saved data, and who sees a move.
+- That a move is refused when it should be, as for `bay_needed` or `over_allowance`, that approved
+  needs are served first, and that nobody waits while a space that they could take stays spare.
+  Refusals and the order of serving are compared with a plain model on thousands of small garages, and
+  so is the whole server, lapses included, on 12 runs of 300 steps.
 - That the replies show `replaced` in order, and that it has no other apartments.
 - That no reply gives away a sealed ballot, the seed or whether a neighbor has voted, and that closing
-  doesn't show who was named in vain. Nor does one show a neighbor's approval, but it can be worked
-  out from how moves are answered and who is served.
+  doesn't show that you named someone who didn't name you. Only a record shows a neighbor's approval,
+  but it can be worked out sooner, from how moves are answered and who is served.
 - That invitation codes are checked, and that closing, accepting a move and setting an allowance survive
   races, crashes and a failing disk.
 - The largest sizes, by test/run.py and slow/crowded.sh, which also audit the records independently.
