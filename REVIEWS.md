@@ -57,3 +57,59 @@ cars are small unless it says otherwise.
 7. **Parking goes by the last record, even once that's out of date.** 12 was deleted and listed again,
    and its new resident was served the space behind 11, who had named the old one. A space that the
    manager had taken off the map was served too.
+
+## 2027-01-08, second review, at 34c8b53
+
+One bug, which takes a hostile resident, and is a worse end to the flood of moves above. No wrong draw
+or panic.
+
+### What was tried
+All of it against the built server, where the first review didn't look:
+- Data written by builds of four earlier commits (5a19e34, 1c49f16, dd633d4 and 8d39a61), with a draw
+  open, overdue or finished, two managers, a deleted apartment and a lowered allowance. Ballots,
+  standings and parking carried over, and the records were unchanged and replayed.
+- 409 draws by the builds that made versions 1 and 2, replayed by today's. All matched byte for byte,
+  including the 7 that were inexact.
+- 1,700 full garages of 12 to 140 spaces, each built from a known arrangement. Everyone was placed, and
+  the choices were the same under an earlier version, and with the inputs shuffled.
+- 8 buildings over 20 draws each, with missed draws, relisted apartments and kills, against a model of
+  the standings.
+- 2,000 real accounts with full ballots, over two draws (26 s each), and replays from indented inputs.
+  The hardest garages of 1,000 spaces that I could make took 87 s, and were inexact.
+- Ballots racing a real deadline 60 times, half of them with a kill. A draw canceled while it was being
+  worked out, and one restarted 8 times. A login, a ballot and a draw during 20 slow replays.
+- Misspelled fields, repeated idempotency keys, and a data folder reached through a link.
+
+Not tried: a full disk, a clock that jumps, or a server that's down for days.
+
+### Bug: one resident can keep the neighbors' ballots out of a draw
+- **Input.** Start the server with `STET_MEMORY=256M`. Apartments 11 to 50 each hold one of 40 spaces
+  from draw 1. Draw 2 opens, and 13 votes. Until the deadline, 13 then sends `POST /moves` on 24
+  connections, listing 11 to 20 just as `GET /parking` shows them. Nobody accepts. In the last minute,
+  each neighbor tries ten times to send a ballot of one car and ten choices.
+- **Right answer.** A valid ballot that's sent before the deadline gets 204 and counts. A neighbor's
+  proposals, which nobody accepted, shouldn't cost anyone their place in the draw.
+- **What happened.** 1.43 million proposals got 201 in 5 minutes, and filled the memory. All 390
+  ballots then got 507 `memory`. The draw was published at its deadline with only 13 in it, so 39
+  apartments lost their spaces, and 39 spaces were spare. A restart changed nothing.
+- **How often.** It varies with the room that's left. In a second run, 12 of the 39 were shut out. With
+  10 apartments and one choice each, 2 were in one run, and none in another. I only tried 256M, and
+  more memory should take longer to fill. `GET /moves` plays no part, so paging it wouldn't end this.
+
+### For the owner to decide
+Each was seen, follows from the written rules, and isn't in the list above. Worst first.
+
+1. **Naming nobody, or overstating a car, beats the order every year.** The map is S1 and one pair, and
+   all rank S1. 11 (`no_space`) and 12 named each other, and 13 (`first_choice`) named nobody. 13 got S1
+   in three draws of three, and the others got `no_room`. Likewise, the last in the order got the only
+   large space by entering a large car, and then changed it to a small one by a move.
+2. **An approved need that misses one ballot loses its bay until the next draw.** Approved 11 held A1,
+   and didn't vote. 12, with no need, was drawn A1. 11 then added its car, and waited with no space.
+3. **A space can be handed to a friend, past everyone who waits.** Approved 11 waits with no space. 12
+   holds S1, and 13 has no vehicle. They agree a move that leaves 12 with none and 13 in S1. It's
+   `done`, and 11 still waits.
+4. **A former manager's invitation can outlast an upgrade.** Under dd633d4, the manager invited 21 and
+   was replaced. After the upgrade their token got 401, but the code still joined as 21. Rule 11 names
+   no such exception, and README.md doesn't say to invite again after upgrading.
+5. **A newcomer can read who had an approved need in earlier years.** 14 was listed and joined after
+   draw 1, and its record showed them 11's approval, car and ranking. No record is ever withdrawn.
