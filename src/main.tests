@@ -11,7 +11,7 @@ import server/scenarios {
   Reply, TestClient, anonymous, as_user, becomes_true, checkpoint, day, kill, move_clock,
   power_loss, start, wait,
 }
-import ./garage { CarSize, Name }
+import ./garage { CarSize, Garage, Name, Pair, Space }
 import ./inputs { Entry, Inputs, Standing, Vehicle }
 import ./model
 import ./occupancy { Basis, Holding, Household, Occupancy, Parked }
@@ -1819,7 +1819,7 @@ test "whatever residents and the manager do, parking and the moves agree with th
       }
     }
 
-    no_basis = Basis { draw: 0, garage: garage.Garage { spaces: [] }, order: [], trusts: Map() }
+    no_basis = Basis { draw: 0, garage: Garage { spaces: [] }, order: [], trusts: Map() }
     var ledger = Ledger { world: Occupancy { basis: no_basis, households } }
     start_ledger(edit ledger, 1, record_of(block.manager))
     for _ in 0..300 {
@@ -2057,5 +2057,108 @@ test "a move that races with a lowered allowance keeps its space, or else has la
     expect replies[0].status() == 204
     seen = (answer_in(replies[1]), vehicles_shown(manager, "12"))
     expect seen == ("done", cars("large:S1,B2")) or seen == ("move_over", cars("large:S1"))
+  })
+}
+
+// ## Small buildings, each made for its test
+
+// An apartment with a small car for each ranking. "S1 S2,S1" is two cars, and "" is one.
+fn entered(apartment: Name, rankings: Str) -> Entry {
+  vehicles = rankings.split(',').map(ranking => {
+    choices = ranking.words().map(word => Name.of(word) else panic("a test names a space"))
+    Vehicle { size: :small, choices }
+  })
+
+  Entry { apartment, vehicles }
+}
+
+// Opens a draw, sends these ballots, and closes it.
+fn draw_with(block: Block, entries: List<Entry>) -> record.Record {
+  draw = block.manager.post("/draws", far_deadline).int_at("number")
+  for entry in entries {
+    body = json.object().put("vehicles", entry.vehicles).put("trusts", entry.trusts).finish()
+    expect vote(block.residents[entry.apartment], body, draw).status() == 204
+  }
+
+  expect block.manager.post("/draws/{draw}/close", "").status() == 202
+  record_of(block.manager, draw)
+}
+
+// Holds draw 1, in the order of `entries`. Each is allowed as many spaces as it has cars. Every
+// space is large, and those that begin with A are bays.
+fn drawn_in_order(names: List<Name>, entries: List<Entry>, pairs: List<Pair> = []) -> Block {
+  var block = Block { manager: log_in("manager"), residents: Map() }
+  spaces = names.map(name => Space { name, size: :large, accessible: name.starts_with("A") })
+  expect block.manager.put("/garage", json.encode(Garage { spaces, pairs })).status() == 200
+  for at, entry in entries {
+    name = entry.apartment
+    block.residents[name] = move_in(block.manager, "at-{name}", name)
+    rights = json.object()
+      .put("allowance", entry.vehicles.size)
+      .put("last_year", Standing.all[5 - at].name)
+    expect block.manager.put("/apartments/{name}", rights.finish()).status() == 204
+    if entry.approved_need { approve(block.manager, name) }
+  }
+
+  _ = draw_with(block, entries)
+  block
+}
+
+// ## The limit on proposals
+
+fn two_neighbors() -> List<Entry> { [entered("12", "S1"), entered("13", "S2")] }
+
+const swap_move = "12=S2 13=S1"
+
+fn is_over_limit(reply: Reply) -> Bool {
+  reply.status() == 429 and reply.text_at("error") == "too_many_moves"
+}
+
+test "an apartment proposes 100 moves, and then only answers until parking starts afresh"
+    with scenarios {
+  with_server(() => {
+    block = drawn_in_order(["S1", "S2"], two_neighbors())
+    Block { manager, residents } = copy block
+    expect conflict_of(propose(residents["13"], "13=S1")) == "taken"
+    for _ in 0..100 { expect proposed(residents["13"], "13=S2") == "done" }
+
+    kill()
+    start([])
+    expect is_over_limit(propose(residents["13"], each("13=S2", "13=")))
+    expect conflict_of(propose(residents["13"], "13=S1")) == "taken"
+    expect parking_shown(manager) == "12=S1 13=S2 | "
+    expect propose(residents["12"], swap_move).int_at("number") == 101
+    expect accept(residents["13"], 101).text_at("status") == "done"
+
+    // None of these starts parking afresh, or removes 13's account.
+    _ = hold_draw(manager, [])
+    set_allowance(manager, "13", 2)
+    expect is_over_limit(propose(residents["13"], "13=S1"))
+
+    _ = draw_with(block, two_neighbors())
+    expect propose(residents["13"], "13=S2").int_at("number") == 102
+  })
+}
+
+test "of 500 proposals on 16 connections 100 are taken, and a new resident begins again"
+    with scenarios {
+  set_time_limit(5m)
+  with_server(() => {
+    Block { manager, residents } = drawn_in_order(["S1", "S2"], two_neighbors())
+    replies = tasks
+      .map_index(16, connection => {
+        List.filled_by((500 - connection).ceil_div(16), _ => propose(residents["13"], swap_move))
+      })
+      .flat_map(it => it)
+
+    expect replies.count(reply => reply.status() == 201) == 100
+    expect replies.count(reply => is_over_limit(reply)) == 400
+    expect residents["12"].get("/moves").int_at("moves.size") == 100
+    expect decline(residents["12"], 1).status() == 200
+    expect decline(residents["13"], 2).status() == 200
+    expect is_over_limit(propose(residents["13"], swap_move))
+
+    expect manager.delete("/apartments/13/resident").status() == 204
+    expect propose(move_in(manager, "newcomer", "13"), swap_move).int_at("number") == 101
   })
 }
