@@ -64,6 +64,24 @@ pub fn acceptances_are_own(before: State, after: State, account: Str) -> Bool {
   })
 }
 
+// A change adds one move at most. The first to accept it is its proposer.
+pub fn new_moves_are_counted(before: State, after: State) -> Bool {
+  after.moves.all_changes(before.moves, (number, earlier, later) => {
+    if earlier is not none { return true }
+    proposer = (later else return true).accepted.first() else return false
+    number == before.moves.size() + 1
+      and before.proposals_of(proposer) + 1 == after.proposals_of(proposer)
+      and after.proposals_of(proposer) <= 100
+  })
+}
+
+pub fn counts_are_kept(before: State, after: State, account: Str) -> Bool {
+  after.proposals.all_changes(before.proposals, (apartment, earlier, later) => {
+    count = later else return after.resident_of(apartment) is none
+    count == (earlier else 0) + 1 and before.resident_of(apartment) == account
+  })
+}
+
 // Each space that's held, and by whom.
 fn held_spaces(state: State) -> List<(Name, Text)> {
   state.vehicles.all().to_list().flat_map(((apartment, vehicles)) => {

@@ -79,6 +79,7 @@ pub fn Move.is_agreed(self) -> Bool { @parties.all(party => @accepted.has(party.
 // the ballots are for that one. `unlisted` has the `first_standing` of each apartment that was
 // deleted once that could no longer be entered, in case it's listed again. `vehicles` is who parks
 // where now, and has no row for an apartment with none. `moves` is by number, from 1.
+// `proposals` is how many of those count against each apartment's limit.
 pub type State {
   garages: store.Table<Text, Garage> = store.Table(),
   pub apartments: store.Table<Text, Apartment> = store.Table(),
@@ -92,6 +93,7 @@ pub type State {
   pub vehicles: store.Table<Text, List<Parked>> = store.Table(),
   pub moves: store.Table<Int, Move> = store.Table(),
   lapsed_through: store.Table<Text, Int> = store.Table(),
+  pub proposals: store.Table<Text, Int> = store.Table(),
 }
 
 pub State is store.Tables
@@ -165,6 +167,8 @@ pub fn State.set_vehicles(edit self, apartment: Str, take vehicles: List<Parked>
   @lapse_moves_of(apartment)
   if vehicles.is_empty() { @vehicles.remove(apartment) } else { @vehicles.put(apartment, vehicles) }
 }
+
+pub fn State.proposals_of(self, apartment: Str) -> Int { @proposals.get(apartment) else 0 }
 
 // This saves one number, and edits no move. A neighbor can propose any number of them, and that
 // mustn't make it slow, or impossible, to publish a draw or to remove an account.
@@ -420,6 +424,18 @@ pub State is saved_state.Stored {
       parking_rules.acceptances_are_own(before, after, tx.user_id),
     )
     proved require kept_acceptances
+
+    kept_limit = tx.keeps_rule(
+      "each new move counts as one of its proposer's 100",
+      parking_rules.new_moves_are_counted(before, after),
+    )
+    proved require kept_limit
+
+    kept_counts = tx.keeps_rule(
+      "a count of proposals only rises by its own resident, until a draw or their removal",
+      not basis_is_same or parking_rules.counts_are_kept(before, after, tx.user_id),
+    )
+    proved require kept_counts
 
     if not (basis_is_same and after.vehicles.all_changes(before.vehicles, (_, _, _) => false)) {
       tx.guard_rule("no space is held twice", parking_rules.no_space_twice(after))

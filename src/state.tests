@@ -270,8 +270,13 @@ fn with_parking() -> State {
   state
 }
 
+fn count_proposal(edit state: State, apartment: Str) {
+  state.proposals.put(apartment, state.proposals_of(apartment) + 1)
+}
+
 // Saves move 1 as done, and gives each of its parties what it says.
 fn complete(edit state: State, parties: List<Holding>, accepted: List<Text>) {
+  if not state.moves.has(1) { count_proposal(edit state, accepted[0]) }
   state.moves.put(1, Move { parties, accepted, progress: :done })
   for party in parties { state.set_vehicles(party.apartment, party.vehicles) }
 }
@@ -361,6 +366,34 @@ test "a move keeps its terms, and only changes while it's pending" {
   expect not is_allowed(with_proposal(), "bob", state => complete(edit state, other_terms, [
     "11", "12",
   ]))
+}
+
+fn add_move(edit state: State) {
+  state.moves.insert(state.moves.size() + 1, Move { parties: sharing, accepted: ["11"] })
+}
+
+test "each new move counts as one of its proposer's 100" {
+  var before = with_proposal()
+  before.proposals.put("11", each(99, 100))
+  moves = each(1, 2)
+  counted: List<Text> = each([], ["11"], ["12"], ["11", "12"])
+  is_right = before.proposals_of("11") == 99 and moves == 1 and counted == ["11"]
+  expect is_right == is_allowed(before, "ann", state => {
+    for _ in 0..moves { add_move(edit state) }
+    for apartment in counted { count_proposal(edit state, apartment) }
+  })
+}
+
+test "a count of proposals doesn't begin again while its resident and the parking stay" {
+  var before = with_proposal()
+  before.proposals.put("11", 100)
+  caller = each("ann", "manager", "")
+  expect not is_allowed(before, caller, state => state.proposals.remove("11"))
+  expect not is_allowed(before, caller, state => state.proposals.put("11", 1))
+  expect is_allowed(before, "manager", state => {
+    state.residences.remove("11")
+    state.proposals.remove("11")
+  })
 }
 
 test "parking starts afresh only from a draw, which ends what was accepted before" {
