@@ -33,6 +33,7 @@
 13. A move happens whole or not at all, and never alters a record or a standing.
 14. While my vehicles are within my allowance, the manager's setting it drops none of them.
 15. Setting my neighbor's allowance never drops a vehicle of mine.
+16. However many moves a neighbor sends, my ballot is taken and I can list my moves.
 
 Rules 1, 3 and 4 hold of the parking between draws, as well as of a draw's result.
 
@@ -85,7 +86,7 @@ Rules 1, 3 and 4 hold of the parking between draws, as well as of a draw's resul
 - Names of spaces and apartments are 1 to 24 ASCII letters, digits or hyphens, and case matters.
 - Each account may replay 20 times an hour.
 - A proposal that can be read is refused in this order: 403 for the manager, `no_draw`, 403 if it leaves
-  out the proposer, 400, and then the other 409s. A seventh vehicle is `over_allowance`, and not a 400.
+  out the proposer, 400, the other 409s, and then 429. A seventh vehicle is `over_allowance`, and not a 400.
 - A new resident inherits the apartment's trust, and so does an apartment that's deleted and listed again.
 - `bay_needed`, or who is served, may give away an approval that no record shows yet.
 - Sharing one pair gives two apartments no right to share another, or the same one again later.

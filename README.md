@@ -109,6 +109,11 @@ party's vehicles or spaces change, a party's account is removed, or parking star
 that isn't pending gets 409 `move_over`. Anyone but a party gets 404, and the manager gets 403. Moves
 work during a draw too, and don't count toward a standing.
 
+**An apartment may propose 100 moves,** whatever becomes of them. After that, a proposal that would have
+been taken gets 429 `too_many_moves`, though the apartment can still accept and decline. Refused
+proposals don't count, and nor do moves from before there was a limit. The count begins again when
+parking starts afresh, or the apartment's account is removed.
+
 **Waiting vehicles are served** after every change, one at a time. Approved needs go first, then
 apartments that now hold fewer spaces, then the record's order, then others by name, and then each
 apartment's own list. A vehicle takes the first spare space on the map that its apartment could get by
@@ -269,6 +274,9 @@ is still open.
   Only an apartment's own account accepts for it.
 - A move's terms never change, and one that's done or declined stays so. Nobody can answer a move
   while it's lapsed, but that it lapses when it should, and stays lapsed, is only tested.
+- Each new move adds one to its proposer's count, which can't go past 100. Until parking starts afresh,
+  only your own account raises your count, and only its removal ends it. That the count does then begin
+  again, and that you aren't refused before 100, are only tested.
 
 **Checked at every change to the data,** and not proved:
 - A record comes from the seed that was committed to.

@@ -144,6 +144,7 @@ pub fn vacate(edit state: State, edit tx: Tx, manager: Staff<Text>, apartment: S
   if state.resident_of(apartment) is some(account) {
     members.remove_account(edit tx, account, members.as_staff(manager), database)
     state.lapse_moves_of(apartment)
+    state.proposals.remove(apartment)
     if state.takes_ballots(tx.now) {
       _ = state.draws.update(state.draws.size(), draw => { draw.replaced.add(apartment) })
     }

@@ -36,6 +36,7 @@ pub fn start_afresh(edit state: State, start: Start) {
   for apartment in state.apartments.all().keys() {
     state.vehicles.remove(apartment)
     state.lapse_moves_of(apartment)
+    state.proposals.remove(apartment)
   }
 
   for holding in start.holdings {

@@ -51,6 +51,9 @@ fn list(viewer: MaybeStaff<Text>, request: Request) -> MoveList {
   })
 }
 
+// Moves are kept for good, so without a limit one resident could fill the server's memory.
+const max_proposals = 100
+
 data Proposal is Json { apartments: List<Holding> }
 
 fn propose(caller: SignedIn<Text>, request: Request, form: Proposal) -> Response {
@@ -62,6 +65,12 @@ fn propose(caller: SignedIn<Text>, request: Request, form: Proposal) -> Response
     }
 
     proposal.check(current, form.apartments)
+    proposed = state.proposals_of(proposer)
+    if proposed >= max_proposals {
+      fail error.new(429, "You may propose more after the next draw.", code: "too_many_moves")
+    }
+
+    state.proposals.put(proposer, proposed + 1)
     number = state.moves.size() + 1
     var move = Move { parties: form.apartments, accepted: [proposer] }
     if move.is_agreed() {

@@ -170,8 +170,8 @@ pub fn State.set_vehicles(edit self, apartment: Str, take vehicles: List<Parked>
 
 pub fn State.proposals_of(self, apartment: Str) -> Int { @proposals.get(apartment) else 0 }
 
-// This saves one number, and edits no move. A neighbor can propose any number of them, and that
-// mustn't make it slow, or impossible, to publish a draw or to remove an account.
+// This saves one number, and edits no move. There may be a great many of them, and that mustn't
+// make it slow, or impossible, to publish a draw or to remove an account.
 pub fn State.lapse_moves_of(edit self, apartment: Str) {
   @lapsed_through.put(apartment, @moves.size())
 }
