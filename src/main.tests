@@ -2162,3 +2162,33 @@ test "of 500 proposals on 16 connections 100 are taken, and a new resident begin
     expect propose(move_in(manager, "newcomer", "13"), swap_move).int_at("number") == 101
   })
 }
+
+// ## Standings with several cars
+
+test "an apartment that wants one space for both its cars doesn't win it every year"
+    with scenarios {
+  with_server(() => {
+    entries: List<Entry> = [entered("11", "S1,S1"), entered("12", "S1 S2")]
+    block = drawn_in_order(["S1", "S2", "S3"], entries)
+    expect parking_shown(block.manager) == "11=S1,S3 12=S2 | "
+    expect standings_shown(block.manager) == "11=first_choice 12=top_five"
+
+    _ = draw_with(block, entries)
+    expect parking_shown(block.manager) == "11=S2,S3 12=S1 | "
+    expect standings_shown(block.manager) == "11=leftover 12=first_choice"
+  })
+}
+
+test "the record shows a miss to the apartment's own car, though it doesn't count" with scenarios {
+  with_server(() => {
+    all = "S1 S2 S3 S4 S5 S6"
+    entries: List<Entry> = [entered("11", "{all},{all},{all},{all}"), entered("12", "{all},{all}")]
+    manager = drawn_in_order(["S1", "S2", "S3", "S4", "S5", "S6"], entries).manager
+    expect parking_shown(manager) == "11=S1,S2,S3,S4 12=S5,S6 | "
+    expect standings_shown(manager) == "11=first_choice 12=top_five"
+
+    published = manager.get("/draws/1/record")
+    expect published.int_at("outcome.placements.5.missed.size") == 5
+    expect manager.post("/replay", published.json_at("inputs")).body == published.body
+  })
+}
