@@ -195,7 +195,7 @@ pub fn standings(inputs: Inputs, placements: [Placement]) -> Map<Text, Standing>
   var found = Map<Text, Standing>()
   for entry in inputs.entries {
     own = placements.filter(it => it.apartment == entry.apartment)
-    each_did = own.map(it => standing(inputs.garage, entry, it.vehicle, it.space))
+    each_did = own.map(it => standing(inputs.garage, entry, it.vehicle, it.space, own))
     worst = worst_first.first_where(it => each_did.has(it)) else panic("it has no vehicle")
     found[entry.apartment] = if own.all(it => it.space is none) { :no_space } else { worst }
   }
@@ -203,11 +203,13 @@ pub fn standings(inputs: Inputs, placements: [Placement]) -> Map<Text, Standing>
   found
 }
 
-fn standing(garage: Garage, entry: Entry, number: Size, space: Name?) -> Standing {
+fn standing(garage: Garage, entry: Entry, number: Size, space: Name?, own: [Placement]) -> Standing {
   given = space else return :vehicle_left_out
   bays = garage.spaces.filter(it => it.accessible).map(it => it.name)
   was_owed_bay = entry.approved_need and number == 0 and bays.has(given)
-  ranking = entry.vehicles[number].choices.filter(name => bays.has(name) or not was_owed_bay)
+  ranking = entry.vehicles[number].choices
+    .filter(name => bays.has(name) or not was_owed_bay)
+    .filter(name => name == given or own.all(it => it.space != name))
   if ranking.is_empty() { return :first_choice }
 
   match ranking.find(given) else return :leftover {

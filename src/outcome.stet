@@ -34,6 +34,14 @@ pub data Outcome is Json {
 
 // How each apartment that took part did, which is how its worst placed vehicle did.
 pub fn Outcome.standings(self) -> Map<Text, Standing> {
+  // Nobody is put ahead unless one of their vehicles has no space, or missed one that none of their
+  // others got.
+  claim every apartment: Text {
+    if result.get(apartment) is some(standing) and standing != :first_choice {
+      any placement in @placements { placement.apartment == apartment and @lost_out(placement) }
+    }
+  }
+
   parked = Set.of(@placements.filter(it => it.space is not none).map(it => it.apartment))
   var standings = Map<Text, Standing>()
   for placement in @placements {
@@ -43,6 +51,16 @@ pub fn Outcome.standings(self) -> Map<Text, Standing> {
   }
 
   standings
+}
+
+spec fn Outcome.lost_out(self, placement: Placement) -> Bool {
+  placement.space is none or any miss in placement.missed {
+    every other in @placements {
+      other.apartment != placement.apartment
+        or other.vehicle == placement.vehicle
+        or other.space != miss.space
+    }
+  }
 }
 
 fn Placement.standing(self) -> Standing {
