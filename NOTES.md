@@ -34,6 +34,7 @@
 14. While my vehicles are within my allowance, the manager's setting it drops none of them.
 15. Setting my neighbor's allowance never drops a vehicle of mine.
 16. However many moves a neighbor sends, my ballot is taken and I can list my moves.
+17. Losing a choice to my own vehicle never puts me ahead next year.
 
 Rules 1, 3 and 4 hold of the parking between draws, as well as of a draw's result.
 
@@ -56,7 +57,9 @@ Rules 1, 3 and 4 hold of the parking between draws, as well as of a draw's resul
   to year. That vehicle gets a bay if it can, even if it ranked an ordinary space higher. If it can't,
   it's still promised room before any vehicle without a need.
 - An apartment's vehicles choose in the order of its ballot, and its worst placed one sets its
-  standing. Ordinary spaces that were missed because a bay was promised don't count against that.
+  standing. Ordinary spaces that were missed because a bay was promised don't count against that, and
+  nor does one that it got for another vehicle, whatever reason the record gives. A standing is fixed
+  when its draw is published, so those from earlier releases may count such a miss.
 - An apartment that ranked nothing and got its spaces counts as having had its first choice. A draw
   that was canceled, or had no ballots, doesn't count as the building's first.
 - A standing goes with the apartment's name. A new resident has it, and after the first draw so does

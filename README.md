@@ -172,7 +172,7 @@ can give up that apartment's spaces by a move, though everyone then sees the mov
    (none of its choices), `lower_choice`, `top_five`, `first_choice`. Among equals, the lowest
    SHA-256 of `SEED:APARTMENT` goes first. An apartment's `last_year` comes from the last published
    draw that it took part in, however old. If there's none, it's what the manager entered, or else
-   `first_choice`.
+   `first_choice`. A choice that went to another of its own vehicles doesn't count as missed.
 3. **Room.** In that order, each approved need is promised an accessible bay, if it can have one
    along with those promised already. Ordinary room is then promised in the same way: to needs that
    no bay was left for, to first vehicles, to second vehicles, and so on. A vehicle with no promise
@@ -238,6 +238,8 @@ Nor does it look at the record's order, its reasons for a miss, or its list of s
 - In a record's inputs, no two spaces have the same name, and nor do two apartments.
 - Sorting the apartments for a draw lists each once, with the worst `last_year` first. Finding each
   `last_year`, ordering equals by the seed, and that the draw then uses this order are only tested.
+- A draw leaves you worse than `first_choice` only if one of your vehicles got no space, or missed a
+  choice that none of your others got. Which standing you then get is only tested.
 - Trimming trust for the record keeps a neighbor whom you named if, and only if, they named you too.
   That every published record is trimmed is only tested.
 - A saved ballot is opened only for the account that it's saved under, or by the job that works out

@@ -34,6 +34,8 @@ pub data Outcome is Json {
 
 // How each apartment that took part did, which is how its worst placed vehicle did.
 pub fn Outcome.standings(self) -> Map<Text, Standing> {
+  claim every placement in @placements { result.has(placement.apartment) }
+
   // Nobody is put ahead unless one of their vehicles has no space, or missed one that none of their
   // others got.
   claim every apartment: Text {
@@ -45,7 +47,7 @@ pub fn Outcome.standings(self) -> Map<Text, Standing> {
   parked = Set.of(@placements.filter(it => it.space is not none).map(it => it.apartment))
   var standings = Map<Text, Standing>()
   for placement in @placements {
-    standing = if parked.has(placement.apartment) { placement.standing() } else { :no_space }
+    standing = if parked.has(placement.apartment) { @standing_of(placement) } else { :no_space }
     edit worst = standings.get_or_insert(placement.apartment, standing)
     if Int(standing) > Int(worst) { worst = standing }
   }
@@ -63,13 +65,20 @@ spec fn Outcome.lost_out(self, placement: Placement) -> Bool {
   }
 }
 
-fn Placement.standing(self) -> Standing {
-  if @space is none { return :vehicle_left_out }
+fn Outcome.standing_of(self, placement: Placement) -> Standing {
+  if placement.space is none { return :vehicle_left_out }
+
+  others = @placements.filter(
+    it => it.apartment == placement.apartment and it.vehicle != placement.vehicle
+  )
 
   // A vehicle that was promised a bay could never have had an ordinary space, so ranking some
-  // earns it nothing.
-  misses = @missed.count(miss => miss.reason != :not_accessible)
+  // earns it nothing. Nor does ranking one that its apartment got anyway.
+  misses = placement.missed.count(miss => {
+    miss.reason != :not_accessible and others.all(other => other.space != miss.space)
+  })
+
   if misses == 0 { return :first_choice }
-  if @choice is none { return :leftover }
+  if placement.choice is none { return :leftover }
   if misses < 5 { :top_five } else { :lower_choice }
 }

@@ -30,3 +30,10 @@ test "ranking nothing, or spaces that were never possible, earns no favor" {
   expect standing_after([placed(0, is_ranked: false)]) == :first_choice
   expect standing_after([placed(9, reason: :not_accessible)]) == :first_choice
 }
+
+test "missing a space that the apartment got for another vehicle earns no favor, for any reason" {
+  other = Placement { apartment: "11", vehicle: 1, space: "B" }
+  missing = placed(1, is_ranked: each(true, false), reason: each(Refusal.all))
+  expect standing_after([missing, other]) == :first_choice
+  expect standing_after([placed(1), Placement { ..other, apartment: "12" }]) == :top_five
+}
