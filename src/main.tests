@@ -2192,3 +2192,31 @@ test "the record shows a miss to the apartment's own car, though it doesn't coun
     expect manager.post("/replay", published.json_at("inputs")).body == published.body
   })
 }
+
+// ## Keeping bays for approved needs
+
+fn with_need(entry: Entry) -> Entry { Entry { ..entry, approved_need: true } }
+
+test "an approved apartment can't pass its bay to its other car while a need lacks one"
+    with scenarios {
+  with_server(() => {
+    entries: List<Entry> = [with_need(entered("11", "A1,S1")), entered("13", "S2")]
+    Block { manager, residents } = drawn_in_order(["A1", "A2", "S1", "S2"], entries)
+    expect parking_shown(manager) == "11=A1,S1 13=S2 | A2"
+    if each(true, false) {
+      approve(manager, "13")
+      for move in ["11=A2,A1", "11=S1,A1"] {
+        expect conflict_of(propose(residents["11"], move)) == "bay_needed"
+      }
+
+      expect proposed(residents["11"], "11=A2,S1") == "done"
+      expect proposed(residents["13"], "13=A1") == "done"
+    } else {
+      expect proposed(residents["11"], "11=A2,A1") == "done"
+
+      // The ordinary car held A1 before this need was approved, so it may stay.
+      approve(manager, "13")
+      expect proposed(residents["11"], "11=S1,medium:A1") == "done"
+    }
+  })
+}

@@ -203,7 +203,13 @@ pub fn standings(inputs: Inputs, placements: [Placement]) -> Map<Text, Standing>
   found
 }
 
-fn standing(garage: Garage, entry: Entry, number: Size, space: Name?, own: [Placement]) -> Standing {
+fn standing(
+  garage: Garage,
+  entry: Entry,
+  number: Size,
+  space: Name?,
+  own: [Placement],
+) -> Standing {
   given = space else return :vehicle_left_out
   bays = garage.spaces.filter(it => it.accessible).map(it => it.name)
   was_owed_bay = entry.approved_need and number == 0 and bays.has(given)
