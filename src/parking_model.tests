@@ -72,9 +72,11 @@ pub fn verdict(before: Occupancy, parties: [Holding], needs_account: Bool = true
   for apartment, household in after.households {
     for at, vehicle in household.vehicles {
       space = space_named(after, vehicle.space) else continue
-      gains_bay = space.accessible and holder_of(before, space.name) != apartment
+      was_at = before.households[apartment].vehicles.find_where(it => it.space == space.name)
+      is_gained = was_at is none or (household.approved_need and was_at == 0)
       is_need = household.approved_need and at == 0
-      if gains_bay and not is_need and is_wanted(after, space) { return "bay_needed" }
+      if is_need or not is_gained { continue }
+      if space.accessible and is_wanted(after, space) { return "bay_needed" }
     }
   }
 

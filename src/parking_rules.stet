@@ -1,6 +1,6 @@
 // What a change may do to the parking, for `State.rules`. These share no code with the moves and
 // the serving that they judge.
-import ./garage { Name }
+import ./garage { CarSize, Name }
 import ./occupancy { Basis, Parked }
 import ./state { Move, State }
 
@@ -119,4 +119,38 @@ pub fn pairs_are_agreed(before: State, after: State, is_afresh: Bool) -> Bool {
 
 fn named(basis: Basis, apartment: Str, neighbor: Str) -> Bool {
   basis.trusts.get(apartment) is some(names) and names.any(name => name == neighbor)
+}
+
+fn is_approved(state: State, apartment: Str) -> Bool {
+  state.apartments.get(apartment)?.approved_need == true
+}
+
+// The spaces that vehicles with no approved need came to hold, each with its apartment.
+fn ordinary_gains(before: State, after: State) -> List<(Name, Text)> {
+  after.vehicles.all().to_list().flat_map(((apartment, later)) => {
+    needs = if is_approved(after, apartment) { 1 } else { 0 }
+    earlier = before.vehicles_of(apartment)
+    had = earlier[min(needs, earlier.size)..].filter_map(vehicle => vehicle.space)
+    has = later[min(needs, later.size)..].filter_map(vehicle => vehicle.space)
+    has.filter(space => not had.has(space)).map(space => (space, apartment))
+  })
+}
+
+// Each approved need that isn't in one of these bays, by its apartment.
+fn unmet_needs(state: State, bays: Map<Name, CarSize>) -> List<(Text, CarSize)> {
+  state.vehicles.all().to_list().filter_map(((apartment, vehicles)) => {
+    first = try vehicles.first()
+    has_bay = first.space is some(space) and bays.has(space)
+    if is_approved(state, apartment) and not has_bay { (apartment, first.size) } else { none }
+  })
+}
+
+pub fn needed_bays_are_kept(before: State, after: State) -> Bool {
+  garage = (after.basis() else return true).garage
+  bays = Map.of(garage.spaces.filter(space => space.accessible), bay => (bay.name, bay.size))
+  unmet = unmet_needs(after, bays)
+  ordinary_gains(before, after).all(((space, _)) => {
+    bay = bays.get(space) else return true
+    not unmet.any(((_, size)) => size.fits_in(bay))
+  })
 }

@@ -444,6 +444,10 @@ pub State is saved_state.Stored {
         "a pair is shared only by agreement",
         parking_rules.pairs_are_agreed(before, after, is_afresh: not basis_is_same),
       )
+      tx.guard_rule(
+        "between draws, no ordinary vehicle gains what an approved need lacks",
+        not basis_is_same or parking_rules.needed_bays_are_kept(before, after),
+      )
     }
 
     if not tx.skips_proof {

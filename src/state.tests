@@ -1,8 +1,11 @@
 // These tests break each rule in `State.rules` on purpose. The routes never do, so nothing else
 // would notice if a rule were weakened or removed.
+import random
 import ./garage { CarSize, Pair, Space }
 import ./holdings
 import ./order
+import ./parking_model
+import ./proposal
 
 fn is_allowed(before: State, user_id: Str, make_edit: fn(edit State)) -> Bool {
   role = if user_id == "manager" { manager_role } else { 0 }
@@ -408,4 +411,70 @@ test "parking starts afresh only from a draw, which ends what was accepted befor
     state.records.put(2, record_for([]))
     state.set_basis(basis)
   })
+}
+
+// Each apartment's account has its name.
+fn saved(world: Occupancy) -> State {
+  var state = State {}
+  state.set_basis(world.basis)
+  for name, household in world.households {
+    allowance = Allowance.of(household.allowance) else panic("a test's allowance is in range")
+    state.apartments.put(name, Apartment { allowance, approved_need: household.approved_need })
+    state.residences.put(name, :joined(name))
+    state.set_vehicles(name, household.vehicles)
+  }
+
+  state
+}
+
+// Saves the move that the first party proposed, as the last one accepts it.
+fn may_complete(world: Occupancy, parties: List<Holding>) -> Bool {
+  var before = saved(world)
+  accepted: List<Text> = parties.map(party => party.apartment)
+  before.moves.put(1, Move { parties, accepted: accepted[..accepted.size - 1] })
+  is_allowed(before, accepted[accepted.size - 1], state => complete(edit state, parties, accepted))
+}
+
+// 11 has two cars, and 12 has one, which is large. Both are approved, and only A1 is a bay that
+// 12 fits.
+fn two_needs(cars_at_11: List<Parked>) -> Occupancy {
+  spaces = [
+    Space { name: "A1", size: :large, accessible: true },
+    Space { name: "A2", size: :small, accessible: true },
+    Space { name: "S1", size: :large },
+    Space { name: "S2", size: :large },
+  ]
+
+  household = Household { allowance: 2, approved_need: true, has_resident: true, vehicles: [] }
+  var households = Map<Name, Household>()
+  households["11"] = Household { ..household, vehicles: cars_at_11 }
+  households["12"] = Household { ..household, vehicles: car("S2", :large) }
+  Occupancy {
+    basis: Basis { draw: 1, garage: Garage { spaces }, order: [], trusts: Map() },
+    households,
+  }
+}
+
+test "no ordinary vehicle gains a bay that a need lacks, even from its own apartment" {
+  bay_second = [Holding { apartment: "11", vehicles: car("A2") + car("A1") }]
+  expect not may_complete(two_needs(car(each("A1", "A2")) + car("S1")), bay_second)
+  expect may_complete(two_needs(car("S1") + car("A1")), bay_second)
+
+  bay_first = [Holding { apartment: "11", vehicles: car("A1") + car("A2") }]
+  expect may_complete(two_needs(car("A2") + car("S1")), bay_first)
+}
+
+test "no move that's let through breaks a rule, and nor does the serving after it" {
+  set_time_limit(120s)
+  var rng = random.new(3), done = 0
+  for _ in 0..6_000 {
+    world = parking_model.random_occupancy(edit rng)
+    proposer = rng.choice(world.households.keys()) else panic("there's always an apartment")
+    parties = parking_model.random_move(edit rng, world, proposer)
+    proposal.check(world, parties) catch _ { continue }
+    expect may_complete(world, parties)
+    done += 1
+  }
+
+  expect done > 2_000
 }
