@@ -10,7 +10,7 @@
 ## Rules that must always hold
 1. I'm never given a space that my vehicle doesn't fit.
 2. My approved need for an accessible bay is met before anyone without one is served. Between draws,
-   that means that nobody without one gains a bay that my vehicle fits, while it has none.
+   that means that no ordinary vehicle gains a bay that mine fits, while it has none.
 3. I only share a blocking pair with my own apartment, with a neighbor whom I named and who named me,
    or, between draws, with one who accepted that with me in a move.
 4. Nobody else is given my space, and each of my vehicles is in the result exactly once.
@@ -93,8 +93,7 @@ Rules 1, 3 and 4 hold of the parking between draws, as well as of a draw's resul
 - A new resident inherits the apartment's trust, and so does an apartment that's deleted and listed again.
 - `bay_needed`, or who is served, may give away an approval that no record shows yet.
 - Sharing one pair gives two apartments no right to share another, or the same one again later.
-- An apartment gains a bay only if it didn't hold that bay just before, so it may put another of its
-  vehicles in one that it holds. An approved apartment with no vehicles has no need.
+- An approved apartment with no vehicles has no need.
 - Reordering an apartment's vehicles changes them, so its pending moves lapse. They also lapse if it
   gives up a space and is served the same one at once. Being listed unchanged in a done move lapses none.
 - A move's parties are apartments, so a new resident sees the moves of the one before.

@@ -104,7 +104,11 @@ gets a 409, both when it's proposed and at the last acceptance, where a refusal 
 | `no_trust` | Two apartments newly share a pair, and they're neither both parties nor named each other in the record |
 | `bay_needed` | An apartment gains a bay for a vehicle with no approved need, while an approved need that fits it has no bay |
 
-Current approvals count, each for its apartment's first vehicle. A pending move is `lapsed` once a
+Current approvals count, each for its apartment's first vehicle, and any other vehicle is ordinary. A bay
+that passes from an apartment's approved vehicle to an ordinary one counts as gained, but one that passes
+between its ordinary vehicles doesn't.
+
+A pending move is `lapsed` once a
 party's vehicles or spaces change, a party's account is removed, or parking starts afresh. Answering one
 that isn't pending gets 409 `move_over`. Anyone but a party gets 404, and the manager gets 403. Moves
 work during a draw too, and don't count toward a standing.
@@ -284,6 +288,7 @@ is still open.
 - A record comes from the seed that was committed to.
 - In the parking, every vehicle fits its space, and no space is held twice.
 - Two apartments only come to share a pair if they named each other, or by a move that both accepted.
+- Between draws, no ordinary vehicle gains a bay while an approved need that fits it has none.
 
 **Only tested:**
 - That the draw follows the order, that each vehicle gets its best choice that leaves room, and that

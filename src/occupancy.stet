@@ -83,6 +83,16 @@ pub fn Household.is_over_allowance(self) -> Bool { @vehicles.size > @allowance }
 // Whether the vehicle at this position in its list has an approved need.
 pub fn Household.has_need(self, vehicle: Int) -> Bool { @approved_need and vehicle == 0 }
 
+// The spaces of its vehicles that have no approved need.
+pub fn Household.ordinary_spaces(self) -> List<Name> {
+  var spaces = List<Name>()
+  for at, vehicle in @vehicles {
+    if vehicle.space is some(space) and not @has_need(at) { spaces.push(space) }
+  }
+
+  spaces
+}
+
 // `households` has every apartment that's listed, in the order of their names.
 pub data Occupancy { basis: Basis, households: Map<Name, Household> }
 

@@ -34,7 +34,7 @@ pub fn check(before: Occupancy, parties: [Holding]) {
     fail error.conflict("The neighbor in that pair has to be listed too.", code: "no_trust")
   }
 
-  if takes_a_needed_bay(holders, after, parties) {
+  if takes_a_needed_bay(before, after, parties) {
     fail error.conflict("A vehicle with an approved need fits that bay.", code: "bay_needed")
   }
 }
@@ -75,7 +75,7 @@ pub fn is_party(parties: [Holding], apartment: Str) -> Bool {
   parties.any(party => party.apartment == apartment)
 }
 
-// Here and below, `holders` is who has each space just before the move.
+// Here and in the next, `holders` is who has each space just before the move.
 fn takes_a_space(holders: Map<Name, Name>, parties: [Holding]) -> Bool {
   parties.any(party => party.vehicles.any(vehicle => {
     space = vehicle.space else return false
@@ -96,9 +96,12 @@ fn shares_without_trust(holders: Map<Name, Name>, after: Occupancy, parties: [Ho
   })
 }
 
-fn takes_a_needed_bay(holders: Map<Name, Name>, after: Occupancy, parties: [Holding]) -> Bool {
-  after.needed_bays().any(bay => parties.any(party => {
-    at = party.vehicles.find_where(vehicle => vehicle.space == bay) else return false
-    holders.get(bay) != party.apartment and not after.households[party.apartment].has_need(at)
-  }))
+// An ordinary vehicle gains a space unless one of its apartment's held that just before.
+fn takes_a_needed_bay(before: Occupancy, after: Occupancy, parties: [Holding]) -> Bool {
+  needed = after.needed_bays()
+  parties.any(party => {
+    had = before.households[party.apartment].ordinary_spaces()
+    after.households[party.apartment].ordinary_spaces()
+      .any(space => { needed.has(space) and not had.has(space) })
+  })
 }
