@@ -2220,3 +2220,43 @@ test "an approved apartment can't pass its bay to its other car while a need lac
     }
   })
 }
+
+// A1 is paired with P. After the draw 12 is approved, and 11 gives up A1.
+fn with_paired_bay_freed(has_trust: Bool) -> Block {
+  var entries: List<Entry> = [
+    with_need(entered("11", "A1")),
+    entered("12", "S1"),
+    entered("13", ""),
+    entered("14", ""),
+  ]
+
+  if has_trust {
+    entries[1].trusts = ["14"]
+    entries[3].trusts = ["12"]
+  }
+
+  block = drawn_in_order(["A1", "P", "S1"], entries, [Pair { front: "A1", back: "P" }])
+  expect parking_shown(block.manager) == "11=A1 12=S1 13=- 14=- | P"
+  approve(block.manager, "12")
+  expect proposed(block.residents["11"], "11=") == "done"
+  block
+}
+
+test "the other half of a spare bay's pair is kept while a need lacks that bay" with scenarios {
+  with_server(() => {
+    Block { manager, residents } = with_paired_bay_freed(has_trust: false)
+    expect parking_shown(manager) == "12=S1 13=- 14=- | A1 P"
+    expect conflict_of(propose(residents["13"], "13=P")) == "bay_needed"
+    expect proposed(residents["12"], "12=A1") == "done"
+    expect parking_shown(manager) == "12=A1 13=S1 14=- | P"
+  })
+}
+
+test "the other half of a spare bay's pair goes to a neighbor whom the need trusts" with scenarios {
+  with_server(() => {
+    Block { manager, residents } = with_paired_bay_freed(has_trust: true)
+    expect parking_shown(manager) == "12=S1 13=- 14=P | A1"
+    expect proposed(residents["12"], "12=A1") == "done"
+    expect parking_shown(manager) == "12=A1 13=S1 14=P | "
+  })
+}
