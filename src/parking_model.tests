@@ -76,18 +76,32 @@ pub fn verdict(before: Occupancy, parties: [Holding], needs_account: Bool = true
       is_gained = was_at is none or (household.approved_need and was_at == 0)
       is_need = household.approved_need and at == 0
       if is_need or not is_gained { continue }
-      if space.accessible and is_wanted(after, space) { return "bay_needed" }
+      if not wanting(after, space).is_empty() { return "bay_needed" }
+
+      beside = space_named(after, other_half(after, space.name)) else continue
+      if holder_of(after, beside.name) is not none { continue }
+      for other in wanting(after, beside) {
+        is_trusted = named(after, apartment, other) and named(after, other, apartment)
+        if other != apartment and not is_trusted { return "bay_needed" }
+      }
     }
   }
 
   "ok"
 }
 
-fn is_wanted(world: Occupancy, bay: Space) -> Bool {
-  world.households.any((_, household) => {
+fn other_half(world: Occupancy, space: Name) -> Name? {
+  pair = try world.basis.garage.pairs.first_where(it => it.front == space or it.back == space)
+  if pair.front == space { pair.back } else { pair.front }
+}
+
+// If this is a bay, the apartments whose approved need fits it and has none.
+fn wanting(world: Occupancy, space: Space) -> List<Name> {
+  world.households.keys().filter(apartment => {
+    household = world.households[apartment]
     first = household.vehicles.first() else return false
     has_bay = space_named(world, first.space)?.accessible == true
-    household.approved_need and fits(first.size, bay) and not has_bay
+    space.accessible and household.approved_need and fits(first.size, space) and not has_bay
   })
 }
 

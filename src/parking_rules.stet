@@ -110,11 +110,14 @@ pub fn pairs_are_agreed(before: State, after: State, is_afresh: Bool) -> Bool {
   basis.garage.pairs.all(pair => {
     front = later.get(pair.front) else return true
     back = later.get(pair.back) else return true
-    front == back
-      or (named(basis, front, back) and named(basis, back, front))
+    may_share(basis, front, back)
       or (not is_afresh and earlier.get(pair.front) == front and earlier.get(pair.back) == back)
       or completes_move(before, after, front, back)
   })
+}
+
+fn may_share(basis: Basis, one: Str, other: Str) -> Bool {
+  one == other or (named(basis, one, other) and named(basis, other, one))
 }
 
 fn named(basis: Basis, apartment: Str, neighbor: Str) -> Bool {
@@ -145,12 +148,22 @@ fn unmet_needs(state: State, bays: Map<Name, CarSize>) -> List<(Text, CarSize)> 
   })
 }
 
+// No gain is a bay that an unmet need fits, or keeps one out of such a bay that's spare.
 pub fn needed_bays_are_kept(before: State, after: State) -> Bool {
-  garage = (after.basis() else return true).garage
-  bays = Map.of(garage.spaces.filter(space => space.accessible), bay => (bay.name, bay.size))
-  unmet = unmet_needs(after, bays)
-  ordinary_gains(before, after).all(((space, _)) => {
-    bay = bays.get(space) else return true
-    not unmet.any(((_, size)) => size.fits_in(bay))
+  basis = after.basis() else return true
+  bays = Map.of(basis.garage.spaces.filter(space => space.accessible), bay => (bay.name, bay.size))
+  (unmet, held) = (unmet_needs(after, bays), Map.of_pairs(held_spaces(after)))
+  gains = Map.of_pairs(ordinary_gains(before, after))
+  takes_bay =
+    bays.any((name, bay) => gains.has(name) and unmet.any(((_, size)) => size.fits_in(bay)))
+  halves = basis.garage.pairs.flat_map(pair => [(pair.front, pair.back), (pair.back, pair.front)])
+  shuts_out = halves.any(((half, other)) => {
+    gainer = gains.get(half) else return false
+    bay = bays.get(other) else return false
+    not held.has(other) and unmet.any(((apartment, size)) => {
+      size.fits_in(bay) and not may_share(basis, apartment, gainer)
+    })
   })
+
+  not takes_bay and not shuts_out
 }

@@ -464,6 +464,28 @@ test "no ordinary vehicle gains a bay that a need lacks, even from its own apart
   expect may_complete(two_needs(car("A2") + car("S1")), bay_first)
 }
 
+// As `two_needs`, but the other half of A1's pair is P.
+fn with_bay_paired(cars_at_11: List<Parked>) -> Occupancy {
+  var world = two_needs(cars_at_11)
+  world.basis.garage.spaces.push(Space { name: "P", size: :large })
+  world.basis.garage.pairs.push(
+    each(Pair { front: "A1", back: "P" }, Pair { front: "P", back: "A1" })
+  )
+  world
+}
+
+test "no ordinary vehicle gains a space that shuts a need out of a spare bay" {
+  var world = with_bay_paired(car(each("A2", "P")) + car("S1"))
+  beside_bay = [Holding { apartment: "11", vehicles: car("A2") + car("P") }]
+  expect not may_complete(world, beside_bay)
+  expect may_complete(world, [Holding { apartment: "11", vehicles: car("A1") + car("P") }])
+
+  world.basis.trusts["11"] = ["12"]
+  expect not may_complete(world, beside_bay)
+  world.basis.trusts["12"] = ["11"]
+  expect may_complete(world, beside_bay)
+}
+
 test "no move that's let through breaks a rule, and nor does the serving after it" {
   set_time_limit(120s)
   var rng = random.new(3), done = 0
