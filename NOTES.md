@@ -1,6 +1,10 @@
 # Notes
 
 ## Open questions about the spec
+- **May an approved vehicle pass the kept half of a pair to its apartment's ordinary one?** It may not.
+  The ticket that keeps the other half of a spare bay's pair speaks of an apartment gaining it, and only
+  says of a bay that passing it on counts. But rule 2 is about vehicles, and otherwise two moves would
+  put an ordinary car where one can't. So that gets `bay_needed`, as it would for a bay.
 - **May setting an allowance take a space away?** It doesn't. The ticket that has it drop vehicles from
   the end of the list doesn't name rule 12, so where one of those holds a space, the rule wins. That
   vehicle stays, and the last one that waits goes in its place, though never the first on the list,
@@ -10,7 +14,8 @@
 ## Rules that must always hold
 1. I'm never given a space that my vehicle doesn't fit.
 2. My approved need for an accessible bay is met before anyone without one is served. Between draws,
-   that means that no ordinary vehicle gains a bay that mine fits, while it has none.
+   that means that while it has none, no ordinary vehicle gains a bay that it fits, or a space that
+   shuts me out of a spare one.
 3. I only share a blocking pair with my own apartment, with a neighbor whom I named and who named me,
    or, between draws, with one who accepted that with me in a move.
 4. Nobody else is given my space, and each of my vehicles is in the result exactly once.
@@ -94,6 +99,8 @@ Rules 1, 3 and 4 hold of the parking between draws, as well as of a draw's resul
 - `bay_needed`, or who is served, may give away an approval that no record shows yet.
 - Sharing one pair gives two apartments no right to share another, or the same one again later.
 - An approved apartment with no vehicles has no need.
+- A need may still be shut out of a spare bay by whoever already holds the other half of its pair, or by
+  another approved vehicle that takes that half.
 - Reordering an apartment's vehicles changes them, so its pending moves lapse. They also lapse if it
   gives up a space and is served the same one at once. Being listed unchanged in a done move lapses none.
 - A move's parties are apartments, so a new resident sees the moves of the one before.

@@ -102,16 +102,17 @@ gets a 409, both when it's proposed and at the last acceptance, where a refusal 
 | `over_allowance` | A party has more vehicles than its allowance |
 | `taken` | An apartment that isn't a party holds a space that's named |
 | `no_trust` | Two apartments newly share a pair, and they're neither both parties nor named each other in the record |
-| `bay_needed` | An apartment gains a bay for a vehicle with no approved need, while an approved need that fits it has no bay |
+| `bay_needed` | An ordinary vehicle gains a space that's kept for an approved need |
 
-Current approvals count, each for its apartment's first vehicle, and any other vehicle is ordinary. A bay
-that passes from an apartment's approved vehicle to an ordinary one counts as gained, but one that passes
-between its ordinary vehicles doesn't.
+A pending move is `lapsed` once a party's vehicles or spaces change, a party's account is removed, or
+parking starts afresh. Answering one that isn't pending gets 409 `move_over`. Anyone but a party gets
+404, and the manager gets 403. Moves work during a draw too, and don't count toward a standing.
 
-A pending move is `lapsed` once a
-party's vehicles or spaces change, a party's account is removed, or parking starts afresh. Answering one
-that isn't pending gets 409 `move_over`. Anyone but a party gets 404, and the manager gets 403. Moves
-work during a draw too, and don't count toward a standing.
+**A bay is kept** while an approved need that fits it has no bay. If it's spare, the other half of its
+pair is kept too, except from an apartment that every such need belongs to, or named and was named by in
+the record. Current approvals count, each for its apartment's first vehicle, and any other vehicle is
+ordinary. Nobody loses a kept space that they hold, and it may pass between an apartment's ordinary
+vehicles. But one that passes from its approved vehicle to an ordinary one counts as gained.
 
 **An apartment may propose 100 moves,** whatever becomes of them. After that, a proposal that would have
 been taken gets 429 `too_many_moves`, though the apartment can still accept and decline. Refused
@@ -288,7 +289,8 @@ is still open.
 - A record comes from the seed that was committed to.
 - In the parking, every vehicle fits its space, and no space is held twice.
 - Two apartments only come to share a pair if they named each other, or by a move that both accepted.
-- Between draws, no ordinary vehicle gains a bay while an approved need that fits it has none.
+- Between draws, no ordinary vehicle gains a bay while an approved need that fits it has none. Nor does
+  one gain the other half of such a bay that's spare, unless every such need may share with it.
 
 **Only tested:**
 - That the draw follows the order, that each vehicle gets its best choice that leaves room, and that

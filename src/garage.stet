@@ -32,6 +32,11 @@ pub fn Garage.sizes(self) -> Map<Text, CarSize> {
   Map.of(@spaces, space => (space.name, space.size))
 }
 
+// The other half of each space that's in a pair.
+pub fn Garage.partners(self) -> Map<Name, Name> {
+  Map.of_pairs(@pairs.flat_map(pair => [(pair.front, pair.back), (pair.back, pair.front)]))
+}
+
 pub spec fn Garage.has_distinct_names(self) -> Bool {
   every later in 0..@spaces.size {
     every earlier in 0..later { @spaces[earlier].name != @spaces[later].name }

@@ -123,16 +123,30 @@ pub fn Occupancy.spare_spaces(self) -> List<Space> {
   @basis.garage.spaces.filter(space => not holders.has(space.name))
 }
 
-// Every bay, held or spare, that's large enough for an approved need which has no bay.
-pub fn Occupancy.needed_bays(self) -> Set<Name> {
+// The spaces that are kept for approved needs which have no bay, each with the apartments that may
+// still gain it for an ordinary vehicle. A bay that such a need fits is open to none. While it's
+// spare, the other half of its pair is open to those whom every such need may share with.
+pub fn Occupancy.kept_spaces(self) -> Map<Name, List<Name>> {
   bays = @basis.garage.spaces.filter(space => space.accessible)
   bay_names = Set.of(bays.map(bay => bay.name))
-  unmet = @households.filter_map((_, household) => {
+  unmet = @households.filter_map((apartment, household) => {
     first = try household.vehicles.first()
     has_bay = first.space is some(space) and bay_names.has(space)
-    if household.approved_need and not has_bay { first.size } else { none }
+    if household.approved_need and not has_bay { (apartment, first.size) } else { none }
   })
 
-  smallest = unmet.min_by(size => Int(size)) else return Set()
-  Set.of(bays.filter(bay => smallest.fits_in(bay.size)).map(bay => bay.name))
+  (holders, partners) = (@holders(), @basis.garage.partners())
+  var kept = Map<Name, List<Name>>()
+  for bay_size in CarSize.all {
+    needs = unmet.filter(((_, size)) => size.fits_in(bay_size)).map(((apartment, _)) => apartment)
+    mates = @basis.mates_of(needs.first() else continue)
+    shared_mates = mates.filter(mate => needs.all(need => @basis.mates_of(need).has(mate)))
+    for bay in bays.filter(it => it.size == bay_size) {
+      kept[bay.name] = []
+      half = partners.get(bay.name) else continue
+      if not holders.has(bay.name) and not kept.has(half) { kept[half] = shared_mates }
+    }
+  }
+
+  kept
 }

@@ -34,8 +34,8 @@ pub fn check(before: Occupancy, parties: [Holding]) {
     fail error.conflict("The neighbor in that pair has to be listed too.", code: "no_trust")
   }
 
-  if takes_a_needed_bay(before, after, parties) {
-    fail error.conflict("A vehicle with an approved need fits that bay.", code: "bay_needed")
+  if takes_a_kept_space(before, after, parties) {
+    fail error.conflict("That space is kept for an approved need.", code: "bay_needed")
   }
 }
 
@@ -97,11 +97,12 @@ fn shares_without_trust(holders: Map<Name, Name>, after: Occupancy, parties: [Ho
 }
 
 // An ordinary vehicle gains a space unless one of its apartment's held that just before.
-fn takes_a_needed_bay(before: Occupancy, after: Occupancy, parties: [Holding]) -> Bool {
-  needed = after.needed_bays()
+fn takes_a_kept_space(before: Occupancy, after: Occupancy, parties: [Holding]) -> Bool {
+  kept = after.kept_spaces()
   parties.any(party => {
     had = before.households[party.apartment].ordinary_spaces()
-    after.households[party.apartment].ordinary_spaces()
-      .any(space => { needed.has(space) and not had.has(space) })
+    after.households[party.apartment].ordinary_spaces().any(space => {
+      not had.has(space) and kept.get(space) is some(open_to) and not open_to.has(party.apartment)
+    })
   })
 }

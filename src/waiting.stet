@@ -7,7 +7,9 @@ import ./occupancy { Occupancy }
 pub data Served { apartment: Name, vehicle: Int, space: Name }
 
 // `partner` is the other space of its pair, and `neighbor` is the apartment that holds that.
-data Spare { space: Space, partner: Name?, neighbor: Name? }
+// Once the needs have had their turn, a space that's kept for one has the apartments it's
+// `open_to`.
+data Spare { space: Space, partner: Name?, neighbor: Name?, open_to: List<Name>? = none }
 
 data Serving { current: Occupancy, spare: List<Spare>, served: List<Served> = [] }
 
@@ -23,8 +25,8 @@ pub fn serve(take current: Occupancy) -> List<Served> {
     _ = serving.offer(apartment, 0, only_bays: true) or serving.offer(apartment, 0)
   }
 
-  needed = serving.current.needed_bays()
-  serving.spare.retain(spare => not needed.has(spare.space.name))
+  kept = serving.current.kept_spaces()
+  for edit spare in serving.spare { spare.open_to = kept.get(spare.space.name) }
 
   // An apartment that's served comes up again in the next round.
   for held in 0..max_vehicles_per_apartment {
@@ -52,13 +54,7 @@ fn line_of(current: Occupancy) -> List<Name> {
 }
 
 fn spares_of(current: Occupancy) -> List<Spare> {
-  var partners = Map<Name, Name>()
-  for pair in current.basis.garage.pairs {
-    partners[pair.front] = pair.back
-    partners[pair.back] = pair.front
-  }
-
-  holders = current.holders()
+  (holders, partners) = (current.holders(), current.basis.garage.partners())
   current.spare_spaces().map(space => {
     partner = partners.get(space.name) else return Spare { space, partner: none, neighbor: none }
     Spare { space, partner, neighbor: holders.get(partner) }
@@ -73,6 +69,7 @@ fn Serving.offer(edit self, apartment: Name, vehicle: Int, only_bays: Bool = fal
   mates = @current.basis.mates_of(apartment)
   at = @spare.find_where(spare => {
     if only_bays and not spare.space.accessible { return false }
+    if spare.open_to is some(allowed) and not allowed.has(apartment) { return false }
     parked.size.fits_in(spare.space.size) and mates.has(spare.neighbor else return true)
   }) else return false
 
