@@ -5,6 +5,7 @@ import tasks
 import server/access_test { Customer }
 import server/request_search
 import server/rules
+import server/store
 import server/two_worlds
 import server/verbs { Verbs }
 import server/scenarios {
@@ -2084,11 +2085,15 @@ fn draw_with(block: Block, entries: List<Entry>) -> record.Record {
   record_of(block.manager, draw)
 }
 
-// Holds draw 1, in the order of `entries`. Each is allowed as many spaces as it has cars. Every
-// space is large, and those that begin with A are bays.
+// Those that begin with A are bays.
+fn large_spaces(names: List<Name>) -> List<Space> {
+  names.map(name => Space { name, size: :large, accessible: name.starts_with("A") })
+}
+
+// Holds draw 1, in the order of `entries`. Each is allowed as many spaces as it has cars.
 fn drawn_in_order(names: List<Name>, entries: List<Entry>, pairs: List<Pair> = []) -> Block {
   var block = Block { manager: log_in("manager"), residents: Map() }
-  spaces = names.map(name => Space { name, size: :large, accessible: name.starts_with("A") })
+  spaces = large_spaces(names)
   expect block.manager.put("/garage", json.encode(Garage { spaces, pairs })).status() == 200
   for at, entry in entries {
     name = entry.apartment
@@ -2258,5 +2263,71 @@ test "the other half of a spare bay's pair goes to a neighbor whom the need trus
     expect parking_shown(manager) == "12=S1 13=- 14=P | A1"
     expect proposed(residents["12"], "12=A1") == "done"
     expect parking_shown(manager) == "12=A1 13=S1 14=P | "
+  })
+}
+
+test "an approved need is served a bay, and nothing else, while it's over its allowance"
+    with scenarios {
+  with_server(() => {
+    entries: List<Entry> = [
+      with_need(entered("11", "A1")),
+      entered("12", "S2"),
+      entered("13", "S1"),
+      entered("14", ""),
+    ]
+
+    Block { manager, residents } = drawn_in_order(["A1", "S1", "S2"], entries)
+    set_allowance(manager, "12", 2)
+    expect proposed(residents["12"], "12=-,S2") == "done"
+    approve(manager, "12")
+    set_allowance(manager, "12", 1)
+    expect proposed(residents["13"], "13=") == "done"
+    expect parking_shown(manager) == "11=A1 12=-,S2 14=S1 | "
+    expect proposed(residents["11"], "11=") == "done"
+    expect parking_shown(manager) == "12=A1,S2 14=S1 | "
+    expect conflict_of(propose(residents["12"], "12=A1,S2")) == "over_allowance"
+  })
+}
+
+// Some of State's tables. Any change to State itself would serve whoever can be.
+type Unserved {
+  apartments: store.Table<Text, state.Apartment> = store.Table(),
+  bases: store.Table<Text, Basis> = store.Table(),
+  vehicles: store.Table<Text, List<Parked>> = store.Table(),
+}
+
+Unserved is store.Tables
+
+Unserved is saved_state.Stored {
+  keeps_members = true
+  keeps_jobs = true
+  fn rules(_before: Unserved, _after: Unserved, edit _tx: saved_state.Tx) {}
+}
+
+// Saves what earlier releases could: approved 12 is over its allowance, and waits while A1 is
+// spare.
+fn save_unserved_need() {
+  earlier = saved_state.Database<Unserved>.new()
+  with saved_state.Store = earlier.open() {
+    earlier.change(rules.no_caller(), (tables, _) => {
+      garage = Garage { spaces: large_spaces(["S1", "S2", "A1"]) }
+      tables.bases.put("garage", Basis { draw: 1, garage, order: [], trusts: Map() })
+      tables.apartments.put("12", state.Apartment { allowance: 1, approved_need: true })
+      tables.vehicles.put("12", cars("-,S2,-"))
+    })
+
+    earlier.close()
+  }
+}
+
+fn main_after_unserved_need() -> u8 {
+  save_unserved_need() catch _ { return 1 }
+  main()
+}
+
+test "a need that an earlier release left waiting gets its bay at the start" with scenarios {
+  settings = ["MANAGER_NAME=manager", "MANAGER_PASSWORD=manager password"]
+  scenarios.run(main_after_unserved_need, settings: settings, () => {
+    expect parking_shown(log_in("manager")) == "12=A1,S2,- | S1"
   })
 }
