@@ -128,11 +128,25 @@ fn next_served(world: Occupancy) -> Holding? {
     for space in spare.filter(it => it.accessible and not is_ordinary) + spare {
       var holding = Holding { apartment, vehicles: world.households[apartment].vehicles }
       holding.vehicles[at].space = space.name
-      if verdict(world, [holding], needs_account: false) == "ok" { return holding }
+
+      // An approved need is served a bay whatever its apartment's allowance is.
+      var judged = copy world
+      if space.accessible and not is_ordinary { judged.households[apartment].allowance = 6 }
+      if verdict(judged, [holding], needs_account: false) == "ok" { return holding }
     }
   }
 
   none
+}
+
+// Whether an approved need waits while a spare bay would take it, with no stranger in its pair.
+pub fn wastes_a_bay(world: Occupancy) -> Bool {
+  spare = world.basis.garage.spaces.filter(space => holder_of(world, space.name) is none)
+  spare.any(bay => wanting(world, bay).any(apartment => {
+    if world.households[apartment].vehicles[0].space is not none { return false }
+    other = holder_of(world, other_half(world, bay.name) else return true) else return true
+    other == apartment or (named(world, apartment, other) and named(world, other, apartment))
+  }))
 }
 
 pub data Deal { parties: List<Holding>, accepted: Set<Name>, status: Text = "pending" }

@@ -14,6 +14,7 @@ test "waiting vehicles get the same spaces as in the model, and then none can be
       served_in_all += 1
     }
 
+    expect not parking_model.wastes_a_bay(after)
     expect after == parking_model.served(before)
     expect serve(after).is_empty()
   }
