@@ -5,11 +5,6 @@
   The ticket that keeps the other half of a spare bay's pair speaks of an apartment gaining it, and only
   says of a bay that passing it on counts. But rule 2 is about vehicles, and otherwise two moves would
   put an ordinary car where one can't. So that gets `bay_needed`, as it would for a bay.
-- **May setting an allowance take a space away?** It doesn't. The ticket that has it drop vehicles from
-  the end of the list doesn't name rule 12, so where one of those holds a space, the rule wins. That
-  vehicle stays, and the last one that waits goes in its place, though never the first on the list,
-  which an approved need is for. The reply is still 204. So an apartment may stay over its allowance
-  until its own move or the next draw, but only while it holds at least that many spaces.
 
 ## Rules that must always hold
 1. I'm never given a space that my vehicle doesn't fit.
@@ -34,7 +29,8 @@
     building's first draw.
 11. Once a new manager is made, no former manager can do anything, even with an invitation that they
     kept.
-12. Between draws, I lose a space only by a move that I accepted, or my apartment's deletion.
+12. Between draws, I lose a space only by a move that I accepted, or my apartment's deletion. Setting
+    an allowance never takes one away.
 13. A move happens whole or not at all, and never alters a record or a standing.
 14. While my vehicles are within my allowance, the manager's setting it drops none of them.
 15. Setting my neighbor's allowance never drops a vehicle of mine.
@@ -82,8 +78,8 @@ Rules 1, 3 and 4 hold of the parking between draws, as well as of a draw's resul
 - Sending an `allowance`, even the same one, drops the apartment's extra vehicles from the end of its
   list, as far as rule 12 lets it. That lapses its pending moves, if any vehicle is dropped, and isn't a
   move. One that's left out or null drops nothing, and nor does a start. Raising it brings nothing back.
-- An apartment isn't served while it has more vehicles than its allowance, since a move that only parked
-  one of them would get `over_allowance`. In older data, it may hold no space at all.
+- An apartment with more vehicles than its allowance is served nothing but a bay for its approved need,
+  which saved data gets at the next start. In older data, it may hold no space at all.
 - An apartment has one account. A manager who lives in the building joins with a second one,
   which stays when they're replaced as manager.
 - An invitation works once, and lasts until a newer one replaces it or a new manager is made. A resident

@@ -122,7 +122,8 @@ parking starts afresh, or the apartment's account is removed.
 **Waiting vehicles are served** after every change, one at a time. Approved needs go first, then
 apartments that now hold fewer spaces, then the record's order, then others by name, and then each
 apartment's own list. A vehicle takes the first spare space on the map that its apartment could get by
-a move alone, even with no account. An approved need takes a bay if it can.
+a move alone, even with no account. An approved need takes a bay if it can, even if its apartment is
+over its allowance.
 
 **Sending an `allowance`** cuts that apartment's vehicles down to that many, from the end of its list,
 even if the allowance is the same as before. If any is dropped, its pending moves lapse. Raising the
@@ -131,7 +132,8 @@ allowance again brings nothing back.
 That never takes a space away. A vehicle that holds one is passed over, and the last one that waits is
 dropped instead, unless it's the first on the list. So an apartment that holds as many spaces as its
 allowance, or more, may stay over it until its own move or the next draw. The reply is still 204, so look
-at `GET /parking`. An apartment isn't served while it's over its allowance.
+at `GET /parking`. While an apartment is over its allowance, it's served nothing but a bay for its
+approved need.
 
 Deleting an apartment drops its vehicles. Removing its resident doesn't.
 

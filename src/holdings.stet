@@ -7,6 +7,7 @@ import server/verbs { Verbs }
 import ./garage { Name }
 import ./occupancy { Holding, Occupancy, Start }
 import ./state { State, database }
+import ./waiting
 
 pub fn add_routes(edit router: http.Router<Text>) { router.read("GET /parking", show) }
 
@@ -56,6 +57,16 @@ pub fn start_from_saved_records() {
     }
 
     start_afresh(edit state, start)
+  })
+}
+
+// Earlier releases didn't serve an approved need whose apartment was over its allowance.
+pub fn serve_saved_needs() {
+  if waiting.serve(database.state().occupancy() else return).is_empty() { return }
+
+  database.change(rules.no_caller(), (state, tx) => {
+    tx.allow_when_full()  // Or else data that a flood of moves has filled would stop the start.
+    state.serve_waiting()
   })
 }
 

@@ -57,6 +57,7 @@ fn main() {
   with saved_state.Store = database.open() {
     accounts.appoint_manager()
     holdings.start_from_saved_records()
+    holdings.serve_saved_needs()
     cores.each(config.core_count(port), _ => {
       http.serve(
         host,

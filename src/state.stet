@@ -211,7 +211,7 @@ fn may_end_a_wait(before: State, after: State) -> Bool {
   not is_same
 }
 
-fn State.serve_waiting(edit self) {
+pub fn State.serve_waiting(edit self) {
   claim every apartment: Text {
     parking_rules.is_only_served((old self).vehicles_of(apartment), @vehicles_of(apartment))
   }

@@ -7,14 +7,14 @@ import ./occupancy { Occupancy }
 pub data Served { apartment: Name, vehicle: Int, space: Name }
 
 // `partner` is the other space of its pair, and `neighbor` is the apartment that holds that.
-// Once the needs have had their turn, a space that's kept for one has the apartments it's
-// `open_to`.
+// `open_to` is set on a space that's still kept for a need once the needs have had their turn.
 data Spare { space: Space, partner: Name?, neighbor: Name?, open_to: List<Name>? = none }
 
 data Serving { current: Occupancy, spare: List<Spare>, served: List<Served> = [] }
 
 // Serves one vehicle at a time, until none can be. It never has to go back to one that it passed
 // over: filling a space only opens another to anyone if it meets a need, and needs come first.
+// An apartment that's over its allowance is served nothing but a bay for its approved need.
 pub fn serve(take current: Occupancy) -> List<Served> {
   line = line_of(current)
   if line.is_empty() { return [] }
@@ -22,7 +22,10 @@ pub fn serve(take current: Occupancy) -> List<Served> {
   var serving = Serving { spare: spares_of(current), current }
   needs = line.filter(apartment => serving.current.households[apartment].approved_need)
   for apartment in needs.sorted_by(it => serving.current.households[it].spaces_held()) {
-    _ = serving.offer(apartment, 0, only_bays: true) or serving.offer(apartment, 0)
+    _ = serving.offer(apartment, 0, only_bays: true)
+    if not serving.current.households[apartment].is_over_allowance() {
+      _ = serving.offer(apartment, 0)
+    }
   }
 
   kept = serving.current.kept_spaces()
@@ -31,9 +34,10 @@ pub fn serve(take current: Occupancy) -> List<Served> {
   // An apartment that's served comes up again in the next round.
   for held in 0..max_vehicles_per_apartment {
     for apartment in line {
-      if serving.current.households[apartment].spaces_held() != held { continue }
+      household = serving.current.households[apartment]
+      if household.spaces_held() != held or household.is_over_allowance() { continue }
 
-      for vehicle in 0..serving.current.households[apartment].vehicles.size {
+      for vehicle in 0..household.vehicles.size {
         if serving.offer(apartment, vehicle) { break }
       }
     }
@@ -42,14 +46,13 @@ pub fn serve(take current: Occupancy) -> List<Served> {
   serving.served
 }
 
-// The apartments that wait, in the record's order and then by name. One that's over its allowance
-// could get no space by a move, so it isn't in line.
+// The apartments that wait, in the record's order and then by name.
 fn line_of(current: Occupancy) -> List<Name> {
   drawn = Set.of(current.basis.order)
   everyone = current.basis.order + current.households.keys().filter(name => not drawn.has(name))
   everyone.filter(apartment => {
     household = current.households.get(apartment) else return false
-    household.spaces_held() < household.vehicles.size and not household.is_over_allowance()
+    household.spaces_held() < household.vehicles.size
   })
 }
 
