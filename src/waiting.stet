@@ -30,6 +30,7 @@ pub fn serve(take current: Occupancy) -> List<Served> {
 
   kept = serving.current.kept_spaces()
   for edit spare in serving.spare { spare.open_to = kept.get(spare.space.name) }
+  serving.spare.retain(spare => spare.open_to != some([]))
 
   // An apartment that's served comes up again in the next round.
   for held in 0..max_vehicles_per_apartment {
