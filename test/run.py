@@ -27,7 +27,7 @@ def start():
     return server
 
 
-def call(token, method, path, body=None):
+def call(token, method, path, body=None, refused=None):
     headers = {"content-type": "application/json"}
     if token:
         headers["authorization"] = f"Bearer {token}"
@@ -35,8 +35,11 @@ def call(token, method, path, body=None):
     request = urllib.request.Request(os.environ["URL"] + path, data, headers, method=method)
     try:
         with urllib.request.urlopen(request, timeout=600) as response:
+            assert refused is None, f"{method} {path} wasn't refused"
             return json.loads(response.read() or "null")
     except urllib.error.HTTPError as refusal:
+        if refusal.code == refused:
+            return json.loads(refusal.read())
         raise AssertionError(f"{method} {path}: {refusal.code} {refusal.read()}") from None
 
 
@@ -226,6 +229,17 @@ def make_largest_move(manager, tokens):
     return sum("space" in it for holding in after["apartments"][:10] for it in holding["vehicles"])
 
 
+def flood_with_moves(manager, tokens):
+    """One apartment proposes the largest move until it's stopped, and a neighbor lists them all."""
+    move = {"apartments": call(manager, "GET", "/parking")["apartments"][:10]}
+    for _ in range(100):
+        call(tokens[1], "POST", "/moves", move)
+    for _ in range(1000):
+        assert call(tokens[1], "POST", "/moves", move, refused=429)["error"] == "too_many_moves"
+    listed = call(tokens[2], "GET", "/moves")["moves"]
+    assert [it["status"] for it in listed] == ["done"] + ["pending"] * 100
+
+
 def lower_every_allowance(manager):
     """Each apartment keeps its spaces, and only a first vehicle still waits."""
     before = call(manager, "GET", "/parking")["apartments"]
@@ -258,6 +272,7 @@ def main():
         audit_parking(manager, record)
         served = make_largest_move(manager, tokens)
         assert served > 0 if is_slow else served == 60, served
+        flood_with_moves(manager, tokens)
         lower_every_allowance(manager)
 
         crowd = entries(garage, 2000, vehicles_each=1, trusted_each=10 if is_slow else 2)
