@@ -117,7 +117,8 @@ vehicles. But one that passes from its approved vehicle to an ordinary one count
 **An apartment may propose 100 moves,** whatever becomes of them. After that, a proposal that would have
 been taken gets 429 `too_many_moves`, though the apartment can still accept and decline. Refused
 proposals don't count, and nor do moves from before there was a limit. The count begins again when
-parking starts afresh, or the apartment's account is removed.
+parking starts afresh, or the apartment's account is removed. No move is ever deleted, so data that an
+earlier release let someone flood stays as large as it was.
 
 **Waiting vehicles are served** after every change, one at a time. Approved needs go first, then
 apartments that now hold fewer spaces, then the record's order, then others by name, and then each
@@ -245,8 +246,8 @@ Nor does it look at the record's order, its reasons for a miss, or its list of s
 - In a record's inputs, no two spaces have the same name, and nor do two apartments.
 - Sorting the apartments for a draw lists each once, with the worst `last_year` first. Finding each
   `last_year`, ordering equals by the seed, and that the draw then uses this order are only tested.
-- A draw leaves you worse than `first_choice` only if one of your vehicles got no space, or missed a
-  choice that none of your others got. Which standing you then get is only tested.
+- The standing that's worked out from your result is `first_choice`, unless one of your vehicles got no
+  space, or missed a choice that none of your others got. Which one you get then is only tested.
 - Trimming trust for the record keeps a neighbor whom you named if, and only if, they named you too.
   That every published record is trimmed is only tested.
 - A saved ballot is opened only for the account that it's saved under, or by the job that works out
@@ -283,16 +284,17 @@ is still open.
   Only an apartment's own account accepts for it.
 - A move's terms never change, and one that's done or declined stays so. Nobody can answer a move
   while it's lapsed, but that it lapses when it should, and stays lapsed, is only tested.
-- Each new move adds one to its proposer's count, which can't go past 100. Until parking starts afresh,
-  only your own account raises your count, and only its removal ends it. That the count does then begin
-  again, and that you aren't refused before 100, are only tested.
+- Each new move adds one to its proposer's count, and no move takes that past 100. Until parking starts
+  afresh, only your own account raises your count, and only its removal ends it. That the count does then
+  begin again, and that you aren't refused before 100, are only tested.
 
 **Checked at every change to the data,** and not proved:
 - A record comes from the seed that was committed to.
 - In the parking, every vehicle fits its space, and no space is held twice.
 - Two apartments only come to share a pair if they named each other, or by a move that both accepted.
 - Between draws, no ordinary vehicle gains a bay while an approved need that fits it has none. Nor does
-  one gain the other half of such a bay that's spare, unless every such need may share with it.
+  one gain the other half of such a bay that's spare, unless every such need may share with it. For the
+  serving that's saved along with a draw, this is only tested.
 
 **Only tested:**
 - That the draw follows the order, that each vehicle gets its best choice that leaves room, and that
@@ -311,6 +313,8 @@ is still open.
   crashes, and that any other start ends none.
 - That an approval outlasts its resident's account only if the manager says to keep it.
 - That parking starts as the record says, also from saved data, and who sees a move.
+- That no approved need waits while a bay that it could park in is spare, whatever its allowance, and
+  that a start serves one that an earlier release left waiting.
 - That a move is refused when it should be, as for `bay_needed` or `over_allowance`, that approved
   needs are served first, and that nobody waits while a space that they could take stays spare.
   Refusals and the order of serving are compared with a plain model on thousands of small garages, and
