@@ -1,16 +1,10 @@
 # Notes
 
-## Open questions about the spec
-- **May an approved vehicle pass the kept half of a pair to its apartment's ordinary one?** It may not.
-  The ticket that keeps the other half of a spare bay's pair speaks of an apartment gaining it, and only
-  says of a bay that passing it on counts. But rule 2 is about vehicles, and otherwise two moves would
-  put an ordinary car where one can't. So that gets `bay_needed`, as it would for a bay.
-
 ## Rules that must always hold
 1. I'm never given a space that my vehicle doesn't fit.
 2. My approved need for an accessible bay is met before anyone without one is served. Between draws,
    that means that while it has none, no ordinary vehicle gains a bay that it fits, or a space that
-   shuts me out of a spare one.
+   shuts me out of a spare one, even from an approved vehicle of its own apartment.
 3. I only share a blocking pair with my own apartment, with a neighbor whom I named and who named me,
    or, between draws, with one who accepted that with me in a move.
 4. Nobody else is given my space, and each of my vehicles is in the result exactly once.
@@ -18,24 +12,22 @@
    than I did last year. A draw that's marked inexact may have missed that choice.
 6. Until closing, nobody else can read or change my ballot, not even the manager, and nobody can
    learn the seed.
-7. A published record never changes, and replaying it under its version gives the same result. The
-   exception is a version 1 record in which an approved need's room was undecided. That may break
-   rule 2, which outranks this one, so its replay gets a 422.
+7. A published record is never changed or annulled, and replaying it under its version gives the same
+   result. The exception is a version 1 record in which an approved need's room was undecided. That may
+   break rule 2, which outranks this one, so its replay gets a 422.
 8. I'm never left out of a draw while a space that I could use stays empty, and afterwards I never
    wait while a space that I could take stays spare.
 9. If my neighbor's account is removed while a draw is open, I can see that, and the draw doesn't
    close before its deadline.
 10. My standing changes only through a draw that I took part in, or the manager's entry before the
-    building's first draw.
+    building's first draw. Losing a choice to my own vehicle never puts me ahead.
 11. Once a new manager is made, no former manager can do anything, even with an invitation that they
     kept.
-12. Between draws, I lose a space only by a move that I accepted, or my apartment's deletion. Setting
-    an allowance never takes one away.
-13. A move happens whole or not at all, and never alters a record or a standing.
-14. While my vehicles are within my allowance, the manager's setting it drops none of them.
-15. Setting my neighbor's allowance never drops a vehicle of mine.
-16. However many moves a neighbor sends, my ballot is taken and I can list my moves.
-17. Losing a choice to my own vehicle never puts me ahead next year.
+12. Between draws, I lose a space or a vehicle only by a move that I accepted, or my apartment's
+    deletion. The exception is that the manager's setting my own allowance may drop waiting vehicles that
+    are over it.
+13. A move happens whole or not at all.
+14. However many moves a neighbor sends, my ballot is taken and I can list my moves.
 
 Rules 1, 3 and 4 hold of the parking between draws, as well as of a draw's result.
 
@@ -48,7 +40,6 @@ Rules 1, 3 and 4 hold of the parking between draws, as well as of a draw's resul
 - An apartment that sends no ballot gets no space. The record lists the spaces that are left over.
 - An accessible bay may go to someone with no approved need, once the needs are met.
 - A space is in one pair at most, and any other map is refused.
-- A published draw is never annulled.
 - A draw in which a search for room gave up is published, marked `"exact": false`. But if the search
   was for an approved need's bay or room, the draw stays `closed` until the manager cancels it, and
   only the log says why.
@@ -75,11 +66,6 @@ Rules 1, 3 and 4 hold of the parking between draws, as well as of a draw's resul
   `resident_replaced` ahead of `ballots_missing`.
 - A new apartment has an allowance of 1 unless another is sent. After that, an `allowance` or a
   `last_year` that's left out, or is null, stays as it was.
-- Sending an `allowance`, even the same one, drops the apartment's extra vehicles from the end of its
-  list, as far as rule 12 lets it. That lapses its pending moves, if any vehicle is dropped, and isn't a
-  move. One that's left out or null drops nothing, and nor does a start. Raising it brings nothing back.
-- An apartment with more vehicles than its allowance is served nothing but a bay for its approved need,
-  which saved data gets at the next start. In older data, it may hold no space at all.
 - An apartment has one account. A manager who lives in the building joins with a second one,
   which stays when they're replaced as manager.
 - An invitation works once, and lasts until a newer one replaces it or a new manager is made. A resident
@@ -94,6 +80,8 @@ Rules 1, 3 and 4 hold of the parking between draws, as well as of a draw's resul
 - A new resident inherits the apartment's trust, and so does an apartment that's deleted and listed again.
 - `bay_needed`, or who is served, may give away an approval that no record shows yet.
 - Sharing one pair gives two apartments no right to share another, or the same one again later.
+- An approved vehicle may not pass the kept half of a pair to its apartment's ordinary one. That gets
+  `bay_needed`, as it does for a bay, since otherwise two moves would get round rule 2.
 - An approved apartment with no vehicles has no need.
 - A need may still be shut out of a spare bay by whoever already holds the other half of its pair, or by
   another approved vehicle that takes that half.
