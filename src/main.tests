@@ -19,6 +19,11 @@ import ./occupancy { Basis, Holding, Household, Occupancy, Parked }
 import ./record
 import ./order
 import ./parking_model { Ledger }
+import ./scenes/steps {
+  accept, answer_in, approve, ballot, cars, conflict_of, decline, holdings_of, invite, join, log_in,
+  login_status, move_in, moves_shown, parking_shown, propose, proposed, record_of, send_move,
+  set_allowance, spaces_given, standings_shown, vehicles_shown, vote,
+}
 import ./state { Allowance }
 
 fn with_server(scene: fn()) {
@@ -27,26 +32,6 @@ fn with_server(scene: fn()) {
     settings: ["MANAGER_NAME=manager", "MANAGER_PASSWORD=manager password"],
     scene,
   )
-}
-
-fn log_in(name: Str) -> TestClient {
-  as_user(name)
-    .with_login(anonymous().post("/login", "name={name}&password={name}+password", :form))
-}
-
-fn invite(manager: TestClient, apartment: Str) -> Text {
-  manager.post("/apartments/{apartment}/invitation", "").text_at("code")
-}
-
-fn join(name: Str, code: Str) -> Reply {
-  body = json.object().put("name", name).put("password", "{name} password").put("code", code)
-  anonymous().post("/join", body.finish())
-}
-
-// Adds an apartment, and returns its resident.
-fn move_in(manager: TestClient, name: Str, apartment: Str) -> TestClient {
-  expect manager.put("/apartments/{apartment}", `{}`).status() == 204
-  as_user(name).with_login(join(name, invite(manager, apartment)))
 }
 
 const garage_map = `
@@ -256,15 +241,6 @@ test "the building is fixed during a draw, but needs are approved until closing"
   })
 }
 
-fn ballot(size: Str, choices: List<Text>, trusts: List<Text> = []) -> Text {
-  vehicle = json.object().put("size", size).put("choices", choices).finish()
-  "\{\"vehicles\":[{vehicle}],\"trusts\":{json.encode(trusts)}}"
-}
-
-fn vote(resident: TestClient, body: Str, draw: Int = 1) -> Reply {
-  resident.put("/draws/{draw}/ballot", body)
-}
-
 test "a resident can revise or withdraw a ballot until the deadline" with scenarios {
   with_server(() => {
     Building { manager, ann, bob, .. } = open_building()
@@ -312,16 +288,6 @@ test "a canceled draw's ballots don't carry over" with scenarios {
     expect ann.get("/draws/2/ballot").status() == 404
     expect vote(ann, ballot("small", []), draw: 1).text_at("error") == "closed"
   })
-}
-
-fn record_of(reader: TestClient, draw: Int = 1) -> record.Record {
-  expect becomes_true(10m, () => reader.get("/draws/{draw}").text_at("status") == "drawn")
-  json.decode<record.Record>(reader.get("/draws/{draw}/record").body)
-}
-
-fn spaces_given(published: record.Record) -> Text {
-  given = published.outcome.placements.map(it => "{it.apartment}={it.space else "none"}")
-  given.sorted().join(" ")
 }
 
 // 11 and 12 name each other and want the pair. 13 names 11 in vain.
@@ -604,10 +570,6 @@ test "a removal that races with a ballot and closing either fails or keeps the d
   })
 }
 
-fn approve(manager: TestClient, apartment: Str) {
-  expect manager.put("/apartments/{apartment}/accessibility", `{"approved":true}`).status() == 200
-}
-
 // Whether the first apartment is shown as having an approved need.
 fn sees_approval(viewer: TestClient) -> Bool {
   json.decode<Bool>(viewer.get("/apartments").json_at("apartments.0.approved_need"))
@@ -715,10 +677,6 @@ test "only keep and withdraw say what becomes of an approval" with scenarios {
 fn restart_with_manager(name: Str) {
   kill()
   start(["MANAGER_NAME={name}", "MANAGER_PASSWORD={name} password"])
-}
-
-fn login_status(name: Str) -> Int {
-  anonymous().post("/login", "name={name}&password={name}+password", :form).status()
 }
 
 test "a new manager's account ends the old one's" with scenarios {
@@ -896,15 +854,6 @@ fn hold_draw(manager: TestClient, voters: List<TestClient>) -> record.Record {
 
   move_clock(day)
   record_of(manager, draw)
-}
-
-fn standings_shown(viewer: TestClient) -> Text {
-  listed = viewer.get("/apartments")
-  List
-    .filled_by(listed.int_at("apartments.size"), at => {
-      "{listed.text_at("apartments.{at}.name")}={listed.text_at("apartments.{at}.last_year")}"
-    })
-    .join(" ")
 }
 
 test "an apartment that misses the first draw keeps the standing that was entered" with scenarios {
@@ -1309,20 +1258,6 @@ fn drawn_block(has_trust: Bool = false) -> Block {
 // A vehicle is written as its space, or as "-" if it waits. The spare spaces come last.
 const as_drawn = "11=A1 12=S1 13=S2 14=B1 15=- 16=- | B2"
 
-fn parking_shown(viewer: TestClient) -> Text {
-  shown = viewer.get("/parking")
-  apartments = json.decode<List<Holding>>(shown.json_at("apartments")).map(holding => {
-    "{holding.apartment}={holding.vehicles.map(it => "{it.space else "-"}").join(",")}"
-  })
-
-  "{apartments.join(" ")} | {json.decode<List<Text>>(shown.json_at("spare_spaces")).join(" ")}"
-}
-
-fn conflict_of(reply: Reply) -> Text {
-  expect reply.status() == 409
-  reply.text_at("error")
-}
-
 test "parking starts afresh from each draw that had ballots, and keeps its map" with scenarios {
   with_server(() => {
     Block { manager, residents } = open_block()
@@ -1441,49 +1376,6 @@ test "parking starts from a record that an earlier release published" with scena
   })
 }
 
-// Reads a move that's written like `as_drawn`. A car is small, unless it's written as "large:S1".
-fn holdings_of(move: Str) -> List<Holding> {
-  move.words().map(word => {
-    (apartment, listed) = word.cut('=')
-    vehicles = (listed else "").split(',').filter(it => not it.is_empty()).map(vehicle => {
-      (size, space) = if vehicle.cut(':') is (first, some(rest)) {
-        (first, rest)
-      } else {
-        ("small", vehicle)
-      }
-
-      Parked {
-        size: CarSize.from_name(size) else panic("a test names a size"),
-        space: if space == "-" { none } else { Name.of(space) },
-      }
-    })
-
-    Holding { apartment: Name.of(apartment) else panic("a test names an apartment"), vehicles }
-  })
-}
-
-fn send_move(resident: TestClient, parties: List<Holding>) -> Reply {
-  resident.post("/moves", json.object().put("apartments", parties).finish())
-}
-
-fn propose(resident: TestClient, move: Str) -> Reply { send_move(resident, holdings_of(move)) }
-
-// Returns the status of a move that isn't refused.
-fn proposed(resident: TestClient, move: Str) -> Text {
-  reply = propose(resident, move)
-  expect reply.status() == 201
-  reply.text_at("status")
-}
-
-fn moves_shown(viewer: TestClient) -> Text {
-  listed = viewer.get("/moves")
-  shown = List.filled_by(listed.int_at("moves.size"), at => {
-    "{listed.int_at("moves.{at}.number")}={listed.text_at("moves.{at}.status")}"
-  })
-
-  shown.join(" ")
-}
-
 test "a latecomer waits behind those who were in the draw" with scenarios {
   with_server(() => {
     Block { manager, residents } = drawn_block()
@@ -1511,11 +1403,6 @@ test "a bay is kept for an approved need that has none" with scenarios {
     expect proposed(residents["13"], "13=") == "done"
     expect parking_shown(manager) == "12=S1 14=B1 15=S2 16=- 21=A1 | B2"
   })
-}
-
-fn set_allowance(manager: TestClient, apartment: Str, allowance: Int) {
-  body = json.object().put("allowance", allowance).finish()
-  expect manager.put("/apartments/{apartment}", body).status() == 204
 }
 
 test "a second car may share with a neighbor who was named, and a third waits its turn"
@@ -1577,9 +1464,6 @@ test "a proposal that's refused leaves no trace" with scenarios {
         + `{"apartment":"13","vehicles":[{"size":"small","space":"B1"}]}],"accepted":["14"]}`
   })
 }
-
-fn accept(resident: TestClient, move: Int) -> Reply { resident.post("/moves/{move}/accept", "") }
-fn decline(resident: TestClient, move: Int) -> Reply { resident.post("/moves/{move}/decline", "") }
 
 test "two neighbors share a pair once both have accepted that" with scenarios {
   with_server(() => {
@@ -1730,14 +1614,6 @@ fn start_ledger(edit ledger: Ledger, draw: Int, published: record.Record) {
   }
 }
 
-fn answer_in(reply: Reply) -> Text {
-  match reply.status() {
-    200 | 201 => reply.text_at("status")
-    400 | 409 => reply.text_at("error")
-    else => "{reply.status()}"
-  }
-}
-
 // Takes one step at random, in the server and in the model. Returns the answer to a move, or "".
 fn take_step(edit rng: random.Rng, edit block: Block, edit ledger: Ledger) -> Text {
   manager = copy block.manager
@@ -1843,14 +1719,6 @@ test "whatever residents and the manager do, parking and the moves agree with th
 }
 
 // ## Setting an allowance
-
-fn vehicles_shown(viewer: TestClient, apartment: Str) -> List<Parked> {
-  shown = json.decode<List<Holding>>(viewer.get("/parking").json_at("apartments"))
-  shown.first_where(holding => holding.apartment == apartment)?.vehicles else []
-}
-
-// Reads one apartment's vehicles, written as in a move.
-fn cars(listed: Str) -> List<Parked> { holdings_of("any={listed}")[0].vehicles }
 
 test "a lowered allowance drops the last car, and the apartment keeps its place in line"
     with scenarios {
