@@ -20,9 +20,10 @@ import ./record
 import ./order
 import ./parking_model { Ledger }
 import ./scenes/steps {
-  accept, answer_in, approve, ballot, cars, conflict_of, decline, holdings_of, invite, join, log_in,
-  login_status, move_in, moves_shown, parking_shown, propose, proposed, record_of, send_move,
-  set_allowance, spaces_given, standings_shown, vehicles_shown, vote,
+  Building, closing_in, garage_of, map_garage, open_draw, put_in_order, set_up, week, accept,
+  answer_in, approve, ballot, cars, conflict_of, decline, invite, join, log_in, login_status,
+  move_in, moves_shown, parking_shown, propose, proposed, record_of, send_move, set_allowance,
+  spaces_given, standings_shown, vehicles_shown, vote,
 }
 import ./state { Allowance }
 
@@ -151,14 +152,13 @@ test "only the latest invitation works, and only once" with scenarios {
 
 test "a resident sees the building, but can't manage it or see a neighbor's need" with scenarios {
   with_server(() => {
-    manager = log_in("manager")
-    (ann, _) = (move_in(manager, "ann", "11"), move_in(manager, "bob", "12"))
+    ann = set_up(apartments: "11 12").residents["11"]
     listed = ann.get("/apartments")
     expect listed.text_at("yours") == "11"
     expect listed.json_at("apartments.0").contains("approved_need")
     expect not listed.json_at("apartments.1").contains("approved_need")
 
-    expect ann.put("/garage", garage_map).status() == 403
+    expect map_garage(ann).status() == 403
     expect ann.put("/apartments/11", `{"allowance":2}`).status() == 403
     expect ann.put("/apartments/11/accessibility", `{"approved":true}`).status() == 403
     expect ann.post("/apartments/12/invitation", "").status() == 403
@@ -187,83 +187,68 @@ test "a new password ends the old sessions" with scenarios {
   })
 }
 
-// A scene begins on 1 March 2027, so this is about a week away.
-const deadline = `{"closes_at":"2027-03-08T09:00:00Z"}`
-
-data Building { manager: TestClient, ann: TestClient, bob: TestClient, cal: TestClient }
-
-// Maps the garage, moves three residents into 11, 12 and 13, and opens draw 1.
-fn open_building(opening: Str = deadline) -> Building {
-  manager = log_in("manager")
-  expect manager.put("/garage", garage_map).status() == 200
-  building = Building {
-    manager,
-    ann: move_in(manager, "ann", "11"),
-    bob: move_in(manager, "bob", "12"),
-    cal: move_in(manager, "cal", "13"),
-  }
-
-  expect manager.post("/draws", opening).int_at("number") == 1
-  building
-}
-
 test "a draw needs a building and a deadline, and only one runs at a time" with scenarios {
   with_server(() => {
-    expect log_in("manager").post("/draws", deadline).text_at("error") == "empty_building"
-    Building { manager, ann, .. } = open_building()
-    expect manager.post("/draws", deadline).text_at("error") == "draw_under_way"
-    expect ann.post("/draws/1/cancel", "").status() == 403
+    expect log_in("manager").post("/draws", closing_in(week)).text_at("error") == "empty_building"
+    Building { manager, residents } = set_up()
+    expect open_draw(manager) == 1
+    expect manager.post("/draws", closing_in(week)).text_at("error") == "draw_under_way"
+    expect residents["11"].post("/draws/1/cancel", "").status() == 403
     expect manager.post("/draws/1/cancel", "").text_at("status") == "canceled"
     expect manager.post("/draws/1/cancel", "").status() == 409
 
-    expect manager.post("/draws", deadline.replace("2027", "2026")).text_at("field") == "closes_at"
-    expect ann.post("/draws", deadline).status() == 403
-    expect manager.post("/draws", deadline).int_at("number") == 2
+    expect manager.post("/draws", closing_in(-365 * day)).text_at("field") == "closes_at"
+    expect residents["11"].post("/draws", closing_in(week)).status() == 403
+    expect open_draw(manager) == 2
 
-    listed = ann.get("/draws")
+    listed = residents["11"].get("/draws")
     expect listed.text_at("draws.0.commitment") != listed.text_at("draws.1.commitment")
-    expect ann.get("/draws/2").text_at("status") == "open" and ann.get("/draws/3").status() == 404
+    expect residents["11"].get("/draws/2").text_at("status") == "open"
+      and residents["11"].get("/draws/3").status() == 404
   })
 }
 
 test "the building is fixed during a draw, but needs are approved until closing" with scenarios {
   with_server(() => {
-    manager = open_building().manager
-    expect manager.put("/garage", garage_map).status() == 409
+    manager = set_up().manager
+    expect open_draw(manager) == 1
+    expect map_garage(manager).status() == 409
     expect manager.put("/apartments/11", `{"allowance":2}`).status() == 409
     expect manager.delete("/apartments/11").status() == 409
     expect manager.put("/apartments/11/accessibility", `{"approved":true}`).int_at("from_draw") == 1
 
-    wait(7 * day)
+    wait(week)
     expect manager.get("/draws/1").text_at("status") == "drawn"
-    expect manager.put("/garage", garage_map).status() == 200
+    expect map_garage(manager).status() == 200
     expect manager.put("/apartments/12/accessibility", `{"approved":true}`).int_at("from_draw") == 2
   })
 }
 
 test "a resident can revise or withdraw a ballot until the deadline" with scenarios {
   with_server(() => {
-    Building { manager, ann, bob, .. } = open_building()
-    expect vote(ann, ballot("small", ["C1"])).status() == 204
-    expect vote(ann, ballot("small", ["B1"], ["12"])).status() == 204
-    expect vote(bob, ballot("small", [])).status() == 204
-    expect bob.delete("/draws/1/ballot").status() == 204
-    expect bob.get("/draws/1/ballot").status() == 404
+    Building { manager, residents } = set_up()
+    expect open_draw(manager) == 1
+    expect vote(residents["11"], ballot("small", ["C1"])).status() == 204
+    expect vote(residents["11"], ballot("small", ["B1"], ["12"])).status() == 204
+    expect vote(residents["12"], ballot("small", [])).status() == 204
+    expect residents["12"].delete("/draws/1/ballot").status() == 204
+    expect residents["12"].get("/draws/1/ballot").status() == 404
     expect vote(manager, ballot("small", [])).status() == 403
     expect manager.get("/apartments").json_at("apartments.0.has_ballot") == "true"
     expect manager.delete("/apartments/11/resident").text_at("error") == "has_ballot"
 
-    expect ann.get("/draws/1/ballot").body == ballot("small", ["B1"], ["12"])
+    expect residents["11"].get("/draws/1/ballot").body == ballot("small", ["B1"], ["12"])
 
-    wait(7 * day)
-    expect vote(ann, ballot("small", ["C2"])).text_at("error") == "closed"
-    expect ann.delete("/draws/1/ballot").text_at("error") == "closed"
+    wait(week)
+    expect vote(residents["11"], ballot("small", ["C2"])).text_at("error") == "closed"
+    expect residents["11"].delete("/draws/1/ballot").text_at("error") == "closed"
   })
 }
 
 test "a ballot that makes no sense is refused, with the field at fault" with scenarios {
   with_server(() => {
-    ann = open_building().ann
+    Building { manager, residents } = set_up()
+    expect open_draw(manager) == 1
     for (body, field) in [
       (ballot("huge", []), "vehicles[0].size"),
       (ballot("large", ["B1", "C1"]), "vehicles[0].choices[1]"),
@@ -273,7 +258,7 @@ test "a ballot that makes no sense is refused, with the field at fault" with sce
       (`{"vehicles":[]}`, "vehicles"),
       (`{"vehicles":[{"size":"small"},{"size":"small"}]}`, "vehicles"),
     ] {
-      refused = vote(ann, body)
+      refused = vote(residents["11"], body)
       expect refused.status() == 400 and refused.text_at("field") == field
     }
   })
@@ -281,33 +266,35 @@ test "a ballot that makes no sense is refused, with the field at fault" with sce
 
 test "a canceled draw's ballots don't carry over" with scenarios {
   with_server(() => {
-    Building { manager, ann, .. } = open_building()
-    expect vote(ann, ballot("small", ["C1"])).status() == 204
+    Building { manager, residents } = set_up()
+    expect open_draw(manager) == 1
+    expect vote(residents["11"], ballot("small", ["C1"])).status() == 204
     expect manager.post("/draws/1/cancel", "").status() == 200
-    expect manager.post("/draws", deadline).status() == 201
-    expect ann.get("/draws/2/ballot").status() == 404
-    expect vote(ann, ballot("small", []), draw: 1).text_at("error") == "closed"
+    expect open_draw(manager) == 2
+    expect residents["11"].get("/draws/2/ballot").status() == 404
+    expect vote(residents["11"], ballot("small", []), draw: 1).text_at("error") == "closed"
   })
 }
 
 // 11 and 12 name each other and want the pair. 13 names 11 in vain.
 fn vote_all(building: Building) {
-  expect vote(building.ann, ballot("medium", ["C1"], ["12"])).status() == 204
-  expect vote(building.bob, ballot("small", ["C2"], ["11"])).status() == 204
-  expect vote(building.cal, ballot("large", ["B1"], ["11"])).status() == 204
+  expect vote(building.residents["11"], ballot("medium", ["C1"], ["12"])).status() == 204
+  expect vote(building.residents["12"], ballot("small", ["C2"], ["11"])).status() == 204
+  expect vote(building.residents["13"], ballot("large", ["B1"], ["11"])).status() == 204
 }
 
 test "the draw runs by itself at the deadline, from the seed that was promised" with scenarios {
   with_server(() => {
-    building = open_building()
-    Building { manager, cal, .. } = building
-    commitment = cal.get("/draws/1").text_at("commitment")
+    building = set_up()
+    Building { manager, residents } = building
+    expect open_draw(manager) == 1
+    commitment = residents["13"].get("/draws/1").text_at("commitment")
     vote_all(building)
     expect manager.put("/apartments/13/accessibility", `{"approved":true}`).int_at("from_draw") == 1
     expect manager.get("/draws/1/record").status() == 404
 
-    wait(7 * day)
-    published = record_of(cal)
+    wait(week)
+    published = record_of(residents["13"])
     expect spaces_given(published) == "11=C1 12=C2 13=A1"
     expect order.commitment(published.inputs.seed) == commitment
     expect published.inputs.entries.map(entry => entry.trusts.join(",")) == ["12", "11", ""]
@@ -322,42 +309,45 @@ test "the draw runs by itself at the deadline, from the seed that was promised" 
 
 test "a server that was down at the deadline draws when it's back" with scenarios {
   with_server(() => {
-    ann = open_building().ann
-    expect vote(ann, ballot("small", ["B1"])).status() == 204
+    Building { manager, residents } = set_up()
+    expect open_draw(manager) == 1
+    expect vote(residents["11"], ballot("small", ["B1"])).status() == 204
     kill()
     wait(8 * day)
     start([])
-    published = record_of(ann)
+    published = record_of(residents["11"])
     expect spaces_given(published) == "11=B1" and published.outcome.spare_spaces.size == 3
   })
 }
 
 test "the manager can close early once every ballot is in" with scenarios {
   with_server(() => {
-    building = open_building()
-    Building { manager, ann, .. } = building
+    building = set_up()
+    Building { manager, residents } = building
+    expect open_draw(manager) == 1
     expect manager.post("/draws/1/close", "").text_at("error") == "ballots_missing"
     vote_all(building)
-    expect ann.post("/draws/1/close", "").status() == 403
+    expect residents["11"].post("/draws/1/close", "").status() == 403
     expect manager.post("/draws/1/close", "").text_at("status") == "closed"
     expect manager.post("/draws/1/close", "").status() == 409
-    expect spaces_given(record_of(ann)) == "11=C1 12=C2 13=B1"
+    expect spaces_given(record_of(residents["11"])) == "11=C1 12=C2 13=B1"
   })
 }
 
 test "a ballot or an approval that races with closing counts if, and only if, it's accepted"
     with scenarios {
   with_server(() => {
-    building = open_building()
-    Building { manager, ann, cal, .. } = building
+    building = set_up()
+    Building { manager, residents } = building
+    expect open_draw(manager) == 1
     vote_all(building)
     replies = simulate(only: [], () => tasks.map_index(3, at => match at {
       0 => manager.post("/draws/1/close", "")
-      1 => vote(ann, ballot("small", ["A1"]))
+      1 => vote(residents["11"], ballot("small", ["A1"]))
       else => manager.put("/apartments/13/accessibility", `{"approved":true}`)
     }))
 
-    entries = record_of(cal).inputs.entries
+    entries = record_of(residents["13"]).inputs.entries
     expect replies[0].status() == 202
     expect replies[1].status() == if entries[0].vehicles[0].choices == ["A1"] { 204 } else { 409 }
 
@@ -373,8 +363,9 @@ test "a ballot or an approval that races with closing counts if, and only if, it
 test "a draw that's canceled as it closes is either published or canceled, never both"
     with scenarios {
   with_server(() => {
-    building = open_building()
+    building = set_up()
     manager = building.manager
+    expect open_draw(manager) == 1
     vote_all(building)
     steps = ["close", "cancel"]
     statuses = simulate(only: [], () => {
@@ -390,33 +381,25 @@ test "a draw that's canceled as it closes is either published or canceled, never
 test "whatever fails while a draw closes, it's drawn from every ballot" with scenarios {
   set_time_limit(5m)
   with_server(() => {
-    building = open_building()
+    building = set_up()
+    expect open_draw(building.manager) == 1
     vote_all(building)
     simulate(() => {
       _ = building.manager.post("/draws/1/close", "")
       wait(5s)
     })
 
-    wait(7 * day)
-    expect spaces_given(record_of(building.ann)) == "11=C1 12=C2 13=B1"
+    wait(week)
+    expect spaces_given(record_of(building.residents["11"])) == "11=C1 12=C2 13=B1"
   })
-}
-
-// Maps only these spaces, which are all small, and returns the manager.
-fn map_small_garage(names: List<Text>, pairs: Str = "[]") -> TestClient {
-  manager = log_in("manager")
-  spaces = names.map(name => json.object().put("name", name).put("size", "small").finish())
-  expect manager.put("/garage", "\{\"spaces\":[{spaces.join(",")}],\"pairs\":{pairs}}").status()
-    == 200
-  manager
 }
 
 test "a resident who is replaced during a draw is shown, and it runs to its deadline"
     with scenarios {
   with_server(() => {
-    manager = map_small_garage(["B1", "B2"], pairs: `[{"front":"B1","back":"B2"}]`)
-    (ann, _) = (move_in(manager, "ann", "11"), move_in(manager, "bob", "12"))
-    opened = manager.post("/draws", deadline)
+    Building { manager, residents } = set_up(garage_of("B1 B2", pairs: "B1+B2"), "11 12")
+    ann = residents["11"]
+    opened = manager.post("/draws", closing_in(week))
     expect vote(ann, ballot("small", ["B1"], ["12"])).status() == 204
     expect manager.delete("/apartments/12/resident").status() == 204
     newcomer = as_user("cal").with_login(join("cal", invite(manager, "12")))
@@ -431,13 +414,13 @@ test "a resident who is replaced during a draw is shown, and it runs to its dead
     expect ann.get("/draws/1").json_at("replaced") == `["12"]`
     expect ann.get("/draws").json_at("draws.0.replaced") == `["12"]`
 
-    wait(7 * day)
+    wait(week)
     expect spaces_given(record_of(ann)) == "11=B1 12=B2"
     published = ann.get("/draws/1/record")
     expect ann.post("/replay", published.json_at("inputs")).body == published.body
     expect ann.get("/draws/1").json_at("replaced") == `["12"]`
 
-    expect manager.post("/draws", far_deadline).json_at("replaced") == "[]"
+    expect manager.post("/draws", closing_in(week)).json_at("replaced") == "[]"
     for resident in [ann, newcomer] {
       expect vote(resident, ballot("small", []), draw: 2).status() == 204
     }
@@ -449,11 +432,11 @@ test "a resident who is replaced during a draw is shown, and it runs to its dead
 
 test "withdrawing an unused invitation replaces nobody" with scenarios {
   with_server(() => {
-    manager = map_small_garage(["B1", "B2"])
-    ann = move_in(manager, "ann", "11")
+    Building { manager, residents } = set_up(garage_of("B1 B2"), "11")
+    ann = residents["11"]
     expect manager.put("/apartments/12", `{}`).status() == 204
     _ = invite(manager, "12")
-    expect manager.post("/draws", deadline).status() == 201
+    expect open_draw(manager) == 1
 
     expect manager.delete("/apartments/12/resident").status() == 204
     bob = as_user("bob").with_login(join("bob", invite(manager, "12")))
@@ -476,14 +459,13 @@ test "a draw lists just the accounts removed while it was open, in the building'
 ) with scenarios {
   set_time_limit(5m)
   with_server(() => {
-    manager = map_small_garage(["B1"])
+    manager = set_up(garage_of("B1"), odd_names.join(" ")).manager
     var residents = Map<Text, TestClient>(), removed = Set<Text>()
     for name in odd_names {
-      _ = move_in(manager, "first-{name}", name)
       expect manager.delete("/apartments/{name}/resident").status() == 204
     }
 
-    expect manager.post("/draws", deadline).json_at("replaced") == "[]"
+    expect manager.post("/draws", closing_in(week)).json_at("replaced") == "[]"
     for at, name in odd_names {
       if stays[at] is :invited { _ = invite(manager, name) }
       if stays[at] is :vacant | :invited {
@@ -526,7 +508,7 @@ test "a draw lists just the accounts removed while it was open, in the building'
         expect closed.status() == if has_every_ballot { 202 } else { 409 }
       }
 
-      move_clock(7 * day)
+      move_clock(week)
       _ = record_of(manager)
     }
 
@@ -539,28 +521,30 @@ test "a draw lists just the accounts removed while it was open, in the building'
 
 test "a removal after the deadline isn't listed, even before the timer has noticed" with scenarios {
   with_server(() => {
-    Building { manager, ann, .. } = open_building()
-    move_clock(7 * day)
+    Building { manager, residents } = set_up()
+    expect open_draw(manager) == 1
+    move_clock(week)
     expect manager.delete("/apartments/12/resident").status() == 204
-    expect ann.get("/draws/1").text_at("status") == "closed"
-    expect ann.get("/draws/1").json_at("replaced") == "[]"
+    expect residents["11"].get("/draws/1").text_at("status") == "closed"
+    expect residents["11"].get("/draws/1").json_at("replaced") == "[]"
   })
 }
 
 test "a removal that races with a ballot and closing either fails or keeps the draw open"
     with scenarios {
   with_server(() => {
-    building = open_building()
-    Building { manager, ann, bob, .. } = building
+    building = set_up()
+    Building { manager, residents } = building
+    expect open_draw(manager) == 1
     vote_all(building)
-    expect bob.delete("/draws/1/ballot").status() == 204
+    expect residents["12"].delete("/draws/1/ballot").status() == 204
     statuses = simulate(only: [], () => tasks.map_index(3, at => match at {
       0 => manager.delete("/apartments/12/resident").status()
-      1 => vote(bob, ballot("small", [])).status()
+      1 => vote(residents["12"], ballot("small", [])).status()
       else => manager.post("/draws/1/close", "").status()
     }))
 
-    shown = ann.get("/draws/1")
+    shown = residents["11"].get("/draws/1")
     if statuses[1] == 204 {
       expect shown.json_at("replaced") == "[]"
     } else {
@@ -593,14 +577,13 @@ test "a newcomer doesn't inherit the last resident's approval" with scenarios {
 
 test "a resident who forgot their password keeps their approval" with scenarios {
   with_server(() => {
-    manager = map_small_garage(["B1"])
-    _ = move_in(manager, "ann", "21")
+    manager = set_up(garage_of("B1"), "21").manager
     approve(manager, "21")
     expect manager.delete("/apartments/21/resident?approval=keep").status() == 204
-    ann = move_in(manager, "ann", "21")
+    ann = move_in(manager, "at-21", "21")
     expect sees_approval(ann)
 
-    expect manager.post("/draws", deadline).status() == 201
+    expect open_draw(manager) == 1
     expect vote(ann, ballot("small", ["B1"])).status() == 204
     refused = manager.delete("/apartments/21/resident?approval=withdraw")
     expect refused.status() == 409 and refused.text_at("error") == "has_ballot"
@@ -632,19 +615,19 @@ test "an approval outlasts an account only if the manager says so, and a refusal
   }
 
   with_server(() => {
-    manager = map_small_garage(["B1"])
+    manager = set_up(garage_of("B1"), apartments: "").manager
     expect manager.put("/apartments/21", `{}`).status() == 204
     if is_approved { approve(manager, "21") }
     code = if occupant is :nobody { "none" } else { invite(manager, "21") }
     has_account = occupant is :resident | :voter
     ann = if has_account { as_user("ann").with_login(join("ann", code)) } else { anonymous() }
     if stage is not :before_draw {
-      expect manager.post("/draws", deadline).status() == 201
+      expect open_draw(manager) == 1
       if occupant is :voter { expect vote(ann, ballot("small", ["B1"])).status() == 204 }
     }
 
     // The timer takes a moment to notice, and until then the draw is `closed`.
-    if stage is :closed | :drawn { move_clock(7 * day) }
+    if stage is :closed | :drawn { move_clock(week) }
     if stage is :drawn { _ = record_of(manager) }
 
     reply = manager.delete("/apartments/21/resident{query}")
@@ -681,21 +664,22 @@ fn restart_with_manager(name: Str) {
 
 test "a new manager's account ends the old one's" with scenarios {
   with_server(() => {
-    Building { manager, ann, .. } = open_building()
-    expect vote(ann, ballot("small", ["B1"])).status() == 204
+    Building { manager, residents } = set_up()
+    expect open_draw(manager) == 1
+    expect vote(residents["11"], ballot("small", ["B1"])).status() == 204
 
     restart_with_manager("nova")
     expect manager.get("/garage").status() == 401 and login_status("manager") == 401
-    expect ann.get("/draws/1/ballot").body == ballot("small", ["B1"])
+    expect residents["11"].get("/draws/1/ballot").body == ballot("small", ["B1"])
     nova = log_in("nova")
     expect nova.post("/draws/1/cancel", "").status() == 200
 
-    for name in ["manager", "ann", ""] {
+    for name in ["manager", "at-11", ""] {
       restart_with_manager(name)
       expect manager.get("/garage").status() == 401 and login_status("manager") == 401
-      expect nova.put("/garage", garage_map).status() == 200
-      expect log_in("ann").put("/garage", garage_map).status() == 403
-      expect ann.get("/apartments").text_at("yours") == "11"
+      expect map_garage(nova).status() == 200
+      expect map_garage(log_in("at-11")).status() == 403
+      expect residents["11"].get("/apartments").text_at("yours") == "11"
     }
   })
 }
@@ -720,7 +704,7 @@ test "a new manager's start withdraws the unused invitations, and no other start
 }
 
 fn can_manage(client: TestClient) -> Bool {
-  status = client.put("/garage", garage_map).status()
+  status = map_garage(client).status()
   expect status is 200 | 401
   status == 200
 }
@@ -750,7 +734,7 @@ test "after any three starts, only the newest manager has a login or a token" wi
       }
 
       expect ann.get("/apartments").text_at("yours") == "11"
-      expect ann.put("/garage", garage_map).status() == 403
+      expect map_garage(ann).status() == 403
     }
   })
 }
@@ -805,7 +789,8 @@ test "whatever fails while a manager is replaced, there's exactly one, and only 
 // Everyone wants B1 and then A1, so the last to choose gets a leftover, and is first the next year.
 test "last year's worst placed go first" with scenarios {
   with_server(() => {
-    Building { manager, ann, bob, cal } = open_building()
+    Building { manager, residents } = set_up()
+    expect open_draw(manager) == 1
     expect manager.post("/draws/1/cancel", "").status() == 200
     expect manager.put("/apartments/12", `{"last_year":"no_space"}`).status() == 204
     expect manager.put("/apartments/13", `{"last_year":"leftover"}`).status() == 204
@@ -815,28 +800,27 @@ test "last year's worst placed go first" with scenarios {
       (3, "11=B1 12=C1 13=A1"),
       (4, "11=C1 12=B1 13=A1"),
     ] {
-      expect manager.post("/draws", deadline).int_at("number") == draw
-      for resident in [ann, bob, cal] {
+      expect open_draw(manager) == draw
+      for resident in residents.values() {
         expect vote(resident, ballot("medium", ["B1", "A1"]), draw).status() == 204
       }
 
       expect manager.post("/draws/{draw}/close", "").status() == 202
-      expect spaces_given(record_of(ann, draw)) == expected
+      expect spaces_given(record_of(residents["11"], draw)) == expected
     }
 
     expect manager.put("/apartments/12", `{"last_year":"no_space"}`).status() == 409
-    expect ann.get("/apartments").text_at("apartments.0.last_year") == "leftover"
+    expect residents["11"].get("/apartments").text_at("apartments.0.last_year") == "leftover"
   })
 }
 
 test "a draw that closes before anyone has voted doesn't cost the worst placed their turn"
     with scenarios {
   with_server(() => {
-    manager = log_in("manager")
-    expect manager.put("/garage", garage_map).status() == 200
+    manager = set_up(apartments: "").manager
     expect manager.put("/apartments/11", `{"last_year":"no_space"}`).status() == 204
-    expect manager.post("/draws", deadline).status() == 201
-    wait(7 * day)
+    expect open_draw(manager) == 1
+    wait(week)
     expect record_of(manager).inputs.entries.is_empty()
 
     expect manager.get("/apartments").text_at("apartments.0.last_year") == "no_space"
@@ -846,8 +830,7 @@ test "a draw that closes before anyone has voted doesn't cost the worst placed t
 
 // Opens a draw, has these residents rank B1, and lets its deadline pass.
 fn hold_draw(manager: TestClient, voters: List<TestClient>) -> record.Record {
-  closes_at = Moment.from_ms(checkpoint().at) + day
-  draw = manager.post("/draws", json.object().put("closes_at", closes_at).finish()).int_at("number")
+  draw = open_draw(manager, runs_for: day)
   for resident in voters {
     expect vote(resident, ballot("small", ["B1"]), draw).status() == 204
   }
@@ -858,8 +841,8 @@ fn hold_draw(manager: TestClient, voters: List<TestClient>) -> record.Record {
 
 test "an apartment that misses the first draw keeps the standing that was entered" with scenarios {
   with_server(() => {
-    manager = map_small_garage(["B1", "B2"])
-    (ann, bob) = (move_in(manager, "ann", "11"), move_in(manager, "bob", "12"))
+    Building { manager, residents } = set_up(garage_of("B1 B2"), "11 12")
+    (ann, bob) = (residents["11"], residents["12"])
     expect manager.put("/apartments/11", `{"last_year":"no_space"}`).status() == 204
     expect manager.put("/apartments/12", `{"last_year":"leftover"}`).status() == 204
     expect spaces_given(hold_draw(manager, [bob])) == "12=B1"
@@ -873,8 +856,8 @@ test "an apartment that misses the first draw keeps the standing that was entere
 
 test "an apartment that misses two draws keeps the standing that it earned" with scenarios {
   with_server(() => {
-    manager = map_small_garage(["B1"])
-    (ann, bob) = (move_in(manager, "ann", "11"), move_in(manager, "bob", "12"))
+    Building { manager, residents } = set_up(garage_of("B1"), "11 12")
+    (ann, bob) = (residents["11"], residents["12"])
     expect manager.put("/apartments/11", `{"last_year":"leftover"}`).status() == 204
     expect spaces_given(hold_draw(manager, [ann, bob])) == "11=B1 12=none"
     for _ in 0..2 {
@@ -889,8 +872,8 @@ test "an apartment that misses two draws keeps the standing that it earned" with
 
 test "deleting an apartment and listing it again doesn't wipe out its standing" with scenarios {
   with_server(() => {
-    manager = map_small_garage(["B1"])
-    bob = move_in(manager, "bob", "12")
+    Building { manager, residents } = set_up(garage_of("B1"), "12")
+    bob = residents["12"]
     expect manager.put("/apartments/11", `{"last_year":"no_space"}`).status() == 204
     _ = hold_draw(manager, [bob])
     expect manager.delete("/apartments/11").status() == 204
@@ -907,24 +890,23 @@ test "each standing always comes from the last draw that its apartment took part
   set_time_limit(5m)
   history = [each(Ending.all), each(Ending.all), each(Ending.all)]
   with_server(() => {
-    Building { manager, ann, bob, cal } = open_building()
+    Building { manager, residents } = set_up()
+    expect open_draw(manager) == 1
     expect manager.post("/draws/1/cancel", "").status() == 200
     expect manager.put("/apartments/12", `{"last_year":"no_space"}`).status() == 204
     var expected = Map<Text, Standing>(), has_history = false
     for name in ["11", "12", "13"] { expected[name] = :first_choice }
     expected["12"] = :no_space
 
-    for day_number, ending in history {
-      closes_at = "2027-03-0{day_number + 2}T09:00:00Z"
-      draw =
-        manager.post("/draws", json.object().put("closes_at", closes_at).finish()).int_at("number")
+    for ending in history {
+      draw = open_draw(manager, runs_for: day)
       voters = match ending {
         :nobody_votes => 0
         :one_votes => 1
         :canceled | :all_vote => 3
       }
 
-      for resident in [ann, bob, cal].first_items(voters) {
+      for resident in residents.values().first_items(voters) {
         expect vote(resident, ballot("medium", ["B1", "A1"]), draw).status() == 204
       }
 
@@ -933,16 +915,16 @@ test "each standing always comes from the last draw that its apartment took part
       }
 
       wait(day)
-      if ending is :nobody_votes { _ = record_of(ann, draw) }
+      if ending is :nobody_votes { _ = record_of(residents["11"], draw) }
       if ending is :one_votes | :all_vote {
-        published = record_of(ann, draw)
+        published = record_of(residents["11"], draw)
         expect published.inputs.entries.all(it => expected.get(it.apartment) == it.last_year)
         earned = model.standings(published.inputs, published.outcome.placements)
         for name, edit standing in expected { standing = earned.get(name) else standing }
         has_history = true
       }
 
-      listed = ann.get("/apartments")
+      listed = residents["11"].get("/apartments")
       for at, standing in expected.values() {
         expect listed.text_at("apartments.{at}.last_year") == standing.name
       }
@@ -964,8 +946,9 @@ test "a standing changes only by its own draw, or by the manager before the firs
 ) with scenarios {
   set_time_limit(5m)
   with_server(() => {
-    manager = map_small_garage(["B1"])
-    var residents = List.filled_by(3, door => move_in(manager, "at-{door}", "{door}"))
+    building = set_up(garage_of("B1"), "0 1 2")
+    manager = building.manager
+    var residents = building.residents.values()
     var expected = [Standing.first_choice; 3], has_history = false
     for event in List.filled_by(3, door => Event.enter(door, first[door])) + events {
       match event {
@@ -1009,21 +992,22 @@ test "a standing changes only by its own draw, or by the manager before the firs
 
 test "replaying a record's inputs gives the record, byte for byte" with scenarios {
   with_server(() => {
-    building = open_building()
-    cal = building.cal
+    building = set_up()
+    expect open_draw(building.manager) == 1
+    residents = building.residents
     vote_all(building)
-    wait(7 * day)
-    _ = record_of(cal)
+    wait(week)
+    _ = record_of(residents["13"])
 
-    published = cal.get("/draws/1/record")
+    published = residents["13"].get("/draws/1/record")
     sent = published.json_at("inputs")
-    expect cal.post("/replay", sent).body == published.body
+    expect residents["13"].post("/replay", sent).body == published.body
     expect anonymous().post("/replay", sent).status() == 401
-    expect cal.post("/replay", sent.replace(`["C2"]`, `["Z9"]`)).status() == 400
+    expect residents["13"].post("/replay", sent.replace(`["C2"]`, `["Z9"]`)).status() == 400
 
-    for _ in 2..20 { expect cal.post("/replay", sent).status() == 200 }
-    expect cal.post("/replay", sent).status() == 429
-    expect building.ann.post("/replay", sent).status() == 200
+    for _ in 2..20 { expect residents["13"].post("/replay", sent).status() == 200 }
+    expect residents["13"].post("/replay", sent).status() == 429
+    expect residents["11"].post("/replay", sent).status() == 200
   })
 }
 
@@ -1042,38 +1026,40 @@ test "a record replays under the version that made it" with scenarios {
 }
 
 // The probing takes weeks of simulated time, and a deadline would end the draw.
-const far_deadline = `{"closes_at":"2099-03-08T09:00:00Z"}`
+const years = 70 * 365 * day
 
 // Closes draw 1 and begins a move, which shows the probing how those are done, and opens draw 2.
 fn open_second_draw() -> Building {
-  building = open_building()
+  building = set_up()
+  expect open_draw(building.manager) == 1
   vote_all(building)
   expect building.manager.post("/draws/1/close", "").status() == 202
   _ = record_of(building.manager)
-  expect proposed(building.bob, "11=medium:C1 12=B1 13=C2") == "pending"
-  expect accept(building.cal, 1).status() == 200
-  expect building.manager.post("/draws", far_deadline).int_at("number") == 2
+  expect proposed(building.residents["12"], "11=medium:C1 12=B1 13=C2") == "pending"
+  expect accept(building.residents["13"], 1).status() == 200
+  expect open_draw(building.manager, runs_for: years) == 2
   building
 }
 
-// Cal doesn't vote, since closing is meant to reveal the ballots.
+// 13 doesn't vote, since closing is meant to reveal the ballots.
 test "nobody else can tell what's on a ballot, not even a neighbor whom it names" with scenarios {
   set_time_limit(5m)
   two_worlds.run(with_server, worlds => {
-    Building { manager, ann, bob, cal } = open_second_draw()
-    expect vote(bob, ballot("small", ["C2"], ["11"]), draw: 2).status() == 204
+    Building { manager, residents } = open_second_draw()
+    expect vote(residents["12"], ballot("small", ["C2"], ["11"]), draw: 2).status() == 204
     _ = worlds.secretly_either(
-      owner: ann,
-      outsiders: [manager, bob, cal, anonymous()],
-      () => vote(ann, ballot("medium", ["C1"], ["12"]), draw: 2),
-      () => vote(ann, ballot("large", ["B1"], ["13"]), draw: 2),
+      owner: residents["11"],
+      outsiders: [manager, residents["12"], residents["13"], anonymous()],
+      () => vote(residents["11"], ballot("medium", ["C1"], ["12"]), draw: 2),
+      () => vote(residents["11"], ballot("large", ["B1"], ["13"]), draw: 2),
     )
 
-    expect bob.delete("/draws/2/ballot").status() == 204
-    expect vote(bob, ballot("small", ["C1"], ["11"]), draw: 2).status() == 204
+    expect residents["12"].delete("/draws/2/ballot").status() == 204
+    expect vote(residents["12"], ballot("small", ["C1"], ["11"]), draw: 2).status() == 204
     expect manager.post("/draws/2/close", "").text_at("error") == "ballots_missing"
-    expect [bob, cal, anonymous()].map(it => it.post("/draws/2/close", "").status())
-      == [403, 403, 401]
+    expect [residents["12"], residents["13"], anonymous()].map(
+      it => it.post("/draws/2/close", "").status()
+    ) == [403, 403, 401]
     worlds.also_get(["/draws/2/ballot", "/draws/2/record"])
   })
 }
@@ -1082,20 +1068,21 @@ test "nobody else can tell what's on a ballot, not even a neighbor whom it names
 test "not even closing shows which neighbor was named in vain" with scenarios {
   set_time_limit(5m)
   two_worlds.run(with_server, worlds => {
-    Building { manager, ann, bob, cal } = open_building(far_deadline)
-    expect vote(bob, ballot("small", ["C2"], ["13"])).status() == 204
-    expect vote(cal, ballot("small", ["C2"])).status() == 204
+    Building { manager, residents } = set_up()
+    expect open_draw(manager, runs_for: years) == 1
+    expect vote(residents["12"], ballot("small", ["C2"], ["13"])).status() == 204
+    expect vote(residents["13"], ballot("small", ["C2"])).status() == 204
     _ = worlds.secretly_either(
-      owner: ann,
-      outsiders: [manager, bob, cal],
-      () => vote(ann, ballot("medium", ["C1"], ["12"])),
-      () => vote(ann, ballot("medium", ["C1"], ["13"])),
+      owner: residents["11"],
+      outsiders: [manager, residents["12"], residents["13"]],
+      () => vote(residents["11"], ballot("medium", ["C1"], ["12"])),
+      () => vote(residents["11"], ballot("medium", ["C1"], ["13"])),
     )
 
-    expect ann.get("/draws/1/ballot").status() == 200
+    expect residents["11"].get("/draws/1/ballot").status() == 200
     expect manager.post("/draws/1/close", "").status() == 202
-    expect record_of(bob).inputs.entries.size == 3
-    expect proposed(bob, "12= 13=") == "pending"
+    expect record_of(residents["12"]).inputs.entries.size == 3
+    expect proposed(residents["12"], "12= 13=") == "pending"
   })
 }
 
@@ -1106,14 +1093,14 @@ test "a neighbor can't tell whether an apartment has voted, or, but by a move, h
   is_approved = each(true, false)
   meant_to_tell: List<Str> = if is_approved { ["POST /moves"] } else { [] }
   two_worlds.run(with_server, except: meant_to_tell, worlds => {
-    Building { manager, ann, bob, cal } = open_second_draw()
-    _ = worlds.secretly(owner: ann, outsiders: [bob, anonymous()], () => {
+    Building { manager, residents } = open_second_draw()
+    _ = worlds.secretly(owner: residents["11"], outsiders: [residents["12"], anonymous()], () => {
       if is_approved { approve(manager, "11") }
-      vote(ann, ballot("medium", ["A1"], ["12"]), draw: 2)
+      vote(residents["11"], ballot("medium", ["A1"], ["12"]), draw: 2)
     })
 
-    expect bob.delete("/draws/2/ballot").status() == 204
-    for neighbor in [bob, cal] {
+    expect residents["12"].delete("/draws/2/ballot").status() == 204
+    for neighbor in [residents["12"], residents["13"]] {
       expect vote(neighbor, ballot("small", ["A1"], ["11"]), draw: 2).status() == 204
     }
   })
@@ -1122,29 +1109,30 @@ test "a neighbor can't tell whether an apartment has voted, or, but by a move, h
 // The two worlds always have the same seed, so they wouldn't notice this one.
 test "no reply has the seed until the record is out" with scenarios {
   with_server(() => {
-    Building { manager, ann, .. } = open_building()
+    Building { manager, residents } = set_up()
+    expect open_draw(manager) == 1
     expect manager.post("/draws/1/cancel", "").status() == 200
     var replies: List<Reply> = [
-      manager.post("/draws", deadline),
-      vote(ann, ballot("small", ["C1"]), draw: 2),
+      manager.post("/draws", closing_in(week)),
+      vote(residents["11"], ballot("small", ["C1"]), draw: 2),
       manager.post("/draws/2/close", ""),
     ]
 
     for path in [
       "/garage", "/apartments", "/draws", "/draws/2", "/draws/2/ballot", "/draws/2/record",
     ] {
-      replies += [manager.get(path), ann.get(path)]
+      replies += [manager.get(path), residents["11"].get(path)]
     }
 
-    wait(7 * day)
-    seed = record_of(ann, draw: 2).inputs.seed
+    wait(week)
+    seed = record_of(residents["11"], draw: 2).inputs.seed
     expect seed.size == 64 and not replies.any(reply => reply.contains(seed))
   })
 }
 
 // Opens a draw, and has every resident vote in it. Each is named after their apartment.
 fn open_and_vote(manager: TestClient) -> Int {
-  draw = manager.post("/draws", deadline).int_at("number")
+  draw = open_draw(manager)
   listed = manager.get("/apartments")
   for at in 0..listed.int_at("apartments.size") {
     resident = log_in(listed.text_at("apartments.{at}.name"))
@@ -1164,7 +1152,7 @@ fn set_up_draws(name: Str) -> Customer {
     expect manager.post("/draws/{earlier}/cancel", "").status() == 200
   }
 
-  expect manager.put("/garage", garage_map).status() == 200
+  expect map_garage(manager).status() == 200
   resident = move_in(manager, name, name)
   expect manager.put("/apartments/{name}/accessibility", `{"approved":true}`).status() == 200
   expect manager.put("/apartments/{name}-2", `{}`).status() == 204
@@ -1203,37 +1191,16 @@ test "no sequence of requests breaks a rule or causes a panic" (seed: request_se
 
 // ## Parking between draws
 
-const block_map = `
-  {
-    "spaces": [
-      {"name": "A1", "size": "large", "accessible": true},
-      {"name": "S1", "size": "large"},
-      {"name": "S2", "size": "small"},
-      {"name": "B1", "size": "medium"},
-      {"name": "B2", "size": "medium"}
-    ],
-    "pairs": [{"front": "B1", "back": "B2"}]
-  }
-  `
-
-// `residents` are by their apartment.
-data Block { manager: TestClient, residents: Map<Text, TestClient> }
-
 // Opens draw 1, in which the order is 11 to 16, and 21 doesn't vote. `has_trust` has 12 and 14 name
 // each other.
-fn open_block(has_trust: Bool = false, cars_at_15: Int = 1) -> Block {
-  manager = log_in("manager")
-  expect manager.put("/garage", block_map).status() == 200
-  names: List<Text> = ["11", "12", "13", "14", "15", "16", "21"]
-  residents = Map.of(names, name => (name, move_in(manager, "at-{name}", name)))
+fn open_block(has_trust: Bool = false, cars_at_15: Int = 1) -> Building {
+  garage = garage_of("A1 S1 small:S2 medium:B1 medium:B2", pairs: "B1+B2")
+  building = set_up(garage, "11 12 13 14 15 16 21")
+  Building { manager, residents } = building
   approve(manager, "11")
   set_allowance(manager, "15", cars_at_15)
-  for at, standing in ["no_space", "vehicle_left_out", "leftover", "lower_choice", "top_five"] {
-    body = json.object().put("last_year", standing).finish()
-    expect manager.put("/apartments/{names[at]}", body).status() == 204
-  }
-
-  expect manager.post("/draws", deadline).status() == 201
+  put_in_order(building)
+  expect open_draw(manager) == 1
   for at, body in [
     ballot("small", ["A1"]),
     ballot("large", ["S1"], if has_trust { ["14"] } else { [] }),
@@ -1242,28 +1209,27 @@ fn open_block(has_trust: Bool = false, cars_at_15: Int = 1) -> Block {
     json.object().put("vehicles", List.filled(cars_at_15, Vehicle { size: :small })).finish(),
     ballot("small", []),
   ] {
-    expect vote(residents[names[at]], body).status() == 204
+    expect vote(residents["{11 + at}"], body).status() == 204
   }
 
-  Block { manager, residents }
+  building
 }
 
-fn drawn_block(has_trust: Bool = false) -> Block {
-  block = open_block(has_trust)
-  move_clock(7 * day)
-  _ = record_of(block.manager)
-  block
+fn drawn_block(has_trust: Bool = false) -> Building {
+  building = open_block(has_trust)
+  move_clock(week)
+  _ = record_of(building.manager)
+  building
 }
 
-// A vehicle is written as its space, or as "-" if it waits. The spare spaces come last.
 const as_drawn = "11=A1 12=S1 13=S2 14=B1 15=- 16=- | B2"
 
 test "parking starts afresh from each draw that had ballots, and keeps its map" with scenarios {
   with_server(() => {
-    Block { manager, residents } = open_block()
+    Building { manager, residents } = open_block()
     expect conflict_of(manager.get("/parking")) == "no_draw"
     expect conflict_of(propose(residents["13"], "13=S2")) == "no_draw"
-    move_clock(7 * day)
+    move_clock(week)
     _ = record_of(manager)
 
     first = residents["21"].get("/parking")
@@ -1273,15 +1239,14 @@ test "parking starts afresh from each draw that had ballots, and keeps its map" 
     expect first.json_at("apartments.4") == `{"apartment":"15","vehicles":[{"size":"small"}]}`
     expect anonymous().get("/parking").status() == 401
 
-    expect manager.put("/garage", block_map.replace(`{"name": "S2", "size": "small"},`, ""))
-        .status()
-      == 200
+    without_s2 = garage_of("A1 S1 medium:B1 medium:B2", pairs: "B1+B2")
+    expect map_garage(manager, without_s2).status() == 200
     _ = hold_draw(manager, [])
     power_loss()
     start([])
     expect manager.get("/parking").body == first.body
 
-    expect manager.post("/draws", deadline.replace("03-08", "03-10")).int_at("number") == 3
+    expect open_draw(manager, runs_for: day) == 3
     expect proposed(residents["13"], "13=B1 14=S2") == "pending"
     expect vote(residents["21"], ballot("small", ["S1"]), draw: 3).status() == 204
     move_clock(day)
@@ -1370,7 +1335,7 @@ test "parking starts from a record that an earlier release published" with scena
   scenarios.run(main_after_earlier_release, settings: settings, () => {
     manager = open_block().manager
     kill()
-    wait(7 * day)
+    wait(week)
     start(["EARLIER_RELEASE=yes"])
     expect parking_shown(manager) == as_drawn
   })
@@ -1378,7 +1343,7 @@ test "parking starts from a record that an earlier release published" with scena
 
 test "a latecomer waits behind those who were in the draw" with scenarios {
   with_server(() => {
-    Block { manager, residents } = drawn_block()
+    Building { manager, residents } = drawn_block()
     expect proposed(residents["21"], "21=-") == "done"
     expect proposed(residents["13"], "13=") == "done"
     expect manager.delete("/apartments/12/resident").status() == 204
@@ -1390,7 +1355,7 @@ test "a latecomer waits behind those who were in the draw" with scenarios {
 
 test "a bay is kept for an approved need that has none" with scenarios {
   with_server(() => {
-    Block { manager, residents } = drawn_block()
+    Building { manager, residents } = drawn_block()
     expect conflict_of(propose(residents["11"], "11=S2 13=A1")) == "bay_needed"
     approve(manager, "13")
     expect proposed(residents["11"], "11=") == "done"
@@ -1408,7 +1373,7 @@ test "a bay is kept for an approved need that has none" with scenarios {
 test "a second car may share with a neighbor who was named, and a third waits its turn"
     with scenarios {
   with_server(() => {
-    Block { manager, residents } = drawn_block(has_trust: true)
+    Building { manager, residents } = drawn_block(has_trust: true)
     expect parking_shown(manager) == as_drawn
     expect conflict_of(propose(residents["12"], "12=large:S1,-")) == "over_allowance"
     set_allowance(manager, "12", 3)
@@ -1423,7 +1388,7 @@ test "a second car may share with a neighbor who was named, and a third waits it
 test "an apartment over its allowance keeps its spaces, and gains none until that's raised"
     with scenarios {
   with_server(() => {
-    Block { manager, residents } = drawn_block()
+    Building { manager, residents } = drawn_block()
     set_allowance(manager, "12", 2)
     expect proposed(residents["12"], "12=large:-,large:S1") == "done"
     set_allowance(manager, "12", 1)
@@ -1436,7 +1401,7 @@ test "an apartment over its allowance keeps its spaces, and gains none until tha
 
 test "a proposal that's refused leaves no trace" with scenarios {
   with_server(() => {
-    Block { manager, residents } = drawn_block()
+    Building { manager, residents } = drawn_block()
     expect propose(manager, "13=S2").status() == 403
       and propose(anonymous(), "13=S2").status() == 401
     for move in ["12=large:S1", "", "99=Z9"] {
@@ -1467,7 +1432,7 @@ test "a proposal that's refused leaves no trace" with scenarios {
 
 test "two neighbors share a pair once both have accepted that" with scenarios {
   with_server(() => {
-    Block { manager, residents } = drawn_block()
+    Building { manager, residents } = drawn_block()
     expect conflict_of(propose(residents["16"], "16=B2")) == "no_trust"
     first = propose(residents["16"], "16=B2 14=B1")
     expect first.int_at("number") == 1 and first.json_at("accepted") == `["16"]`
@@ -1500,7 +1465,7 @@ test "two neighbors share a pair once both have accepted that" with scenarios {
 test "three apartments trade places when the last accepts, and the record stays as it was"
     with scenarios {
   with_server(() => {
-    Block { manager, residents } = drawn_block()
+    Building { manager, residents } = drawn_block()
     (published, standings) = (manager.get("/draws/1/record").body, standings_shown(manager))
     expect propose(residents["12"], "12=large:S2 13=B1 14=S1").status() == 400
     expect proposed(residents["12"], "12=S2 13=B1 14=S1") == "pending"
@@ -1518,7 +1483,7 @@ test "three apartments trade places when the last accepts, and the record stays 
 
 test "when two moves race for one space, exactly one is done" with scenarios {
   with_server(() => {
-    Block { manager, residents } = drawn_block()
+    Building { manager, residents } = drawn_block()
     rivals = ["15", "16"]
     for name in rivals {
       expect proposed(residents["14"], "14=B1 {name}=B2") == "pending"
@@ -1537,7 +1502,7 @@ test "whatever fails as a move is accepted, it happens whole, with its serving, 
     with scenarios {
   set_time_limit(5m)
   with_server(() => {
-    Block { manager, residents } = drawn_block()
+    Building { manager, residents } = drawn_block()
     expect proposed(residents["13"], "13=B1 14=B2") == "pending"
     reply = simulate(() => accept(residents["14"], 1))
 
@@ -1550,7 +1515,7 @@ test "whatever fails as a move is accepted, it happens whole, with its serving, 
 test "a move lapses when a party's account is removed, and a newcomer can't accept it"
     with scenarios {
   with_server(() => {
-    Block { manager, residents } = drawn_block()
+    Building { manager, residents } = drawn_block()
     expect proposed(residents["13"], "13=B1 14=S2") == "pending"
     expect accept(manager, 1).status() == 403 and decline(manager, 1).status() == 403
     expect manager.delete("/apartments/14/resident").status() == 204
@@ -1570,7 +1535,7 @@ test "a move lapses when a party's account is removed, and a newcomer can't acce
 test "a move lapses when a party is served or changes its car, and not when it stays put"
     with scenarios {
   with_server(() => {
-    Block { manager, residents } = drawn_block()
+    Building { manager, residents } = drawn_block()
     for name in ["15", "16"] {
       expect proposed(residents[name], "{name}=B2 14=B1") == "pending"
     }
@@ -1588,7 +1553,7 @@ test "a move lapses when a party is served or changes its car, and not when it s
 
 test "a draw lapses a move even if it leaves its parties as they were" with scenarios {
   with_server(() => {
-    Block { manager, residents } = drawn_block()
+    Building { manager, residents } = drawn_block()
     expect proposed(residents["14"], "14=B1 21=B2") == "pending"
     _ = hold_draw(manager, [])
     expect moves_shown(manager) == "1=pending"
@@ -1615,20 +1580,20 @@ fn start_ledger(edit ledger: Ledger, draw: Int, published: record.Record) {
 }
 
 // Takes one step at random, in the server and in the model. Returns the answer to a move, or "".
-fn take_step(edit rng: random.Rng, edit block: Block, edit ledger: Ledger) -> Text {
-  manager = copy block.manager
+fn take_step(edit rng: random.Rng, edit building: Building, edit ledger: Ledger) -> Text {
+  manager = copy building.manager
   names = ledger.world.households.keys()
   name = names[rng.below(names.size)]
   if not ledger.world.households[name].has_resident {
     if rng.chance(0.5) { return "" }
-    block.residents[name] = move_in(manager, "at-{name}", name)
+    building.residents[name] = move_in(manager, "at-{name}", name)
     ledger.world.households[name].has_resident = true
   }
 
   match rng.below(40) {
     0..=15 => {
       parties = parking_model.random_move(edit rng, ledger.world, name)
-      answer = answer_in(send_move(block.residents[name], parties))
+      answer = answer_in(send_move(building.residents[name], parties))
       expect answer == ledger.propose(name, parties)
       return answer
     }
@@ -1636,7 +1601,7 @@ fn take_step(edit rng: random.Rng, edit block: Block, edit ledger: Ledger) -> Te
       asked = ledger.deals.find_last_where(it => it.involves(name) and not it.accepted.has(name))
       number = 1 + (asked else rng.below(ledger.deals.size + 1))
       accepts = rng.chance(0.9)
-      resident = block.residents[name]
+      resident = building.residents[name]
       answer = answer_in(if accepts { accept(resident, number) } else { decline(resident, number) })
       expect answer == ledger.answer(name, number, accepts)
       return answer
@@ -1665,7 +1630,7 @@ fn take_step(edit rng: random.Rng, edit block: Block, edit ledger: Ledger) -> Te
     }
     else => {
       voters = names.filter(it => ledger.world.households[it].has_resident and rng.chance(0.5))
-      published = hold_draw(manager, voters.map(it => block.residents[it]))
+      published = hold_draw(manager, voters.map(it => building.residents[it]))
       draw = manager.get("/draws").int_at("draws.size")
       if not voters.is_empty() { start_ledger(edit ledger, draw, published) }
     }
@@ -1686,9 +1651,9 @@ test "whatever residents and the manager do, parking and the moves agree with th
   set_time_limit(5m)
   seed = each(0..12)
   with_server(() => {
-    var rng = random.new(seed), block = drawn_block(has_trust: true), answers = Set<Text>()
+    var rng = random.new(seed), building = drawn_block(has_trust: true), answers = Set<Text>()
     var households = Map<Name, Household>()
-    for name in block.residents.keys() {
+    for name in building.residents.keys() {
       households[Name.of(name) else panic("it was listed")] = Household {
         ..newly_listed,
         has_resident: true,
@@ -1698,12 +1663,12 @@ test "whatever residents and the manager do, parking and the moves agree with th
 
     no_basis = Basis { draw: 0, garage: Garage { spaces: [] }, order: [], trusts: Map() }
     var ledger = Ledger { world: Occupancy { basis: no_basis, households } }
-    start_ledger(edit ledger, 1, record_of(block.manager))
+    start_ledger(edit ledger, 1, record_of(building.manager))
     for _ in 0..300 {
-      answers.add(take_step(edit rng, edit block, edit ledger))
+      answers.add(take_step(edit rng, edit building, edit ledger))
       ledger.serve()
 
-      shown = block.manager.get("/parking")
+      shown = building.manager.get("/parking")
       expected = ledger.world.households
         .map((apartment, household) => Holding { apartment, vehicles: household.vehicles })
         .filter(holding => not holding.vehicles.is_empty())
@@ -1711,7 +1676,7 @@ test "whatever residents and the manager do, parking and the moves agree with th
       expect shown.int_at("draw") == ledger.world.basis.draw
 
       statuses = List.filled_by(ledger.deals.size, at => "{at + 1}={ledger.deals[at].status}")
-      expect moves_shown(block.manager) == statuses.join(" ")
+      expect moves_shown(building.manager) == statuses.join(" ")
     }
 
     expect ["done", "pending", "move_over", "over_allowance"].all(answer => answers.has(answer))
@@ -1723,7 +1688,7 @@ test "whatever residents and the manager do, parking and the moves agree with th
 test "a lowered allowance drops the last car, and the apartment keeps its place in line"
     with scenarios {
   with_server(() => {
-    Block { manager, residents } = drawn_block()
+    Building { manager, residents } = drawn_block()
     set_allowance(manager, "15", 2)
     expect proposed(residents["15"], "15=-,medium:-") == "done"
     set_allowance(manager, "15", 1)
@@ -1735,7 +1700,7 @@ test "a lowered allowance drops the last car, and the apartment keeps its place 
 
 test "a dropped car stays dropped, and the move that added it stays as it was sent" with scenarios {
   with_server(() => {
-    Block { manager, residents } = drawn_block()
+    Building { manager, residents } = drawn_block()
     set_allowance(manager, "12", 3)
     move = propose(residents["12"], "12=large:S1,medium:-,-")
     expect move.text_at("status") == "done" and move.int_at("apartments.0.vehicles.size") == 3
@@ -1753,7 +1718,7 @@ test "a dropped car stays dropped, and the move that added it stays as it was se
 
 test "an allowance lapses the apartment's own moves, and only if it drops a car" with scenarios {
   with_server(() => {
-    Block { manager, residents } = drawn_block()
+    Building { manager, residents } = drawn_block()
     set_allowance(manager, "12", 3)
     expect proposed(residents["12"], "12=large:S1,-") == "done"
     expect proposed(residents["13"], "13=B1 14=S2") == "pending"
@@ -1768,14 +1733,14 @@ test "an allowance lapses the apartment's own moves, and only if it drops a car"
 
 test "an allowance that's refused drops nothing" with scenarios {
   with_server(() => {
-    Block { manager, residents } = drawn_block()
+    Building { manager, residents } = drawn_block()
     set_allowance(manager, "15", 2)
     expect proposed(residents["15"], "15=-,-") == "done"
     expect residents["15"].put("/apartments/15", `{"allowance":1}`).status() == 403
     expect manager.put("/apartments/15", `{"allowance":0}`).status() == 400
     expect conflict_of(manager.put("/apartments/15", `{"allowance":1,"last_year":"leftover"}`))
       == "already_drawn"
-    expect manager.post("/draws", far_deadline).int_at("number") == 2
+    expect open_draw(manager) == 2
     expect conflict_of(manager.put("/apartments/15", `{"allowance":1}`)) == "draw_under_way"
     expect vehicles_shown(manager, "15") == cars("-,-")
 
@@ -1788,7 +1753,7 @@ test "an allowance that's refused drops nothing" with scenarios {
 test "a lowered allowance takes no space away, and drops a car that waits in its place"
     with scenarios {
   with_server(() => {
-    Block { manager, residents } = drawn_block(has_trust: true)
+    Building { manager, residents } = drawn_block(has_trust: true)
     set_allowance(manager, "12", 4)
     expect proposed(residents["12"], "12=large:S1,medium:-,large:-,B2") == "done"
     set_allowance(manager, "12", 3)
@@ -1807,7 +1772,7 @@ test "an apartment with no account loses its extra car, and its record and stand
     with scenarios {
   with_server(() => {
     manager = open_block(cars_at_15: 2).manager
-    move_clock(7 * day)
+    move_clock(week)
     expect spaces_given(record_of(manager)).contains("15=none 15=none")
     (published, standings) = (manager.get("/draws/1/record"), standings_shown(manager))
     expect manager.delete("/apartments/15/resident").status() == 204
@@ -1858,7 +1823,7 @@ fn main_or_earlier_allowances() -> u8 {
 fn with_extra_cars(names: List<Text>, scene: fn(TestClient)) {
   settings = ["MANAGER_NAME=manager", "MANAGER_PASSWORD=manager password"]
   scenarios.run(main_or_earlier_allowances, settings: settings, () => {
-    Block { manager, residents } = drawn_block()
+    Building { manager, residents } = drawn_block()
     expect proposed(residents["16"], "16=") == "done"
     for name in names {
       set_allowance(manager, name, 2)
@@ -1914,7 +1879,7 @@ test "whatever fails as an allowance is set, the car is dropped and the rest ser
 test "a move that races with a lowered allowance keeps its space, or else has lapsed"
     with scenarios {
   with_server(() => {
-    Block { manager, residents } = drawn_block()
+    Building { manager, residents } = drawn_block()
     set_allowance(manager, "12", 2)
     expect proposed(residents["12"], "12=large:S1,-") == "done"
     expect proposed(residents["12"], "12=large:S1,B2 14=B1") == "pending"
@@ -1929,8 +1894,6 @@ test "a move that races with a lowered allowance keeps its space, or else has la
   })
 }
 
-// ## Small buildings, each made for its test
-
 // An apartment with a small car for each ranking. "S1 S2,S1" is two cars, and "" is one.
 fn entered(apartment: Name, rankings: Str) -> Entry {
   vehicles = rankings.split(',').map(ranking => {
@@ -1942,44 +1905,26 @@ fn entered(apartment: Name, rankings: Str) -> Entry {
 }
 
 // Opens a draw, sends these ballots, and closes it.
-fn draw_with(block: Block, entries: List<Entry>) -> record.Record {
-  draw = block.manager.post("/draws", far_deadline).int_at("number")
+fn draw_with(building: Building, entries: List<Entry>) -> record.Record {
+  draw = open_draw(building.manager)
   for entry in entries {
     body = json.object().put("vehicles", entry.vehicles).put("trusts", entry.trusts).finish()
-    expect vote(block.residents[entry.apartment], body, draw).status() == 204
+    expect vote(building.residents[entry.apartment], body, draw).status() == 204
   }
 
-  expect block.manager.post("/draws/{draw}/close", "").status() == 202
-  record_of(block.manager, draw)
-}
-
-// Those that begin with A are bays.
-fn large_spaces(names: List<Name>) -> List<Space> {
-  names.map(name => Space { name, size: :large, accessible: name.starts_with("A") })
-}
-
-// Holds draw 1, in the order of `entries`. Each is allowed as many spaces as it has cars.
-fn drawn_in_order(names: List<Name>, entries: List<Entry>, pairs: List<Pair> = []) -> Block {
-  var block = Block { manager: log_in("manager"), residents: Map() }
-  spaces = large_spaces(names)
-  expect block.manager.put("/garage", json.encode(Garage { spaces, pairs })).status() == 200
-  for at, entry in entries {
-    name = entry.apartment
-    block.residents[name] = move_in(block.manager, "at-{name}", name)
-    rights = json.object()
-      .put("allowance", entry.vehicles.size)
-      .put("last_year", Standing.all[5 - at].name)
-    expect block.manager.put("/apartments/{name}", rights.finish()).status() == 204
-    if entry.approved_need { approve(block.manager, name) }
-  }
-
-  _ = draw_with(block, entries)
-  block
+  expect building.manager.post("/draws/{draw}/close", "").status() == 202
+  record_of(building.manager, draw)
 }
 
 // ## The limit on proposals
 
 fn two_neighbors() -> List<Entry> { [entered("12", "S1"), entered("13", "S2")] }
+
+fn drawn_neighbors() -> Building {
+  building = set_up(garage_of("S1 S2"), "12 13")
+  _ = draw_with(building, two_neighbors())
+  building
+}
 
 const swap_move = "12=S2 13=S1"
 
@@ -1990,8 +1935,8 @@ fn is_over_limit(reply: Reply) -> Bool {
 test "an apartment proposes 100 moves, and then only answers until parking starts afresh"
     with scenarios {
   with_server(() => {
-    block = drawn_in_order(["S1", "S2"], two_neighbors())
-    Block { manager, residents } = copy block
+    building = drawn_neighbors()
+    Building { manager, residents } = copy building
     expect conflict_of(propose(residents["13"], "13=S1")) == "taken"
     for _ in 0..100 { expect proposed(residents["13"], "13=S2") == "done" }
 
@@ -2008,7 +1953,7 @@ test "an apartment proposes 100 moves, and then only answers until parking start
     set_allowance(manager, "13", 2)
     expect is_over_limit(propose(residents["13"], "13=S1"))
 
-    _ = draw_with(block, two_neighbors())
+    _ = draw_with(building, two_neighbors())
     expect propose(residents["13"], "13=S2").int_at("number") == 102
   })
 }
@@ -2017,7 +1962,7 @@ test "of 500 proposals on 16 connections 100 are taken, and a new resident begin
     with scenarios {
   set_time_limit(5m)
   with_server(() => {
-    Block { manager, residents } = drawn_in_order(["S1", "S2"], two_neighbors())
+    Building { manager, residents } = drawn_neighbors()
     replies = tasks
       .map_index(16, connection => {
         List.filled_by((500 - connection).ceil_div(16), _ => propose(residents["13"], swap_move))
@@ -2042,13 +1987,16 @@ test "an apartment that wants one space for both its cars doesn't win it every y
     with scenarios {
   with_server(() => {
     entries: List<Entry> = [entered("11", "S1,S1"), entered("12", "S1 S2")]
-    block = drawn_in_order(["S1", "S2", "S3"], entries)
-    expect parking_shown(block.manager) == "11=S1,S3 12=S2 | "
-    expect standings_shown(block.manager) == "11=first_choice 12=top_five"
+    building = set_up(garage_of("S1 S2 S3"), "11 12")
+    set_allowance(building.manager, "11", 2)
+    put_in_order(building)
+    _ = draw_with(building, entries)
+    expect parking_shown(building.manager) == "11=S1,S3 12=S2 | "
+    expect standings_shown(building.manager) == "11=first_choice 12=top_five"
 
-    _ = draw_with(block, entries)
-    expect parking_shown(block.manager) == "11=S2,S3 12=S1 | "
-    expect standings_shown(block.manager) == "11=leftover 12=first_choice"
+    _ = draw_with(building, entries)
+    expect parking_shown(building.manager) == "11=S2,S3 12=S1 | "
+    expect standings_shown(building.manager) == "11=leftover 12=first_choice"
   })
 }
 
@@ -2056,7 +2004,12 @@ test "the record shows a miss to the apartment's own car, though it doesn't coun
   with_server(() => {
     all = "S1 S2 S3 S4 S5 S6"
     entries: List<Entry> = [entered("11", "{all},{all},{all},{all}"), entered("12", "{all},{all}")]
-    manager = drawn_in_order(["S1", "S2", "S3", "S4", "S5", "S6"], entries).manager
+    building = set_up(garage_of(all), "11 12")
+    manager = building.manager
+    set_allowance(manager, "11", 4)
+    set_allowance(manager, "12", 2)
+    put_in_order(building)
+    _ = draw_with(building, entries)
     expect parking_shown(manager) == "11=S1,S2,S3,S4 12=S5,S6 | "
     expect standings_shown(manager) == "11=first_choice 12=top_five"
 
@@ -2068,13 +2021,16 @@ test "the record shows a miss to the apartment's own car, though it doesn't coun
 
 // ## Keeping bays for approved needs
 
-fn with_need(entry: Entry) -> Entry { Entry { ..entry, approved_need: true } }
-
 test "an approved apartment can't pass its bay to its other car while a need lacks one"
     with scenarios {
   with_server(() => {
-    entries: List<Entry> = [with_need(entered("11", "A1,S1")), entered("13", "S2")]
-    Block { manager, residents } = drawn_in_order(["A1", "A2", "S1", "S2"], entries)
+    entries: List<Entry> = [entered("11", "A1,S1"), entered("13", "S2")]
+    building = set_up(garage_of("A1 A2 S1 S2"), "11 13")
+    Building { manager, residents } = building
+    set_allowance(manager, "11", 2)
+    approve(manager, "11")
+    put_in_order(building)
+    _ = draw_with(building, entries)
     expect parking_shown(manager) == "11=A1,S1 13=S2 | A2"
     if each(true, false) {
       approve(manager, "13")
@@ -2095,9 +2051,9 @@ test "an approved apartment can't pass its bay to its other car while a need lac
 }
 
 // A1 is paired with P. After the draw 12 is approved, and 11 gives up A1.
-fn with_paired_bay_freed(has_trust: Bool) -> Block {
+fn with_paired_bay_freed(has_trust: Bool) -> Building {
   var entries: List<Entry> = [
-    with_need(entered("11", "A1")),
+    entered("11", "A1"),
     entered("12", "S1"),
     entered("13", ""),
     entered("14", ""),
@@ -2108,16 +2064,19 @@ fn with_paired_bay_freed(has_trust: Bool) -> Block {
     entries[3].trusts = ["12"]
   }
 
-  block = drawn_in_order(["A1", "P", "S1"], entries, [Pair { front: "A1", back: "P" }])
-  expect parking_shown(block.manager) == "11=A1 12=S1 13=- 14=- | P"
-  approve(block.manager, "12")
-  expect proposed(block.residents["11"], "11=") == "done"
-  block
+  building = set_up(garage_of("A1 P S1", pairs: "A1+P"), "11 12 13 14")
+  approve(building.manager, "11")
+  put_in_order(building)
+  _ = draw_with(building, entries)
+  expect parking_shown(building.manager) == "11=A1 12=S1 13=- 14=- | P"
+  approve(building.manager, "12")
+  expect proposed(building.residents["11"], "11=") == "done"
+  building
 }
 
 test "the other half of a spare bay's pair is kept while a need lacks that bay" with scenarios {
   with_server(() => {
-    Block { manager, residents } = with_paired_bay_freed(has_trust: false)
+    Building { manager, residents } = with_paired_bay_freed(has_trust: false)
     expect parking_shown(manager) == "12=S1 13=- 14=- | A1 P"
     expect conflict_of(propose(residents["13"], "13=P")) == "bay_needed"
     expect proposed(residents["12"], "12=A1") == "done"
@@ -2127,7 +2086,7 @@ test "the other half of a spare bay's pair is kept while a need lacks that bay" 
 
 test "the other half of a spare bay's pair goes to a neighbor whom the need trusts" with scenarios {
   with_server(() => {
-    Block { manager, residents } = with_paired_bay_freed(has_trust: true)
+    Building { manager, residents } = with_paired_bay_freed(has_trust: true)
     expect parking_shown(manager) == "12=S1 13=- 14=P | A1"
     expect proposed(residents["12"], "12=A1") == "done"
     expect parking_shown(manager) == "12=A1 13=S1 14=P | "
@@ -2138,13 +2097,17 @@ test "an approved need is served a bay, and nothing else, while it's over its al
     with scenarios {
   with_server(() => {
     entries: List<Entry> = [
-      with_need(entered("11", "A1")),
+      entered("11", "A1"),
       entered("12", "S2"),
       entered("13", "S1"),
       entered("14", ""),
     ]
 
-    Block { manager, residents } = drawn_in_order(["A1", "S1", "S2"], entries)
+    building = set_up(garage_of("A1 S1 S2"), "11 12 13 14")
+    Building { manager, residents } = building
+    approve(manager, "11")
+    put_in_order(building)
+    _ = draw_with(building, entries)
     set_allowance(manager, "12", 2)
     expect proposed(residents["12"], "12=-,S2") == "done"
     approve(manager, "12")
@@ -2178,7 +2141,7 @@ fn save_unserved_need() {
   earlier = saved_state.Database<Unserved>.new()
   with saved_state.Store = earlier.open() {
     earlier.change(rules.no_caller(), (tables, _) => {
-      garage = Garage { spaces: large_spaces(["S1", "S2", "A1"]) }
+      garage = garage_of("S1 S2 A1")
       tables.bases.put("garage", Basis { draw: 1, garage, order: [], trusts: Map() })
       tables.apartments.put("12", state.Apartment { allowance: 1, approved_need: true })
       tables.vehicles.put("12", cars("-,S2,-"))

@@ -1,10 +1,19 @@
 // The steps that the scenes share. A scene runs the real server on a simulated network, disk and
 // clock.
 import json
-import server/scenarios { Reply, TestClient, anonymous, as_user, becomes_true }
-import ../garage { CarSize, Name }
+import server/scenarios { Reply, TestClient, anonymous, as_user, becomes_true, checkpoint, day }
+import ../garage { CarSize, Garage, Name, Pair, Space }
+import ../inputs { Standing }
 import ../occupancy { Holding, Parked }
 import ../record
+
+fn name_of(word: Str) -> Name { Name.of(word) else panic("a test writes a valid name") }
+
+// Splits "medium:B1" into its size and the rest. Without a colon, the size is `usual`.
+fn cut_size(word: Str, usual: CarSize) -> (CarSize, Text) {
+  (size, some(rest)) = word.cut(':') else return (usual, word)
+  (CarSize.from_name(size) else panic("a test names a size"), rest)
+}
 
 // ## Accounts
 
@@ -34,6 +43,48 @@ pub fn move_in(manager: TestClient, name: Str, apartment: Str) -> TestClient {
 
 // ## The building
 
+// Reads spaces such as "A1 B1 small:B2", and pairs such as "B1+B2". A space is large unless it has
+// a size, and is a bay if its name begins with A.
+pub fn garage_of(spaces: Str, pairs: Str = "") -> Garage {
+  Garage {
+    spaces: spaces.words().map(word => {
+      (size, name) = cut_size(word, usual: :large)
+      Space { name: name_of(name), size, accessible: name.starts_with("A") }
+    }),
+    pairs: pairs.words().map(word => {
+      (front, back) = word.cut('+')
+      Pair { front: name_of(front), back: name_of(back else "") }
+    }),
+  }
+}
+
+pub const usual_garage = garage_of("A1 B1 medium:C1 small:C2", pairs: "C1+C2")
+
+pub fn map_garage(client: TestClient, garage: Garage = usual_garage) -> Reply {
+  client.put("/garage", json.encode(garage))
+}
+
+// `residents` are by their apartment.
+pub data Building { manager: TestClient, residents: Map<Text, TestClient> }
+
+// Maps the garage, and moves a resident into each apartment. 11's account is named "at-11".
+pub fn set_up(garage: Garage = usual_garage, apartments: Str = "11 12 13") -> Building {
+  manager = log_in("manager")
+  expect map_garage(manager, garage).status() == 200
+  var residents = Map<Text, TestClient>()
+  for name in apartments.words() { residents[name] = move_in(manager, "at-{name}", name) }
+  Building { manager, residents }
+}
+
+// Enters a different standing for each of the first five apartments, so that the first draw takes
+// them in the order that they were set up, and ahead of any others.
+pub fn put_in_order(building: Building) {
+  for at, apartment in building.residents.keys().first_items(5) {
+    body = json.object().put("last_year", Standing.all[5 - at].name).finish()
+    expect building.manager.put("/apartments/{apartment}", body).status() == 204
+  }
+}
+
 pub fn set_allowance(manager: TestClient, apartment: Str, allowance: Int) {
   body = json.object().put("allowance", allowance).finish()
   expect manager.put("/apartments/{apartment}", body).status() == 204
@@ -53,6 +104,21 @@ pub fn standings_shown(viewer: TestClient) -> Text {
 }
 
 // ## Draws
+
+pub const week = 7 * day
+
+// The body that opens a draw. Its deadline is on the hour, so it's a little sooner than `time`.
+pub fn closing_in(time: Duration) -> Text {
+  closes_at = (Moment.from_ms(checkpoint().at) + time).round_down(1h)
+  json.object().put("closes_at", closes_at).finish()
+}
+
+// Returns the draw's number.
+pub fn open_draw(manager: TestClient, runs_for: Duration = week) -> Int {
+  opened = manager.post("/draws", closing_in(runs_for))
+  expect opened.status() == 201
+  opened.int_at("number")
+}
 
 pub fn ballot(size: Str, choices: List<Text>, trusts: List<Text> = []) -> Text {
   vehicle = json.object().put("size", size).put("choices", choices).finish()
@@ -75,6 +141,8 @@ pub fn spaces_given(published: record.Record) -> Text {
 
 // ## Parking and moves
 
+// Such as "11=A1 12=S1,- | B2". A vehicle is written as its space, or as "-" if it waits, and the
+// spare spaces come last.
 pub fn parking_shown(viewer: TestClient) -> Text {
   shown = viewer.get("/parking")
   apartments = json.decode<List<Holding>>(shown.json_at("apartments")).map(holding => {
@@ -98,29 +166,21 @@ pub fn moves_shown(viewer: TestClient) -> Text {
   shown.join(" ")
 }
 
-// Reads a move that's written like `as_drawn`. A car is small, unless it's written as "large:S1".
-pub fn holdings_of(move: Str) -> List<Holding> {
+// Reads a move such as "11=A1 12=large:S1,- 13=", in which 12's second car waits, and 13 has none.
+fn holdings_of(move: Str) -> List<Holding> {
   move.words().map(word => {
     (apartment, listed) = word.cut('=')
-    vehicles = (listed else "").split(',').filter(it => not it.is_empty()).map(vehicle => {
-      (size, space) = if vehicle.cut(':') is (first, some(rest)) {
-        (first, rest)
-      } else {
-        ("small", vehicle)
-      }
-
-      Parked {
-        size: CarSize.from_name(size) else panic("a test names a size"),
-        space: if space == "-" { none } else { Name.of(space) },
-      }
-    })
-
-    Holding { apartment: Name.of(apartment) else panic("a test names an apartment"), vehicles }
+    Holding { apartment: name_of(apartment), vehicles: cars(listed else "") }
   })
 }
 
-// Reads one apartment's vehicles, written as in a move.
-pub fn cars(listed: Str) -> List<Parked> { holdings_of("any={listed}")[0].vehicles }
+// Reads one apartment's vehicles, such as "large:S1,-". A car is small unless it has a size.
+pub fn cars(listed: Str) -> List<Parked> {
+  listed.split(',').filter(it => not it.is_empty()).map(vehicle => {
+    (size, space) = cut_size(vehicle, usual: :small)
+    Parked { size, space: if space == "-" { none } else { name_of(space) } }
+  })
+}
 
 pub fn send_move(resident: TestClient, parties: List<Holding>) -> Reply {
   resident.post("/moves", json.object().put("apartments", parties).finish())
