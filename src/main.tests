@@ -20,10 +20,11 @@ import ./record
 import ./order
 import ./parking_model { Ledger }
 import ./scenes/steps {
-  Building, closing_in, garage_of, map_garage, open_draw, put_in_order, set_up, week, accept,
-  answer_in, approve, ballot, cars, conflict_of, decline, invite, join, log_in, login_status,
-  move_in, moves_shown, parking_shown, propose, proposed, record_of, send_move, set_allowance,
-  spaces_given, standings_shown, vehicles_shown, vote,
+  Ballots, Building, accept, answer_in, approve, ballot, cars, closing_in, conflict_of, decline,
+  garage_of, hold_draw, invite, join, log_in, login_status, map_garage, move_in, moves_shown,
+  open_draw, parking_shown, propose, proposed, put_in_order, record_of, same_ballot, send_ballots,
+  send_move, set_allowance, set_up, skip_to_deadline, spaces_given, standings_shown, usual_ballots,
+  vehicles_shown, vote, week,
 }
 import ./state { Allowance }
 
@@ -228,19 +229,19 @@ test "a resident can revise or withdraw a ballot until the deadline" with scenar
   with_server(() => {
     Building { manager, residents } = set_up()
     expect open_draw(manager) == 1
-    expect vote(residents["11"], ballot("small", ["C1"])).status() == 204
-    expect vote(residents["11"], ballot("small", ["B1"], ["12"])).status() == 204
-    expect vote(residents["12"], ballot("small", [])).status() == 204
+    expect vote(residents["11"], ballot("C1")).status() == 204
+    expect vote(residents["11"], ballot("B1", trusts: "12")).status() == 204
+    expect vote(residents["12"], ballot("")).status() == 204
     expect residents["12"].delete("/draws/1/ballot").status() == 204
     expect residents["12"].get("/draws/1/ballot").status() == 404
-    expect vote(manager, ballot("small", [])).status() == 403
+    expect vote(manager, ballot("")).status() == 403
     expect manager.get("/apartments").json_at("apartments.0.has_ballot") == "true"
     expect manager.delete("/apartments/11/resident").text_at("error") == "has_ballot"
 
-    expect residents["11"].get("/draws/1/ballot").body == ballot("small", ["B1"], ["12"])
+    expect residents["11"].get("/draws/1/ballot").body == ballot("B1", trusts: "12")
 
     wait(week)
-    expect vote(residents["11"], ballot("small", ["C2"])).text_at("error") == "closed"
+    expect vote(residents["11"], ballot("C2")).text_at("error") == "closed"
     expect residents["11"].delete("/draws/1/ballot").text_at("error") == "closed"
   })
 }
@@ -250,11 +251,11 @@ test "a ballot that makes no sense is refused, with the field at fault" with sce
     Building { manager, residents } = set_up()
     expect open_draw(manager) == 1
     for (body, field) in [
-      (ballot("huge", []), "vehicles[0].size"),
-      (ballot("large", ["B1", "C1"]), "vehicles[0].choices[1]"),
-      (ballot("small", [], ["11"]), "trusts[0]"),
-      (ballot("small", [], ["99"]), "trusts[0]"),
-      (ballot("small", [], ["12", "12"]), "trusts[1]"),
+      (`{"vehicles":[{"size":"huge","choices":[]}],"trusts":[]}`, "vehicles[0].size"),
+      (ballot("large:B1 C1"), "vehicles[0].choices[1]"),
+      (ballot("", trusts: "11"), "trusts[0]"),
+      (ballot("", trusts: "99"), "trusts[0]"),
+      (ballot("", trusts: "12 12"), "trusts[1]"),
       (`{"vehicles":[]}`, "vehicles"),
       (`{"vehicles":[{"size":"small"},{"size":"small"}]}`, "vehicles"),
     ] {
@@ -268,19 +269,12 @@ test "a canceled draw's ballots don't carry over" with scenarios {
   with_server(() => {
     Building { manager, residents } = set_up()
     expect open_draw(manager) == 1
-    expect vote(residents["11"], ballot("small", ["C1"])).status() == 204
+    expect vote(residents["11"], ballot("C1")).status() == 204
     expect manager.post("/draws/1/cancel", "").status() == 200
     expect open_draw(manager) == 2
     expect residents["11"].get("/draws/2/ballot").status() == 404
-    expect vote(residents["11"], ballot("small", []), draw: 1).text_at("error") == "closed"
+    expect vote(residents["11"], ballot(""), draw: 1).text_at("error") == "closed"
   })
-}
-
-// 11 and 12 name each other and want the pair. 13 names 11 in vain.
-fn vote_all(building: Building) {
-  expect vote(building.residents["11"], ballot("medium", ["C1"], ["12"])).status() == 204
-  expect vote(building.residents["12"], ballot("small", ["C2"], ["11"])).status() == 204
-  expect vote(building.residents["13"], ballot("large", ["B1"], ["11"])).status() == 204
 }
 
 test "the draw runs by itself at the deadline, from the seed that was promised" with scenarios {
@@ -289,7 +283,7 @@ test "the draw runs by itself at the deadline, from the seed that was promised" 
     Building { manager, residents } = building
     expect open_draw(manager) == 1
     commitment = residents["13"].get("/draws/1").text_at("commitment")
-    vote_all(building)
+    send_ballots(building, usual_ballots())
     expect manager.put("/apartments/13/accessibility", `{"approved":true}`).int_at("from_draw") == 1
     expect manager.get("/draws/1/record").status() == 404
 
@@ -311,7 +305,7 @@ test "a server that was down at the deadline draws when it's back" with scenario
   with_server(() => {
     Building { manager, residents } = set_up()
     expect open_draw(manager) == 1
-    expect vote(residents["11"], ballot("small", ["B1"])).status() == 204
+    expect vote(residents["11"], ballot("B1")).status() == 204
     kill()
     wait(8 * day)
     start([])
@@ -326,7 +320,7 @@ test "the manager can close early once every ballot is in" with scenarios {
     Building { manager, residents } = building
     expect open_draw(manager) == 1
     expect manager.post("/draws/1/close", "").text_at("error") == "ballots_missing"
-    vote_all(building)
+    send_ballots(building, usual_ballots())
     expect residents["11"].post("/draws/1/close", "").status() == 403
     expect manager.post("/draws/1/close", "").text_at("status") == "closed"
     expect manager.post("/draws/1/close", "").status() == 409
@@ -340,10 +334,10 @@ test "a ballot or an approval that races with closing counts if, and only if, it
     building = set_up()
     Building { manager, residents } = building
     expect open_draw(manager) == 1
-    vote_all(building)
+    send_ballots(building, usual_ballots())
     replies = simulate(only: [], () => tasks.map_index(3, at => match at {
       0 => manager.post("/draws/1/close", "")
-      1 => vote(residents["11"], ballot("small", ["A1"]))
+      1 => vote(residents["11"], ballot("A1"))
       else => manager.put("/apartments/13/accessibility", `{"approved":true}`)
     }))
 
@@ -366,7 +360,7 @@ test "a draw that's canceled as it closes is either published or canceled, never
     building = set_up()
     manager = building.manager
     expect open_draw(manager) == 1
-    vote_all(building)
+    send_ballots(building, usual_ballots())
     steps = ["close", "cancel"]
     statuses = simulate(only: [], () => {
       tasks.map_index(2, at => manager.post("/draws/1/{steps[at]}", "").status())
@@ -383,7 +377,7 @@ test "whatever fails while a draw closes, it's drawn from every ballot" with sce
   with_server(() => {
     building = set_up()
     expect open_draw(building.manager) == 1
-    vote_all(building)
+    send_ballots(building, usual_ballots())
     simulate(() => {
       _ = building.manager.post("/draws/1/close", "")
       wait(5s)
@@ -400,10 +394,10 @@ test "a resident who is replaced during a draw is shown, and it runs to its dead
     Building { manager, residents } = set_up(garage_of("B1 B2", pairs: "B1+B2"), "11 12")
     ann = residents["11"]
     opened = manager.post("/draws", closing_in(week))
-    expect vote(ann, ballot("small", ["B1"], ["12"])).status() == 204
+    expect vote(ann, ballot("B1", trusts: "12")).status() == 204
     expect manager.delete("/apartments/12/resident").status() == 204
     newcomer = as_user("cal").with_login(join("cal", invite(manager, "12")))
-    expect vote(newcomer, ballot("small", ["B2"], ["11"])).status() == 204
+    expect vote(newcomer, ballot("B2", trusts: "11")).status() == 204
 
     refused = manager.post("/draws/1/close", "")
     expect refused.status() == 409 and refused.text_at("error") == "resident_replaced"
@@ -421,9 +415,7 @@ test "a resident who is replaced during a draw is shown, and it runs to its dead
     expect ann.get("/draws/1").json_at("replaced") == `["12"]`
 
     expect manager.post("/draws", closing_in(week)).json_at("replaced") == "[]"
-    for resident in [ann, newcomer] {
-      expect vote(resident, ballot("small", []), draw: 2).status() == 204
-    }
+    for resident in [ann, newcomer] { expect vote(resident, ballot(""), draw: 2).status() == 204 }
 
     closed = manager.post("/draws/2/close", "")
     expect closed.status() == 202 and closed.json_at("replaced") == "[]"
@@ -440,7 +432,7 @@ test "withdrawing an unused invitation replaces nobody" with scenarios {
 
     expect manager.delete("/apartments/12/resident").status() == 204
     bob = as_user("bob").with_login(join("bob", invite(manager, "12")))
-    for resident in [ann, bob] { expect vote(resident, ballot("small", [])).status() == 204 }
+    for resident in [ann, bob] { expect vote(resident, ballot("")).status() == 204 }
     expect ann.get("/draws/1").json_at("replaced") == "[]"
     expect manager.post("/draws/1/close", "").status() == 202
   })
@@ -491,7 +483,7 @@ test "a draw lists just the accounts removed while it was open, in the building'
     }
 
     for name in odd_names[if has_every_ballot { 0 } else { 1 }..] {
-      expect vote(residents[name], ballot("small", [])).status() == 204
+      expect vote(residents[name], ballot("")).status() == 204
     }
 
     listed = manager.get("/apartments")
@@ -508,7 +500,7 @@ test "a draw lists just the accounts removed while it was open, in the building'
         expect closed.status() == if has_every_ballot { 202 } else { 409 }
       }
 
-      move_clock(week)
+      skip_to_deadline(manager)
       _ = record_of(manager)
     }
 
@@ -523,7 +515,7 @@ test "a removal after the deadline isn't listed, even before the timer has notic
   with_server(() => {
     Building { manager, residents } = set_up()
     expect open_draw(manager) == 1
-    move_clock(week)
+    skip_to_deadline(manager)
     expect manager.delete("/apartments/12/resident").status() == 204
     expect residents["11"].get("/draws/1").text_at("status") == "closed"
     expect residents["11"].get("/draws/1").json_at("replaced") == "[]"
@@ -536,11 +528,11 @@ test "a removal that races with a ballot and closing either fails or keeps the d
     building = set_up()
     Building { manager, residents } = building
     expect open_draw(manager) == 1
-    vote_all(building)
+    send_ballots(building, usual_ballots())
     expect residents["12"].delete("/draws/1/ballot").status() == 204
     statuses = simulate(only: [], () => tasks.map_index(3, at => match at {
       0 => manager.delete("/apartments/12/resident").status()
-      1 => vote(residents["12"], ballot("small", [])).status()
+      1 => vote(residents["12"], ballot("")).status()
       else => manager.post("/draws/1/close", "").status()
     }))
 
@@ -584,7 +576,7 @@ test "a resident who forgot their password keeps their approval" with scenarios 
     expect sees_approval(ann)
 
     expect open_draw(manager) == 1
-    expect vote(ann, ballot("small", ["B1"])).status() == 204
+    expect vote(ann, ballot("B1")).status() == 204
     refused = manager.delete("/apartments/21/resident?approval=withdraw")
     expect refused.status() == 409 and refused.text_at("error") == "has_ballot"
     expect sees_approval(ann)
@@ -623,11 +615,11 @@ test "an approval outlasts an account only if the manager says so, and a refusal
     ann = if has_account { as_user("ann").with_login(join("ann", code)) } else { anonymous() }
     if stage is not :before_draw {
       expect open_draw(manager) == 1
-      if occupant is :voter { expect vote(ann, ballot("small", ["B1"])).status() == 204 }
+      if occupant is :voter { expect vote(ann, ballot("B1")).status() == 204 }
     }
 
     // The timer takes a moment to notice, and until then the draw is `closed`.
-    if stage is :closed | :drawn { move_clock(week) }
+    if stage is :closed | :drawn { skip_to_deadline(manager) }
     if stage is :drawn { _ = record_of(manager) }
 
     reply = manager.delete("/apartments/21/resident{query}")
@@ -666,11 +658,11 @@ test "a new manager's account ends the old one's" with scenarios {
   with_server(() => {
     Building { manager, residents } = set_up()
     expect open_draw(manager) == 1
-    expect vote(residents["11"], ballot("small", ["B1"])).status() == 204
+    expect vote(residents["11"], ballot("B1")).status() == 204
 
     restart_with_manager("nova")
     expect manager.get("/garage").status() == 401 and login_status("manager") == 401
-    expect residents["11"].get("/draws/1/ballot").body == ballot("small", ["B1"])
+    expect residents["11"].get("/draws/1/ballot").body == ballot("B1")
     nova = log_in("nova")
     expect nova.post("/draws/1/cancel", "").status() == 200
 
@@ -786,10 +778,13 @@ test "whatever fails while a manager is replaced, there's exactly one, and only 
   })
 }
 
+fn want_b1(apartments: [Text]) -> Ballots { same_ballot(apartments, ballot("B1")) }
+
 // Everyone wants B1 and then A1, so the last to choose gets a leftover, and is first the next year.
 test "last year's worst placed go first" with scenarios {
   with_server(() => {
-    Building { manager, residents } = set_up()
+    building = set_up()
+    Building { manager, residents } = building
     expect open_draw(manager) == 1
     expect manager.post("/draws/1/cancel", "").status() == 200
     expect manager.put("/apartments/12", `{"last_year":"no_space"}`).status() == 204
@@ -801,10 +796,7 @@ test "last year's worst placed go first" with scenarios {
       (4, "11=C1 12=B1 13=A1"),
     ] {
       expect open_draw(manager) == draw
-      for resident in residents.values() {
-        expect vote(resident, ballot("medium", ["B1", "A1"]), draw).status() == 204
-      }
-
+      send_ballots(building, same_ballot(residents.keys(), ballot("medium:B1 A1")), draw)
       expect manager.post("/draws/{draw}/close", "").status() == 202
       expect spaces_given(record_of(residents["11"], draw)) == expected
     }
@@ -828,27 +820,16 @@ test "a draw that closes before anyone has voted doesn't cost the worst placed t
   })
 }
 
-// Opens a draw, has these residents rank B1, and lets its deadline pass.
-fn hold_draw(manager: TestClient, voters: List<TestClient>) -> record.Record {
-  draw = open_draw(manager, runs_for: day)
-  for resident in voters {
-    expect vote(resident, ballot("small", ["B1"]), draw).status() == 204
-  }
-
-  move_clock(day)
-  record_of(manager, draw)
-}
-
 test "an apartment that misses the first draw keeps the standing that was entered" with scenarios {
   with_server(() => {
-    Building { manager, residents } = set_up(garage_of("B1 B2"), "11 12")
-    (ann, bob) = (residents["11"], residents["12"])
+    building = set_up(garage_of("B1 B2"), "11 12")
+    Building { manager, residents } = building
     expect manager.put("/apartments/11", `{"last_year":"no_space"}`).status() == 204
     expect manager.put("/apartments/12", `{"last_year":"leftover"}`).status() == 204
-    expect spaces_given(hold_draw(manager, [bob])) == "12=B1"
-    expect standings_shown(ann) == "11=no_space 12=first_choice"
+    expect spaces_given(hold_draw(building, want_b1(["12"]))) == "12=B1"
+    expect standings_shown(residents["11"]) == "11=no_space 12=first_choice"
 
-    published = hold_draw(manager, [ann, bob])
+    published = hold_draw(building, want_b1(["11", "12"]))
     expect published.outcome.order == ["11", "12"]
     expect published.inputs.entries[0].last_year == :no_space
   })
@@ -856,29 +837,29 @@ test "an apartment that misses the first draw keeps the standing that was entere
 
 test "an apartment that misses two draws keeps the standing that it earned" with scenarios {
   with_server(() => {
-    Building { manager, residents } = set_up(garage_of("B1"), "11 12")
-    (ann, bob) = (residents["11"], residents["12"])
+    building = set_up(garage_of("B1"), "11 12")
+    Building { manager, residents } = building
     expect manager.put("/apartments/11", `{"last_year":"leftover"}`).status() == 204
-    expect spaces_given(hold_draw(manager, [ann, bob])) == "11=B1 12=none"
+    expect spaces_given(hold_draw(building, want_b1(["11", "12"]))) == "11=B1 12=none"
     for _ in 0..2 {
-      expect spaces_given(hold_draw(manager, [ann])) == "11=B1"
-      expect standings_shown(bob) == "11=first_choice 12=no_space"
+      expect spaces_given(hold_draw(building, want_b1(["11"]))) == "11=B1"
+      expect standings_shown(residents["12"]) == "11=first_choice 12=no_space"
     }
 
-    expect spaces_given(hold_draw(manager, [ann, bob])) == "11=none 12=B1"
-    expect standings_shown(bob) == "11=no_space 12=first_choice"
+    expect spaces_given(hold_draw(building, want_b1(["11", "12"]))) == "11=none 12=B1"
+    expect standings_shown(residents["12"]) == "11=no_space 12=first_choice"
   })
 }
 
 test "deleting an apartment and listing it again doesn't wipe out its standing" with scenarios {
   with_server(() => {
-    Building { manager, residents } = set_up(garage_of("B1"), "12")
-    bob = residents["12"]
+    building = set_up(garage_of("B1"), "12")
+    Building { manager, residents } = building
     expect manager.put("/apartments/11", `{"last_year":"no_space"}`).status() == 204
-    _ = hold_draw(manager, [bob])
+    _ = hold_draw(building, want_b1(["12"]))
     expect manager.delete("/apartments/11").status() == 204
     expect manager.put("/apartments/11", `{}`).status() == 204
-    expect standings_shown(bob) == "11=no_space 12=first_choice"
+    expect standings_shown(residents["12"]) == "11=no_space 12=first_choice"
   })
 }
 
@@ -890,7 +871,8 @@ test "each standing always comes from the last draw that its apartment took part
   set_time_limit(5m)
   history = [each(Ending.all), each(Ending.all), each(Ending.all)]
   with_server(() => {
-    Building { manager, residents } = set_up()
+    building = set_up()
+    Building { manager, residents } = building
     expect open_draw(manager) == 1
     expect manager.post("/draws/1/cancel", "").status() == 200
     expect manager.put("/apartments/12", `{"last_year":"no_space"}`).status() == 204
@@ -906,10 +888,8 @@ test "each standing always comes from the last draw that its apartment took part
         :canceled | :all_vote => 3
       }
 
-      for resident in residents.values().first_items(voters) {
-        expect vote(resident, ballot("medium", ["B1", "A1"]), draw).status() == 204
-      }
-
+      ballots = same_ballot(residents.keys().first_items(voters), ballot("medium:B1 A1"))
+      send_ballots(building, ballots, draw)
       if ending is :canceled {
         expect manager.post("/draws/{draw}/cancel", "").status() == 200
       }
@@ -946,19 +926,14 @@ test "a standing changes only by its own draw, or by the manager before the firs
 ) with scenarios {
   set_time_limit(5m)
   with_server(() => {
-    building = set_up(garage_of("B1"), "0 1 2")
-    manager = building.manager
-    var residents = building.residents.values()
+    var building = set_up(garage_of("B1"), "0 1 2")
+    manager = copy building.manager
     var expected = [Standing.first_choice; 3], has_history = false
     for event in List.filled_by(3, door => Event.enter(door, first[door])) + events {
       match event {
         :draw(votes) => {
-          var voters = List<TestClient>()
-          for door, resident in residents {
-            if votes[door] { voters.push(resident) }
-          }
-
-          published = hold_draw(manager, voters)
+          voters = [0, 1, 2].filter(door => votes[door]).map(door => "{door}")
+          published = hold_draw(building, want_b1(voters))
           for placement in published.outcome.placements {
             door = placement.apartment.to_int() else panic("it's named after its door")
             entry = published.inputs.entries.first_where(it => it.apartment == placement.apartment)
@@ -975,12 +950,12 @@ test "a standing changes only by its own draw, or by the manager before the firs
         }
         :relist(door) => {
           expect manager.delete("/apartments/{door}").status() == 204
-          residents[door] = move_in(manager, "at-{door}", "{door}")
+          building.residents["{door}"] = move_in(manager, "at-{door}", "{door}")
           if not has_history { expected[door] = :first_choice }
         }
         :new_resident(door) => {
           expect manager.delete("/apartments/{door}/resident").status() == 204
-          residents[door] = move_in(manager, "at-{door}", "{door}")
+          building.residents["{door}"] = move_in(manager, "at-{door}", "{door}")
         }
       }
 
@@ -995,7 +970,7 @@ test "replaying a record's inputs gives the record, byte for byte" with scenario
     building = set_up()
     expect open_draw(building.manager) == 1
     residents = building.residents
-    vote_all(building)
+    send_ballots(building, usual_ballots())
     wait(week)
     _ = record_of(residents["13"])
 
@@ -1032,7 +1007,7 @@ const years = 70 * 365 * day
 fn open_second_draw() -> Building {
   building = set_up()
   expect open_draw(building.manager) == 1
-  vote_all(building)
+  send_ballots(building, usual_ballots())
   expect building.manager.post("/draws/1/close", "").status() == 202
   _ = record_of(building.manager)
   expect proposed(building.residents["12"], "11=medium:C1 12=B1 13=C2") == "pending"
@@ -1046,16 +1021,16 @@ test "nobody else can tell what's on a ballot, not even a neighbor whom it names
   set_time_limit(5m)
   two_worlds.run(with_server, worlds => {
     Building { manager, residents } = open_second_draw()
-    expect vote(residents["12"], ballot("small", ["C2"], ["11"]), draw: 2).status() == 204
+    expect vote(residents["12"], ballot("C2", trusts: "11"), draw: 2).status() == 204
     _ = worlds.secretly_either(
       owner: residents["11"],
       outsiders: [manager, residents["12"], residents["13"], anonymous()],
-      () => vote(residents["11"], ballot("medium", ["C1"], ["12"]), draw: 2),
-      () => vote(residents["11"], ballot("large", ["B1"], ["13"]), draw: 2),
+      () => vote(residents["11"], ballot("medium:C1", trusts: "12"), draw: 2),
+      () => vote(residents["11"], ballot("large:B1", trusts: "13"), draw: 2),
     )
 
     expect residents["12"].delete("/draws/2/ballot").status() == 204
-    expect vote(residents["12"], ballot("small", ["C1"], ["11"]), draw: 2).status() == 204
+    expect vote(residents["12"], ballot("C1", trusts: "11"), draw: 2).status() == 204
     expect manager.post("/draws/2/close", "").text_at("error") == "ballots_missing"
     expect [residents["12"], residents["13"], anonymous()].map(
       it => it.post("/draws/2/close", "").status()
@@ -1070,13 +1045,13 @@ test "not even closing shows which neighbor was named in vain" with scenarios {
   two_worlds.run(with_server, worlds => {
     Building { manager, residents } = set_up()
     expect open_draw(manager, runs_for: years) == 1
-    expect vote(residents["12"], ballot("small", ["C2"], ["13"])).status() == 204
-    expect vote(residents["13"], ballot("small", ["C2"])).status() == 204
+    expect vote(residents["12"], ballot("C2", trusts: "13")).status() == 204
+    expect vote(residents["13"], ballot("C2")).status() == 204
     _ = worlds.secretly_either(
       owner: residents["11"],
       outsiders: [manager, residents["12"], residents["13"]],
-      () => vote(residents["11"], ballot("medium", ["C1"], ["12"])),
-      () => vote(residents["11"], ballot("medium", ["C1"], ["13"])),
+      () => vote(residents["11"], ballot("medium:C1", trusts: "12")),
+      () => vote(residents["11"], ballot("medium:C1", trusts: "13")),
     )
 
     expect residents["11"].get("/draws/1/ballot").status() == 200
@@ -1096,12 +1071,12 @@ test "a neighbor can't tell whether an apartment has voted, or, but by a move, h
     Building { manager, residents } = open_second_draw()
     _ = worlds.secretly(owner: residents["11"], outsiders: [residents["12"], anonymous()], () => {
       if is_approved { approve(manager, "11") }
-      vote(residents["11"], ballot("medium", ["A1"], ["12"]), draw: 2)
+      vote(residents["11"], ballot("medium:A1", trusts: "12"), draw: 2)
     })
 
     expect residents["12"].delete("/draws/2/ballot").status() == 204
     for neighbor in [residents["12"], residents["13"]] {
-      expect vote(neighbor, ballot("small", ["A1"], ["11"]), draw: 2).status() == 204
+      expect vote(neighbor, ballot("A1", trusts: "11"), draw: 2).status() == 204
     }
   })
 }
@@ -1114,7 +1089,7 @@ test "no reply has the seed until the record is out" with scenarios {
     expect manager.post("/draws/1/cancel", "").status() == 200
     var replies: List<Reply> = [
       manager.post("/draws", closing_in(week)),
-      vote(residents["11"], ballot("small", ["C1"]), draw: 2),
+      vote(residents["11"], ballot("C1"), draw: 2),
       manager.post("/draws/2/close", ""),
     ]
 
@@ -1130,16 +1105,13 @@ test "no reply has the seed until the record is out" with scenarios {
   })
 }
 
-// Opens a draw, and has every resident vote in it. Each is named after their apartment.
-fn open_and_vote(manager: TestClient) -> Int {
-  draw = open_draw(manager)
+// Logs in every apartment's resident, including those of an earlier set-up. Each is named after
+// their apartment.
+fn whole_building(manager: TestClient) -> Building {
   listed = manager.get("/apartments")
-  for at in 0..listed.int_at("apartments.size") {
-    resident = log_in(listed.text_at("apartments.{at}.name"))
-    expect vote(resident, ballot("medium", ["C1", "A1"]), draw).status() == 204
-  }
-
-  draw
+  names =
+    List.filled_by(listed.int_at("apartments.size"), at => listed.text_at("apartments.{at}.name"))
+  Building { manager, residents: Map.of(names, name => (name, log_in(name))) }
 }
 
 // The search replays parts of this as other people, in other orders and with other values. It ends
@@ -1161,17 +1133,16 @@ fn set_up_draws(name: Str) -> Customer {
   expect manager.delete("/apartments/{name}-2").status() == 204
   neighbor = move_in(manager, "{name}-3", "{name}-3")
 
-  draw = open_and_vote(manager)
+  building = whole_building(manager)
+  ballots = same_ballot(building.residents.keys(), ballot("medium:C1 A1"))
+  draw = open_draw(manager)
+  send_ballots(building, ballots, draw)
   expect manager.post("/draws/{draw}/close", "").status() == 202
   wait(5s)
   sent = resident.get("/draws/{draw}/record").json_at("inputs")
   expect resident.post("/replay", sent).status() == 200
 
-  listed = manager.get("/apartments")
-  for at in 0..listed.int_at("apartments.size") {
-    apartment = listed.text_at("apartments.{at}.name")
-    expect proposed(log_in(apartment), "{apartment}=") == "done"
-  }
+  for apartment, client in building.residents { expect proposed(client, "{apartment}=") == "done" }
 
   expect proposed(resident, "{name}=-") == "done"
   shared = "{name}=C1 {name}-3=C2"
@@ -1179,7 +1150,7 @@ fn set_up_draws(name: Str) -> Customer {
   expect accept(neighbor, propose(resident, shared).int_at("number")).text_at("status") == "done"
   expect proposed(resident, "{name}=C2 {name}-3=C1") == "pending"
 
-  _ = open_and_vote(manager)
+  send_ballots(building, ballots, open_draw(manager))
   Customer { people: [resident, neighbor], staff: [manager] }
 }
 
@@ -1196,28 +1167,25 @@ test "no sequence of requests breaks a rule or causes a panic" (seed: request_se
 fn open_block(has_trust: Bool = false, cars_at_15: Int = 1) -> Building {
   garage = garage_of("A1 S1 small:S2 medium:B1 medium:B2", pairs: "B1+B2")
   building = set_up(garage, "11 12 13 14 15 16 21")
-  Building { manager, residents } = building
-  approve(manager, "11")
-  set_allowance(manager, "15", cars_at_15)
+  approve(building.manager, "11")
+  set_allowance(building.manager, "15", cars_at_15)
   put_in_order(building)
-  expect open_draw(manager) == 1
-  for at, body in [
-    ballot("small", ["A1"]),
-    ballot("large", ["S1"], if has_trust { ["14"] } else { [] }),
-    ballot("small", ["S2"]),
-    ballot("small", ["B1"], if has_trust { ["12"] } else { [] }),
-    json.object().put("vehicles", List.filled(cars_at_15, Vehicle { size: :small })).finish(),
-    ballot("small", []),
-  ] {
-    expect vote(residents["{11 + at}"], body).status() == 204
-  }
+  expect open_draw(building.manager) == 1
+  send_ballots(building, [
+    ("11", ballot("A1")),
+    ("12", ballot("large:S1", trusts: if has_trust { "14" } else { "" })),
+    ("13", ballot("S2")),
+    ("14", ballot("B1", trusts: if has_trust { "12" } else { "" })),
+    ("15", ballot(List.filled(cars_at_15, "small:").join(","))),
+    ("16", ballot("")),
+  ])
 
   building
 }
 
 fn drawn_block(has_trust: Bool = false) -> Building {
   building = open_block(has_trust)
-  move_clock(week)
+  skip_to_deadline(building.manager)
   _ = record_of(building.manager)
   building
 }
@@ -1226,10 +1194,11 @@ const as_drawn = "11=A1 12=S1 13=S2 14=B1 15=- 16=- | B2"
 
 test "parking starts afresh from each draw that had ballots, and keeps its map" with scenarios {
   with_server(() => {
-    Building { manager, residents } = open_block()
+    building = open_block()
+    Building { manager, residents } = building
     expect conflict_of(manager.get("/parking")) == "no_draw"
     expect conflict_of(propose(residents["13"], "13=S2")) == "no_draw"
-    move_clock(week)
+    skip_to_deadline(manager)
     _ = record_of(manager)
 
     first = residents["21"].get("/parking")
@@ -1241,15 +1210,15 @@ test "parking starts afresh from each draw that had ballots, and keeps its map" 
 
     without_s2 = garage_of("A1 S1 medium:B1 medium:B2", pairs: "B1+B2")
     expect map_garage(manager, without_s2).status() == 200
-    _ = hold_draw(manager, [])
+    _ = hold_draw(building, [])
     power_loss()
     start([])
     expect manager.get("/parking").body == first.body
 
     expect open_draw(manager, runs_for: day) == 3
     expect proposed(residents["13"], "13=B1 14=S2") == "pending"
-    expect vote(residents["21"], ballot("small", ["S1"]), draw: 3).status() == 204
-    move_clock(day)
+    expect vote(residents["21"], ballot("S1"), draw: 3).status() == 204
+    skip_to_deadline(manager, draw: 3)
     _ = record_of(manager, draw: 3)
     expect manager.get("/parking").int_at("draw") == 3
     expect parking_shown(manager) == "21=S1 | A1 B1 B2" and moves_shown(manager) == "1=lapsed"
@@ -1553,11 +1522,12 @@ test "a move lapses when a party is served or changes its car, and not when it s
 
 test "a draw lapses a move even if it leaves its parties as they were" with scenarios {
   with_server(() => {
-    Building { manager, residents } = drawn_block()
+    building = drawn_block()
+    Building { manager, residents } = building
     expect proposed(residents["14"], "14=B1 21=B2") == "pending"
-    _ = hold_draw(manager, [])
+    _ = hold_draw(building, [])
     expect moves_shown(manager) == "1=pending"
-    _ = hold_draw(manager, [residents["14"]])
+    _ = hold_draw(building, [("14", ballot("B1"))])
     expect moves_shown(manager) == "1=lapsed" and parking_shown(manager) == "14=B1 | A1 S1 S2 B2"
   })
 }
@@ -1630,7 +1600,7 @@ fn take_step(edit rng: random.Rng, edit building: Building, edit ledger: Ledger)
     }
     else => {
       voters = names.filter(it => ledger.world.households[it].has_resident and rng.chance(0.5))
-      published = hold_draw(manager, voters.map(it => building.residents[it]))
+      published = hold_draw(building, same_ballot(voters.map(it => "{it}"), ballot("B1")))
       draw = manager.get("/draws").int_at("draws.size")
       if not voters.is_empty() { start_ledger(edit ledger, draw, published) }
     }
@@ -1772,7 +1742,7 @@ test "an apartment with no account loses its extra car, and its record and stand
     with scenarios {
   with_server(() => {
     manager = open_block(cars_at_15: 2).manager
-    move_clock(week)
+    skip_to_deadline(manager)
     expect spaces_given(record_of(manager)).contains("15=none 15=none")
     (published, standings) = (manager.get("/draws/1/record"), standings_shown(manager))
     expect manager.delete("/apartments/15/resident").status() == 204
@@ -1894,35 +1864,13 @@ test "a move that races with a lowered allowance keeps its space, or else has la
   })
 }
 
-// An apartment with a small car for each ranking. "S1 S2,S1" is two cars, and "" is one.
-fn entered(apartment: Name, rankings: Str) -> Entry {
-  vehicles = rankings.split(',').map(ranking => {
-    choices = ranking.words().map(word => Name.of(word) else panic("a test names a space"))
-    Vehicle { size: :small, choices }
-  })
-
-  Entry { apartment, vehicles }
-}
-
-// Opens a draw, sends these ballots, and closes it.
-fn draw_with(building: Building, entries: List<Entry>) -> record.Record {
-  draw = open_draw(building.manager)
-  for entry in entries {
-    body = json.object().put("vehicles", entry.vehicles).put("trusts", entry.trusts).finish()
-    expect vote(building.residents[entry.apartment], body, draw).status() == 204
-  }
-
-  expect building.manager.post("/draws/{draw}/close", "").status() == 202
-  record_of(building.manager, draw)
-}
-
 // ## The limit on proposals
 
-fn two_neighbors() -> List<Entry> { [entered("12", "S1"), entered("13", "S2")] }
+fn two_neighbors() -> Ballots { [("12", ballot("S1")), ("13", ballot("S2"))] }
 
 fn drawn_neighbors() -> Building {
   building = set_up(garage_of("S1 S2"), "12 13")
-  _ = draw_with(building, two_neighbors())
+  _ = hold_draw(building, two_neighbors())
   building
 }
 
@@ -1949,11 +1897,11 @@ test "an apartment proposes 100 moves, and then only answers until parking start
     expect accept(residents["13"], 101).text_at("status") == "done"
 
     // None of these starts parking afresh, or removes 13's account.
-    _ = hold_draw(manager, [])
+    _ = hold_draw(building, [])
     set_allowance(manager, "13", 2)
     expect is_over_limit(propose(residents["13"], "13=S1"))
 
-    _ = draw_with(building, two_neighbors())
+    _ = hold_draw(building, two_neighbors())
     expect propose(residents["13"], "13=S2").int_at("number") == 102
   })
 }
@@ -1986,15 +1934,15 @@ test "of 500 proposals on 16 connections 100 are taken, and a new resident begin
 test "an apartment that wants one space for both its cars doesn't win it every year"
     with scenarios {
   with_server(() => {
-    entries: List<Entry> = [entered("11", "S1,S1"), entered("12", "S1 S2")]
+    ballots: Ballots = [("11", ballot("S1,S1")), ("12", ballot("S1 S2"))]
     building = set_up(garage_of("S1 S2 S3"), "11 12")
     set_allowance(building.manager, "11", 2)
     put_in_order(building)
-    _ = draw_with(building, entries)
+    _ = hold_draw(building, ballots)
     expect parking_shown(building.manager) == "11=S1,S3 12=S2 | "
     expect standings_shown(building.manager) == "11=first_choice 12=top_five"
 
-    _ = draw_with(building, entries)
+    _ = hold_draw(building, ballots)
     expect parking_shown(building.manager) == "11=S2,S3 12=S1 | "
     expect standings_shown(building.manager) == "11=leftover 12=first_choice"
   })
@@ -2003,13 +1951,13 @@ test "an apartment that wants one space for both its cars doesn't win it every y
 test "the record shows a miss to the apartment's own car, though it doesn't count" with scenarios {
   with_server(() => {
     all = "S1 S2 S3 S4 S5 S6"
-    entries: List<Entry> = [entered("11", "{all},{all},{all},{all}"), entered("12", "{all},{all}")]
+    ballots: Ballots = [("11", ballot("{all},{all},{all},{all}")), ("12", ballot("{all},{all}"))]
     building = set_up(garage_of(all), "11 12")
     manager = building.manager
     set_allowance(manager, "11", 4)
     set_allowance(manager, "12", 2)
     put_in_order(building)
-    _ = draw_with(building, entries)
+    _ = hold_draw(building, ballots)
     expect parking_shown(manager) == "11=S1,S2,S3,S4 12=S5,S6 | "
     expect standings_shown(manager) == "11=first_choice 12=top_five"
 
@@ -2024,13 +1972,13 @@ test "the record shows a miss to the apartment's own car, though it doesn't coun
 test "an approved apartment can't pass its bay to its other car while a need lacks one"
     with scenarios {
   with_server(() => {
-    entries: List<Entry> = [entered("11", "A1,S1"), entered("13", "S2")]
+    ballots: Ballots = [("11", ballot("A1,S1")), ("13", ballot("S2"))]
     building = set_up(garage_of("A1 A2 S1 S2"), "11 13")
     Building { manager, residents } = building
     set_allowance(manager, "11", 2)
     approve(manager, "11")
     put_in_order(building)
-    _ = draw_with(building, entries)
+    _ = hold_draw(building, ballots)
     expect parking_shown(manager) == "11=A1,S1 13=S2 | A2"
     if each(true, false) {
       approve(manager, "13")
@@ -2052,22 +2000,17 @@ test "an approved apartment can't pass its bay to its other car while a need lac
 
 // A1 is paired with P. After the draw 12 is approved, and 11 gives up A1.
 fn with_paired_bay_freed(has_trust: Bool) -> Building {
-  var entries: List<Entry> = [
-    entered("11", "A1"),
-    entered("12", "S1"),
-    entered("13", ""),
-    entered("14", ""),
+  ballots: Ballots = [
+    ("11", ballot("A1")),
+    ("12", ballot("S1", trusts: if has_trust { "14" } else { "" })),
+    ("13", ballot("")),
+    ("14", ballot("", trusts: if has_trust { "12" } else { "" })),
   ]
-
-  if has_trust {
-    entries[1].trusts = ["14"]
-    entries[3].trusts = ["12"]
-  }
 
   building = set_up(garage_of("A1 P S1", pairs: "A1+P"), "11 12 13 14")
   approve(building.manager, "11")
   put_in_order(building)
-  _ = draw_with(building, entries)
+  _ = hold_draw(building, ballots)
   expect parking_shown(building.manager) == "11=A1 12=S1 13=- 14=- | P"
   approve(building.manager, "12")
   expect proposed(building.residents["11"], "11=") == "done"
@@ -2096,18 +2039,18 @@ test "the other half of a spare bay's pair goes to a neighbor whom the need trus
 test "an approved need is served a bay, and nothing else, while it's over its allowance"
     with scenarios {
   with_server(() => {
-    entries: List<Entry> = [
-      entered("11", "A1"),
-      entered("12", "S2"),
-      entered("13", "S1"),
-      entered("14", ""),
+    ballots: Ballots = [
+      ("11", ballot("A1")),
+      ("12", ballot("S2")),
+      ("13", ballot("S1")),
+      ("14", ballot("")),
     ]
 
     building = set_up(garage_of("A1 S1 S2"), "11 12 13 14")
     Building { manager, residents } = building
     approve(manager, "11")
     put_in_order(building)
-    _ = draw_with(building, entries)
+    _ = hold_draw(building, ballots)
     set_allowance(manager, "12", 2)
     expect proposed(residents["12"], "12=-,S2") == "done"
     approve(manager, "12")

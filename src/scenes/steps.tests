@@ -1,9 +1,11 @@
 // The steps that the scenes share. A scene runs the real server on a simulated network, disk and
 // clock.
 import json
-import server/scenarios { Reply, TestClient, anonymous, as_user, becomes_true, checkpoint, day }
+import server/scenarios {
+  Reply, TestClient, anonymous, as_user, becomes_true, checkpoint, day, move_clock,
+}
 import ../garage { CarSize, Garage, Name, Pair, Space }
-import ../inputs { Standing }
+import ../inputs { Standing, Vehicle }
 import ../occupancy { Holding, Parked }
 import ../record
 
@@ -107,9 +109,11 @@ pub fn standings_shown(viewer: TestClient) -> Text {
 
 pub const week = 7 * day
 
+fn now() -> Moment { Moment.from_ms(checkpoint().at) }
+
 // The body that opens a draw. Its deadline is on the hour, so it's a little sooner than `time`.
 pub fn closing_in(time: Duration) -> Text {
-  closes_at = (Moment.from_ms(checkpoint().at) + time).round_down(1h)
+  closes_at = (now() + time).round_down(1h)
   json.object().put("closes_at", closes_at).finish()
 }
 
@@ -120,18 +124,60 @@ pub fn open_draw(manager: TestClient, runs_for: Duration = week) -> Int {
   opened.int_at("number")
 }
 
-pub fn ballot(size: Str, choices: List<Text>, trusts: List<Text> = []) -> Text {
-  vehicle = json.object().put("size", size).put("choices", choices).finish()
-  "\{\"vehicles\":[{vehicle}],\"trusts\":{json.encode(trusts)}}"
+// Reads a ranking for each car, as in "large:S1 S2,S1", and the neighbors whom it names. A car is
+// small unless it has a size, so "" is a small car that ranks nothing.
+pub fn ballot(rankings: Str, trusts: Str = "") -> Text {
+  vehicles = rankings.split(',').map(ranking => {
+    (size, choices) = cut_size(ranking, usual: :small)
+    Vehicle { size, choices: choices.words().map(name_of) }
+  })
+
+  json.object().put("vehicles", vehicles).put("trusts", trusts.words().map(name_of)).finish()
+}
+
+// Each is an apartment and its ballot.
+pub type Ballots = List<(Text, Text)>
+
+pub fn same_ballot(apartments: [Text], body: Str) -> Ballots {
+  apartments.map(apartment => (apartment, body))
+}
+
+// These suit the usual garage. 11 and 12 name each other and want the pair. 13 names 11 in vain.
+pub fn usual_ballots() -> Ballots {
+  [
+    ("11", ballot("medium:C1", trusts: "12")),
+    ("12", ballot("C2", trusts: "11")),
+    ("13", ballot("large:B1", trusts: "11")),
+  ]
 }
 
 pub fn vote(resident: TestClient, body: Str, draw: Int = 1) -> Reply {
   resident.put("/draws/{draw}/ballot", body)
 }
 
+pub fn send_ballots(building: Building, ballots: Ballots, draw: Int = 1) {
+  for (apartment, body) in ballots {
+    expect vote(building.residents[apartment], body, draw).status() == 204
+  }
+}
+
+// Waits for a draw that has closed to be published.
 pub fn record_of(reader: TestClient, draw: Int = 1) -> record.Record {
   expect becomes_true(10m, () => reader.get("/draws/{draw}").text_at("status") == "drawn")
   json.decode<record.Record>(reader.get("/draws/{draw}/record").body)
+}
+
+pub fn skip_to_deadline(manager: TestClient, draw: Int = 1) {
+  closes_at = json.decode<Moment>(manager.get("/draws/{draw}").json_at("closes_at"))
+  move_clock(closes_at - now())
+}
+
+// Opens a draw, sends these ballots, and has it run at its deadline, which is a day later.
+pub fn hold_draw(building: Building, ballots: Ballots) -> record.Record {
+  draw = open_draw(building.manager, runs_for: day)
+  send_ballots(building, ballots, draw)
+  skip_to_deadline(building.manager, draw)
+  record_of(building.manager, draw)
 }
 
 pub fn spaces_given(published: record.Record) -> Text {
