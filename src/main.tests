@@ -20,21 +20,14 @@ import ./record
 import ./order
 import ./parking_model { Ledger }
 import ./scenes/steps {
-  Ballots, Building, accept, answer_in, approve, ballot, cars, closing_in, conflict_of, decline,
-  garage_of, hold_draw, invite, join, log_in, login_status, map_garage, move_in, moves_shown,
-  open_draw, parking_shown, propose, proposed, put_in_order, record_of, same_ballot, send_ballots,
-  send_move, set_allowance, set_up, skip_to_deadline, spaces_given, standings_shown, usual_ballots,
-  vehicles_shown, vote, week,
+  Ballots, Building, accept, add_apartment, answer_in, approve, ballot, cars, closing_in,
+  conflict_of, decline, enter_standing, garage_of, hold_draw, invite, join, log_in,
+  manager_settings, map_garage, move_in, moves_shown, open_draw, parking_shown, propose, proposed,
+  put_in_order, record_of, restart_with_manager, same_ballot, send_approval, send_ballots,
+  send_login, send_move, send_standing, set_allowance, set_up, skip_to_deadline, spaces_given,
+  standings_shown, usual_ballots, vehicles_shown, vote, week, with_server,
 }
 import ./state { Allowance }
-
-fn with_server(scene: fn()) {
-  scenarios.run(
-    main,
-    settings: ["MANAGER_NAME=manager", "MANAGER_PASSWORD=manager password"],
-    scene,
-  )
-}
 
 const garage_map = `
   {
@@ -68,12 +61,12 @@ test "the manager maps the garage, and the map survives a crash" with scenarios 
 test "the manager lists apartments, and approves a need" with scenarios {
   with_server(() => {
     manager = log_in("manager")
-    expect manager.put("/apartments/11", `{"last_year":"no_space"}`).status() == 204
-    expect manager.put("/apartments/12", `{}`).status() == 204
-    expect manager.put("/apartments/11/accessibility", `{"approved":true}`).int_at("from_draw") == 1
-    expect manager.put("/apartments/11", `{"allowance":2}`).status() == 204
+    enter_standing(manager, "11", :no_space)
+    add_apartment(manager, "12")
+    expect send_approval(manager, "11").int_at("from_draw") == 1
+    set_allowance(manager, "11", 2)
     expect manager.put("/apartments/11", `{"allowance":0}`).status() == 400
-    expect manager.put("/apartments/13/accessibility", `{"approved":true}`).status() == 404
+    expect send_approval(manager, "13").status() == 404
     expect manager.delete("/apartments/12").status() == 204
 
     listed = manager.get("/apartments")
@@ -86,8 +79,8 @@ test "the manager lists apartments, and approves a need" with scenarios {
 test "entering last year's standing doesn't cost an apartment its second space" with scenarios {
   with_server(() => {
     manager = log_in("manager")
-    expect manager.put("/apartments/11", `{"allowance":2}`).status() == 204
-    expect manager.put("/apartments/11", `{"last_year":"leftover"}`).status() == 204
+    set_allowance(manager, "11", 2)
+    enter_standing(manager, "11", :leftover)
     expect manager.get("/apartments").int_at("apartments.0.allowance") == 2
   })
 }
@@ -97,7 +90,7 @@ type Edit = rights(Allowance?, Standing?) | approve(Bool) | invite | move_out
 test "an apartment keeps whatever a request doesn't mention" (edits: List<Edit>) with scenarios {
   with_server(() => {
     manager = log_in("manager")
-    expect manager.put("/apartments/11", `{}`).status() == 204
+    add_apartment(manager, "11")
     var allowance = 1, last_year = Standing.first_choice, is_approved = false
     for change in edits {
       reply = match change {
@@ -111,7 +104,7 @@ test "an apartment keeps whatever a request doesn't mention" (edits: List<Edit>)
         }
         :approve(approved) => {
           is_approved = approved
-          manager.put("/apartments/11/accessibility", "\{\"approved\":{approved}}")
+          send_approval(manager, "11", approved)
         }
         :invite => manager.post("/apartments/11/invitation", "")
         :move_out => manager.delete("/apartments/11/resident")
@@ -129,19 +122,17 @@ test "an apartment keeps whatever a request doesn't mention" (edits: List<Edit>)
 test "the allowances add up to no more vehicles than a draw takes" with scenarios {
   with_server(() => {
     manager = log_in("manager")
-    for name in 0..333 {
-      expect manager.put("/apartments/{name}", `{"allowance":6}`).status() == 204
-    }
+    for name in 0..333 { set_allowance(manager, "{name}", 6) }
 
     expect manager.put("/apartments/last", `{"allowance":3}`).text_at("error") == "too_many"
-    expect manager.put("/apartments/last", `{"allowance":2}`).status() == 204
+    set_allowance(manager, "last", 2)
   })
 }
 
 test "only the latest invitation works, and only once" with scenarios {
   with_server(() => {
     manager = log_in("manager")
-    expect manager.put("/apartments/11", `{}`).status() == 204
+    add_apartment(manager, "11")
     (first, second) = (invite(manager, "11"), invite(manager, "11"))
     expect join("ann", first).status() == 403 and join("manager", "guess").status() == 403
 
@@ -161,7 +152,7 @@ test "a resident sees the building, but can't manage it or see a neighbor's need
 
     expect map_garage(ann).status() == 403
     expect ann.put("/apartments/11", `{"allowance":2}`).status() == 403
-    expect ann.put("/apartments/11/accessibility", `{"approved":true}`).status() == 403
+    expect send_approval(ann, "11").status() == 403
     expect ann.post("/apartments/12/invitation", "").status() == 403
     expect ann.delete("/apartments/12/resident").status() == 403
     expect ann.delete("/apartments/12").status() == 403
@@ -174,7 +165,7 @@ test "someone who has moved out can't get back in" with scenarios {
     ann = move_in(manager, "ann", "11")
     expect manager.delete(each("/apartments/11/resident", "/apartments/11")).status() == 204
     expect ann.get("/garage").status() == 401
-    expect anonymous().post("/login", "name=ann&password=ann+password", :form).status() == 401
+    expect send_login("ann").status() == 401
     expect move_in(manager, "bob", "11").get("/apartments").text_at("yours") == "11"
   })
 }
@@ -216,12 +207,12 @@ test "the building is fixed during a draw, but needs are approved until closing"
     expect map_garage(manager).status() == 409
     expect manager.put("/apartments/11", `{"allowance":2}`).status() == 409
     expect manager.delete("/apartments/11").status() == 409
-    expect manager.put("/apartments/11/accessibility", `{"approved":true}`).int_at("from_draw") == 1
+    expect send_approval(manager, "11").int_at("from_draw") == 1
 
     wait(week)
     expect manager.get("/draws/1").text_at("status") == "drawn"
     expect map_garage(manager).status() == 200
-    expect manager.put("/apartments/12/accessibility", `{"approved":true}`).int_at("from_draw") == 2
+    expect send_approval(manager, "12").int_at("from_draw") == 2
   })
 }
 
@@ -284,7 +275,7 @@ test "the draw runs by itself at the deadline, from the seed that was promised" 
     expect open_draw(manager) == 1
     commitment = residents["13"].get("/draws/1").text_at("commitment")
     send_ballots(building, usual_ballots())
-    expect manager.put("/apartments/13/accessibility", `{"approved":true}`).int_at("from_draw") == 1
+    expect send_approval(manager, "13").int_at("from_draw") == 1
     expect manager.get("/draws/1/record").status() == 404
 
     wait(week)
@@ -338,7 +329,7 @@ test "a ballot or an approval that races with closing counts if, and only if, it
     replies = simulate(only: [], () => tasks.map_index(3, at => match at {
       0 => manager.post("/draws/1/close", "")
       1 => vote(residents["11"], ballot("A1"))
-      else => manager.put("/apartments/13/accessibility", `{"approved":true}`)
+      else => send_approval(manager, "13")
     }))
 
     entries = record_of(residents["13"]).inputs.entries
@@ -426,7 +417,7 @@ test "withdrawing an unused invitation replaces nobody" with scenarios {
   with_server(() => {
     Building { manager, residents } = set_up(garage_of("B1 B2"), "11")
     ann = residents["11"]
-    expect manager.put("/apartments/12", `{}`).status() == 204
+    add_apartment(manager, "12")
     _ = invite(manager, "12")
     expect open_draw(manager) == 1
 
@@ -608,7 +599,7 @@ test "an approval outlasts an account only if the manager says so, and a refusal
 
   with_server(() => {
     manager = set_up(garage_of("B1"), apartments: "").manager
-    expect manager.put("/apartments/21", `{}`).status() == 204
+    add_apartment(manager, "21")
     if is_approved { approve(manager, "21") }
     code = if occupant is :nobody { "none" } else { invite(manager, "21") }
     has_account = occupant is :resident | :voter
@@ -649,11 +640,6 @@ test "only keep and withdraw say what becomes of an approval" with scenarios {
   })
 }
 
-fn restart_with_manager(name: Str) {
-  kill()
-  start(["MANAGER_NAME={name}", "MANAGER_PASSWORD={name} password"])
-}
-
 test "a new manager's account ends the old one's" with scenarios {
   with_server(() => {
     Building { manager, residents } = set_up()
@@ -661,14 +647,14 @@ test "a new manager's account ends the old one's" with scenarios {
     expect vote(residents["11"], ballot("B1")).status() == 204
 
     restart_with_manager("nova")
-    expect manager.get("/garage").status() == 401 and login_status("manager") == 401
+    expect manager.get("/garage").status() == 401 and send_login("manager").status() == 401
     expect residents["11"].get("/draws/1/ballot").body == ballot("B1")
     nova = log_in("nova")
     expect nova.post("/draws/1/cancel", "").status() == 200
 
     for name in ["manager", "at-11", ""] {
       restart_with_manager(name)
-      expect manager.get("/garage").status() == 401 and login_status("manager") == 401
+      expect manager.get("/garage").status() == 401 and send_login("manager").status() == 401
       expect map_garage(nova).status() == 200
       expect map_garage(log_in("at-11")).status() == 403
       expect residents["11"].get("/apartments").text_at("yours") == "11"
@@ -680,12 +666,12 @@ test "a new manager's start withdraws the unused invitations, and no other start
     with scenarios {
   with_server(() => {
     manager = log_in("manager")
-    expect manager.put("/apartments/22", `{}`).status() == 204
+    add_apartment(manager, "22")
     first_code = invite(manager, "22")
     restart_with_manager("manager")
     ann = as_user("ann").with_login(join("ann", first_code))
 
-    expect manager.put("/apartments/23", `{}`).status() == 204
+    add_apartment(manager, "23")
     second_code = invite(manager, "23")
     restart_with_manager("nova")
     refused = join("bob", second_code)
@@ -722,7 +708,7 @@ test "after any three starts, only the newest manager has a login or a token" wi
       tokens.push((newest, log_in(newest)))
       for (name, token) in tokens {
         expect can_manage(token) == (name == newest)
-        expect login_status(name) == if name == newest { 200 } else { 401 }
+        expect send_login(name).status() == if name == newest { 200 } else { 401 }
       }
 
       expect ann.get("/apartments").text_at("yours") == "11"
@@ -746,13 +732,11 @@ fn main_after_two_managers() -> u8 {
 }
 
 test "a new manager ends every earlier one, and a start that makes none ends none" with scenarios {
-  settings = [
+  settings = manager_settings("nova") + [
     "FIRST_NAME=manager",
     "FIRST_PASSWORD=manager password",
     "SECOND_NAME=nova",
     "SECOND_PASSWORD=nova password",
-    "MANAGER_NAME=nova",
-    "MANAGER_PASSWORD=nova password",
   ]
 
   scenarios.run(main_after_two_managers, settings: settings, () => {
@@ -760,7 +744,7 @@ test "a new manager ends every earlier one, and a start that makes none ends non
     expect earlier.all(can_manage)
     restart_with_manager("third")
     expect not earlier.any(can_manage) and can_manage(log_in("third"))
-    expect login_status("manager") == 401 and login_status("nova") == 401
+    expect send_login("manager").status() == 401 and send_login("nova").status() == 401
   })
 }
 
@@ -769,11 +753,11 @@ test "whatever fails while a manager is replaced, there's exactly one, and only 
   set_time_limit(5m)
   with_server(() => {
     manager = log_in("manager")
-    expect manager.put("/apartments/11", `{}`).status() == 204
+    add_apartment(manager, "11")
     code = invite(manager, "11")
     simulate(() => restart_with_manager("nova"))
     restart_with_manager("")
-    expect can_manage(manager) != (login_status("nova") == 200)
+    expect can_manage(manager) != (send_login("nova").status() == 200)
     expect join("ann", code).status() == if can_manage(manager) { 201 } else { 403 }
   })
 }
@@ -787,8 +771,8 @@ test "last year's worst placed go first" with scenarios {
     Building { manager, residents } = building
     expect open_draw(manager) == 1
     expect manager.post("/draws/1/cancel", "").status() == 200
-    expect manager.put("/apartments/12", `{"last_year":"no_space"}`).status() == 204
-    expect manager.put("/apartments/13", `{"last_year":"leftover"}`).status() == 204
+    enter_standing(manager, "12", :no_space)
+    enter_standing(manager, "13", :leftover)
 
     for (draw, expected) in [
       (2, "11=C1 12=B1 13=A1"),
@@ -801,7 +785,7 @@ test "last year's worst placed go first" with scenarios {
       expect spaces_given(record_of(residents["11"], draw)) == expected
     }
 
-    expect manager.put("/apartments/12", `{"last_year":"no_space"}`).status() == 409
+    expect send_standing(manager, "12", :no_space).status() == 409
     expect residents["11"].get("/apartments").text_at("apartments.0.last_year") == "leftover"
   })
 }
@@ -810,13 +794,13 @@ test "a draw that closes before anyone has voted doesn't cost the worst placed t
     with scenarios {
   with_server(() => {
     manager = set_up(apartments: "").manager
-    expect manager.put("/apartments/11", `{"last_year":"no_space"}`).status() == 204
+    enter_standing(manager, "11", :no_space)
     expect open_draw(manager) == 1
     wait(week)
     expect record_of(manager).inputs.entries.is_empty()
 
     expect manager.get("/apartments").text_at("apartments.0.last_year") == "no_space"
-    expect manager.put("/apartments/11", `{"last_year":"leftover"}`).status() == 204
+    enter_standing(manager, "11", :leftover)
   })
 }
 
@@ -824,8 +808,8 @@ test "an apartment that misses the first draw keeps the standing that was entere
   with_server(() => {
     building = set_up(garage_of("B1 B2"), "11 12")
     Building { manager, residents } = building
-    expect manager.put("/apartments/11", `{"last_year":"no_space"}`).status() == 204
-    expect manager.put("/apartments/12", `{"last_year":"leftover"}`).status() == 204
+    enter_standing(manager, "11", :no_space)
+    enter_standing(manager, "12", :leftover)
     expect spaces_given(hold_draw(building, want_b1(["12"]))) == "12=B1"
     expect standings_shown(residents["11"]) == "11=no_space 12=first_choice"
 
@@ -839,7 +823,7 @@ test "an apartment that misses two draws keeps the standing that it earned" with
   with_server(() => {
     building = set_up(garage_of("B1"), "11 12")
     Building { manager, residents } = building
-    expect manager.put("/apartments/11", `{"last_year":"leftover"}`).status() == 204
+    enter_standing(manager, "11", :leftover)
     expect spaces_given(hold_draw(building, want_b1(["11", "12"]))) == "11=B1 12=none"
     for _ in 0..2 {
       expect spaces_given(hold_draw(building, want_b1(["11"]))) == "11=B1"
@@ -855,10 +839,10 @@ test "deleting an apartment and listing it again doesn't wipe out its standing" 
   with_server(() => {
     building = set_up(garage_of("B1"), "12")
     Building { manager, residents } = building
-    expect manager.put("/apartments/11", `{"last_year":"no_space"}`).status() == 204
+    enter_standing(manager, "11", :no_space)
     _ = hold_draw(building, want_b1(["12"]))
     expect manager.delete("/apartments/11").status() == 204
-    expect manager.put("/apartments/11", `{}`).status() == 204
+    add_apartment(manager, "11")
     expect standings_shown(residents["12"]) == "11=no_space 12=first_choice"
   })
 }
@@ -875,7 +859,7 @@ test "each standing always comes from the last draw that its apartment took part
     Building { manager, residents } = building
     expect open_draw(manager) == 1
     expect manager.post("/draws/1/cancel", "").status() == 200
-    expect manager.put("/apartments/12", `{"last_year":"no_space"}`).status() == 204
+    enter_standing(manager, "12", :no_space)
     var expected = Map<Text, Standing>(), has_history = false
     for name in ["11", "12", "13"] { expected[name] = :first_choice }
     expected["12"] = :no_space
@@ -910,7 +894,7 @@ test "each standing always comes from the last draw that its apartment took part
       }
     }
 
-    entered = manager.put("/apartments/12", `{"last_year":"leftover"}`)
+    entered = send_standing(manager, "12", :leftover)
     expect entered.status() == if has_history { 409 } else { 204 }
   })
 }
@@ -943,9 +927,8 @@ test "a standing changes only by its own draw, or by the manager before the firs
           }
         }
         :enter(door, standing) => {
-          body = json.object().put("last_year", standing.name).finish()
-          expect manager.put("/apartments/{door}", body).status()
-            == if has_history { 409 } else { 204 }
+          entered = send_standing(manager, "{door}", standing)
+          expect entered.status() == if has_history { 409 } else { 204 }
           if not has_history { expected[door] = standing }
         }
         :relist(door) => {
@@ -1126,8 +1109,8 @@ fn set_up_draws(name: Str) -> Customer {
 
   expect map_garage(manager).status() == 200
   resident = move_in(manager, name, name)
-  expect manager.put("/apartments/{name}/accessibility", `{"approved":true}`).status() == 200
-  expect manager.put("/apartments/{name}-2", `{}`).status() == 204
+  approve(manager, name)
+  add_apartment(manager, "{name}-2")
   _ = invite(manager, "{name}-2")
   expect manager.delete("/apartments/{name}-2/resident").status() == 204
   expect manager.delete("/apartments/{name}-2").status() == 204
@@ -1229,7 +1212,7 @@ test "a deleted apartment loses its vehicles, and one that's listed again has no
   with_server(() => {
     manager = drawn_block().manager
     for name in ["15", "16", "13"] { expect manager.delete("/apartments/{name}").status() == 204 }
-    expect manager.put("/apartments/13", `{}`).status() == 204
+    add_apartment(manager, "13")
     expect parking_shown(manager) == "11=A1 12=S1 14=B1 | S2 B2"
   })
 }
@@ -1254,7 +1237,7 @@ test "a bay that's kept for a need is given out as soon as the approval ends" wi
     expect manager.delete("/apartments/11").status() == 204
     expect parking_shown(manager) == "12=S1 13=S2 14=B1 15=- 16=- | A1 B2"
     ended = if each(true, false) {
-      manager.put("/apartments/13/accessibility", `{"approved":false}`)
+      send_approval(manager, "13", approved: false)
     } else {
       manager.delete("/apartments/13/resident?approval=withdraw")
     }
@@ -1300,8 +1283,7 @@ fn main_after_earlier_release() -> u8 {
 }
 
 test "parking starts from a record that an earlier release published" with scenarios {
-  settings = ["MANAGER_NAME=manager", "MANAGER_PASSWORD=manager password"]
-  scenarios.run(main_after_earlier_release, settings: settings, () => {
+  scenarios.run(main_after_earlier_release, settings: manager_settings(), () => {
     manager = open_block().manager
     kill()
     wait(week)
@@ -1583,8 +1565,7 @@ fn take_step(edit rng: random.Rng, edit building: Building, edit ledger: Ledger)
     }
     34..=36 => {
       approved = rng.chance(0.4)
-      body = json.object().put("approved", approved).finish()
-      expect manager.put("/apartments/{name}/accessibility", body).status() == 200
+      approve(manager, name, approved)
       ledger.world.households[name].approved_need = approved
     }
     37 => {
@@ -1594,7 +1575,7 @@ fn take_step(edit rng: random.Rng, edit building: Building, edit ledger: Ledger)
     }
     38 => {
       expect manager.delete("/apartments/{name}").status() == 204
-      expect manager.put("/apartments/{name}", `{}`).status() == 204
+      add_apartment(manager, name)
       ledger.world.households[name] = newly_listed
       ledger.lapse(name)
     }
@@ -1791,8 +1772,7 @@ fn main_or_earlier_allowances() -> u8 {
 // Runs a scene on data in which these apartments have two waiting cars and an allowance of 1, and
 // nobody else waits.
 fn with_extra_cars(names: List<Text>, scene: fn(TestClient)) {
-  settings = ["MANAGER_NAME=manager", "MANAGER_PASSWORD=manager password"]
-  scenarios.run(main_or_earlier_allowances, settings: settings, () => {
+  scenarios.run(main_or_earlier_allowances, settings: manager_settings(), () => {
     Building { manager, residents } = drawn_block()
     expect proposed(residents["16"], "16=") == "done"
     for name in names {
@@ -2100,8 +2080,7 @@ fn main_after_unserved_need() -> u8 {
 }
 
 test "a need that an earlier release left waiting gets its bay at the start" with scenarios {
-  settings = ["MANAGER_NAME=manager", "MANAGER_PASSWORD=manager password"]
-  scenarios.run(main_after_unserved_need, settings: settings, () => {
+  scenarios.run(main_after_unserved_need, settings: manager_settings(), () => {
     expect parking_shown(log_in("manager")) == "12=A1,S2,- | S1"
   })
 }

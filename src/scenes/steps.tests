@@ -1,11 +1,12 @@
 // The steps that the scenes share. A scene runs the real server on a simulated network, disk and
-// clock.
+// clock. A step that returns a Reply leaves it to the test, and the others expect to succeed.
 import json
 import server/scenarios {
-  Reply, TestClient, anonymous, as_user, becomes_true, checkpoint, day, move_clock,
+  Reply, TestClient, anonymous, as_user, becomes_true, checkpoint, day, kill, move_clock, start,
 }
 import ../garage { CarSize, Garage, Name, Pair, Space }
 import ../inputs { Standing, Vehicle }
+import ../main
 import ../occupancy { Holding, Parked }
 import ../record
 
@@ -17,16 +18,29 @@ fn cut_size(word: Str, usual: CarSize) -> (CarSize, Text) {
   (CarSize.from_name(size) else panic("a test names a size"), rest)
 }
 
+// ## The server
+
+// Every account's password is its name and then " password".
+pub fn manager_settings(name: Str = "manager") -> List<Text> {
+  ["MANAGER_NAME={name}", "MANAGER_PASSWORD={name} password"]
+}
+
+pub fn with_server(scene: fn()) {
+  scenarios.run(main.main, settings: manager_settings(), scene)
+}
+
+pub fn restart_with_manager(name: Str) {
+  kill()
+  start(manager_settings(name))
+}
+
 // ## Accounts
 
-pub fn log_in(name: Str) -> TestClient {
-  as_user(name)
-    .with_login(anonymous().post("/login", "name={name}&password={name}+password", :form))
+pub fn send_login(name: Str) -> Reply {
+  anonymous().post("/login", "name={name}&password={name}+password", :form)
 }
 
-pub fn login_status(name: Str) -> Int {
-  anonymous().post("/login", "name={name}&password={name}+password", :form).status()
-}
+pub fn log_in(name: Str) -> TestClient { as_user(name).with_login(send_login(name)) }
 
 pub fn invite(manager: TestClient, apartment: Str) -> Text {
   manager.post("/apartments/{apartment}/invitation", "").text_at("code")
@@ -39,7 +53,7 @@ pub fn join(name: Str, code: Str) -> Reply {
 
 // Adds an apartment, and returns its resident.
 pub fn move_in(manager: TestClient, name: Str, apartment: Str) -> TestClient {
-  expect manager.put("/apartments/{apartment}", `{}`).status() == 204
+  add_apartment(manager, apartment)
   as_user(name).with_login(join(name, invite(manager, apartment)))
 }
 
@@ -82,9 +96,12 @@ pub fn set_up(garage: Garage = usual_garage, apartments: Str = "11 12 13") -> Bu
 // them in the order that they were set up, and ahead of any others.
 pub fn put_in_order(building: Building) {
   for at, apartment in building.residents.keys().first_items(5) {
-    body = json.object().put("last_year", Standing.all[5 - at].name).finish()
-    expect building.manager.put("/apartments/{apartment}", body).status() == 204
+    enter_standing(building.manager, apartment, Standing.all[5 - at])
   }
+}
+
+pub fn add_apartment(manager: TestClient, apartment: Str) {
+  expect manager.put("/apartments/{apartment}", `{}`).status() == 204
 }
 
 pub fn set_allowance(manager: TestClient, apartment: Str, allowance: Int) {
@@ -92,8 +109,21 @@ pub fn set_allowance(manager: TestClient, apartment: Str, allowance: Int) {
   expect manager.put("/apartments/{apartment}", body).status() == 204
 }
 
-pub fn approve(manager: TestClient, apartment: Str) {
-  expect manager.put("/apartments/{apartment}/accessibility", `{"approved":true}`).status() == 200
+pub fn send_standing(client: TestClient, apartment: Str, standing: Standing) -> Reply {
+  client.put("/apartments/{apartment}", json.object().put("last_year", standing.name).finish())
+}
+
+pub fn enter_standing(manager: TestClient, apartment: Str, standing: Standing) {
+  expect send_standing(manager, apartment, standing).status() == 204
+}
+
+pub fn send_approval(client: TestClient, apartment: Str, approved: Bool = true) -> Reply {
+  body = json.object().put("approved", approved).finish()
+  client.put("/apartments/{apartment}/accessibility", body)
+}
+
+pub fn approve(manager: TestClient, apartment: Str, approved: Bool = true) {
+  expect send_approval(manager, apartment, approved).status() == 200
 }
 
 pub fn standings_shown(viewer: TestClient) -> Text {
