@@ -5,178 +5,25 @@ import tasks
 import server/access_test { Customer }
 import server/request_search
 import server/rules
+import server/scenarios { Reply, TestClient, anonymous, day, kill, power_loss, start, wait }
 import server/store
 import server/two_worlds
 import server/verbs { Verbs }
-import server/scenarios {
-  Reply, TestClient, anonymous, as_user, becomes_true, checkpoint, day, kill, move_clock,
-  power_loss, start, wait,
-}
-import ./garage { CarSize, Garage, Name, Pair, Space }
-import ./inputs { Entry, Inputs, Standing, Vehicle }
+import ./garage { Garage, Name }
+import ./inputs { Entry, Inputs, Standing }
 import ./model
 import ./occupancy { Basis, Holding, Household, Occupancy, Parked }
-import ./record
 import ./order
 import ./parking_model { Ledger }
+import ./record
+import ./state
 import ./scenes/steps {
-  Ballots, Building, accept, add_apartment, answer_in, approve, ballot, cars, closing_in,
-  conflict_of, decline, enter_standing, garage_of, hold_draw, invite, join, log_in,
+  Ballots, Building, accept, add_apartment, answer_in, approve, ballot, can_manage, cars,
+  closing_in, conflict_of, decline, enter_standing, garage_of, hold_draw, invite, log_in,
   manager_settings, map_garage, move_in, moves_shown, open_draw, parking_shown, propose, proposed,
   put_in_order, record_of, restart_with_manager, same_ballot, send_approval, send_ballots,
   send_login, send_move, send_standing, set_allowance, set_up, skip_to_deadline, spaces_given,
   standings_shown, usual_ballots, vehicles_shown, vote, week, with_server,
-}
-import ./state { Allowance }
-
-const garage_map = `
-  {
-    "spaces": [
-      {"name": "A1", "size": "large", "accessible": true},
-      {"name": "B1", "size": "large"},
-      {"name": "C1", "size": "medium"},
-      {"name": "C2", "size": "small"}
-    ],
-    "pairs": [{"front": "C1", "back": "C2"}]
-  }
-  `
-
-test "the manager maps the garage, and the map survives a crash" with scenarios {
-  with_server(() => {
-    manager = log_in("manager")
-    expect manager.get("/garage").int_at("spaces.size") == 0
-    expect anonymous().put("/garage", garage_map).status() == 401
-    expect manager.put("/garage", garage_map).status() == 200
-
-    refused = manager.put("/garage", garage_map.replace(`"back": "C2"`, `"back": "Z9"`))
-    expect refused.status() == 400 and refused.text_at("field") == "pairs[0]"
-
-    kill()
-    start([])
-    expect manager.get("/garage").text_at("pairs.0.back") == "C2"
-    expect anonymous().get("/garage").status() == 401
-  })
-}
-
-test "the manager lists apartments, and approves a need" with scenarios {
-  with_server(() => {
-    manager = log_in("manager")
-    enter_standing(manager, "11", :no_space)
-    add_apartment(manager, "12")
-    expect send_approval(manager, "11").int_at("from_draw") == 1
-    set_allowance(manager, "11", 2)
-    expect manager.put("/apartments/11", `{"allowance":0}`).status() == 400
-    expect send_approval(manager, "13").status() == 404
-    expect manager.delete("/apartments/12").status() == 204
-
-    listed = manager.get("/apartments")
-    expect listed.int_at("apartments.size") == 1 and listed.int_at("apartments.0.allowance") == 2
-    expect listed.text_at("apartments.0.last_year") == "no_space"
-    expect listed.json_at("apartments.0.approved_need") == "true"
-  })
-}
-
-test "entering last year's standing doesn't cost an apartment its second space" with scenarios {
-  with_server(() => {
-    manager = log_in("manager")
-    set_allowance(manager, "11", 2)
-    enter_standing(manager, "11", :leftover)
-    expect manager.get("/apartments").int_at("apartments.0.allowance") == 2
-  })
-}
-
-type Edit = rights(Allowance?, Standing?) | approve(Bool) | invite | move_out
-
-test "an apartment keeps whatever a request doesn't mention" (edits: List<Edit>) with scenarios {
-  with_server(() => {
-    manager = log_in("manager")
-    add_apartment(manager, "11")
-    var allowance = 1, last_year = Standing.first_choice, is_approved = false
-    for change in edits {
-      reply = match change {
-        :rights(new_allowance, new_standing) => {
-          allowance = new_allowance else allowance
-          last_year = new_standing else last_year
-          var body = json.object()
-          if new_allowance is not none { body = body.put("allowance", allowance) }
-          if new_standing is not none { body = body.put("last_year", last_year.name) }
-          manager.put("/apartments/11", body.finish())
-        }
-        :approve(approved) => {
-          is_approved = approved
-          send_approval(manager, "11", approved)
-        }
-        :invite => manager.post("/apartments/11/invitation", "")
-        :move_out => manager.delete("/apartments/11/resident")
-      }
-
-      expect reply.status() < 300
-      listed = manager.get("/apartments")
-      expect listed.int_at("apartments.0.allowance") == allowance
-      expect listed.text_at("apartments.0.last_year") == last_year.name
-      expect listed.json_at("apartments.0.approved_need") == "{is_approved}"
-    }
-  })
-}
-
-test "the allowances add up to no more vehicles than a draw takes" with scenarios {
-  with_server(() => {
-    manager = log_in("manager")
-    for name in 0..333 { set_allowance(manager, "{name}", 6) }
-
-    expect manager.put("/apartments/last", `{"allowance":3}`).text_at("error") == "too_many"
-    set_allowance(manager, "last", 2)
-  })
-}
-
-test "only the latest invitation works, and only once" with scenarios {
-  with_server(() => {
-    manager = log_in("manager")
-    add_apartment(manager, "11")
-    (first, second) = (invite(manager, "11"), invite(manager, "11"))
-    expect join("ann", first).status() == 403 and join("manager", "guess").status() == 403
-
-    replies = simulate(only: [], () => tasks.map_index(2, at => join(["ann", "bob"][at], second)))
-    expect replies.map(reply => reply.status()).sorted() == [201, 403]
-    expect manager.post("/apartments/11/invitation", "").text_at("error") == "has_resident"
-  })
-}
-
-test "a resident sees the building, but can't manage it or see a neighbor's need" with scenarios {
-  with_server(() => {
-    ann = set_up(apartments: "11 12").residents["11"]
-    listed = ann.get("/apartments")
-    expect listed.text_at("yours") == "11"
-    expect listed.json_at("apartments.0").contains("approved_need")
-    expect not listed.json_at("apartments.1").contains("approved_need")
-
-    expect map_garage(ann).status() == 403
-    expect ann.put("/apartments/11", `{"allowance":2}`).status() == 403
-    expect send_approval(ann, "11").status() == 403
-    expect ann.post("/apartments/12/invitation", "").status() == 403
-    expect ann.delete("/apartments/12/resident").status() == 403
-    expect ann.delete("/apartments/12").status() == 403
-  })
-}
-
-test "someone who has moved out can't get back in" with scenarios {
-  with_server(() => {
-    manager = log_in("manager")
-    ann = move_in(manager, "ann", "11")
-    expect manager.delete(each("/apartments/11/resident", "/apartments/11")).status() == 204
-    expect ann.get("/garage").status() == 401
-    expect send_login("ann").status() == 401
-    expect move_in(manager, "bob", "11").get("/apartments").text_at("yours") == "11"
-  })
-}
-
-test "a new password ends the old sessions" with scenarios {
-  with_server(() => {
-    manager = log_in("manager")
-    body = `{"old_password":"manager password","new_password":"a better password"}`
-    renewed = manager.with_login(manager.put("/password", body))
-    expect manager.get("/garage").status() == 401 and renewed.get("/garage").status() == 200
-  })
 }
 
 test "a draw needs a building and a deadline, and only one runs at a time" with scenarios {
@@ -379,344 +226,6 @@ test "whatever fails while a draw closes, it's drawn from every ballot" with sce
   })
 }
 
-test "a resident who is replaced during a draw is shown, and it runs to its deadline"
-    with scenarios {
-  with_server(() => {
-    Building { manager, residents } = set_up(garage_of("B1 B2", pairs: "B1+B2"), "11 12")
-    ann = residents["11"]
-    opened = manager.post("/draws", closing_in(week))
-    expect vote(ann, ballot("B1", trusts: "12")).status() == 204
-    expect manager.delete("/apartments/12/resident").status() == 204
-    newcomer = as_user("cal").with_login(join("cal", invite(manager, "12")))
-    expect vote(newcomer, ballot("B2", trusts: "11")).status() == 204
-
-    refused = manager.post("/draws/1/close", "")
-    expect refused.status() == 409 and refused.text_at("error") == "resident_replaced"
-    expect opened.json_at("replaced") == "[]"
-
-    power_loss()
-    start([])
-    expect ann.get("/draws/1").json_at("replaced") == `["12"]`
-    expect ann.get("/draws").json_at("draws.0.replaced") == `["12"]`
-
-    wait(week)
-    expect spaces_given(record_of(ann)) == "11=B1 12=B2"
-    published = ann.get("/draws/1/record")
-    expect ann.post("/replay", published.json_at("inputs")).body == published.body
-    expect ann.get("/draws/1").json_at("replaced") == `["12"]`
-
-    expect manager.post("/draws", closing_in(week)).json_at("replaced") == "[]"
-    for resident in [ann, newcomer] { expect vote(resident, ballot(""), draw: 2).status() == 204 }
-
-    closed = manager.post("/draws/2/close", "")
-    expect closed.status() == 202 and closed.json_at("replaced") == "[]"
-  })
-}
-
-test "withdrawing an unused invitation replaces nobody" with scenarios {
-  with_server(() => {
-    Building { manager, residents } = set_up(garage_of("B1 B2"), "11")
-    ann = residents["11"]
-    add_apartment(manager, "12")
-    _ = invite(manager, "12")
-    expect open_draw(manager) == 1
-
-    expect manager.delete("/apartments/12/resident").status() == 204
-    bob = as_user("bob").with_login(join("bob", invite(manager, "12")))
-    for resident in [ann, bob] { expect vote(resident, ballot("")).status() == 204 }
-    expect ann.get("/draws/1").json_at("replaced") == "[]"
-    expect manager.post("/draws/1/close", "").status() == 202
-  })
-}
-
-// As numbers, or with case ignored, these would go in another order.
-const odd_names: List<Text> = ["9", "b", "10", "C"]
-
-type Stay = vacant | invited | joined | replaced_once | replaced_twice
-
-// The manager removes whoever is there in each apartment, in the order of `odd_names`.
-test "a draw lists just the accounts removed while it was open, in the building's order" (
-  stays: [Stay; 4],
-  has_every_ballot: Bool,
-  is_canceled: Bool,
-) with scenarios {
-  set_time_limit(5m)
-  with_server(() => {
-    manager = set_up(garage_of("B1"), odd_names.join(" ")).manager
-    var residents = Map<Text, TestClient>(), removed = Set<Text>()
-    for name in odd_names {
-      expect manager.delete("/apartments/{name}/resident").status() == 204
-    }
-
-    expect manager.post("/draws", closing_in(week)).json_at("replaced") == "[]"
-    for at, name in odd_names {
-      if stays[at] is :invited { _ = invite(manager, name) }
-      if stays[at] is :vacant | :invited {
-        expect manager.delete("/apartments/{name}/resident").status() == 204
-      }
-
-      removals = if stays[at] is :replaced_twice {
-        2
-      } else if stays[at] is :replaced_once {
-        1
-      } else {
-        0
-      }
-
-      for _ in 0..removals {
-        expect join("passing", invite(manager, name)).status() == 201
-        expect manager.delete("/apartments/{name}/resident").status() == 204
-        removed.add(name)
-        expect manager.get("/draws/1").int_at("replaced.size") == removed.size
-      }
-
-      residents[name] = as_user(name).with_login(join("last-{name}", invite(manager, name)))
-    }
-
-    for name in odd_names[if has_every_ballot { 0 } else { 1 }..] {
-      expect vote(residents[name], ballot("")).status() == 204
-    }
-
-    listed = manager.get("/apartments")
-    in_order = List.filled_by(odd_names.size, at => listed.text_at("apartments.{at}.name"))
-    expected = json.encode(in_order.filter(name => removed.has(name)))
-
-    if is_canceled {
-      expect manager.post("/draws/1/cancel", "").json_at("replaced") == expected
-    } else {
-      closed = manager.post("/draws/1/close", "")
-      if not removed.is_empty() {
-        expect closed.text_at("error") == "resident_replaced"
-      } else {
-        expect closed.status() == if has_every_ballot { 202 } else { 409 }
-      }
-
-      skip_to_deadline(manager)
-      _ = record_of(manager)
-    }
-
-    // Nothing that happens to the building afterwards changes the list.
-    for name in odd_names[1..] { expect manager.delete("/apartments/{name}").status() == 204 }
-    expect residents["9"].get("/draws/1").json_at("replaced") == expected
-    expect residents["9"].get("/draws").json_at("draws.0.replaced") == expected
-  })
-}
-
-test "a removal after the deadline isn't listed, even before the timer has noticed" with scenarios {
-  with_server(() => {
-    Building { manager, residents } = set_up()
-    expect open_draw(manager) == 1
-    skip_to_deadline(manager)
-    expect manager.delete("/apartments/12/resident").status() == 204
-    expect residents["11"].get("/draws/1").text_at("status") == "closed"
-    expect residents["11"].get("/draws/1").json_at("replaced") == "[]"
-  })
-}
-
-test "a removal that races with a ballot and closing either fails or keeps the draw open"
-    with scenarios {
-  with_server(() => {
-    building = set_up()
-    Building { manager, residents } = building
-    expect open_draw(manager) == 1
-    send_ballots(building, usual_ballots())
-    expect residents["12"].delete("/draws/1/ballot").status() == 204
-    statuses = simulate(only: [], () => tasks.map_index(3, at => match at {
-      0 => manager.delete("/apartments/12/resident").status()
-      1 => vote(residents["12"], ballot("")).status()
-      else => manager.post("/draws/1/close", "").status()
-    }))
-
-    shown = residents["11"].get("/draws/1")
-    if statuses[1] == 204 {
-      expect shown.json_at("replaced") == "[]"
-    } else {
-      expect statuses[0] == 204 and statuses[2] == 409
-      expect shown.json_at("replaced") == `["12"]` and shown.text_at("status") == "open"
-    }
-  })
-}
-
-// Whether the first apartment is shown as having an approved need.
-fn sees_approval(viewer: TestClient) -> Bool {
-  json.decode<Bool>(viewer.get("/apartments").json_at("apartments.0.approved_need"))
-}
-
-test "a newcomer doesn't inherit the last resident's approval" with scenarios {
-  with_server(() => {
-    manager = log_in("manager")
-    ann = move_in(manager, "ann", "21")
-    approve(manager, "21")
-    refused = manager.delete("/apartments/21/resident")
-    expect refused.status() == 409 and refused.text_at("error") == "has_approval"
-    expect manager.delete("/apartments/21/resident?approval=maybe").status() == 400
-    expect sees_approval(ann)
-
-    expect manager.delete("/apartments/21/resident?approval=withdraw").status() == 204
-    expect not sees_approval(move_in(manager, "bob", "21"))
-    expect manager.delete("/apartments/21/resident").status() == 204
-  })
-}
-
-test "a resident who forgot their password keeps their approval" with scenarios {
-  with_server(() => {
-    manager = set_up(garage_of("B1"), "21").manager
-    approve(manager, "21")
-    expect manager.delete("/apartments/21/resident?approval=keep").status() == 204
-    ann = move_in(manager, "at-21", "21")
-    expect sees_approval(ann)
-
-    expect open_draw(manager) == 1
-    expect vote(ann, ballot("B1")).status() == 204
-    refused = manager.delete("/apartments/21/resident?approval=withdraw")
-    expect refused.status() == 409 and refused.text_at("error") == "has_ballot"
-    expect sees_approval(ann)
-  })
-}
-
-type Occupant = nobody | invitee | resident | voter
-type Stage = before_draw | open | closed | drawn
-type Told = nothing | keep | withdraw | nonsense
-
-table answer_to_removal(told: Told, occupant: Occupant, is_approved: Bool, stage: Stage) -> Str {
-  :nonsense | _                   | _    | _                => "400"
-  _         | :voter              | _    | :open or :closed => "has_ballot"
-  :nothing  | :resident or :voter | true | _                => "has_approval"
-  :withdraw | _                   | _    | :closed          => "draw_under_way"
-  _         | _                   | _    | _                => "204"
-}
-
-test "an approval outlasts an account only if the manager says so, and a refusal changes nothing"
-    with scenarios {
-  set_time_limit(5m)
-  (told, occupant, stage) = (each(Told.all), each(Occupant.all), each(Stage.all))
-  is_approved = each(false, true)
-  query = match told {
-    :nothing => ""
-    :keep | :withdraw => "?approval={told.name}"
-    :nonsense => "?approval=maybe"
-  }
-
-  with_server(() => {
-    manager = set_up(garage_of("B1"), apartments: "").manager
-    add_apartment(manager, "21")
-    if is_approved { approve(manager, "21") }
-    code = if occupant is :nobody { "none" } else { invite(manager, "21") }
-    has_account = occupant is :resident | :voter
-    ann = if has_account { as_user("ann").with_login(join("ann", code)) } else { anonymous() }
-    if stage is not :before_draw {
-      expect open_draw(manager) == 1
-      if occupant is :voter { expect vote(ann, ballot("B1")).status() == 204 }
-    }
-
-    // The timer takes a moment to notice, and until then the draw is `closed`.
-    if stage is :closed | :drawn { skip_to_deadline(manager) }
-    if stage is :drawn { _ = record_of(manager) }
-
-    reply = manager.delete("/apartments/21/resident{query}")
-    answer = if reply.status() == 409 { reply.text_at("error") } else { "{reply.status()}" }
-    expect answer == answer_to_removal(told, occupant, is_approved, stage)
-
-    is_removed = reply.status() == 204
-    expect sees_approval(manager) == (is_approved and not (is_removed and told is :withdraw))
-    expect ann.get("/garage").status() == if has_account and not is_removed { 200 } else { 401 }
-    expect (join("bob", code).status() == 201) == (occupant is :invitee and not is_removed)
-    if stage is not :before_draw {
-      is_listed = is_removed and has_account and stage is :open
-      expect manager.get("/draws/1").json_at("replaced") == if is_listed { `["21"]` } else { "[]" }
-    }
-  })
-}
-
-test "only keep and withdraw say what becomes of an approval" with scenarios {
-  with_server(() => {
-    manager = log_in("manager")
-    ann = move_in(manager, "ann", "21")
-    for value in ["", "Keep", "null", "withdraw+", "keep&approval=withdraw"] {
-      expect manager.delete("/apartments/21/resident?approval={value}").status() == 400
-    }
-
-    expect ann.get("/garage").status() == 200
-  })
-}
-
-test "a new manager's account ends the old one's" with scenarios {
-  with_server(() => {
-    Building { manager, residents } = set_up()
-    expect open_draw(manager) == 1
-    expect vote(residents["11"], ballot("B1")).status() == 204
-
-    restart_with_manager("nova")
-    expect manager.get("/garage").status() == 401 and send_login("manager").status() == 401
-    expect residents["11"].get("/draws/1/ballot").body == ballot("B1")
-    nova = log_in("nova")
-    expect nova.post("/draws/1/cancel", "").status() == 200
-
-    for name in ["manager", "at-11", ""] {
-      restart_with_manager(name)
-      expect manager.get("/garage").status() == 401 and send_login("manager").status() == 401
-      expect map_garage(nova).status() == 200
-      expect map_garage(log_in("at-11")).status() == 403
-      expect residents["11"].get("/apartments").text_at("yours") == "11"
-    }
-  })
-}
-
-test "a new manager's start withdraws the unused invitations, and no other start does"
-    with scenarios {
-  with_server(() => {
-    manager = log_in("manager")
-    add_apartment(manager, "22")
-    first_code = invite(manager, "22")
-    restart_with_manager("manager")
-    ann = as_user("ann").with_login(join("ann", first_code))
-
-    add_apartment(manager, "23")
-    second_code = invite(manager, "23")
-    restart_with_manager("nova")
-    refused = join("bob", second_code)
-    expect refused.status() == 403 and refused.text_at("error") == "bad_code"
-    expect ann.get("/apartments").text_at("yours") == "22"
-    expect join("bob", invite(log_in("nova"), "23")).status() == 201
-  })
-}
-
-fn can_manage(client: TestClient) -> Bool {
-  status = map_garage(client).status()
-  expect status is 200 | 401
-  status == 200
-}
-
-// The last three make no account: a resident's name, no name, and a password that's too short.
-type Start = manager | nova | third | ann | unnamed | weak
-
-test "after any three starts, only the newest manager has a login or a token" with scenarios {
-  set_time_limit(5m)
-  starts = [each(Start.all), each(Start.all), each(Start.all)]
-  with_server(() => {
-    var tokens: List<(Text, TestClient)> = [("manager", log_in("manager"))], newest = "manager"
-    ann = move_in(log_in("manager"), "ann", "11")
-    for next in starts {
-      if next is :weak {
-        kill()
-        start(["MANAGER_NAME=weak", "MANAGER_PASSWORD=short"])
-      } else {
-        restart_with_manager(if next is :unnamed { "" } else { next.name })
-      }
-
-      if next is :nova | :third and not tokens.any(it => it.0 == next.name) { newest = next.name }
-      tokens.push((newest, log_in(newest)))
-      for (name, token) in tokens {
-        expect can_manage(token) == (name == newest)
-        expect send_login(name).status() == if name == newest { 200 } else { 401 }
-      }
-
-      expect ann.get("/apartments").text_at("yours") == "11"
-      expect map_garage(ann).status() == 403
-    }
-  })
-}
-
 // Earlier releases added a manager and kept the others.
 fn add_two_managers() {
   with saved_state.Store = database.open() {
@@ -745,20 +254,6 @@ test "a new manager ends every earlier one, and a start that makes none ends non
     restart_with_manager("third")
     expect not earlier.any(can_manage) and can_manage(log_in("third"))
     expect send_login("manager").status() == 401 and send_login("nova").status() == 401
-  })
-}
-
-test "whatever fails while a manager is replaced, there's exactly one, and only their codes work"
-    with scenarios {
-  set_time_limit(5m)
-  with_server(() => {
-    manager = log_in("manager")
-    add_apartment(manager, "11")
-    code = invite(manager, "11")
-    simulate(() => restart_with_manager("nova"))
-    restart_with_manager("")
-    expect can_manage(manager) != (send_login("nova").status() == 200)
-    expect join("ann", code).status() == if can_manage(manager) { 201 } else { 403 }
   })
 }
 

@@ -80,6 +80,13 @@ pub fn map_garage(client: TestClient, garage: Garage = usual_garage) -> Reply {
   client.put("/garage", json.encode(garage))
 }
 
+// Whether the client is a manager. If not, it mustn't be signed in at all.
+pub fn can_manage(client: TestClient) -> Bool {
+  status = map_garage(client).status()
+  expect status is 200 | 401
+  status == 200
+}
+
 // `residents` are by their apartment.
 pub data Building { manager: TestClient, residents: Map<Text, TestClient> }
 
