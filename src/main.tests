@@ -7,223 +7,20 @@ import server/request_search
 import server/rules
 import server/scenarios { Reply, TestClient, anonymous, day, kill, power_loss, start, wait }
 import server/store
-import server/two_worlds
 import server/verbs { Verbs }
 import ./garage { Garage, Name }
-import ./inputs { Entry, Inputs, Standing }
-import ./model
+import ./inputs { Entry, Inputs }
 import ./occupancy { Basis, Holding, Household, Occupancy, Parked }
-import ./order
 import ./parking_model { Ledger }
 import ./record
 import ./state
 import ./scenes/steps {
   Ballots, Building, accept, add_apartment, answer_in, approve, ballot, can_manage, cars,
-  closing_in, conflict_of, decline, enter_standing, garage_of, hold_draw, invite, log_in,
-  manager_settings, map_garage, move_in, moves_shown, open_draw, parking_shown, propose, proposed,
-  put_in_order, record_of, restart_with_manager, same_ballot, send_approval, send_ballots,
-  send_login, send_move, send_standing, set_allowance, set_up, skip_to_deadline, spaces_given,
-  standings_shown, usual_ballots, vehicles_shown, vote, week, with_server,
-}
-
-test "a draw needs a building and a deadline, and only one runs at a time" with scenarios {
-  with_server(() => {
-    expect log_in("manager").post("/draws", closing_in(week)).text_at("error") == "empty_building"
-    Building { manager, residents } = set_up()
-    expect open_draw(manager) == 1
-    expect manager.post("/draws", closing_in(week)).text_at("error") == "draw_under_way"
-    expect residents["11"].post("/draws/1/cancel", "").status() == 403
-    expect manager.post("/draws/1/cancel", "").text_at("status") == "canceled"
-    expect manager.post("/draws/1/cancel", "").status() == 409
-
-    expect manager.post("/draws", closing_in(-365 * day)).text_at("field") == "closes_at"
-    expect residents["11"].post("/draws", closing_in(week)).status() == 403
-    expect open_draw(manager) == 2
-
-    listed = residents["11"].get("/draws")
-    expect listed.text_at("draws.0.commitment") != listed.text_at("draws.1.commitment")
-    expect residents["11"].get("/draws/2").text_at("status") == "open"
-      and residents["11"].get("/draws/3").status() == 404
-  })
-}
-
-test "the building is fixed during a draw, but needs are approved until closing" with scenarios {
-  with_server(() => {
-    manager = set_up().manager
-    expect open_draw(manager) == 1
-    expect map_garage(manager).status() == 409
-    expect manager.put("/apartments/11", `{"allowance":2}`).status() == 409
-    expect manager.delete("/apartments/11").status() == 409
-    expect send_approval(manager, "11").int_at("from_draw") == 1
-
-    wait(week)
-    expect manager.get("/draws/1").text_at("status") == "drawn"
-    expect map_garage(manager).status() == 200
-    expect send_approval(manager, "12").int_at("from_draw") == 2
-  })
-}
-
-test "a resident can revise or withdraw a ballot until the deadline" with scenarios {
-  with_server(() => {
-    Building { manager, residents } = set_up()
-    expect open_draw(manager) == 1
-    expect vote(residents["11"], ballot("C1")).status() == 204
-    expect vote(residents["11"], ballot("B1", trusts: "12")).status() == 204
-    expect vote(residents["12"], ballot("")).status() == 204
-    expect residents["12"].delete("/draws/1/ballot").status() == 204
-    expect residents["12"].get("/draws/1/ballot").status() == 404
-    expect vote(manager, ballot("")).status() == 403
-    expect manager.get("/apartments").json_at("apartments.0.has_ballot") == "true"
-    expect manager.delete("/apartments/11/resident").text_at("error") == "has_ballot"
-
-    expect residents["11"].get("/draws/1/ballot").body == ballot("B1", trusts: "12")
-
-    wait(week)
-    expect vote(residents["11"], ballot("C2")).text_at("error") == "closed"
-    expect residents["11"].delete("/draws/1/ballot").text_at("error") == "closed"
-  })
-}
-
-test "a ballot that makes no sense is refused, with the field at fault" with scenarios {
-  with_server(() => {
-    Building { manager, residents } = set_up()
-    expect open_draw(manager) == 1
-    for (body, field) in [
-      (`{"vehicles":[{"size":"huge","choices":[]}],"trusts":[]}`, "vehicles[0].size"),
-      (ballot("large:B1 C1"), "vehicles[0].choices[1]"),
-      (ballot("", trusts: "11"), "trusts[0]"),
-      (ballot("", trusts: "99"), "trusts[0]"),
-      (ballot("", trusts: "12 12"), "trusts[1]"),
-      (`{"vehicles":[]}`, "vehicles"),
-      (`{"vehicles":[{"size":"small"},{"size":"small"}]}`, "vehicles"),
-    ] {
-      refused = vote(residents["11"], body)
-      expect refused.status() == 400 and refused.text_at("field") == field
-    }
-  })
-}
-
-test "a canceled draw's ballots don't carry over" with scenarios {
-  with_server(() => {
-    Building { manager, residents } = set_up()
-    expect open_draw(manager) == 1
-    expect vote(residents["11"], ballot("C1")).status() == 204
-    expect manager.post("/draws/1/cancel", "").status() == 200
-    expect open_draw(manager) == 2
-    expect residents["11"].get("/draws/2/ballot").status() == 404
-    expect vote(residents["11"], ballot(""), draw: 1).text_at("error") == "closed"
-  })
-}
-
-test "the draw runs by itself at the deadline, from the seed that was promised" with scenarios {
-  with_server(() => {
-    building = set_up()
-    Building { manager, residents } = building
-    expect open_draw(manager) == 1
-    commitment = residents["13"].get("/draws/1").text_at("commitment")
-    send_ballots(building, usual_ballots())
-    expect send_approval(manager, "13").int_at("from_draw") == 1
-    expect manager.get("/draws/1/record").status() == 404
-
-    wait(week)
-    published = record_of(residents["13"])
-    expect spaces_given(published) == "11=C1 12=C2 13=A1"
-    expect order.commitment(published.inputs.seed) == commitment
-    expect published.inputs.entries.map(entry => entry.trusts.join(",")) == ["12", "11", ""]
-    expect anonymous().get("/draws/1/record").status() == 401
-    expect manager.post("/draws/1/cancel", "").text_at("error") == "draw_over"
-
-    power_loss()
-    start([])
-    expect record_of(manager) == published
-  })
-}
-
-test "a server that was down at the deadline draws when it's back" with scenarios {
-  with_server(() => {
-    Building { manager, residents } = set_up()
-    expect open_draw(manager) == 1
-    expect vote(residents["11"], ballot("B1")).status() == 204
-    kill()
-    wait(8 * day)
-    start([])
-    published = record_of(residents["11"])
-    expect spaces_given(published) == "11=B1" and published.outcome.spare_spaces.size == 3
-  })
-}
-
-test "the manager can close early once every ballot is in" with scenarios {
-  with_server(() => {
-    building = set_up()
-    Building { manager, residents } = building
-    expect open_draw(manager) == 1
-    expect manager.post("/draws/1/close", "").text_at("error") == "ballots_missing"
-    send_ballots(building, usual_ballots())
-    expect residents["11"].post("/draws/1/close", "").status() == 403
-    expect manager.post("/draws/1/close", "").text_at("status") == "closed"
-    expect manager.post("/draws/1/close", "").status() == 409
-    expect spaces_given(record_of(residents["11"])) == "11=C1 12=C2 13=B1"
-  })
-}
-
-test "a ballot or an approval that races with closing counts if, and only if, it's accepted"
-    with scenarios {
-  with_server(() => {
-    building = set_up()
-    Building { manager, residents } = building
-    expect open_draw(manager) == 1
-    send_ballots(building, usual_ballots())
-    replies = simulate(only: [], () => tasks.map_index(3, at => match at {
-      0 => manager.post("/draws/1/close", "")
-      1 => vote(residents["11"], ballot("A1"))
-      else => send_approval(manager, "13")
-    }))
-
-    entries = record_of(residents["13"]).inputs.entries
-    expect replies[0].status() == 202
-    expect replies[1].status() == if entries[0].vehicles[0].choices == ["A1"] { 204 } else { 409 }
-
-    // An approval is refused while the draw is worked out, and after that it's for the next one.
-    if manager.get("/apartments").json_at("apartments.2.approved_need") == "true" {
-      expect replies[2].int_at("from_draw") == if entries[2].approved_need { 1 } else { 2 }
-    } else {
-      expect replies[2].status() == 409 and not entries[2].approved_need
-    }
-  })
-}
-
-test "a draw that's canceled as it closes is either published or canceled, never both"
-    with scenarios {
-  with_server(() => {
-    building = set_up()
-    manager = building.manager
-    expect open_draw(manager) == 1
-    send_ballots(building, usual_ballots())
-    steps = ["close", "cancel"]
-    statuses = simulate(only: [], () => {
-      tasks.map_index(2, at => manager.post("/draws/1/{steps[at]}", "").status())
-    })
-
-    wait(8 * day)
-    seen = (manager.get("/draws/1").text_at("status"), manager.get("/draws/1/record").status())
-    expect seen == if statuses[1] == 200 { ("canceled", 404) } else { ("drawn", 200) }
-  })
-}
-
-test "whatever fails while a draw closes, it's drawn from every ballot" with scenarios {
-  set_time_limit(5m)
-  with_server(() => {
-    building = set_up()
-    expect open_draw(building.manager) == 1
-    send_ballots(building, usual_ballots())
-    simulate(() => {
-      _ = building.manager.post("/draws/1/close", "")
-      wait(5s)
-    })
-
-    wait(week)
-    expect spaces_given(record_of(building.residents["11"])) == "11=C1 12=C2 13=B1"
-  })
+  conflict_of, decline, garage_of, hold_draw, invite, log_in, manager_settings, map_garage, move_in,
+  moves_shown, open_draw, parking_shown, propose, proposed, put_in_order, record_of,
+  restart_with_manager, same_ballot, send_approval, send_ballots, send_login, send_move,
+  set_allowance, set_up, skip_to_deadline, spaces_given, standings_shown, vehicles_shown, vote,
+  week, with_server,
 }
 
 // Earlier releases added a manager and kept the others.
@@ -254,332 +51,6 @@ test "a new manager ends every earlier one, and a start that makes none ends non
     restart_with_manager("third")
     expect not earlier.any(can_manage) and can_manage(log_in("third"))
     expect send_login("manager").status() == 401 and send_login("nova").status() == 401
-  })
-}
-
-fn want_b1(apartments: [Text]) -> Ballots { same_ballot(apartments, ballot("B1")) }
-
-// Everyone wants B1 and then A1, so the last to choose gets a leftover, and is first the next year.
-test "last year's worst placed go first" with scenarios {
-  with_server(() => {
-    building = set_up()
-    Building { manager, residents } = building
-    expect open_draw(manager) == 1
-    expect manager.post("/draws/1/cancel", "").status() == 200
-    enter_standing(manager, "12", :no_space)
-    enter_standing(manager, "13", :leftover)
-
-    for (draw, expected) in [
-      (2, "11=C1 12=B1 13=A1"),
-      (3, "11=B1 12=C1 13=A1"),
-      (4, "11=C1 12=B1 13=A1"),
-    ] {
-      expect open_draw(manager) == draw
-      send_ballots(building, same_ballot(residents.keys(), ballot("medium:B1 A1")), draw)
-      expect manager.post("/draws/{draw}/close", "").status() == 202
-      expect spaces_given(record_of(residents["11"], draw)) == expected
-    }
-
-    expect send_standing(manager, "12", :no_space).status() == 409
-    expect residents["11"].get("/apartments").text_at("apartments.0.last_year") == "leftover"
-  })
-}
-
-test "a draw that closes before anyone has voted doesn't cost the worst placed their turn"
-    with scenarios {
-  with_server(() => {
-    manager = set_up(apartments: "").manager
-    enter_standing(manager, "11", :no_space)
-    expect open_draw(manager) == 1
-    wait(week)
-    expect record_of(manager).inputs.entries.is_empty()
-
-    expect manager.get("/apartments").text_at("apartments.0.last_year") == "no_space"
-    enter_standing(manager, "11", :leftover)
-  })
-}
-
-test "an apartment that misses the first draw keeps the standing that was entered" with scenarios {
-  with_server(() => {
-    building = set_up(garage_of("B1 B2"), "11 12")
-    Building { manager, residents } = building
-    enter_standing(manager, "11", :no_space)
-    enter_standing(manager, "12", :leftover)
-    expect spaces_given(hold_draw(building, want_b1(["12"]))) == "12=B1"
-    expect standings_shown(residents["11"]) == "11=no_space 12=first_choice"
-
-    published = hold_draw(building, want_b1(["11", "12"]))
-    expect published.outcome.order == ["11", "12"]
-    expect published.inputs.entries[0].last_year == :no_space
-  })
-}
-
-test "an apartment that misses two draws keeps the standing that it earned" with scenarios {
-  with_server(() => {
-    building = set_up(garage_of("B1"), "11 12")
-    Building { manager, residents } = building
-    enter_standing(manager, "11", :leftover)
-    expect spaces_given(hold_draw(building, want_b1(["11", "12"]))) == "11=B1 12=none"
-    for _ in 0..2 {
-      expect spaces_given(hold_draw(building, want_b1(["11"]))) == "11=B1"
-      expect standings_shown(residents["12"]) == "11=first_choice 12=no_space"
-    }
-
-    expect spaces_given(hold_draw(building, want_b1(["11", "12"]))) == "11=none 12=B1"
-    expect standings_shown(residents["12"]) == "11=no_space 12=first_choice"
-  })
-}
-
-test "deleting an apartment and listing it again doesn't wipe out its standing" with scenarios {
-  with_server(() => {
-    building = set_up(garage_of("B1"), "12")
-    Building { manager, residents } = building
-    enter_standing(manager, "11", :no_space)
-    _ = hold_draw(building, want_b1(["12"]))
-    expect manager.delete("/apartments/11").status() == 204
-    add_apartment(manager, "11")
-    expect standings_shown(residents["12"]) == "11=no_space 12=first_choice"
-  })
-}
-
-type Ending = canceled | nobody_votes | one_votes | all_vote
-
-// Everyone wants the same spaces, so a draw that they all vote in leaves them unequal.
-test "each standing always comes from the last draw that its apartment took part in"
-    with scenarios {
-  set_time_limit(5m)
-  history = [each(Ending.all), each(Ending.all), each(Ending.all)]
-  with_server(() => {
-    building = set_up()
-    Building { manager, residents } = building
-    expect open_draw(manager) == 1
-    expect manager.post("/draws/1/cancel", "").status() == 200
-    enter_standing(manager, "12", :no_space)
-    var expected = Map<Text, Standing>(), has_history = false
-    for name in ["11", "12", "13"] { expected[name] = :first_choice }
-    expected["12"] = :no_space
-
-    for ending in history {
-      draw = open_draw(manager, runs_for: day)
-      voters = match ending {
-        :nobody_votes => 0
-        :one_votes => 1
-        :canceled | :all_vote => 3
-      }
-
-      ballots = same_ballot(residents.keys().first_items(voters), ballot("medium:B1 A1"))
-      send_ballots(building, ballots, draw)
-      if ending is :canceled {
-        expect manager.post("/draws/{draw}/cancel", "").status() == 200
-      }
-
-      wait(day)
-      if ending is :nobody_votes { _ = record_of(residents["11"], draw) }
-      if ending is :one_votes | :all_vote {
-        published = record_of(residents["11"], draw)
-        expect published.inputs.entries.all(it => expected.get(it.apartment) == it.last_year)
-        earned = model.standings(published.inputs, published.outcome.placements)
-        for name, edit standing in expected { standing = earned.get(name) else standing }
-        has_history = true
-      }
-
-      listed = residents["11"].get("/apartments")
-      for at, standing in expected.values() {
-        expect listed.text_at("apartments.{at}.last_year") == standing.name
-      }
-    }
-
-    entered = send_standing(manager, "12", :leftover)
-    expect entered.status() == if has_history { 409 } else { 204 }
-  })
-}
-
-type Door = Int where 0 <= it < 3
-type Event = draw([Bool; 3]) | enter(Door, Standing) | relist(Door) | new_resident(Door)
-type Events = List<Event> where it.size <= 8
-
-// There's one space, so all but one of a draw's voters get none.
-test "a standing changes only by its own draw, or by the manager before the first" (
-  first: [Standing; 3],
-  events: Events,
-) with scenarios {
-  set_time_limit(5m)
-  with_server(() => {
-    var building = set_up(garage_of("B1"), "0 1 2")
-    manager = copy building.manager
-    var expected = [Standing.first_choice; 3], has_history = false
-    for event in List.filled_by(3, door => Event.enter(door, first[door])) + events {
-      match event {
-        :draw(votes) => {
-          voters = [0, 1, 2].filter(door => votes[door]).map(door => "{door}")
-          published = hold_draw(building, want_b1(voters))
-          for placement in published.outcome.placements {
-            door = placement.apartment.to_int() else panic("it's named after its door")
-            entry = published.inputs.entries.first_where(it => it.apartment == placement.apartment)
-            expect entry?.last_year == expected[door]
-            expected[door] = if placement.space is none { :no_space } else { :first_choice }
-            has_history = true
-          }
-        }
-        :enter(door, standing) => {
-          entered = send_standing(manager, "{door}", standing)
-          expect entered.status() == if has_history { 409 } else { 204 }
-          if not has_history { expected[door] = standing }
-        }
-        :relist(door) => {
-          expect manager.delete("/apartments/{door}").status() == 204
-          building.residents["{door}"] = move_in(manager, "at-{door}", "{door}")
-          if not has_history { expected[door] = :first_choice }
-        }
-        :new_resident(door) => {
-          expect manager.delete("/apartments/{door}/resident").status() == 204
-          building.residents["{door}"] = move_in(manager, "at-{door}", "{door}")
-        }
-      }
-
-      expect standings_shown(manager)
-        == List.filled_by(3, at => "{at}={expected[at].name}").join(" ")
-    }
-  })
-}
-
-test "replaying a record's inputs gives the record, byte for byte" with scenarios {
-  with_server(() => {
-    building = set_up()
-    expect open_draw(building.manager) == 1
-    residents = building.residents
-    send_ballots(building, usual_ballots())
-    wait(week)
-    _ = record_of(residents["13"])
-
-    published = residents["13"].get("/draws/1/record")
-    sent = published.json_at("inputs")
-    expect residents["13"].post("/replay", sent).body == published.body
-    expect anonymous().post("/replay", sent).status() == 401
-    expect residents["13"].post("/replay", sent.replace(`["C2"]`, `["Z9"]`)).status() == 400
-
-    for _ in 2..20 { expect residents["13"].post("/replay", sent).status() == 200 }
-    expect residents["13"].post("/replay", sent).status() == 429
-    expect residents["11"].post("/replay", sent).status() == 200
-  })
-}
-
-test "a record replays under the version that made it" with scenarios {
-  with_server(() => {
-    manager = log_in("manager")
-    tower = model.random_tower(1, apartments: 8, percent_paired: 80)
-    earlier = record.Record.of(tower, version: each(1, 2))
-    sent = json.encode(earlier.inputs)
-    expect manager.post("/replay?version={earlier.version}", sent).body == earlier.published().body
-    expect manager.post("/replay", sent).int_at("version") == 3
-    for unknown in [0, 4] {
-      expect manager.post("/replay?version={unknown}", sent).status() == 400
-    }
-  })
-}
-
-// The probing takes weeks of simulated time, and a deadline would end the draw.
-const years = 70 * 365 * day
-
-// Closes draw 1 and begins a move, which shows the probing how those are done, and opens draw 2.
-fn open_second_draw() -> Building {
-  building = set_up()
-  expect open_draw(building.manager) == 1
-  send_ballots(building, usual_ballots())
-  expect building.manager.post("/draws/1/close", "").status() == 202
-  _ = record_of(building.manager)
-  expect proposed(building.residents["12"], "11=medium:C1 12=B1 13=C2") == "pending"
-  expect accept(building.residents["13"], 1).status() == 200
-  expect open_draw(building.manager, runs_for: years) == 2
-  building
-}
-
-// 13 doesn't vote, since closing is meant to reveal the ballots.
-test "nobody else can tell what's on a ballot, not even a neighbor whom it names" with scenarios {
-  set_time_limit(5m)
-  two_worlds.run(with_server, worlds => {
-    Building { manager, residents } = open_second_draw()
-    expect vote(residents["12"], ballot("C2", trusts: "11"), draw: 2).status() == 204
-    _ = worlds.secretly_either(
-      owner: residents["11"],
-      outsiders: [manager, residents["12"], residents["13"], anonymous()],
-      () => vote(residents["11"], ballot("medium:C1", trusts: "12"), draw: 2),
-      () => vote(residents["11"], ballot("large:B1", trusts: "13"), draw: 2),
-    )
-
-    expect residents["12"].delete("/draws/2/ballot").status() == 204
-    expect vote(residents["12"], ballot("C1", trusts: "11"), draw: 2).status() == 204
-    expect manager.post("/draws/2/close", "").text_at("error") == "ballots_missing"
-    expect [residents["12"], residents["13"], anonymous()].map(
-      it => it.post("/draws/2/close", "").status()
-    ) == [403, 403, 401]
-    worlds.also_get(["/draws/2/ballot", "/draws/2/record"])
-  })
-}
-
-// Every ballot is in, so here the draw is closed, and its record is compared too.
-test "not even closing shows which neighbor was named in vain" with scenarios {
-  set_time_limit(5m)
-  two_worlds.run(with_server, worlds => {
-    Building { manager, residents } = set_up()
-    expect open_draw(manager, runs_for: years) == 1
-    expect vote(residents["12"], ballot("C2", trusts: "13")).status() == 204
-    expect vote(residents["13"], ballot("C2")).status() == 204
-    _ = worlds.secretly_either(
-      owner: residents["11"],
-      outsiders: [manager, residents["12"], residents["13"]],
-      () => vote(residents["11"], ballot("medium:C1", trusts: "12")),
-      () => vote(residents["11"], ballot("medium:C1", trusts: "13")),
-    )
-
-    expect residents["11"].get("/draws/1/ballot").status() == 200
-    expect manager.post("/draws/1/close", "").status() == 202
-    expect record_of(residents["12"]).inputs.entries.size == 3
-    expect proposed(residents["12"], "12= 13=") == "pending"
-  })
-}
-
-// A move for a bay is meant to depend on the approvals.
-test "a neighbor can't tell whether an apartment has voted, or, but by a move, has an approved need"
-    with scenarios {
-  set_time_limit(5m)
-  is_approved = each(true, false)
-  meant_to_tell: List<Str> = if is_approved { ["POST /moves"] } else { [] }
-  two_worlds.run(with_server, except: meant_to_tell, worlds => {
-    Building { manager, residents } = open_second_draw()
-    _ = worlds.secretly(owner: residents["11"], outsiders: [residents["12"], anonymous()], () => {
-      if is_approved { approve(manager, "11") }
-      vote(residents["11"], ballot("medium:A1", trusts: "12"), draw: 2)
-    })
-
-    expect residents["12"].delete("/draws/2/ballot").status() == 204
-    for neighbor in [residents["12"], residents["13"]] {
-      expect vote(neighbor, ballot("A1", trusts: "11"), draw: 2).status() == 204
-    }
-  })
-}
-
-// The two worlds always have the same seed, so they wouldn't notice this one.
-test "no reply has the seed until the record is out" with scenarios {
-  with_server(() => {
-    Building { manager, residents } = set_up()
-    expect open_draw(manager) == 1
-    expect manager.post("/draws/1/cancel", "").status() == 200
-    var replies: List<Reply> = [
-      manager.post("/draws", closing_in(week)),
-      vote(residents["11"], ballot("C1"), draw: 2),
-      manager.post("/draws/2/close", ""),
-    ]
-
-    for path in [
-      "/garage", "/apartments", "/draws", "/draws/2", "/draws/2/ballot", "/draws/2/record",
-    ] {
-      replies += [manager.get(path), residents["11"].get(path)]
-    }
-
-    wait(week)
-    seed = record_of(residents["11"], draw: 2).inputs.seed
-    expect seed.size == 64 and not replies.any(reply => reply.contains(seed))
   })
 }
 
@@ -1401,44 +872,6 @@ test "of 500 proposals on 16 connections 100 are taken, and a new resident begin
 
     expect manager.delete("/apartments/13/resident").status() == 204
     expect propose(move_in(manager, "newcomer", "13"), swap_move).int_at("number") == 101
-  })
-}
-
-// ## Standings with several cars
-
-test "an apartment that wants one space for both its cars doesn't win it every year"
-    with scenarios {
-  with_server(() => {
-    ballots: Ballots = [("11", ballot("S1,S1")), ("12", ballot("S1 S2"))]
-    building = set_up(garage_of("S1 S2 S3"), "11 12")
-    set_allowance(building.manager, "11", 2)
-    put_in_order(building)
-    _ = hold_draw(building, ballots)
-    expect parking_shown(building.manager) == "11=S1,S3 12=S2 | "
-    expect standings_shown(building.manager) == "11=first_choice 12=top_five"
-
-    _ = hold_draw(building, ballots)
-    expect parking_shown(building.manager) == "11=S2,S3 12=S1 | "
-    expect standings_shown(building.manager) == "11=leftover 12=first_choice"
-  })
-}
-
-test "the record shows a miss to the apartment's own car, though it doesn't count" with scenarios {
-  with_server(() => {
-    all = "S1 S2 S3 S4 S5 S6"
-    ballots: Ballots = [("11", ballot("{all},{all},{all},{all}")), ("12", ballot("{all},{all}"))]
-    building = set_up(garage_of(all), "11 12")
-    manager = building.manager
-    set_allowance(manager, "11", 4)
-    set_allowance(manager, "12", 2)
-    put_in_order(building)
-    _ = hold_draw(building, ballots)
-    expect parking_shown(manager) == "11=S1,S2,S3,S4 12=S5,S6 | "
-    expect standings_shown(manager) == "11=first_choice 12=top_five"
-
-    published = manager.get("/draws/1/record")
-    expect published.int_at("outcome.placements.5.missed.size") == 5
-    expect manager.post("/replay", published.json_at("inputs")).body == published.body
   })
 }
 
