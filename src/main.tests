@@ -5,7 +5,7 @@ import tasks
 import server/access_test { Customer }
 import server/request_search
 import server/rules
-import server/scenarios { Reply, TestClient, anonymous, day, kill, power_loss, start, wait }
+import server/scenarios { Reply, TestClient, anonymous, kill, power_loss, start, wait }
 import server/store
 import server/verbs { Verbs }
 import ./garage { Garage, Name }
@@ -14,13 +14,13 @@ import ./occupancy { Basis, Holding, Household, Occupancy, Parked }
 import ./parking_model { Ledger }
 import ./record
 import ./state
+import ./scenes/sample { as_drawn }
 import ./scenes/steps {
   Ballots, Building, accept, add_apartment, answer_in, approve, ballot, can_manage, cars,
   conflict_of, decline, garage_of, hold_draw, invite, log_in, manager_settings, map_garage, move_in,
-  moves_shown, open_draw, parking_shown, propose, proposed, put_in_order, record_of,
-  restart_with_manager, same_ballot, send_approval, send_ballots, send_login, send_move,
-  set_allowance, set_up, skip_to_deadline, spaces_given, standings_shown, vehicles_shown, vote,
-  week, with_server,
+  moves_shown, open_draw, parking_shown, propose, proposed, record_of, restart_with_manager,
+  same_ballot, send_ballots, send_login, send_move, set_allowance, set_up, standings_shown, week,
+  with_server,
 }
 
 // Earlier releases added a manager and kept the others.
@@ -109,110 +109,6 @@ test "no sequence of requests breaks a rule or causes a panic" (seed: request_se
   request_search.run(with_server, seed, set_up_draws)
 }
 
-// ## Parking between draws
-
-// Opens draw 1, in which the order is 11 to 16, and 21 doesn't vote. `has_trust` has 12 and 14 name
-// each other.
-fn open_block(has_trust: Bool = false, cars_at_15: Int = 1) -> Building {
-  garage = garage_of("A1 S1 small:S2 medium:B1 medium:B2", pairs: "B1+B2")
-  building = set_up(garage, "11 12 13 14 15 16 21")
-  approve(building.manager, "11")
-  set_allowance(building.manager, "15", cars_at_15)
-  put_in_order(building)
-  expect open_draw(building.manager) == 1
-  send_ballots(building, [
-    ("11", ballot("A1")),
-    ("12", ballot("large:S1", trusts: if has_trust { "14" } else { "" })),
-    ("13", ballot("S2")),
-    ("14", ballot("B1", trusts: if has_trust { "12" } else { "" })),
-    ("15", ballot(List.filled(cars_at_15, "small:").join(","))),
-    ("16", ballot("")),
-  ])
-
-  building
-}
-
-fn drawn_block(has_trust: Bool = false) -> Building {
-  building = open_block(has_trust)
-  skip_to_deadline(building.manager)
-  _ = record_of(building.manager)
-  building
-}
-
-const as_drawn = "11=A1 12=S1 13=S2 14=B1 15=- 16=- | B2"
-
-test "parking starts afresh from each draw that had ballots, and keeps its map" with scenarios {
-  with_server(() => {
-    building = open_block()
-    Building { manager, residents } = building
-    expect conflict_of(manager.get("/parking")) == "no_draw"
-    expect conflict_of(propose(residents["13"], "13=S2")) == "no_draw"
-    skip_to_deadline(manager)
-    _ = record_of(manager)
-
-    first = residents["21"].get("/parking")
-    expect first.int_at("draw") == 1 and parking_shown(manager) == as_drawn
-    expect first.json_at("apartments.1")
-      == `{"apartment":"12","vehicles":[{"size":"large","space":"S1"}]}`
-    expect first.json_at("apartments.4") == `{"apartment":"15","vehicles":[{"size":"small"}]}`
-    expect anonymous().get("/parking").status() == 401
-
-    without_s2 = garage_of("A1 S1 medium:B1 medium:B2", pairs: "B1+B2")
-    expect map_garage(manager, without_s2).status() == 200
-    _ = hold_draw(building, [])
-    power_loss()
-    start([])
-    expect manager.get("/parking").body == first.body
-
-    expect open_draw(manager, runs_for: day) == 3
-    expect proposed(residents["13"], "13=B1 14=S2") == "pending"
-    expect vote(residents["21"], ballot("S1"), draw: 3).status() == 204
-    skip_to_deadline(manager, draw: 3)
-    _ = record_of(manager, draw: 3)
-    expect manager.get("/parking").int_at("draw") == 3
-    expect parking_shown(manager) == "21=S1 | A1 B1 B2" and moves_shown(manager) == "1=lapsed"
-  })
-}
-
-test "a deleted apartment loses its vehicles, and one that's listed again has none" with scenarios {
-  with_server(() => {
-    manager = drawn_block().manager
-    for name in ["15", "16", "13"] { expect manager.delete("/apartments/{name}").status() == 204 }
-    add_apartment(manager, "13")
-    expect parking_shown(manager) == "11=A1 12=S1 14=B1 | S2 B2"
-  })
-}
-
-test "a space that's freed goes to the first who waits, with or without an account" with scenarios {
-  with_server(() => {
-    manager = drawn_block().manager
-    for name in ["13", "15"] {
-      expect manager.delete("/apartments/{name}/resident").status() == 204
-    }
-
-    expect parking_shown(manager) == as_drawn
-    expect manager.delete("/apartments/13").status() == 204
-    expect parking_shown(manager) == "11=A1 12=S1 14=B1 15=S2 16=- | B2"
-  })
-}
-
-test "a bay that's kept for a need is given out as soon as the approval ends" with scenarios {
-  with_server(() => {
-    manager = drawn_block().manager
-    approve(manager, "13")
-    expect manager.delete("/apartments/11").status() == 204
-    expect parking_shown(manager) == "12=S1 13=S2 14=B1 15=- 16=- | A1 B2"
-    ended = if each(true, false) {
-      send_approval(manager, "13", approved: false)
-    } else {
-      manager.delete("/apartments/13/resident?approval=withdraw")
-    }
-
-    expect ended.status() < 300
-    expect parking_shown(manager) == "12=S1 13=S2 14=B1 15=A1 16=- | B2"
-  })
-}
-
 // Closes draw 1 as earlier releases did, which kept no parking.
 fn publish_without_parking() {
   with saved_state.Store = database.open() {
@@ -250,7 +146,7 @@ fn main_after_earlier_release() -> u8 {
 
 test "parking starts from a record that an earlier release published" with scenarios {
   scenarios.run(main_after_earlier_release, settings: manager_settings(), () => {
-    manager = open_block().manager
+    manager = sample.voted().manager
     kill()
     wait(week)
     start(["EARLIER_RELEASE=yes"])
@@ -258,67 +154,9 @@ test "parking starts from a record that an earlier release published" with scena
   })
 }
 
-test "a latecomer waits behind those who were in the draw" with scenarios {
-  with_server(() => {
-    Building { manager, residents } = drawn_block()
-    expect proposed(residents["21"], "21=-") == "done"
-    expect proposed(residents["13"], "13=") == "done"
-    expect manager.delete("/apartments/12/resident").status() == 204
-    expect parking_shown(manager) == "11=A1 12=S1 14=B1 15=S2 16=- 21=- | B2"
-    expect manager.delete("/apartments/12").status() == 204
-    expect parking_shown(manager) == "11=A1 14=B1 15=S2 16=S1 21=- | B2"
-  })
-}
-
-test "a bay is kept for an approved need that has none" with scenarios {
-  with_server(() => {
-    Building { manager, residents } = drawn_block()
-    expect conflict_of(propose(residents["11"], "11=S2 13=A1")) == "bay_needed"
-    approve(manager, "13")
-    expect proposed(residents["11"], "11=") == "done"
-    expect parking_shown(manager) == "12=S1 13=S2 14=B1 15=- 16=- | A1 B2"
-    expect proposed(residents["13"], "13=A1") == "done"
-    expect parking_shown(manager) == "12=S1 13=A1 14=B1 15=S2 16=- | B2"
-
-    approve(manager, "21")
-    expect proposed(residents["21"], "21=-") == "done"
-    expect proposed(residents["13"], "13=") == "done"
-    expect parking_shown(manager) == "12=S1 14=B1 15=S2 16=- 21=A1 | B2"
-  })
-}
-
-test "a second car may share with a neighbor who was named, and a third waits its turn"
-    with scenarios {
-  with_server(() => {
-    Building { manager, residents } = drawn_block(has_trust: true)
-    expect parking_shown(manager) == as_drawn
-    expect conflict_of(propose(residents["12"], "12=large:S1,-")) == "over_allowance"
-    set_allowance(manager, "12", 3)
-    expect proposed(residents["12"], "12=large:S1,-") == "done"
-    expect parking_shown(manager) == "11=A1 12=S1,B2 13=S2 14=B1 15=- 16=- | "
-    expect proposed(residents["12"], "12=large:S1,B2,-") == "done"
-    expect proposed(residents["13"], "13=") == "done"
-    expect parking_shown(manager) == "11=A1 12=S1,B2,- 14=B1 15=S2 16=- | "
-  })
-}
-
-test "an apartment over its allowance keeps its spaces, and gains none until that's raised"
-    with scenarios {
-  with_server(() => {
-    Building { manager, residents } = drawn_block()
-    set_allowance(manager, "12", 2)
-    expect proposed(residents["12"], "12=large:-,large:S1") == "done"
-    set_allowance(manager, "12", 1)
-    for name in ["15", "16", "11"] { expect proposed(residents[name], "{name}=") == "done" }
-    expect parking_shown(manager) == "12=-,S1 13=S2 14=B1 | A1 B2"
-    set_allowance(manager, "12", 2)
-    expect parking_shown(manager) == "12=A1,S1 13=S2 14=B1 | B2"
-  })
-}
-
 test "a proposal that's refused leaves no trace" with scenarios {
   with_server(() => {
-    Building { manager, residents } = drawn_block()
+    Building { manager, residents } = sample.drawn()
     expect propose(manager, "13=S2").status() == 403
       and propose(anonymous(), "13=S2").status() == 401
     for move in ["12=large:S1", "", "99=Z9"] {
@@ -349,7 +187,7 @@ test "a proposal that's refused leaves no trace" with scenarios {
 
 test "two neighbors share a pair once both have accepted that" with scenarios {
   with_server(() => {
-    Building { manager, residents } = drawn_block()
+    Building { manager, residents } = sample.drawn()
     expect conflict_of(propose(residents["16"], "16=B2")) == "no_trust"
     first = propose(residents["16"], "16=B2 14=B1")
     expect first.int_at("number") == 1 and first.json_at("accepted") == `["16"]`
@@ -382,7 +220,7 @@ test "two neighbors share a pair once both have accepted that" with scenarios {
 test "three apartments trade places when the last accepts, and the record stays as it was"
     with scenarios {
   with_server(() => {
-    Building { manager, residents } = drawn_block()
+    Building { manager, residents } = sample.drawn()
     (published, standings) = (manager.get("/draws/1/record").body, standings_shown(manager))
     expect propose(residents["12"], "12=large:S2 13=B1 14=S1").status() == 400
     expect proposed(residents["12"], "12=S2 13=B1 14=S1") == "pending"
@@ -400,7 +238,7 @@ test "three apartments trade places when the last accepts, and the record stays 
 
 test "when two moves race for one space, exactly one is done" with scenarios {
   with_server(() => {
-    Building { manager, residents } = drawn_block()
+    Building { manager, residents } = sample.drawn()
     rivals = ["15", "16"]
     for name in rivals {
       expect proposed(residents["14"], "14=B1 {name}=B2") == "pending"
@@ -419,7 +257,7 @@ test "whatever fails as a move is accepted, it happens whole, with its serving, 
     with scenarios {
   set_time_limit(5m)
   with_server(() => {
-    Building { manager, residents } = drawn_block()
+    Building { manager, residents } = sample.drawn()
     expect proposed(residents["13"], "13=B1 14=B2") == "pending"
     reply = simulate(() => accept(residents["14"], 1))
 
@@ -432,7 +270,7 @@ test "whatever fails as a move is accepted, it happens whole, with its serving, 
 test "a move lapses when a party's account is removed, and a newcomer can't accept it"
     with scenarios {
   with_server(() => {
-    Building { manager, residents } = drawn_block()
+    Building { manager, residents } = sample.drawn()
     expect proposed(residents["13"], "13=B1 14=S2") == "pending"
     expect accept(manager, 1).status() == 403 and decline(manager, 1).status() == 403
     expect manager.delete("/apartments/14/resident").status() == 204
@@ -452,7 +290,7 @@ test "a move lapses when a party's account is removed, and a newcomer can't acce
 test "a move lapses when a party is served or changes its car, and not when it stays put"
     with scenarios {
   with_server(() => {
-    Building { manager, residents } = drawn_block()
+    Building { manager, residents } = sample.drawn()
     for name in ["15", "16"] {
       expect proposed(residents[name], "{name}=B2 14=B1") == "pending"
     }
@@ -470,7 +308,7 @@ test "a move lapses when a party is served or changes its car, and not when it s
 
 test "a draw lapses a move even if it leaves its parties as they were" with scenarios {
   with_server(() => {
-    building = drawn_block()
+    building = sample.drawn()
     Building { manager, residents } = building
     expect proposed(residents["14"], "14=B1 21=B2") == "pending"
     _ = hold_draw(building, [])
@@ -568,7 +406,7 @@ test "whatever residents and the manager do, parking and the moves agree with th
   set_time_limit(5m)
   seed = each(0..12)
   with_server(() => {
-    var rng = random.new(seed), building = drawn_block(has_trust: true), answers = Set<Text>()
+    var rng = random.new(seed), building = sample.drawn(has_trust: true), answers = Set<Text>()
     var households = Map<Name, Household>()
     for name in building.residents.keys() {
       households[Name.of(name) else panic("it was listed")] = Household {
@@ -597,109 +435,6 @@ test "whatever residents and the manager do, parking and the moves agree with th
     }
 
     expect ["done", "pending", "move_over", "over_allowance"].all(answer => answers.has(answer))
-  })
-}
-
-// ## Setting an allowance
-
-test "a lowered allowance drops the last car, and the apartment keeps its place in line"
-    with scenarios {
-  with_server(() => {
-    Building { manager, residents } = drawn_block()
-    set_allowance(manager, "15", 2)
-    expect proposed(residents["15"], "15=-,medium:-") == "done"
-    set_allowance(manager, "15", 1)
-    expect vehicles_shown(manager, "15") == cars("-")
-    expect proposed(residents["13"], "13=") == "done"
-    expect parking_shown(manager) == "11=A1 12=S1 14=B1 15=S2 16=- | B2"
-  })
-}
-
-test "a dropped car stays dropped, and the move that added it stays as it was sent" with scenarios {
-  with_server(() => {
-    Building { manager, residents } = drawn_block()
-    set_allowance(manager, "12", 3)
-    move = propose(residents["12"], "12=large:S1,medium:-,-")
-    expect move.text_at("status") == "done" and move.int_at("apartments.0.vehicles.size") == 3
-    set_allowance(manager, "12", 2)
-    expect vehicles_shown(manager, "12") == cars("large:S1,medium:-")
-
-    power_loss()
-    start([])
-    expect vehicles_shown(manager, "12") == cars("large:S1,medium:-")
-    set_allowance(manager, "12", 3)
-    expect vehicles_shown(manager, "12") == cars("large:S1,medium:-")
-    expect manager.get("/moves").json_at("moves") == "[{move.body}]"
-  })
-}
-
-test "an allowance lapses the apartment's own moves, and only if it drops a car" with scenarios {
-  with_server(() => {
-    Building { manager, residents } = drawn_block()
-    set_allowance(manager, "12", 3)
-    expect proposed(residents["12"], "12=large:S1,-") == "done"
-    expect proposed(residents["13"], "13=B1 14=S2") == "pending"
-    expect proposed(residents["12"], "12=large:S1,B2 14=B1") == "pending"
-    set_allowance(manager, "12", 2)
-    expect moves_shown(manager) == "1=done 2=pending 3=pending"
-    set_allowance(manager, "12", 1)
-    expect vehicles_shown(manager, "12") == cars("large:S1")
-    expect moves_shown(manager) == "1=done 2=pending 3=lapsed"
-  })
-}
-
-test "an allowance that's refused drops nothing" with scenarios {
-  with_server(() => {
-    Building { manager, residents } = drawn_block()
-    set_allowance(manager, "15", 2)
-    expect proposed(residents["15"], "15=-,-") == "done"
-    expect residents["15"].put("/apartments/15", `{"allowance":1}`).status() == 403
-    expect manager.put("/apartments/15", `{"allowance":0}`).status() == 400
-    expect conflict_of(manager.put("/apartments/15", `{"allowance":1,"last_year":"leftover"}`))
-      == "already_drawn"
-    expect open_draw(manager) == 2
-    expect conflict_of(manager.put("/apartments/15", `{"allowance":1}`)) == "draw_under_way"
-    expect vehicles_shown(manager, "15") == cars("-,-")
-
-    expect manager.post("/draws/2/cancel", "").status() == 200
-    set_allowance(manager, "15", 1)
-    expect parking_shown(manager) == as_drawn
-  })
-}
-
-test "a lowered allowance takes no space away, and drops a car that waits in its place"
-    with scenarios {
-  with_server(() => {
-    Building { manager, residents } = drawn_block(has_trust: true)
-    set_allowance(manager, "12", 4)
-    expect proposed(residents["12"], "12=large:S1,medium:-,large:-,B2") == "done"
-    set_allowance(manager, "12", 3)
-    expect vehicles_shown(manager, "12") == cars("large:S1,medium:-,B2")
-    set_allowance(manager, "12", 1)
-    expect parking_shown(manager) == "11=A1 12=S1,B2 13=S2 14=B1 15=- 16=- | "
-
-    expect proposed(residents["12"], "12=large:S1 14=B2") == "pending"
-    set_allowance(manager, "12", 1)
-    expect vehicles_shown(manager, "12") == cars("large:S1,B2")
-    expect accept(residents["14"], 2).text_at("status") == "done"
-  })
-}
-
-test "an apartment with no account loses its extra car, and its record and standing stay"
-    with scenarios {
-  with_server(() => {
-    manager = open_block(cars_at_15: 2).manager
-    skip_to_deadline(manager)
-    expect spaces_given(record_of(manager)).contains("15=none 15=none")
-    (published, standings) = (manager.get("/draws/1/record"), standings_shown(manager))
-    expect manager.delete("/apartments/15/resident").status() == 204
-    expect vehicles_shown(manager, "15") == cars("-,-")
-
-    set_allowance(manager, "15", 1)
-    expect parking_shown(manager) == as_drawn and moves_shown(manager) == ""
-    expect manager.get("/draws/1/record").body == published.body
-    expect manager.post("/replay", published.json_at("inputs")).body == published.body
-    expect standings_shown(manager) == standings and standings.contains("15=no_space")
   })
 }
 
@@ -739,7 +474,7 @@ fn main_or_earlier_allowances() -> u8 {
 // nobody else waits.
 fn with_extra_cars(names: List<Text>, scene: fn(TestClient)) {
   scenarios.run(main_or_earlier_allowances, settings: manager_settings(), () => {
-    Building { manager, residents } = drawn_block()
+    Building { manager, residents } = sample.drawn()
     expect proposed(residents["16"], "16=") == "done"
     for name in names {
       set_allowance(manager, name, 2)
@@ -791,26 +526,6 @@ test "whatever fails as an allowance is set, the car is dropped and the rest ser
     expect seen == put_right or (seen == left_out_of_line and reply.end is not :status(204))
   })
 }
-
-test "a move that races with a lowered allowance keeps its space, or else has lapsed"
-    with scenarios {
-  with_server(() => {
-    Building { manager, residents } = drawn_block()
-    set_allowance(manager, "12", 2)
-    expect proposed(residents["12"], "12=large:S1,-") == "done"
-    expect proposed(residents["12"], "12=large:S1,B2 14=B1") == "pending"
-    replies = simulate(only: [], () => tasks.map_index(2, at => match at {
-      0 => manager.put("/apartments/12", `{"allowance":1}`)
-      else => accept(residents["14"], 2)
-    }))
-
-    expect replies[0].status() == 204
-    seen = (answer_in(replies[1]), vehicles_shown(manager, "12"))
-    expect seen == ("done", cars("large:S1,B2")) or seen == ("move_over", cars("large:S1"))
-  })
-}
-
-// ## The limit on proposals
 
 fn two_neighbors() -> Ballots { [("12", ballot("S1")), ("13", ballot("S2"))] }
 
@@ -872,102 +587,6 @@ test "of 500 proposals on 16 connections 100 are taken, and a new resident begin
 
     expect manager.delete("/apartments/13/resident").status() == 204
     expect propose(move_in(manager, "newcomer", "13"), swap_move).int_at("number") == 101
-  })
-}
-
-// ## Keeping bays for approved needs
-
-test "an approved apartment can't pass its bay to its other car while a need lacks one"
-    with scenarios {
-  with_server(() => {
-    ballots: Ballots = [("11", ballot("A1,S1")), ("13", ballot("S2"))]
-    building = set_up(garage_of("A1 A2 S1 S2"), "11 13")
-    Building { manager, residents } = building
-    set_allowance(manager, "11", 2)
-    approve(manager, "11")
-    put_in_order(building)
-    _ = hold_draw(building, ballots)
-    expect parking_shown(manager) == "11=A1,S1 13=S2 | A2"
-    if each(true, false) {
-      approve(manager, "13")
-      for move in ["11=A2,A1", "11=S1,A1"] {
-        expect conflict_of(propose(residents["11"], move)) == "bay_needed"
-      }
-
-      expect proposed(residents["11"], "11=A2,S1") == "done"
-      expect proposed(residents["13"], "13=A1") == "done"
-    } else {
-      expect proposed(residents["11"], "11=A2,A1") == "done"
-
-      // The ordinary car held A1 before this need was approved, so it may stay.
-      approve(manager, "13")
-      expect proposed(residents["11"], "11=S1,medium:A1") == "done"
-    }
-  })
-}
-
-// A1 is paired with P. After the draw 12 is approved, and 11 gives up A1.
-fn with_paired_bay_freed(has_trust: Bool) -> Building {
-  ballots: Ballots = [
-    ("11", ballot("A1")),
-    ("12", ballot("S1", trusts: if has_trust { "14" } else { "" })),
-    ("13", ballot("")),
-    ("14", ballot("", trusts: if has_trust { "12" } else { "" })),
-  ]
-
-  building = set_up(garage_of("A1 P S1", pairs: "A1+P"), "11 12 13 14")
-  approve(building.manager, "11")
-  put_in_order(building)
-  _ = hold_draw(building, ballots)
-  expect parking_shown(building.manager) == "11=A1 12=S1 13=- 14=- | P"
-  approve(building.manager, "12")
-  expect proposed(building.residents["11"], "11=") == "done"
-  building
-}
-
-test "the other half of a spare bay's pair is kept while a need lacks that bay" with scenarios {
-  with_server(() => {
-    Building { manager, residents } = with_paired_bay_freed(has_trust: false)
-    expect parking_shown(manager) == "12=S1 13=- 14=- | A1 P"
-    expect conflict_of(propose(residents["13"], "13=P")) == "bay_needed"
-    expect proposed(residents["12"], "12=A1") == "done"
-    expect parking_shown(manager) == "12=A1 13=S1 14=- | P"
-  })
-}
-
-test "the other half of a spare bay's pair goes to a neighbor whom the need trusts" with scenarios {
-  with_server(() => {
-    Building { manager, residents } = with_paired_bay_freed(has_trust: true)
-    expect parking_shown(manager) == "12=S1 13=- 14=P | A1"
-    expect proposed(residents["12"], "12=A1") == "done"
-    expect parking_shown(manager) == "12=A1 13=S1 14=P | "
-  })
-}
-
-test "an approved need is served a bay, and nothing else, while it's over its allowance"
-    with scenarios {
-  with_server(() => {
-    ballots: Ballots = [
-      ("11", ballot("A1")),
-      ("12", ballot("S2")),
-      ("13", ballot("S1")),
-      ("14", ballot("")),
-    ]
-
-    building = set_up(garage_of("A1 S1 S2"), "11 12 13 14")
-    Building { manager, residents } = building
-    approve(manager, "11")
-    put_in_order(building)
-    _ = hold_draw(building, ballots)
-    set_allowance(manager, "12", 2)
-    expect proposed(residents["12"], "12=-,S2") == "done"
-    approve(manager, "12")
-    set_allowance(manager, "12", 1)
-    expect proposed(residents["13"], "13=") == "done"
-    expect parking_shown(manager) == "11=A1 12=-,S2 14=S1 | "
-    expect proposed(residents["11"], "11=") == "done"
-    expect parking_shown(manager) == "12=A1,S2 14=S1 | "
-    expect conflict_of(propose(residents["12"], "12=A1,S2")) == "over_allowance"
   })
 }
 
