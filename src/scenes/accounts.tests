@@ -1,6 +1,6 @@
 // Invitations, sessions, and replacing the manager.
 import tasks
-import server/scenarios { TestClient, as_user, kill, start }
+import server/scenarios { TestClient, anonymous, as_user, kill, start }
 import ./steps {
   Building, add_apartment, ballot, can_manage, invite, join, log_in, map_garage, move_in, open_draw,
   restart_with_manager, send_login, set_up, vote, with_server,
@@ -29,6 +29,19 @@ test "someone who has moved out can't get back in" with scenarios {
     expect ann.get("/garage").status() == 401
     expect send_login("ann").status() == 401
     expect move_in(manager, "bob", "11").get("/apartments").text_at("yours") == "11"
+  })
+}
+
+test "logging out ends that session for good, and no other" with scenarios {
+  with_server(() => {
+    joined = set_up(apartments: "11").residents["11"]
+    logged_in = log_in("at-11")
+    expect joined.post("/logout", "").status() == 204
+    expect joined.get("/garage").status() == 401 and logged_in.get("/garage").status() == 200
+
+    kill()
+    start([])
+    expect joined.get("/garage").status() == 401 and logged_in.get("/garage").status() == 200
   })
 }
 
@@ -62,6 +75,20 @@ test "a new manager's account ends the old one's" with scenarios {
       expect map_garage(log_in("at-11")).status() == 403
       expect residents["11"].get("/apartments").text_at("yours") == "11"
     }
+  })
+}
+
+test "a removed resident's name can be a new manager's" with scenarios {
+  with_server(() => {
+    Building { manager, residents } = set_up(apartments: "11")
+    expect manager.delete("/apartments/11/resident").status() == 204
+
+    kill()
+    start(["MANAGER_NAME=at-11", "MANAGER_PASSWORD=a new password"])
+    login = anonymous().post("/login", `{"name":"at-11","password":"a new password"}`)
+    expect can_manage(as_user("successor").with_login(login))
+    expect send_login("manager").status() == 401
+    expect manager.get("/garage").status() == 401 and residents["11"].get("/garage").status() == 401
   })
 }
 

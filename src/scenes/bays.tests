@@ -2,8 +2,8 @@
 import server/scenarios
 import ./sample
 import ./steps {
-  Ballots, Building, approve, ballot, conflict_of, garage_of, hold_draw, parking_shown, propose,
-  proposed, put_in_order, send_approval, set_allowance, set_up, with_server,
+  Ballots, Building, accept, approve, ballot, conflict_of, garage_of, hold_draw, parking_shown,
+  propose, proposed, put_in_order, send_approval, set_allowance, set_up, with_server,
 }
 
 test "a bay is kept for an approved need that has none" with scenarios {
@@ -96,6 +96,22 @@ test "an approved need is served a bay, and nothing else, while it's over its al
   })
 }
 
+test "an approved need that sent no ballot waits until a bay comes free" with scenarios {
+  with_server(() => {
+    building = set_up(garage_of("A1 S1"))
+    Building { manager, residents } = building
+    approve(manager, "11")
+    put_in_order(building)
+    _ = hold_draw(building, [("12", ballot("A1")), ("13", ballot("S1"))])
+    expect proposed(residents["11"], "11=-") == "done"
+    expect parking_shown(manager) == "11=- 12=A1 13=S1 | "
+
+    expect proposed(residents["13"], "13= 12=S1") == "pending"
+    expect accept(residents["12"], 2).text_at("status") == "done"
+    expect parking_shown(manager) == "11=A1 12=S1 | "
+  })
+}
+
 // ## Bays in pairs
 
 // A1 is paired with P. After the draw 12 is approved, and 11 gives up A1.
@@ -133,5 +149,36 @@ test "the other half of a spare bay's pair goes to a neighbor whom the need trus
     expect parking_shown(manager) == "12=S1 13=- 14=P | A1"
     expect proposed(residents["12"], "12=A1") == "done"
     expect parking_shown(manager) == "12=A1 13=S1 14=P | "
+  })
+}
+
+test "an approved vehicle can't pass the kept half of a pair to its apartment's other car"
+    with scenarios {
+  with_server(() => {
+    building = set_up(garage_of("A1 A2 P S1 S2", pairs: "A1+P"), "11 12")
+    Building { manager, residents } = building
+    set_allowance(manager, "11", 2)
+    put_in_order(building)
+    _ = hold_draw(building, [("11", ballot("P,S1")), ("12", ballot("S2"))])
+    expect parking_shown(manager) == "11=P,S1 12=S2 | A1 A2"
+
+    for name in ["11", "12"] { approve(manager, name) }
+    expect conflict_of(propose(residents["11"], "11=A2,P")) == "bay_needed"
+    expect proposed(residents["11"], "11=A2,S1") == "done"
+    expect proposed(residents["12"], "12=A1") == "done"
+  })
+}
+
+test "another approved vehicle may take the other half of a spare bay's pair" with scenarios {
+  with_server(() => {
+    building = set_up(garage_of("A1 P S1 S2", pairs: "A1+P"), "11 12")
+    Building { manager, residents } = building
+    put_in_order(building)
+    _ = hold_draw(building, [("11", ballot("S1")), ("12", ballot("S2"))])
+    expect parking_shown(manager) == "11=S1 12=S2 | A1 P"
+
+    for name in ["11", "12"] { approve(manager, name) }
+    expect proposed(residents["11"], "11=P") == "done"
+    expect conflict_of(propose(residents["12"], "12=A1")) == "no_trust"
   })
 }

@@ -4,10 +4,12 @@ import tasks
 import server/scenarios { anonymous, day, kill, power_loss, start, wait }
 import ../model
 import ../order
+import ../outcome { Miss }
 import ../record
 import ./steps {
-  Building, ballot, closing_in, log_in, map_garage, open_draw, record_of, send_approval,
-  send_ballots, set_up, spaces_given, usual_ballots, vote, week, with_server,
+  Building, ballot, closing_in, garage_of, hold_draw, log_in, map_garage, move_in, open_draw,
+  put_in_order, record_of, send_approval, send_ballots, set_up, spaces_given, usual_ballots, vote,
+  week, with_server,
 }
 
 // ## Opening
@@ -216,7 +218,27 @@ test "whatever fails while a draw closes, it's drawn from every ballot" with sce
   })
 }
 
-// ## Replaying
+// ## The record
+
+test "naming nobody can beat the order, and a newcomer can read that in the record" with scenarios {
+  with_server(() => {
+    building = set_up(garage_of("S1 B1 B2", pairs: "B1+B2"))
+    put_in_order(building)
+    published = hold_draw(building, [
+      ("11", ballot("S1", trusts: "12")),
+      ("12", ballot("S1", trusts: "11")),
+      ("13", ballot("S1")),
+    ])
+
+    expect published.outcome.order == ["11", "12", "13"] and published.outcome.exact
+    expect spaces_given(published) == "11=B1 12=B2 13=S1"
+    no_room = Miss { space: "S1", reason: :no_room }
+    expect published.outcome.placements.map(it => it.missed) == [[no_room], [no_room], []]
+
+    earlier = building.manager.get("/draws/1/record").body
+    expect move_in(building.manager, "at-14", "14").get("/draws/1/record").body == earlier
+  })
+}
 
 test "replaying a record's inputs gives the record, byte for byte" with scenarios {
   with_server(() => {

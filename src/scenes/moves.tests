@@ -4,8 +4,8 @@ import server/scenarios { Reply, anonymous, kill, power_loss, start }
 import ./sample { as_drawn }
 import ./steps {
   Ballots, Building, accept, ballot, conflict_of, decline, garage_of, hold_draw, move_in,
-  moves_shown, parking_shown, propose, proposed, set_allowance, set_up, standings_shown,
-  with_server,
+  moves_shown, parking_shown, propose, proposed, put_in_order, same_ballot, set_allowance, set_up,
+  standings_shown, with_server,
 }
 
 test "a proposal that's refused leaves no trace" with scenarios {
@@ -90,6 +90,22 @@ test "three apartments trade places when the last accepts, and the record stays 
   })
 }
 
+test "a move can hand a space past those who wait" with scenarios {
+  with_server(() => {
+    building = set_up(garage_of("S1"))
+    Building { manager, residents } = building
+    put_in_order(building)
+    _ = hold_draw(building, same_ballot(["11", "12"], ballot("S1")))
+    expect parking_shown(manager) == "11=S1 12=- | "
+
+    expect proposed(residents["11"], "11= 13=S1") == "pending"
+    expect accept(residents["13"], 1).text_at("status") == "done"
+    expect parking_shown(manager) == "12=- 13=S1 | "
+    expect proposed(residents["13"], "13=") == "done"
+    expect parking_shown(manager) == "12=S1 | "
+  })
+}
+
 test "when two moves race for one space, exactly one is done" with scenarios {
   with_server(() => {
     Building { manager, residents } = sample.drawn()
@@ -159,6 +175,27 @@ test "a move lapses when a party is served or changes its car, and not when it s
     // Changing back doesn't revive it.
     for move in ["14=medium:B1", "14=B1"] { expect proposed(residents["14"], move) == "done" }
     expect conflict_of(accept(residents["14"], 2)) == "move_over"
+  })
+}
+
+test "a move lapses when a party reorders its cars, or is served the space that it gave up"
+    with scenarios {
+  with_server(() => {
+    building = set_up(garage_of("S1 S2 S3"), "11 12")
+    Building { manager, residents } = building
+    set_allowance(manager, "11", 2)
+    put_in_order(building)
+    _ = hold_draw(building, [("11", ballot("S1,S2")), ("12", ballot("S3"))])
+    expect parking_shown(manager) == "11=S1,S2 12=S3 | "
+
+    expect proposed(residents["12"], "12=S1 11=S3,S2") == "pending"
+    expect proposed(residents["11"], "11=S2,S1") == "done"
+    expect moves_shown(manager) == "1=lapsed 2=done"
+
+    expect proposed(residents["11"], "11=S2,S3 12=S1") == "pending"
+    expect proposed(residents["12"], "12=-") == "done"
+    expect parking_shown(manager) == "11=S2,S1 12=S3 | "
+    expect moves_shown(manager) == "1=lapsed 2=done 3=lapsed 4=done"
   })
 }
 
