@@ -1,8 +1,13 @@
-// What a change may do to the parking, for `State.rules`. These share no code with the moves and
+// What a change may do to the parking, for state_rules.stet. These share no code with the moves and
 // the serving that they judge.
 import ./garage { CarSize, Name }
 import ./occupancy { Basis, Parked }
-import ./state { Move, State }
+import ./state { State, is_unchanged }
+
+// Parking starts afresh when a record is published, or from a saved one if it never has.
+pub fn may_start_afresh(before: State, after: State) -> Bool {
+  not before.has_parking() or not is_unchanged(before.records, after.records)
+}
 
 // The same vehicles in the same spaces, though some that waited may have one now.
 pub fn is_only_served(earlier: [Parked], later: [Parked]) -> Bool {

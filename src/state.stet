@@ -1,8 +1,11 @@
-// The stored data, and the rules that every change to it has to follow.
+// The stored data. state_rules.stet lists the rules that every change to it has to follow.
+part state_rules
+
 import error
 import server/private_rows { Private }
 import server/saved_state { Tx }
 import server/store
+import ./draw_rules
 import ./garage { Garage, Name }
 import ./inputs { Standing, Trusted, Vehicles, max_vehicles_per_apartment }
 import ./occupancy { Basis, Holding, Household, Occupancy, Parked }
@@ -100,8 +103,27 @@ pub State is store.Tables
 
 pub const database = saved_state.Database<State>.new()
 
+// Whether a change left this table as it was. `all_changes` only asks about rows that were added,
+// edited or removed, so a test that always fails passes just when there are none.
+pub inline fn is_unchanged<K: store.SavedKey, V: Copy + Owned + Equal>(
+  before: store.Table<K, V>,
+  after: store.Table<K, V>,
+) -> Bool {
+  after.all_changes(before, (_, _, _) => false)
+}
+
+// Whether a change edited and removed none of this table's rows, though it may have added some.
+pub inline fn only_grows<K: store.SavedKey, V: Copy + Owned + Equal>(
+  before: store.Table<K, V>,
+  after: store.Table<K, V>,
+) -> Bool {
+  after.all_old_rows(before, _ => false)
+}
+
 pub fn State.garage(self) -> Garage { @garages.get(garage_key) else Garage { spaces: [] } }
 pub fn State.set_garage(edit self, take garage: Garage) { @garages.put(garage_key, garage) }
+
+pub fn State.has_same_garage(self, before: State) -> Bool { is_unchanged(before.garages, @garages) }
 
 // The id of the apartment's account.
 pub fn State.resident_of(self, apartment: Str) -> Text? {
@@ -201,8 +223,8 @@ pub fn State.occupancy(self) -> Occupancy? {
 
 // Whether a change touched something that a waiting vehicle's chances depend on.
 fn may_end_a_wait(before: State, after: State) -> Bool {
-  is_same = after.bases.all_changes(before.bases, (_, _, _) => false)
-    and after.vehicles.all_changes(before.vehicles, (_, _, _) => false)
+  is_same = is_unchanged(before.bases, after.bases)
+    and is_unchanged(before.vehicles, after.vehicles)
     and after.apartments.all_changes(
       before.apartments,
       (name, _, _) => not after.vehicles.has(name),
@@ -230,31 +252,6 @@ pub fn State.serve_waiting(edit self) {
   }
 }
 
-// What the rules' proofs need to know about the rows that a change doesn't read.
-spec fn State.is_valid(self) -> Bool { @only_last_draw_runs() and @ballots_are_current() }
-
-spec fn State.only_last_draw_runs(self) -> Bool {
-  every number: Int {
-    if @draws.row(number) is some(draw) {
-      number == @draws.size() or (number < @draws.size() and not draw.is_under_way())
-    }
-  }
-}
-
-spec fn State.ballots_are_current(self) -> Bool {
-  every apartment: Text {
-    if @ballots.row(apartment) is not none {
-      @has_draw_under_way() and @residences.row(apartment) is some(:joined(_))
-    }
-  }
-}
-
-pub proof fn new_state_is_valid() { claim State {}.is_valid() }
-
-fn same_entry(before: State, after: State, apartment: Str) -> Bool {
-  before.entered_standing(apartment) == after.entered_standing(apartment)
-}
-
 pub State is saved_state.Stored {
   keeps_members = true
   keeps_jobs = true
@@ -264,197 +261,17 @@ pub State is saved_state.Stored {
     if may_end_a_wait(before, after) { after.serve_waiting() }
   }
 
-  // Every rule is checked at every change. Those with `keeps_rule` are proved too, and so are those
-  // at the end, which need `is_valid`. A proof can't follow a record through its job, so the rule
-  // about its seed is only checked.
   fn rules(before: State, after: State, edit tx: Tx) {
-    State { garages, apartments, unlisted, residences, draws, seeds, ballots, records, .. } = after
-    is_manager = tx.role >= manager_role
+    proved_building_rules(before, after, edit tx)
+    proved_draw_rules(before, after, edit tx)
+    proved_parking_rules(before, after, edit tx)
+    rules_proved_if_valid(before, after, edit tx)
+    unproved_rules(before, after, edit tx)
 
-    garage_is_same = garages.all_changes(before.garages, (_, _, _) => false)
-    kept_garage = tx.keeps_rule("only the manager maps the garage", is_manager or garage_is_same)
-    proved require kept_garage
-
-    rights_are_same = apartments.all_changes(before.apartments, (_, _, _) => false)
-    kept_rights = tx.keeps_rule(
-      "only the manager says what an apartment is owed",
-      is_manager or rights_are_same,
-    )
-    proved require kept_rights
-
-    entries_are_same = apartments.all_changes(
-      before.apartments,
-      (name, _, _) => same_entry(before, after, name),
-    ) and unlisted.all_changes(before.unlisted, (name, _, _) => same_entry(before, after, name))
-
-    kept_entries = tx.keeps_rule(
-      "only the manager enters a standing, and only before the first draw",
-      entries_are_same or (is_manager and not before.has_history()),
-    )
-    proved require kept_entries
-
-    by_invitation = residences.all_changes(before.residences, (_, earlier, later) => match later {
-      some(:joined(account)) => earlier is some(:invited(_)) and account == tx.user_id
-      some(:invited(_)) | none => is_manager
-    })
-
-    kept_by_invitation =
-      tx.keeps_rule("a resident joins by the manager's invitation", by_invitation)
-    proved require kept_by_invitation
-
-    only_needs_change = before.takes_ballots(tx.now)
-      and apartments.all_changes(before.apartments, (_, earlier, later) => {
-        earlier?.allowance == later?.allowance and earlier?.first_standing == later?.first_standing
-      })
-
-    building_is_fixed =
-      not before.has_draw_under_way() or (garage_is_same and (rights_are_same or only_needs_change))
-    kept_building_is_fixed = tx.keeps_rule(
-      "during a draw only approvals change, and only until closing",
-      building_is_fixed,
-    )
-    proved require kept_building_is_fixed
-
-    in_order = draws.all_changes(
-      before.draws,
-      (number, earlier, later) => match (earlier?.status, later?.status) {
-        (none, some(:open)) => is_manager and not before.has_draw_under_way()
-        (some(:open), some(:open)) | (some(:open) | some(:sealed), some(:canceled)) => is_manager
-        (some(:open), some(:sealed)) =>
-          not before.takes_ballots(tx.now) or (is_manager and before.has_every_ballot())
-        (some(:sealed), some(:drawn)) => records.has(number)
-        _ => false
-      },
-    )
-
-    tx.guard_rule("a draw goes through its steps in order", in_order)
-
-    terms_are_fixed = seeds.all_old_rows(before.seeds, _ => false)
-      and draws.all_changes(before.draws, (_, earlier, later) => {
-        earlier is none
-          or (earlier?.closes_at == later?.closes_at and earlier?.commitment == later?.commitment)
-      })
-
-    kept_terms_are_fixed = tx.keeps_rule("a draw's seed and deadline never change", terms_are_fixed)
-    proved require kept_terms_are_fixed
-
-    own_and_in_time = ballots.all_changes(before.ballots, (apartment, _, later) => {
-      is_discarded = later is none and not after.has_draw_under_way()
-      is_own = before.resident_of(apartment) == tx.user_id
-        and (later is none or later?.owner == tx.user_id)
-      is_discarded or (is_own and before.takes_ballots(tx.now))
-    })
-
-    tx.guard_rule("only its resident changes a ballot, and only until closing", own_and_in_time)
-
-    // Otherwise the manager could take over an apartment's account, and replace its ballot.
-    voters_stay = residences.all_changes(
-      before.residences,
-      (apartment, _, _) => not before.ballots.has(apartment),
-    )
-    tx.guard_rule("an apartment keeps its resident while its ballot is in", voters_stay)
-
-    // Before its ballot is in, the manager can. These three let the neighbors see that in time.
-    removals_are_listed = residences.all_changes(before.residences, (apartment, earlier, _) => {
-      earlier is not some(:joined(_))
-        or not before.takes_ballots(tx.now)
-        or (after.last_draw() is some(draw) and draw.replaced.has(apartment))
-    })
-
-    kept_removals_are_listed =
-      tx.keeps_rule("an open draw lists each account that's removed", removals_are_listed)
-    proved require kept_removals_are_listed
-
-    lists_only_grow = draws.all_changes(before.draws, (_, earlier, later) => {
-      was = earlier else return true
-      later is some(draw) and draw.replaced.has_all(was.replaced)
-    })
-
-    kept_lists_only_grow = tx.keeps_rule("a replaced apartment stays listed", lists_only_grow)
-    proved require kept_lists_only_grow
-
-    runs_its_time = draws.all_changes(before.draws, (_, earlier, later) => {
-      draw = later else return true
-      is_closing = earlier?.status == :open and draw.status is :sealed
-      not is_closing or draw.replaced.is_empty() or draw.closes_at <= tx.now
-    })
-
-    kept_runs_its_time =
-      tx.keeps_rule("a draw with a replaced resident doesn't close early", runs_its_time)
-    proved require kept_runs_its_time
-
-    records_are_fixed = records.all_old_rows(before.records, _ => false)
-    kept_records_are_fixed = tx.keeps_rule("a published record never changes", records_are_fixed)
-    proved require kept_records_are_fixed
-
-    from_own_seed = records.all_changes(before.records, (number, _, later) => {
-      draw = before.draws.get(number) else return false
-      draw.status is :sealed and later?.commitment == draw.commitment
-    })
-
-    tx.guard_rule("a record comes from its sealed draw's seed", from_own_seed)
-
-    // Parking starts afresh when a record is published, or from a saved one if it never has.
-    basis_is_same = after.bases.all_changes(before.bases, (_, _, _) => false)
-    may_start =
-      not before.has_parking() or not records.all_changes(before.records, (_, _, _) => false)
-    kept_start = tx.keeps_rule("parking starts afresh only from a draw", basis_is_same or may_start)
-    proved require kept_start
-
-    kept_spaces = tx.keeps_rule(
-      "a space, or a vehicle within the allowance, is lost only by an accepted move or a deletion",
-      not basis_is_same or parking_rules.nobody_is_moved_unasked(before, after, is_manager),
-    )
-    proved require kept_spaces
-
-    kept_whole = tx.keeps_rule(
-      "a move is done whole, once every party has accepted",
-      parking_rules.moves_happen_whole(before, after),
-    )
-    proved require kept_whole
-
-    kept_terms = tx.keeps_rule(
-      "a move keeps its terms, and only changes while it's pending",
-      parking_rules.only_pending_moves_change(before, after),
-    )
-    proved require kept_terms
-
-    kept_acceptances = tx.keeps_rule(
-      "only its resident accepts for an apartment",
-      parking_rules.acceptances_are_own(before, after, tx.user_id),
-    )
-    proved require kept_acceptances
-
-    kept_limit = tx.keeps_rule(
-      "each new move counts as one of its proposer's 100",
-      parking_rules.new_moves_are_counted(before, after),
-    )
-    proved require kept_limit
-
-    kept_counts = tx.keeps_rule(
-      "a count of proposals only rises by its own resident, until a draw or their removal",
-      not basis_is_same or parking_rules.counts_are_kept(before, after, tx.user_id),
-    )
-    proved require kept_counts
-
-    if not (basis_is_same and after.vehicles.all_changes(before.vehicles, (_, _, _) => false)) {
-      tx.guard_rule("no space is held twice", parking_rules.no_space_twice(after))
-      tx.guard_rule("every vehicle fits its space", parking_rules.every_vehicle_fits(after))
-      tx.guard_rule(
-        "a pair is shared only by agreement",
-        parking_rules.pairs_are_agreed(before, after, is_afresh: not basis_is_same),
-      )
-      tx.guard_rule(
-        "between draws, no ordinary vehicle gains what an approved need lacks",
-        not basis_is_same or parking_rules.needed_bays_are_kept(before, after),
-      )
-    }
-
+    // This has to stay here. A function only passes its helpers' `proved require` lines on to its
+    // callers, which are the routes and jobs, if it has one of its own.
     if not tx.skips_proof {
       proved require if before.is_valid() { after.is_valid() }
-      proved require if before.is_valid() { in_order }
-      proved require if before.is_valid() { own_and_in_time }
-      proved require if before.is_valid() { voters_stay }
     }
   }
 }
