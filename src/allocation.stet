@@ -2,7 +2,7 @@
 // time. No promise or choice is accepted if it would break an earlier one.
 import ./garage { CarSize }
 import ./method { Method, Version }
-import ./parking { Kind, Lot, Plan }
+import ./lot { Kind, Lot, Plan }
 import ./room
 import ./tableau { Budget, GaveUp }
 
@@ -97,7 +97,7 @@ fn Allocation.make_room(
   edit by_shape: Map<(Kind, Kind?), Refusal>,
 ) -> Refusal? {
   // This needs no budget, so a car can always have the spot that the plan has it in.
-  if @plan.with_move(@lot, car, spot) is some(moved) {
+  if @plan.with_swap(@lot, car, spot) is some(moved) {
     @plan = moved
     return none
   }

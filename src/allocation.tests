@@ -1,4 +1,4 @@
-import ./parking { Car, Spot }
+import ./lot { Car, Spot }
 
 const small = Kind { size: :small }
 const large = Kind { size: :large }

@@ -5,7 +5,7 @@ import ./inputs { Entry, Inputs, Vehicle }
 import ./method { Version }
 import ./order
 import ./outcome { Miss, Outcome, Placement }
-import ./parking { Car, Kind, Lot, Spot }
+import ./lot { Car, Kind, Lot, Spot }
 
 // A vehicle's part in the draw. Its position among the turns is its number in the Lot.
 data Turn { vehicle: Vehicle, has_need: Bool, placement: Placement }

@@ -1,5 +1,5 @@
-// Slow, plain parking to compare the real one with. It's written from the ticket's words, and calls
-// none of the real code.
+// Slow, plain parking to compare the real one with. It's written from the rules in README.md and
+// NOTES.md, and calls none of the real code.
 import random
 import ./garage { CarSize, Garage, Name, Space }
 import ./model

@@ -9,7 +9,7 @@
 // small one gets a variable for each of its few best arrangements instead. Otherwise the search
 // tries the same ones over and over, with different cars of the same sizes.
 import ./matchings { Edge }
-import ./parking { Kind, Lot, Plan }
+import ./lot { Kind, Lot, Plan }
 import ./tableau { Budget, Term }
 import ./whole_numbers { Constraint, Hint, Problem }
 
@@ -66,7 +66,7 @@ fn Link.is_in(self, lot: Lot, plan: Plan) -> Bool {
 data Arrangement { circle: Int, links: List<Link>, is_hinted: Bool }
 
 // What a variable stands for.
-type Move =
+type Meaning =
   // How many of the arranged links of this shape are used.
   | use(Shape)
   // How many loads of the first shape go in berths of the second.
@@ -94,12 +94,12 @@ pub fn find(
 ) -> Plan? {
   budget.spend(lot.spots.size + waiting.size)
   berths = empty_berths(lot, settled)
-  (fills, links) = possible_moves(lot, settled, waiting, berths)
+  (fills, links) = fills_and_links(lot, settled, waiting, berths)
   (uses, sharing) = by_circle(lot, links, earlier, max_circle, edit budget)
-  moves = uses + fills + sharing  // The counts come first, as a Problem asks.
-  problem = pose(lot, waiting, berths, moves, earlier)
+  meanings = uses + fills + sharing  // The counts come first, as a Problem asks.
+  problem = pose(lot, waiting, berths, meanings, earlier)
   amounts = try whole_numbers.solve(problem, edit budget, attempt)
-  carry_out(lot, settled, waiting, berths, moves, amounts)
+  plan_from(lot, settled, waiting, berths, meanings, amounts)
 }
 
 // The spots of each berth, by its shape.
@@ -119,12 +119,12 @@ fn empty_berths(lot: Lot, settled: Plan) -> Map<Shape, List<List<Int>>> {
 }
 
 // Every way to fill a berth, and every link.
-fn possible_moves(
+fn fills_and_links(
   lot: Lot,
   settled: Plan,
   waiting: [Int],
   berths: Map<Shape, List<List<Int>>>,
-) -> (List<Move>, List<Link>) {
+) -> (List<Meaning>, List<Link>) {
   is_waiting = Set.of(waiting)
   var loads = Set<Shape>(), links = List<Link>()
   for car in waiting {
@@ -142,7 +142,7 @@ fn possible_moves(
     }
   }
 
-  var fills = List<Move>()
+  var fills = List<Meaning>()
   for load in loads {
     for berth, _ in berths {
       if load.fits(berth) { fills.push(:fill(load, berth)) }
@@ -152,14 +152,14 @@ fn possible_moves(
   (fills, links)
 }
 
-// Returns the `use` moves, and then the moves that stand for these links.
+// Returns the `use` variables, and then the variables that stand for these links.
 fn by_circle(
   lot: Lot,
   links: [Link],
   earlier: Plan,
   max_circle: Int,
   edit budget: Budget,
-) -> (List<Move>, List<Move>) {
+) -> (List<Meaning>, List<Meaning>) {
   var colors = Map<Shape, Int>(), graph = List<Edge>()
   for link in links {
     graph.push(Edge {
@@ -168,7 +168,9 @@ fn by_circle(
     })
   }
 
-  var shapes = Set<Shape>(), moves = List<Move>(), is_arranged = List.filled(links.size, false)
+  var shapes = Set<Shape>()
+  var meanings = List<Meaning>()
+  var is_arranged = List.filled(links.size, false)
   for circle, part in matchings.components(graph) {
     if part.nodes.size > max_circle { continue }
 
@@ -183,15 +185,15 @@ fn by_circle(
     nearest = best.find_max_by(matching => overlap(matching.tally, earlier_tally))
     for at, matching in best {
       chosen = matching.edges.map(edge => links[edge])
-      moves.push(:arrange(Arrangement { circle, links: chosen, is_hinted: nearest == at }))
+      meanings.push(:arrange(Arrangement { circle, links: chosen, is_hinted: nearest == at }))
     }
   }
 
   for at, link in links {
-    if not is_arranged[at] { moves.push(:link(link)) }
+    if not is_arranged[at] { meanings.push(:link(link)) }
   }
 
-  (shapes.map(shape => Move.use(shape)), moves)
+  (shapes.map(shape => Meaning.use(shape)), meanings)
 }
 
 fn overlap(a: [Int], b: [Int]) -> Int { List.filled_by(a.size, at => min(a[at], b[at])).sum() }
@@ -209,15 +211,15 @@ fn pose(
   lot: Lot,
   waiting: [Int],
   berths: Map<Shape, List<List<Int>>>,
-  moves: [Move],
+  meanings: [Meaning],
   earlier: Plan,
 ) -> Problem {
   var sheet = Sheet {}, hints = List<Hint>()
   for shape, spots in berths { sheet.add_to_limit(:berths(shape), spots.size) }
   for car in waiting { sheet.add_to_limit(:loads(shape_of(lot, car)), -1) }
 
-  for variable, move in moves {
-    match move {
+  for variable, meaning in meanings {
+    match meaning {
       :fill(load, berth) => {
         sheet.add(:loads(load), variable, -1)
         sheet.add(:berths(berth), variable, 1)
@@ -246,8 +248,8 @@ fn pose(
   }
 
   Problem {
-    variables: moves.size,
-    count_variables: moves.count(move => move is :use(_) | :fill(_, _)),
+    variables: meanings.size,
+    count_variables: meanings.count(meaning => meaning is :use(_) | :fill(_, _)),
     constraints: take sheet.constraints,
     hints,
   }
@@ -289,11 +291,11 @@ fn Sheet.add_link(edit self, shape: Shape, variable: Int) {
   }
 }
 
-fn links_used(lot: Lot, moves: [Move], amounts: [Int]) -> List<Link> {
+fn links_used(lot: Lot, meanings: [Meaning], amounts: [Int]) -> List<Link> {
   var used = List<Link>(), wanted = Map<Shape, Int>()
-  for variable, move in moves {
+  for variable, meaning in meanings {
     if amounts[variable] == 0 { continue }
-    match move {
+    match meaning {
       :use(shape) => wanted[shape] = amounts[variable]
       :fill(_, _) => {}
       :arrange(arrangement) => for link in arrangement.links {
@@ -310,16 +312,16 @@ fn links_used(lot: Lot, moves: [Move], amounts: [Int]) -> List<Link> {
 }
 
 // Turns a solution's numbers back into cars in spots.
-fn carry_out(
+fn plan_from(
   lot: Lot,
   settled: Plan,
   waiting: [Int],
   take berths: Map<Shape, List<List<Int>>>,
-  moves: [Move],
+  meanings: [Meaning],
   amounts: [Int],
 ) -> Plan {
   var plan = copy settled, loads = Map<Shape, List<List<Int>>>(), sharing = Set<Int>()
-  for link in links_used(lot, moves, amounts) {
+  for link in links_used(lot, meanings, amounts) {
     match link {
       :share(car, mate) => {
         loads.get_or_insert(shared_shape(lot, car, mate), []).push([car, mate])
@@ -335,8 +337,8 @@ fn carry_out(
     }
   }
 
-  for variable, move in moves {
-    :fill(load, berth) = move else continue
+  for variable, meaning in meanings {
+    :fill(load, berth) = meaning else continue
     for _ in 0..amounts[variable] {
       // A solution may set aside more berths than there are loads.
       cars = loads.get_or_insert(load, []).pop() else break

@@ -1,6 +1,6 @@
 import random
 import ./garage { CarSize }
-import ./parking { Car, Spot }
+import ./lot { Car, Spot }
 
 fn random_kind(edit rng: random.Rng, accessible_chance: F64) -> Kind {
   Kind { size: CarSize.all[rng.below(3)], accessible: rng.chance(accessible_chance) }

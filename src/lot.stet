@@ -1,4 +1,5 @@
-// Who may park where. Cars and spots are known here by their positions in a Lot, and not by name.
+// The garage as the draw's search sees it, and who may park where. Cars and spots are known here by
+// their positions in a Lot, and not by name.
 import ./garage { CarSize }
 
 // What a spot offers, or what a car needs.
@@ -59,7 +60,7 @@ pub fn Plan.park(edit self, lot: Lot, car: Int, spot: Int) {
 
 // This plan with a parked car moved to `spot`, and whoever was there moved to where it came from.
 // Returns none if either of them can't go there.
-pub fn Plan.with_move(self, lot: Lot, car: Int, spot: Int) -> Plan? {
+pub fn Plan.with_swap(self, lot: Lot, car: Int, spot: Int) -> Plan? {
   origin = @spot_of(car) else panic("only a parked car is moved")
   var moved = copy self
   moved.empty(origin)

@@ -30,14 +30,14 @@ test "each obstacle is named" {
   expect plan.obstacle(lot, 2, 3) is none
 }
 
-test "a move trades places with whoever is there, if both may" {
+test "a swap trades places with whoever is there, if both may" {
   lot = sample_lot()
   var plan = Plan(lot)
   for car, spot in [1, 2, 0] { plan.park(lot, car, spot) }
 
-  expect plan.with_move(lot, 0, 1)?.spots_by_car == [1, 2, 0, none]
-  expect plan.with_move(lot, 0, 2)?.spots_by_car == [2, 1, 0, none]
-  expect plan.with_move(lot, 0, 3)?.cars_by_spot == [2, none, 1, 0]
-  expect plan.with_move(lot, 0, 0) is none  // It's too large.
-  expect plan.with_move(lot, 1, 0) is none  // Car 2 would end up beside car 0.
+  expect plan.with_swap(lot, 0, 1)?.spots_by_car == [1, 2, 0, none]
+  expect plan.with_swap(lot, 0, 2)?.spots_by_car == [2, 1, 0, none]
+  expect plan.with_swap(lot, 0, 3)?.cars_by_spot == [2, none, 1, 0]
+  expect plan.with_swap(lot, 0, 0) is none  // It's too large.
+  expect plan.with_swap(lot, 1, 0) is none  // Car 2 would end up beside car 0.
 }
