@@ -8,9 +8,9 @@ import server/jobs
 import server/saved_state { Tx }
 import ./access
 import ./garage { Name }
-import ./holdings
 import ./inputs { Entry, Inputs, with_mutual_trust_only }
 import ./occupancy { Start }
+import ./parking
 import ./record { Published, Record }
 import ./state { State, database }
 
@@ -87,5 +87,5 @@ fn publish(edit state: State, edit _tx: Tx, job_value: Text, worked_out: WorkedO
   state.records.insert(number, record)
   _ = state.draws.update(number, draw => { draw.status = :drawn })
   state.discard_ballots()
-  if start is some(fresh) { holdings.start_afresh(edit state, fresh) }
+  if start is some(fresh) { parking.start_afresh(edit state, fresh) }
 }

@@ -16,8 +16,8 @@ import ./ballots
 import ./building
 import ./closing
 import ./draws
-import ./holdings
 import ./moves
+import ./parking
 import ./replay
 import ./state { database, manager_role }
 
@@ -36,8 +36,8 @@ fn add_routes(edit router: http.Router<Text>) {
   building.add_routes(edit router)
   closing.add_routes(edit router)
   draws.add_routes(edit router)
-  holdings.add_routes(edit router)
   moves.add_routes(edit router)
+  parking.add_routes(edit router)
   replay.add_routes(edit router)
   router.health("/healthz", () => true)
 }
@@ -56,8 +56,8 @@ fn main() {
   http_config.validate(host)
   with saved_state.Store = database.open() {
     accounts.appoint_manager()
-    holdings.start_from_saved_records()
-    holdings.serve_saved_needs()
+    parking.start_from_saved_records()
+    parking.serve_saved_needs()
     cores.each(config.core_count(port), _ => {
       http.serve(
         host,

@@ -4,8 +4,8 @@ import json { Json }
 import server/http { MaybeStaff, Request, Response, SignedIn }
 import server/verbs { Verbs }
 import ./access
-import ./holdings { occupancy_of }
 import ./occupancy { Holding }
+import ./parking { occupancy_of }
 import ./proposal { is_party }
 import ./state { Move, State, database }
 

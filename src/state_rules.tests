@@ -2,8 +2,8 @@
 // would notice if a rule were weakened or removed.
 import random
 import ./garage { CarSize, Pair, Space }
-import ./holdings
 import ./order
+import ./parking
 import ./parking_model
 import ./proposal
 
@@ -236,22 +236,19 @@ test "saved data starts from its last record that had ballots, less the deleted 
   var state = State {}
   for name in ["11", "12"] { state.apartments.put(name, Apartment { allowance: 2 }) }
   state.records.put(1, record_for([]))
-  expect holdings.missed_start(state) is none
+  expect parking.missed_start(state) is none
 
   state.records.put(2, record_for(["11"]))
   state.records.put(10, record_for(["12", "13"]))
   state.records.put(11, record_for([]))
-  holdings.start_afresh(
-    edit state,
-    holdings.missed_start(state) else panic("two draws had ballots"),
-  )
+  parking.start_afresh(edit state, parking.missed_start(state) else panic("two draws had ballots"))
 
-  current = holdings.occupancy_of(state)
+  current = parking.occupancy_of(state)
   expect current.basis.draw == 10 and current.spare_spaces().map(it => it.name) == ["S13", "L13"]
   expect state.vehicles.all().keys() == ["12"]
   expect state.vehicles_of("12")
     == [Parked { size: :large, space: "L12" }, Parked { size: :small, space: "S12" }]
-  expect holdings.missed_start(state) is none
+  expect parking.missed_start(state) is none
 }
 
 fn car(space: Name?, size: CarSize = :small) -> List<Parked> { [Parked { size, space }] }
