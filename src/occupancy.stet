@@ -27,7 +27,7 @@ pub fn cut_to_allowance(vehicles: [Parked], allowance: Int) -> List<Parked> {
   kept
 }
 
-// All of an apartment's vehicles. An approved need is for the first.
+// All of an apartment's vehicles.
 pub data Holding is Json { apartment: Name, vehicles: List<Parked> }
 
 // What parking keeps from the record that it started from. The manager's map may have changed
@@ -80,14 +80,16 @@ pub data Household {
 pub fn Household.spaces_held(self) -> Int { @vehicles.count(it => it.space is not none) }
 pub fn Household.is_over_allowance(self) -> Bool { @vehicles.size > @allowance }
 
-// Whether the vehicle at this position in its list has an approved need.
-pub fn Household.has_need(self, vehicle: Int) -> Bool { @approved_need and vehicle == 0 }
+// The position in its list of the vehicle that has an approved need, which is always the first.
+pub fn Household.need(self) -> Int? {
+  if @approved_need and not @vehicles.is_empty() { 0 } else { none }
+}
 
 // The spaces of its vehicles that have no approved need.
 pub fn Household.ordinary_spaces(self) -> List<Name> {
   var spaces = List<Name>()
   for at, vehicle in @vehicles {
-    if vehicle.space is some(space) and not @has_need(at) { spaces.push(space) }
+    if vehicle.space is some(space) and @need() != at { spaces.push(space) }
   }
 
   spaces
@@ -123,30 +125,46 @@ pub fn Occupancy.spare_spaces(self) -> List<Space> {
   @basis.garage.spaces.filter(space => not holders.has(space.name))
 }
 
-// The spaces that are kept for approved needs which have no bay, each with the apartments that may
-// still gain it for an ordinary vehicle. A bay that such a need fits is open to none. While it's
-// spare, the other half of its pair is open to those whom every such need may share with.
-pub fn Occupancy.kept_spaces(self) -> Map<Name, List<Name>> {
+// Which apartments may gain a space for an ordinary vehicle.
+pub type OpenTo = anyone | nobody | only(List<Name>)
+
+pub fn OpenTo.has(self, apartment: Name) -> Bool {
+  match self {
+    :anyone => true
+    :nobody => false
+    :only(apartments) => apartments.has(apartment)
+  }
+}
+
+// The spaces that are kept for approved needs which have no bay.
+pub type KeptSpaces { by_name: Map<Name, OpenTo> }
+
+pub fn KeptSpaces.open_to(self, space: Name) -> OpenTo { @by_name.get(space) else :anyone }
+
+// A bay is kept if such a need fits it. While it's spare, so is the other half of its pair, except
+// from those whom every such need may share with.
+pub fn Occupancy.kept_spaces(self) -> KeptSpaces {
   bays = @basis.garage.spaces.filter(space => space.accessible)
   bay_names = Set.of(bays.map(bay => bay.name))
   unmet = @households.filter_map((apartment, household) => {
-    first = try household.vehicles.first()
-    has_bay = first.space is some(space) and bay_names.has(space)
-    if household.approved_need and not has_bay { (apartment, first.size) } else { none }
+    vehicle = household.vehicles[try household.need()]
+    has_bay = vehicle.space is some(space) and bay_names.has(space)
+    if has_bay { none } else { (apartment, vehicle.size) }
   })
 
   (holders, partners) = (@holders(), @basis.garage.partners())
-  var kept = Map<Name, List<Name>>()
+  var kept = Map<Name, OpenTo>()
   for bay_size in CarSize.all {
     needs = unmet.filter(((_, size)) => size.fits_in(bay_size)).map(((apartment, _)) => apartment)
     mates = @basis.mates_of(needs.first() else continue)
     shared_mates = mates.filter(mate => needs.all(need => @basis.mates_of(need).has(mate)))
+    beside_bay: OpenTo = if shared_mates.is_empty() { :nobody } else { :only(shared_mates) }
     for bay in bays.filter(it => it.size == bay_size) {
-      kept[bay.name] = []
+      kept[bay.name] = :nobody
       half = partners.get(bay.name) else continue
-      if not holders.has(bay.name) and not kept.has(half) { kept[half] = shared_mates }
+      if not holders.has(bay.name) and not kept.has(half) { kept[half] = beside_bay }
     }
   }
 
-  kept
+  KeptSpaces { by_name: kept }
 }

@@ -102,7 +102,7 @@ fn takes_a_kept_space(before: Occupancy, after: Occupancy, parties: [Holding]) -
   parties.any(party => {
     had = before.households[party.apartment].ordinary_spaces()
     after.households[party.apartment].ordinary_spaces().any(space => {
-      not had.has(space) and kept.get(space) is some(open_to) and not open_to.has(party.apartment)
+      not had.has(space) and not kept.open_to(space).has(party.apartment)
     })
   })
 }

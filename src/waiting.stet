@@ -1,49 +1,26 @@
 // Giving spare spaces to the vehicles that wait.
-import ./garage { Name, Space }
+import ./garage { CarSize, Name, Space }
 import ./inputs { max_vehicles_per_apartment }
-import ./occupancy { Occupancy }
+import ./occupancy { Occupancy, OpenTo }
 
 // `vehicle` is a position in the apartment's list.
 pub data Served { apartment: Name, vehicle: Int, space: Name }
 
 // `partner` is the other space of its pair, and `neighbor` is the apartment that holds that.
-// `open_to` is set on a space that's still kept for a need once the needs have had their turn.
-data Spare { space: Space, partner: Name?, neighbor: Name?, open_to: List<Name>? = none }
+data Spare { space: Space, partner: Name?, neighbor: Name?, open_to: OpenTo = :anyone }
 
 data Serving { current: Occupancy, spare: List<Spare>, served: List<Served> = [] }
 
 // Serves one vehicle at a time, until none can be. It never has to go back to one that it passed
 // over: filling a space only opens another to anyone if it meets a need, and needs come first.
-// An apartment that's over its allowance is served nothing but a bay for its approved need.
 pub fn serve(take current: Occupancy) -> List<Served> {
   line = line_of(current)
   if line.is_empty() { return [] }
 
   var serving = Serving { spare: spares_of(current), current }
-  needs = line.filter(apartment => serving.current.households[apartment].approved_need)
-  for apartment in needs.sorted_by(it => serving.current.households[it].spaces_held()) {
-    _ = serving.offer(apartment, 0, only_bays: true)
-    if not serving.current.households[apartment].is_over_allowance() {
-      _ = serving.offer(apartment, 0)
-    }
-  }
-
-  kept = serving.current.kept_spaces()
-  for edit spare in serving.spare { spare.open_to = kept.get(spare.space.name) }
-  serving.spare.retain(spare => spare.open_to != some([]))
-
-  // An apartment that's served comes up again in the next round.
-  for held in 0..max_vehicles_per_apartment {
-    for apartment in line {
-      household = serving.current.households[apartment]
-      if household.spaces_held() != held or household.is_over_allowance() { continue }
-
-      for vehicle in 0..household.vehicles.size {
-        if serving.offer(apartment, vehicle) { break }
-      }
-    }
-  }
-
+  serving.serve_needs(line)
+  serving.keep_spaces_for_unmet_needs()
+  serving.serve_ordinary_vehicles(line)
   serving.served
 }
 
@@ -65,24 +42,76 @@ fn spares_of(current: Occupancy) -> List<Spare> {
   })
 }
 
-// If the vehicle waits, it takes the first spare space that it may have. Returns whether it did.
-fn Serving.offer(edit self, apartment: Name, vehicle: Int, only_bays: Bool = false) -> Bool {
-  edit parked = @current.households[apartment].vehicles[vehicle]
-  if parked.space is not none { return false }
+fn Serving.serve_needs(edit self, line: [Name]) {
+  needs = line.filter_map(apartment => {
+    vehicle = try @current.households[apartment].need()
+    (apartment, vehicle)
+  })
 
+  for (apartment, vehicle) in needs.sorted_by(it => @current.households[it.0].spaces_held()) {
+    if @spare_for(apartment, vehicle) is some(at) { @park(apartment, vehicle, at) }
+  }
+}
+
+// A space that's open to nobody is dropped, or else every vehicle in line would look at it.
+fn Serving.keep_spaces_for_unmet_needs(edit self) {
+  kept = @current.kept_spaces()
+  for edit spare in @spare { spare.open_to = kept.open_to(spare.space.name) }
+  @spare.retain(spare => spare.open_to is not :nobody)
+}
+
+// Each round is for the apartments that hold that many spaces, so one that's served comes up again
+// in the next.
+fn Serving.serve_ordinary_vehicles(edit self, line: [Name]) {
+  for held in 0..max_vehicles_per_apartment {
+    for apartment in line {
+      if @current.households[apartment].spaces_held() == held { @serve_one_vehicle(apartment) }
+    }
+  }
+}
+
+// Serves the first of the apartment's ordinary vehicles that can be.
+fn Serving.serve_one_vehicle(edit self, apartment: Name) {
+  household = @current.households[apartment]
+  for vehicle in 0..household.vehicles.size {
+    if household.need() != vehicle and @spare_for(apartment, vehicle) is some(at) {
+      return @park(apartment, vehicle, at)
+    }
+  }
+}
+
+// The position in `spare` of the space that this vehicle would be served, if it waits. An approved
+// need takes a bay if it can, and that's all that an apartment over its allowance is served.
+fn Serving.spare_for(self, apartment: Name, vehicle: Int) -> Int? {
+  household = @current.households[apartment]
+  parked = household.vehicles[vehicle]
+  if parked.space is not none { return none }
+
+  if household.need() == vehicle
+      and @first_spare(apartment, parked.size, only_bays: true) is some(bay) {
+    return bay
+  }
+
+  if household.is_over_allowance() { return none }
+  @first_spare(apartment, parked.size)
+}
+
+fn Serving.first_spare(self, apartment: Name, size: CarSize, only_bays: Bool = false) -> Int? {
   mates = @current.basis.mates_of(apartment)
-  at = @spare.find_where(spare => {
+  @spare.find_where(spare => {
     if only_bays and not spare.space.accessible { return false }
-    if spare.open_to is some(allowed) and not allowed.has(apartment) { return false }
-    parked.size.fits_in(spare.space.size) and mates.has(spare.neighbor else return true)
-  }) else return false
+    if not spare.open_to.has(apartment) { return false }
+    size.fits_in(spare.space.size) and mates.has(spare.neighbor else return true)
+  })
+}
 
+// Gives the vehicle the space at this position in `spare`.
+fn Serving.park(edit self, apartment: Name, vehicle: Int, at: Int) {
   space = @spare.remove(at).space.name
   for edit spare in @spare {
     if spare.partner == space { spare.neighbor = apartment }
   }
 
-  parked.space = space
+  @current.households[apartment].vehicles[vehicle].space = space
   @served.push(Served { apartment, vehicle, space })
-  true
 }
