@@ -20,6 +20,7 @@ import ./moves
 import ./parking
 import ./replay
 import ./state { database, manager_role }
+import ./upgrades
 
 // These are the only ways to look inside a ballot or a seed, and each has a claim about when it
 // may.
@@ -56,8 +57,7 @@ fn main() {
   http_config.validate(host)
   with saved_state.Store = database.open() {
     accounts.appoint_manager()
-    parking.start_from_saved_records()
-    parking.serve_saved_needs()
+    upgrades.run()
     cores.each(config.core_count(port), _ => {
       http.serve(
         host,

@@ -2,12 +2,10 @@
 import error
 import json { Json }
 import server/http { Request, SignedIn }
-import server/rules
 import server/verbs { Verbs }
 import ./garage { Name }
 import ./occupancy { Holding, Occupancy, Start }
 import ./state { State, database }
-import ./waiting
 
 pub fn add_routes(edit router: http.Router<Text>) { router.read("GET /parking", show) }
 
@@ -46,36 +44,4 @@ pub fn start_afresh(edit state: State, start: Start) {
       state.set_vehicles(holding.apartment, holding.vehicles)
     }
   }
-}
-
-// Earlier releases published records, and kept no parking.
-pub fn start_from_saved_records() {
-  start = missed_start(database.state()) else return
-  database.change(rules.no_caller(), (state, _) => {
-    if state.has_parking() {
-      panic("nothing else changes the data until the server is up")
-    }
-
-    start_afresh(edit state, start)
-  })
-}
-
-// Earlier releases didn't serve an approved need whose apartment was over its allowance.
-pub fn serve_saved_needs() {
-  if waiting.serve(database.state().occupancy() else return).is_empty() { return }
-
-  database.change(rules.no_caller(), (state, tx) => {
-    tx.allow_when_full()  // Or else data that a flood of moves has filled would stop the start.
-    state.serve_waiting()
-  })
-}
-
-pub fn missed_start(state: State) -> Start? {
-  if state.has_parking() { return none }
-
-  for row in state.records.all().reversed() {
-    if Start.of(row.key(), row.value().body) is some(start) { return start }
-  }
-
-  none
 }

@@ -3,7 +3,6 @@
 import random
 import ./garage { CarSize, Pair, Space }
 import ./order
-import ./parking
 import ./parking_model
 import ./proposal
 
@@ -193,10 +192,12 @@ test "a draw is sealed only at its deadline, and is drawn only with a record" {
   expect not is_allowed(with_draw(:sealed), "", state => state.draws.put(1, draw(:drawn)))
 }
 
+fn empty_record(seed: inputs.Seed) -> Published {
+  record.Record.of(inputs.Inputs { seed, garage: Garage { spaces: [] }, entries: [] }).published()
+}
+
 test "a record is written once, from its sealed draw's seed" {
-  empty = inputs.Inputs { seed: "seed", garage: Garage { spaces: [] }, entries: [] }
-  right = record.Record.of(empty).published()
-  wrong = record.Record.of(inputs.Inputs { ..empty, seed: "other" }).published()
+  (right, wrong) = (empty_record("seed"), empty_record("other"))
   expect is_allowed(with_draw(:sealed), "", state => state.records.put(1, right))
   expect not is_allowed(with_draw(:sealed), "", state => state.records.put(1, wrong))
   expect not is_allowed(with_draw(:open), "", state => state.records.put(1, right))
@@ -214,41 +215,6 @@ test "only the manager closes a draw early, and only with every ballot in" {
   vote(edit before, "12", "bob")
   expect is_allowed(before, "manager", state => state.draws.put(1, draw(:sealed)))
   expect not is_allowed(before, "ann", state => state.draws.put(1, draw(:sealed)))
-}
-
-// Each voter has a large car and then a small one, and ranks the spaces that are named after it.
-fn record_for(voters: List<Name>) -> Published {
-  var spaces = List<Space>(), entries = List<inputs.Entry>()
-  for apartment in voters {
-    (large, small): (Name, Name) = ("L{apartment}", "S{apartment}")
-    spaces += [Space { name: small, size: :small }, Space { name: large, size: :large }]
-    vehicles = [
-      inputs.Vehicle { size: :large, choices: [large] },
-      inputs.Vehicle { size: :small, choices: [small] },
-    ]
-    entries.push(inputs.Entry { apartment, vehicles })
-  }
-
-  record.Record.of(inputs.Inputs { seed: "seed", garage: Garage { spaces }, entries }).published()
-}
-
-test "saved data starts from its last record that had ballots, less the deleted apartments" {
-  var state = State {}
-  for name in ["11", "12"] { state.apartments.put(name, Apartment { allowance: 2 }) }
-  state.records.put(1, record_for([]))
-  expect parking.missed_start(state) is none
-
-  state.records.put(2, record_for(["11"]))
-  state.records.put(10, record_for(["12", "13"]))
-  state.records.put(11, record_for([]))
-  parking.start_afresh(edit state, parking.missed_start(state) else panic("two draws had ballots"))
-
-  current = parking.occupancy_of(state)
-  expect current.basis.draw == 10 and current.spare_spaces().map(it => it.name) == ["S13", "L13"]
-  expect state.vehicles.all().keys() == ["12"]
-  expect state.vehicles_of("12")
-    == [Parked { size: :large, space: "L12" }, Parked { size: :small, space: "S12" }]
-  expect parking.missed_start(state) is none
 }
 
 fn car(space: Name?, size: CarSize = :small) -> List<Parked> { [Parked { size, space }] }
@@ -405,7 +371,7 @@ test "parking starts afresh only from a draw, which ends what was accepted befor
   is_shared = each(false, true)
   if is_shared { agree(edit before) }
   expect is_shared != is_allowed(before, "", state => {
-    state.records.put(2, record_for([]))
+    state.records.put(2, empty_record("seed"))
     state.set_basis(basis)
   })
 }
