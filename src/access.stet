@@ -1,4 +1,5 @@
 // Who may see and do what, beyond the routes that are only for the manager.
+import error
 import server/http { MaybeStaff, SignedIn }
 import server/private_rows
 import ./state { Ballot, Move, State, seed_owner }
@@ -7,6 +8,11 @@ import ./state { Ballot, Move, State, seed_owner }
 pub fn apartment_of(state: State, account: Str) -> Text? {
   (apartment, _) = try state.residences.find(it => it.account, account)
   apartment
+}
+
+// Returns the account's apartment, or fails with a 403 whose message is `refusal`.
+pub fn resident_apartment(state: State, account: Str, take refusal: error.Sentence) -> Text {
+  apartment_of(state, account) else fail error.forbidden(refusal, code: "not_a_resident")
 }
 
 pub fn sees_details(state: State, viewer: MaybeStaff<Text>, apartment: Str) -> Bool {

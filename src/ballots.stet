@@ -47,9 +47,7 @@ fn withdraw(caller: SignedIn<Text>, request: Request, number: Int) -> Response {
 
 // Returns the account's apartment, if it may change its ballot in this draw now.
 fn voter(state: State, account: Str, number: Int, now: Moment) -> Text {
-  apartment = access.apartment_of(state, account)
-    else fail error.forbidden("Only a resident has a ballot.", code: "not_a_resident")
-
+  apartment = access.resident_apartment(state, account, "Only a resident has a ballot.")
   if not error.found(state.draws.get(number)).takes_ballots(now) {
     fail error.conflict("This draw takes no more ballots.", code: "closed")
   }

@@ -73,6 +73,13 @@ pub fn Garage.check(self) {
   }
 }
 
+// Fails with a 400 for `field`, unless the space exists and a vehicle of this size fits it. `sizes`
+// is from `Garage.sizes`.
+pub fn check_fit(sizes: Map<Text, CarSize>, space: Name, vehicle: CarSize, field: Str) {
+  size = sizes.get(space) else fail invalid(field, "there is no such space")
+  if not vehicle.fits_in(size) { fail invalid(field, "the vehicle doesn't fit this space") }
+}
+
 pub fn invalid(field: Str, take reason: error.Sentence) -> error.Error {
   error.with_field(error.bad_request(reason, code: "invalid"), field)
 }

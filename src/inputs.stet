@@ -1,6 +1,6 @@
 // All that a draw depends on. A record publishes this, so that anyone can run the draw again.
 import json { Json }
-import ./garage { CarSize, Garage, Name, invalid }
+import ./garage { CarSize, Garage, Name, check_fit, invalid }
 
 pub const max_vehicles = 2_000
 pub const max_vehicles_per_apartment = 6
@@ -65,11 +65,7 @@ pub fn check_choices(vehicles: [Vehicle], sizes: Map<Text, CarSize>, path: Str =
   for number, vehicle in vehicles {
     for rank, choice in vehicle.choices {
       field = "{path}vehicles[{number}].choices[{rank}]"
-      size = sizes.get(choice) else fail invalid(field, "there is no such space")
-      if not vehicle.size.fits_in(size) {
-        fail invalid(field, "the vehicle doesn't fit this space")
-      }
-
+      check_fit(sizes, choice, vehicle.size, field)
       if vehicle.choices[..rank].has(choice) { fail invalid(field, "this space is ranked twice") }
     }
   }

@@ -73,10 +73,7 @@ fn propose(caller: SignedIn<Text>, request: Request, form: Proposal) -> Response
     state.proposals.put(proposer, proposed + 1)
     number = state.moves.size() + 1
     var move = Move { parties: form.apartments, accepted: [proposer] }
-    if move.is_agreed() {
-      carry_out(edit state, move.parties)
-      move.progress = :done
-    }
+    if move.is_agreed() { carry_out(edit state, edit move) }
 
     state.moves.insert(number, move)
     http.json_of(201, view(state, number, move))
@@ -90,8 +87,7 @@ fn accept(caller: SignedIn<Text>, request: Request, number: Int) -> Response {
     move.accepted.push_unique(apartment)
     if move.is_agreed() {
       proposal.check(occupancy_of(state), move.parties)
-      carry_out(edit state, move.parties)
-      move.progress = :done
+      carry_out(edit state, edit move)
     }
 
     state.moves.put(number, move)
@@ -120,16 +116,18 @@ fn pending_move(state: State, number: Int, apartment: Str) -> Move {
 }
 
 fn mover(state: State, account: Str) -> Text {
-  access.apartment_of(state, account)
-    else fail error.forbidden("Only a resident takes part in a move.", code: "not_a_resident")
+  access.resident_apartment(state, account, "Only a resident takes part in a move.")
 }
 
-fn carry_out(edit state: State, parties: [Holding]) {
-  proved require proposal.are_distinct(parties)
-  claim every party in parties { state.vehicles_of(party.apartment) == party.vehicles }
+// Finishes a move that every party has accepted, and that has passed `proposal.check`.
+fn carry_out(edit state: State, edit move: Move) {
+  proved require proposal.are_distinct(move.parties)
+  claim move == Move { ..old move, progress: :done }
+  claim every party in move.parties { state.vehicles_of(party.apartment) == party.vehicles }
   claim every other: Text {
-    is_party(parties, other) or state.vehicles.row(other) == (old state).vehicles.row(other)
+    is_party(move.parties, other) or state.vehicles.row(other) == (old state).vehicles.row(other)
   }
 
-  for party in parties { state.set_vehicles(party.apartment, party.vehicles) }
+  for party in move.parties { state.set_vehicles(party.apartment, party.vehicles) }
+  move.progress = :done
 }

@@ -1,6 +1,6 @@
 // Whether a move may happen. Its parties are the apartments that it lists.
 import error
-import ./garage { Name, invalid }
+import ./garage { Name, check_fit, invalid }
 import ./occupancy { Holding, Occupancy }
 
 pub const max_parties = 10
@@ -60,11 +60,7 @@ fn check_form(before: Occupancy, parties: [Holding]) {
     for number, vehicle in party.vehicles {
       space = vehicle.space else continue
       field = "apartments[{at}].vehicles[{number}].space"
-      size = sizes.get(space) else fail invalid(field, "there is no such space")
-      if not vehicle.size.fits_in(size) {
-        fail invalid(field, "the vehicle doesn't fit this space")
-      }
-
+      check_fit(sizes, space, vehicle.size, field)
       if named.has(space) { fail invalid(field, "this space is named twice") }
       named.add(space)
     }
