@@ -18,13 +18,23 @@ SIZES = ["small", "medium", "large"]
 WORST_FIRST = ["no_space", "vehicle_left_out", "leftover", "lower_choice", "top_five", "first_choice"]
 
 
-def start():
-    settings = {"MANAGER_NAME": MANAGER["name"], "MANAGER_PASSWORD": MANAGER["password"]}
-    server = subprocess.Popen(
-        [os.environ["PROGRAM"]], env={**os.environ, **settings}, stdout=subprocess.PIPE
-    )
-    assert server.stdout.readline(), "the server didn't start"
-    return server
+class Server:
+    """The built program."""
+
+    def start(self):
+        settings = {"MANAGER_NAME": MANAGER["name"], "MANAGER_PASSWORD": MANAGER["password"]}
+        self.process = subprocess.Popen(
+            [os.environ["PROGRAM"]], env={**os.environ, **settings}, stdout=subprocess.PIPE
+        )
+        assert self.process.stdout.readline(), "the server didn't start"
+
+    def kill(self):
+        self.process.kill()
+        self.process.wait()
+
+    def stop(self):
+        self.process.terminate()
+        assert self.process.wait(10) == 0, "the server didn't stop cleanly"
 
 
 def call(token, method, path, body=None, refused=None):
@@ -251,43 +261,69 @@ def lower_every_allowance(manager):
         assert later["vehicles"] == [first] + [it for it in others if "space" in it]
 
 
+def draw_through_a_kill(server, manager, garage, apartments):
+    """Each apartment has six vehicles. Returns their tokens, and how many vehicles were parked."""
+    residents = entries(garage, apartments, vehicles_each=6, trusted_each=10)
+    tokens = close_a_draw(manager, garage, residents)
+    server.kill()
+    server.start()
+
+    record = wait_for_record(manager)
+    parked = audit(record)
+    assert call(manager, "POST", "/replay", record["inputs"]) == record
+    audit_parking(manager, record)
+    return tokens, parked
+
+
+def replay(manager, garage, entered):
+    """Returns how many vehicles were parked, and whether the draw was exact."""
+    record = call(manager, "POST", "/replay", {"seed": "1", "garage": garage, "entries": entered})
+    return audit(record), record["outcome"]["exact"]
+
+
+def replay_largest_tower(manager):
+    garage = largest_garage(pair_count=400)
+    _, is_exact = replay(manager, garage, tower(garage))
+    assert is_exact, "a search gave up in the largest tower"
+
+
+def quick_run(server, manager):
+    """The gate's run has few pairs, and room for every resident."""
+    garage = largest_garage(pair_count=100)
+    tokens, parked = draw_through_a_kill(server, manager, garage, apartments=12)
+    assert parked == 72, parked
+
+    served = make_largest_move(manager, tokens)
+    assert served == 60, served
+    flood_with_moves(manager, tokens)
+    lower_every_allowance(manager)
+
+    parked, is_exact = replay(manager, garage, entries(garage, 2000, vehicles_each=1, trusted_each=2))
+    assert parked == 1000 and is_exact, parked
+    replay_largest_tower(manager)
+
+
+def slow_run(server, manager):
+    """slow/crowded.sh has every space in a pair, and as many vehicles and as much trust as allowed."""
+    garage = largest_garage(pair_count=500)
+    tokens, parked = draw_through_a_kill(server, manager, garage, apartments=333)
+    assert parked == 1000, parked
+
+    assert make_largest_move(manager, tokens) > 0
+    flood_with_moves(manager, tokens)
+    lower_every_allowance(manager)
+
+    replay(manager, garage, entries(garage, 2000, vehicles_each=1, trusted_each=10))
+    replay_largest_tower(manager)
+
+
 def main():
-    # The slow run has every space in a pair, and as many vehicles and as much trust as are allowed.
-    is_slow = sys.argv[1:] == ["--slow"]
-    garage = largest_garage(500 if is_slow else 100)
-    residents = entries(garage, 333 if is_slow else 12, vehicles_each=6, trusted_each=10)
-
-    server = start()
+    run = slow_run if sys.argv[1:] == ["--slow"] else quick_run
+    server = Server()
+    server.start()
     try:
-        manager = call(None, "POST", "/login", MANAGER)["token"]
-        tokens = close_a_draw(manager, garage, residents)
-        server.kill()
-        server.wait()
-        server = start()
-
-        record = wait_for_record(manager)
-        assert audit(record) == (1000 if is_slow else 72)
-        assert call(manager, "POST", "/replay", record["inputs"]) == record
-
-        audit_parking(manager, record)
-        served = make_largest_move(manager, tokens)
-        assert served > 0 if is_slow else served == 60, served
-        flood_with_moves(manager, tokens)
-        lower_every_allowance(manager)
-
-        crowd = entries(garage, 2000, vehicles_each=1, trusted_each=10 if is_slow else 2)
-        record = call(manager, "POST", "/replay", {"seed": "1", "garage": garage, "entries": crowd})
-        parked = audit(record)
-        assert is_slow or (parked == 1000 and record["outcome"]["exact"]), parked
-
-        garage = largest_garage(400)
-        inputs = {"seed": "1", "garage": garage, "entries": tower(garage)}
-        record = call(manager, "POST", "/replay", inputs)
-        audit(record)
-        assert record["outcome"]["exact"], "a search gave up in the largest tower"
-
-        server.terminate()
-        assert server.wait(10) == 0, "the server didn't stop cleanly"
+        run(server, call(None, "POST", "/login", MANAGER)["token"])
+        server.stop()
     finally:
         server.kill()
 
