@@ -14,7 +14,7 @@
    learn the seed.
 7. A published record is never changed or annulled, and replaying it under its version gives the same
    result. The exception is a version 1 record in which an approved need's room was undecided. That may
-   break rule 2, which outranks this one, so its replay gets a 422.
+   break rule 2, which outranks this one.
 8. I'm never left out of a draw while a space that I could use stays empty, and afterwards I never
    wait while a space that I could take stays spare.
 9. If my neighbor's account is removed while a draw is open, I can see that, and the draw doesn't
@@ -22,7 +22,7 @@
 10. My standing changes only through a draw that I took part in, or the manager's entry before the
     building's first draw. Losing a choice to my own vehicle never puts me ahead.
 11. Once a new manager is made, no former manager can do anything, even with an invitation that they
-    kept.
+    kept. README.md has an exception for one whom an earlier release replaced.
 12. Between draws, I lose a space or a vehicle only by a move that I accepted, or my apartment's
     deletion. The exception is that the manager's setting my own allowance may drop waiting vehicles that
     are over it.
@@ -32,61 +32,77 @@
 Rules 1, 3 and 4 hold of the parking between draws, as well as of a draw's result.
 
 ## Other rules
-- When not every vehicle can be placed, room is promised in turn: to approved needs, then to every
-  apartment's first vehicle, then to every second one, and so on. So an earlier apartment keeps its
-  place even where leaving it out would let two later ones share a pair.
-- "Worst placed" is how far an apartment fell down its own ranking, with no space at all as the
-  worst. It's favored strictly: the seed only orders apartments that did equally badly.
-- An apartment that sends no ballot gets no space. The record lists the spaces that are left over.
-- An accessible bay may go to someone with no approved need, once the needs are met.
+
+### The building and its accounts
+- Names of spaces and apartments are 1 to 24 ASCII letters, digits or hyphens, and case matters.
 - A space is in one pair at most, and any other map is refused.
-- A draw in which a search for room gave up is published, marked `"exact": false`. But if the search
-  was for an approved need's bay or room, the draw stays `closed` until the manager cancels it, and
-  only the log says why.
-- A record shows everyone the vehicles, the rankings, the approvals and who named each other,
-  since a replay needs those. Naming a neighbor who didn't name you back is never shown.
-- An approved need is for the first vehicle on the apartment's ballot, and stays approved from year
-  to year. That vehicle gets a bay if it can, even if it ranked an ordinary space higher. If it can't,
-  it's still promised room before any vehicle without a need.
-- An apartment's vehicles choose in the order of its ballot, and its worst placed one sets its
-  standing. Ordinary spaces that were missed because a bay was promised don't count against that, and
-  nor does one that it got for another vehicle, whatever reason the record gives. A standing is fixed
-  when its draw is published, so those from earlier releases may count such a miss.
-- An apartment that ranked nothing and got its spaces counts as having had its first choice. A draw
-  that was canceled, or had no ballots, doesn't count as the building's first.
-- A standing goes with the apartment's name. A new resident has it, and after the first draw so does
-  an apartment that's deleted and listed again.
-- A ballot is refused if it ranks a space that the vehicle doesn't fit, or names a space or a
-  neighbor that doesn't exist or is named twice.
-- Ballots are deleted once their draw is drawn or canceled, so each draw needs new ones.
-- Until a record is out, only the manager and the apartment itself are shown its approval, and whether
-  it has sent a ballot. But being listed in `replaced` shows that it had none in at that moment.
-- `replaced` has each apartment once, in the order of `GET /apartments`. Withdrawing an invitation
-  doesn't count, and nor does a removal once the draw is `closed`. Closing early gets
-  `resident_replaced` ahead of `ballots_missing`.
 - A new apartment has an allowance of 1 unless another is sent. After that, an `allowance` or a
-  `last_year` that's left out, or is null, stays as it was.
+  `last_year` that's left out, or is null, does nothing.
+- An approved need is for the apartment's first vehicle, so one with no vehicles has no need. Any other
+  vehicle is ordinary. An approval lasts from year to year, and counts for the parking at once.
 - An apartment has one account. A manager who lives in the building joins with a second one,
   which stays when they're replaced as manager.
-- An invitation works once, and lasts until a newer one replaces it or a new manager is made. A resident
-  who forgets their password is removed and invited again, which has to wait if their ballot is in.
-- A removal that's refused changes nothing, and `has_ballot` comes before `has_approval` and
-  `draw_under_way`. `approval=withdraw` also ends the approval of an apartment that has neither an
-  account nor an invitation. An empty or repeated `approval` gets a 400.
-- Names of spaces and apartments are 1 to 24 ASCII letters, digits or hyphens, and case matters.
+- An invitation works once, and a newer one replaces it. A resident who forgets their password is
+  removed and invited again.
+- A standing, the record's trust and the moves all go with the apartment's name. So a new resident has
+  them, and after the first draw so does an apartment that's deleted and listed again.
+- A removal needs no `approval` if the apartment has no account or no approval, and then keeps any that
+  it has. `withdraw` ends one even with no account, but gets 409 `draw_under_way` while a draw is
+  `closed`. `has_ballot` comes before both 409s, and an empty or repeated `approval` gets a 400.
+
+### Ballots and draws
+- A ballot is refused if it ranks a space that the vehicle doesn't fit, or names a space or a
+  neighbor that doesn't exist or is named twice. Each draw needs new ballots, even after a canceled one.
+- Until a record is out, only the manager and the apartment itself are shown its approval, and whether
+  it has sent a ballot. But being listed in `replaced` shows that it had none in at that moment, and
+  `bay_needed`, or who is served, may give away an approval.
+- `replaced` has each apartment once, in the order of `GET /apartments`. Withdrawing an invitation
+  doesn't count, and nor does a removal once the draw is `closed`. Closing early gets 409
+  `resident_replaced` ahead of `ballots_missing`.
+- An earlier apartment keeps its promise of room, even where leaving it out would let two later ones
+  share a pair. An apartment's vehicles choose in the order of its ballot.
+- An approved need gets a bay if it can, even if it ranked an ordinary space higher. Once the needs are
+  met, a bay may go to anyone.
+- A search for room that gives up counts as a refusal, and a vehicle that's left out in that way is
+  offered the spare spaces at the end. But if the search was for an approved need's bay or room, the
+  draw stays `closed` until the manager cancels it, and only the log says why.
 - Each account may replay 20 times an hour.
+
+### Standings
+- An apartment's standing comes from the last published draw that it took part in, however old. If
+  there's none, it's what the manager entered, or else `first_choice`. A draw that was canceled, or had
+  no ballots, doesn't count as the building's first.
+- Its worst placed vehicle sets it. A vehicle that ranked nothing and got a space had its first choice.
+  Ordinary spaces that were missed because a bay was promised don't count as missed, and nor does one
+  that the apartment got for another vehicle, whatever reason the record gives.
+
+### Moves
+- Until parking has started, `GET /parking` and `POST /moves` get 409 `no_draw`. After that, moves work
+  during a draw too.
 - A proposal that can be read is refused in this order: 403 for the manager, `no_draw`, 403 if it leaves
-  out the proposer, 400, the other 409s, and then 429. A seventh vehicle is `over_allowance`, and not a 400.
-- A new resident inherits the apartment's trust, and so does an apartment that's deleted and listed again.
-- `bay_needed`, or who is served, may give away an approval that no record shows yet.
+  out the proposer, 400, the other 409s, and then 429. The 400 is for a bad fit, an unknown or repeated
+  apartment or space, or too many parties. A seventh vehicle is `over_allowance`.
+- Answering a move gets 403 for the manager, 404 for anyone else who isn't a party, and 409 `move_over`
+  if it isn't pending. A last acceptance that's refused leaves it `pending`.
+- A pending move lapses when a party's vehicles or spaces change, a party's account is removed, or
+  parking starts afresh. Reordering the vehicles is a change, and so is giving up a space and being
+  served the same one at once. Being listed unchanged in a done move isn't.
+- Every proposal that isn't refused counts toward the apartment's 100, whatever becomes of it. After
+  that it gets 429 `too_many_moves`, but can still accept and decline. The count begins again when
+  parking starts afresh, or the apartment's account is removed.
 - Sharing one pair gives two apartments no right to share another, or the same one again later.
-- An approved vehicle may not pass the kept half of a pair to its apartment's ordinary one. That gets
-  `bay_needed`, as it does for a bay, since otherwise two moves would get round rule 2.
-- An approved apartment with no vehicles has no need.
+
+### Kept bays, waiting and allowances
+- Nobody loses a kept space that they hold, and it may pass between an apartment's ordinary vehicles.
+  But an approved vehicle may not pass a kept bay, or the kept half of a pair, to an ordinary one.
 - A need may still be shut out of a spare bay by whoever already holds the other half of its pair, or by
   another approved vehicle that takes that half.
-- Reordering an apartment's vehicles changes them, so its pending moves lapse. They also lapse if it
-  gives up a space and is served the same one at once. Being listed unchanged in a done move lapses none.
-- A move's parties are apartments, so a new resident sees the moves of the one before.
-- Data from before parking was kept doesn't show that an apartment was deleted and listed again. Such an
-  apartment starts with the vehicles that the record gave it.
+- Waiting vehicles are served one at a time. After approved needs, the order is apartments that now hold
+  fewer spaces, then the record's order, then others by name, and then each apartment's own list. Needs
+  go in that order among themselves.
+- A vehicle is served the first spare space on the map that its apartment could get by a move alone,
+  even with no account. An approved need takes a bay if it can, and that's all that an apartment over
+  its allowance is served.
+- Sending an `allowance`, even the same one, drops waiting vehicles from the end of the apartment's list
+  until it's within that. It passes over any that holds a space, and the first on the list. The reply is
+  204 even if too many are left, and raising the allowance brings none back.
